@@ -1,18 +1,76 @@
-// The workshop's people.
+// The workshop's people, and the roles and skills that coordinators give them.
+import error
 import json { Json }
-import server/http { SignedIn }
+import server/config
+import server/http { Request, Response, SignedIn }
+import server/members
+import server/saved_state { Draft }
 import server/verbs { Verbs }
-import ./state { database, Person, Role }
+import ./access
+import ./paging { PageQuery }
+import ./state { database, Person, Role, Skill, State }
 
-pub fn add_routes(edit router: http.Router<Text>) { router.read("GET /me", show_me) }
+pub fn add_routes(edit router: http.Router<Text>) {
+  router.read("GET /me", show_me)
+  router.read("GET /people", list)
+  router.write("PUT /people/:id", appoint)
+}
 
-data PersonView is Json { id: Text, name: Text, role: Role }
+data PersonView is Json { id: Text, name: Text, role: Role, skills: List<Skill> }
 
 fn view(id: Str, person: Person) -> PersonView {
-  PersonView { id, name: person.name, role: person.role }
+  PersonView { id, name: person.name, role: person.role, skills: person.skills }
 }
 
 // This is all that an outsider may see.
 fn show_me(caller: SignedIn<Text>) -> PersonView {
   view(caller.id, database.state().people.get(caller.id) else panic("joining saves a person"))
+}
+
+data PeopleView is Json { people: List<PersonView>, next: Text? }
+
+fn list(caller: SignedIn<Text>, request: Request, query: PageQuery) -> PeopleView {
+  access.read(request, caller, :coordinators, state => {
+    page = state.people.all().page(query.from, query.limit, (id, person) => view(id, person))
+    PeopleView { people: page.items, next: page.next }
+  })
+}
+
+data Appointment is Json { role: Role, skills: List<Skill> }
+
+fn appoint(caller: SignedIn<Text>, request: Request, id: Str, given: Appointment) -> Response {
+  access.write(request, caller, :coordinators, (state, tx) => {
+    person = set_role(edit state, id, given.role, given.skills)
+    tx.withhold_stored_responses(id)
+    http.json_of(200, view(id, person))
+  })
+}
+
+pub fn set_role(edit state: State, id: Str, role: Role, skills: [Skill]) -> Person {
+  var person = error.found(state.people.get(id))
+  person.role = role
+  person.skills = Skill.all.filter(skill => role != :outsider and skills.has(skill))
+  state.people.put(id, person)
+  if state.people.count_by(it => it.role, Role.coordinator.name) == 0 {
+    fail error.conflict("The workshop needs a coordinator.", "last_coordinator")
+  }
+
+  person
+}
+
+// The first coordinator comes from the server's settings. If the role went to whoever joined first,
+// a stranger could take over a new server.
+pub fn add_first_coordinator() {
+  members.add_admin_from_env_with(
+    "COORDINATOR_NAME",
+    "COORDINATOR_PASSWORD",
+    database,
+    (Draft { state, tx }, member) => {
+      state.people.insert(tx.user_id, Person { name: member.name, role: :coordinator })
+    },
+  )
+
+  if database.state().people.size() == 0 {
+    fail config.invalid("COORDINATOR_NAME", "set it and COORDINATOR_PASSWORD for the first start")
+  }
 }
