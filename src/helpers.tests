@@ -28,3 +28,20 @@ pub fn volunteer(cora: TestClient, name: Str, skills: [Skill]) -> TestClient {
   expect appoint(cora, person, :volunteer, skills).status() == 200
   person
 }
+
+// Returns the bike's id.
+pub fn donate(by: TestClient, label: Str) -> Text {
+  by.post("/bikes", json.object().put("label", label).finish()).text_at("id")
+}
+
+// Returns the path of the first job that puts this bike on the stand.
+pub fn job_on(by: TestClient, bike: Str) -> Text {
+  "/jobs/{by.get("/bikes/{bike}").text_at("jobs.0.id")}"
+}
+
+// Claims that job, and returns its path.
+pub fn claim_on(by: TestClient, bike: Str) -> Text {
+  job = job_on(by, bike)
+  expect by.post("{job}/claim", "").status() == 200
+  job
+}

@@ -10,12 +10,16 @@ import server/http
 import server/members
 import server/saved_state
 import ./accounts
+import ./bikes
+import ./jobs
 import ./people
 import ./state { database }
 
 fn add_routes(edit router: http.Router<Text>) {
   accounts.add_routes(edit router)
   people.add_routes(edit router)
+  bikes.add_routes(edit router)
+  jobs.add_routes(edit router)
   router.health("/healthz", () => true)
 }
 

@@ -8,6 +8,7 @@ import server/saved_state { Draft }
 import server/verbs { Verbs }
 import ./access
 import ./paging { PageQuery }
+import ./queue
 import ./state { database, Person, Role, Skill, State }
 
 pub fn add_routes(edit router: http.Router<Text>) {
@@ -55,6 +56,7 @@ pub fn set_role(edit state: State, id: Str, role: Role, skills: [Skill]) -> Pers
     fail error.conflict("The workshop needs a coordinator.", "last_coordinator")
   }
 
+  queue.hand_back_unskilled(edit state, id)
   person
 }
 

@@ -4,8 +4,10 @@ import server/saved_state { Tx }
 import ./state { State }
 
 pub fn check(before: State, after: State, edit tx: Tx) {
-  State { people: _ } = after  // A new table won't compile until it's listed here.
+  // A new table won't compile until it's listed here.
+  State { people: _, bikes: _, jobs: _ } = after
   check_people(before, after, edit tx)
+  check_holders(before, after, edit tx)
 }
 
 fn check_people(before: State, after: State, edit tx: Tx) {
@@ -21,5 +23,19 @@ fn check_people(before: State, after: State, edit tx: Tx) {
   tx.guard_rule(
     "only a coordinator gives out roles and skills",
     is_just_joining or before.role_of(tx.user_id) == :coordinator,
+  )
+}
+
+fn check_holders(before: State, after: State, edit tx: Tx) {
+  is_claimed_fairly = after.jobs.all_changes(before.jobs, (_, was, now) => {
+    job = now else return true
+    holder = job.holder else return true
+    was == now
+      or (holder == tx.user_id and was?.holder is none and after.has_skill(holder, job.skill))
+  })
+
+  tx.guard_rule(
+    "a job is claimed only while it's free, by someone with its skill",
+    is_claimed_fairly,
   )
 }

@@ -1,6 +1,6 @@
 // These break each rule on purpose. The routes never do, so nothing else would notice if a rule
 // were weakened or removed.
-import ./state { Person, Skill }
+import ./state { Bike, Job, Person, Skill }
 
 fn workshop() -> State {
   var state = State {}
@@ -9,6 +9,8 @@ fn workshop() -> State {
     state.people.put(name, Person { name, role: :volunteer, skills: copy Skill.all[..] })
   }
 
+  state.bikes.put("new", Bike { label: "new" })
+  state.jobs.put("inspect", Job { bike: "new", task: :inspection, skill: :inspection })
   state
 }
 
@@ -26,4 +28,18 @@ test "only a coordinator gives out roles and skills" {
   expect broken(workshop(), "cora", state => state.people.put("ann", boss)) == ""
   expect broken(workshop(), "ann", state => state.people.put("ann", boss)) == rule
   expect broken(workshop(), "new", state => state.people.put("new", boss)) == rule
+}
+
+fn give(edit state: State, job_id: Str, person_id: Str) {
+  expect state.jobs.update(job_id, job => { job.holder = person_id })
+}
+
+test "a job is claimed only while it's free, by someone with its skill" {
+  rule = "a job is claimed only while it's free, by someone with its skill"
+  var before = workshop()
+  expect broken(before, "ann", state => give(edit state, "inspect", "ann")) == ""
+  expect broken(before, "ann", state => give(edit state, "inspect", "bo")) == rule
+  expect broken(before, "cora", state => give(edit state, "inspect", "cora")) == rule
+  give(edit before, "inspect", "bo")
+  expect broken(before, "ann", state => give(edit state, "inspect", "ann")) == rule
 }

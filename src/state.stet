@@ -17,9 +17,43 @@ pub PersonIndexes is store.Indexes<Text, Person> {
   fn add_keys(edit self, _id: Text, person: Person) { @role.add(person.role.name) }
 }
 
+pub type Label = Text
+  where not it.is_blank() and it.char_count() <= 80, "must have 1 to 80 characters"
+
+pub type Stage = awaiting_inspection | in_repair | beyond_repair | ready | ridden_out | scrapped
+
+pub data Bike { label: Label, stage: Stage = :awaiting_inspection }
+
+pub fn Bike.is_here(self) -> Bool { @stage is not (:ridden_out | :scrapped) }
+
+pub data BikeIndexes { here: store.Index<Text> }
+
+pub BikeIndexes is store.Indexes<Text, Bike> {
+  fn add_keys(edit self, id: Text, bike: Bike) {
+    if bike.is_here() { @here.add(id) }
+  }
+}
+
+pub type Task = inspection | safety_check
+
+// Work that's waiting or under way. `bike` is the one that goes on the stand, and `holder` is the
+// person who has claimed it.
+pub data Job { bike: Text, task: Task, skill: Skill, holder: Text? = none }
+
+pub data JobIndexes { bike: store.Index<Text>, holder: store.Index<Text> }
+
+pub JobIndexes is store.Indexes<Text, Job> {
+  fn add_keys(edit self, _id: Text, job: Job) {
+    @bike.add(job.bike)
+    if job.holder is some(holder) { @holder.add(holder) }
+  }
+}
+
 // Each table's key is an id. A person's is that of their account.
 pub type State {
   pub people: store.Table<Text, Person, store.InMemory, PersonIndexes> = store.Table(),
+  pub bikes: store.Table<Text, Bike, store.InMemory, BikeIndexes> = store.Table(),
+  pub jobs: store.Table<Text, Job, store.InMemory, JobIndexes> = store.Table(),
 }
 
 pub State is store.Tables
@@ -36,4 +70,17 @@ pub fn State.role_of(self, person_id: Str) -> Role {
   claim result == if @people.get(person_id) is some(person) { person.role } else { :outsider }
 
   @people.get(person_id)?.role else :outsider
+}
+
+pub fn State.has_skill(self, person_id: Str, skill: Skill) -> Bool {
+  claim result == (@people.get(person_id) is some(person) and person.skills.has(skill))
+
+  @people.get(person_id)?.skills.has(skill) else false
+}
+
+// For an id from another row. Bikes and people are never removed.
+pub fn State.bike(self, id: Str) -> Bike { @bikes.get(id) else panic("a bike is never removed") }
+
+pub fn State.name_of(self, person_id: Str) -> Text {
+  @people.get(person_id)?.name else panic("a person is never removed")
 }

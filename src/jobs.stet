@@ -1,0 +1,41 @@
+// The routes by which volunteers find, claim and finish jobs.
+import json { Json }
+import server/http { Request, Response, SignedIn }
+import server/verbs { Verbs }
+import ./access
+import ./queue
+import ./views { JobView }
+
+pub fn add_routes(edit router: http.Router<Text>) {
+  router.read("GET /jobs", list)
+  router.write("POST /jobs/:id/claim", claim_job)
+  router.write("POST /jobs/:id/hand-back", hand_back)
+}
+
+data Wanted is http.Query { all: Bool = false }
+data JobList is Json { jobs: List<JobView> }
+
+// Lists the jobs that the caller holds or could claim, unless they ask for all.
+fn list(caller: SignedIn<Text>, request: Request, wanted: Wanted) -> JobList {
+  access.read(request, caller, :volunteers, state => {
+    rows = state.jobs.all().to_list().filter(((_, job)) => {
+      wanted.all or job.holder == some(caller.id) or queue.refusal(state, caller.id, job) is none
+    })
+
+    JobList { jobs: rows.map(((id, job)) => views.job(state, id, job)) }
+  })
+}
+
+fn claim_job(caller: SignedIn<Text>, request: Request, id: Str) -> Response {
+  access.write(request, caller, :volunteers, (state, tx) => {
+    job = queue.claim_job(edit state, tx, id)
+    http.json_of(200, views.job(state, id, job))
+  })
+}
+
+fn hand_back(caller: SignedIn<Text>, request: Request, id: Str) -> Response {
+  access.write(request, caller, :volunteers, (state, tx) => {
+    queue.hand_back(edit state, tx, id)
+    http.empty(204)
+  })
+}

@@ -1,0 +1,55 @@
+// Who may take a job, and handing it back.
+import error
+import server/saved_state { Tx }
+import ./state { Job, State }
+
+pub type Refusal = taken | lacks_skill
+
+// Returns why this person can't claim the job, or none if they can.
+pub fn refusal(state: State, person_id: Str, job: Job) -> Refusal? {
+  claim (result is none) == (job.holder is none and state.has_skill(person_id, job.skill))
+
+  if not state.has_skill(person_id, job.skill) { return :lacks_skill }
+  if job.holder is not none { return :taken }
+  none
+}
+
+fn Refusal.error(self) -> error.Error {
+  match self {
+    :taken => error.conflict("Someone else has claimed that job.", "taken")
+    :lacks_skill => error.forbidden("That job takes a skill that you don't have.", "lacks_skill")
+  }
+}
+
+// Claiming a job that's already yours changes nothing.
+pub fn claim_job(edit state: State, tx: Tx, id: Str) -> Job {
+  var job = error.found(state.jobs.get(id))
+  if job.holder == some(tx.user_id) { return job }
+  if refusal(state, tx.user_id, job) is some(reason) { fail reason.error() }
+
+  job.holder = tx.user_id
+  state.jobs.put(id, job)
+  job
+}
+
+// A coordinator may do this for someone who has gone home.
+pub fn hand_back(edit state: State, tx: Tx, id: Str) {
+  var job = error.found(state.jobs.get(id))
+  if job.holder != some(tx.user_id) and state.role_of(tx.user_id) != :coordinator {
+    fail not_yours()
+  }
+
+  job.holder = none
+  state.jobs.put(id, job)
+}
+
+// For when a person's skills have changed.
+pub fn hand_back_unskilled(edit state: State, person_id: Str) {
+  for id, job in state.jobs.all_with_key(it => it.holder, person_id).to_map() {
+    if not state.has_skill(person_id, job.skill) { state.jobs.put(id, Job { ..job, holder: none }) }
+  }
+}
+
+fn not_yours() -> error.Error {
+  error.forbidden("You haven't claimed that job.", "not_your_job")
+}
