@@ -2,7 +2,8 @@
 import json
 import server/scenarios { Reply, TestClient, anonymous, as_user }
 import ./main
-import ./state { Role, Skill }
+import ./parts { Skill }
+import ./state { Role }
 
 pub fn with_server(scene: fn()) {
   settings: List<Text> = ["COORDINATOR_NAME=cora", "COORDINATOR_PASSWORD=cora password"]
@@ -44,4 +45,41 @@ pub fn claim_on(by: TestClient, bike: Str) -> Text {
   job = job_on(by, bike)
   expect by.post("{job}/claim", "").status() == 200
   job
+}
+
+// Turns words such as "seatpost d=27.2 cracked" into a part's JSON fields.
+fn part_fields(words: Str) -> Text {
+  var fields = List<Text>(), sizes = json.object()
+  for i, word in words.words().list() {
+    match word.cut('=') {
+      (name, some(value)) => sizes = sizes.put(name, value)
+      _ => fields.push("\"{if i == 0 { "kind" } else { "condition" }}\":\"{word}\"")
+    }
+  }
+
+  "{fields.join(",")},\"sizes\":{sizes.finish()}"
+}
+
+pub fn inspection(listed: [Str], frame_is_sound: Bool = true) -> Text {
+  objects = listed.map(words => "\{{part_fields(words)}}")
+  "\{\"frame_is_sound\":{frame_is_sound},\"parts\":[{objects.join(",")}]}"
+}
+
+// Takes in a bike and inspects it. Returns its id.
+pub fn inspected_bike(
+  by: TestClient,
+  label: Str,
+  listed: [Str],
+  frame_is_sound: Bool = true,
+) -> Text {
+  bike = donate(by, label)
+  report = inspection(listed, frame_is_sound)
+  expect by.post("{claim_on(by, bike)}/inspected", report).status() == 200
+  bike
+}
+
+// A coordinator, and two volunteers who have every skill.
+pub fn crew() -> (TestClient, TestClient, TestClient) {
+  cora = log_in("cora")
+  (cora, volunteer(cora, "ann", Skill.all), volunteer(cora, "bo", Skill.all))
 }

@@ -3,13 +3,16 @@ import json { Json }
 import server/http { Request, Response, SignedIn }
 import server/verbs { Verbs }
 import ./access
+import ./parts { Condition, Kind, TypedSizes }
 import ./queue
 import ./views { JobView }
+import ./work { Finding }
 
 pub fn add_routes(edit router: http.Router<Text>) {
   router.read("GET /jobs", list)
   router.write("POST /jobs/:id/claim", claim_job)
   router.write("POST /jobs/:id/hand-back", hand_back)
+  router.write("POST /jobs/:id/inspected", inspected)
 }
 
 data Wanted is http.Query { all: Bool = false }
@@ -37,5 +40,19 @@ fn hand_back(caller: SignedIn<Text>, request: Request, id: Str) -> Response {
   access.write(request, caller, :volunteers, (state, tx) => {
     queue.hand_back(edit state, tx, id)
     http.empty(204)
+  })
+}
+
+data InspectedPart is Json { kind: Kind, sizes: TypedSizes, condition: Condition }
+data Inspection is Json { frame_is_sound: Bool, parts: List<InspectedPart> }
+
+fn inspected(caller: SignedIn<Text>, request: Request, id: Str, report: Inspection) -> Response {
+  access.write(request, caller, :volunteers, (state, tx) => {
+    findings = report.parts.map(part => {
+      Finding { spec: parts.read_spec(part.kind, part.sizes), condition: part.condition }
+    })
+
+    bike_id = work.record_inspection(edit state, edit tx, id, report.frame_is_sound, findings)
+    http.json_of(200, views.bike(state, bike_id))
   })
 }

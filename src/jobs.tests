@@ -22,10 +22,10 @@ test "a job is offered only to those with its skill" with scenarios {
 test "when three volunteers claim a job at once, one gets it" with scenarios {
   with_server(() => {
     cora = log_in("cora")
-    crew = ["ann", "bo", "cy"].map(name => volunteer(cora, name, [:inspection]))
+    rivals = ["ann", "bo", "cy"].map(name => volunteer(cora, name, [:inspection]))
     job = job_on(cora, donate(cora, "Red"))
     statuses =
-      simulate(only: [], () => tasks.map_index(3, i => crew[i].post("{job}/claim", "").status()))
+      simulate(only: [], () => tasks.map_index(3, i => rivals[i].post("{job}/claim", "").status()))
     expect statuses.sorted() == [200, 409, 409]
   })
 }

@@ -8,8 +8,9 @@ import server/saved_state { Draft }
 import server/verbs { Verbs }
 import ./access
 import ./paging { PageQuery }
+import ./parts { Skill }
 import ./queue
-import ./state { database, Person, Role, Skill, State }
+import ./state { database, Person, Role, State }
 
 pub fn add_routes(edit router: http.Router<Text>) {
   router.read("GET /me", show_me)

@@ -50,6 +50,15 @@ pub fn hand_back_unskilled(edit state: State, person_id: Str) {
   }
 }
 
+// Takes the caller's own job out of the queue, so that its result can be recorded.
+pub fn finish(edit state: State, tx: Tx, id: Str) -> Job {
+  job = error.found(state.jobs.get(id))
+  if job.holder != some(tx.user_id) { fail not_yours() }
+
+  state.jobs.remove(id)
+  job
+}
+
 fn not_yours() -> error.Error {
   error.forbidden("You haven't claimed that job.", "not_your_job")
 }

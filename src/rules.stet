@@ -5,7 +5,7 @@ import ./state { State }
 
 pub fn check(before: State, after: State, edit tx: Tx) {
   // A new table won't compile until it's listed here.
-  State { people: _, bikes: _, jobs: _ } = after
+  State { people: _, bikes: _, parts: _, jobs: _ } = after
   check_people(before, after, edit tx)
   check_holders(before, after, edit tx)
 }

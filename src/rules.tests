@@ -1,6 +1,7 @@
 // These break each rule on purpose. The routes never do, so nothing else would notice if a rule
 // were weakened or removed.
-import ./state { Bike, Job, Person, Skill }
+import ./parts { Skill }
+import ./state { Bike, Job, Person }
 
 fn workshop() -> State {
   var state = State {}

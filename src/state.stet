@@ -2,12 +2,11 @@
 // response is sent.
 import server/saved_state { Tx }
 import server/store
+import ./parts { Condition, Skill, Spec }
 import ./rules
 
 // Anyone may join, and is an outsider until a coordinator lets them in.
 pub type Role = outsider | volunteer | coordinator
-
-pub type Skill = inspection | wheels | brakes | drivetrain | steering | general | safety_check
 
 pub data Person { name: Text, role: Role = :outsider, skills: List<Skill> = [] }
 
@@ -34,6 +33,20 @@ pub BikeIndexes is store.Indexes<Text, Bike> {
   }
 }
 
+pub type Place = on_bike(Text) | in_bin(Text)
+
+// A part that's on a bike stands for its place there. If it isn't good, the bike needs another with
+// the same sizes, and the row is called a need. Only a row's condition ever changes.
+pub data Part { spec: Spec, condition: Condition, place: Place }
+
+pub data PartIndexes { bike: store.Index<Text> }
+
+pub PartIndexes is store.Indexes<Text, Part> {
+  fn add_keys(edit self, _id: Text, part: Part) {
+    if part.place is :on_bike(bike_id) { @bike.add(bike_id) }
+  }
+}
+
 pub type Task = inspection | safety_check
 
 // Work that's waiting or under way. `bike` is the one that goes on the stand, and `holder` is the
@@ -53,6 +66,7 @@ pub JobIndexes is store.Indexes<Text, Job> {
 pub type State {
   pub people: store.Table<Text, Person, store.InMemory, PersonIndexes> = store.Table(),
   pub bikes: store.Table<Text, Bike, store.InMemory, BikeIndexes> = store.Table(),
+  pub parts: store.Table<Text, Part, store.InMemory, PartIndexes> = store.Table(),
   pub jobs: store.Table<Text, Job, store.InMemory, JobIndexes> = store.Table(),
 }
 
@@ -83,4 +97,12 @@ pub fn State.bike(self, id: Str) -> Bike { @bikes.get(id) else panic("a bike is 
 
 pub fn State.name_of(self, person_id: Str) -> Text {
   @people.get(person_id)?.name else panic("a person is never removed")
+}
+
+pub fn State.parts_on(self, bike_id: Str) -> List<(Text, Part)> {
+  @parts.all_with_key(it => it.bike, bike_id).to_list()
+}
+
+pub fn State.set_stage(edit self, bike_id: Str, stage: Stage) {
+  @bikes.put(bike_id, Bike { ..@bike(bike_id), stage })
 }

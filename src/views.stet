@@ -2,7 +2,8 @@
 // change without the other.
 import format { Flat }
 import json { Json }
-import ./state { Job, Skill, Stage, State }
+import ./parts { Condition, Kind, Skill }
+import ./state { Job, Part, Stage, State }
 
 pub data BikeName is Json { id: Text, label: Text }
 
@@ -15,12 +16,24 @@ pub fn bike_summary(state: State, id: Str) -> BikeSummary {
   BikeSummary { id, label: row.label, stage: row.stage }
 }
 
-pub data BikeView is Json { summary: Flat<BikeSummary>, jobs: List<JobView> }
+pub data BikeView is Json { summary: Flat<BikeSummary>, parts: List<PartView>, jobs: List<JobView> }
 
 pub fn bike(state: State, id: Str) -> BikeView {
   BikeView {
     summary: Flat(bike_summary(state, id)),
+    parts: state.parts_on(id).map(((part_id, row)) => part(part_id, row)),
     jobs: state.jobs.all_with_key(it => it.bike, id).map(row => job(state, row.key(), row.value())),
+  }
+}
+
+pub data PartView is Json { id: Text, kind: Kind, sizes: Map<Text, Text>, condition: Condition }
+
+pub fn part(id: Str, row: Part) -> PartView {
+  PartView {
+    id,
+    kind: row.spec.kind,
+    sizes: Map.of(row.spec.sizes, size => (size.name, size.value)),
+    condition: row.condition,
   }
 }
 

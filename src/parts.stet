@@ -1,0 +1,58 @@
+// What a part is, and how volunteers describe one.
+import error
+import unicode
+
+pub type Skill = inspection | wheels | brakes | drivetrain | steering | general | safety_check
+
+// `skill` is what it takes to remove or fit one.
+pub table Kind     | skill: Skill {
+  front_wheel      | :wheels
+  rear_wheel       | :wheels
+  tire             | :wheels
+  tube             | :wheels
+  front_brake      | :brakes
+  rear_brake       | :brakes
+  brake_lever      | :brakes
+  brake_pads       | :brakes
+  chain            | :drivetrain
+  cassette         | :drivetrain
+  crankset         | :drivetrain
+  bottom_bracket   | :drivetrain
+  front_derailleur | :drivetrain
+  rear_derailleur  | :drivetrain
+  shifter          | :drivetrain
+  fork             | :steering
+  headset          | :steering
+  stem             | :steering
+  handlebar        | :steering
+  grips            | :general
+  pedals           | :general
+  saddle           | :general
+  seatpost         | :general
+}
+
+pub type Condition = good | worn_out | seized | cracked | missing
+
+// One fitting size, such as a diameter of 27.2. Both halves are name keys, so they can be compared.
+pub data Measure { name: Text, value: Text }
+
+// What decides where a part can go. The sizes are in order of name, and no name comes twice.
+pub data Spec { kind: Kind, sizes: List<Measure> }
+
+pub type SizeText = Text where 1 <= it.size <= 40, "must have 1 to 40 bytes"
+pub type TypedSizes = Map<Text, SizeText> where it.size <= 6, "may have at most 6 sizes"
+
+// Case and surrounding spaces don't count, since two volunteers seldom type alike.
+pub fn read_spec(kind: Kind, typed: TypedSizes) -> Spec {
+  var sizes = List<Measure>()
+  for name, value in typed {
+    size = Measure { name: unicode.name_key(name), value: unicode.name_key(value) }
+    error.check(name.size <= 40, "A size's name may have at most 40 bytes.", "bad_size")
+    error.check(size.name != "" and size.value != "", "A size can't be blank.", "bad_size")
+    error.check(sizes.all(other => other.name != size.name), "A size is given twice.", "bad_size")
+    sizes.push(size)
+  }
+
+  sizes.sort_by(size => size.name[..])
+  Spec { kind, sizes }
+}

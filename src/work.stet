@@ -1,0 +1,40 @@
+// What each kind of job changes when its holder reports on it. Each function returns the id of the
+// bike that was on the stand.
+import error
+import server/saved_state { Tx }
+import ./parts { Condition, Spec }
+import ./queue
+import ./state { Part, State }
+
+// Enough for a tricycle's tires or a tandem's saddles.
+const max_of_a_kind = 4
+
+pub data Finding { spec: Spec, condition: Condition }
+
+pub fn record_inspection(
+  edit state: State,
+  edit tx: Tx,
+  job_id: Str,
+  frame_is_sound: Bool,
+  findings: [Finding],
+) -> Text {
+  job = queue.finish(edit state, tx, job_id)
+  if job.task is not :inspection { fail wrong_task() }
+
+  for _, alike in findings.group_by(finding => finding.spec.kind) {
+    if alike.size > max_of_a_kind {
+      fail error.bad_request("A bike may have {max_of_a_kind} parts of a kind.", "too_many_parts")
+    }
+  }
+
+  for Finding { spec, condition } in findings {
+    state.parts.insert(tx.new_id(), Part { spec, condition, place: :on_bike(job.bike) })
+  }
+
+  state.set_stage(job.bike, if frame_is_sound { :in_repair } else { :beyond_repair })
+  job.bike
+}
+
+fn wrong_task() -> error.Error {
+  error.conflict("That report is for another kind of job.", "wrong_task")
+}
