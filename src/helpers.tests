@@ -83,3 +83,8 @@ pub fn crew() -> (TestClient, TestClient, TestClient) {
   cora = log_in("cora")
   (cora, volunteer(cora, "ann", Skill.all), volunteer(cora, "bo", Skill.all))
 }
+
+// Puts a part in a bin, and returns its id.
+pub fn stocked(by: TestClient, words: Str) -> Text {
+  by.post("/stock", "\{{part_fields(words)},\"bin\":\"A1\"}").text_at("id")
+}

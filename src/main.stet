@@ -13,12 +13,14 @@ import ./accounts
 import ./bikes
 import ./jobs
 import ./people
+import ./stock
 import ./state { database }
 
 fn add_routes(edit router: http.Router<Text>) {
   accounts.add_routes(edit router)
   people.add_routes(edit router)
   bikes.add_routes(edit router)
+  stock.add_routes(edit router)
   jobs.add_routes(edit router)
   router.health("/healthz", () => true)
 }

@@ -39,11 +39,14 @@ pub type Place = on_bike(Text) | in_bin(Text)
 // the same sizes, and the row is called a need. Only a row's condition ever changes.
 pub data Part { spec: Spec, condition: Condition, place: Place }
 
-pub data PartIndexes { bike: store.Index<Text> }
+pub data PartIndexes { bike: store.Index<Text>, loose_kind: store.Index<Text> }
 
 pub PartIndexes is store.Indexes<Text, Part> {
   fn add_keys(edit self, _id: Text, part: Part) {
-    if part.place is :on_bike(bike_id) { @bike.add(bike_id) }
+    match part.place {
+      :on_bike(bike_id) => @bike.add(bike_id)
+      :in_bin(_) => @loose_kind.add(part.spec.kind.name)
+    }
   }
 }
 
@@ -95,12 +98,21 @@ pub fn State.has_skill(self, person_id: Str, skill: Skill) -> Bool {
 // For an id from another row. Bikes and people are never removed.
 pub fn State.bike(self, id: Str) -> Bike { @bikes.get(id) else panic("a bike is never removed") }
 
+// For an id from another row.
+pub fn State.part(self, id: Str) -> Part {
+  @parts.get(id) else panic("a part outlasts the rows that name it")
+}
+
 pub fn State.name_of(self, person_id: Str) -> Text {
   @people.get(person_id)?.name else panic("a person is never removed")
 }
 
 pub fn State.parts_on(self, bike_id: Str) -> List<(Text, Part)> {
   @parts.all_with_key(it => it.bike, bike_id).to_list()
+}
+
+pub fn State.loose_parts(self) -> List<(Text, Part)> {
+  @parts.all_by(it => it.loose_kind).to_list()
 }
 
 pub fn State.set_stage(edit self, bike_id: Str, stage: Stage) {

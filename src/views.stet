@@ -3,7 +3,7 @@
 import format { Flat }
 import json { Json }
 import ./parts { Condition, Kind, Skill }
-import ./state { Job, Part, Stage, State }
+import ./state { Job, Stage, State }
 
 pub data BikeName is Json { id: Text, label: Text }
 
@@ -21,19 +21,27 @@ pub data BikeView is Json { summary: Flat<BikeSummary>, parts: List<PartView>, j
 pub fn bike(state: State, id: Str) -> BikeView {
   BikeView {
     summary: Flat(bike_summary(state, id)),
-    parts: state.parts_on(id).map(((part_id, row)) => part(part_id, row)),
+    parts: state.parts_on(id).map(((part_id, _)) => part(state, part_id)),
     jobs: state.jobs.all_with_key(it => it.bike, id).map(row => job(state, row.key(), row.value())),
   }
 }
 
-pub data PartView is Json { id: Text, kind: Kind, sizes: Map<Text, Text>, condition: Condition }
+pub data PartView is Json {
+  id: Text,
+  kind: Kind,
+  sizes: Map<Text, Text>,
+  condition: Condition,
+  bin: Text?,
+}
 
-pub fn part(id: Str, row: Part) -> PartView {
+pub fn part(state: State, id: Str) -> PartView {
+  row = state.part(id)
   PartView {
     id,
     kind: row.spec.kind,
     sizes: Map.of(row.spec.sizes, size => (size.name, size.value)),
     condition: row.condition,
+    bin: if row.place is :in_bin(bin) { bin } else { none },
   }
 }
 

@@ -1,0 +1,60 @@
+// The loose parts in the bins. Only good ones are kept there.
+import error
+import json { Json }
+import server/http { Request, Response, SignedIn }
+import server/saved_state { Tx }
+import server/verbs { Verbs }
+import ./access
+import ./parts { Kind, Spec, TypedSizes }
+import ./state { Label, Part, State }
+import ./views { PartView }
+
+const max_loose_parts = 2_000
+
+pub fn add_routes(edit router: http.Router<Text>) {
+  router.write("POST /stock", add)
+  router.read("GET /stock", list)
+  router.write("DELETE /stock/:id", delete)
+}
+
+data NewPart is Json { kind: Kind, sizes: TypedSizes, bin: Label }
+
+fn add(caller: SignedIn<Text>, request: Request, new: NewPart) -> Response {
+  access.write(request, caller, :volunteers, (state, tx) => {
+    id = shelve(edit state, edit tx, parts.read_spec(new.kind, new.sizes), new.bin)
+    http.json_of(201, views.part(state, id))
+  })
+}
+
+// Returns the new part's id.
+pub fn shelve(edit state: State, edit tx: Tx, spec: Spec, bin: Label) -> Text {
+  if state.parts.all_by(it => it.loose_kind).count() >= max_loose_parts {
+    fail error.conflict("The bins already hold {max_loose_parts} parts.", "bins_full")
+  }
+
+  id = tx.new_id()
+  state.parts.insert(id, Part { spec, condition: :good, place: :in_bin(bin) })
+  id
+}
+
+data StockList is Json { parts: List<PartView> }
+
+fn list(caller: SignedIn<Text>, request: Request) -> StockList {
+  access.read(request, caller, :volunteers, state => {
+    StockList { parts: state.loose_parts().map(((id, _)) => views.part(state, id)) }
+  })
+}
+
+fn delete(caller: SignedIn<Text>, request: Request, id: Str) -> Response {
+  access.write(request, caller, :volunteers, (state, _) => {
+    discard(edit state, id)
+    http.empty(204)
+  })
+}
+
+// For a part that's lost, sold, faulty or wrongly recorded.
+pub fn discard(edit state: State, id: Str) {
+  if state.parts.get(id)?.place is not some(:in_bin(_)) { fail error.not_found() }
+
+  state.parts.remove(id)
+}
