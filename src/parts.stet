@@ -56,3 +56,13 @@ pub fn read_spec(kind: Kind, typed: TypedSizes) -> Spec {
   sizes.sort_by(size => size.name[..])
   Spec { kind, sizes }
 }
+
+// Whether `part` can go where `need` is. A size that wasn't measured on the part doesn't match.
+pub fn fits(part: Spec, need: Spec) -> Bool {
+  claim result
+    == (part.kind == need.kind and every wanted in need.sizes {
+      any size in part.sizes { size.name == wanted.name and size.value == wanted.value }
+    })
+
+  part.kind == need.kind and need.sizes.all(wanted => part.sizes.has(wanted))
+}

@@ -11,3 +11,13 @@ test "a size that's blank, too long or given twice is refused" {
   expect seatpost([("x".repeat(41), "1")]) fails error.Error { status: 400, .. }
   expect seatpost([("length", "1"), ("Length", "2")]) fails error.Error { status: 400, .. }
 }
+
+test "a part fits only if it has every size that the bike needs" {
+  need = seatpost([("diameter", "27.2"), ("length", "350")])
+  expect fits(need, need)
+  expect fits(seatpost([("diameter", "27.2"), ("length", "350"), ("clamp", "round")]), need)
+  expect not fits(seatpost([("diameter", "27.2"), ("length", "300")]), need)
+  expect not fits(seatpost([("diameter", "350"), ("length", "27.2")]), need)
+  expect not fits(seatpost([("diameter", "27.2")]), need)
+  expect not fits(Spec { ..need, kind: :stem }, need)
+}

@@ -1,0 +1,74 @@
+import ./parts { Measure }
+
+// A chain with a size named by each letter.
+fn chain(letters: Str) -> Spec {
+  Spec { kind: :chain, sizes: letters.char_list().map(c => Measure { name: "{c}", value: "1" }) }
+}
+
+fn need(bike: Str, letters: Str) -> Need { Need { spec: chain(letters), bike } }
+fn loose(letters: Str) -> Offer { Offer { spec: chain(letters), is_loose: true } }
+fn on_donor(letters: Str) -> Offer { Offer { spec: chain(letters), is_loose: false } }
+
+test "loose stock is shared out so that nothing has to be stripped" {
+  needs = [need("red", "a"), need("blue", "ab")]
+  expect assign(needs, [on_donor("ab"), loose("ab"), loose("a")]) == [some(2), some(1)]
+}
+
+test "a scarce part goes to the first bike that it would finish" {
+  needs = [need("stuck", "a"), need("stuck", "z"), need("red", "a"), need("blue", "a")]
+  expect assign(needs, [loose("a")]) == [none, none, some(0), none]
+}
+
+test "a promise is kept, unless it would strip a donor for nothing" {
+  promised = [Need { ..need("red", "a"), promised: 1 }]
+  expect assign(promised, [loose("a"), loose("a")]) == [some(1)]
+  expect assign(promised, [on_donor("a"), on_donor("a")]) == [some(1)]
+  expect assign(promised, [loose("a"), on_donor("a")]) == [some(0)]
+}
+
+// Sizes are the bits of a mask here, so that the model below shares nothing with `fits`.
+type Mask = u8 where it < 8
+type Bike = red | blue | green
+
+fn letters_of(mask: Mask) -> Text { ["", "a", "b", "ab", "c", "ac", "bc", "abc"][mask] }
+
+// Tries every way to meet the needs, and returns the most that can be met, and then the most of
+// those from loose stock.
+fn best(wanted: [(Bike, Mask)], stock: [(Mask, Bool)], used: u32) -> (Int, Int) {
+  (_, mask) = wanted.first() else return (0, 0)
+  var most = best(wanted[1..], stock, used)
+  for at, (has, is_loose) in stock {
+    if (used & (1 << at)) != 0 or (has & mask) != mask { continue }
+    (met, from_bins) = best(wanted[1..], stock, used | (1 << at))
+    score = (met + 1, from_bins + if is_loose { 1 } else { 0 })
+    if score > most { most = score }
+  }
+
+  most
+}
+
+test "the assignment is as good as the best of all" (
+  all_wanted: [(Bike, Mask); 6],
+  all_stock: [(Mask, Bool); 6],
+  counts: (Mask, Mask),
+  promises: [Mask; 6],
+) {
+  (wanted, stock) = (all_wanted.first_items(counts.0), all_stock.first_items(counts.1))
+  offers = stock.map(((mask, is_loose)) => Offer { spec: chain(letters_of(mask)), is_loose })
+  var needs = wanted.map(((bike, mask)) => need(bike.name, letters_of(mask)))
+  for at in 0..needs.size {
+    if promises[at] < stock.size { needs[at].promised = Int(promises[at]) }
+  }
+
+  chosen = assign(needs, offers)
+  var used = Set<Int>()
+  for at, choice in chosen {
+    needs[at].promised = choice
+    offer = choice else continue
+    expect used.add(offer)
+    expect (stock[offer].0 & wanted[at].1) == wanted[at].1
+  }
+
+  expect (used.size, used.count(offer => stock[offer].1)) == best(wanted, stock, 0)
+  expect assign(needs, offers) == chosen  // Planning again changes nothing.
+}

@@ -1,0 +1,77 @@
+// Pairs seekers with targets, one to one, by augmenting paths. Both are numbered from 0.
+//
+// A seeker or a target that has a partner keeps having one as more are added, though maybe not the
+// same one. So adding seekers in order of priority serves as many as possible, and never passes one
+// over for a later one.
+
+pub type Pairing {
+  pub readonly options: List<List<Int>>,  // the targets that each seeker accepts, best first
+  pub readonly target_of: List<Int?>,
+  pub readonly seeker_of: List<Int?>,
+  // Targets that a failed search went through. No later one can succeed by them, so skipping them
+  // keeps a shortage from being searched again for each seeker.
+  is_dead_end: List<Bool>,
+}
+
+pub fn Pairing.new(take options: List<List<Int>>, target_count: Size) -> Pairing {
+  Pairing {
+    target_of: List.filled(options.size, none),
+    seeker_of: List.filled(target_count, none),
+    is_dead_end: List.filled(target_count, false),
+    options,
+  }
+}
+
+// Pairs these two, if both are free and the seeker accepts the target.
+pub fn Pairing.prefer(edit self, seeker: Int, target: Int) {
+  if @target_of[seeker] is none and @seeker_of[target] is none and @options[seeker].has(target) {
+    @target_of[seeker] = target
+    @seeker_of[target] = seeker
+  }
+}
+
+// Finds the seeker a target, moving as few others as it can. Returns false if there's no way to.
+pub fn Pairing.add(edit self, seeker: Int) -> Bool {
+  if @target_of[seeker] is not none { return true }
+
+  var wanted_by = Map<Int, Int>(), waiting = Deque<Int>()
+  waiting.push_back(seeker)
+  while waiting.pop_front() is some(next) {
+    if @options[next].first_where(target => @seeker_of[target] is none) is some(free) {
+      @shift(next, free, wanted_by)
+      return true
+    }
+
+    for target in @options[next] {
+      if @is_dead_end[target] { continue }
+      @is_dead_end[target] = true
+      wanted_by[target] = next
+      waiting.push_back(@seeker_of[target] else panic("none of these is free"))
+    }
+  }
+
+  false
+}
+
+// Gives `last` the free target, and each target that's given up to the seeker who wanted it.
+fn Pairing.shift(edit self, last: Int, free: Int, wanted_by: Map<Int, Int>) {
+  for target, _ in wanted_by { @is_dead_end[target] = false }
+
+  var seeker = last, target = free
+  loop {
+    @seeker_of[target] = seeker
+    target = replace(edit @target_of[seeker], some(target)) else return
+    seeker = wanted_by.get(target) else panic("the search came by this target")
+  }
+}
+
+// Adds all of these seekers, which have no targets yet, or else none of them.
+pub fn Pairing.add_all(edit self, seekers: [Int]) {
+  if seekers.all(seeker => @add(seeker)) { return }
+
+  for seeker in seekers {
+    if @target_of[seeker].take() is some(target) { @seeker_of[target] = none }
+  }
+
+  @is_dead_end = List.filled(@seeker_of.size, false)
+}
