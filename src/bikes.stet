@@ -5,7 +5,8 @@ import server/http { Request, Response, SignedIn }
 import server/saved_state { Tx }
 import server/verbs { Verbs }
 import ./access
-import ./state { Bike, Job, Label, State }
+import ./planning
+import ./state { Bike, Label, State }
 import ./views { BikeSummary, BikeView }
 
 // Five times what the workshop has today. Bikes that have left don't count.
@@ -34,7 +35,7 @@ pub fn take_in(edit state: State, edit tx: Tx, label: Label) -> Text {
 
   id = tx.new_id()
   state.bikes.insert(id, Bike { label })
-  state.jobs.insert(tx.new_id(), Job { bike: id, task: :inspection, skill: :inspection })
+  planning.replan(edit state, edit tx)
   id
 }
 

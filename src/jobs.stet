@@ -13,6 +13,7 @@ pub fn add_routes(edit router: http.Router<Text>) {
   router.write("POST /jobs/:id/claim", claim_job)
   router.write("POST /jobs/:id/hand-back", hand_back)
   router.write("POST /jobs/:id/inspected", inspected)
+  router.write("POST /jobs/:id/fitted", fitted)
 }
 
 data Wanted is http.Query { all: Bool = false }
@@ -38,7 +39,7 @@ fn claim_job(caller: SignedIn<Text>, request: Request, id: Str) -> Response {
 
 fn hand_back(caller: SignedIn<Text>, request: Request, id: Str) -> Response {
   access.write(request, caller, :volunteers, (state, tx) => {
-    queue.hand_back(edit state, tx, id)
+    queue.hand_back(edit state, edit tx, id)
     http.empty(204)
   })
 }
@@ -53,6 +54,13 @@ fn inspected(caller: SignedIn<Text>, request: Request, id: Str, report: Inspecti
     })
 
     bike_id = work.record_inspection(edit state, edit tx, id, report.frame_is_sound, findings)
+    http.json_of(200, views.bike(state, bike_id))
+  })
+}
+
+fn fitted(caller: SignedIn<Text>, request: Request, id: Str) -> Response {
+  access.write(request, caller, :volunteers, (state, tx) => {
+    bike_id = work.record_fitting(edit state, edit tx, id)
     http.json_of(200, views.bike(state, bike_id))
   })
 }

@@ -4,7 +4,7 @@ import json { Json }
 import server/config
 import server/http { Request, Response, SignedIn }
 import server/members
-import server/saved_state { Draft }
+import server/saved_state { Draft, Tx }
 import server/verbs { Verbs }
 import ./access
 import ./paging { PageQuery }
@@ -42,13 +42,13 @@ data Appointment is Json { role: Role, skills: List<Skill> }
 
 fn appoint(caller: SignedIn<Text>, request: Request, id: Str, given: Appointment) -> Response {
   access.write(request, caller, :coordinators, (state, tx) => {
-    person = set_role(edit state, id, given.role, given.skills)
+    person = set_role(edit state, edit tx, id, given.role, given.skills)
     tx.withhold_stored_responses(id)
     http.json_of(200, view(id, person))
   })
 }
 
-pub fn set_role(edit state: State, id: Str, role: Role, skills: [Skill]) -> Person {
+pub fn set_role(edit state: State, edit tx: Tx, id: Str, role: Role, skills: [Skill]) -> Person {
   var person = error.found(state.people.get(id))
   person.role = role
   person.skills = Skill.all.filter(skill => role != :outsider and skills.has(skill))
@@ -57,7 +57,7 @@ pub fn set_role(edit state: State, id: Str, role: Role, skills: [Skill]) -> Pers
     fail error.conflict("The workshop needs a coordinator.", "last_coordinator")
   }
 
-  queue.hand_back_unskilled(edit state, id)
+  queue.hand_back_unskilled(edit state, edit tx, id)
   person
 }
 

@@ -1,6 +1,7 @@
 // Who may take a job, and handing it back.
 import error
 import server/saved_state { Tx }
+import ./planning
 import ./state { Job, State }
 
 pub type Refusal = taken | lacks_skill
@@ -33,7 +34,7 @@ pub fn claim_job(edit state: State, tx: Tx, id: Str) -> Job {
 }
 
 // A coordinator may do this for someone who has gone home.
-pub fn hand_back(edit state: State, tx: Tx, id: Str) {
+pub fn hand_back(edit state: State, edit tx: Tx, id: Str) {
   var job = error.found(state.jobs.get(id))
   if job.holder != some(tx.user_id) and state.role_of(tx.user_id) != :coordinator {
     fail not_yours()
@@ -41,13 +42,16 @@ pub fn hand_back(edit state: State, tx: Tx, id: Str) {
 
   job.holder = none
   state.jobs.put(id, job)
+  planning.replan(edit state, edit tx)
 }
 
 // For when a person's skills have changed.
-pub fn hand_back_unskilled(edit state: State, person_id: Str) {
+pub fn hand_back_unskilled(edit state: State, edit tx: Tx, person_id: Str) {
   for id, job in state.jobs.all_with_key(it => it.holder, person_id).to_map() {
     if not state.has_skill(person_id, job.skill) { state.jobs.put(id, Job { ..job, holder: none }) }
   }
+
+  planning.replan(edit state, edit tx)
 }
 
 // Takes the caller's own job out of the queue, so that its result can be recorded.

@@ -1,8 +1,18 @@
 // These break each rule on purpose. The routes never do, so nothing else would notice if a rule
 // were weakened or removed.
-import ./parts { Skill }
-import ./state { Bike, Job, Person }
+import ./parts { Condition, Measure, Skill, Spec }
+import ./state { Bike, Job, Part, Person, Place, Promise }
 
+fn chain(speeds: Str, condition: Condition, place: Place) -> Part {
+  wanted = Spec { kind: :chain, sizes: [Measure { name: "speeds", value: speeds }] }
+  Part { spec: wanted, condition, place }
+}
+
+fn fitting(bike: Str, part: Str) -> Job {
+  Job { bike, task: :fitting(Promise { need: "{bike} chain", part }), skill: :drivetrain }
+}
+
+// Red and Blue each need a chain of 8 speeds, and the bin has one of 8 and one of 9.
 fn workshop() -> State {
   var state = State {}
   state.people.put("cora", Person { name: "cora", role: :coordinator })
@@ -10,6 +20,12 @@ fn workshop() -> State {
     state.people.put(name, Person { name, role: :volunteer, skills: copy Skill.all[..] })
   }
 
+  for bike in ["red", "blue"] {
+    state.bikes.put(bike, Bike { label: bike, stage: :in_repair })
+    state.parts.put("{bike} chain", chain("8", :missing, :on_bike(bike)))
+  }
+
+  for speeds in ["8", "9"] { state.parts.put(speeds, chain(speeds, :good, :in_bin("A1"))) }
   state.bikes.put("new", Bike { label: "new" })
   state.jobs.put("inspect", Job { bike: "new", task: :inspection, skill: :inspection })
   state
@@ -43,4 +59,24 @@ test "a job is claimed only while it's free, by someone with its skill" {
   expect broken(before, "cora", state => give(edit state, "inspect", "cora")) == rule
   give(edit before, "inspect", "bo")
   expect broken(before, "ann", state => give(edit state, "inspect", "ann")) == rule
+}
+
+test "a part is promised to one bike, and a need gets one part" {
+  rule = "a part is promised to one bike, and a need gets one part"
+  var before = workshop()
+  expect broken(before, "ann", state => state.jobs.put("a", fitting("red", "8"))) == ""
+  before.jobs.put("a", fitting("red", "8"))
+  before.parts.put("spare", before.part("8"))
+  expect broken(before, "ann", state => state.jobs.put("b", fitting("blue", "8"))) == rule
+  expect broken(before, "ann", state => state.jobs.put("b", fitting("red", "spare"))) == rule
+}
+
+test "a promised part is good, and fits" {
+  rule = "a promised part is good, and fits"
+  var before = workshop()
+  expect broken(before, "ann", state => state.jobs.put("a", fitting("red", "9"))) == rule
+  before.jobs.put("a", fitting("red", "8"))
+  expect broken(before, "ann", state => state.set_condition("8", :cracked)) == rule
+  expect broken(before, "ann", state => state.parts.remove("8")) == rule
+  expect broken(before, "ann", state => state.parts.put("8", before.part("9"))) == rule
 }

@@ -50,18 +50,37 @@ pub PartIndexes is store.Indexes<Text, Part> {
   }
 }
 
-pub type Task = inspection | safety_check
+// Sets `part` aside to meet `need`. Both are ids of parts.
+pub data Promise { need: Text, part: Text }
+
+// A promise exists only as the job that would keep it.
+pub type Task = inspection | fitting(Promise)
+
+pub fn Task.promise(self) -> Promise? {
+  match self {
+    :fitting(promise) => promise
+    :inspection => none
+  }
+}
 
 // Work that's waiting or under way. `bike` is the one that goes on the stand, and `holder` is the
 // person who has claimed it.
 pub data Job { bike: Text, task: Task, skill: Skill, holder: Text? = none }
 
-pub data JobIndexes { bike: store.Index<Text>, holder: store.Index<Text> }
+pub data JobIndexes {
+  bike: store.Index<Text>,
+  holder: store.Index<Text>,
+  part: store.Index<Text>,  // by both the need and the part that's promised to it
+}
 
 pub JobIndexes is store.Indexes<Text, Job> {
   fn add_keys(edit self, _id: Text, job: Job) {
     @bike.add(job.bike)
     if job.holder is some(holder) { @holder.add(holder) }
+    if job.task.promise() is some(promise) {
+      @part.add(promise.need)
+      @part.add(promise.part)
+    }
   }
 }
 
@@ -111,10 +130,23 @@ pub fn State.parts_on(self, bike_id: Str) -> List<(Text, Part)> {
   @parts.all_with_key(it => it.bike, bike_id).to_list()
 }
 
+pub fn State.needs_of(self, bike_id: Str) -> List<(Text, Part)> {
+  @parts_on(bike_id).filter(((_, part)) => part.condition != :good)
+}
+
+// The job whose promise names this part or need.
+pub fn State.job_for(self, part_id: Str) -> (Text, Job)? {
+  @jobs.all_with_key(it => it.part, part_id).to_list().pop()
+}
+
 pub fn State.loose_parts(self) -> List<(Text, Part)> {
   @parts.all_by(it => it.loose_kind).to_list()
 }
 
 pub fn State.set_stage(edit self, bike_id: Str, stage: Stage) {
   @bikes.put(bike_id, Bike { ..@bike(bike_id), stage })
+}
+
+pub fn State.set_condition(edit self, part_id: Str, condition: Condition) {
+  @parts.put(part_id, Part { ..@part(part_id), condition })
 }

@@ -6,6 +6,7 @@ import server/saved_state { Tx }
 import server/verbs { Verbs }
 import ./access
 import ./parts { Kind, Spec, TypedSizes }
+import ./planning
 import ./state { Label, Part, State }
 import ./views { PartView }
 
@@ -34,6 +35,7 @@ pub fn shelve(edit state: State, edit tx: Tx, spec: Spec, bin: Label) -> Text {
 
   id = tx.new_id()
   state.parts.insert(id, Part { spec, condition: :good, place: :in_bin(bin) })
+  planning.replan(edit state, edit tx)
   id
 }
 
@@ -46,15 +48,19 @@ fn list(caller: SignedIn<Text>, request: Request) -> StockList {
 }
 
 fn delete(caller: SignedIn<Text>, request: Request, id: Str) -> Response {
-  access.write(request, caller, :volunteers, (state, _) => {
-    discard(edit state, id)
+  access.write(request, caller, :volunteers, (state, tx) => {
+    discard(edit state, edit tx, id)
     http.empty(204)
   })
 }
 
 // For a part that's lost, sold, faulty or wrongly recorded.
-pub fn discard(edit state: State, id: Str) {
+pub fn discard(edit state: State, edit tx: Tx, id: Str) {
   if state.parts.get(id)?.place is not some(:in_bin(_)) { fail error.not_found() }
+  if planning.is_in_hand(state, id) {
+    fail error.conflict("Someone is fitting that part.", "in_use")
+  }
 
   state.parts.remove(id)
+  planning.replan(edit state, edit tx)
 }

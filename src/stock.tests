@@ -24,6 +24,10 @@ test "a part that's on a bike isn't stock" with scenarios {
 test "the bins hold 2,000 parts" {
   var state = State {}, tx = saved_state.fake_tx("ann", Moment.epoch())
   chain = Spec { kind: :chain, sizes: [] }
-  for _ in 0..2_000 { _ = shelve(edit state, edit tx, chain, "A1") }
+  for i in 1..2_000 {
+    state.parts.insert("{i}", Part { spec: chain, condition: :good, place: :in_bin("A1") })
+  }
+
+  _ = shelve(edit state, edit tx, chain, "A1")
   expect shelve(edit state, edit tx, chain, "A1") fails error.Error { status: 409, .. }
 }

@@ -3,7 +3,7 @@
 import format { Flat }
 import json { Json }
 import ./parts { Condition, Kind, Skill }
-import ./state { Job, Stage, State }
+import ./state { Job, Stage, State, Task }
 
 pub data BikeName is Json { id: Text, label: Text }
 
@@ -32,6 +32,8 @@ pub data PartView is Json {
   sizes: Map<Text, Text>,
   condition: Condition,
   bin: Text?,
+  bike: BikeName?,
+  job: Text?,  // the one that holds a promise of this part, or to this need
 }
 
 pub fn part(state: State, id: Str) -> PartView {
@@ -42,17 +44,36 @@ pub fn part(state: State, id: Str) -> PartView {
     sizes: Map.of(row.spec.sizes, size => (size.name, size.value)),
     condition: row.condition,
     bin: if row.place is :in_bin(bin) { bin } else { none },
+    bike: if row.place is :on_bike(bike_id) { bike_name(state, bike_id) } else { none },
+    job: state.job_for(id)?.0,
   }
 }
 
-pub data JobView is Json { id: Text, task: Text, skill: Skill, bike: BikeName, claimed_by: Text? }
+// A removal or a fitting has the `part` to fetch, and the `need` that it's for.
+pub data JobView is Json {
+  id: Text,
+  task: Text,
+  skill: Skill,
+  bike: BikeName,
+  part: PartView?,
+  need: PartView?,
+  claimed_by: Text?,
+}
 
 pub fn job(state: State, id: Str, row: Job) -> JobView {
+  promise = row.task.promise()
   JobView {
     id,
-    task: row.task.name,
+    task: task_name(row.task),
     skill: row.skill,
     bike: bike_name(state, row.bike),
+    part: promise.map(made => part(state, made.part)),
+    need: promise.map(made => part(state, made.need)),
     claimed_by: row.holder.map(holder => state.name_of(holder)),
   }
+}
+
+table task_name(task: Task) -> Str {
+  :inspection => "inspection"
+  :fitting(_) => "fitting"
 }

@@ -3,6 +3,7 @@
 import error
 import server/saved_state { Tx }
 import ./parts { Condition, Spec }
+import ./planning
 import ./queue
 import ./state { Part, State }
 
@@ -32,6 +33,18 @@ pub fn record_inspection(
   }
 
   state.set_stage(job.bike, if frame_is_sound { :in_repair } else { :beyond_repair })
+  planning.replan(edit state, edit tx)
+  job.bike
+}
+
+// The loose part is used up, and its place on the bike is good again.
+pub fn record_fitting(edit state: State, edit tx: Tx, job_id: Str) -> Text {
+  job = queue.finish(edit state, tx, job_id)
+  :fitting(promise) = job.task else fail wrong_task()
+
+  state.parts.remove(promise.part)
+  state.set_condition(promise.need, :good)
+  planning.replan(edit state, edit tx)
   job.bike
 }
 
