@@ -5,6 +5,7 @@ import server/verbs { Verbs }
 import ./access
 import ./parts { Condition, Kind, TypedSizes }
 import ./queue
+import ./state { Label }
 import ./views { JobView }
 import ./work { Finding }
 
@@ -13,6 +14,7 @@ pub fn add_routes(edit router: http.Router<Text>) {
   router.write("POST /jobs/:id/claim", claim_job)
   router.write("POST /jobs/:id/hand-back", hand_back)
   router.write("POST /jobs/:id/inspected", inspected)
+  router.write("POST /jobs/:id/removed", removed)
   router.write("POST /jobs/:id/fitted", fitted)
 }
 
@@ -54,6 +56,15 @@ fn inspected(caller: SignedIn<Text>, request: Request, id: Str, report: Inspecti
     })
 
     bike_id = work.record_inspection(edit state, edit tx, id, report.frame_is_sound, findings)
+    http.json_of(200, views.bike(state, bike_id))
+  })
+}
+
+data Removal is Json { bin: Label }
+
+fn removed(caller: SignedIn<Text>, request: Request, id: Str, report: Removal) -> Response {
+  access.write(request, caller, :volunteers, (state, tx) => {
+    bike_id = work.record_removal(edit state, edit tx, id, report.bin)
     http.json_of(200, views.bike(state, bike_id))
   })
 }

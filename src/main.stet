@@ -11,6 +11,7 @@ import server/members
 import server/saved_state
 import ./accounts
 import ./bikes
+import ./donors
 import ./jobs
 import ./people
 import ./stock
@@ -20,6 +21,7 @@ fn add_routes(edit router: http.Router<Text>) {
   accounts.add_routes(edit router)
   people.add_routes(edit router)
   bikes.add_routes(edit router)
+  donors.add_routes(edit router)
   stock.add_routes(edit router)
   jobs.add_routes(edit router)
   router.health("/healthz", () => true)

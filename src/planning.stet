@@ -26,7 +26,7 @@ pub fn replan(edit state: State, edit tx: Tx) {
 
 fn whole_bike_jobs(state: State) -> List<Job> {
   var jobs = List<Job>()
-  for id, bike in state.bikes.all_by(it => it.here).to_map() {
+  for (id, bike) in state.bikes_here() {
     if bike.stage == :awaiting_inspection {
       jobs.push(Job { bike: id, task: :inspection, skill: :inspection })
     }
@@ -36,7 +36,7 @@ fn whole_bike_jobs(state: State) -> List<Job> {
 }
 
 fn repair_jobs(state: State) -> List<Job> {
-  supply = state.loose_parts().filter(((id, _)) => not is_in_hand(state, id))
+  supply = available_parts(state)
   offers = supply.map(((_, part)) => Offer { spec: part.spec, is_loose: part.place is :in_bin(_) })
   var offer_of = Map<Text, Int>()
   for at, (id, _) in supply { offer_of[id] = at }
@@ -44,7 +44,7 @@ fn repair_jobs(state: State) -> List<Job> {
   var need_ids = List<Text>(), needs = List<Need>()
   for bike in bikes_to_repair(state) {
     for (id, part) in state.needs_of(bike) {
-      if is_in_hand(state, id) { continue }
+      if state.is_in_hand(id) { continue }
       promise = state.job_for(id)?.1.task.promise()
       promised = if promise is some(made) { copy offer_of.get(made.part) } else { none }
       need_ids.push(id)
@@ -61,17 +61,34 @@ fn repair_jobs(state: State) -> List<Job> {
   jobs
 }
 
+// The good parts in the bins and on approved donors, apart from those that someone is working with.
+fn available_parts(state: State) -> List<(Text, Part)> {
+  var supply = state.loose_parts()
+  for (id, bike) in state.bikes_here() {
+    if bike.decision == :donor { supply.append(state.good_parts_of(id)) }
+  }
+
+  supply.retain(((id, _)) => not state.is_in_hand(id))
+  supply
+}
+
 fn job_to_keep(promise: Promise, part: Part, needy_bike: Str) -> Job {
-  Job { bike: needy_bike, task: :fitting(promise), skill: part.spec.kind.skill }
+  skill = part.spec.kind.skill
+  match part.place {
+    :in_bin(_) => Job { bike: needy_bike, task: :fitting(promise), skill }
+    :on_bike(donor) => Job { bike: donor, task: :removal(promise), skill }
+  }
 }
 
 // Those with the fewest needs come first, and then those that have waited longest.
 fn bikes_to_repair(state: State) -> List<Text> {
-  ids = state.bikes.all_by(it => it.here).keys().filter(id => state.bike(id).stage == :in_repair)
-  ids.map(id => (state.needs_of(id).size, id)).sorted().map(((_, id)) => id)
+  needy = state.bikes_here().filter(((_, bike)) => bike.wants_parts())
+  needy.map(((id, _)) => (state.needs_of(id).size, id)).sorted().map(((_, id)) => id)
 }
 
-// Whether someone has claimed the job for this part or need.
-pub fn is_in_hand(state: State, part_id: Str) -> Bool {
-  state.job_for(part_id)?.1.holder is not none
+// Replans after a removal, starting from the promise that the part was removed for.
+pub fn replan_keeping(edit state: State, edit tx: Tx, promise: Promise) {
+  :on_bike(bike) = state.part(promise.need).place else panic("a need is on a bike")
+  state.jobs.insert(tx.new_id(), job_to_keep(promise, state.part(promise.part), bike))
+  replan(edit state, edit tx)
 }

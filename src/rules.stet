@@ -2,7 +2,7 @@
 // saves nothing. Routes refuse such requests first, so these are for the day that one has a bug.
 import server/saved_state { Tx }
 import ./parts
-import ./state { Promise, State }
+import ./state { Job, Promise, State }
 
 pub fn check(before: State, after: State, edit tx: Tx) {
   // A new table won't compile until it's listed here.
@@ -10,6 +10,7 @@ pub fn check(before: State, after: State, edit tx: Tx) {
   check_people(before, after, edit tx)
   check_holders(before, after, edit tx)
   check_promises(before, after, edit tx)
+  check_stripping(before, after, edit tx)
 }
 
 fn check_people(before: State, after: State, edit tx: Tx) {
@@ -70,4 +71,58 @@ fn can_be_kept(state: State, promise: Promise?) -> Bool {
     and part.condition == :good
     and need.condition != :good
     and parts.fits(part.spec, need.spec)
+}
+
+fn check_stripping(before: State, after: State, edit tx: Tx) {
+  is_coordinator = before.role_of(tx.user_id) == :coordinator
+  is_approved = after.bikes.all_changes(before.bikes, (_, was, now) => {
+    is_coordinator or (was?.decision else :undecided) == (now?.decision else :undecided)
+  })
+
+  tx.guard_rule("only a coordinator decides that a bike is a donor", is_approved)
+
+  is_sent_to_donor = after.jobs.all_changes(before.jobs, (_, _, now) => {
+    job = now else return true
+    takes_only_what_it_may(after, job)
+  })
+    and after.bikes.all_changes(before.bikes, (id, _, _) => {
+      after.jobs_on(id).all(((_, job)) => takes_only_what_it_may(after, job))
+    })
+
+  tx.guard_rule("no job takes a part off a bike that isn't a donor", is_sent_to_donor)
+
+  is_taken_from_donor = after.parts.all_changes(before.parts, (_, was, now) => {
+    part = was else return true
+    :on_bike(bike_id) = part.place else return true
+    changed = now else return is_coordinator
+    changed.place == part.place
+      and (changed.condition != :missing
+        or part.condition == :missing
+        or before.bikes.get(bike_id)?.decision == :donor)
+  })
+
+  tx.guard_rule("a part comes off a bike only if it's a donor", is_taken_from_donor)
+
+  uses_bins_first = after.jobs.all_changes(before.jobs, (_, _, now) => {
+    job = now else return true
+    :removal(promise) = job.task else return true
+    job.holder is none or not has_spare_for(after, promise.need)
+  })
+
+  tx.guard_rule("no removal starts while a spare loose part would do", uses_bins_first)
+}
+
+fn takes_only_what_it_may(state: State, job: Job) -> Bool {
+  match job.task {
+    :removal(promise) => state.parts.get(promise.part)?.place == some(:on_bike(job.bike))
+      and state.bikes.get(job.bike)?.decision == :donor
+    :fitting(promise) => state.parts.get(promise.part)?.place is some(:in_bin(_))
+    :inspection => true
+  }
+}
+
+fn has_spare_for(state: State, need_id: Str) -> Bool {
+  need = state.parts.get(need_id) else return false
+  loose = state.parts.all_with_key(it => it.loose_kind, need.spec.kind.name).to_list()
+  loose.any(((id, part)) => parts.fits(part.spec, need.spec) and state.job_for(id) is none)
 }

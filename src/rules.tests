@@ -1,7 +1,7 @@
 // These break each rule on purpose. The routes never do, so nothing else would notice if a rule
 // were weakened or removed.
 import ./parts { Condition, Measure, Skill, Spec }
-import ./state { Bike, Job, Part, Person, Place, Promise }
+import ./state { Bike, Decision, Job, Part, Person, Place, Promise }
 
 fn chain(speeds: Str, condition: Condition, place: Place) -> Part {
   wanted = Spec { kind: :chain, sizes: [Measure { name: "speeds", value: speeds }] }
@@ -79,4 +79,55 @@ test "a promised part is good, and fits" {
   expect broken(before, "ann", state => state.set_condition("8", :cracked)) == rule
   expect broken(before, "ann", state => state.parts.remove("8")) == rule
   expect broken(before, "ann", state => state.parts.put("8", before.part("9"))) == rule
+}
+
+// Adds Gray, which has a good chain of 8 speeds.
+fn with_gray(decision: Decision) -> State {
+  var state = workshop()
+  state.bikes.put("gray", Bike { label: "gray", stage: :in_repair, decision })
+  state.parts.put("gray chain", chain("8", :good, :on_bike("gray")))
+  state
+}
+
+fn removal() -> Job {
+  promise = Promise { need: "red chain", part: "gray chain" }
+  Job { bike: "gray", task: :removal(promise), skill: :drivetrain }
+}
+
+fn decide_gray(edit state: State, decision: Decision) {
+  expect state.bikes.update("gray", bike => { bike.decision = decision })
+}
+
+test "only a coordinator decides that a bike is a donor" {
+  expect broken(with_gray(:undecided), "cora", state => decide_gray(edit state, :donor)) == ""
+  expect broken(with_gray(:undecided), "ann", state => decide_gray(edit state, :donor))
+    == "only a coordinator decides that a bike is a donor"
+}
+
+test "no job takes a part off a bike that isn't a donor" {
+  rule = "no job takes a part off a bike that isn't a donor"
+  var before = with_gray(:donor)
+  expect broken(before, "ann", state => state.jobs.put("a", removal())) == ""
+  expect broken(with_gray(:undecided), "ann", state => state.jobs.put("a", removal())) == rule
+  expect broken(before, "ann", state => state.jobs.put("a", fitting("red", "gray chain"))) == rule
+  before.jobs.put("a", removal())
+  expect broken(before, "cora", state => decide_gray(edit state, :keeper)) == rule
+}
+
+test "a part comes off a bike only if it's a donor" {
+  rule = "a part comes off a bike only if it's a donor"
+  (donor, keeper) = (with_gray(:donor), with_gray(:keeper))
+  expect broken(donor, "ann", state => state.set_condition("gray chain", :missing)) == ""
+  expect broken(keeper, "ann", state => state.set_condition("gray chain", :missing)) == rule
+  expect broken(keeper, "ann", state => state.parts.put("gray chain", keeper.part("8"))) == rule
+  expect broken(keeper, "ann", state => state.parts.remove("gray chain")) == rule
+}
+
+test "no removal starts while a spare loose part would do" {
+  var before = with_gray(:donor)
+  before.jobs.put("a", removal())
+  expect broken(before, "ann", state => give(edit state, "a", "ann"))
+    == "no removal starts while a spare loose part would do"
+  before.jobs.put("b", fitting("blue", "8"))
+  expect broken(before, "ann", state => give(edit state, "a", "ann")) == ""
 }

@@ -21,7 +21,12 @@ pub type Label = Text
 
 pub type Stage = awaiting_inspection | in_repair | beyond_repair | ready | ridden_out | scrapped
 
-pub data Bike { label: Label, stage: Stage = :awaiting_inspection }
+// What a coordinator has said. An undecided bike is repaired too, but may be proposed as a donor.
+pub type Decision = undecided | keeper | donor
+
+pub data Bike { label: Label, stage: Stage = :awaiting_inspection, decision: Decision = :undecided }
+
+pub fn Bike.wants_parts(self) -> Bool { @stage == :in_repair and @decision != :donor }
 
 pub fn Bike.is_here(self) -> Bool { @stage is not (:ridden_out | :scrapped) }
 
@@ -54,11 +59,11 @@ pub PartIndexes is store.Indexes<Text, Part> {
 pub data Promise { need: Text, part: Text }
 
 // A promise exists only as the job that would keep it.
-pub type Task = inspection | fitting(Promise)
+pub type Task = inspection | removal(Promise) | fitting(Promise)
 
 pub fn Task.promise(self) -> Promise? {
   match self {
-    :fitting(promise) => promise
+    :removal(promise) | :fitting(promise) => promise
     :inspection => none
   }
 }
@@ -137,6 +142,25 @@ pub fn State.needs_of(self, bike_id: Str) -> List<(Text, Part)> {
 // The job whose promise names this part or need.
 pub fn State.job_for(self, part_id: Str) -> (Text, Job)? {
   @jobs.all_with_key(it => it.part, part_id).to_list().pop()
+}
+
+// Whether someone has claimed the job for this part or need.
+pub fn State.is_in_hand(self, part_id: Str) -> Bool { @job_for(part_id)?.1.holder is not none }
+
+// Whether someone has the bike on a stand, or is removing a part for it.
+pub fn State.is_being_worked_on(self, bike_id: Str) -> Bool {
+  @jobs_on(bike_id).any(((_, job)) => job.holder is not none)
+    or @parts_on(bike_id).any(((id, _)) => @is_in_hand(id))
+}
+
+pub fn State.jobs_on(self, bike_id: Str) -> List<(Text, Job)> {
+  @jobs.all_with_key(it => it.bike, bike_id).to_list()
+}
+
+pub fn State.bikes_here(self) -> List<(Text, Bike)> { @bikes.all_by(it => it.here).to_list() }
+
+pub fn State.good_parts_of(self, bike_id: Str) -> List<(Text, Part)> {
+  @parts_on(bike_id).filter(((_, part)) => part.condition == :good)
 }
 
 pub fn State.loose_parts(self) -> List<(Text, Part)> {

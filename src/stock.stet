@@ -57,7 +57,7 @@ fn delete(caller: SignedIn<Text>, request: Request, id: Str) -> Response {
 // For a part that's lost, sold, faulty or wrongly recorded.
 pub fn discard(edit state: State, edit tx: Tx, id: Str) {
   if state.parts.get(id)?.place is not some(:in_bin(_)) { fail error.not_found() }
-  if planning.is_in_hand(state, id) {
+  if state.is_in_hand(id) {
     fail error.conflict("Someone is fitting that part.", "in_use")
   }
 

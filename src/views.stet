@@ -3,17 +3,17 @@
 import format { Flat }
 import json { Json }
 import ./parts { Condition, Kind, Skill }
-import ./state { Job, Stage, State, Task }
+import ./state { Decision, Job, Stage, State, Task }
 
 pub data BikeName is Json { id: Text, label: Text }
 
 pub fn bike_name(state: State, id: Str) -> BikeName { BikeName { id, label: state.bike(id).label } }
 
-pub data BikeSummary is Json { id: Text, label: Text, stage: Stage }
+pub data BikeSummary is Json { id: Text, label: Text, stage: Stage, decision: Decision }
 
 pub fn bike_summary(state: State, id: Str) -> BikeSummary {
   row = state.bike(id)
-  BikeSummary { id, label: row.label, stage: row.stage }
+  BikeSummary { id, label: row.label, stage: row.stage, decision: row.decision }
 }
 
 pub data BikeView is Json { summary: Flat<BikeSummary>, parts: List<PartView>, jobs: List<JobView> }
@@ -22,7 +22,7 @@ pub fn bike(state: State, id: Str) -> BikeView {
   BikeView {
     summary: Flat(bike_summary(state, id)),
     parts: state.parts_on(id).map(((part_id, _)) => part(state, part_id)),
-    jobs: state.jobs.all_with_key(it => it.bike, id).map(row => job(state, row.key(), row.value())),
+    jobs: state.jobs_on(id).map(((job_id, row)) => job(state, job_id, row)),
   }
 }
 
@@ -75,5 +75,6 @@ pub fn job(state: State, id: Str, row: Job) -> JobView {
 
 table task_name(task: Task) -> Str {
   :inspection => "inspection"
+  :removal(_) => "removal"
   :fitting(_) => "fitting"
 }

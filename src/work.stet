@@ -5,7 +5,7 @@ import server/saved_state { Tx }
 import ./parts { Condition, Spec }
 import ./planning
 import ./queue
-import ./state { Part, State }
+import ./state { Label, Part, Promise, State }
 
 // Enough for a tricycle's tires or a tandem's saddles.
 const max_of_a_kind = 4
@@ -34,6 +34,18 @@ pub fn record_inspection(
 
   state.set_stage(job.bike, if frame_is_sound { :in_repair } else { :beyond_repair })
   planning.replan(edit state, edit tx)
+  job.bike
+}
+
+// The part goes into a bin under a new id, and its place on the donor is left empty.
+pub fn record_removal(edit state: State, edit tx: Tx, job_id: Str, bin: Label) -> Text {
+  job = queue.finish(edit state, tx, job_id)
+  :removal(promise) = job.task else fail wrong_task()
+
+  loose_id = tx.new_id()
+  state.parts.insert(loose_id, Part { ..state.part(promise.part), place: :in_bin(bin) })
+  state.set_condition(promise.part, :missing)
+  planning.replan_keeping(edit state, edit tx, Promise { need: promise.need, part: loose_id })
   job.bike
 }
 
