@@ -3,7 +3,7 @@ import json { Json }
 import server/http { Request, Response, SignedIn }
 import server/verbs { Verbs }
 import ./access
-import ./parts { Condition, Kind, TypedSizes }
+import ./parts { Condition, Fault, Kind, TypedSizes }
 import ./queue
 import ./state { Label }
 import ./views { JobView }
@@ -16,6 +16,7 @@ pub fn add_routes(edit router: http.Router<Text>) {
   router.write("POST /jobs/:id/inspected", inspected)
   router.write("POST /jobs/:id/removed", removed)
   router.write("POST /jobs/:id/fitted", fitted)
+  router.write("POST /jobs/:id/faulty", faulty)
 }
 
 data Wanted is http.Query { all: Bool = false }
@@ -72,6 +73,15 @@ fn removed(caller: SignedIn<Text>, request: Request, id: Str, report: Removal) -
 fn fitted(caller: SignedIn<Text>, request: Request, id: Str) -> Response {
   access.write(request, caller, :volunteers, (state, tx) => {
     bike_id = work.record_fitting(edit state, edit tx, id)
+    http.json_of(200, views.bike(state, bike_id))
+  })
+}
+
+data FaultReport is Json { condition: Fault }
+
+fn faulty(caller: SignedIn<Text>, request: Request, id: Str, report: FaultReport) -> Response {
+  access.write(request, caller, :volunteers, (state, tx) => {
+    bike_id = work.record_fault(edit state, edit tx, id, report.condition)
     http.json_of(200, views.bike(state, bike_id))
   })
 }

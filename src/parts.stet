@@ -33,6 +33,13 @@ pub table Kind     | skill: Skill {
 
 pub type Condition = good | worn_out | seized | cracked | missing
 
+// What can turn out to be wrong with a part that was thought to be good.
+pub table Fault | condition: Condition {
+  worn_out      | :worn_out
+  seized        | :seized
+  cracked       | :cracked
+}
+
 // One fitting size, such as a diameter of 27.2. Both halves are name keys, so they can be compared.
 pub data Measure { name: Text, value: Text }
 

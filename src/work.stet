@@ -2,7 +2,7 @@
 // bike that was on the stand.
 import error
 import server/saved_state { Tx }
-import ./parts { Condition, Spec }
+import ./parts { Condition, Fault, Spec }
 import ./planning
 import ./queue
 import ./state { Label, Part, Promise, State }
@@ -56,6 +56,20 @@ pub fn record_fitting(edit state: State, edit tx: Tx, job_id: Str) -> Text {
 
   state.parts.remove(promise.part)
   state.set_condition(promise.need, :good)
+  planning.replan(edit state, edit tx)
+  job.bike
+}
+
+// The promised part is no use. A loose one is thrown away, and one on a donor stays there, marked.
+// Either way it's never offered again, and the need looks for another source.
+pub fn record_fault(edit state: State, edit tx: Tx, job_id: Str, fault: Fault) -> Text {
+  job = queue.finish(edit state, tx, job_id)
+  match job.task {
+    :removal(promise) => state.set_condition(promise.part, fault.condition)
+    :fitting(promise) => state.parts.remove(promise.part)
+    :inspection => fail wrong_task()
+  }
+
   planning.replan(edit state, edit tx)
   job.bike
 }
