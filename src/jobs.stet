@@ -1,4 +1,5 @@
 // The routes by which volunteers find, claim and finish jobs.
+import error
 import json { Json }
 import server/http { Request, Response, SignedIn }
 import server/verbs { Verbs }
@@ -7,7 +8,7 @@ import ./parts { Condition, Fault, Kind, TypedSizes }
 import ./queue
 import ./state { Label }
 import ./views { JobView }
-import ./work { Finding }
+import ./work { CheckResult, FaultyPart, Finding }
 
 pub fn add_routes(edit router: http.Router<Text>) {
   router.read("GET /jobs", list)
@@ -17,6 +18,7 @@ pub fn add_routes(edit router: http.Router<Text>) {
   router.write("POST /jobs/:id/removed", removed)
   router.write("POST /jobs/:id/fitted", fitted)
   router.write("POST /jobs/:id/faulty", faulty)
+  router.write("POST /jobs/:id/checked", checked)
 }
 
 data Wanted is http.Query { all: Bool = false }
@@ -82,6 +84,23 @@ data FaultReport is Json { condition: Fault }
 fn faulty(caller: SignedIn<Text>, request: Request, id: Str, report: FaultReport) -> Response {
   access.write(request, caller, :volunteers, (state, tx) => {
     bike_id = work.record_fault(edit state, edit tx, id, report.condition)
+    http.json_of(200, views.bike(state, bike_id))
+  })
+}
+
+data CheckFault is Json { part: Text, condition: Fault }
+data CheckReport is Json { passed: Bool, faults: List<CheckFault> = [] }
+
+fn checked(caller: SignedIn<Text>, request: Request, id: Str, report: CheckReport) -> Response {
+  access.write(request, caller, :volunteers, (state, tx) => {
+    faults = report.faults.map(found => FaultyPart { id: found.part, fault: found.condition })
+    error.check(
+      not report.passed or faults.is_empty(),
+      "A bike with faults can't pass.",
+      "has_faults",
+    )
+    outcome: CheckResult = if report.passed { :passed } else { :failed(faults) }
+    bike_id = work.record_check(edit state, edit tx, id, outcome)
     http.json_of(200, views.bike(state, bike_id))
   })
 }

@@ -29,6 +29,8 @@ fn whole_bike_jobs(state: State) -> List<Job> {
   for (id, bike) in state.bikes_here() {
     if bike.stage == :awaiting_inspection {
       jobs.push(Job { bike: id, task: :inspection, skill: :inspection })
+    } else if bike.wants_parts() and state.needs_of(id).is_empty() {
+      jobs.push(Job { bike: id, task: :safety_check, skill: :safety_check })
     }
   }
 

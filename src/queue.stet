@@ -4,21 +4,27 @@ import server/saved_state { Tx }
 import ./planning
 import ./state { Job, State }
 
-pub type Refusal = taken | lacks_skill
+pub type Refusal = taken | lacks_skill | own_repair
 
 // Returns why this person can't claim the job, or none if they can.
 pub fn refusal(state: State, person_id: Str, job: Job) -> Refusal? {
-  claim (result is none) == (job.holder is none and state.has_skill(person_id, job.skill))
+  claim (result is none)
+    == (job.holder is none
+      and state.has_skill(person_id, job.skill)
+      and not (job.task is :safety_check and state.has_repaired(person_id, job.bike)))
 
   if not state.has_skill(person_id, job.skill) { return :lacks_skill }
+  if job.task is :safety_check and state.has_repaired(person_id, job.bike) { return :own_repair }
   if job.holder is not none { return :taken }
   none
 }
 
-fn Refusal.error(self) -> error.Error {
+pub fn Refusal.error(self) -> error.Error {
   match self {
     :taken => error.conflict("Someone else has claimed that job.", "taken")
     :lacks_skill => error.forbidden("That job takes a skill that you don't have.", "lacks_skill")
+    :own_repair =>
+      error.forbidden("You worked on that bike, so someone else checks it.", "own_repair")
   }
 }
 
@@ -27,6 +33,12 @@ pub fn claim_job(edit state: State, tx: Tx, id: Str) -> Job {
   var job = error.found(state.jobs.get(id))
   if job.holder == some(tx.user_id) { return job }
   if refusal(state, tx.user_id, job) is some(reason) { fail reason.error() }
+
+  if job.task.promise() is not none {
+    var bike = state.bike(job.bike)
+    bike.repairers.push_unique(tx.user_id)
+    state.bikes.put(job.bike, bike)
+  }
 
   job.holder = tx.user_id
   state.jobs.put(id, job)

@@ -11,6 +11,7 @@ pub fn check(before: State, after: State, edit tx: Tx) {
   check_holders(before, after, edit tx)
   check_promises(before, after, edit tx)
   check_stripping(before, after, edit tx)
+  check_safety(before, after, edit tx)
 }
 
 fn check_people(before: State, after: State, edit tx: Tx) {
@@ -94,7 +95,7 @@ fn check_stripping(before: State, after: State, edit tx: Tx) {
   is_taken_from_donor = after.parts.all_changes(before.parts, (_, was, now) => {
     part = was else return true
     :on_bike(bike_id) = part.place else return true
-    changed = now else return is_coordinator
+    changed = now else return before.bikes.get(bike_id)?.stage == :awaiting_inspection
     changed.place == part.place
       and (changed.condition != :missing
         or part.condition == :missing
@@ -117,7 +118,7 @@ fn takes_only_what_it_may(state: State, job: Job) -> Bool {
     :removal(promise) => state.parts.get(promise.part)?.place == some(:on_bike(job.bike))
       and state.bikes.get(job.bike)?.decision == :donor
     :fitting(promise) => state.parts.get(promise.part)?.place is some(:in_bin(_))
-    :inspection => true
+    :inspection | :safety_check => true
   }
 }
 
@@ -125,4 +126,33 @@ fn has_spare_for(state: State, need_id: Str) -> Bool {
   need = state.parts.get(need_id) else return false
   loose = state.parts.all_with_key(it => it.loose_kind, need.spec.kind.name).to_list()
   loose.any(((id, part)) => parts.fits(part.spec, need.spec) and state.job_for(id) is none)
+}
+
+fn check_safety(before: State, after: State, edit tx: Tx) {
+  is_remembered = after.bikes.all_changes(before.bikes, (id, was, _) => {
+    bike = was else return true
+    bike.repairers.all(person_id => after.has_repaired(person_id, id))
+  })
+    and after.jobs.all_changes(before.jobs, (_, _, now) => {
+      job = now else return true
+      holder = job.holder else return true
+      job.task.promise() is none or after.has_repaired(holder, job.bike)
+    })
+
+  tx.guard_rule("whoever works on a bike is remembered as its repairer", is_remembered)
+
+  is_independent = after.bikes.all_changes(before.bikes, (id, was, now) => {
+    now?.stage != :ready or was?.stage == :ready or not after.has_repaired(tx.user_id, id)
+  })
+
+  tx.guard_rule("nobody passes a bike that they repaired", is_independent)
+
+  is_checked = after.bikes.all_changes(before.bikes, (id, was, now) => {
+    if now?.stage != :ready or was?.stage == :ready { return true }
+    after.needs_of(id).is_empty()
+      and before.jobs_on(id)
+        .any(((_, job)) => job.task is :safety_check and job.holder == some(tx.user_id))
+  })
+
+  tx.guard_rule("a bike is ready only when it needs nothing and its checker says so", is_checked)
 }

@@ -126,8 +126,48 @@ test "a part comes off a bike only if it's a donor" {
 test "no removal starts while a spare loose part would do" {
   var before = with_gray(:donor)
   before.jobs.put("a", removal())
+  expect before.bikes.update("gray", bike => bike.repairers.push("ann"))
   expect broken(before, "ann", state => give(edit state, "a", "ann"))
     == "no removal starts while a spare loose part would do"
   before.jobs.put("b", fitting("blue", "8"))
   expect broken(before, "ann", state => give(edit state, "a", "ann")) == ""
+}
+
+// Ann has fitted Red's chain, and `checker` holds its safety check.
+fn with_check(checker: Str) -> State {
+  var state = workshop()
+  state.bikes.put("red", Bike { label: "red", stage: :in_repair, repairers: ["ann"] })
+  state.set_condition("red chain", :good)
+  state.jobs.put("a", Job {
+    bike: "red",
+    task: :safety_check,
+    skill: :safety_check,
+    holder: checker,
+  })
+
+  state
+}
+
+fn pass_red(edit state: State) { state.set_stage("red", :ready) }
+
+test "whoever works on a bike is remembered as its repairer" {
+  rule = "whoever works on a bike is remembered as its repairer"
+  var before = workshop()
+  before.jobs.put("a", fitting("red", "8"))
+  expect broken(before, "ann", state => give(edit state, "a", "ann")) == rule
+  expect broken(with_check("bo"), "ann", state => state.bikes.put("red", before.bike("red")))
+    == rule
+}
+
+test "nobody passes a bike that they repaired" {
+  expect broken(with_check("bo"), "bo", pass_red) == ""
+  expect broken(with_check("ann"), "ann", pass_red) == "nobody passes a bike that they repaired"
+}
+
+test "a bike is ready only when it needs nothing and its checker says so" {
+  rule = "a bike is ready only when it needs nothing and its checker says so"
+  var before = with_check("bo")
+  expect broken(before, "cora", pass_red) == rule
+  before.set_condition("red chain", :cracked)
+  expect broken(before, "bo", pass_red) == rule
 }

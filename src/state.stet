@@ -24,7 +24,14 @@ pub type Stage = awaiting_inspection | in_repair | beyond_repair | ready | ridde
 // What a coordinator has said. An undecided bike is repaired too, but may be proposed as a donor.
 pub type Decision = undecided | keeper | donor
 
-pub data Bike { label: Label, stage: Stage = :awaiting_inspection, decision: Decision = :undecided }
+pub data Bike {
+  label: Label,
+  stage: Stage = :awaiting_inspection,
+  decision: Decision = :undecided,
+  // Everyone who has claimed a removal or a fitting on it. Someone who handed the job back may have
+  // done half of it, so nobody is ever taken off this list.
+  repairers: List<Text> = [],
+}
 
 pub fn Bike.wants_parts(self) -> Bool { @stage == :in_repair and @decision != :donor }
 
@@ -59,12 +66,12 @@ pub PartIndexes is store.Indexes<Text, Part> {
 pub data Promise { need: Text, part: Text }
 
 // A promise exists only as the job that would keep it.
-pub type Task = inspection | removal(Promise) | fitting(Promise)
+pub type Task = inspection | removal(Promise) | fitting(Promise) | safety_check
 
 pub fn Task.promise(self) -> Promise? {
   match self {
     :removal(promise) | :fitting(promise) => promise
-    :inspection => none
+    :inspection | :safety_check => none
   }
 }
 
@@ -165,6 +172,12 @@ pub fn State.good_parts_of(self, bike_id: Str) -> List<(Text, Part)> {
 
 pub fn State.loose_parts(self) -> List<(Text, Part)> {
   @parts.all_by(it => it.loose_kind).to_list()
+}
+
+pub fn State.has_repaired(self, person_id: Str, bike_id: Str) -> Bool {
+  claim result == (@bikes.get(bike_id) is some(bike) and bike.repairers.has(person_id))
+
+  @bikes.get(bike_id)?.repairers.has(person_id) else false
 }
 
 pub fn State.set_stage(edit self, bike_id: Str, stage: Stage) {

@@ -74,7 +74,8 @@ pub fn job(state: State, id: Str, row: Job) -> JobView {
 }
 
 table task_name(task: Task) -> Str {
-  :inspection => "inspection"
-  :removal(_) => "removal"
-  :fitting(_) => "fitting"
+  :inspection   => "inspection"
+  :removal(_)   => "removal"
+  :fitting(_)   => "fitting"
+  :safety_check => "safety_check"
 }

@@ -28,6 +28,7 @@ pub fn record_inspection(
     }
   }
 
+  for (id, _) in state.parts_on(job.bike) { state.parts.remove(id) }  // from an earlier inspection
   for Finding { spec, condition } in findings {
     state.parts.insert(tx.new_id(), Part { spec, condition, place: :on_bike(job.bike) })
   }
@@ -67,7 +68,32 @@ pub fn record_fault(edit state: State, edit tx: Tx, job_id: Str, fault: Fault) -
   match job.task {
     :removal(promise) => state.set_condition(promise.part, fault.condition)
     :fitting(promise) => state.parts.remove(promise.part)
-    :inspection => fail wrong_task()
+    :inspection | :safety_check => fail wrong_task()
+  }
+
+  planning.replan(edit state, edit tx)
+  job.bike
+}
+
+pub data FaultyPart { id: Text, fault: Fault }
+
+// A bike that fails with no part to blame, as for a bent frame, goes back for inspection.
+pub type CheckResult = passed | failed(List<FaultyPart>)
+
+pub fn record_check(edit state: State, edit tx: Tx, job_id: Str, outcome: CheckResult) -> Text {
+  job = queue.finish(edit state, tx, job_id)
+  if job.task is not :safety_check { fail wrong_task() }
+
+  match outcome {
+    :passed => state.set_stage(job.bike, :ready)
+    :failed([]) => state.set_stage(job.bike, :awaiting_inspection)
+    :failed(faulty) => for FaultyPart { id, fault } in faulty {
+      if state.parts.get(id)?.place != some(:on_bike(job.bike)) {
+        fail error.bad_request("A faulty part isn't on that bike.", "wrong_part")
+      }
+
+      state.set_condition(id, fault.condition)
+    }
   }
 
   planning.replan(edit state, edit tx)

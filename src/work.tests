@@ -1,6 +1,6 @@
 import server/scenarios
 import ./helpers {
-  claim_on, crew, decide, donate, inspected_bike, inspection, stocked, with_server,
+  claim_on, crew, decide, donate, inspected_bike, inspection, job_on, stocked, with_server,
 }
 
 test "an inspection records a bike's parts, sizes and condition" with scenarios {
@@ -54,5 +54,55 @@ test "a cracked or seized part sends the need to the next source" with scenarios
 
     expect ann.get("/jobs?all=true").int_at("jobs.size") == 0
     expect ann.get("/bikes/{red}").text_at("parts.0.condition") == "missing"
+  })
+}
+
+test "a finished bike's safety check goes to someone who didn't work on it" with scenarios {
+  with_server(() => {
+    (cora, ann, bo) = crew()
+    cy = helpers.volunteer(cora, "cy", [:inspection, :drivetrain, :safety_check])
+    red = inspected_bike(cy, "Red", ["chain missing"])
+    _ = stocked(cy, "chain")
+    _ = bo.post("{claim_on(bo, red)}/hand-back", "")
+    expect ann.post("{claim_on(ann, red)}/fitted", "").text_at("jobs.0.task") == "safety_check"
+
+    for repairer in [ann, bo] {
+      expect repairer.get("/jobs").int_at("jobs.size") == 0
+      expect repairer.post("{job_on(cy, red)}/claim", "").text_at("error") == "own_repair"
+    }
+
+    passed = cy.post("{claim_on(cy, red)}/checked", `{"passed":true}`)
+    expect passed.text_at("stage") == "ready" and passed.int_at("jobs.size") == 0
+    expect decide(cora, red, "donor").text_at("error") == "wrong_stage"
+  })
+}
+
+fn check_report(passed: Bool, part_id: Str) -> Text {
+  `{"passed":PASSED,"faults":[{"part":"ID","condition":"cracked"}]}`
+    .replace("PASSED", "{passed}")
+    .replace("ID", part_id)
+}
+
+test "a part that fails the check becomes a need" with scenarios {
+  with_server(() => {
+    (_, ann, _) = crew()
+    red = inspected_bike(ann, "Red", ["fork good"])
+    (fork, spare) = (ann.get("/bikes/{red}").text_at("parts.0.id"), stocked(ann, "fork"))
+    path = "{claim_on(ann, red)}/checked"
+    expect ann.post(path, check_report(true, fork)).text_at("error") == "has_faults"
+    expect ann.post(path, check_report(false, spare)).text_at("error") == "wrong_part"
+    failed = ann.post(path, check_report(false, fork))
+    expect failed.text_at("stage") == "in_repair" and failed.text_at("jobs.0.part.id") == spare
+  })
+}
+
+test "a bike that fails with no part to blame is inspected afresh" with scenarios {
+  with_server(() => {
+    (_, ann, _) = crew()
+    red = inspected_bike(ann, "Red", ["fork good"])
+    failed = ann.post("{claim_on(ann, red)}/checked", `{"passed":false}`)
+    expect failed.text_at("stage") == "awaiting_inspection"
+    again = ann.post("{claim_on(ann, red)}/inspected", inspection(["chain seized"]))
+    expect again.int_at("parts.size") == 1 and again.text_at("parts.0.kind") == "chain"
   })
 }
