@@ -6,6 +6,7 @@ import server/saved_state { Tx }
 import server/verbs { Verbs }
 import ./access
 import ./planning
+import ./standing
 import ./state { Bike, Label, State }
 import ./views { BikeSummary, BikeView }
 
@@ -43,7 +44,7 @@ data BikeList is Json { bikes: List<BikeSummary> }
 
 fn list(caller: SignedIn<Text>, request: Request) -> BikeList {
   access.read(request, caller, :volunteers, state => {
-    ids = state.bikes.all_by(it => it.here).keys()
+    ids = standing.closest_first(state)
     BikeList { bikes: ids.map(id => views.bike_summary(state, id)) }
   })
 }

@@ -6,6 +6,7 @@ import server/verbs { Verbs }
 import ./access
 import ./parts { Condition, Fault, Kind, TypedSizes }
 import ./queue
+import ./standing
 import ./state { Label }
 import ./views { JobView }
 import ./work { CheckResult, FaultyPart, Finding }
@@ -27,7 +28,7 @@ data JobList is Json { jobs: List<JobView> }
 // Lists the jobs that the caller holds or could claim, unless they ask for all.
 fn list(caller: SignedIn<Text>, request: Request, wanted: Wanted) -> JobList {
   access.read(request, caller, :volunteers, state => {
-    rows = state.jobs.all().to_list().filter(((_, job)) => {
+    rows = standing.most_useful_first(state).filter(((_, job)) => {
       wanted.all or job.holder == some(caller.id) or queue.refusal(state, caller.id, job) is none
     })
 

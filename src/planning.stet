@@ -90,7 +90,7 @@ fn bikes_to_repair(state: State) -> List<Text> {
 
 // Replans after a removal, starting from the promise that the part was removed for.
 pub fn replan_keeping(edit state: State, edit tx: Tx, promise: Promise) {
-  :on_bike(bike) = state.part(promise.need).place else panic("a need is on a bike")
+  bike = state.bike_needing(promise.need)
   state.jobs.insert(tx.new_id(), job_to_keep(promise, state.part(promise.part), bike))
   replan(edit state, edit tx)
 }

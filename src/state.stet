@@ -134,6 +134,11 @@ pub fn State.part(self, id: Str) -> Part {
   @parts.get(id) else panic("a part outlasts the rows that name it")
 }
 
+pub fn State.bike_needing(self, need_id: Str) -> Text {
+  :on_bike(bike_id) = @part(need_id).place else panic("a need is on a bike")
+  bike_id
+}
+
 pub fn State.name_of(self, person_id: Str) -> Text {
   @people.get(person_id)?.name else panic("a person is never removed")
 }

@@ -3,17 +3,32 @@
 import format { Flat }
 import json { Json }
 import ./parts { Condition, Kind, Skill }
+import ./standing
 import ./state { Decision, Job, Stage, State, Task }
 
 pub data BikeName is Json { id: Text, label: Text }
 
 pub fn bike_name(state: State, id: Str) -> BikeName { BikeName { id, label: state.bike(id).label } }
 
-pub data BikeSummary is Json { id: Text, label: Text, stage: Stage, decision: Decision }
+pub data BikeSummary is Json {
+  id: Text,
+  label: Text,
+  stage: Stage,
+  decision: Decision,
+  needs: Int,
+  shortages: Int,
+}
 
 pub fn bike_summary(state: State, id: Str) -> BikeSummary {
   row = state.bike(id)
-  BikeSummary { id, label: row.label, stage: row.stage, decision: row.decision }
+  BikeSummary {
+    id,
+    label: row.label,
+    stage: row.stage,
+    decision: row.decision,
+    needs: state.needs_of(id).size,
+    shortages: standing.shortages(state, id).size,
+  }
 }
 
 pub data BikeView is Json { summary: Flat<BikeSummary>, parts: List<PartView>, jobs: List<JobView> }
