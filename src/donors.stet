@@ -1,4 +1,4 @@
-// A coordinator's decisions about which bikes to strip.
+// Which bikes to strip: what the service proposes, and what a coordinator decides.
 import error
 import json { Json }
 import server/http { Request, Response, SignedIn }
@@ -6,11 +6,35 @@ import server/saved_state { Tx }
 import server/verbs { Verbs }
 import ./access
 import ./planning
+import ./proposals
 import ./state { Bike, Decision, State }
-import ./views
+import ./views { BikeName, BikeSummary, PartView }
 
 pub fn add_routes(edit router: http.Router<Text>) {
+  router.read("GET /proposals", list_proposals)
   router.write("PUT /bikes/:id/decision", set_decision)
+}
+
+data SupplyView is Json { part: PartView, need: PartView }
+data ProposalView is Json { donor: BikeSummary, supplies: List<SupplyView> }
+data ProposalList is Json { proposals: List<ProposalView>, would_finish: List<BikeName> }
+
+fn list_proposals(caller: SignedIn<Text>, request: Request) -> ProposalList {
+  access.read(request, caller, :coordinators, state => {
+    (proposed, rescued) = proposals.propose(state)
+    ProposalList {
+      proposals: proposed.map(proposal => view(state, proposal)),
+      would_finish: rescued.map(id => views.bike_name(state, id)),
+    }
+  })
+}
+
+fn view(state: State, proposal: proposals.Proposal) -> ProposalView {
+  supplies = proposal.supplies.map(supply => {
+    SupplyView { part: views.part(state, supply.part), need: views.part(state, supply.need) }
+  })
+
+  ProposalView { donor: views.bike_summary(state, proposal.donor), supplies }
 }
 
 data Verdict is Json { decision: Decision }
