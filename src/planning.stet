@@ -64,7 +64,7 @@ fn repair_jobs(state: State) -> List<Job> {
 }
 
 // The good parts in the bins and on approved donors, apart from those that someone is working with.
-fn available_parts(state: State) -> List<(Text, Part)> {
+pub fn available_parts(state: State) -> List<(Text, Part)> {
   var supply = state.loose_parts()
   for (id, bike) in state.bikes_here() {
     if bike.decision == :donor { supply.append(state.good_parts_of(id)) }
@@ -83,7 +83,7 @@ fn job_to_keep(promise: Promise, part: Part, needy_bike: Str) -> Job {
 }
 
 // Those with the fewest needs come first, and then those that have waited longest.
-fn bikes_to_repair(state: State) -> List<Text> {
+pub fn bikes_to_repair(state: State) -> List<Text> {
   needy = state.bikes_here().filter(((_, bike)) => bike.wants_parts())
   needy.map(((id, _)) => (state.needs_of(id).size, id)).sorted().map(((_, id)) => id)
 }

@@ -2,10 +2,11 @@
 // for, and promises nothing until a coordinator approves it.
 //
 // Finding the fewest donors is a set cover, so this is greedy, and starts with the closest bike.
-import ./matching
+import ./matching { Need, Offer }
 import ./parts { Spec }
+import ./planning
 import ./standing
-import ./state { Promise, State }
+import ./state { Part, Promise, State }
 
 pub data Proposal { donor: Text, supplies: List<Promise> }
 
@@ -23,66 +24,91 @@ data Candidate {
 data Shortage { need: Text, options: List<Int> }
 data Pick { need: Text, spare: Int }
 
-// The candidates are in order, closest to riding out first.
-type Search { candidates: List<Candidate>, spares: List<Spare> }
+type Search {
+  candidates: List<Candidate> = [],  // closest to riding out first
+  spares: List<Spare> = [],
+  spare_specs: List<Spec> = [],
+  // Parts in the bins and on approved donors that no finishable bike is counting on. Some are
+  // promised to stuck bikes, but planning gives them to any bike that they would finish.
+  on_hand: List<Offer> = [],
+}
 
-// Returns the proposals, and the bikes whose every shortage they would meet.
+// Returns the proposals, and the bikes that could be finished if they were all approved.
 pub fn propose(state: State) -> (List<Proposal>, List<Text>) {
-  order = standing.closest_first(state)
-  var search = Search { candidates: [], spares: [] }, specs = List<Spec>()
-  for id in order.filter(id => may_propose(state, id)) {
-    for (part_id, part) in state.good_parts_of(id) {
-      search.spares.push(Spare { id: part_id, donor: search.candidates.size })
-      specs.push(part.spec)
-    }
-
-    search.candidates.push(Candidate { id, is_wreck: state.bike(id).stage == :beyond_repair })
-  }
+  stuck = planning.bikes_to_repair(state).filter(id => is_stuck(state, id))
+  var search = Search(state, Set.of(stuck)), rescued = List<Text>()
 
   // A bike that could be repaired is only given up to finish another.
-  var rescued = List<Text>(), still_stuck = List<(Text, List<Shortage>)>()
-  for id in order.filter(id => state.bike(id).wants_parts()) {
-    if search.is_proposed(id) { continue }
-    shortages = shortages_of(state, id, specs)
-    if shortages.is_empty() { continue }
-
-    picks = search.pick(id, shortages, may_give_up_bikes: true)
-    if picks.size == shortages.size {
-      search.commit(picks)
-      for edit candidate in search.candidates {
-        if candidate.id == id { candidate.is_rescued = true }
-      }
-
-      rescued.push(id)
-    } else {
-      still_stuck.push((id, shortages))
-    }
+  for id in stuck {
+    if not search.is_proposed(id) and search.rescue(state, id) { rescued.push(id) }
   }
 
   // The others can have what costs no more bikes.
-  for (id, shortages) in still_stuck {
-    if not search.is_proposed(id) {
-      search.commit(search.pick(id, shortages, may_give_up_bikes: false))
-    }
+  for id in stuck {
+    if search.is_proposed(id) or rescued.has(id) { continue }
+    shortages = search.options_for(standing.shortages(state, id))
+    search.commit(search.pick(id, shortages, may_give_up_bikes: false))
   }
 
   chosen = search.candidates.reversed().filter(candidate => not candidate.supplies.is_empty())
   (chosen.map(donor => Proposal { donor: donor.id, supplies: donor.supplies }), rescued)
 }
 
+fn Search.new(state: State, stuck: Set<Text>) -> Search {
+  var search = Search {}
+  for id in standing.closest_first(state).filter(id => may_propose(state, id)) {
+    for (part_id, part) in state.good_parts_of(id) {
+      search.spares.push(Spare { id: part_id, donor: search.candidates.size })
+      search.spare_specs.push(part.spec)
+    }
+
+    search.candidates.push(Candidate { id, is_wreck: state.bike(id).stage == :beyond_repair })
+  }
+
+  for (id, part) in planning.available_parts(state) {
+    promise = state.job_for(id)?.1.task.promise()
+    if promise is some(made) and not stuck.has(state.bike_needing(made.need)) { continue }
+    search.on_hand.push(Offer { spec: part.spec, is_loose: part.place is :in_bin(_) })
+  }
+
+  search
+}
+
+// Finds parts for all of a bike's needs, starting with those on hand. If it can't, it returns false
+// and changes nothing.
+fn Search.rescue(edit self, state: State, bike_id: Str) -> Bool {
+  needs = state.needs_of(bike_id).filter(((id, _)) => not state.is_in_hand(id))
+  met = matching.assign(needs.map(((_, part)) => Need { spec: part.spec, bike: bike_id }), @on_hand)
+  var unmet = List<(Text, Part)>()
+  for at, need in needs {
+    if met[at] is none { unmet.push(need) }
+  }
+
+  picks = @pick(bike_id, @options_for(unmet), may_give_up_bikes: true)
+  if picks.size < unmet.size { return false }
+
+  @commit(picks)
+  for used in reverse met.filter_map(offer => offer).sorted() { _ = @on_hand.remove(used) }
+  for edit candidate in @candidates {
+    if candidate.id == bike_id { candidate.is_rescued = true }
+  }
+
+  true
+}
+
+fn is_stuck(state: State, id: Str) -> Bool { not standing.shortages(state, id).is_empty() }
+
 // A bike that the bins and the approved donors can finish is never proposed.
 fn may_propose(state: State, id: Str) -> Bool {
   bike = state.bike(id)
-  is_stuck = bike.stage == :in_repair and not standing.shortages(state, id).is_empty()
   bike.decision == :undecided
-    and (bike.stage == :beyond_repair or is_stuck)
+    and (bike.stage == :beyond_repair or (bike.stage == :in_repair and is_stuck(state, id)))
     and not state.is_being_worked_on(id)
 }
 
 // The hardest to meet come first, so that an easy one doesn't take their only part.
-fn shortages_of(state: State, bike_id: Str, spares: [Spec]) -> List<Shortage> {
-  needs = standing.shortages(state, bike_id)
-  options = matching.fitting_parts(needs.map(((_, part)) => part.spec), spares)
+fn Search.options_for(self, needs: [(Text, Part)]) -> List<Shortage> {
+  options = matching.fitting_parts(needs.map(((_, part)) => part.spec), @spare_specs)
   shortages = List.filled_by(needs.size, at => Shortage { need: needs[at].0, options: options[at] })
   shortages.sorted_by(shortage => shortage.options.size)
 }

@@ -68,3 +68,17 @@ test "only a wreck is proposed for a bike that would still be stuck" with scenar
     expect advice(cora) == "Wreck for "
   })
 }
+
+test "a loose part that's promised to a stuck bike counts before any donor" with scenarios {
+  with_server(() => {
+    (cora, ann, _) = crew()
+    _ = stocked(ann, "chain")
+    gray = inspected_bike(ann, "Gray", ["chain missing", "fork cracked", "saddle good"])
+    red = inspected_bike(ann, "Red", ["chain missing", "saddle missing"])
+    expect ann.get("/jobs").text_at("jobs.0.bike.label") == "Gray"
+    expect advice(cora) == "Gray for Red"
+    expect cora.get("/proposals").int_at("proposals.0.supplies.size") == 1
+    _ = decide(cora, gray, "donor")
+    expect ann.get("/bikes/{red}").int_at("shortages") == 0
+  })
+}
