@@ -7,7 +7,7 @@ import server/verbs { Verbs }
 import ./access
 import ./planning
 import ./standing
-import ./state { Bike, Label, State }
+import ./state { Bike, Label, Stage, State }
 import ./views { BikeSummary, BikeView }
 
 // Five times what the workshop has today. Bikes that have left don't count.
@@ -17,6 +17,9 @@ pub fn add_routes(edit router: http.Router<Text>) {
   router.write("POST /bikes", add)
   router.read("GET /bikes", list)
   router.read("GET /bikes/:id", show)
+  router.write("POST /bikes/:id/reinspect", reinspect)
+  router.write("POST /bikes/:id/ride-out", ride_out)
+  router.write("POST /bikes/:id/scrap", scrap)
 }
 
 data NewBike is Json { label: Label }
@@ -54,4 +57,48 @@ fn show(caller: SignedIn<Text>, request: Request, id: Str) -> BikeView {
     _ = error.found(state.bikes.get(id))
     views.bike(state, id)
   })
+}
+
+fn reinspect(caller: SignedIn<Text>, request: Request, id: Str) -> Response {
+  answer_move(caller, request, id, :reinspect)
+}
+
+fn ride_out(caller: SignedIn<Text>, request: Request, id: Str) -> Response {
+  answer_move(caller, request, id, :ride_out)
+}
+
+fn scrap(caller: SignedIn<Text>, request: Request, id: Str) -> Response {
+  answer_move(caller, request, id, :scrap)
+}
+
+fn answer_move(caller: SignedIn<Text>, request: Request, id: Str, move: Move) -> Response {
+  access.write(request, caller, :coordinators, (state, tx) => {
+    move_bike(edit state, edit tx, id, move)
+    http.json_of(200, views.bike(state, id))
+  })
+}
+
+// The ways in which a coordinator can change a bike's stage. A new inspection is how a wrong record
+// gets corrected.
+pub table Move | to: Stage {
+  reinspect    | :awaiting_inspection
+  ride_out     | :ridden_out
+  scrap        | :scrapped
+}
+
+// A bike that leaves takes its parts with it.
+pub fn move_bike(edit state: State, edit tx: Tx, id: Str, move: Move) {
+  bike = error.found(state.bikes.get(id))
+  if not bike.is_here() { fail error.conflict("That bike has left.", "wrong_stage") }
+  if move == :ride_out and bike.stage != :ready {
+    fail error.conflict("That bike hasn't passed its safety check.", "wrong_stage")
+  }
+
+  if state.is_being_worked_on(id) {
+    fail error.conflict("Someone is working on that bike.", "in_use")
+  }
+
+  state.set_stage(id, move.to)
+  if move != :reinspect { state.forget_parts(id) }
+  planning.replan(edit state, edit tx)
 }

@@ -1,5 +1,7 @@
 import server/scenarios
-import ./helpers { donate, join, log_in, with_server }
+import ./helpers {
+  claim_on, crew, decide, donate, inspected_bike, inspection, join, log_in, stocked, with_server,
+}
 
 test "a donated bike waits for an inspection" with scenarios {
   with_server(() => {
@@ -18,4 +20,47 @@ test "the workshop holds 200 bikes" {
   var state = State {}, tx = saved_state.fake_tx("ann", Moment.epoch())
   for _ in 0..200 { _ = take_in(edit state, edit tx, "bike") }
   expect take_in(edit state, edit tx, "bike") fails error.Error { status: 409, .. }
+  move_bike(edit state, edit tx, state.bikes_here()[0].0, :scrap)
+  _ = take_in(edit state, edit tx, "bike")
+}
+
+test "a bike rides out only after its safety check" with scenarios {
+  with_server(() => {
+    (cora, ann, _) = crew()
+    red = inspected_bike(ann, "Red", ["chain good"])
+    expect cora.post("/bikes/{red}/ride-out", "").text_at("error") == "wrong_stage"
+    _ = ann.post("{claim_on(ann, red)}/checked", `{"passed":true}`)
+    expect ann.post("/bikes/{red}/ride-out", "").status() == 403
+    expect cora.post("/bikes/{red}/ride-out", "").text_at("stage") == "ridden_out"
+    expect cora.get("/bikes").int_at("bikes.size") == 0
+    expect cora.post("/bikes/{red}/reinspect", "").text_at("error") == "wrong_stage"
+  })
+}
+
+test "scrapping a bike frees what was promised to it, but not from under a volunteer"
+    with scenarios {
+  with_server(() => {
+    (cora, ann, _) = crew()
+    _ = stocked(ann, "chain")
+    red = inspected_bike(ann, "Red", ["chain missing"])
+    _ = inspected_bike(ann, "Blue", ["chain missing"])
+    fitting = claim_on(ann, red)
+    expect cora.post("/bikes/{red}/scrap", "").text_at("error") == "in_use"
+    _ = ann.post("{fitting}/hand-back", "")
+    expect cora.post("/bikes/{red}/scrap", "").text_at("stage") == "scrapped"
+    expect ann.get("/jobs").text_at("jobs.0.bike.label") == "Blue"
+  })
+}
+
+test "a donor gives nothing while it waits to be inspected again" with scenarios {
+  with_server(() => {
+    (cora, ann, _) = crew()
+    _ = inspected_bike(ann, "Red", ["chain s=8 missing"])
+    gray = inspected_bike(ann, "Gray", ["chain s=8 good"], frame_is_sound: false)
+    _ = decide(cora, gray, "donor")
+    waiting = cora.post("/bikes/{gray}/reinspect", "")
+    expect waiting.int_at("jobs.size") == 1 and waiting.text_at("jobs.0.task") == "inspection"
+    again = ann.post("{claim_on(ann, gray)}/inspected", inspection(["chain s=8 good"], false))
+    expect again.text_at("jobs.0.task") == "removal"
+  })
 }

@@ -67,7 +67,7 @@ fn repair_jobs(state: State) -> List<Job> {
 pub fn available_parts(state: State) -> List<(Text, Part)> {
   var supply = state.loose_parts()
   for (id, bike) in state.bikes_here() {
-    if bike.decision == :donor { supply.append(state.good_parts_of(id)) }
+    if bike.gives_parts() { supply.append(state.good_parts_of(id)) }
   }
 
   supply.retain(((id, _)) => not state.is_in_hand(id))

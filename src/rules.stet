@@ -95,7 +95,10 @@ fn check_stripping(before: State, after: State, edit tx: Tx) {
   is_taken_from_donor = after.parts.all_changes(before.parts, (_, was, now) => {
     part = was else return true
     :on_bike(bike_id) = part.place else return true
-    changed = now else return before.bikes.get(bike_id)?.stage == :awaiting_inspection
+    changed = now
+      else return before.bikes.get(bike_id)?.stage == :awaiting_inspection
+        or (is_coordinator and after.bikes.get(bike_id)?.is_here() == false)
+
     changed.place == part.place
       and (changed.condition != :missing
         or part.condition == :missing
@@ -155,4 +158,10 @@ fn check_safety(before: State, after: State, edit tx: Tx) {
   })
 
   tx.guard_rule("a bike is ready only when it needs nothing and its checker says so", is_checked)
+
+  was_ready = after.bikes.all_changes(before.bikes, (_, was, now) => {
+    now?.stage != :ridden_out or was?.stage is some(:ready | :ridden_out)
+  })
+
+  tx.guard_rule("only a ready bike rides out", was_ready)
 }

@@ -171,3 +171,11 @@ test "a bike is ready only when it needs nothing and its checker says so" {
   before.set_condition("red chain", :cracked)
   expect broken(before, "bo", pass_red) == rule
 }
+
+test "only a ready bike rides out" {
+  var before = with_check("bo")
+  expect broken(before, "cora", state => state.set_stage("red", :ridden_out))
+    == "only a ready bike rides out"
+  pass_red(edit before)
+  expect broken(before, "cora", state => state.set_stage("red", :ridden_out)) == ""
+}

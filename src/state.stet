@@ -33,6 +33,11 @@ pub data Bike {
   repairers: List<Text> = [],
 }
 
+// A donor that's waiting for a new inspection gives nothing, since its record is in doubt.
+pub fn Bike.gives_parts(self) -> Bool {
+  @decision == :donor and @stage is (:in_repair | :beyond_repair)
+}
+
 pub fn Bike.wants_parts(self) -> Bool { @stage == :in_repair and @decision != :donor }
 
 pub fn Bike.is_here(self) -> Bool { @stage is not (:ridden_out | :scrapped) }
@@ -191,4 +196,8 @@ pub fn State.set_stage(edit self, bike_id: Str, stage: Stage) {
 
 pub fn State.set_condition(edit self, part_id: Str, condition: Condition) {
   @parts.put(part_id, Part { ..@part(part_id), condition })
+}
+
+pub fn State.forget_parts(edit self, bike_id: Str) {
+  for (id, _) in @parts_on(bike_id) { @parts.remove(id) }
 }

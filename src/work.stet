@@ -28,7 +28,7 @@ pub fn record_inspection(
     }
   }
 
-  for (id, _) in state.parts_on(job.bike) { state.parts.remove(id) }  // from an earlier inspection
+  state.forget_parts(job.bike)  // from an earlier inspection
   for Finding { spec, condition } in findings {
     state.parts.insert(tx.new_id(), Part { spec, condition, place: :on_bike(job.bike) })
   }
