@@ -31,6 +31,7 @@ pub data Bike {
   // Everyone who has claimed a removal or a fitting on it. Someone who handed the job back may have
   // done half of it, so nobody is ever taken off this list.
   repairers: List<Text> = [],
+  passed_by: Text? = none,  // who last passed it at a safety check
 }
 
 // A donor that's waiting for a new inspection gives nothing, since its record is in doubt.

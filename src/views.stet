@@ -4,7 +4,7 @@ import format { Flat }
 import json { Json }
 import ./parts { Condition, Kind, Skill }
 import ./standing
-import ./state { Decision, Job, Stage, State, Task }
+import ./state { Bike, Decision, Job, Stage, State, Task }
 
 pub data BikeName is Json { id: Text, label: Text }
 
@@ -31,11 +31,24 @@ pub fn bike_summary(state: State, id: Str) -> BikeSummary {
   }
 }
 
-pub data BikeView is Json { summary: Flat<BikeSummary>, parts: List<PartView>, jobs: List<JobView> }
+pub data BikeView is Json {
+  summary: Flat<BikeSummary>,
+  repaired_by: List<Text>,
+  passed_by: Text?,
+  parts: List<PartView>,
+  jobs: List<JobView>,
+}
 
 pub fn bike(state: State, id: Str) -> BikeView {
+  Bike { repairers, passed_by, stage, .. } = state.bike(id)
   BikeView {
     summary: Flat(bike_summary(state, id)),
+    repaired_by: repairers.map(person_id => state.name_of(person_id)),
+    passed_by: if stage is (:ready | :ridden_out) {
+      passed_by.map(person_id => state.name_of(person_id))
+    } else {
+      none
+    },
     parts: state.parts_on(id).map(((part_id, _)) => part(state, part_id)),
     jobs: state.jobs_on(id).map(((job_id, row)) => job(state, job_id, row)),
   }

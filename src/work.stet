@@ -5,7 +5,7 @@ import server/saved_state { Tx }
 import ./parts { Condition, Fault, Spec }
 import ./planning
 import ./queue
-import ./state { Label, Part, Promise, State }
+import ./state { Bike, Label, Part, Promise, State }
 
 // Enough for a tricycle's tires or a tandem's saddles.
 const max_of_a_kind = 4
@@ -85,7 +85,11 @@ pub fn record_check(edit state: State, edit tx: Tx, job_id: Str, outcome: CheckR
   if job.task is not :safety_check { fail wrong_task() }
 
   match outcome {
-    :passed => state.set_stage(job.bike, :ready)
+    :passed => state.bikes.put(job.bike, Bike {
+      ..state.bike(job.bike),
+      stage: :ready,
+      passed_by: tx.user_id,
+    })
     :failed([]) => state.set_stage(job.bike, :awaiting_inspection)
     :failed(faulty) => for FaultyPart { id, fault } in faulty {
       if state.parts.get(id)?.place != some(:on_bike(job.bike)) {

@@ -73,6 +73,7 @@ test "a finished bike's safety check goes to someone who didn't work on it" with
 
     passed = cy.post("{claim_on(cy, red)}/checked", `{"passed":true}`)
     expect passed.text_at("stage") == "ready" and passed.int_at("jobs.size") == 0
+    expect passed.json_at("repaired_by") == `["bo","ann"]` and passed.text_at("passed_by") == "cy"
     expect decide(cora, red, "donor").text_at("error") == "wrong_stage"
   })
 }
