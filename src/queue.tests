@@ -1,0 +1,236 @@
+// Runs a small, busy workshop at random. After each step it tests the spec's rules against the
+// whole state, and against a diary that's kept apart from the code's own records.
+import random
+import ./bikes { Move }
+import ./donors
+import ./parts { Condition, Fault, Kind, Measure, Skill, Spec }
+import ./people
+import ./proposals
+import ./state { Decision, Part, Person }
+import ./stock
+import ./work { FaultyPart, Finding }
+
+const volunteers: List<Text> = ["ann", "bo", "cy"]
+
+type Diary {
+  approved: Set<Text> = Set(),
+  repairs: Set<(Text, Text)> = Set(),  // who, and which bike
+  passed: Set<Text> = Set(),
+  good_parts: Int = 0,  // on bikes and in bins together
+}
+
+// Two kinds and two sizes, so that bikes compete for parts.
+fn any_spec(edit rng: random.Rng) -> Spec {
+  var sizes = List<Measure>()
+  for name in ["a", "b"] {
+    if rng.below(2) == 0 { sizes.push(Measure { name, value: "{rng.below(4) / 3}" }) }
+  }
+
+  Spec { kind: [Kind.chain, Kind.saddle][rng.below(2)], sizes }
+}
+
+fn good_on(state: State, bike: Str) -> Int {
+  state.parts.all().values().count(part => part.place == :on_bike(bike) and part.condition == :good)
+}
+
+fn do_job(edit state: State, edit diary: Diary, edit tx: Tx, edit rng: random.Rng, id: Str) {
+  job = state.jobs.get(id) else panic("it was just chosen")
+  if job.task is (:removal(_) | :fitting(_)) and rng.below(5) == 0 {
+    _ = work.record_fault(edit state, edit tx, id, Fault.all[rng.below(3)])
+    diary.good_parts -= 1
+    return
+  }
+
+  match job.task {
+    :inspection => {
+      var findings = List<Finding>()
+      for _ in 0..rng.below(5) {
+        condition = if rng.below(2) == 0 { Condition.good } else { Condition.all[1 + rng.below(4)] }
+        findings.push(Finding { spec: any_spec(edit rng), condition })
+      }
+
+      diary.good_parts += findings.count(found => found.condition == :good)
+        - good_on(state, job.bike)
+      _ = work.record_inspection(edit state, edit tx, id, rng.below(5) > 0, findings)
+    }
+    :removal(_) => {
+      _ = work.record_removal(edit state, edit tx, id, "bin")
+      expect diary.approved.has(job.bike)
+    }
+    :fitting(_) => _ = work.record_fitting(edit state, edit tx, id)
+    :safety_check => if rng.below(3) == 0 and state.parts_on(job.bike).first() is some((part, _)) {
+      _ = work.record_check(edit state, edit tx, id, :failed([
+        FaultyPart { id: part, fault: :cracked },
+      ]))
+      diary.good_parts -= 1
+    } else {
+      _ = work.record_check(edit state, edit tx, id, :passed)
+      expect not diary.repairs.has((tx.user_id, job.bike))
+      diary.passed.add(job.bike)
+    }
+  }
+}
+
+fn volunteer_step(edit state: State, edit diary: Diary, edit tx: Tx, edit rng: random.Rng) {
+  match rng.below(12) {
+    0 => _ = bikes.take_in(edit state, edit tx, "bike")
+    1 => {
+      _ = stock.shelve(edit state, edit tx, any_spec(edit rng), "bin")
+      diary.good_parts += 1
+    }
+    2 => {
+      ids = state.parts.all().keys()
+      stock.discard(edit state, edit tx, rng.choice(ids) else return)
+      diary.good_parts -= 1
+    }
+    else => {
+      jobs = state.jobs.all().to_list()
+      (id, job) = rng.choice(jobs) else return
+      if job.holder is none {
+        _ = claim_job(edit state, tx, id)
+        if job.task is (:removal(_) | :fitting(_)) { diary.repairs.add((tx.user_id, job.bike)) }
+      } else if rng.below(8) == 0 {
+        hand_back(edit state, edit tx, id)
+      } else {
+        do_job(edit state, edit diary, edit tx, edit rng, id)
+      }
+    }
+  }
+}
+
+fn coordinator_step(edit state: State, edit diary: Diary, edit tx: Tx, edit rng: random.Rng) {
+  ids = state.bikes.all().keys()
+  bike = rng.choice(ids) else return
+  match rng.below(6) {
+    0 => {
+      skills = if rng.below(4) == 0 {
+        [Skill.inspection, Skill.general]
+      } else {
+        copy Skill.all[..]
+      }
+
+      _ = people.set_role(edit state, edit tx, volunteers[rng.below(3)], :volunteer, skills)
+    }
+    1 => {
+      move = Move.all[rng.below(3)]
+      if move != :reinspect { diary.good_parts -= good_on(state, bike) }
+      bikes.move_bike(edit state, edit tx, bike, move)
+      expect diary.passed.swap_remove(bike) or move != :ride_out
+    }
+    2 | 3 => {
+      decision = Decision.all[rng.below(3)]
+      donors.decide(edit state, edit tx, bike, decision)
+      if decision == :donor { diary.approved.add(bike) } else { diary.approved.swap_remove(bike) }
+    }
+    else => for proposal in proposals.propose(state).0 {
+      donors.decide(edit state, edit tx, proposal.donor, :donor) catch _ {
+        panic("a proposal can be approved")
+      }
+
+      diary.approved.add(proposal.donor)
+    }
+  }
+}
+
+fn would_do(part: Part, need: Part) -> Bool {
+  measured = Map.of(part.spec.sizes, size => (size.name, size.value))
+  part.condition == :good
+    and part.spec.kind == need.spec.kind
+    and need.spec.sizes.all(size => measured.get(size.name) == some(size.value))
+}
+
+fn expect_sound(state: State, diary: Diary) {
+  (all_parts, jobs) = (state.parts.all().to_map(), state.jobs.all().values())
+  expect all_parts.count((_, part) => part.condition == :good) == diary.good_parts
+
+  var promised = Set<Text>()
+  for job in jobs {
+    if job.holder is some(holder) {
+      expect state.people.get(holder)?.skills.has(job.skill) == true
+    }
+
+    promise = job.task.promise() else continue
+    expect promised.add(promise.part) and promised.add(promise.need)
+    expect would_do(state.part(promise.part), state.part(promise.need))
+    if state.part(promise.part).place is :on_bike(donor) { expect diary.approved.has(donor) }
+  }
+
+  // No part sits idle that would meet a need, or that would save a removal.
+  for id, part in all_parts {
+    if promised.has(id) { continue }
+    if part.place is :on_bike(bike)
+        and not (diary.approved.has(bike) and state.bike(bike).stage != :awaiting_inspection) {
+      continue
+    }
+
+    for need_id, need in all_parts {
+      :on_bike(needy) = need.place else continue
+      if need.condition == :good or not would_do(part, need) { continue }
+      if state.bike(needy).stage == :in_repair and not diary.approved.has(needy) {
+        expect promised.has(need_id)
+      }
+
+      if part.place is :in_bin(_) {
+        expect not jobs.any(
+          job => job.holder is none and job.task is :removal(made) and made.need == need_id
+        )
+      }
+    }
+  }
+
+  for id, bike in state.bikes.all().to_map() {
+    is_whole =
+      not all_parts.any((_, part) => part.place == :on_bike(id) and part.condition != :good)
+    is_finished = bike.stage == :in_repair and is_whole and not diary.approved.has(id)
+    expect jobs.count(job => job.bike == id and job.task is :safety_check)
+      == if is_finished { 1 } else { 0 }
+    expect (bike.stage == :ready) == diary.passed.has(id)
+    expect is_whole or bike.stage != :ready
+  }
+}
+
+fn expect_sound_proposals(state: State) {
+  (proposed, rescued) = proposals.propose(state)
+  var named = Set<Text>()
+  for proposal in proposed {
+    expect state.bike(proposal.donor).decision == :undecided and not rescued.has(proposal.donor)
+    for supply in proposal.supplies {
+      expect named.add(supply.part) and named.add(supply.need)
+      expect state.part(supply.part).place == :on_bike(proposal.donor)
+      expect would_do(state.part(supply.part), state.part(supply.need))
+      expect not proposed.any(other => state.part(supply.need).place == :on_bike(other.donor))
+    }
+  }
+}
+
+test "the rules hold whatever people do" (seed: u64) {
+  set_time_limit(120s)
+  var state = State {}, diary = Diary {}, rng = random.new(seed)
+  state.people.put("cora", Person { name: "cora", role: :coordinator })
+  for name in volunteers {
+    state.people.put(name, Person { name, role: :volunteer, skills: copy Skill.all[..] })
+  }
+
+  for step in 0..300 {
+    who = if rng.below(8) == 0 { "cora" } else { volunteers[rng.below(3)] }
+    var after = copy state, later = copy diary
+    var tx = saved_state.fake_tx(who, Moment.from_seconds(step))
+    {
+      if who == "cora" {
+        coordinator_step(edit after, edit later, edit tx, edit rng)
+      } else {
+        volunteer_step(edit after, edit later, edit tx, edit rng)
+      }
+    } catch e {
+      expect e.status is (403 | 404 | 409)
+      continue  // The store discards a change that's refused.
+    }
+
+    saved_state.run_rules(state, after, edit tx)
+    expect tx.broken_rule?.text() == none
+    state = after
+    diary = later
+    expect_sound(state, diary)
+    expect_sound_proposals(state)
+  }
+}
