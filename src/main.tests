@@ -1,0 +1,100 @@
+// Tests of the whole server: races, crashes, who may use each route, and generated requests.
+import tasks
+import server/access_test { Customer }
+import server/request_search
+import server/scenarios { Reply, TestClient }
+import ./helpers {
+  claim_on, crew, decide, inspected_bike, job_on, join, log_in, stocked, volunteer, with_server,
+}
+import ./parts { Skill }
+
+test "a claim, new stock and a change of mind may race, and the need keeps one source"
+    with scenarios {
+  with_server(() => {
+    (cora, ann, bo) = crew()
+    _ = inspected_bike(ann, "Red", ["chain missing"])
+    gray = inspected_bike(ann, "Gray", ["chain good"], frame_is_sound: false)
+    _ = decide(cora, gray, "donor")
+    removal = job_on(ann, gray)
+    statuses = simulate(only: [], () => tasks.map_index(3, i => match i {
+      0 => ann.post("{removal}/claim", "").status()
+      1 => decide(cora, gray, "keeper").status()
+      else => bo.post("/stock", `{"kind":"chain","sizes":{},"bin":"A1"}`).status()
+    }))
+
+    jobs = cora.get("/jobs?all=true")
+    expect jobs.int_at("jobs.size") == 1
+    if statuses[0] == 200 {
+      expect statuses == [200, 409, 201] and jobs.text_at("jobs.0.task") == "removal"
+    } else {
+      expect statuses == [404, 200, 201] and jobs.text_at("jobs.0.task") == "fitting"
+    }
+  })
+}
+
+fn report_removal(by: TestClient, job: Str) -> Reply {
+  by.with_header("idempotency-key", "k").post("{job}/removed", `{"bin":"B2"}`)
+}
+
+test "whatever fails during a removal, the part is neither lost nor doubled" with scenarios {
+  with_server(() => {
+    (cora, ann, _) = crew()
+    red = inspected_bike(ann, "Red", ["chain missing"])
+    gray = inspected_bike(ann, "Gray", ["chain good"], frame_is_sound: false)
+    _ = decide(cora, gray, "donor")
+    removal = claim_on(ann, gray)
+    reply = simulate(() => report_removal(ann, removal))
+
+    in_bins = ann.get("/stock").int_at("parts.size")
+    if reply.end is :status(200) { expect in_bins == 1 }
+    expect (in_bins == 0) == (ann.get("/bikes/{gray}").text_at("parts.0.condition") == "good")
+
+    expect report_removal(ann, removal).status() == 200
+    expect ann.get("/stock").int_at("parts.size") == 1
+    expect ann.get("/bikes/{red}").text_at("jobs.0.task") == "fitting"
+  })
+}
+
+// Everyone shares one workshop, so a "customer" here is just a crew. It passes through every kind
+// of job, and leaves some unfinished, to give the two searches below something to work on.
+fn set_up_crew(name: Str) -> Customer {
+  cora = log_in("cora")
+  (ann, bo) = (volunteer(cora, "{name}a", Skill.all), volunteer(cora, "{name}b", Skill.all))
+  outsider = join("{name}c")
+  gray = inspected_bike(ann, name, ["chain of={name} good"; 3], frame_is_sound: false)
+  red = inspected_bike(ann, name, ["chain of={name} missing"])
+  _ = cora.get("/proposals")
+  _ = decide(cora, gray, "donor")
+  _ = ann.post("{claim_on(ann, gray)}/faulty", `{"condition":"seized"}`)
+  _ = ann.post("{claim_on(ann, gray)}/hand-back", "")
+  _ = ann.post("{claim_on(ann, gray)}/removed", `{"bin":"B2"}`)
+  _ = ann.post("{claim_on(ann, red)}/fitted", "")
+  _ = bo.post("{claim_on(bo, red)}/checked", `{"passed":true}`)
+  expect cora.post("/bikes/{red}/ride-out", "").status() == 200
+
+  spare = helpers.donate(ann, name)
+  _ = cora.post("/bikes/{spare}/reinspect", "")
+  _ = cora.post("/bikes/{spare}/scrap", "")
+  _ = ann.delete("/stock/{stocked(ann, "fork")}")
+  _ = stocked(ann, "saddle of={name}")
+  _ = inspected_bike(ann, name, ["chain of={name} missing", "saddle of={name} cracked"])
+  Customer {
+    people: [cora, ann, bo, outsider],
+    refused: [
+      (outsider, "/* except /me /logout /join /login /healthz"),
+      (ann, "GET /people"),
+      (ann, "GET /proposals"),
+      (ann, "POST PUT /bikes/:id/*"),
+    ],
+  }
+}
+
+test "each route refuses those that it isn't for" with scenarios {
+  set_time_limit(5m)
+  access_test.run(with_server, set_up_crew, [:shared("/*")])
+}
+
+test "no sequence of requests breaks a rule" (seed: request_search.Seed) with scenarios {
+  set_time_limit(5m)
+  request_search.run(with_server, seed, set_up_crew)
+}
