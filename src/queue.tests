@@ -111,8 +111,13 @@ fn coordinator_step(edit state: State, edit diary: Diary, edit tx: Tx, edit rng:
 
       _ = people.set_role(edit state, edit tx, volunteers[rng.below(3)], :volunteer, skills)
     }
-    1 => {
-      move = Move.all[rng.below(3)]
+    1 | 5 => {
+      move = if diary.passed.has(bike) and rng.below(4) > 0 {
+        Move.ride_out
+      } else {
+        Move.all[rng.below(3)]
+      }
+
       if move != :reinspect { diary.good_parts -= good_on(state, bike) }
       bikes.move_bike(edit state, edit tx, bike, move)
       expect diary.passed.swap_remove(bike) or move != :ride_out
@@ -211,7 +216,7 @@ test "the rules hold whatever people do" (seed: u64) {
     state.people.put(name, Person { name, role: :volunteer, skills: copy Skill.all[..] })
   }
 
-  for step in 0..300 {
+  for step in 0..600 {
     who = if rng.below(8) == 0 { "cora" } else { volunteers[rng.below(3)] }
     var after = copy state, later = copy diary
     var tx = saved_state.fake_tx(who, Moment.from_seconds(step))
