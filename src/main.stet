@@ -19,11 +19,16 @@ import ./state { database }
 
 fn add_routes(edit router: http.Router<Text>) {
   accounts.add_routes(edit router)
-  people.add_routes(edit router)
-  bikes.add_routes(edit router)
-  donors.add_routes(edit router)
-  stock.add_routes(edit router)
-  jobs.add_routes(edit router)
+
+  // Planning takes a third of a second at the workshop's limits, and all of it is inside a change.
+  router.with(http.Options { cpu: 5s }, group => {
+    people.add_routes(edit group)
+    bikes.add_routes(edit group)
+    donors.add_routes(edit group)
+    stock.add_routes(edit group)
+    jobs.add_routes(edit group)
+  })
+
   router.health("/healthz", () => true)
 }
 

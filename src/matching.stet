@@ -59,5 +59,12 @@ pub fn fitting_parts(needs: [Spec], supply: [Spec]) -> List<List<Int>> {
   var of_kind = List.filled(Kind.all.size, List<Int>())
   for at, part in supply { of_kind[Int(part.kind)].push(at) }
 
-  needs.map(need => of_kind[Int(need.kind)].filter(at => parts.fits(supply[at], need)))
+  // Many bikes need the same thing, so each is looked for once.
+  var known = Map<Spec, List<Int>>()
+  needs.map(need => {
+    copy known.get_or_insert_by(
+      need,
+      () => of_kind[Int(need.kind)].filter(at => parts.fits(supply[at], need)),
+    )
+  })
 }
