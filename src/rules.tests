@@ -1,5 +1,6 @@
 // These break each rule on purpose. The routes never do, so nothing else would notice if a rule
 // were weakened or removed.
+import server/saved_state
 import ./parts { Condition, Measure, Skill, Spec }
 import ./state { Bike, Decision, Job, Part, Person, Place, Promise }
 

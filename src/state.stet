@@ -117,7 +117,66 @@ pub const database = saved_state.Database<State>.new()
 pub State is saved_state.Stored {
   keeps_members = true
 
-  fn rules(before: State, after: State, edit tx: Tx) { rules.check(before, after, edit tx) }
+  // A change that breaks one of these saves nothing, whichever route makes it. Routes refuse such
+  // requests first, so these are for the day that one has a bug.
+  fn rules(before: State, after: State, edit tx: Tx) {
+    State { people: _, bikes: _, parts: _, jobs: _ } = after  // A new table has to be listed here.
+    user = tx.user_id
+
+    tx.guard_rule(
+      "only a coordinator gives out roles and skills",
+      rules.roles_are_given(before, after, user, tx.role > 0),
+    )
+
+    tx.guard_rule(
+      "a job is claimed only while it's free, by someone with its skill",
+      rules.claims_are_fair(before, after, user),
+    )
+
+    tx.guard_rule(
+      "a part is promised to one bike, and a need gets one part",
+      rules.parts_are_promised_once(before, after),
+    )
+
+    tx.guard_rule("a promised part is good, and fits", rules.promised_parts_fit(before, after))
+
+    tx.guard_rule(
+      "only a coordinator decides that a bike is a donor",
+      rules.coordinators_decide(before, after, user),
+    )
+
+    tx.guard_rule(
+      "no job takes a part off a bike that isn't a donor",
+      rules.jobs_strip_only_donors(before, after),
+    )
+
+    tx.guard_rule(
+      "a part comes off a bike only if it's a donor",
+      rules.parts_come_only_off_donors(before, after, user),
+    )
+
+    tx.guard_rule(
+      "no removal starts while a spare loose part would do",
+      rules.bins_come_first(before, after),
+    )
+
+    tx.guard_rule(
+      "whoever works on a bike is remembered as its repairer",
+      rules.repairers_are_remembered(before, after),
+    )
+
+    tx.guard_rule(
+      "nobody passes a bike that they repaired",
+      rules.checks_are_independent(before, after, user),
+    )
+
+    tx.guard_rule(
+      "a bike is ready only when it needs nothing and its checker says so",
+      rules.ready_bikes_were_checked(before, after, user),
+    )
+
+    tx.guard_rule("only a ready bike rides out", rules.only_ready_bikes_ride_out(before, after))
+  }
 }
 
 pub fn State.role_of(self, person_id: Str) -> Role {
