@@ -1,5 +1,5 @@
 // Who may read and change the workshop's data. All of its volunteers share all of it, and outsiders
-// get none. Handlers reach it only through `read` and `write`.
+// get none. Handlers reach it through this module.
 import error
 import server/http { Request, Response, SignedIn }
 import server/saved_state { Tx }
@@ -41,14 +41,25 @@ pub fn read<T: Owned + Copy>(
 }
 
 // The role is tested inside the change, so it can't be taken away in between.
-pub inline fn write(
+pub inline fn write_as_volunteer(
   request: Request,
   caller: SignedIn<Text>,
-  audience: Audience,
   change: fn(edit State, edit Tx) -> Response fails error.Error,
 ) -> Response {
   database.write(request, caller, (state, tx) => {
-    permit(state, tx.user_id, audience)
+    permit(state, tx.user_id, :volunteers)
+    change(edit state, edit tx)
+  })
+}
+
+// This is a function of its own because a rule's proof can't see an audience that's passed in.
+pub inline fn write_as_coordinator(
+  request: Request,
+  caller: SignedIn<Text>,
+  change: fn(edit State, edit Tx) -> Response fails error.Error,
+) -> Response {
+  database.write(request, caller, (state, tx) => {
+    permit(state, tx.user_id, :coordinators)
     change(edit state, edit tx)
   })
 }

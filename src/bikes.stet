@@ -25,7 +25,7 @@ pub fn add_routes(edit router: http.Router<Text>) {
 data NewBike is Json { label: Label }
 
 fn add(caller: SignedIn<Text>, request: Request, new: NewBike) -> Response {
-  access.write(request, caller, :volunteers, (state, tx) => {
+  access.write_as_volunteer(request, caller, (state, tx) => {
     id = take_in(edit state, edit tx, new.label)
     http.json_of(201, views.bike(state, id))
   })
@@ -72,7 +72,7 @@ fn scrap(caller: SignedIn<Text>, request: Request, id: Str) -> Response {
 }
 
 fn answer_move(caller: SignedIn<Text>, request: Request, id: Str, move: Move) -> Response {
-  access.write(request, caller, :coordinators, (state, tx) => {
+  access.write_as_coordinator(request, caller, (state, tx) => {
     move_bike(edit state, edit tx, id, move)
     http.json_of(200, views.bike(state, id))
   })

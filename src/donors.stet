@@ -40,7 +40,7 @@ fn view(state: State, proposal: proposals.Proposal) -> ProposalView {
 data Verdict is Json { decision: Decision }
 
 fn set_decision(caller: SignedIn<Text>, request: Request, id: Str, given: Verdict) -> Response {
-  access.write(request, caller, :coordinators, (state, tx) => {
+  access.write_as_coordinator(request, caller, (state, tx) => {
     decide(edit state, edit tx, id, given.decision)
     http.json_of(200, views.bike(state, id))
   })

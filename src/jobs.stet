@@ -37,14 +37,14 @@ fn list(caller: SignedIn<Text>, request: Request, wanted: Wanted) -> JobList {
 }
 
 fn claim_job(caller: SignedIn<Text>, request: Request, id: Str) -> Response {
-  access.write(request, caller, :volunteers, (state, tx) => {
+  access.write_as_volunteer(request, caller, (state, tx) => {
     job = queue.claim_job(edit state, tx, id)
     http.json_of(200, views.job(state, id, job))
   })
 }
 
 fn hand_back(caller: SignedIn<Text>, request: Request, id: Str) -> Response {
-  access.write(request, caller, :volunteers, (state, tx) => {
+  access.write_as_volunteer(request, caller, (state, tx) => {
     queue.hand_back(edit state, edit tx, id)
     http.empty(204)
   })
@@ -54,7 +54,7 @@ data InspectedPart is Json { kind: Kind, sizes: TypedSizes, condition: Condition
 data Inspection is Json { frame_is_sound: Bool, parts: List<InspectedPart> }
 
 fn inspected(caller: SignedIn<Text>, request: Request, id: Str, report: Inspection) -> Response {
-  access.write(request, caller, :volunteers, (state, tx) => {
+  access.write_as_volunteer(request, caller, (state, tx) => {
     findings = report.parts.map(part => {
       Finding { spec: parts.read_spec(part.kind, part.sizes), condition: part.condition }
     })
@@ -67,14 +67,14 @@ fn inspected(caller: SignedIn<Text>, request: Request, id: Str, report: Inspecti
 data Removal is Json { bin: Label }
 
 fn removed(caller: SignedIn<Text>, request: Request, id: Str, report: Removal) -> Response {
-  access.write(request, caller, :volunteers, (state, tx) => {
+  access.write_as_volunteer(request, caller, (state, tx) => {
     bike_id = work.record_removal(edit state, edit tx, id, report.bin)
     http.json_of(200, views.bike(state, bike_id))
   })
 }
 
 fn fitted(caller: SignedIn<Text>, request: Request, id: Str) -> Response {
-  access.write(request, caller, :volunteers, (state, tx) => {
+  access.write_as_volunteer(request, caller, (state, tx) => {
     bike_id = work.record_fitting(edit state, edit tx, id)
     http.json_of(200, views.bike(state, bike_id))
   })
@@ -83,7 +83,7 @@ fn fitted(caller: SignedIn<Text>, request: Request, id: Str) -> Response {
 data FaultReport is Json { condition: Fault }
 
 fn faulty(caller: SignedIn<Text>, request: Request, id: Str, report: FaultReport) -> Response {
-  access.write(request, caller, :volunteers, (state, tx) => {
+  access.write_as_volunteer(request, caller, (state, tx) => {
     bike_id = work.record_fault(edit state, edit tx, id, report.condition)
     http.json_of(200, views.bike(state, bike_id))
   })
@@ -93,7 +93,7 @@ data CheckFault is Json { part: Text, condition: Fault }
 data CheckReport is Json { passed: Bool, faults: List<CheckFault> = [] }
 
 fn checked(caller: SignedIn<Text>, request: Request, id: Str, report: CheckReport) -> Response {
-  access.write(request, caller, :volunteers, (state, tx) => {
+  access.write_as_volunteer(request, caller, (state, tx) => {
     faults = report.faults.map(found => FaultyPart { id: found.part, fault: found.condition })
     error.check(
       not report.passed or faults.is_empty(),

@@ -12,6 +12,18 @@ pub type Pairing {
   // keeps a shortage from being searched again for each seeker.
   is_dead_end: List<Bool>,
 }
+  // Each pair is one that its seeker accepts, and no seeker has two targets.
+  claim every target, holder in @seeker_of {
+    if holder is some(seeker) {
+      accepts(@options, seeker, target)
+        and 0 <= seeker < @target_of.size
+        and @target_of[seeker] == target
+    }
+  }
+
+pub spec fn accepts(options: [List<Int>], seeker: Int, target: Int) -> Bool {
+  0 <= seeker < options.size and options[seeker].has(target)
+}
 
 pub fn Pairing.new(take options: List<List<Int>>, target_count: Size) -> Pairing {
   Pairing {
@@ -37,6 +49,8 @@ pub fn Pairing.add(edit self, seeker: Int) -> Bool {
   var wanted_by = Map<Int, Int>(), waiting = Deque<Int>()
   waiting.push_back(seeker)
   while waiting.pop_front() is some(next) {
+    invariant every target, wanter in wanted_by { accepts(@options, wanter, target) }
+
     if @options[next].first_where(target => @seeker_of[target] is none) is some(free) {
       @shift(next, free, wanted_by)
       return true
@@ -55,10 +69,23 @@ pub fn Pairing.add(edit self, seeker: Int) -> Bool {
 
 // Gives `last` the free target, and each target that's given up to the seeker who wanted it.
 fn Pairing.shift(edit self, last: Int, free: Int, wanted_by: Map<Int, Int>) {
+  proved require accepts(@options, last, free)
+  proved require every target, wanter in wanted_by { accepts(@options, wanter, target) }
+
   for target, _ in wanted_by { @is_dead_end[target] = false }
 
   var seeker = last, target = free
   loop {
+    // Only `target` is out of step: its last seeker has moved on.
+    invariant accepts(@options, seeker, target)
+    invariant every other, holder in @seeker_of {
+      if holder is some(held_by) and other != target {
+        accepts(@options, held_by, other)
+          and 0 <= held_by < @target_of.size
+          and @target_of[held_by] == other
+      }
+    }
+
     @seeker_of[target] = seeker
     target = replace(edit @target_of[seeker], some(target)) else return
     seeker = wanted_by.get(target) else panic("the search came by this target")

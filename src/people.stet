@@ -41,7 +41,7 @@ fn list(caller: SignedIn<Text>, request: Request, query: PageQuery) -> PeopleVie
 data Appointment is Json { role: Role, skills: List<Skill> }
 
 fn appoint(caller: SignedIn<Text>, request: Request, id: Str, given: Appointment) -> Response {
-  access.write(request, caller, :coordinators, (state, tx) => {
+  access.write_as_coordinator(request, caller, (state, tx) => {
     person = set_role(edit state, edit tx, id, given.role, given.skills)
     tx.withhold_stored_responses(id)
     http.json_of(200, view(id, person))

@@ -7,6 +7,19 @@ import ./state { Job, Part, Promise, State, Task }
 // has been claimed is left alone, along with its part. Call this after changing a bike or a part,
 // or freeing a job.
 pub fn replan(edit state: State, edit tx: Tx) {
+  // It never gives anyone a job, and never changes one that someone holds.
+  claim every id: Text {
+    if state.jobs.row(id) is some(job) and job.holder is not none {
+      (old state).jobs.row(id) == job
+    }
+  }
+
+  claim every id: Text {
+    if (old state).jobs.row(id) is some(job) and job.holder is not none {
+      state.jobs.row(id) == job
+    }
+  }
+
   wanted = whole_bike_jobs(state) + repair_jobs(state)
   wanted_tasks = Set.of(wanted.map(job => (job.bike, job.task)))
 
@@ -25,6 +38,8 @@ pub fn replan(edit state: State, edit tx: Tx) {
 }
 
 fn whole_bike_jobs(state: State) -> List<Job> {
+  claim every job in result { job.holder is none }
+
   var jobs = List<Job>()
   for (id, bike) in state.bikes_here() {
     if bike.stage == :awaiting_inspection {
@@ -38,6 +53,8 @@ fn whole_bike_jobs(state: State) -> List<Job> {
 }
 
 fn repair_jobs(state: State) -> List<Job> {
+  claim every job in result { job.holder is none }
+
   supply = available_parts(state)
   offers = supply.map(((_, part)) => Offer { spec: part.spec, is_loose: part.place is :in_bin(_) })
   var offer_of = Map<Text, Int>()

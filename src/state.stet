@@ -123,15 +123,17 @@ pub State is saved_state.Stored {
     State { people: _, bikes: _, parts: _, jobs: _ } = after  // A new table has to be listed here.
     user = tx.user_id
 
-    tx.guard_rule(
+    roles_are_given = tx.keeps_rule(
       "only a coordinator gives out roles and skills",
       rules.roles_are_given(before, after, user, tx.role > 0),
     )
+    proved require roles_are_given
 
-    tx.guard_rule(
+    claims_are_fair = tx.keeps_rule(
       "a job is claimed only while it's free, by someone with its skill",
       rules.claims_are_fair(before, after, user),
     )
+    proved require claims_are_fair
 
     tx.guard_rule(
       "a part is promised to one bike, and a need gets one part",
@@ -140,10 +142,11 @@ pub State is saved_state.Stored {
 
     tx.guard_rule("a promised part is good, and fits", rules.promised_parts_fit(before, after))
 
-    tx.guard_rule(
+    coordinators_decide = tx.keeps_rule(
       "only a coordinator decides that a bike is a donor",
       rules.coordinators_decide(before, after, user),
     )
+    proved require coordinators_decide
 
     tx.guard_rule(
       "no job takes a part off a bike that isn't a donor",
@@ -160,22 +163,26 @@ pub State is saved_state.Stored {
       rules.bins_come_first(before, after),
     )
 
-    tx.guard_rule(
+    repairers_are_remembered = tx.keeps_rule(
       "whoever works on a bike is remembered as its repairer",
       rules.repairers_are_remembered(before, after),
     )
+    proved require repairers_are_remembered
 
-    tx.guard_rule(
+    checks_are_independent = tx.keeps_rule(
       "nobody passes a bike that they repaired",
       rules.checks_are_independent(before, after, user),
     )
+    proved require checks_are_independent
 
     tx.guard_rule(
       "a bike is ready only when it needs nothing and its checker says so",
       rules.ready_bikes_were_checked(before, after, user),
     )
 
-    tx.guard_rule("only a ready bike rides out", rules.only_ready_bikes_ride_out(before, after))
+    only_ready_bikes_ride_out =
+      tx.keeps_rule("only a ready bike rides out", rules.only_ready_bikes_ride_out(before, after))
+    proved require only_ready_bikes_ride_out
   }
 }
 

@@ -21,7 +21,7 @@ pub fn add_routes(edit router: http.Router<Text>) {
 data NewPart is Json { kind: Kind, sizes: TypedSizes, bin: Label }
 
 fn add(caller: SignedIn<Text>, request: Request, new: NewPart) -> Response {
-  access.write(request, caller, :volunteers, (state, tx) => {
+  access.write_as_volunteer(request, caller, (state, tx) => {
     id = shelve(edit state, edit tx, parts.read_spec(new.kind, new.sizes), new.bin)
     http.json_of(201, views.part(state, id))
   })
@@ -48,7 +48,7 @@ fn list(caller: SignedIn<Text>, request: Request) -> StockList {
 }
 
 fn delete(caller: SignedIn<Text>, request: Request, id: Str) -> Response {
-  access.write(request, caller, :volunteers, (state, tx) => {
+  access.write_as_volunteer(request, caller, (state, tx) => {
     discard(edit state, edit tx, id)
     http.empty(204)
   })

@@ -83,6 +83,7 @@ pub type CheckResult = passed | failed(List<FaultyPart>)
 pub fn record_check(edit state: State, edit tx: Tx, job_id: Str, outcome: CheckResult) -> Text {
   job = queue.finish(edit state, tx, job_id)
   if job.task is not :safety_check { fail wrong_task() }
+  if state.has_repaired(tx.user_id, job.bike) { fail queue.Refusal.own_repair.error() }
 
   match outcome {
     :passed => state.bikes.put(job.bike, Bike {
