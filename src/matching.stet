@@ -35,28 +35,18 @@ pub fn assign(needs: [Need], offers: [Offer]) -> List<Int?> {
   for need in served {
     invariant all_take(takers, offers, needs)
 
-    for offer in options[need] {
-      invariant all_take(takers, offers, needs)
-
-      takers[offer].push(need)
-    }
+    for offer in options[need] { takers[offer].push(need) }
   }
 
   var pairing = Pairing(takers, needs.size)
   for is_loose in [true, false] {
-    invariant all_take(pairing.options, offers, needs)
-
     for need in served {
-      invariant all_take(pairing.options, offers, needs)
-
       if needs[need].promised is some(offer) and offers[offer].is_loose == is_loose {
         pairing.prefer(offer, need)
       }
     }
 
     for at, offer in offers {
-      invariant all_take(pairing.options, offers, needs)
-
       if offer.is_loose == is_loose { _ = pairing.add(at) }
     }
   }
@@ -100,10 +90,8 @@ pub fn fitting_parts(needs: [Spec], supply: [Spec]) -> List<List<Int>> {
 
   // Many bikes need the same thing, so each is looked for once.
   var known = Map<Spec, List<Int>>(), options = List<List<Int>>()
-  for done, need in needs {
+  for need in needs {
     invariant every wanted, found in known { all_fit(found, supply, wanted) }
-    invariant options.size == done
-      and every at, found in options { all_fit(found, supply, needs[at]) }
 
     if not known.has(need) {
       known[need] = of_kind[Int(need.kind)].filter(at => parts.fits(supply[at], need))

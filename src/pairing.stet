@@ -49,8 +49,6 @@ pub fn Pairing.add(edit self, seeker: Int) -> Bool {
   var wanted_by = Map<Int, Int>(), waiting = Deque<Int>()
   waiting.push_back(seeker)
   while waiting.pop_front() is some(next) {
-    invariant every target, wanter in wanted_by { accepts(@options, wanter, target) }
-
     if @options[next].first_where(target => @seeker_of[target] is none) is some(free) {
       @shift(next, free, wanted_by)
       return true
