@@ -20,3 +20,27 @@
 4. No bike is stripped unless a coordinator has approved it as a donor.
 5. No bike rides out without passing a safety check by someone who didn't repair it.
 6. A job is with one volunteer at a time, who has the skill for it.
+
+## Other rules
+- Scarce parts go first to bikes that they would finish, starting with the fewest needs and then the
+  longest wait. What's left goes to the other bikes in that order. Being a keeper gives no priority.
+- An unclaimed job whose part is no longer the best choice is withdrawn, and claiming it gets 404.
+- Sizes are compared as text, ignoring case and surrounding spaces, so "27.2" isn't "27.20".
+- A bike with an unsound frame gets no parts and no safety check.
+- A bike is proposed as a donor only if it's undecided, nobody is working on it, and it has an
+  unsound frame or a shortage. One that could be repaired is proposed only to finish another bike.
+- Proposals reserve nothing. They're a greedy choice, so they may not be the fewest donors, and
+  `would_finish` is a forecast.
+- A coordinator may approve any inspected, unfinished bike, proposed or not, and may take that back.
+  The bike then needs whatever was stripped from it.
+- While someone holds a job on a bike, or a removal for it, the bike can't become or stop being a
+  donor, be sent for inspection or leave. A loose part can't be deleted while it's being fitted.
+- Only parts that some bike needs are stripped. A bike that leaves takes its other parts with it.
+- A faulty loose part is thrown away. A faulty part on a donor stays there, and isn't offered again.
+- A removed part gets a new id in its bin. A fitted part is then known by the bike's sizes alone.
+- A part that fails a safety check becomes a need. A check that fails with no part named sends the
+  bike back for inspection. A new inspection replaces the bike's whole list of parts.
+- Coordinators need skills to claim jobs, like anyone else. Losing a skill hands back the jobs that
+  take it, and an outsider has none. The last coordinator can't step down.
+- The workshop holds 200 bikes, each with up to 4 parts of a kind and 6 sizes to a part. The bins
+  take 2,000 parts, though a removal is never refused for lack of room.

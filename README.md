@@ -1,3 +1,97 @@
 # Donor Bikes and Keepers
 
-An HTTP service that runs a community bicycle workshop's repair queue. SPEC.md is the brief.
+An HTTP service that runs a community bicycle workshop's repair queue. Volunteers inspect donated
+bikes. The service matches what each one needs against the bins and the other bikes, proposes
+donors for a coordinator to approve, and releases removal, fitting and safety-check jobs by skill.
+SPEC.md is the brief, and NOTES.md has the choices that it left open.
+
+## Running it
+
+    stet build
+    COORDINATOR_NAME=cora COORDINATOR_PASSWORD='a long password' tmp/main
+
+It listens on `HOST` and `PORT` (127.0.0.1:8080), and keeps its data in `DATA` (data/). The first
+start needs the two settings above. Starting with a new name adds another coordinator.
+
+In another shell, with curl and Python, this takes one bike from donation to the door:
+
+```sh
+api() { curl -sS "127.0.0.1:8080$3" -X "$2" -H "Authorization: Bearer $1" ${4:+--json "$4"}; }
+pick() { python3 -c "import json, sys; print(json.load(sys.stdin)$1)"; }
+work() {  # Claims the first job that's offered, and reports on it.
+  job=$(api "$1" GET /jobs | pick '["jobs"][0]["id"]')
+  api "$1" POST "/jobs/$job/claim" > /dev/null
+  api "$1" POST "/jobs/$job/$2" "$3" | pick '["stage"]'
+}
+
+cora=$(curl -sS 127.0.0.1:8080/login --json '{"name":"cora","password":"a long password"}' | pick '["token"]')
+ann=$(curl -sS 127.0.0.1:8080/join --json '{"name":"ann","password":"another password"}' | pick '["token"]')
+api $cora PUT /people/$(api $ann GET /me | pick '["id"]') '{"role":"volunteer","skills":["inspection","drivetrain"]}'
+api $cora PUT /people/$(api $cora GET /me | pick '["id"]') '{"role":"coordinator","skills":["safety_check"]}'
+
+red=$(api $ann POST /bikes '{"label":"Red Raleigh"}' | pick '["id"]')
+work $ann inspected '{"frame_is_sound":true,"parts":[{"kind":"chain","sizes":{"speeds":"8"},"condition":"seized"}]}'
+gray=$(api $ann POST /bikes '{"label":"Bent Giant"}' | pick '["id"]')
+work $ann inspected '{"frame_is_sound":false,"parts":[{"kind":"chain","sizes":{"speeds":"8"},"condition":"good"}]}'
+
+api $cora GET /proposals  # Strip the Giant, and the Raleigh can be finished.
+api $cora PUT /bikes/$gray/decision '{"decision":"donor"}'
+work $ann removed '{"bin":"A1"}'
+work $ann fitted
+work $cora checked '{"passed":true}'
+api $cora POST /bikes/$red/ride-out
+```
+
+## Routes
+
+Anyone may join, but sees only `/me` until a coordinator lets them in. ★ is for coordinators only.
+
+| Route | Body | What it does |
+|-|-|-|
+| `POST /join`, `/login` | `name`, `password` | Returns a bearer `token`, which `POST /logout` ends |
+| `GET /me`, `GET /people` ★ | | Roles and skills. For the next page, pass `next` as `?from=` |
+| `PUT /people/:id` ★ | `role`, `skills` | The role is `outsider`, `volunteer` or `coordinator` |
+| `POST /bikes` | `label` | Takes in a bike, and releases its inspection |
+| `GET /bikes` | | Closest to riding out first. `shortages` are the `needs` that have no part promised |
+| `GET /bikes/:id` | | Its parts and jobs, who repaired it, and who passed it |
+| `GET /proposals` ★ | | Bikes worth stripping, what each would supply, and the bikes that they `would_finish` |
+| `PUT /bikes/:id/decision` ★ | `decision` | `donor` approves stripping it, `keeper` stops it being proposed, and `undecided` is neither |
+| `POST /bikes/:id/reinspect`, `/ride-out`, `/scrap` ★ | | Has it inspected afresh, or signs it out |
+| `POST /stock` | `kind`, `sizes`, `bin` | Adds a good loose part. See also `GET /stock` and `DELETE /stock/:id` |
+| `GET /jobs` | | Jobs that you hold or may claim, most useful first. `?all=true` lists everyone's |
+| `POST /jobs/:id/claim`, `/hand-back` | | A coordinator may hand back anyone's job |
+| `POST /jobs/:id/inspected` | `frame_is_sound`, `parts` | Each part has a `kind`, `sizes` and a `condition` |
+| `POST /jobs/:id/removed` | `bin` | The part is off the donor, so its fitting is released |
+| `POST /jobs/:id/fitted` | | The last fitting releases the bike's safety check |
+| `POST /jobs/:id/faulty` | `condition` | The promised part is no use, so another is looked for |
+| `POST /jobs/:id/checked` | `passed`, `faults` | Each fault, if there are any, has a `part` id and a `condition` |
+
+- **Skills:** `inspection`, `wheels`, `brakes`, `drivetrain`, `steering`, `general` and
+  `safety_check`. src/parts.stet lists the kinds of part, and the skill that each takes.
+- **Sizes** are texts by name, as in `{"diameter":"27.2"}`.
+- **Conditions:** `good`, `missing`, or one of the faults: `worn_out`, `seized` and `cracked`.
+- **Errors** look like `{"error":"own_repair","message":"…"}`. A write that's repeated with the same
+  `idempotency-key` header is done once.
+
+## What's proved, and what isn't
+
+**Proved of every route,** trusting the store and sign-in:
+- Only a coordinator gives out roles and skills, or makes a bike a donor. The server's settings can
+  also add a coordinator.
+- A job is claimed only while it's free, by the caller, who has the skill that the job names.
+- Whoever claims a removal or a fitting is recorded for good as a repairer of that bike. No
+  repairer can mark it ready, and only a ready bike rides out.
+
+**Proved of the matching:** it never gives one part to two needs, and each part that it gives is of
+the right kind and has every size that the need records. Planning never changes or withdraws a
+claimed job. Feeding the matching, and turning its answer into jobs, are covered by the next list.
+
+**Checked at every change,** which is refused if it breaks one:
+- A part is promised to only one bike, is good, and fits.
+- Only an approved donor has parts taken off it.
+- No removal is claimed while an unpromised loose part would do.
+- A bike becomes ready only when it needs nothing, on the word of whoever holds its safety check.
+
+**Only tested:** that the matching meets as many needs as it can with as little stripping as it can
+(against a brute-force search), the choice of donors, the order of the lists, finding another
+source after a fault, which routes each role may use, and races and crashes.
