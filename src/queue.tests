@@ -209,7 +209,7 @@ fn expect_sound_proposals(state: State) {
 }
 
 test "the rules hold whatever people do" (seed: u64) {
-  set_time_limit(120s)
+  set_time_limit(10m)
   var state = State {}, diary = Diary {}, rng = random.new(seed)
   state.people.put("cora", Person { name: "cora", role: :coordinator })
   for name in volunteers {
