@@ -82,3 +82,83 @@ test "a loose part that's promised to a stuck bike counts before any donor" with
     expect ann.get("/bikes/{red}").int_at("shortages") == 0
   })
 }
+
+// Returns the ids of B, C and Wreck.
+fn two_that_a_wreck_would_finish(ann: TestClient) -> (Text, Text, Text) {
+  _ = inspected_bike(ann, "A", ["fork missing", "stem missing"])
+  b = inspected_bike(ann, "B", ["fork good", "chain missing", "tire missing"])
+  c = inspected_bike(ann, "C", ["stem good", "saddle missing", "tire missing"])
+  on_wreck: List<Str> = ["chain good", "saddle good", "tire good", "tire good"]
+  (b, c, inspected_bike(ann, "Wreck", on_wreck, frame_is_sound: false))
+}
+
+test "bikes that a wreck would finish aren't given up for one that has waited longer"
+    with scenarios {
+  with_server(() => {
+    (cora, ann, _) = crew()
+    (b, c, wreck) = two_that_a_wreck_would_finish(ann)
+    expect advice(cora) == "Wreck for B, C"
+    expect cora.get("/proposals").int_at("proposals.0.supplies.size") == 4
+
+    _ = decide(cora, wreck, "donor")
+    jobs = ann.get("/jobs")
+    expect jobs.int_at("jobs.size") == 4
+    for at in 0..4 { expect jobs.text_at("jobs.{at}.task") == "removal" }
+    for bike in [b, c] { expect ann.get("/bikes/{bike}").int_at("shortages") == 0 }
+  })
+}
+
+test "a wreck that's a keeper saves no bike from being given up" with scenarios {
+  with_server(() => {
+    (cora, ann, _) = crew()
+    _ = decide(cora, two_that_a_wreck_would_finish(ann).2, "keeper")
+    expect advice(cora) == "C, B for A"
+  })
+}
+
+test "a bike that a wreck would finish isn't traded for another" with scenarios {
+  with_server(() => {
+    (cora, ann, _) = crew()
+    _ = inspected_bike(ann, "A", ["fork missing"])
+    _ = inspected_bike(ann, "B", ["fork good", "chain missing"])
+    _ = inspected_bike(ann, "Wreck", ["chain good"], frame_is_sound: false)
+    expect advice(cora) == "Wreck for B"
+  })
+}
+
+test "a bike that takes any chain leaves the one that another has to have" with scenarios {
+  (first, second) = each((8, 9), (9, 8))
+  with_server(() => {
+    (cora, ann, _) = crew()
+    _ = inspected_bike(ann, "Red", ["chain missing"])
+    _ = inspected_bike(ann, "Blue", ["chain speeds=8 missing"])
+    _ = inspected_bike(
+      ann,
+      "Wreck",
+      ["chain speeds={first} good", "chain speeds={second} good"],
+      frame_is_sound: false,
+    )
+    expect advice(cora) == "Wreck for Red, Blue"
+
+    reply = cora.get("/proposals")
+    supplies = List.filled_by(reply.int_at("proposals.0.supplies.size"), at => {
+      supply = "proposals.0.supplies.{at}"
+      (reply.text_at("{supply}.part.sizes.speeds"), reply.text_at("{supply}.need.bike.label"))
+    })
+
+    expect supplies.sorted() == [("8", "Blue"), ("9", "Red")]
+  })
+}
+
+test "the forecast is by fewest needs, whichever bikes the wrecks finish" with scenarios {
+  with_server(() => {
+    (cora, ann, _) = crew()
+    _ = inspected_bike(ann, "Red", ["fork missing"])
+    _ = inspected_bike(ann, "Blue", ["chain missing", "saddle missing"])
+    _ = inspected_bike(ann, "Gray", [
+      "fork good", "headset missing", "crankset missing", "cassette missing",
+    ])
+    _ = inspected_bike(ann, "Wreck", ["chain good", "saddle good"], frame_is_sound: false)
+    expect advice(cora) == "Wreck, Gray for Red, Blue"
+  })
+}
