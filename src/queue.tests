@@ -6,6 +6,7 @@ import ./donors
 import ./parts { Condition, Fault, Kind, Measure, Skill, Spec }
 import ./people
 import ./proposals
+import ./proposals_model
 import ./state { Decision, Part, Person }
 import ./stock
 import ./work { FaultyPart, Finding }
@@ -237,5 +238,6 @@ test "the rules hold whatever people do" (seed: u64) {
     diary = later
     expect_sound(state, diary)
     expect_sound_proposals(state)
+    proposals_model.expect_good_choice(state)
   }
 }

@@ -1,0 +1,190 @@
+// Judges proposals by the rules in NOTES.md. It reads the tables for itself and has its own slow
+// matching, so that it shares no mistake with the code.
+import random
+import server/saved_state
+import ./parts { Kind, Measure, Spec }
+import ./planning
+import ./proposals
+import ./state { Bike, Decision, Job, Part, State }
+
+type Workshop {
+  stuck: List<Text> = [],                // by fewest needs, and then longest wait
+  needs: Map<Text, List<Spec>> = Map(),  // each bike's, apart from those in a claimed job
+  good: Map<Text, List<Spec>> = Map(),   // each bike's
+  on_hand: List<Spec> = [],
+  wrecks: List<Text> = [],
+  repairable: List<Text> = [],  // the others that may be proposed
+}
+
+fn Workshop.new(state: State) -> Workshop {
+  var shop = Workshop {}, promised_to = Map<Text, Text>(), met = Set<Text>()
+  var claimed = Set<Text>(), busy = Set<Text>()
+  for job in state.jobs.all().values() {
+    promise = job.task.promise() else continue
+    needy = state.bike_needing(promise.need)
+    promised_to[promise.part] = needy
+    met.add(promise.need)
+    if job.holder is none { continue }
+    claimed.extend([promise.need, promise.part])
+    busy.extend([job.bike, needy])
+  }
+
+  var ranks = List<(Int, Text)>(), supply = state.loose_parts()
+  for id, bike in state.bikes.all().to_map() {
+    good = state.parts_on(id).filter(((_, part)) => part.condition == :good)
+    needs = state.parts_on(id).filter(((_, part)) => part.condition != :good)
+    shop.good[id] = good.map(((_, part)) => part.spec)
+    shop.needs[id] = needs.filter(((need, _)) => not claimed.has(need)).map(((_, it)) => it.spec)
+
+    is_short = bike.stage == :in_repair and needs.any(((need, _)) => not met.has(need))
+    if is_short and bike.decision != :donor { ranks.push((needs.size, id)) }
+    if bike.decision == :donor and bike.stage != :awaiting_inspection { supply.append(good) }
+    if bike.decision == :undecided and not busy.has(id) {
+      if is_short { shop.repairable.push(id) }
+      if bike.stage == :beyond_repair { shop.wrecks.push(id) }
+    }
+  }
+
+  shop.stuck = ranks.sorted().map(((_, id)) => id)
+  for (id, part) in supply {
+    is_spoken_for = promised_to.get(id) is some(bike) and not shop.stuck.has(bike)
+    if not claimed.has(id) and not is_spoken_for { shop.on_hand.push(part.spec) }
+  }
+
+  shop
+}
+
+fn specs_of(by_bike: Map<Text, List<Spec>>, bikes: [Text]) -> List<Spec> {
+  bikes.flat_map(id => by_bike.get(id) else panic("every bike is listed"))
+}
+
+// Whether the parts on hand and these donors can finish these bikes together.
+fn Workshop.can_finish(self, bikes: [Text], donors: [Text]) -> Bool {
+  needs = specs_of(@needs, bikes)
+  most_met(needs, @on_hand + specs_of(@good, donors)) == needs.size
+}
+
+fn most_met(needs: [Spec], supply: [Spec]) -> Int {
+  var holders: List<Int?> = List.filled(supply.size, none), count = 0
+  for need in 0..needs.size {
+    var tried = List.filled(supply.size, false)
+    if find_part(need, needs, supply, edit holders, edit tried) { count += 1 }
+  }
+
+  count
+}
+
+fn find_part(
+  need: Int,
+  needs: [Spec],
+  supply: [Spec],
+  edit holders: [Int?],
+  edit tried: [Bool],
+) -> Bool {
+  for at, part in supply {
+    if tried[at] or part.kind != needs[need].kind { continue }
+    if not needs[need].sizes.all(size => part.sizes.has(size)) { continue }
+    tried[at] = true
+    holder = holders[at]
+    if holder is some(other) and not find_part(other, needs, supply, edit holders, edit tried) {
+      continue
+    }
+
+    holders[at] = need
+    return true
+  }
+
+  false
+}
+
+pub fn expect_good_choice(state: State) {
+  shop = Workshop(state)
+  (proposed, finished) = proposals.propose(state)
+  donors = proposed.map(proposal => proposal.donor)
+  (wrecks, given_up) =
+    (donors.filter(id => shop.wrecks.has(id)), donors.filter(id => shop.repairable.has(id)))
+  expect wrecks.size + given_up.size == donors.size
+  expect not donors.any(id => finished.has(id))
+  expect finished == shop.stuck.filter(id => finished.has(id))
+  expect shop.can_finish(finished, donors)
+
+  // Wrecks come first, and the bikes that they finish depend on no other donor.
+  var accepted = List<Text>()
+  for id in shop.stuck {
+    if shop.can_finish(accepted + [id], shop.wrecks) { accepted.push(id) }
+  }
+
+  expect accepted.filter(id => not finished.has(id)) == []
+  expect shop.can_finish(accepted, wrecks)
+
+  // No bike is passed over that could be finished too, even by giving up more.
+  for id in shop.stuck {
+    if finished.has(id) or donors.has(id) { continue }
+    others = shop.repairable.filter(other => other != id and not finished.has(other))
+    expect not shop.can_finish(finished + [id], shop.wrecks + others)
+  }
+
+  // The parts on hand can do all that the supplies leave, and as much as they ever could.
+  supplied = Set.of(proposed.flat_map(proposal => proposal.supplies.map(supply => supply.need)))
+  rest = finished
+    .flat_map(id => state.needs_of(id))
+    .filter(((id, _)) => not state.is_in_hand(id) and not supplied.has(id))
+    .map(((_, need)) => need.spec)
+  expect most_met(rest, shop.on_hand) == rest.size
+  expect most_met(specs_of(shop.needs, finished), shop.on_hand) == rest.size
+}
+
+// Few kinds and sizes, so that bikes compete for parts. A need records fewer sizes than a part.
+fn any_spec(edit rng: random.Rng, kinds: Int, is_good: Bool) -> Spec {
+  var sizes = List<Measure>()
+  for name in ["a", "b"] {
+    if rng.chance(if is_good { 0.8 } else { 0.3 }) {
+      sizes.push(Measure { name, value: "{rng.below(2)}" })
+    }
+  }
+
+  Spec { kind: Kind.all[rng.below(kinds)], sizes }
+}
+
+// It has wrecks, keepers, approved donors, loose parts and claimed jobs.
+fn any_workshop(edit rng: random.Rng, bike_count: Int) -> State {
+  var state = State {}, tx = saved_state.fake_tx("ann", Moment.epoch())
+  kinds = rng.between(2, 8)
+  for _ in 0..bike_count {
+    id = tx.new_id()
+    state.bikes.insert(id, Bike {
+      label: "bike",
+      stage: if rng.below(8) == 0 { :beyond_repair } else { :in_repair },
+      decision: if rng.below(5) == 0 { Decision.all[rng.below(3)] } else { :undecided },
+    })
+
+    for _ in 0..rng.between(2, 8) {
+      is_good = rng.below(2) == 0
+      state.parts.insert(tx.new_id(), Part {
+        spec: any_spec(edit rng, kinds, is_good),
+        condition: if is_good { :good } else { :missing },
+        place: :on_bike(id),
+      })
+    }
+  }
+
+  for _ in 0..rng.below(bike_count) {
+    spec = any_spec(edit rng, kinds, true)
+    state.parts.insert(tx.new_id(), Part { spec, condition: :good, place: :in_bin("bin") })
+  }
+
+  planning.replan(edit state, edit tx)
+  for id, job in state.jobs.all().to_map() {
+    if rng.below(6) == 0 { state.jobs.put(id, Job { ..job, holder: "ann" }) }
+  }
+
+  state
+}
+
+test "the proposals keep their rules in any workshop" (seed: u64) {
+  set_time_limit(10m)
+  var rng = random.new(seed)
+  for bike_count in [3, 4, 5, 6, 8, 12, 20, 40] {
+    expect_good_choice(any_workshop(edit rng, bike_count))
+  }
+}
