@@ -20,6 +20,8 @@
 4. No bike is stripped unless a coordinator has approved it as a donor.
 5. No bike rides out without passing a safety check by someone who didn't repair it.
 6. A job is with one volunteer at a time, who has the skill for it.
+7. No bike is proposed that the wrecks would finish in its turn.
+8. The parts on hand and the proposed bikes have enough to finish all of `would_finish` together.
 
 ## Other rules
 - Scarce parts go first to bikes that they would finish, starting with the fewest needs and then the
@@ -29,8 +31,19 @@
 - A bike with an unsound frame gets no parts and no safety check.
 - A bike is proposed as a donor only if it's undecided, nobody is working on it, and it has an
   unsound frame or a shortage. One that could be repaired is proposed only to finish another bike.
-- Proposals reserve nothing. They're a greedy choice, so they may not be the fewest donors, and
-  `would_finish` is a forecast.
+- A *stuck* bike is one in repair that has a shortage. A *wreck* has an unsound frame, and may be
+  proposed. The *parts on hand* are the good ones in the bins and on approved donors, less those in
+  a claimed job or promised to a bike with no shortage. Bikes can be *finished together* if each of
+  their needs that isn't in a claimed job can have a fitting part of its own.
+- Wrecks come first. Stuck bikes take turns by fewest needs, and then longest wait. Each goes in
+  `would_finish` if the parts on hand and the wrecks can finish it together with those before it
+  that did. Only then are repairable bikes given up to finish others, in the same order.
+- No stuck bike is left out of both lists if the parts on hand, the wrecks and the proposed bikes
+  could finish it together with all of `would_finish`.
+- `would_finish` is in order of fewest needs, and then longest wait.
+- A bike that stays stuck may still be offered what's left on the wrecks and the proposed bikes.
+- Proposals reserve nothing, so `would_finish` is a forecast. Once donors are approved, their parts
+  are given out like any others.
 - A coordinator may approve any inspected, unfinished bike, proposed or not, and may take that back.
   The bike then needs whatever was stripped from it.
 - While someone holds a job on a bike, or a removal for it, the bike can't become or stop being a

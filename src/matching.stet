@@ -70,7 +70,7 @@ spec fn all_take(takers: [List<Int>], offers: [Offer], needs: [Need]) -> Bool {
 // stuck. The others get what's left over.
 fn choose_needs(needs: [Need], take pairing: Pairing) -> List<Int> {
   everyone = List.filled_by(needs.size, at => at)
-  for _, of_one_bike in everyone.group_by(at => needs[at].bike) { pairing.add_all(of_one_bike) }
+  for _, of_one_bike in everyone.group_by(at => needs[at].bike) { _ = pairing.add_all(of_one_bike) }
 
   var served = List<Int>()
   for need in everyone {

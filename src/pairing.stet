@@ -90,10 +90,16 @@ fn Pairing.shift(edit self, last: Int, free: Int, wanted_by: Map<Int, Int>) {
   }
 }
 
-// Adds all of these seekers, which have no targets yet, or else none of them.
-pub fn Pairing.add_all(edit self, seekers: [Int]) {
-  if seekers.all(seeker => @add(seeker)) { return }
+// Finds targets for all of these seekers, or else returns false and leaves none of them with one.
+pub fn Pairing.add_all(edit self, seekers: [Int]) -> Bool {
+  if seekers.all(seeker => @add(seeker)) { return true }
 
+  @remove_all(seekers)
+  false
+}
+
+// Frees these seekers' targets.
+pub fn Pairing.remove_all(edit self, seekers: [Int]) {
   for seeker in seekers {
     if @target_of[seeker].take() is some(target) { @seeker_of[target] = none }
   }

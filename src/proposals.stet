@@ -1,8 +1,7 @@
 // Chooses bikes to propose as donors. A proposal is only advice: it's worked out when it's asked
 // for, and promises nothing until a coordinator approves it.
-//
-// Finding the fewest donors is a set cover, so this is greedy, and starts with the closest bike.
-import ./matching { Need, Offer }
+import ./forecast
+import ./matching { Need }
 import ./parts { Spec }
 import ./planning
 import ./standing
@@ -13,12 +12,7 @@ pub data Proposal { donor: Text, supplies: List<Promise> }
 // A good part on a bike that may be proposed. `donor` is a position in `Search.candidates`.
 data Spare { id: Text, donor: Int, is_taken: Bool = false }
 
-data Candidate {
-  id: Text,
-  is_wreck: Bool,
-  is_rescued: Bool = false,  // The proposals get it rolling, so it can't be a donor.
-  supplies: List<Promise> = [],
-}
+data Candidate { id: Text, is_wreck: Bool, supplies: List<Promise> = [] }
 
 // `options` are the positions in `Search.spares` of the parts that fit.
 data Shortage { need: Text, options: List<Int> }
@@ -30,24 +24,20 @@ type Search {
   spare_specs: List<Spec> = [],
   // Parts in the bins and on approved donors that no finishable bike is counting on. Some are
   // promised to stuck bikes, but planning gives them to any bike that they would finish.
-  on_hand: List<Offer> = [],
+  on_hand: List<Spec> = [],
 }
 
 // Returns the proposals, and the bikes that could be finished if they were all approved.
 pub fn propose(state: State) -> (List<Proposal>, List<Text>) {
   stuck = planning.bikes_to_repair(state).filter(id => is_stuck(state, id))
-  var search = Search(state, Set.of(stuck)), rescued = List<Text>()
-
-  // A bike that could be repaired is only given up to finish another.
-  for id in stuck {
-    if not search.is_proposed(id) and search.rescue(state, id) { rescued.push(id) }
-  }
+  var search = Search(state, Set.of(stuck))
+  rescued = search.rescue(state, stuck)
 
   // The others can have what costs no more bikes.
   for id in stuck {
     if search.is_proposed(id) or rescued.has(id) { continue }
     shortages = search.options_for(standing.shortages(state, id))
-    search.commit(search.pick(id, shortages, may_give_up_bikes: false))
+    search.commit(search.pick(shortages))
   }
 
   chosen = search.candidates.reversed().filter(candidate => not candidate.supplies.is_empty())
@@ -68,32 +58,34 @@ fn Search.new(state: State, stuck: Set<Text>) -> Search {
   for (id, part) in planning.available_parts(state) {
     promise = state.job_for(id)?.1.task.promise()
     if promise is some(made) and not stuck.has(state.bike_needing(made.need)) { continue }
-    search.on_hand.push(Offer { spec: part.spec, is_loose: part.place is :in_bin(_) })
+    search.on_hand.push(part.spec)
   }
 
   search
 }
 
-// Finds parts for all of a bike's needs, starting with those on hand. If it can't, it returns false
-// and changes nothing.
-fn Search.rescue(edit self, state: State, bike_id: Str) -> Bool {
-  needs = state.needs_of(bike_id).filter(((id, _)) => not state.is_in_hand(id))
-  met = matching.assign(needs.map(((_, part)) => Need { spec: part.spec, bike: bike_id }), @on_hand)
-  var unmet = List<(Text, Part)>()
-  for at, need in needs {
-    if met[at] is none { unmet.push(need) }
+// Sets spares aside for the stuck bikes that can be finished, and returns those bikes.
+fn Search.rescue(edit self, state: State, stuck: [Text]) -> List<Text> {
+  var need_ids = List<Text>(), needs = List<Need>()
+  for bike in stuck {
+    for (id, part) in state.needs_of(bike) {
+      if state.is_in_hand(id) { continue }
+      need_ids.push(id)
+      needs.push(Need { spec: part.spec, bike })
+    }
   }
 
-  picks = @pick(bike_id, @options_for(unmet), may_give_up_bikes: true)
-  if picks.size < unmet.size { return false }
+  spares = List.filled_by(@spares.size, at => {
+    forecast.Spare { spec: @spare_specs[at], bike: @candidates[@spares[at].donor].id }
+  })
 
-  @commit(picks)
-  for used in reverse met.filter_map(offer => offer).sorted() { _ = @on_hand.remove(used) }
-  for edit candidate in @candidates {
-    if candidate.id == bike_id { candidate.is_rescued = true }
+  wrecks = @candidates.filter(candidate => candidate.is_wreck).map(candidate => candidate.id)
+  made = forecast.make(needs, @on_hand, spares, wrecks)
+  for at, spare in made.spare_for {
+    @commit([Pick { need: need_ids[at], spare: spare else continue }])
   }
 
-  true
+  made.finished
 }
 
 fn is_stuck(state: State, id: Str) -> Bool { not standing.shortages(state, id).is_empty() }
@@ -117,17 +109,12 @@ fn Search.is_proposed(self, bike_id: Str) -> Bool {
   @candidates.any(candidate => candidate.id == bike_id and not candidate.supplies.is_empty())
 }
 
-// Chooses a spare for as many of one bike's shortages as it can. It prefers a donor that's already
-// proposed, then a wreck, then one that has more of what this bike needs, and then the one that's
-// furthest from riding out.
-fn Search.pick(self, bike_id: Str, shortages: [Shortage], may_give_up_bikes: Bool) -> List<Pick> {
+// Chooses a spare for as many of one bike's shortages as it can, from the wrecks and the donors
+// that are already proposed. It prefers one that's proposed, then a wreck, then one that has more
+// of what this bike needs, and then the one that's furthest from riding out.
+fn Search.pick(self, shortages: [Shortage]) -> List<Pick> {
   var is_opened = @candidates.map(candidate => not candidate.supplies.is_empty())
-  may_give = List.filled_by(@candidates.size, at => {
-    candidate = @candidates[at]
-    candidate.id != bike_id
-      and not candidate.is_rescued
-      and (may_give_up_bikes or candidate.is_wreck or is_opened[at])
-  })
+  may_give = List.filled_by(@candidates.size, at => @candidates[at].is_wreck or is_opened[at])
 
   var could_meet = List.filled(@candidates.size, 0)
   for shortage in shortages {
