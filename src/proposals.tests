@@ -162,3 +162,46 @@ test "the forecast is by fewest needs, whichever bikes the wrecks finish" with s
     expect advice(cora) == "Wreck, Gray for Red, Blue"
   })
 }
+
+fn two_that_need_donors(ann: TestClient) {
+  _ = inspected_bike(ann, "Red", ["chain missing"])
+  _ = inspected_bike(ann, "Blue", ["fork missing", "stem missing"])
+  _ = inspected_bike(ann, "Gray", [
+    "chain good", "fork good", "headset missing", "crankset missing", "cassette missing",
+  ])
+}
+
+test "a donor isn't proposed if a later one would do its job too" with scenarios {
+  with_server(() => {
+    (cora, ann, _) = crew()
+    two_that_need_donors(ann)
+    _ = inspected_bike(ann, "Green", [
+      "stem good", "fork good", "chain good", "headset missing", "crankset missing",
+    ])
+    expect advice(cora) == "Green for Red, Blue"
+    expect cora.get("/proposals").int_at("proposals.0.supplies.size") == 3
+  })
+}
+
+test "two donors are proposed if both are needed" with scenarios {
+  with_server(() => {
+    (cora, ann, _) = crew()
+    two_that_need_donors(ann)
+    _ = inspected_bike(ann, "Green", [
+      "stem good", "fork good", "headset missing", "crankset missing",
+    ])
+    expect advice(cora) == "Gray, Green for Red, Blue"
+  })
+}
+
+test "a bike that turns out not to be needed as a donor is finished if it can be" with scenarios {
+  with_server(() => {
+    (cora, ann, _) = crew()
+    two_that_need_donors(ann)
+    _ = inspected_bike(ann, "Green", [
+      "stem good", "fork good", "chain good", "headset good", "crankset good", "cassette good",
+      "saddle missing", "grips missing",
+    ])
+    expect advice(cora) == "Green for Red, Blue, Gray"
+  })
+}
