@@ -117,6 +117,11 @@ pub fn expect_good_choice(state: State) {
   expect accepted.filter(id => not finished.has(id)) == []
   expect shop.can_finish(accepted, wrecks)
 
+  // No repairable bike is given up that the forecast could do without.
+  for id in given_up {
+    expect not shop.can_finish(finished, shop.wrecks + given_up.filter(other => other != id))
+  }
+
   // No bike is passed over that could be finished too, even by giving up more.
   for id in shop.stuck {
     if finished.has(id) or donors.has(id) { continue }
