@@ -22,6 +22,8 @@
 6. A job is with one volunteer at a time, who has the skill for it.
 7. No bike is proposed that the wrecks would finish in its turn.
 8. The parts on hand and the proposed bikes have enough to finish all of `would_finish` together.
+9. No repairable bike is proposed that the forecast bikes could do without, given the parts on hand,
+   the wrecks and the other proposed bikes.
 
 ## Other rules
 - Scarce parts go first to bikes that they would finish, starting with the fewest needs and then the

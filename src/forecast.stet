@@ -24,11 +24,18 @@ pub fn make(needs: [Need], on_hand: [Spec], spares: [Spare], wrecks: [Text]) -> 
   by_wrecks = stuck.filter(bike => search.meet(search.needs_of[bike], []))
 
   // A bike that could be repaired is only given up to finish another.
-  var finished = Set.of(by_wrecks)
-  for bike in stuck {
-    if finished.has(bike) or search.stripped.has(bike) { continue }
-    others = stuck.filter(other => other != bike and not finished.has(other))
-    if search.meet(search.needs_of[bike], others) { finished.add(bike) }
+  var finished = Set.of(by_wrecks), waiting = copy stuck
+  while not waiting.is_empty() {
+    for bike in waiting {
+      if finished.has(bike) or search.stripped.has(bike) { continue }
+      others = stuck.filter(other => other != bike and not finished.has(other))
+      if search.meet(search.needs_of[bike], others) { finished.add(bike) }
+    }
+
+    // Later donors may do an earlier one's job too. Then it's left whole, and gets a turn of its
+    // own. A round that finishes no bike strips none, so it spares none and is the last.
+    spared = search.given_up(wrecks).filter(donor => search.leave_whole(donor))
+    waiting = stuck.filter(bike => spared.has(bike))
   }
 
   in_turn = stuck.filter(bike => finished.has(bike))
@@ -102,6 +109,11 @@ fn Search.least_useful_first(self, donors: [Text], needs: [Int]) -> List<Text> {
   positions.sorted_by(at => (could_meet[at], at)).map(at => @spares_of.key_at(at))
 }
 
+// The stripped donors that could have been repaired, in the order of their spares.
+fn Search.given_up(self, wrecks: [Text]) -> List<Text> {
+  @spares_of.keys().filter(donor => @stripped.has(donor) and not wrecks.has(donor))
+}
+
 fn Search.strip(edit self, donors: [Text]) {
   for donor in donors {
     @pairing.remove_all(@spares_of.get(donor) else continue)
@@ -119,7 +131,7 @@ fn Search.leave_whole(edit self, donor: Str) -> Bool {
 fn Search.share_out(edit self, by_wrecks: [Text], finished: [Text], wrecks: [Text]) {
   first = by_wrecks.flat_map(bike => @needs_of[bike])
   needs = finished.flat_map(bike => @needs_of[bike])
-  given_up = @stripped.keys().filter(donor => not wrecks.has(donor))
+  given_up = @given_up(wrecks)
   @pairing.remove_all(needs)
   for donor in @stripped.keys() { _ = @leave_whole(donor) }
 
