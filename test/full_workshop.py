@@ -64,9 +64,6 @@ def claim(task):
 
 
 def fill_and_use():
-    global token
-    token = call("POST", "/login", LOGIN)["token"]
-    call("PUT", "/people/" + call("GET", "/me")["id"], {"role": "coordinator", "skills": SKILLS})
     for _ in range(2000):
         part = call("POST", "/stock", {"kind": "chain", "sizes": sizes(6), "bin": "A1"}, 201)
     call("POST", "/stock", {"kind": "chain", "sizes": {}, "bin": "A1"}, 409)
@@ -93,14 +90,23 @@ def fill_and_use():
     call("POST", f"/bikes/{needy[0]}/scrap")
 
 
-settings = {"COORDINATOR_NAME": LOGIN["name"], "COORDINATOR_PASSWORD": LOGIN["password"]}
-server = subprocess.Popen([os.environ["PROGRAM"]], env=os.environ | settings, stdout=subprocess.PIPE)
-try:
-    assert server.stdout.readline(), "the server didn't start"
-    connection = http.client.HTTPConnection("127.0.0.1", int(os.environ["PORT"]), timeout=60)
-    fill_and_use()
-finally:
-    server.terminate()
-    server.wait()
-    for route, seconds in slowest.items():
-        print(f"{seconds * 1000:6.0f} ms  {route}")
+def run(scene):
+    """Starts the server, and plays the scene as a coordinator with every skill."""
+    global connection, token
+    settings = {"COORDINATOR_NAME": LOGIN["name"], "COORDINATOR_PASSWORD": LOGIN["password"]}
+    server = subprocess.Popen([os.environ["PROGRAM"]], env=os.environ | settings, stdout=subprocess.PIPE)
+    try:
+        assert server.stdout.readline(), "the server didn't start"
+        connection = http.client.HTTPConnection("127.0.0.1", int(os.environ["PORT"]), timeout=60)
+        token = call("POST", "/login", LOGIN)["token"]
+        call("PUT", "/people/" + call("GET", "/me")["id"], {"role": "coordinator", "skills": SKILLS})
+        scene()
+    finally:
+        server.terminate()
+        server.wait()
+        for route, seconds in slowest.items():
+            print(f"{seconds * 1000:6.0f} ms  {route}")
+
+
+if __name__ == "__main__":
+    run(fill_and_use)

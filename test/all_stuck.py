@@ -1,0 +1,28 @@
+#!/usr/bin/env python3
+"""Asks for proposals in a workshop that's full of stuck bikes, each with all the parts it may have.
+
+With no wrecks and no stock, a bike can only be finished by giving up others.
+"""
+import sys
+
+sys.dont_write_bytecode = True
+from full_workshop import call, inspect, run
+
+
+def propose_among_stuck_bikes():
+    for _ in range(200):
+        inspect(0.5, True)
+    reply = call("GET", "/proposals")
+    finished = {bike["id"] for bike in reply["would_finish"]}
+    donors = {proposal["donor"]["id"] for proposal in reply["proposals"]}
+    assert len(finished) > 50 and not finished & donors
+
+    supplies = [supply for proposal in reply["proposals"] for supply in proposal["supplies"]]
+    supplied = {supply["need"]["id"] for supply in supplies}
+    assert len({supply["part"]["id"] for supply in supplies}) == len(supplied) == len(supplies)
+    for bike in finished:
+        for part in call("GET", "/bikes/" + bike)["parts"]:
+            assert part["condition"] == "good" or part["id"] in supplied
+
+
+run(propose_among_stuck_bikes)
