@@ -58,6 +58,17 @@ test "one donor is proposed where one will do, and a wreck before a repairable b
   })
 }
 
+test "one wreck is proposed where one will do" with scenarios {
+  with_server(() => {
+    (cora, ann, _) = crew()
+    _ = inspected_bike(ann, "Red", ["chain missing", "saddle missing"])
+    _ = inspected_bike(ann, "Bent", ["chain good"], frame_is_sound: false)
+    _ = inspected_bike(ann, "Wreck", ["chain good", "saddle good"], frame_is_sound: false)
+    _ = inspected_bike(ann, "Rust", ["saddle good"], frame_is_sound: false)
+    expect advice(cora) == "Wreck for Red"
+  })
+}
+
 test "only a wreck is proposed for a bike that would still be stuck" with scenarios {
   with_server(() => {
     (cora, ann, _) = crew()

@@ -4,7 +4,7 @@ import random
 import server/saved_state
 import ./parts { Kind, Measure, Spec }
 import ./planning
-import ./proposals
+import ./proposals { Proposal }
 import ./state { Bike, Decision, Job, Part, State }
 
 type Workshop {
@@ -64,6 +64,10 @@ fn Workshop.can_finish(self, bikes: [Text], donors: [Text]) -> Bool {
   most_met(needs, @on_hand + specs_of(@good, donors)) == needs.size
 }
 
+fn would_do(part: Spec, need: Spec) -> Bool {
+  part.kind == need.kind and need.sizes.all(size => part.sizes.has(size))
+}
+
 fn most_met(needs: [Spec], supply: [Spec]) -> Int {
   var holders: List<Int?> = List.filled(supply.size, none), count = 0
   for need in 0..needs.size {
@@ -82,8 +86,7 @@ fn find_part(
   edit tried: [Bool],
 ) -> Bool {
   for at, part in supply {
-    if tried[at] or part.kind != needs[need].kind { continue }
-    if not needs[need].sizes.all(size => part.sizes.has(size)) { continue }
+    if tried[at] or not would_do(part, needs[need]) { continue }
     tried[at] = true
     holder = holders[at]
     if holder is some(other) and not find_part(other, needs, supply, edit holders, edit tried) {
@@ -97,7 +100,7 @@ fn find_part(
   false
 }
 
-pub fn expect_good_choice(state: State) {
+pub fn expect_sound_proposals(state: State) {
   shop = Workshop(state)
   (proposed, finished) = proposals.propose(state)
   donors = proposed.map(proposal => proposal.donor)
@@ -129,11 +132,38 @@ pub fn expect_good_choice(state: State) {
     expect not shop.can_finish(finished + [id], shop.wrecks + others)
   }
 
+  expect_sound_supplies(state, shop, proposed, finished)
+}
+
+fn expect_sound_supplies(state: State, shop: Workshop, proposed: [Proposal], finished: [Text]) {
+  donors = proposed.map(proposal => proposal.donor)
+  var named = Set<Text>()
+  for proposal in proposed {
+    for supply in proposal.supplies {
+      (part, need) = (state.part(supply.part), state.part(supply.need))
+      expect named.add(supply.part) and named.add(supply.need)
+      expect part.place == :on_bike(proposal.donor) and part.condition == :good
+      expect would_do(part.spec, need.spec)
+      expect not donors.has(state.bike_needing(supply.need))
+    }
+  }
+
+  // A bike that stays stuck is offered whatever is left that costs no more bikes.
+  left = (shop.wrecks + donors)
+    .flat_map(id => state.good_parts_of(id))
+    .filter(((id, _)) => not named.has(id))
+  for bike in shop.stuck {
+    if finished.has(bike) or donors.has(bike) { continue }
+    for (id, need) in state.needs_of(bike) {
+      if named.has(id) or state.job_for(id) is not none { continue }
+      expect not left.any(((_, part)) => would_do(part.spec, need.spec))
+    }
+  }
+
   // The parts on hand can do all that the supplies leave, and as much as they ever could.
-  supplied = Set.of(proposed.flat_map(proposal => proposal.supplies.map(supply => supply.need)))
   rest = finished
     .flat_map(id => state.needs_of(id))
-    .filter(((id, _)) => not state.is_in_hand(id) and not supplied.has(id))
+    .filter(((id, _)) => not state.is_in_hand(id) and not named.has(id))
     .map(((_, need)) => need.spec)
   expect most_met(rest, shop.on_hand) == rest.size
   expect most_met(specs_of(shop.needs, finished), shop.on_hand) == rest.size
@@ -190,6 +220,6 @@ test "the proposals keep their rules in any workshop" (seed: u64) {
   set_time_limit(10m)
   var rng = random.new(seed)
   for bike_count in [3, 4, 5, 6, 8, 12, 20, 40] {
-    expect_good_choice(any_workshop(edit rng, bike_count))
+    expect_sound_proposals(any_workshop(edit rng, bike_count))
   }
 }

@@ -195,20 +195,6 @@ fn expect_sound(state: State, diary: Diary) {
   }
 }
 
-fn expect_sound_proposals(state: State) {
-  (proposed, rescued) = proposals.propose(state)
-  var named = Set<Text>()
-  for proposal in proposed {
-    expect state.bike(proposal.donor).decision == :undecided and not rescued.has(proposal.donor)
-    for supply in proposal.supplies {
-      expect named.add(supply.part) and named.add(supply.need)
-      expect state.part(supply.part).place == :on_bike(proposal.donor)
-      expect would_do(state.part(supply.part), state.part(supply.need))
-      expect not proposed.any(other => state.part(supply.need).place == :on_bike(other.donor))
-    }
-  }
-}
-
 test "the rules hold whatever people do" (seed: u64) {
   set_time_limit(10m)
   var state = State {}, diary = Diary {}, rng = random.new(seed)
@@ -237,7 +223,6 @@ test "the rules hold whatever people do" (seed: u64) {
     state = after
     diary = later
     expect_sound(state, diary)
-    expect_sound_proposals(state)
-    proposals_model.expect_good_choice(state)
+    proposals_model.expect_sound_proposals(state)
   }
 }
