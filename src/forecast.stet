@@ -40,15 +40,7 @@ pub fn make(needs: [Need], on_hand: [Spec], spares: [Spare], wrecks: [Text]) -> 
 
   in_turn = stuck.filter(bike => finished.has(bike))
   search.share_out(by_wrecks, in_turn, wrecks)
-  targets = search.pairing.target_of[spares.size..]
-  Forecast {
-    finished: in_turn,
-    spare_for: targets.map(target => if target is some(at) and at < spares.size {
-      at
-    } else {
-      none
-    }),
-  }
+  Forecast { finished: in_turn, spare_for: search.spare_for_each_need() }
 }
 
 // The targets are the spares and then the parts on hand. The seekers are the holds and then the
@@ -73,11 +65,10 @@ fn Search.new(needs: [Need], on_hand: [Spec], spares: [Spare]) -> Search {
   for at in holds { pairing.prefer(at, at) }
 
   spares_of = holds.group_by(at => spares[at].bike)
+  seekers = List.filled_by(needs.size, at => spares.size + at)
   Search {
     pairing,
-    needs_of: List
-      .filled_by(needs.size, at => spares.size + at)
-      .group_by(seeker => needs[seeker - spares.size].bike),
+    needs_of: seekers.group_by(seeker => needs[seeker - spares.size].bike),
     donor_of: spares.map(spare => spares_of.position(spare.bike) else panic("it has this spare")),
     spares_of,
   }
@@ -100,7 +91,7 @@ fn Search.meet(edit self, needs: [Int], donors: [Text]) -> Bool {
 fn Search.least_useful_first(self, donors: [Text], needs: [Int]) -> List<Text> {
   var could_meet = List.filled(@spares_of.size, 0)
   for need in needs {
-    var able = @pairing.options[need].filter(at => at < @donor_of.size).map(at => @donor_of[at])
+    var able = @pairing.options[need].filter(at => @is_spare(at)).map(at => @donor_of[at])
     able.dedup()
     for donor in able { could_meet[donor] += 1 }
   }
@@ -123,7 +114,9 @@ fn Search.strip(edit self, donors: [Text]) {
 
 // Returns false if the needs that have been met can't all do without this donor.
 fn Search.leave_whole(edit self, donor: Str) -> Bool {
-  @pairing.add_all(@spares_of[donor]) and @stripped.swap_remove(donor)
+  if not @pairing.add_all(@spares_of[donor]) { return false }
+  @stripped.swap_remove(donor)
+  true
 }
 
 // Gives out the parts afresh, now that it's known who gets them. The parts on hand go first, only
@@ -139,4 +132,12 @@ fn Search.share_out(edit self, by_wrecks: [Text], finished: [Text], wrecks: [Tex
   if not @meet(first, wrecks) { panic("the wrecks finished these before") }
   @strip(given_up)
   if not @meet(needs, wrecks) { panic("the donors finished these before") }
+}
+
+fn Search.is_spare(self, target: Int) -> Bool { target < @donor_of.size }
+
+fn Search.spare_for_each_need(self) -> List<Int?> {
+  @pairing.target_of[@donor_of.size..].map(target => {
+    if target is some(at) and @is_spare(at) { at } else { none }
+  })
 }
