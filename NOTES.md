@@ -1,16 +1,7 @@
 # Notes
 
 ## Open questions
-- **Whose "recorded fitting sizes"?** We take them to be the bike's. A part has to have every size
-  that the inspection recorded for that place on the bike, with the same value. It may have more. A
-  size that nobody measured on the part doesn't match, and a need with no sizes takes any part of
-  its kind.
-- **Who counts as having repaired a bike?** Anyone who has ever claimed a fitting or a removal on
-  it, even if they handed the job back. Inspecting it doesn't count, and nor does taking a part for
-  it off a donor. In a very small workshop this can leave nobody to do a check, which then waits.
-- **How firm is a promise?** Until somebody claims the job, the part may be promised to another bike
-  instead, if that gets a bike rolling sooner or saves stripping one. Once it's claimed, it stays.
-  So a removal that's under way is finished even if a loose part turns up meanwhile.
+None.
 
 ## Rules that must always hold
 1. A part is never promised to two bikes.
@@ -26,6 +17,15 @@
    the wrecks and the other proposed bikes.
 
 ## Other rules
+- The "recorded fitting sizes" are the bike's. A part has to have every size that the inspection
+  recorded for that place on the bike, with the same value. It may have more. A size that nobody
+  measured on the part doesn't match, and a need with no sizes takes any part of its kind.
+- Anyone who has ever claimed a fitting or a removal on a bike has repaired it, even if they handed
+  the job back. Inspecting it doesn't count, and nor does taking a part for it off a donor. In a very
+  small workshop this can leave nobody to do a check, which then waits.
+- Until somebody claims its job, a part may be promised to another bike instead, if that gets a bike
+  rolling sooner or saves stripping one. Once it's claimed, it stays. So a removal that's under way
+  is finished even if a loose part turns up meanwhile.
 - Scarce parts go first to bikes that they would finish, starting with the fewest needs and then the
   longest wait. What's left goes to the other bikes in that order. Being a keeper gives no priority.
 - An unclaimed job whose part is no longer the best choice is withdrawn, and claiming it gets 404.

@@ -72,6 +72,9 @@ Anyone may join, but sees only `/me` until a coordinator lets them in. ★ is fo
 - **Conditions:** `good`, `missing`, or one of the faults: `worn_out`, `seized` and `cracked`.
 - **Errors** look like `{"error":"own_repair","message":"…"}`. A write that's repeated with the same
   `idempotency-key` header is done once.
+- **Proposals** use the parts on hand first, then wrecks, and only then give up repairable bikes,
+  each of which is needed for `would_finish`. They don't look for the fewest donors or the most
+  bikes finished, so another choice may do better. NOTES.md has their rules.
 
 ## What's proved, and what isn't
 
@@ -93,5 +96,6 @@ claimed job. Feeding the matching, and turning its answer into jobs, are covered
 - A bike becomes ready only when it needs nothing, on the word of whoever holds its safety check.
 
 **Only tested:** that the matching meets as many needs as it can with as little stripping as it can
-(against a brute-force search), the choice of donors, the order of the lists, finding another
-source after a fault, which routes each role may use, and races and crashes.
+(against a brute-force search), the rules for proposals (against a plain model, in made-up workshops
+of up to forty bikes), the order of the lists, finding another source after a fault, which routes
+each role may use, and races and crashes.
