@@ -21,3 +21,20 @@ test "a part fits only if it has every size that the bike needs" {
   expect not fits(seatpost([("diameter", "27.2")]), need)
   expect not fits(Spec { ..need, kind: :stem }, need)
 }
+
+// The rule about a job's skill reads the same table as planning does, so this is a second copy.
+test "each kind of part takes the skill of its trade" {
+  (skill, kinds) = each(
+    (Skill.wheels, "front_wheel rear_wheel tire tube"),
+    (Skill.brakes, "front_brake rear_brake brake_lever brake_pads"),
+    (
+      Skill.drivetrain,
+      "chain cassette crankset bottom_bracket front_derailleur rear_derailleur shifter",
+    ),
+    (Skill.steering, "fork headset stem handlebar"),
+    (Skill.general, "grips pedals saddle seatpost"),
+  )
+  expect Kind.all.filter(kind => kind.skill == skill).map(kind => kind.name).join(" ") == kinds
+}
+
+expect Kind.all.all(kind => kind.skill is not (:inspection | :safety_check))

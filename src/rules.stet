@@ -26,6 +26,32 @@ pub fn claims_are_fair(before: State, after: State, user: Str) -> Bool {
   })
 }
 
+pub fn holders_keep_their_skills(before: State, after: State) -> Bool {
+  after.people.all_changes(before.people, (id, _, _) => {
+    after.jobs_held_by(id).all(((_, job)) => after.has_skill(id, job.skill))
+  })
+}
+
+pub fn jobs_name_their_skills(before: State, after: State) -> Bool {
+  all_affected_jobs(before, after, job => match job.task {
+    :inspection => job.skill == :inspection
+    :safety_check => job.skill == :safety_check
+    :removal(promise) | :fitting(promise) =>
+      after.parts.get(promise.part) is some(part) and job.skill == part.spec.kind.skill
+  })
+}
+
+// A job can be spoiled by a change to its own row, to its bike, or to either of its parts.
+inline fn all_affected_jobs(before: State, after: State, rule: fn(Job) -> Bool) -> Bool {
+  after.jobs.all_changes(before.jobs, (_, _, now) => now is not some(job) or rule(job))
+    and after.bikes.all_changes(before.bikes, (id, _, _) => {
+      after.jobs_on(id).all(((_, job)) => rule(job))
+    })
+    and after.parts.all_changes(before.parts, (id, _, _) => {
+      after.jobs_naming(id).all(((_, job)) => rule(job))
+    })
+}
+
 // ## Promises
 
 pub fn parts_are_promised_once(before: State, after: State) -> Bool {
@@ -36,12 +62,8 @@ pub fn parts_are_promised_once(before: State, after: State) -> Bool {
   })
 }
 
-// A promise can be spoiled by a change to its job, or to either of its parts.
 pub fn promised_parts_fit(before: State, after: State) -> Bool {
-  after.jobs.all_changes(before.jobs, (_, _, now) => can_be_kept(after, now?.task.promise()))
-    and after.parts.all_changes(before.parts, (id, _, _) => {
-      can_be_kept(after, after.job_for(id)?.1.task.promise())
-    })
+  all_affected_jobs(before, after, job => can_be_kept(after, job.task.promise()))
 }
 
 fn can_be_kept(state: State, promise: Promise?) -> Bool {
@@ -62,13 +84,7 @@ pub fn coordinators_decide(before: State, after: State, user: Str) -> Bool {
 }
 
 pub fn jobs_strip_only_donors(before: State, after: State) -> Bool {
-  after.jobs.all_changes(before.jobs, (_, _, now) => {
-    job = now else return true
-    takes_only_what_it_may(after, job)
-  })
-    and after.bikes.all_changes(before.bikes, (id, _, _) => {
-      after.jobs_on(id).all(((_, job)) => takes_only_what_it_may(after, job))
-    })
+  all_affected_jobs(before, after, job => takes_only_what_it_may(after, job))
 }
 
 fn takes_only_what_it_may(state: State, job: Job) -> Bool {

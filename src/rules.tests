@@ -62,6 +62,37 @@ test "a job is claimed only while it's free, by someone with its skill" {
   expect broken(before, "ann", state => give(edit state, "inspect", "ann")) == rule
 }
 
+test "nobody holds a job after losing its skill" {
+  var before = workshop()
+  unskilled = Person { name: "ann", role: :volunteer }
+  expect broken(before, "cora", state => state.people.put("ann", unskilled)) == ""
+  give(edit before, "inspect", "ann")
+  expect broken(before, "cora", state => state.people.put("ann", unskilled))
+    == "nobody holds a job after losing its skill"
+}
+
+test "a job names the skill for its task and its kind of part" {
+  (job, right) = each(
+    (Job { bike: "new", task: :inspection, skill: :general }, Skill.inspection),
+    (Job { bike: "blue", task: :safety_check, skill: :general }, Skill.safety_check),
+    (fitting("red", "8"), Skill.drivetrain),
+    (removal(), Skill.drivetrain),
+  )
+  skill = each(Skill.all)
+  expect broken(with_gray(:donor), "ann", state => state.jobs.put("a", Job { ..job, skill }))
+    == if skill == right { "" } else { "a job names the skill for its task and its kind of part" }
+}
+
+test "a promised part can't become a kind that takes another skill" {
+  var before = workshop()
+  before.jobs.put("a", fitting("red", "8"))
+  expect broken(before, "ann", state => {
+    for id in ["8", "red chain"] {
+      expect state.parts.update(id, part => { part.spec.kind = :fork })
+    }
+  }) == "a job names the skill for its task and its kind of part"
+}
+
 test "a part is promised to one bike, and a need gets one part" {
   rule = "a part is promised to one bike, and a need gets one part"
   var before = workshop()
@@ -113,6 +144,10 @@ test "no job takes a part off a bike that isn't a donor" {
   expect broken(before, "ann", state => state.jobs.put("a", fitting("red", "gray chain"))) == rule
   before.jobs.put("a", removal())
   expect broken(before, "cora", state => decide_gray(edit state, :keeper)) == rule
+
+  before.jobs.put("a", fitting("red", "8"))
+  expect broken(before, "ann", state => state.parts.put("8", chain("8", :good, :on_bike("blue"))))
+    == rule
 }
 
 test "a part comes off a bike only if it's a donor" {

@@ -136,11 +136,21 @@ pub State is saved_state.Stored {
     proved require claims_are_fair
 
     tx.guard_rule(
+      "nobody holds a job after losing its skill",
+      rules.holders_keep_their_skills(before, after),
+    )
+
+    tx.guard_rule(
       "a part is promised to one bike, and a need gets one part",
       rules.parts_are_promised_once(before, after),
     )
 
     tx.guard_rule("a promised part is good, and fits", rules.promised_parts_fit(before, after))
+
+    tx.guard_rule(
+      "a job names the skill for its task and its kind of part",
+      rules.jobs_name_their_skills(before, after),
+    )
 
     coordinators_decide = tx.keeps_rule(
       "only a coordinator decides that a bike is a donor",
@@ -223,10 +233,12 @@ pub fn State.needs_of(self, bike_id: Str) -> List<(Text, Part)> {
   @parts_on(bike_id).filter(((_, part)) => part.condition != :good)
 }
 
-// The job whose promise names this part or need.
-pub fn State.job_for(self, part_id: Str) -> (Text, Job)? {
-  @jobs.all_with_key(it => it.part, part_id).to_list().pop()
+// The jobs whose promises name this part or need. Unless a rule is broken, there's at most one.
+pub fn State.jobs_naming(self, part_id: Str) -> List<(Text, Job)> {
+  @jobs.all_with_key(it => it.part, part_id).to_list()
 }
+
+pub fn State.job_for(self, part_id: Str) -> (Text, Job)? { @jobs_naming(part_id).pop() }
 
 // Whether someone has claimed the job for this part or need.
 pub fn State.is_in_hand(self, part_id: Str) -> Bool { @job_for(part_id)?.1.holder is not none }
@@ -239,6 +251,10 @@ pub fn State.is_being_worked_on(self, bike_id: Str) -> Bool {
 
 pub fn State.jobs_on(self, bike_id: Str) -> List<(Text, Job)> {
   @jobs.all_with_key(it => it.bike, bike_id).to_list()
+}
+
+pub fn State.jobs_held_by(self, person_id: Str) -> List<(Text, Job)> {
+  @jobs.all_with_key(it => it.holder, person_id).to_list()
 }
 
 pub fn State.bikes_here(self) -> List<(Text, Bike)> { @bikes.all_by(it => it.here).to_list() }
