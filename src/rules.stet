@@ -1,7 +1,7 @@
 // What each of `State.rules` means. Every function here says whether a change from `before` to
 // `after`, made by `user`, keeps to one rule. They look only at the rows that changed.
 import ./parts
-import ./state { Job, Promise, State }
+import ./state { Job, Part, Promise, Stage, State }
 
 // ## People
 
@@ -140,6 +140,14 @@ pub fn repairers_are_remembered(before: State, after: State) -> Bool {
     })
 }
 
+// The repairer is recorded on the job's bike, so that has to be the one that gets the part.
+pub fn fittings_name_their_bikes(before: State, after: State) -> Bool {
+  all_affected_jobs(before, after, job => {
+    job.task is not :fitting(promise)
+      or after.parts.get(promise.need)?.place == some(:on_bike(job.bike))
+  })
+}
+
 pub fn checks_are_independent(before: State, after: State, user: Str) -> Bool {
   after.bikes.all_changes(before.bikes, (id, was, now) => {
     now?.stage != :ready or was?.stage == :ready or not after.has_repaired(user, id)
@@ -150,9 +158,30 @@ pub fn ready_bikes_were_checked(before: State, after: State, user: Str) -> Bool 
   after.bikes.all_changes(before.bikes, (id, was, now) => {
     if now?.stage != :ready or was?.stage == :ready { return true }
     after.needs_of(id).is_empty()
+      and now?.passed_by == some(user)
       and before.jobs_on(id)
         .any(((_, job)) => job.task is :safety_check and job.holder == some(user))
   })
+}
+
+// A bike that rides out takes its parts with it, so their rows may go then.
+pub fn checked_bikes_stay_as_they_were(before: State, after: State) -> Bool {
+  after.parts.all_changes(before.parts, (_, was, now) => {
+    stage_under(after, was) != :ready and stage_under(after, now) is not some(:ready | :ridden_out)
+  })
+    and after.bikes.all_changes(before.bikes, (_, was, now) => {
+      checked = was else return true
+      bike = now else return true
+      checked.stage is not (:ready | :ridden_out)
+        or bike.stage is not (:ready | :ridden_out)
+        or (bike.repairers == checked.repairers and bike.passed_by == checked.passed_by)
+    })
+}
+
+// The stage of the bike that a part is on.
+fn stage_under(state: State, part: Part?) -> Stage? {
+  :on_bike(bike_id) = (try part).place else return none
+  state.bikes.get(bike_id)?.stage
 }
 
 pub fn only_ready_bikes_ride_out(before: State, after: State) -> Bool {

@@ -2,7 +2,7 @@
 // were weakened or removed.
 import server/saved_state
 import ./parts { Condition, Measure, Skill, Spec }
-import ./state { Bike, Decision, Job, Part, Person, Place, Promise }
+import ./state { Bike, Decision, Job, Part, Person, Place, Promise, Stage }
 
 fn chain(speeds: Str, condition: Condition, place: Place) -> Part {
   wanted = Spec { kind: :chain, sizes: [Measure { name: "speeds", value: speeds }] }
@@ -184,7 +184,9 @@ fn with_check(checker: Str) -> State {
   state
 }
 
-fn pass_red(edit state: State) { state.set_stage("red", :ready) }
+fn pass_red(edit state: State, checker: Str) {
+  state.bikes.put("red", Bike { ..state.bike("red"), stage: :ready, passed_by: checker })
+}
 
 test "whoever works on a bike is remembered as its repairer" {
   rule = "whoever works on a bike is remembered as its repairer"
@@ -195,23 +197,53 @@ test "whoever works on a bike is remembered as its repairer" {
     == rule
 }
 
+test "a fitting is a job on the bike that gets the part" {
+  misplaced = Job { ..fitting("red", "8"), bike: "blue" }
+  expect broken(workshop(), "ann", state => state.jobs.put("a", misplaced))
+    == "a fitting is a job on the bike that gets the part"
+}
+
 test "nobody passes a bike that they repaired" {
-  expect broken(with_check("bo"), "bo", pass_red) == ""
-  expect broken(with_check("ann"), "ann", pass_red) == "nobody passes a bike that they repaired"
+  expect broken(with_check("bo"), "bo", state => pass_red(edit state, "bo")) == ""
+  expect broken(with_check("ann"), "ann", state => pass_red(edit state, "ann"))
+    == "nobody passes a bike that they repaired"
 }
 
 test "a bike is ready only when it needs nothing and its checker says so" {
   rule = "a bike is ready only when it needs nothing and its checker says so"
   var before = with_check("bo")
-  expect broken(before, "cora", pass_red) == rule
+  expect broken(before, "cora", state => pass_red(edit state, "cora")) == rule
+  expect broken(before, "bo", state => pass_red(edit state, "cora")) == rule
   before.set_condition("red chain", :cracked)
-  expect broken(before, "bo", pass_red) == rule
+  expect broken(before, "bo", state => pass_red(edit state, "bo")) == rule
+}
+
+type Tampering = crack | add_need | swap_chain | repair | forge_check
+
+fn tamper_with_red(edit state: State, how: Tampering) {
+  match how {
+    :crack => state.set_condition("red chain", :cracked)
+    :add_need => state.parts.put("second chain", chain("8", :missing, :on_bike("red")))
+    :swap_chain => state.parts.put("red chain", chain("9", :good, :on_bike("red")))
+    :repair => expect state.bikes.update("red", bike => bike.repairers.push("bo"))
+    :forge_check => expect state.bikes.update("red", bike => { bike.passed_by = "ann" })
+  }
+}
+
+test "a ready bike can change only by going back for another check" {
+  (how, stage) = (each(Tampering.all), each(Stage.ready, :ridden_out, :awaiting_inspection))
+  var before = with_check("bo")
+  pass_red(edit before, "bo")
+  expect broken(before, "cora", state => {
+    tamper_with_red(edit state, how)
+    state.set_stage("red", stage)
+  }) == if stage == :awaiting_inspection { "" } else { "a bike rides out just as it was checked" }
 }
 
 test "only a ready bike rides out" {
   var before = with_check("bo")
   expect broken(before, "cora", state => state.set_stage("red", :ridden_out))
     == "only a ready bike rides out"
-  pass_red(edit before)
+  pass_red(edit before, "bo")
   expect broken(before, "cora", state => state.set_stage("red", :ridden_out)) == ""
 }

@@ -179,6 +179,11 @@ pub State is saved_state.Stored {
     )
     proved require repairers_are_remembered
 
+    tx.guard_rule(
+      "a fitting is a job on the bike that gets the part",
+      rules.fittings_name_their_bikes(before, after),
+    )
+
     checks_are_independent = tx.keeps_rule(
       "nobody passes a bike that they repaired",
       rules.checks_are_independent(before, after, user),
@@ -188,6 +193,11 @@ pub State is saved_state.Stored {
     tx.guard_rule(
       "a bike is ready only when it needs nothing and its checker says so",
       rules.ready_bikes_were_checked(before, after, user),
+    )
+
+    tx.guard_rule(
+      "a bike rides out just as it was checked",
+      rules.checked_bikes_stay_as_they_were(before, after),
     )
 
     only_ready_bikes_ride_out =
