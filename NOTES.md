@@ -7,7 +7,8 @@ None.
 1. A part is never promised to two bikes.
 2. Nobody is sent to fit a part that's faulty, or that doesn't match every size recorded for it on
    the bike.
-3. Nobody starts to strip a part while a spare one in the bins would do.
+3. Nobody starts to strip a part while a spare one in the bins would do, or one that could be freed
+   by swapping the promises that nobody has claimed.
 4. No bike is stripped unless a coordinator has approved it as a donor.
 5. No bike rides out without passing a safety check by someone who didn't repair it.
 6. A job is with one volunteer at a time, who has the skill for it.

@@ -56,3 +56,20 @@ test "an approval can be taken back between removals" with scenarios {
     expect kept.int_at("jobs.size") == 0 and kept.text_at("parts.0.condition") == "missing"
   })
 }
+
+test "a new loose part calls off a removal by taking the place of one that's promised"
+    with scenarios {
+  with_server(() => {
+    (cora, ann, _) = crew()
+    eight = stocked(ann, "chain speeds=8")
+    blue = inspected_bike(ann, "Blue", ["chain missing"])
+    red = inspected_bike(ann, "Red", ["chain speeds=8 missing"])
+    gray = inspected_bike(ann, "Gray", ["chain speeds=8 good"], frame_is_sound: false)
+    expect helpers.decide(cora, gray, "donor").text_at("jobs.0.task") == "removal"
+
+    nine = stocked(ann, "chain speeds=9")
+    expect ann.get("/bikes/{gray}").int_at("jobs.size") == 0
+    expect ann.get("/bikes/{red}").text_at("jobs.0.part.id") == eight
+    expect ann.get("/bikes/{blue}").text_at("jobs.0.part.id") == nine
+  })
+}

@@ -68,7 +68,8 @@ fn would_do(part: Spec, need: Spec) -> Bool {
   part.kind == need.kind and need.sizes.all(size => part.sizes.has(size))
 }
 
-fn most_met(needs: [Spec], supply: [Spec]) -> Int {
+// The most needs that can each have a fitting part of their own.
+pub fn most_met(needs: [Spec], supply: [Spec]) -> Int {
   var holders: List<Int?> = List.filled(supply.size, none), count = 0
   for need in 0..needs.size {
     var tried = List.filled(supply.size, false)

@@ -184,6 +184,14 @@ fn expect_sound(state: State, diary: Diary) {
     }
   }
 
+  // Nor would any other way of making the unclaimed promises save one.
+  (free, held) =
+    (jobs.filter(job => job.holder is none), jobs.filter(job => job.holder is not none))
+  in_use = held.filter_map(job => job.task.promise()?.part)
+  wanted = free.filter_map(job => job.task.promise()).map(made => state.part(made.need).spec)
+  loose = state.loose_parts().filter(((id, _)) => not in_use.has(id)).map(((_, part)) => part.spec)
+  expect proposals_model.most_met(wanted, loose) == free.count(job => job.task is :fitting(_))
+
   for id, bike in state.bikes.all().to_map() {
     is_whole =
       not all_parts.any((_, part) => part.place == :on_bike(id) and part.condition != :good)

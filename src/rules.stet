@@ -116,14 +116,27 @@ pub fn bins_come_first(before: State, after: State) -> Bool {
   after.jobs.all_changes(before.jobs, (_, _, now) => {
     job = now else return true
     :removal(promise) = job.task else return true
-    job.holder is none or not has_spare_for(after, promise.need)
+    job.holder is none or not bins_would_do(after, promise.need)
   })
 }
 
-fn has_spare_for(state: State, need_id: Str) -> Bool {
-  need = state.parts.get(need_id) else return false
-  loose = state.parts.all_with_key(it => it.loose_kind, need.spec.kind.name).to_list()
-  loose.any(((id, part)) => parts.fits(part.spec, need.spec) and state.job_for(id) is none)
+// Whether a loose part fits the need, and is spare or could be freed by swapping unclaimed
+// promises. This doesn't use planning's search, so that it would notice a mistake there.
+fn bins_would_do(state: State, need_id: Str) -> Bool {
+  first = state.parts.get(need_id) else return false
+  loose = state.parts.all_with_key(it => it.loose_kind, first.spec.kind.name).to_list()
+  var is_tried = List.filled(loose.size, false), waiting: List<Text> = [need_id]
+  while waiting.pop() is some(next) {
+    need = state.parts.get(next) else continue
+    for at, (id, part) in loose {
+      if is_tried[at] or not parts.fits(part.spec, need.spec) { continue }
+      is_tried[at] = true
+      (_, job) = state.job_for(id) else return true
+      if job.holder is none and job.task is :fitting(promise) { waiting.push(promise.need) }
+    }
+  }
+
+  false
 }
 
 // ## Safety

@@ -164,8 +164,49 @@ test "no removal starts while a spare loose part would do" {
   before.jobs.put("a", removal())
   expect before.bikes.update("gray", bike => bike.repairers.push("ann"))
   expect broken(before, "ann", state => give(edit state, "a", "ann"))
-    == "no removal starts while a spare loose part would do"
+    == "no removal starts while the bins would do"
   before.jobs.put("b", fitting("blue", "8"))
+  expect broken(before, "ann", state => give(edit state, "a", "ann")) == ""
+}
+
+// Red's chain is to come off Gray. But Blue could let Red have the loose one of 8 speeds, if Green
+// let Blue have the silver one, and took the one of 9 speeds.
+fn with_two_swaps() -> State {
+  var state = with_gray(:donor)
+  expect state.bikes.update("gray", bike => bike.repairers.push("ann"))
+  state.bikes.put("green", Bike { label: "green", stage: :in_repair })
+
+  (any_chain, color) =
+    (Spec { kind: :chain, sizes: [] }, Measure { name: "color", value: "silver" })
+  silver = Spec { kind: :chain, sizes: [color] }
+  expect state.parts.update("8", part => part.spec.sizes.insert(0, color))
+  state.parts.put("silver", Part { spec: silver, condition: :good, place: :in_bin("A1") })
+  state.parts.put("blue chain", Part { ..state.part("blue chain"), spec: silver })
+  state.parts.put("green chain", Part {
+    spec: any_chain,
+    condition: :missing,
+    place: :on_bike("green"),
+  })
+
+  state.jobs.put("a", removal())
+  state.jobs.put("b", fitting("blue", "8"))
+  state.jobs.put("c", fitting("green", "silver"))
+  state
+}
+
+test "no removal starts that a swap of promises would save" {
+  expect broken(with_two_swaps(), "ann", state => give(edit state, "a", "ann"))
+    == "no removal starts while the bins would do"
+}
+
+test "a removal may start if the swaps end at a claimed job, or at no spare part" {
+  var before = with_two_swaps()
+  if each(some("b"), some("c"), none) is some(job_id) {
+    give(edit before, job_id, "bo")
+  } else {
+    before.parts.remove("9")
+  }
+
   expect broken(before, "ann", state => give(edit state, "a", "ann")) == ""
 }
 

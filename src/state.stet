@@ -168,10 +168,7 @@ pub State is saved_state.Stored {
       rules.parts_come_only_off_donors(before, after, user),
     )
 
-    tx.guard_rule(
-      "no removal starts while a spare loose part would do",
-      rules.bins_come_first(before, after),
-    )
+    tx.guard_rule("no removal starts while the bins would do", rules.bins_come_first(before, after))
 
     repairers_are_remembered = tx.keeps_rule(
       "whoever works on a bike is remembered as its repairer",
