@@ -1,7 +1,16 @@
 # Notes
 
 ## Open questions
-None.
+Both follow from rules that the owner has set, so nothing was changed. Each has an example at the
+end of src/proposals.tests.
+1. **Should the parts on hand include those promised to a bike with no shortage, if it could swap?**
+   They don't, so a repairable bike can be proposed that planning then has no use for. Say that Blue
+   takes any chain and is promised the only loose one, of 8 speeds, which Red has to have. Gray is
+   proposed for its 8, though a wreck's 9 would do for Blue. If both are approved, planning makes the
+   swap, and Gray is a donor with no removal. If the wreck wasn't proposed, Gray is stripped.
+2. **Should approved donors' parts go first to `would_finish`?** They go by fewest needs, while the
+   forecast puts first the bikes that the wrecks finish. So a bike that the forecast left out can
+   take a part from one that it named. That happened in a fifth of made-up workshops of forty bikes.
 
 ## Rules that must always hold
 1. A part is never promised to two bikes.

@@ -216,3 +216,39 @@ test "a bike that turns out not to be needed as a donor is finished if it can be
     expect advice(cora) == "Green for Red, Blue, Gray"
   })
 }
+
+// The next two are the open questions in NOTES.md.
+test "once donors are approved, a bike with fewer needs may take a forecast bike's part"
+    with scenarios {
+  with_server(() => {
+    (cora, ann, _) = crew()
+    red = inspected_bike(ann, "Red", ["fork missing"])
+    green = inspected_bike(ann, "Green", ["chain missing", "stem missing"])
+    blue = inspected_bike(ann, "Blue", ["chain missing", "saddle missing", "tire missing"])
+    gray = inspected_bike(ann, "Gray", ["fork good", "stem good", "headset missing"])
+    on_wreck: List<Str> = ["chain good", "saddle good", "tire good"]
+    wreck = inspected_bike(ann, "Wreck", on_wreck, frame_is_sound: false)
+    expect advice(cora) == "Wreck, Gray for Red, Blue"
+
+    for donor in [wreck, gray] { _ = decide(cora, donor, "donor") }
+    expect [red, green, blue].map(id => ann.get("/bikes/{id}").int_at("shortages")) == [0, 0, 1]
+  })
+}
+
+test "a repairable donor gets no removal if a swap with a bike that has no shortage will do"
+    with scenarios {
+  with_server(() => {
+    (cora, ann, _) = crew()
+    _ = stocked(ann, "chain speeds=8")
+    blue = inspected_bike(ann, "Blue", ["chain missing"])
+    red = inspected_bike(ann, "Red", ["chain speeds=8 missing", "fork missing"])
+    wreck =
+      inspected_bike(ann, "Wreck", ["chain speeds=9 good", "fork good"], frame_is_sound: false)
+    gray = inspected_bike(ann, "Gray", ["chain speeds=8 good", "headset missing"])
+    expect advice(cora) == "Wreck, Gray for Red"
+
+    for donor in [wreck, gray] { _ = decide(cora, donor, "donor") }
+    for bike in [blue, red] { expect ann.get("/bikes/{bike}").int_at("shortages") == 0 }
+    expect ann.get("/bikes/{gray}").int_at("jobs.size") == 0
+  })
+}

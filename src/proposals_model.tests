@@ -2,16 +2,19 @@
 // matching, so that it shares no mistake with the code.
 import random
 import server/saved_state
+import ./donors { decide }
 import ./parts { Kind, Measure, Spec }
 import ./planning
 import ./proposals { Proposal }
 import ./state { Bike, Decision, Job, Part, State }
 
 type Workshop {
-  stuck: List<Text> = [],                // by fewest needs, and then longest wait
+  in_repair: List<Text> = [],            // by fewest needs, and then longest wait
+  stuck: List<Text> = [],                // in the same order
   needs: Map<Text, List<Spec>> = Map(),  // each bike's, apart from those in a claimed job
   good: Map<Text, List<Spec>> = Map(),   // each bike's
   on_hand: List<Spec> = [],
+  spoken_for: List<Spec> = [],  // promised to a bike with no shortage, in a job that's unclaimed
   wrecks: List<Text> = [],
   repairable: List<Text> = [],  // the others that may be proposed
 }
@@ -29,7 +32,7 @@ fn Workshop.new(state: State) -> Workshop {
     busy.extend([job.bike, needy])
   }
 
-  var ranks = List<(Int, Text)>(), supply = state.loose_parts()
+  var ranks = List<(Int, Text, Bool)>(), supply = state.loose_parts()
   for id, bike in state.bikes.all().to_map() {
     good = state.parts_on(id).filter(((_, part)) => part.condition == :good)
     needs = state.parts_on(id).filter(((_, part)) => part.condition != :good)
@@ -37,7 +40,10 @@ fn Workshop.new(state: State) -> Workshop {
     shop.needs[id] = needs.filter(((need, _)) => not claimed.has(need)).map(((_, it)) => it.spec)
 
     is_short = bike.stage == :in_repair and needs.any(((need, _)) => not met.has(need))
-    if is_short and bike.decision != :donor { ranks.push((needs.size, id)) }
+    if bike.stage == :in_repair and bike.decision != :donor {
+      ranks.push((needs.size, id, is_short))
+    }
+
     if bike.decision == :donor and bike.stage != :awaiting_inspection { supply.append(good) }
     if bike.decision == :undecided and not busy.has(id) {
       if is_short { shop.repairable.push(id) }
@@ -45,10 +51,15 @@ fn Workshop.new(state: State) -> Workshop {
     }
   }
 
-  shop.stuck = ranks.sorted().map(((_, id)) => id)
+  for (_, id, is_short) in ranks.sorted() {
+    shop.in_repair.push(id)
+    if is_short { shop.stuck.push(id) }
+  }
+
   for (id, part) in supply {
+    if claimed.has(id) { continue }
     is_spoken_for = promised_to.get(id) is some(bike) and not shop.stuck.has(bike)
-    if not claimed.has(id) and not is_spoken_for { shop.on_hand.push(part.spec) }
+    if is_spoken_for { shop.spoken_for.push(part.spec) } else { shop.on_hand.push(part.spec) }
   }
 
   shop
@@ -62,6 +73,12 @@ fn specs_of(by_bike: Map<Text, List<Spec>>, bikes: [Text]) -> List<Spec> {
 fn Workshop.can_finish(self, bikes: [Text], donors: [Text]) -> Bool {
   needs = specs_of(@needs, bikes)
   most_met(needs, @on_hand + specs_of(@good, donors)) == needs.size
+}
+
+// The same for planning, which may also move the promises of bikes that have no shortage.
+fn Workshop.can_plan(self, bikes: [Text], donors: [Text]) -> Bool {
+  needs = specs_of(@needs, bikes)
+  most_met(needs, @on_hand + @spoken_for + specs_of(@good, donors)) == needs.size
 }
 
 fn would_do(part: Spec, need: Spec) -> Bool {
@@ -134,6 +151,38 @@ pub fn expect_sound_proposals(state: State) {
   }
 
   expect_sound_supplies(state, shop, proposed, finished)
+  expect_sound_approval(state, shop, donors, finished)
+}
+
+// Approves every proposal, and compares what planning then does with the forecast.
+fn expect_sound_approval(state: State, shop: Workshop, donors: [Text], forecast: [Text]) {
+  var approved = copy state, tx = saved_state.fake_tx("cora", Moment.from_seconds(1_000_000))
+  for id in donors {
+    decide(edit approved, edit tx, id, :donor) catch _ { panic("a proposal can be approved") }
+  }
+
+  // Planning finishes each bike that it can in its turn, whatever was forecast.
+  (queue, still_stuck) = (shop.in_repair.filter(id => not donors.has(id)), Workshop(approved).stuck)
+  var planned = List<Text>()
+  for id in queue {
+    if shop.can_plan(planned + [id], donors) { planned.push(id) }
+  }
+
+  expect queue.filter(id => not still_stuck.has(id)) == planned
+
+  // So the forecast comes true, and costs no other bike its parts, until a bike that it left out
+  // takes its turn and is finished. NOTES.md asks the owner about that.
+  counted_on = queue.filter(id => forecast.has(id) or not shop.stuck.has(id))
+  for id in queue {
+    if counted_on.has(id) { expect planned.has(id) } else if planned.has(id) { break }
+  }
+
+  // Each repairable donor gets a removal. The one exception is also in NOTES.md: the forecast could
+  // have done without it, by a swap with a bike that has no shortage.
+  for id in donors.filter(id => shop.repairable.has(id)) {
+    expect approved.jobs_on(id).any(((_, job)) => job.task is :removal(_))
+      or shop.can_plan(counted_on, donors.filter(other => other != id))
+  }
 }
 
 fn expect_sound_supplies(state: State, shop: Workshop, proposed: [Proposal], finished: [Text]) {
