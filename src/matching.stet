@@ -26,55 +26,131 @@ pub fn assign(needs: [Need], offers: [Offer]) -> List<Int?> {
     }
   }
 
+  // No swap would let a loose part take the place of one from a donor.
+  claim any in_group: List<Bool> { has_used_up_the_bins(in_group, needs, offers, result) }
+
   options = fitting_parts(needs.map(need => need.spec), offers.map(offer => offer.spec))
   served = choose_needs(needs, Pairing(options, offers.size))
 
   // Now the parts choose among those needs, and the loose ones choose first. That still serves them
   // all, and uses as much loose stock as any choice could (the Mendelsohn-Dulmage theorem).
   var takers = List.filled(offers.size, List<Int>())
-  for need in served {
-    invariant all_take(takers, offers, needs)
+  for done, need in served {
+    invariant every offer, of_offer in takers {
+      every taker in of_offer { served.has(taker) and can_meet(offers, offer, needs, taker) }
+    }
+
+    invariant every at in 0..done {
+      every offer in options[served[at]] { takers[offer].has(served[at]) }
+    }
 
     for offer in options[need] { takers[offer].push(need) }
   }
 
-  var pairing = Pairing(takers, needs.size)
-  for is_loose in [true, false] {
-    for need in served {
-      if needs[need].promised is some(offer) and offers[offer].is_loose == is_loose {
-        pairing.prefer(offer, need)
-      }
-    }
-
-    for at, offer in offers {
-      if offer.is_loose == is_loose { _ = pairing.add(at) }
+  prove every need in served {
+    every at, offer in offers {
+      if parts.fits(offer.spec, needs[need].spec) { pairing.accepts(takers, at, need) }
     }
   }
 
-  pairing.seeker_of
+  var pairs = Pairing(takers, needs.size)
+  give_out(edit pairs, needs, offers, served, is_loose: true)
+  spec from_bins = pairs
+  give_out(edit pairs, needs, offers, served, is_loose: false)
+
+  // The group is the needs that no spare loose part's search came to.
+  spec in_group =
+    range_list(0, needs.size).map(at => served.has(at) and not from_bins.is_dead_end[at])
+  prove every need, choice in pairs.seeker_of {
+    if choice is some(offer) and not offers[offer].is_loose { in_group[need] }
+  }
+
+  prove every need in 0..needs.size {
+    every at, offer in offers {
+      if in_group[need] and offer.is_loose and parts.fits(offer.spec, needs[need].spec) {
+        from_bins.is_paired(at)
+          and pairs.is_paired(at)
+          and pairs.target_of[at] is some(other)
+          and in_group[other]
+      }
+    }
+  }
+
+  prove has_used_up_the_bins(in_group, needs, offers, pairs.seeker_of)
+  pairs.seeker_of
 }
 
-spec fn can_meet(offers: [Offer], offer: Int, needs: [Need], need: Int) -> Bool {
+// Finds a need for each loose offer, or for each of the others, starting from the promises.
+fn give_out(edit pairs: Pairing, needs: [Need], offers: [Offer], served: [Int], is_loose: Bool) {
+  require pairs.options.size == offers.size
+  claim identical(pairs.options, old pairs.options) and pairs.keeps_dead_ends_of(old pairs)
+  claim every at, offer in offers {
+    if offer.is_loose == is_loose {
+      pairs.is_paired(at) or pairing.only_accepts(pairs.options, at, pairs.is_dead_end)
+    } else {
+      pairs.is_paired(at) == (old pairs).is_paired(at)
+    }
+  }
+
+  for need in served {
+    invariant identical(pairs.options, old pairs.options) and pairs.keeps_dead_ends_of(old pairs)
+
+    if needs[need].promised is some(offer) and offers[offer].is_loose == is_loose {
+      pairs.prefer(offer, need)
+    }
+  }
+
+  for at, offer in offers {
+    invariant every other in 0..offers.size {
+      if offers[other].is_loose == is_loose {
+        other >= at
+          or pairs.is_paired(other)
+          or pairing.only_accepts(pairs.options, other, pairs.is_dead_end)
+      } else {
+        pairs.is_paired(other) == (old pairs).is_paired(other)
+      }
+    }
+
+    if offer.is_loose == is_loose { _ = pairs.add(at) }
+  }
+}
+
+// The group has every need that's met from a donor, and already gets each loose part that fits any
+// of its needs. So however the parts were swapped around, it couldn't get another from the bins.
+pub spec fn has_used_up_the_bins(
+  in_group: [Bool],
+  needs: [Need],
+  offers: [Offer],
+  chosen: [Int?],
+) -> Bool {
+  in_group.size == needs.size and chosen.size == needs.size and every need, is_in in in_group {
+    every at, offer in offers {
+      if not offer.is_loose {
+        is_in or chosen[need] != at
+      } else if is_in and parts.fits(offer.spec, needs[need].spec) {
+        any other, choice in chosen { choice == at and in_group[other] }
+      } else {
+        true
+      }
+    }
+  }
+}
+
+pub spec fn can_meet(offers: [Offer], offer: Int, needs: [Need], need: Int) -> Bool {
   0 <= offer < offers.size
     and 0 <= need < needs.size
     and parts.fits(offers[offer].spec, needs[need].spec)
 }
 
-spec fn all_take(takers: [List<Int>], offers: [Offer], needs: [Need]) -> Bool {
-  every offer, of_offer in takers {
-    every need in of_offer { can_meet(offers, offer, needs, need) }
-  }
-}
-
 // Bikes that can be finished go first, so that a scarce part isn't spent on one that would still be
 // stuck. The others get what's left over.
-fn choose_needs(needs: [Need], take pairing: Pairing) -> List<Int> {
+fn choose_needs(needs: [Need], take pairs: Pairing) -> List<Int> {
   everyone = List.filled_by(needs.size, at => at)
-  for _, of_one_bike in everyone.group_by(at => needs[at].bike) { _ = pairing.add_all(of_one_bike) }
+  for _, of_one_bike in everyone.group_by(at => needs[at].bike) { _ = pairs.add_all(of_one_bike) }
 
   var served = List<Int>()
   for need in everyone {
-    if pairing.add(need) { served.push(need) }
+    if pairs.add(need) { served.push(need) }
   }
 
   served
@@ -83,15 +159,19 @@ fn choose_needs(needs: [Need], take pairing: Pairing) -> List<Int> {
 // Returns, for each need, the positions of the parts that fit it.
 pub fn fitting_parts(needs: [Spec], supply: [Spec]) -> List<List<Int>> {
   claim result.size == needs.size
-  claim every at, found in result { all_fit(found, supply, needs[at]) }
+  claim every at, found in result { are_what_fits(found, supply, needs[at]) }
 
   var of_kind = List.filled(Kind.all.size, List<Int>())
-  for at, part in supply { of_kind[Int(part.kind)].push(at) }
+  for at, part in supply {
+    invariant every earlier in 0..at { of_kind[Int(supply[earlier].kind)].has(earlier) }
+
+    of_kind[Int(part.kind)].push(at)
+  }
 
   // Many bikes need the same thing, so each is looked for once.
   var known = Map<Spec, List<Int>>(), options = List<List<Int>>()
   for need in needs {
-    invariant every wanted, found in known { all_fit(found, supply, wanted) }
+    invariant every wanted, found in known { are_what_fits(found, supply, wanted) }
 
     if not known.has(need) {
       known[need] = of_kind[Int(need.kind)].filter(at => parts.fits(supply[at], need))
@@ -103,6 +183,7 @@ pub fn fitting_parts(needs: [Spec], supply: [Spec]) -> List<List<Int>> {
   options
 }
 
-spec fn all_fit(positions: [Int], supply: [Spec], need: Spec) -> Bool {
+pub spec fn are_what_fits(positions: [Int], supply: [Spec], need: Spec) -> Bool {
   every at in positions { 0 <= at < supply.size and parts.fits(supply[at], need) }
+    and every at, part in supply { positions.has(at) or not parts.fits(part, need) }
 }

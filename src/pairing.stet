@@ -279,7 +279,6 @@ pub fn Pairing.add_all(edit self, seekers: [Int]) -> Bool {
   claim if not result { not (old self).has_room_for(seekers) }
 
   for done, seeker in seekers {
-    invariant identical(@options, old @options) and @seeker_of.size == old @seeker_of.size
     invariant every other: Int {
       @is_paired(other) == (seekers[..done].has(other) or (old self).is_paired(other))
     }
@@ -307,11 +306,7 @@ pub fn Pairing.remove_all(edit self, seekers: [Int]) {
   }
 
   @is_dead_end = List.filled(@seeker_of.size, false)
-  for done, seeker in seekers {
-    invariant every other: Int {
-      @is_paired(other) == ((old self).is_paired(other) and not seekers[..done].has(other))
-    }
-
+  for seeker in seekers {
     if @target_of[seeker].take() is some(target) { @seeker_of[target] = none }
   }
 }
@@ -324,7 +319,6 @@ proof fn no_room(pairing: Pairing, seeker: Int, other: [Int?]) {
 
   if pairing.makes_room(other, [seeker]) {
     dead_ends = range_list(0, pairing.seeker_of.size).filter(target => pairing.is_dead_end[target])
-    prove dead_ends.all_distinct(target => target)
     prove every target, is_dead in pairing.is_dead_end {
       if is_dead { dead_ends.has(target) }
     }
@@ -337,7 +331,6 @@ proof fn no_room(pairing: Pairing, seeker: Int, other: [Int?]) {
     prove crowd.all_distinct(one => one)
     choices = crowd.map(one => other[one] else 0)
     prove every choice in choices { dead_ends.has(choice) }
-    prove choices.all_distinct(choice => choice)
     pigeonhole(choices, choice => choice, dead_ends)
   }
 }
