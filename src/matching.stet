@@ -93,8 +93,6 @@ fn give_out(edit pairs: Pairing, needs: [Need], offers: [Offer], served: [Int], 
   }
 
   for need in served {
-    invariant identical(pairs.options, old pairs.options) and pairs.keeps_dead_ends_of(old pairs)
-
     if needs[need].promised is some(offer) and offers[offer].is_loose == is_loose {
       pairs.prefer(offer, need)
     }

@@ -1,7 +1,8 @@
 // Keeps the queue in step with the bikes and the bins. This is the only module that releases jobs.
 import server/saved_state { Tx }
 import ./matching { Need, Offer }
-import ./state { Job, Part, Promise, State, Task }
+import ./state { Job, Jobs, lists, Part, Promise, State }
+import ./validity
 
 // Works out which jobs there should be, releases the new ones and withdraws the rest. A job that
 // has been claimed is left alone, along with its part. Call this after changing a bike or a part,
@@ -20,75 +21,207 @@ pub fn replan(edit state: State, edit tx: Tx) {
     }
   }
 
-  wanted = whole_bike_jobs(state) + repair_jobs(state)
-  wanted_tasks = Set.of(wanted.map(job => (job.bike, job.task)))
+  // However the unclaimed jobs stood, afterward they're all sound, and none clashes with another.
+  claim if validity.can_be_planned(old state) { validity.is_valid(state) }
 
-  var present = Set<(Text, Task)>()
-  for id, job in state.jobs.all().to_map() {
-    if job.holder is not none or wanted_tasks.has((job.bike, job.task)) {
-      present.add((job.bike, job.task))
-    } else {
-      state.jobs.remove(id)
+  wanted = whole_bike_jobs(state) + repair_jobs(state)
+  set_unclaimed_jobs(edit state.jobs, edit tx, wanted)
+}
+
+// A job that's already there keeps its id.
+fn set_unclaimed_jobs(edit jobs: Jobs, edit tx: Tx, wanted: [Job]) {
+  proved require every job in wanted { job.holder is none }
+  claim has_same_claims(jobs, old jobs) and releases_once(jobs, wanted)
+  claim every job in wanted { is_released(jobs, job) }
+
+  var missing = Set.of(wanted)
+  present = jobs.all().to_map()
+  for id, job in present {
+    invariant has_same_claims(jobs, old jobs)
+    invariant every other: Job {
+      if missing.has(other) { wanted.has(other) }
     }
+
+    invariant every other: Text {
+      if _rest.has(other) {
+        jobs.row(other) == (old jobs).row(other)
+      } else if jobs.row(other) is some(kept) and kept.holder is none {
+        wanted.has(kept) and not missing.has(kept) and every third: Text {
+          _rest.has(third) or jobs.row(third) != kept or third == other
+        }
+      } else {
+        true
+      }
+    }
+
+    invariant every other in wanted {
+      missing.has(other) or any kept: Text { not _rest.has(kept) and jobs.row(kept) == other }
+    }
+
+    if job.holder is none and not missing.swap_remove(job) { jobs.remove(id) }
   }
 
-  for job in wanted {
-    if not present.has((job.bike, job.task)) { state.jobs.insert(tx.new_id(), job) }
+  for done, job in wanted {
+    invariant has_same_claims(jobs, old jobs) and releases_once(jobs, wanted)
+    invariant every other in wanted { missing.has(other) != is_released(jobs, other) }
+    invariant every at in 0..done { not missing.has(wanted[at]) }
+
+    if missing.swap_remove(job) { jobs.insert(tx.new_id(), job) }
+  }
+}
+
+spec fn has_same_claims(jobs: Jobs, before: Jobs) -> Bool {
+  every id: Text {
+    if jobs.row(id)?.holder is not none or before.row(id)?.holder is not none {
+      jobs.row(id) == before.row(id)
+    }
+  }
+}
+
+spec fn is_released(jobs: Jobs, job: Job) -> Bool {
+  any id: Text { jobs.row(id) == job }
+}
+
+// Each unclaimed job is one of these, and has only one row.
+spec fn releases_once(jobs: Jobs, wanted: [Job]) -> Bool {
+  every id: Text {
+    if jobs.row(id) is some(job) and job.holder is none {
+      wanted.has(job) and every other: Text { jobs.row(other) != job or other == id }
+    }
+  }
+}
+
+// The job is sound, and nobody has claimed it or one that it would clash with.
+spec fn may_release(state: State, job: Job) -> Bool {
+  validity.is_sound(state, job) and every id: Text {
+    if state.jobs.row(id) is some(held) and held.holder is not none {
+      not validity.clash(job, held)
+    }
+  }
+}
+
+spec fn none_clash(jobs: [Job]) -> Bool {
+  every a in jobs {
+    every b in jobs { a == b or not validity.clash(a, b) }
   }
 }
 
 fn whole_bike_jobs(state: State) -> List<Job> {
-  claim every job in result { job.holder is none }
+  claim every job in result {
+    job.holder is none and job.task.promise() is none and may_release(state, job)
+  }
 
   var jobs = List<Job>()
   for (id, bike) in state.bikes_here() {
-    if bike.stage == :awaiting_inspection {
-      jobs.push(Job { bike: id, task: :inspection, skill: :inspection })
+    job = if bike.stage == :awaiting_inspection {
+      Job { bike: id, task: :inspection, skill: :inspection }
     } else if bike.wants_parts() and state.needs_of(id).is_empty() {
-      jobs.push(Job { bike: id, task: :safety_check, skill: :safety_check })
+      Job { bike: id, task: :safety_check, skill: :safety_check }
+    } else {
+      continue
     }
+
+    if state.jobs_on(id).all(((_, other)) => other.holder is none) { jobs.push(job) }
   }
 
   jobs
 }
 
 fn repair_jobs(state: State) -> List<Job> {
-  claim every job in result { job.holder is none }
+  claim every job in result { job.holder is none and job.task.promise() is not none }
+  claim if validity.can_be_planned(state) {
+    none_clash(result) and every job in result { may_release(state, job) }
+  }
 
   supply = available_parts(state)
   offers = supply.map(((_, part)) => Offer { spec: part.spec, is_loose: part.place is :in_bin(_) })
   var offer_of = Map<Text, Int>()
   for at, (id, _) in supply { offer_of[id] = at }
 
-  var need_ids = List<Text>(), needs = List<Need>()
-  for bike in bikes_to_repair(state) {
-    for (id, part) in state.needs_of(bike) {
-      if state.is_in_hand(id) { continue }
-      promise = state.job_for(id)?.1.task.promise()
-      promised = if promise is some(made) { copy offer_of.get(made.part) } else { none }
-      need_ids.push(id)
-      needs.push(Need { spec: part.spec, bike, promised })
-    }
-  }
+  demand = open_needs(state, bikes_to_repair(state))
+  needs = demand.map(((id, need)) => {
+    promise = state.job_for(id)?.1.task.promise()
+    promised = if promise is some(made) { copy offer_of.get(made.part) } else { none }
+    Need { spec: need.spec, bike: state.bike_needing(id), promised }
+  })
 
+  chosen = matching.assign(needs, offers)
   var jobs = List<Job>()
-  for at, choice in matching.assign(needs, offers) {
+  for at, choice in chosen {
+    invariant every job in jobs { job.holder is none and job.task.promise() is not none }
+    invariant every job in jobs {
+      any earlier in 0..at {
+        chosen[earlier] is some(offer)
+          and job.task.promise() is some(made)
+          and made.need == demand[earlier].0
+          and made.part == supply[offer].0
+      }
+    }
+
+    invariant if validity.can_be_planned(state) {
+      none_clash(jobs) and every job in jobs { may_release(state, job) }
+    }
+
     (part_id, part) = supply[choice else continue]
-    jobs.push(job_to_keep(Promise { need: need_ids[at], part: part_id }, part, needs[at].bike))
+    job = job_to_keep(Promise { need: demand[at].0, part: part_id }, part, needs[at].bike)
+    prove if validity.can_be_planned(state) { validity.is_sound(state, job) }
+    prove if validity.can_be_planned(state) { may_release(state, job) }
+    jobs.push(job)
   }
 
   jobs
 }
 
+// These bikes' needs, in order, apart from those that someone is working on.
+pub fn open_needs(state: State, bikes: [Text]) -> List<(Text, Part)> {
+  claim if bikes.all_distinct(id => id) { state.has_parts(result) }
+  claim every (id, need) in result {
+    need.condition != :good
+      and not state.is_claimed(id)
+      and any bike in bikes { state.is_on(id, bike) }
+  }
+
+  var needs = List<(Text, Part)>()
+  for done, bike in bikes {
+    invariant if bikes.all_distinct(id => id) { state.has_parts(needs) }
+    invariant every (id, need) in needs {
+      need.condition != :good and any at in 0..done { state.is_on(id, bikes[at]) }
+    }
+
+    needs.append(state.needs_of(bike))
+  }
+
+  needs.retain(((id, _)) => not state.is_in_hand(id))
+  needs
+}
+
 // The good parts in the bins and on approved donors, apart from those that someone is working with.
 pub fn available_parts(state: State) -> List<(Text, Part)> {
+  claim state.has_parts(result)
+  claim every (id, part) in result { not state.is_claimed(id) and may_take(state, part) }
+  claim every id: Text {
+    if state.is_loose(id) and not state.is_claimed(id) { lists(result, id) }
+  }
+
   var supply = state.loose_parts()
-  for (id, bike) in state.bikes_here() {
+  bikes = state.bikes_here()
+  for done, (id, bike) in bikes {
+    invariant state.has_parts(supply)
+    invariant every (part_id, part) in supply {
+      may_take(state, part)
+        and (state.is_loose(part_id) or any at in 0..done { state.is_on(part_id, bikes[at].0) })
+    }
+
     if bike.gives_parts() { supply.append(state.good_parts_of(id)) }
   }
 
   supply.retain(((id, _)) => not state.is_in_hand(id))
   supply
+}
+
+spec fn may_take(state: State, part: Part) -> Bool {
+  :on_bike(id) = part.place else return true
+  part.condition == :good and state.bikes.row(id) is some(donor) and donor.gives_parts()
 }
 
 fn job_to_keep(promise: Promise, part: Part, needy_bike: Str) -> Job {
@@ -101,6 +234,9 @@ fn job_to_keep(promise: Promise, part: Part, needy_bike: Str) -> Job {
 
 // Those with the fewest needs come first, and then those that have waited longest.
 pub fn bikes_to_repair(state: State) -> List<Text> {
+  claim result.all_distinct(id => id)
+  claim every id in result { state.bikes.row(id) is some(bike) and bike.wants_parts() }
+
   needy = state.bikes_here().filter(((_, bike)) => bike.wants_parts())
   needy.map(((id, _)) => (state.needs_of(id).size, id)).sorted().map(((_, id)) => id)
 }

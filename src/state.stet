@@ -43,11 +43,15 @@ pub fn Bike.wants_parts(self) -> Bool { @stage == :in_repair and @decision != :d
 
 pub fn Bike.is_here(self) -> Bool { @stage is not (:ridden_out | :scrapped) }
 
+// For an index that's just a set of rows. A proof knows that the walk of one key gives no row
+// twice, which it doesn't know of a whole index.
+const only_key = ""
+
 pub data BikeIndexes { here: store.Index<Text> }
 
 pub BikeIndexes is store.Indexes<Text, Bike> {
-  fn add_keys(edit self, id: Text, bike: Bike) {
-    if bike.is_here() { @here.add(id) }
+  fn add_keys(edit self, _id: Text, bike: Bike) {
+    if bike.is_here() { @here.add(only_key) }
   }
 }
 
@@ -57,13 +61,20 @@ pub type Place = on_bike(Text) | in_bin(Text)
 // the same sizes, and the row is called a need. Only a row's condition ever changes.
 pub data Part { spec: Spec, condition: Condition, place: Place }
 
-pub data PartIndexes { bike: store.Index<Text>, loose_kind: store.Index<Text> }
+pub data PartIndexes {
+  bike: store.Index<Text>,
+  loose: store.Index<Text>,
+  loose_kind: store.Index<Text>,
+}
 
 pub PartIndexes is store.Indexes<Text, Part> {
   fn add_keys(edit self, _id: Text, part: Part) {
     match part.place {
       :on_bike(bike_id) => @bike.add(bike_id)
-      :in_bin(_) => @loose_kind.add(part.spec.kind.name)
+      :in_bin(_) => {
+        @loose.add(only_key)
+        @loose_kind.add(part.spec.kind.name)
+      }
     }
   }
 }
@@ -85,6 +96,10 @@ pub fn Task.promise(self) -> Promise? {
 // person who has claimed it.
 pub data Job { bike: Text, task: Task, skill: Skill, holder: Text? = none }
 
+pub spec fn Job.names(self, part_id: Str) -> Bool {
+  @task.promise() is some(promise) and (promise.part == part_id or promise.need == part_id)
+}
+
 pub data JobIndexes {
   bike: store.Index<Text>,
   holder: store.Index<Text>,
@@ -102,12 +117,14 @@ pub JobIndexes is store.Indexes<Text, Job> {
   }
 }
 
+pub type Jobs = store.Table<Text, Job, store.InMemory, JobIndexes>
+
 // Each table's key is an id. A person's is that of their account.
 pub type State {
   pub people: store.Table<Text, Person, store.InMemory, PersonIndexes> = store.Table(),
   pub bikes: store.Table<Text, Bike, store.InMemory, BikeIndexes> = store.Table(),
   pub parts: store.Table<Text, Part, store.InMemory, PartIndexes> = store.Table(),
-  pub jobs: store.Table<Text, Job, store.InMemory, JobIndexes> = store.Table(),
+  pub jobs: Jobs = store.Table(),
 }
 
 pub State is store.Tables
@@ -232,31 +249,83 @@ pub fn State.name_of(self, person_id: Str) -> Text {
   @people.get(person_id)?.name else panic("a person is never removed")
 }
 
+pub spec fn State.is_on(self, part_id: Str, bike_id: Str) -> Bool {
+  @parts.row(part_id) is some(part) and part.place is :on_bike(id) and id == bike_id
+}
+
+pub spec fn State.is_loose(self, part_id: Str) -> Bool {
+  @parts.row(part_id) is some(part) and part.place is :in_bin(_)
+}
+
+// Whether these are rows of the parts table, with none given twice.
+pub spec fn State.has_parts(self, rows: [(Text, Part)]) -> Bool {
+  rows.all_distinct(row => row.0) and every (id, part) in rows { @parts.row(id) == part }
+}
+
+pub spec fn lists<T: Exact>(rows: [(Text, T)], id: Str) -> Bool {
+  any row in rows { row.0 == id }
+}
+
 pub fn State.parts_on(self, bike_id: Str) -> List<(Text, Part)> {
+  claim @has_parts(result)
+  claim every id: Text { lists(result, id) == @is_on(id, bike_id) }
+
   @parts.all_with_key(it => it.bike, bike_id).to_list()
 }
 
 pub fn State.needs_of(self, bike_id: Str) -> List<(Text, Part)> {
+  claim @has_parts(result)
+  claim every id: Text {
+    lists(result, id) == (@is_on(id, bike_id) and @parts.row(id)?.condition != :good)
+  }
+
   @parts_on(bike_id).filter(((_, part)) => part.condition != :good)
 }
 
 // The jobs whose promises name this part or need. Unless a rule is broken, there's at most one.
 pub fn State.jobs_naming(self, part_id: Str) -> List<(Text, Job)> {
+  claim every (id, job) in result { @jobs.row(id) == job and job.names(part_id) }
+  claim every id: Text {
+    if @jobs.row(id) is some(job) and job.names(part_id) { lists(result, id) }
+  }
+
   @jobs.all_with_key(it => it.part, part_id).to_list()
 }
 
 pub fn State.job_for(self, part_id: Str) -> (Text, Job)? { @jobs_naming(part_id).pop() }
 
 // Whether someone has claimed the job for this part or need.
-pub fn State.is_in_hand(self, part_id: Str) -> Bool { @job_for(part_id)?.1.holder is not none }
+pub fn State.is_in_hand(self, part_id: Str) -> Bool {
+  claim result == @is_claimed(part_id)
+
+  @jobs_naming(part_id).any(((_, job)) => job.holder is not none)
+}
+
+pub spec fn State.is_claimed(self, part_id: Str) -> Bool {
+  any id: Text {
+    @jobs.row(id) is some(job) and job.holder is not none and job.names(part_id)
+  }
+}
 
 // Whether someone has the bike on a stand, or is removing a part for it.
 pub fn State.is_being_worked_on(self, bike_id: Str) -> Bool {
+  claim result or every id: Text {
+    if @jobs.row(id) is some(job) and job.holder is not none {
+      job.bike != bike_id
+        and if job.task.promise() is some(promise) { not @is_on(promise.need, bike_id) }
+    }
+  }
+
   @jobs_on(bike_id).any(((_, job)) => job.holder is not none)
     or @parts_on(bike_id).any(((id, _)) => @is_in_hand(id))
 }
 
 pub fn State.jobs_on(self, bike_id: Str) -> List<(Text, Job)> {
+  claim every (id, job) in result { @jobs.row(id) == job and job.bike == bike_id }
+  claim every id: Text {
+    if @jobs.row(id) is some(job) and job.bike == bike_id { lists(result, id) }
+  }
+
   @jobs.all_with_key(it => it.bike, bike_id).to_list()
 }
 
@@ -264,14 +333,25 @@ pub fn State.jobs_held_by(self, person_id: Str) -> List<(Text, Job)> {
   @jobs.all_with_key(it => it.holder, person_id).to_list()
 }
 
-pub fn State.bikes_here(self) -> List<(Text, Bike)> { @bikes.all_by(it => it.here).to_list() }
+pub fn State.bikes_here(self) -> List<(Text, Bike)> {
+  claim result.all_distinct(row => row.0)
+  claim every (id, bike) in result { @bikes.row(id) == bike }
+
+  @bikes.all_with_key(it => it.here, only_key).to_list()
+}
 
 pub fn State.good_parts_of(self, bike_id: Str) -> List<(Text, Part)> {
+  claim @has_parts(result)
+  claim every (id, part) in result { @is_on(id, bike_id) and part.condition == :good }
+
   @parts_on(bike_id).filter(((_, part)) => part.condition == :good)
 }
 
 pub fn State.loose_parts(self) -> List<(Text, Part)> {
-  @parts.all_by(it => it.loose_kind).to_list()
+  claim @has_parts(result)
+  claim every id: Text { lists(result, id) == @is_loose(id) }
+
+  @parts.all_with_key(it => it.loose, only_key).to_list()
 }
 
 pub fn State.has_repaired(self, person_id: Str, bike_id: Str) -> Bool {
@@ -289,5 +369,16 @@ pub fn State.set_condition(edit self, part_id: Str, condition: Condition) {
 }
 
 pub fn State.forget_parts(edit self, bike_id: Str) {
-  for (id, _) in @parts_on(bike_id) { @parts.remove(id) }
+  claim every id: Text {
+    @parts.row(id) == if (old self).is_on(id, bike_id) { none } else { (old @parts).row(id) }
+  }
+
+  rows = @parts_on(bike_id)
+  for done, (id, _) in rows {
+    invariant every other: Text {
+      @parts.row(other) == if lists(rows[..done], other) { none } else { (old @parts).row(other) }
+    }
+
+    @parts.remove(id)
+  }
 }

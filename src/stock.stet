@@ -43,7 +43,8 @@ data StockList is Json { parts: List<PartView> }
 
 fn list(caller: SignedIn<Text>, request: Request) -> StockList {
   access.read(request, caller, :volunteers, state => {
-    StockList { parts: state.loose_parts().map(((id, _)) => views.part(state, id)) }
+    by_kind = state.parts.all_by(it => it.loose_kind).keys()
+    StockList { parts: by_kind.map(id => views.part(state, id)) }
   })
 }
 

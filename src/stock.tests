@@ -31,3 +31,12 @@ test "the bins hold 2,000 parts" {
   _ = shelve(edit state, edit tx, chain, "A1")
   expect shelve(edit state, edit tx, chain, "A1") fails error.Error { status: 409, .. }
 }
+
+test "the stock is listed by kind, and then oldest first" with scenarios {
+  with_server(() => {
+    (_, ann, _) = crew()
+    ids = ["saddle", "chain", "saddle"].map(kind => stocked(ann, kind))
+    listed = ann.get("/stock")
+    expect [0, 1, 2].map(at => listed.text_at("parts.{at}.id")) == [ids[1], ids[0], ids[2]]
+  })
+}

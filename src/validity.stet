@@ -1,0 +1,78 @@
+// What's true of the whole workshop between one change and the next. None of this runs. It's proved
+// of a new server and of every change, and the proofs of `State.rules` rest on it.
+import ./parts { Skill }
+import ./state { Job, Promise, State }
+
+pub spec fn is_valid(state: State) -> Bool {
+  can_be_planned(state) and every id: Text {
+    if state.jobs.row(id) is some(job) { is_sound(state, job) and is_alone(state, id, job) }
+  }
+}
+
+pub proof fn a_new_workshop_is_valid() { claim is_valid(State {}) }
+
+// What a change has to leave true before it replans, which puts the unclaimed jobs right.
+pub spec fn can_be_planned(state: State) -> Bool {
+  every id: Text {
+    if state.parts.row(id) is some(part) and part.place is :in_bin(_) { part.condition == :good }
+  }
+    and every id: Text {
+      if state.jobs.row(id) is some(job) and job.holder is not none {
+        is_sound(state, job) and clashes_with_no_claim(state, id, job)
+      }
+    }
+}
+
+// The job takes the right skill, and is what its bike is waiting for.
+pub spec fn is_sound(state: State, job: Job) -> Bool {
+  state.bikes.row(job.bike) is some(bike) and match job.task {
+    :inspection => job.skill == :inspection and bike.stage == :awaiting_inspection
+    :safety_check => job.skill == :safety_check and bike.wants_parts() and is_whole(state, job.bike)
+    :removal(promise) => can_be_kept(state, promise, job.skill)
+      and state.is_on(promise.part, job.bike)
+      and bike.gives_parts()
+    :fitting(promise) => can_be_kept(state, promise, job.skill)
+      and state.is_loose(promise.part)
+      and state.is_on(promise.need, job.bike)
+  }
+}
+
+pub spec fn can_be_kept(state: State, promise: Promise, skill: Skill) -> Bool {
+  state.parts.row(promise.part) is some(part)
+    and part.condition == :good
+    and skill == part.spec.kind.skill
+    and state.parts.row(promise.need) is some(need)
+    and need.condition != :good
+    and parts.fits(part.spec, need.spec)
+    and need.place is :on_bike(bike_id)
+    and state.bikes.row(bike_id) is some(bike)
+    and bike.wants_parts()
+}
+
+pub spec fn is_whole(state: State, bike_id: Str) -> Bool {
+  every id: Text {
+    if state.parts.row(id) is some(part) and state.is_on(id, bike_id) { part.condition == :good }
+  }
+}
+
+// Two jobs clash if they're the same work, or promise the same part, or meet the same need.
+pub spec fn clash(a: Job, b: Job) -> Bool {
+  (a.bike == b.bike and a.task == b.task)
+    or (a.task.promise() is some(one)
+      and b.task.promise() is some(other)
+      and (one.part == other.part or one.need == other.need))
+}
+
+pub spec fn is_alone(state: State, id: Str, job: Job) -> Bool {
+  every other_id: Text {
+    if state.jobs.row(other_id) is some(other) and clash(job, other) { other_id == id }
+  }
+}
+
+pub spec fn clashes_with_no_claim(state: State, id: Str, job: Job) -> Bool {
+  every other_id: Text {
+    if state.jobs.row(other_id) is some(other) and other.holder is not none and clash(job, other) {
+      other_id == id
+    }
+  }
+}
