@@ -8,6 +8,7 @@ import ./access
 import ./planning
 import ./standing
 import ./state { Bike, Label, Stage, State }
+import ./validity
 import ./views { BikeSummary, BikeView }
 
 // Five times what the workshop has today. Bikes that have left don't count.
@@ -33,6 +34,8 @@ fn add(caller: SignedIn<Text>, request: Request, new: NewBike) -> Response {
 
 // Returns the new bike's id.
 pub fn take_in(edit state: State, edit tx: Tx, label: Label) -> Text {
+  claim if succeeds and validity.is_valid(old state) { validity.is_valid(state) }
+
   if state.bikes.all_by(it => it.here).count() >= max_bikes {
     fail error.conflict("The workshop already has {max_bikes} bikes.", "workshop_full")
   }
@@ -88,6 +91,8 @@ pub table Move | to: Stage {
 
 // A bike that leaves takes its parts with it.
 pub fn move_bike(edit state: State, edit tx: Tx, id: Str, move: Move) {
+  claim if succeeds and validity.is_valid(old state) { validity.is_valid(state) }
+
   bike = error.found(state.bikes.get(id))
   if not bike.is_here() { fail error.conflict("That bike has left.", "wrong_stage") }
   if move == :ride_out and bike.stage != :ready {
@@ -99,6 +104,6 @@ pub fn move_bike(edit state: State, edit tx: Tx, id: Str, move: Move) {
   }
 
   state.set_stage(id, move.to)
-  if move != :reinspect { state.forget_parts(id) }
+  if move != :reinspect { state.forget_parts(state.parts_on(id)) }
   planning.replan(edit state, edit tx)
 }

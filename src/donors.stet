@@ -8,6 +8,7 @@ import ./access
 import ./planning
 import ./proposals
 import ./state { Bike, Decision, State }
+import ./validity
 import ./views { BikeName, BikeSummary, PartView }
 
 pub fn add_routes(edit router: http.Router<Text>) {
@@ -48,6 +49,8 @@ fn set_decision(caller: SignedIn<Text>, request: Request, id: Str, given: Verdic
 
 // An approval can be taken back. The bike then needs whatever has been stripped from it.
 pub fn decide(edit state: State, edit tx: Tx, id: Str, decision: Decision) {
+  claim if succeeds and validity.is_valid(old state) { validity.is_valid(state) }
+
   bike = error.found(state.bikes.get(id))
   if not bike.is_here() { fail error.conflict("That bike has left.", "wrong_stage") }
   if decision == bike.decision { return }

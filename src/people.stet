@@ -11,6 +11,7 @@ import ./paging { PageQuery }
 import ./parts { Skill }
 import ./queue
 import ./state { database, Person, Role, State }
+import ./validity
 
 pub fn add_routes(edit router: http.Router<Text>) {
   router.read("GET /me", show_me)
@@ -49,6 +50,8 @@ fn appoint(caller: SignedIn<Text>, request: Request, id: Str, given: Appointment
 }
 
 pub fn set_role(edit state: State, edit tx: Tx, id: Str, role: Role, skills: [Skill]) -> Person {
+  claim if succeeds and validity.is_valid(old state) { validity.is_valid(state) }
+
   var person = error.found(state.people.get(id))
   person.role = role
   person.skills = Skill.all.filter(skill => role != :outsider and skills.has(skill))

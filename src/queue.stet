@@ -3,6 +3,7 @@ import error
 import server/saved_state { Tx }
 import ./planning
 import ./state { Job, State }
+import ./validity
 
 pub type Refusal = taken | lacks_skill | own_repair
 
@@ -30,6 +31,8 @@ pub fn Refusal.error(self) -> error.Error {
 
 // Claiming a job that's already yours changes nothing.
 pub fn claim_job(edit state: State, tx: Tx, id: Str) -> Job {
+  claim if succeeds and validity.is_valid(old state) { validity.is_valid(state) }
+
   var job = error.found(state.jobs.get(id))
   if job.holder == some(tx.user_id) { return job }
   if refusal(state, tx.user_id, job) is some(reason) { fail reason.error() }
@@ -47,6 +50,8 @@ pub fn claim_job(edit state: State, tx: Tx, id: Str) -> Job {
 
 // A coordinator may do this for someone who has gone home.
 pub fn hand_back(edit state: State, edit tx: Tx, id: Str) {
+  claim if succeeds and validity.is_valid(old state) { validity.is_valid(state) }
+
   var job = error.found(state.jobs.get(id))
   if job.holder != some(tx.user_id) and state.role_of(tx.user_id) != :coordinator {
     fail not_yours()
@@ -59,7 +64,25 @@ pub fn hand_back(edit state: State, edit tx: Tx, id: Str) {
 
 // For when a person's skills have changed.
 pub fn hand_back_unskilled(edit state: State, edit tx: Tx, person_id: Str) {
-  for id, job in state.jobs.all_with_key(it => it.holder, person_id).to_map() {
+  claim if validity.can_be_planned(old state) { validity.is_valid(state) }
+  claim every id: Text {
+    if state.jobs.row(id) is some(job) and job.holder is some(holder) {
+      (old state).jobs.row(id) == job
+        and (holder != person_id or state.has_skill(holder, job.skill))
+    }
+  }
+
+  theirs = state.jobs.all_with_key(it => it.holder, person_id).to_map()
+  for id, job in theirs {
+    invariant every other: Text {
+      if state.jobs.row(other) is some(held) and held.holder is not none {
+        (old state).jobs.row(other) == held
+          and (held.holder != person_id
+            or _rest.has(other)
+            or state.has_skill(person_id, held.skill))
+      }
+    }
+
     if not state.has_skill(person_id, job.skill) { state.jobs.put(id, Job { ..job, holder: none }) }
   }
 

@@ -2,6 +2,7 @@
 // `after`, made by `user`, keeps to one rule. They look only at the rows that changed.
 import ./parts
 import ./state { Job, Part, Promise, Stage, State }
+import ./validity
 
 // ## People
 
@@ -28,11 +29,14 @@ pub fn claims_are_fair(before: State, after: State, user: Str) -> Bool {
 
 pub fn holders_keep_their_skills(before: State, after: State) -> Bool {
   after.people.all_changes(before.people, (id, _, _) => {
-    after.jobs_held_by(id).all(((_, job)) => after.has_skill(id, job.skill))
+    after.jobs_held_by(id)
+      .all(((_, job)) => after.has_skill(id, job.skill) or not before.has_skill(id, job.skill))
   })
 }
 
 pub fn jobs_name_their_skills(before: State, after: State) -> Bool {
+  claim if validity.is_valid(after) { result }
+
   all_affected_jobs(before, after, job => match job.task {
     :inspection => job.skill == :inspection
     :safety_check => job.skill == :safety_check
@@ -55,6 +59,8 @@ inline fn all_affected_jobs(before: State, after: State, rule: fn(Job) -> Bool) 
 // ## Promises
 
 pub fn parts_are_promised_once(before: State, after: State) -> Bool {
+  claim if validity.is_valid(after) { result }
+
   after.jobs.all_changes(before.jobs, (_, _, now) => {
     promise = now?.task.promise() else return true
     after.jobs.count_by(it => it.part, promise.part) == 1
@@ -63,6 +69,8 @@ pub fn parts_are_promised_once(before: State, after: State) -> Bool {
 }
 
 pub fn promised_parts_fit(before: State, after: State) -> Bool {
+  claim if validity.is_valid(after) { result }
+
   all_affected_jobs(before, after, job => can_be_kept(after, job.task.promise()))
 }
 
@@ -84,6 +92,8 @@ pub fn coordinators_decide(before: State, after: State, user: Str) -> Bool {
 }
 
 pub fn jobs_strip_only_donors(before: State, after: State) -> Bool {
+  claim if validity.is_valid(after) { result }
+
   all_affected_jobs(before, after, job => takes_only_what_it_may(after, job))
 }
 
@@ -155,6 +165,8 @@ pub fn repairers_are_remembered(before: State, after: State) -> Bool {
 
 // The repairer is recorded on the job's bike, so that has to be the one that gets the part.
 pub fn fittings_name_their_bikes(before: State, after: State) -> Bool {
+  claim if validity.is_valid(after) { result }
+
   all_affected_jobs(before, after, job => {
     job.task is not :fitting(promise)
       or after.parts.get(promise.need)?.place == some(:on_bike(job.bike))
@@ -168,6 +180,18 @@ pub fn checks_are_independent(before: State, after: State, user: Str) -> Bool {
 }
 
 pub fn ready_bikes_were_checked(before: State, after: State, user: Str) -> Bool {
+  claim result or any id: Text {
+    after.bikes.row(id) is some(bike)
+      and bike.stage == :ready
+      and before.bikes.row(id)?.stage != :ready
+      and not (validity.is_whole(after, id) and bike.passed_by == some(user) and any job_id: Text {
+        before.jobs.row(job_id) is some(job)
+          and job.bike == id
+          and job.task is :safety_check
+          and job.holder == some(user)
+      })
+  }
+
   after.bikes.all_changes(before.bikes, (id, was, now) => {
     if now?.stage != :ready or was?.stage == :ready { return true }
     after.needs_of(id).is_empty()

@@ -4,6 +4,7 @@ import server/saved_state { Tx }
 import server/store
 import ./parts { Condition, Skill, Spec }
 import ./rules
+import ./validity
 
 // Anyone may join, and is an outsider until a coordinator lets them in.
 pub type Role = outsider | volunteer | coordinator
@@ -152,22 +153,23 @@ pub State is saved_state.Stored {
     )
     proved require claims_are_fair
 
-    tx.guard_rule(
+    holders_keep_their_skills = tx.keeps_rule(
       "nobody holds a job after losing its skill",
       rules.holders_keep_their_skills(before, after),
     )
+    proved require holders_keep_their_skills
 
+    parts_are_promised_once = rules.parts_are_promised_once(before, after)
     tx.guard_rule(
       "a part is promised to one bike, and a need gets one part",
-      rules.parts_are_promised_once(before, after),
+      parts_are_promised_once,
     )
 
-    tx.guard_rule("a promised part is good, and fits", rules.promised_parts_fit(before, after))
+    promised_parts_fit = rules.promised_parts_fit(before, after)
+    tx.guard_rule("a promised part is good, and fits", promised_parts_fit)
 
-    tx.guard_rule(
-      "a job names the skill for its task and its kind of part",
-      rules.jobs_name_their_skills(before, after),
-    )
+    jobs_name_their_skills = rules.jobs_name_their_skills(before, after)
+    tx.guard_rule("a job names the skill for its task and its kind of part", jobs_name_their_skills)
 
     coordinators_decide = tx.keeps_rule(
       "only a coordinator decides that a bike is a donor",
@@ -175,15 +177,11 @@ pub State is saved_state.Stored {
     )
     proved require coordinators_decide
 
-    tx.guard_rule(
-      "no job takes a part off a bike that isn't a donor",
-      rules.jobs_strip_only_donors(before, after),
-    )
+    jobs_strip_only_donors = rules.jobs_strip_only_donors(before, after)
+    tx.guard_rule("no job takes a part off a bike that isn't a donor", jobs_strip_only_donors)
 
-    tx.guard_rule(
-      "a part comes off a bike only if it's a donor",
-      rules.parts_come_only_off_donors(before, after, user),
-    )
+    parts_come_only_off_donors = rules.parts_come_only_off_donors(before, after, user)
+    tx.guard_rule("a part comes off a bike only if it's a donor", parts_come_only_off_donors)
 
     tx.guard_rule("no removal starts while the bins would do", rules.bins_come_first(before, after))
 
@@ -193,10 +191,8 @@ pub State is saved_state.Stored {
     )
     proved require repairers_are_remembered
 
-    tx.guard_rule(
-      "a fitting is a job on the bike that gets the part",
-      rules.fittings_name_their_bikes(before, after),
-    )
+    fittings_name_their_bikes = rules.fittings_name_their_bikes(before, after)
+    tx.guard_rule("a fitting is a job on the bike that gets the part", fittings_name_their_bikes)
 
     checks_are_independent = tx.keeps_rule(
       "nobody passes a bike that they repaired",
@@ -204,19 +200,30 @@ pub State is saved_state.Stored {
     )
     proved require checks_are_independent
 
+    ready_bikes_were_checked = rules.ready_bikes_were_checked(before, after, user)
     tx.guard_rule(
       "a bike is ready only when it needs nothing and its checker says so",
-      rules.ready_bikes_were_checked(before, after, user),
+      ready_bikes_were_checked,
     )
 
-    tx.guard_rule(
-      "a bike rides out just as it was checked",
-      rules.checked_bikes_stay_as_they_were(before, after),
-    )
+    checked_bikes_stay_as_they_were = rules.checked_bikes_stay_as_they_were(before, after)
+    tx.guard_rule("a bike rides out just as it was checked", checked_bikes_stay_as_they_were)
 
     only_ready_bikes_ride_out =
       tx.keeps_rule("only a ready bike rides out", rules.only_ready_bikes_ride_out(before, after))
     proved require only_ready_bikes_ride_out
+
+    if not tx.skips_proof {
+      proved require if validity.is_valid(before) { validity.is_valid(after) }
+      proved require if validity.is_valid(before) { parts_are_promised_once }
+      proved require if validity.is_valid(before) { promised_parts_fit }
+      proved require if validity.is_valid(before) { jobs_name_their_skills }
+      proved require if validity.is_valid(before) { jobs_strip_only_donors }
+      proved require if validity.is_valid(before) { parts_come_only_off_donors }
+      proved require if validity.is_valid(before) { fittings_name_their_bikes }
+      proved require if validity.is_valid(before) { ready_bikes_were_checked }
+      proved require if validity.is_valid(before) { checked_bikes_stay_as_they_were }
+    }
   }
 }
 
@@ -330,6 +337,8 @@ pub fn State.jobs_on(self, bike_id: Str) -> List<(Text, Job)> {
 }
 
 pub fn State.jobs_held_by(self, person_id: Str) -> List<(Text, Job)> {
+  claim every (id, job) in result { @jobs.row(id) == job and job.holder == some(person_id) }
+
   @jobs.all_with_key(it => it.holder, person_id).to_list()
 }
 
@@ -368,17 +377,10 @@ pub fn State.set_condition(edit self, part_id: Str, condition: Condition) {
   @parts.put(part_id, Part { ..@part(part_id), condition })
 }
 
-pub fn State.forget_parts(edit self, bike_id: Str) {
+pub fn State.forget_parts(edit self, rows: [(Text, Part)]) {
   claim every id: Text {
-    @parts.row(id) == if (old self).is_on(id, bike_id) { none } else { (old @parts).row(id) }
+    @parts.row(id) == if lists(rows, id) { none } else { (old @parts).row(id) }
   }
 
-  rows = @parts_on(bike_id)
-  for done, (id, _) in rows {
-    invariant every other: Text {
-      @parts.row(other) == if lists(rows[..done], other) { none } else { (old @parts).row(other) }
-    }
-
-    @parts.remove(id)
-  }
+  for (id, _) in rows { @parts.remove(id) }
 }

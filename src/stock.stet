@@ -8,6 +8,7 @@ import ./access
 import ./parts { Kind, Spec, TypedSizes }
 import ./planning
 import ./state { Label, Part, State }
+import ./validity
 import ./views { PartView }
 
 const max_loose_parts = 2_000
@@ -29,6 +30,8 @@ fn add(caller: SignedIn<Text>, request: Request, new: NewPart) -> Response {
 
 // Returns the new part's id.
 pub fn shelve(edit state: State, edit tx: Tx, spec: Spec, bin: Label) -> Text {
+  claim if succeeds and validity.is_valid(old state) { validity.is_valid(state) }
+
   if state.parts.all_by(it => it.loose_kind).count() >= max_loose_parts {
     fail error.conflict("The bins already hold {max_loose_parts} parts.", "bins_full")
   }
@@ -57,6 +60,8 @@ fn delete(caller: SignedIn<Text>, request: Request, id: Str) -> Response {
 
 // For a part that's lost, sold, faulty or wrongly recorded.
 pub fn discard(edit state: State, edit tx: Tx, id: Str) {
+  claim if succeeds and validity.is_valid(old state) { validity.is_valid(state) }
+
   if state.parts.get(id)?.place is not some(:in_bin(_)) { fail error.not_found() }
   if state.is_in_hand(id) {
     fail error.conflict("Someone is fitting that part.", "in_use")

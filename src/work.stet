@@ -6,6 +6,7 @@ import ./parts { Condition, Fault, Spec }
 import ./planning
 import ./queue
 import ./state { Bike, Label, Part, Promise, State }
+import ./validity
 
 // Enough for a tricycle's tires or a tandem's saddles.
 const max_of_a_kind = 4
@@ -19,6 +20,8 @@ pub fn record_inspection(
   frame_is_sound: Bool,
   findings: [Finding],
 ) -> Text {
+  claim if succeeds and validity.is_valid(old state) { validity.is_valid(state) }
+
   job = queue.finish(edit state, tx, job_id)
   if job.task is not :inspection { fail wrong_task() }
 
@@ -28,11 +31,21 @@ pub fn record_inspection(
     }
   }
 
-  state.forget_parts(job.bike)  // from an earlier inspection
+  // An earlier inspection's rows go last, so that a proof knows that no id is used again.
+  earlier = state.parts_on(job.bike)
   for Finding { spec, condition } in findings {
+    invariant every id: Text {
+      if (old state).parts.row(id) is some(part) {
+        state.parts.row(id) == part
+      } else {
+        state.parts.row(id) is none or state.is_on(id, job.bike)
+      }
+    }
+
     state.parts.insert(tx.new_id(), Part { spec, condition, place: :on_bike(job.bike) })
   }
 
+  state.forget_parts(earlier)
   state.set_stage(job.bike, if frame_is_sound { :in_repair } else { :beyond_repair })
   planning.replan(edit state, edit tx)
   job.bike
@@ -40,6 +53,8 @@ pub fn record_inspection(
 
 // The part goes into a bin under a new id, and its place on the donor is left empty.
 pub fn record_removal(edit state: State, edit tx: Tx, job_id: Str, bin: Label) -> Text {
+  claim if succeeds and validity.is_valid(old state) { validity.is_valid(state) }
+
   job = queue.finish(edit state, tx, job_id)
   :removal(promise) = job.task else fail wrong_task()
 
@@ -52,6 +67,8 @@ pub fn record_removal(edit state: State, edit tx: Tx, job_id: Str, bin: Label) -
 
 // The loose part is used up, and its place on the bike is good again.
 pub fn record_fitting(edit state: State, edit tx: Tx, job_id: Str) -> Text {
+  claim if succeeds and validity.is_valid(old state) { validity.is_valid(state) }
+
   job = queue.finish(edit state, tx, job_id)
   :fitting(promise) = job.task else fail wrong_task()
 
@@ -64,6 +81,8 @@ pub fn record_fitting(edit state: State, edit tx: Tx, job_id: Str) -> Text {
 // The promised part is no use. A loose one is thrown away, and one on a donor stays there, marked.
 // Either way it's never offered again, and the need looks for another source.
 pub fn record_fault(edit state: State, edit tx: Tx, job_id: Str, fault: Fault) -> Text {
+  claim if succeeds and validity.is_valid(old state) { validity.is_valid(state) }
+
   job = queue.finish(edit state, tx, job_id)
   match job.task {
     :removal(promise) => state.set_condition(promise.part, fault.condition)
@@ -81,6 +100,8 @@ pub data FaultyPart { id: Text, fault: Fault }
 pub type CheckResult = passed | failed(List<FaultyPart>)
 
 pub fn record_check(edit state: State, edit tx: Tx, job_id: Str, outcome: CheckResult) -> Text {
+  claim if succeeds and validity.is_valid(old state) { validity.is_valid(state) }
+
   job = queue.finish(edit state, tx, job_id)
   if job.task is not :safety_check { fail wrong_task() }
   if state.has_repaired(tx.user_id, job.bike) { fail queue.Refusal.own_repair.error() }
