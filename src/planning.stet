@@ -24,8 +24,19 @@ pub fn replan(edit state: State, edit tx: Tx) {
   // However the unclaimed jobs stood, afterward they're all sound, and none clashes with another.
   claim if validity.can_be_planned(old state) { validity.is_valid(state) }
 
-  wanted = whole_bike_jobs(state) + repair_jobs(state)
-  set_unclaimed_jobs(edit state.jobs, edit tx, wanted)
+  repairs = repair_jobs(state)
+  spec planned = repairs
+  set_unclaimed_jobs(edit state.jobs, edit tx, whole_bike_jobs(state) + repairs)
+  prove if validity.can_be_planned(old state) { validity.has_sound_jobs(state) }
+  prove every group: List<Text> {
+    if use_up_the_bins(old state, planned, group) { validity.has_used_up_the_bins(state, group) }
+  } by {
+    prove every part_id: Text { state.is_claimed(part_id) == (old state).is_claimed(part_id) }
+    prove every part_id: Text {
+      validity.is_loose_for(state, part_id, group)
+        == validity.is_loose_for(old state, part_id, group)
+    }
+  }
 }
 
 // A job that's already there keeps its id.
@@ -106,6 +117,18 @@ spec fn none_clash(jobs: [Job]) -> Bool {
   }
 }
 
+// What `validity.has_used_up_the_bins` says of the unclaimed jobs, before they're released.
+spec fn use_up_the_bins(state: State, jobs: [Job], group: [Text]) -> Bool {
+  every job in jobs {
+    if job.task is :removal(promise) { group.has(promise.need) }
+  }
+    and every part_id: Text {
+      if validity.is_loose_for(state, part_id, group) {
+        any job in jobs { validity.promises(job, part_id, group) }
+      }
+    }
+}
+
 fn whole_bike_jobs(state: State) -> List<Job> {
   claim every job in result {
     job.holder is none and job.task.promise() is none and may_release(state, job)
@@ -133,6 +156,8 @@ fn repair_jobs(state: State) -> List<Job> {
     none_clash(result) and every job in result { may_release(state, job) }
   }
 
+  claim any group: List<Text> { use_up_the_bins(state, result, group) }
+
   supply = available_parts(state)
   offers = supply.map(((_, part)) => Offer { spec: part.spec, is_loose: part.place is :in_bin(_) })
   var offer_of = Map<Text, Int>()
@@ -151,10 +176,13 @@ fn repair_jobs(state: State) -> List<Job> {
     invariant every job in jobs { job.holder is none and job.task.promise() is not none }
     invariant every job in jobs {
       any earlier in 0..at {
-        chosen[earlier] is some(offer)
-          and job.task.promise() is some(made)
-          and made.need == demand[earlier].0
-          and made.part == supply[offer].0
+        chosen[earlier] is some(offer) and meets(job, demand[earlier].0, supply[offer])
+      }
+    }
+
+    invariant every earlier in 0..at {
+      if chosen[earlier] is some(offer) {
+        any job in jobs { meets(job, demand[earlier].0, supply[offer]) }
       }
     }
 
@@ -169,7 +197,42 @@ fn repair_jobs(state: State) -> List<Job> {
     jobs.push(job)
   }
 
+  // The matching's group of needs is the same group, by position and not by id.
+  prove every in_group: List<Bool> {
+    if matching.has_used_up_the_bins(in_group, needs, offers, chosen) {
+      any group: List<Text> { use_up_the_bins(state, jobs, group) }
+    }
+  } by {
+    group = range_list(0, demand.size).filter(at => in_group[at]).map(at => demand[at].0)
+    prove every at, (id, _) in demand {
+      if in_group[at] { group.has(id) }
+    }
+
+    prove every id in group {
+      any at in 0..demand.size { in_group[at] and demand[at].0 == id }
+    }
+
+    prove every job in jobs {
+      if job.task is :removal(promise) { group.has(promise.need) }
+    }
+
+    prove every offer, (id, _) in supply {
+      if validity.is_loose_for(state, id, group) {
+        any at, choice in chosen { choice == offer and in_group[at] }
+      }
+    }
+
+    prove use_up_the_bins(state, jobs, group)
+  }
+
   jobs
+}
+
+spec fn meets(job: Job, need_id: Str, source: (Text, Part)) -> Bool {
+  job.task.promise() is some(promise)
+    and promise.need == need_id
+    and promise.part == source.0
+    and (job.task is :fitting(_)) == (source.1.place is :in_bin(_))
 }
 
 // These bikes' needs, in order, apart from those that someone is working on.

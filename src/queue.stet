@@ -33,6 +33,14 @@ pub fn Refusal.error(self) -> error.Error {
 pub fn claim_job(edit state: State, tx: Tx, id: Str) -> Job {
   claim if succeeds and validity.is_valid(old state) { validity.is_valid(state) }
 
+  claim if succeeds
+      and validity.is_valid(old state)
+      and (old state).jobs.row(id) is some(job)
+      and job.holder is none
+      and job.task is :removal(promise) {
+    validity.is_beyond_the_bins(state, promise.need)
+  }
+
   var job = error.found(state.jobs.get(id))
   if job.holder == some(tx.user_id) { return job }
   if refusal(state, tx.user_id, job) is some(reason) { fail reason.error() }
@@ -45,6 +53,16 @@ pub fn claim_job(edit state: State, tx: Tx, id: Str) -> Job {
 
   job.holder = tx.user_id
   state.jobs.put(id, job)
+  prove every group: List<Text> {
+    if validity.has_used_up_the_bins(old state, group) {
+      validity.has_used_up_the_bins(state, group)
+    }
+  } by {
+    prove every part_id: Text {
+      if (old state).is_claimed(part_id) { state.is_claimed(part_id) }
+    }
+  }
+
   job
 }
 

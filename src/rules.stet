@@ -133,20 +133,42 @@ pub fn bins_come_first(before: State, after: State) -> Bool {
 // Whether a loose part fits the need, and is spare or could be freed by swapping unclaimed
 // promises. This doesn't use planning's search, so that it would notice a mistake there.
 fn bins_would_do(state: State, need_id: Str) -> Bool {
+  claim if validity.has_sound_jobs(state) and validity.is_beyond_the_bins(state, need_id) {
+    not result
+  }
+
   first = state.parts.get(need_id) else return false
   loose = state.parts.all_with_key(it => it.loose_kind, first.spec.kind.name).to_list()
   var is_tried = List.filled(loose.size, false), waiting: List<Text> = [need_id]
   while waiting.pop() is some(next) {
+    invariant stays_in_group(state, need_id, waiting)
+
     need = state.parts.get(next) else continue
     for at, (id, part) in loose {
+      invariant stays_in_group(state, need_id, waiting) and stays_in_group(state, need_id, [next])
+
       if is_tried[at] or not parts.fits(part.spec, need.spec) { continue }
       is_tried[at] = true
+      prove every group: List<Text> {
+        if group.has(next) and not state.is_claimed(id) { validity.is_loose_for(state, id, group) }
+      }
+
       (_, job) = state.job_for(id) else return true
       if job.holder is none and job.task is :fitting(promise) { waiting.push(promise.need) }
     }
   }
 
   false
+}
+
+spec fn stays_in_group(state: State, first: Str, needs: [Text]) -> Bool {
+  every group: List<Text> {
+    if validity.has_sound_jobs(state)
+        and validity.has_used_up_the_bins(state, group)
+        and group.has(first) {
+      every need in needs { group.has(need) }
+    }
+  }
 }
 
 // ## Safety

@@ -183,7 +183,8 @@ pub State is saved_state.Stored {
     parts_come_only_off_donors = rules.parts_come_only_off_donors(before, after, user)
     tx.guard_rule("a part comes off a bike only if it's a donor", parts_come_only_off_donors)
 
-    tx.guard_rule("no removal starts while the bins would do", rules.bins_come_first(before, after))
+    bins_come_first = rules.bins_come_first(before, after)
+    tx.guard_rule("no removal starts while the bins would do", bins_come_first)
 
     repairers_are_remembered = tx.keeps_rule(
       "whoever works on a bike is remembered as its repairer",
@@ -220,6 +221,7 @@ pub State is saved_state.Stored {
       proved require if validity.is_valid(before) { jobs_name_their_skills }
       proved require if validity.is_valid(before) { jobs_strip_only_donors }
       proved require if validity.is_valid(before) { parts_come_only_off_donors }
+      proved require if validity.is_valid(before) { bins_come_first }
       proved require if validity.is_valid(before) { fittings_name_their_bikes }
       proved require if validity.is_valid(before) { ready_bikes_were_checked }
       proved require if validity.is_valid(before) { checked_bikes_stay_as_they_were }

@@ -4,12 +4,16 @@ import ./parts { Skill }
 import ./state { Job, Promise, State }
 
 pub spec fn is_valid(state: State) -> Bool {
+  has_sound_jobs(state) and any group: List<Text> { has_used_up_the_bins(state, group) }
+}
+
+pub proof fn a_new_workshop_is_valid() { claim is_valid(State {}) }
+
+pub spec fn has_sound_jobs(state: State) -> Bool {
   can_be_planned(state) and every id: Text {
     if state.jobs.row(id) is some(job) { is_sound(state, job) and is_alone(state, id, job) }
   }
 }
-
-pub proof fn a_new_workshop_is_valid() { claim is_valid(State {}) }
 
 // What a change has to leave true before it replans, which puts the unclaimed jobs right.
 pub spec fn can_be_planned(state: State) -> Bool {
@@ -75,4 +79,40 @@ pub spec fn clashes_with_no_claim(state: State, id: Str, job: Job) -> Bool {
       other_id == id
     }
   }
+}
+
+// This group of needs has every one whose removal is waiting to be claimed, and each loose part
+// that fits any of them is already the group's, or is in a claimed job. So no swap of promises
+// could get the group another loose part, and save a removal.
+pub spec fn has_used_up_the_bins(state: State, group: [Text]) -> Bool {
+  every id: Text {
+    if state.jobs.row(id) is some(job) and job.holder is none and job.task is :removal(promise) {
+      group.has(promise.need)
+    }
+  }
+    and every part_id: Text {
+      if is_loose_for(state, part_id, group) {
+        any id: Text {
+          state.jobs.row(id) is some(job) and promises(job, part_id, group)
+        }
+      }
+    }
+}
+
+// The part is in a bin and in no claimed job, and fits one of these needs.
+pub spec fn is_loose_for(state: State, part_id: Str, group: [Text]) -> Bool {
+  state.is_loose(part_id) and not state.is_claimed(part_id) and any need_id in group {
+    state.parts.row(part_id) is some(part)
+      and state.parts.row(need_id) is some(need)
+      and parts.fits(part.spec, need.spec)
+  }
+}
+
+pub spec fn promises(job: Job, part_id: Str, group: [Text]) -> Bool {
+  job.task.promise() is some(promise) and promise.part == part_id and group.has(promise.need)
+}
+
+// No swap of promises would get this need a loose part without costing another removal.
+pub spec fn is_beyond_the_bins(state: State, need_id: Str) -> Bool {
+  any group: List<Text> { has_used_up_the_bins(state, group) and group.has(need_id) }
 }

@@ -114,6 +114,12 @@ pub fn record_check(edit state: State, edit tx: Tx, job_id: Str, outcome: CheckR
     })
     :failed([]) => state.set_stage(job.bike, :awaiting_inspection)
     :failed(faulty) => for FaultyPart { id, fault } in faulty {
+      // Only this bike's parts change, and no job names them.
+      invariant every other: Text {
+        state.parts.row(other) == (old state).parts.row(other)
+          or (state.is_on(other, job.bike) and (old state).is_on(other, job.bike))
+      }
+
       if state.parts.get(id)?.place != some(:on_bike(job.bike)) {
         fail error.bad_request("A faulty part isn't on that bike.", "wrong_part")
       }
