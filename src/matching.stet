@@ -156,11 +156,13 @@ fn choose_needs(needs: [Need], take pairs: Pairing) -> List<Int> {
 
 // Returns, for each need, the positions of the parts that fit it.
 pub fn fitting_parts(needs: [Spec], supply: [Spec]) -> List<List<Int>> {
+  claim never panics
   claim result.size == needs.size
   claim every at, found in result { are_what_fits(found, supply, needs[at]) }
 
   var of_kind = List.filled(Kind.all.size, List<Int>())
   for at, part in supply {
+    invariant of_kind.size == Kind.all.size and pairing.all_below(of_kind, at)
     invariant every earlier in 0..at { of_kind[Int(supply[earlier].kind)].has(earlier) }
 
     of_kind[Int(part.kind)].push(at)

@@ -1,5 +1,6 @@
 // Chooses bikes to propose as donors. A proposal is only advice: it's worked out when it's asked
 // for, and promises nothing until a coordinator approves it.
+import ./finishing { Workshop }
 import ./forecast
 import ./matching { Need }
 import ./parts { Spec }
@@ -76,13 +77,15 @@ fn Search.rescue(edit self, state: State, stuck: [Text]) -> List<Text> {
   }
 
   spares = List.filled_by(@spares.size, at => {
-    forecast.Spare { spec: @spare_specs[at], bike: @candidates[@spares[at].donor].id }
+    finishing.Spare { spec: @spare_specs[at], bike: @candidates[@spares[at].donor].id }
   })
 
   wrecks = @candidates.filter(candidate => candidate.is_wreck).map(candidate => candidate.id)
-  made = forecast.make(needs, @on_hand, spares, wrecks)
-  for at, spare in made.spare_for {
-    @commit([Pick { need: need_ids[at], spare: spare else continue }])
+  made = forecast.make(Workshop { stuck, needs, spares, on_hand: @on_hand, wrecks })
+  for at, choice in made.part_for {
+    if choice is some(spare) and spare < @spares.size {
+      @commit([Pick { need: need_ids[at], spare }])
+    }
   }
 
   made.finished
