@@ -48,6 +48,8 @@ pub spec fn Workshop.fits(self, part: Int, need: Int) -> Bool {
 
 // Those of these bikes that the wrecks would finish, when they take their turns in this order.
 pub spec fn Workshop.finished_by_wrecks(self, turns: [Text]) -> [Text] {
+  claim every bike in result { turns.has(bike) }
+
   bike = turns.last() else return []
   earlier = @finished_by_wrecks(turns[..turns.size - 1])
   if @can_finish(earlier + [bike], @wrecks) { earlier + [bike] } else { earlier }

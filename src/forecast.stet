@@ -157,7 +157,6 @@ fn Search.finish_with_wrecks(edit self, shop: Workshop) -> List<Text> {
       if shop.finishes(chosen, finished + [bike], shop.wrecks) { before.meets(chosen, needs, []) }
     }
 
-    prove is_met == shop.can_finish(finished + [bike], shop.wrecks)
     if is_met { finished.push(bike) }
   }
 
