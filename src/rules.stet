@@ -195,6 +195,14 @@ pub fn fittings_name_their_bikes(before: State, after: State) -> Bool {
   })
 }
 
+pub fn checks_go_to_others(before: State, after: State) -> Bool {
+  after.jobs.all_changes(before.jobs, (_, _, now) => {
+    job = now else return true
+    holder = job.holder else return true
+    job.task is not :safety_check or not after.has_repaired(holder, job.bike)
+  })
+}
+
 pub fn checks_are_independent(before: State, after: State, user: Str) -> Bool {
   after.bikes.all_changes(before.bikes, (id, was, now) => {
     now?.stage != :ready or was?.stage == :ready or not after.has_repaired(user, id)

@@ -244,6 +244,14 @@ test "a fitting is a job on the bike that gets the part" {
     == "a fitting is a job on the bike that gets the part"
 }
 
+test "no repairer is given a bike's safety check" {
+  var before = with_check("bo")
+  expect before.jobs.update("a", job => { job.holder = none })
+  expect broken(before, "bo", state => give(edit state, "a", "bo")) == ""
+  expect broken(before, "ann", state => give(edit state, "a", "ann"))
+    == "no repairer is given a bike's safety check"
+}
+
 test "nobody passes a bike that they repaired" {
   expect broken(with_check("bo"), "bo", state => pass_red(edit state, "bo")) == ""
   expect broken(with_check("ann"), "ann", state => pass_red(edit state, "ann"))

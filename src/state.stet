@@ -195,6 +195,12 @@ pub State is saved_state.Stored {
     fittings_name_their_bikes = rules.fittings_name_their_bikes(before, after)
     tx.guard_rule("a fitting is a job on the bike that gets the part", fittings_name_their_bikes)
 
+    checks_go_to_others = tx.keeps_rule(
+      "no repairer is given a bike's safety check",
+      rules.checks_go_to_others(before, after),
+    )
+    proved require checks_go_to_others
+
     checks_are_independent = tx.keeps_rule(
       "nobody passes a bike that they repaired",
       rules.checks_are_independent(before, after, user),
