@@ -167,7 +167,7 @@ fn repair_jobs(state: State) -> List<Job> {
   needs = demand.map(((id, need)) => {
     promise = state.job_for(id)?.1.task.promise()
     promised = if promise is some(made) { copy offer_of.get(made.part) } else { none }
-    Need { spec: need.spec, bike: state.bike_needing(id), promised }
+    Need { spec: need.spec, bike: need.needy_bike(), promised }
   })
 
   chosen = matching.assign(needs, offers)

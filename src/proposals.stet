@@ -116,7 +116,7 @@ fn Search.new(state: State) -> Search {
   needs = planning.open_needs(state, stuck)
   spare_specs = on_donors.map(spare => spare.spec)
   shop = Workshop {
-    needs: needs.map(((id, need)) => Need { spec: need.spec, bike: state.bike_needing(id) }),
+    needs: needs.map(((_, need)) => Need { spec: need.spec, bike: need.needy_bike() }),
     spares: on_donors,
     on_hand: parts_on_hand(state, Set.of(stuck)),
     wrecks: candidates.filter(candidate => candidate.is_wreck).map(candidate => candidate.id),

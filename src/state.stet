@@ -62,6 +62,11 @@ pub type Place = on_bike(Text) | in_bin(Text)
 // the same sizes, and the row is called a need. Only a row's condition ever changes.
 pub data Part { spec: Spec, condition: Condition, place: Place }
 
+pub fn Part.needy_bike(self) -> Text {
+  :on_bike(bike_id) = @place else panic("a need is on a bike")
+  bike_id
+}
+
 pub data PartIndexes {
   bike: store.Index<Text>,
   loose: store.Index<Text>,
@@ -255,10 +260,7 @@ pub fn State.part(self, id: Str) -> Part {
   @parts.get(id) else panic("a part outlasts the rows that name it")
 }
 
-pub fn State.bike_needing(self, need_id: Str) -> Text {
-  :on_bike(bike_id) = @part(need_id).place else panic("a need is on a bike")
-  bike_id
-}
+pub fn State.bike_needing(self, need_id: Str) -> Text { @part(need_id).needy_bike() }
 
 pub fn State.name_of(self, person_id: Str) -> Text {
   @people.get(person_id)?.name else panic("a person is never removed")
