@@ -6,8 +6,8 @@ end of src/proposals.tests.
 1. **Should the parts on hand include those promised to a bike with no shortage, if it could swap?**
    They don't, so a repairable bike can be proposed that planning then has no use for. Say that Blue
    takes any chain and is promised the only loose one, of 8 speeds, which Red has to have. Gray is
-   proposed for its 8, though a wreck's 9 would do for Blue. If both are approved, planning makes the
-   swap, and Gray is a donor with no removal. If the wreck wasn't proposed, Gray is stripped.
+   proposed for its 8, though a wreck's 9 would do for Blue. If both are approved, planning makes
+   the swap, and Gray is a donor with no removal. If the wreck wasn't proposed, Gray is stripped.
 2. **Should approved donors' parts go first to `would_finish`?** They go by fewest needs, while the
    forecast puts first the bikes that the wrecks finish. So a bike that the forecast left out can
    take a part from one that it named. That happened in a fifth of made-up workshops of forty bikes.
@@ -19,8 +19,9 @@ end of src/proposals.tests.
 3. Nobody starts to strip a part while a spare one in the bins would do, or one that could be freed
    by swapping the promises that nobody has claimed.
 4. No bike is stripped unless a coordinator has approved it as a donor.
-5. No bike rides out without passing a safety check by someone who didn't repair it.
-6. A job is with one volunteer at a time, who has the skill for it.
+5. No bike rides out without passing a safety check by someone who didn't repair it, or with any
+   change to its parts since that check.
+6. A job is with one volunteer at a time, who has the skill for its task and its kind of part.
 7. No bike is proposed that the wrecks would finish in its turn.
 8. The parts on hand and the proposed bikes have enough to finish all of `would_finish` together.
 9. No repairable bike is proposed that the forecast bikes could do without, given the parts on hand,

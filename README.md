@@ -78,24 +78,46 @@ Anyone may join, but sees only `/me` until a coordinator lets them in. ★ is fo
 
 ## What's proved, and what isn't
 
-**Proved of every route,** trusting the store and sign-in:
+**Proved of every route,** trusting the store and sign-in. Each is also checked at every change,
+which would be refused if it broke one.
 - Only a coordinator gives out roles and skills, or makes a bike a donor. The server's settings can
   also add a coordinator.
-- A job is claimed only while it's free, by the caller, who has the skill that the job names.
-- Whoever claims a removal or a fitting is recorded for good as a repairer of that bike. No
-  repairer can mark it ready, and only a ready bike rides out.
+- A job is claimed only while it's free, by the caller, who has the skill that the job names. Nobody
+  keeps a job after losing that skill.
+- Whoever claims a removal or a fitting is recorded for good as a repairer of the job's bike. No
+  repairer can claim its safety check or mark it ready, and only a ready bike rides out.
 
-**Proved of the matching:** it never gives one part to two needs, and each part that it gives is of
-the right kind and has every size that the need records. Planning never changes or withdraws a
-claimed job. Feeding the matching, and turning its answer into jobs, are covered by the next list.
-
-**Checked at every change,** which is refused if it breaks one:
-- A part is promised to only one bike, is good, and fits.
-- Only an approved donor has parts taken off it.
-- No removal is claimed while an unpromised loose part would do.
+**Proved and checked in the same way, of a workshop that began empty.** These proofs rest on
+src/validity.stet, which every route is proved to keep true. Nothing reads older data to see that
+it's true there too, so for such data there's only the check at each change.
+- A part is promised to only one bike, is good, and has the kind and every size that the need
+  records. Reading sizes as volunteers type them is only tested.
+- Only an approved donor has parts taken off it. A new inspection can record any part as missing.
+- No removal is claimed while a loose part would do that's spare, or that swapping unclaimed
+  promises would free.
+- A job names the skill for its task, or for its kind of part in the table in src/parts.stet. The
+  table itself is only tested. A fitting is a job on the bike that gets the part.
 - A bike becomes ready only when it needs nothing, on the word of whoever holds its safety check.
+  Its parts, its repairers and its checker then stay as they are until it rides out, unless it stops
+  being ready.
 
-**Only tested:** that the matching meets as many needs as it can with as little stripping as it can
-(against a brute-force search), the rules for proposals (against a plain model, in made-up workshops
-of up to forty bikes), the order of the lists, finding another source after a fault, which routes
-each role may use, and races and crashes.
+**Proved of planning:** it never gives anyone a job, and never changes or withdraws a claimed one.
+
+**Proved of the proposals,** given the lists of stuck bikes, needs, wrecks, donors' parts and parts
+on hand. Making those lists from the tables is only tested, and so are each proposal's `supplies`.
+- A bike that the wrecks would finish in its turn is in `would_finish`, and isn't proposed.
+- The parts on hand and the proposed bikes have enough to finish all of `would_finish` together.
+- No repairable bike is proposed that `would_finish` could do without, or that's in it.
+- The search in src/forecast.stet never panics. That doesn't cover src/proposals.stet, which calls
+  it, and nothing proves that it ends.
+
+**Only tested:**
+- That work gets done, since a server that released no jobs would keep all the rules above. A random
+  workshop checks at each step that no useful part sits idle and that each finished bike gets its
+  check. A brute-force search checks that the matching meets as many needs as it can.
+- The other rules for proposals, against a plain model in made-up workshops of up to forty bikes.
+  The model then approves them all. Planning has to finish just the bikes that it can in turn, the
+  forecast has to come true, and each repairable donor has to get a removal. The last two each have
+  an exception, and those are the open questions in NOTES.md.
+- The order of the lists, finding another source after a fault, which routes each role may use,
+  races and crashes, and that the built server answers at its limits.

@@ -1,5 +1,6 @@
 // What each of `State.rules` means. Every function here says whether a change from `before` to
 // `after`, made by `user`, keeps to one rule. They look only at the rows that changed.
+// Their claims only serve to prove that no route breaks one.
 import ./parts
 import ./state { Job, Part, Promise, Stage, State }
 import ./validity

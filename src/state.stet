@@ -225,6 +225,8 @@ pub State is saved_state.Stored {
       tx.keeps_rule("only a ready bike rides out", rules.only_ready_bikes_ride_out(before, after))
     proved require only_ready_bikes_ride_out
 
+    // The other rules are proved of a valid workshop, and every change keeps it valid. Only the
+    // tests that break a rule on purpose skip these.
     if not tx.skips_proof {
       proved require if validity.is_valid(before) { validity.is_valid(after) }
       proved require if validity.is_valid(before) { parts_are_promised_once }
