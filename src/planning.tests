@@ -1,5 +1,5 @@
 import server/scenarios
-import ./helpers { claim_on, crew, inspected_bike, job_on, stocked, volunteer, with_server }
+import ./helpers { claim_on, crew, decide, inspected_bike, job_on, stocked, volunteer, with_server }
 
 test "a loose part that fits releases a fitting job for its skill" with scenarios {
   with_server(() => {
@@ -35,5 +35,42 @@ test "a promise moves to a closer bike only until its job is claimed" with scena
     expect ann.get("/bikes/{green}").text_at("jobs.0.part.id") == chain
     expect ann.delete("/stock/{chain}").status() == 204
     expect ann.get("/jobs").int_at("jobs.size") == 0
+  })
+}
+
+test "a new bike gets a spare part, and not one that's promised" with scenarios {
+  with_server(() => {
+    (_, ann, _) = crew()
+    chains = ["8", "9", "8"].map(speeds => stocked(ann, "chain speeds={speeds}"))
+    blue = inspected_bike(ann, "Blue", ["chain missing"])
+    fitting = job_on(ann, blue)
+    red = inspected_bike(ann, "Red", ["chain speeds=8 missing"])
+    expect ann.post("{fitting}/claim", "").status() == 200
+    expect ann.get("/bikes/{red}").text_at("jobs.0.part.id") == chains[2]
+  })
+}
+
+test "a bike keeps its loose part if a donor has one for the newcomer" with scenarios {
+  with_server(() => {
+    (cora, ann, _) = crew()
+    _ = stocked(ann, "chain speeds=8")
+    on_wreck: List<Str> = ["chain speeds=9 good", "chain speeds=8 good"]
+    wreck = inspected_bike(ann, "Wreck", on_wreck, frame_is_sound: false)
+    _ = decide(cora, wreck, "donor")
+    fitting = job_on(ann, inspected_bike(ann, "Blue", ["chain missing"]))
+    _ = inspected_bike(ann, "Red", ["chain speeds=8 missing", "fork missing"])
+    expect ann.post("{fitting}/claim", "").status() == 200
+    expect ann.get("/bikes/{wreck}").text_at("jobs.0.need.bike.label") == "Red"
+  })
+}
+
+test "a cracked tire doesn't withdraw the job to fit the other one" with scenarios {
+  with_server(() => {
+    (_, ann, _) = crew()
+    for _ in 0..2 { _ = stocked(ann, "tire") }
+    red = inspected_bike(ann, "Red", ["tire missing"; 2])
+    second = ann.get("/bikes/{red}").text_at("jobs.1.id")
+    expect ann.post("{claim_on(ann, red)}/faulty", `{"condition":"cracked"}`).status() == 200
+    expect ann.post("/jobs/{second}/claim", "").status() == 200
   })
 }
