@@ -1,3 +1,4 @@
+import random
 import ./parts { Measure }
 
 // A chain with a size named by each letter.
@@ -71,4 +72,67 @@ test "the assignment is as good as the best of all" (
 
   expect (used.size, used.count(offer => stock[offer].1)) == best(wanted, stock, 0)
   expect assign(needs, offers) == chosen  // Planning again changes nothing.
+}
+
+// Every way to give the needs after `so_far` a fitting part of their own, or none.
+fn all_ways(needs: [Need], offers: [Offer], so_far: [Int?]) -> List<List<Int?>> {
+  next = needs.get(so_far.size) else return [copy so_far]
+  var ways = all_ways(needs, offers, so_far + [none])
+  for at, offer in offers {
+    if so_far.has(at) or not next.spec.sizes.all(size => offer.spec.sizes.has(size)) { continue }
+    ways.append(all_ways(needs, offers, so_far + [some(at)]))
+  }
+
+  ways
+}
+
+fn is_from_bins(offers: [Offer], choice: Int?) -> Bool {
+  choice is some(at) and offers[at].is_loose
+}
+
+// Whether `other` gives each bike as many parts as `chosen` does, and strips no more, and takes no
+// loose part from a need that had been waiting for a removal.
+fn is_as_good(needs: [Need], offers: [Offer], other: [Int?], chosen: [Int?]) -> Bool {
+  var gain = Map<Text, Int>(), more_loose = 0
+  for at, one in needs {
+    if other[at] is not none { gain.get_or_insert(one.bike, 0) += 1 }
+    if chosen[at] is not none { gain.get_or_insert(one.bike, 0) -= 1 }
+    was_removal = one.promised is not none and not is_from_bins(offers, one.promised)
+    match (is_from_bins(offers, other[at]), is_from_bins(offers, chosen[at])) {
+      (true, false) => more_loose += 1
+      (false, true) => if was_removal { return false } else { more_loose -= 1 }
+      _ => {}
+    }
+  }
+
+  more_loose >= 0 and gain.all((_, parts) => parts >= 0)
+}
+
+fn promises_kept(needs: [Need], way: [Int?]) -> Set<Int> {
+  everyone = List.filled_by(needs.size, at => at)
+  Set.of(everyone.filter(at => way[at] is not none and way[at] == needs[at].promised))
+}
+
+test "no promise is broken that could have been kept at no cost" (seed: u64) {
+  var rng = random.new(seed)
+  for _ in 0..20 {
+    offers = List.filled_by(rng.between(1, 6), _ => Offer {
+      spec: chain(letters_of(Mask(rng.below(8)))),
+      is_loose: rng.chance(0.5),
+    })
+
+    bikes = List.filled_by(rng.between(1, 5), _ => rng.below(4)).sorted()
+    var needs = bikes.map(bike => need("{bike}", ["", "", "a", "b", "c"][rng.below(5)]))
+    earlier = all_ways(needs, offers, [])
+    for at, promise in earlier[rng.below(earlier.size)] { needs[at].promised = promise }
+
+    chosen = assign(needs, offers)
+    kept = promises_kept(needs, chosen)
+    for other in earlier {
+      also_kept = promises_kept(needs, other)
+      if also_kept.has_all(kept) and is_as_good(needs, offers, other, chosen) {
+        expect also_kept == kept
+      }
+    }
+  }
 }
