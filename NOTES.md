@@ -40,6 +40,8 @@ end of src/proposals.tests.
 - Scarce parts go first to bikes that they would finish, starting with the fewest needs and then the
   longest wait. What's left goes to the other bikes in that order. Being a keeper gives no priority.
 - An unclaimed job whose part is no longer the best choice is withdrawn, and claiming it gets 404.
+  A job stays if every bike can get as many parts, with as few removals, without withdrawing it or
+  any other. But a removal may give way to a loose part.
 - Sizes are compared as text, ignoring case and surrounding spaces, so "27.2" isn't "27.20".
 - A bike with an unsound frame gets no parts and no safety check.
 - A bike is proposed as a donor only if it's undecided, nobody is working on it, and it has an

@@ -114,7 +114,8 @@ on hand. Making those lists from the tables is only tested, and so are each prop
 **Only tested:**
 - That work gets done, since a server that released no jobs would keep all the rules above. A random
   workshop checks at each step that no useful part sits idle and that each finished bike gets its
-  check. A brute-force search checks that the matching meets as many needs as it can.
+  check. A brute-force search checks that the matching meets as many needs as it can, and moves no
+  promise for nothing.
 - The other rules for proposals, against a plain model in made-up workshops of up to forty bikes.
   The model then approves them all. Planning has to finish just the bikes that it can in turn, the
   forecast has to come true, and each repairable donor has to get a removal. The last two each have

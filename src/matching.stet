@@ -2,6 +2,7 @@
 // part by its position in a list.
 import ./pairing { Pairing }
 import ./parts { Kind, Spec }
+import ./promises
 
 // Needs with the same `bike` are on one bike. `promised` is the offer that it has now, if any.
 pub data Need { spec: Spec, bike: Text, promised: Int? = none }
@@ -11,8 +12,8 @@ pub data Offer { spec: Spec, is_loose: Bool }
 
 // Returns the offer for each need, if it gets one. Bikes come first if their needs do.
 //
-// It meets as many needs as can be met, with as few parts from donors as that takes. Within that,
-// it tries to leave promises as they are.
+// It meets as many needs as can be met, with as few parts from donors as that takes. It keeps
+// each promise that it can at no cost to any bike, unless a loose part takes a donor's place.
 pub fn assign(needs: [Need], offers: [Offer]) -> List<Int?> {
   claim result.size == needs.size
   claim every need, choice in result {
@@ -31,9 +32,37 @@ pub fn assign(needs: [Need], offers: [Offer]) -> List<Int?> {
 
   options = fitting_parts(needs.map(need => need.spec), offers.map(offer => offer.spec))
   served = choose_needs(needs, Pairing(options, offers.size))
+  first = share_out(needs, offers, options, served, needs.map(need => need.promised))
+  steadier = promises.put_back(needs, offers, options, first)
+  if steadier == first { return first }
 
-  // Now the parts choose among those needs, and the loose ones choose first. That still serves them
-  // all, and uses as much loose stock as any choice could (the Mendelsohn-Dulmage theorem).
+  // That's as good a plan, so sharing out from it moves nothing. But the claims then hold of it,
+  // whatever `put_back` did.
+  met = List.filled_by(needs.size, at => at).filter(at => steadier[at] is not none)
+  share_out(needs, offers, options, met, steadier)
+}
+
+// The parts choose among the needs that are to be served, and the loose ones choose first. That
+// serves them all, and uses as much loose stock as any choice could (the Mendelsohn-Dulmage
+// theorem). It starts from the offer that each need prefers.
+fn share_out(
+  needs: [Need],
+  offers: [Offer],
+  options: [List<Int>],
+  served: [Int],
+  preferred: [Int?],
+) -> List<Int?> {
+  proved require options.size == needs.size and every at, found in options {
+    are_what_fits(found, offers.map(offer => offer.spec), needs[at].spec)
+  }
+
+  claim result.size == needs.size and pairing.is_one_to_one(result)
+  claim every need, choice in result {
+    if choice is some(offer) { can_meet(offers, offer, needs, need) }
+  }
+
+  claim any in_group: List<Bool> { has_used_up_the_bins(in_group, needs, offers, result) }
+
   var takers = List.filled(offers.size, List<Int>())
   for done, need in served {
     invariant every offer, of_offer in takers {
@@ -54,9 +83,9 @@ pub fn assign(needs: [Need], offers: [Offer]) -> List<Int?> {
   }
 
   var pairs = Pairing(takers, needs.size)
-  give_out(edit pairs, needs, offers, served, is_loose: true)
+  give_out(edit pairs, offers, served, preferred, is_loose: true)
   spec from_bins = pairs
-  give_out(edit pairs, needs, offers, served, is_loose: false)
+  give_out(edit pairs, offers, served, preferred, is_loose: false)
 
   // The group is the needs that no spare loose part's search came to.
   spec in_group =
@@ -80,8 +109,14 @@ pub fn assign(needs: [Need], offers: [Offer]) -> List<Int?> {
   pairs.seeker_of
 }
 
-// Finds a need for each loose offer, or for each of the others, starting from the promises.
-fn give_out(edit pairs: Pairing, needs: [Need], offers: [Offer], served: [Int], is_loose: Bool) {
+// Finds a need for each loose offer, or for each of the others, starting from `preferred`.
+fn give_out(
+  edit pairs: Pairing,
+  offers: [Offer],
+  served: [Int],
+  preferred: [Int?],
+  is_loose: Bool,
+) {
   require pairs.options.size == offers.size
   claim identical(pairs.options, old pairs.options) and pairs.keeps_dead_ends_of(old pairs)
   claim every at, offer in offers {
@@ -93,7 +128,7 @@ fn give_out(edit pairs: Pairing, needs: [Need], offers: [Offer], served: [Int], 
   }
 
   for need in served {
-    if needs[need].promised is some(offer) and offers[offer].is_loose == is_loose {
+    if preferred[need] is some(offer) and offers[offer].is_loose == is_loose {
       pairs.prefer(offer, need)
     }
   }

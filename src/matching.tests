@@ -27,6 +27,14 @@ test "a promise is kept, unless it would strip a donor for nothing" {
   expect assign(promised, [loose("a"), on_donor("a")]) == [some(0)]
 }
 
+test "a removal gives way to a new loose part, but not to one that's promised" {
+  red = Need { ..need("red", "b"), promised: 0 }
+  expect assign([red, need("blue", "")], [on_donor("b"), loose("b")]) == [some(1), some(0)]
+
+  needs = [red, need("blue", ""), Need { ..need("blue", ""), promised: 1 }]
+  expect assign(needs, [on_donor("b"), loose("b")]) == [some(0), none, some(1)]
+}
+
 // Sizes are the bits of a mask here, so that the model below shares nothing with `fits`.
 type Mask = u8 where it < 8
 type Bike = red | blue | green
@@ -90,22 +98,24 @@ fn is_from_bins(offers: [Offer], choice: Int?) -> Bool {
   choice is some(at) and offers[at].is_loose
 }
 
-// Whether `other` gives each bike as many parts as `chosen` does, and strips no more, and takes no
-// loose part from a need that had been waiting for a removal.
+// Whether `other` gives each bike as many parts as `chosen` does, and strips no more.
 fn is_as_good(needs: [Need], offers: [Offer], other: [Int?], chosen: [Int?]) -> Bool {
-  var gain = Map<Text, Int>(), more_loose = 0
+  var gain = Map<Text, Int>()
   for at, one in needs {
     if other[at] is not none { gain.get_or_insert(one.bike, 0) += 1 }
     if chosen[at] is not none { gain.get_or_insert(one.bike, 0) -= 1 }
-    was_removal = one.promised is not none and not is_from_bins(offers, one.promised)
-    match (is_from_bins(offers, other[at]), is_from_bins(offers, chosen[at])) {
-      (true, false) => more_loose += 1
-      (false, true) => if was_removal { return false } else { more_loose -= 1 }
-      _ => {}
-    }
   }
 
-  more_loose >= 0 and gain.all((_, parts) => parts >= 0)
+  gain.all((_, parts) => parts >= 0)
+    and other.count(it => is_from_bins(offers, it)) >= chosen.count(it => is_from_bins(offers, it))
+}
+
+// The needs that were promised a part on a donor, and get a loose one instead.
+fn spared_a_wait(needs: [Need], offers: [Offer], way: [Int?]) -> Set<Int> {
+  everyone = List.filled_by(needs.size, at => at)
+  Set.of(everyone.filter(at => {
+    needs[at].promised is some(was) and not offers[was].is_loose and is_from_bins(offers, way[at])
+  }))
 }
 
 fn promises_kept(needs: [Need], way: [Int?]) -> Set<Int> {
@@ -130,7 +140,11 @@ test "no promise is broken that could have been kept at no cost" (seed: u64) {
     kept = promises_kept(needs, chosen)
     for other in earlier {
       also_kept = promises_kept(needs, other)
-      if also_kept.has_all(kept) and is_as_good(needs, offers, other, chosen) {
+      if not also_kept.has_all(kept) or not is_as_good(needs, offers, other, chosen) { continue }
+
+      // Sparing a need its wait is worth withdrawing a removal, but never a fitting.
+      expect not also_kept.difference(kept).any(at => is_from_bins(offers, other[at]))
+      if spared_a_wait(needs, offers, other).has_all(spared_a_wait(needs, offers, chosen)) {
         expect also_kept == kept
       }
     }
