@@ -101,6 +101,9 @@ it's true there too, so for such data there's only the check at each change.
   Its parts, its repairers and its checker then stay as they are until it rides out, unless it stops
   being ready.
 
+**Proved of reports,** in such a workshop: a part that's reported as removed, fitted or faulty is no
+longer on offer where it was.
+
 **Proved of planning:** it never gives anyone a job, and never changes or withdraws a claimed one.
 
 **Proved of the proposals,** given the lists of stuck bikes, needs, wrecks, donors' parts and parts

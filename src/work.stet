@@ -51,9 +51,19 @@ pub fn record_inspection(
   job.bike
 }
 
+// The part that this job was promised is no longer good where it was, so it can't be promised
+// again.
+spec fn has_spent_its_part(before: State, after: State, job_id: Str) -> Bool {
+  before.jobs.row(job_id)?.task.promise() is some(promise)
+    and after.parts.row(promise.part)?.condition != :good
+}
+
 // The part goes into a bin under a new id, and its place on the donor is left empty.
 pub fn record_removal(edit state: State, edit tx: Tx, job_id: Str, bin: Label) -> Text {
   claim if succeeds and validity.is_valid(old state) { validity.is_valid(state) }
+  claim if succeeds and validity.is_valid(old state) {
+    has_spent_its_part(old state, state, job_id)
+  }
 
   job = queue.finish(edit state, tx, job_id)
   :removal(promise) = job.task else fail wrong_task()
@@ -68,6 +78,9 @@ pub fn record_removal(edit state: State, edit tx: Tx, job_id: Str, bin: Label) -
 // The loose part is used up, and its place on the bike is good again.
 pub fn record_fitting(edit state: State, edit tx: Tx, job_id: Str) -> Text {
   claim if succeeds and validity.is_valid(old state) { validity.is_valid(state) }
+  claim if succeeds and validity.is_valid(old state) {
+    has_spent_its_part(old state, state, job_id)
+  }
 
   job = queue.finish(edit state, tx, job_id)
   :fitting(promise) = job.task else fail wrong_task()
@@ -82,6 +95,9 @@ pub fn record_fitting(edit state: State, edit tx: Tx, job_id: Str) -> Text {
 // Either way it's never offered again, and the need looks for another source.
 pub fn record_fault(edit state: State, edit tx: Tx, job_id: Str, fault: Fault) -> Text {
   claim if succeeds and validity.is_valid(old state) { validity.is_valid(state) }
+  claim if succeeds and validity.is_valid(old state) {
+    has_spent_its_part(old state, state, job_id)
+  }
 
   job = queue.finish(edit state, tx, job_id)
   match job.task {
