@@ -11,7 +11,8 @@ SPEC.md is the brief, and NOTES.md has the choices that it left open.
     COORDINATOR_NAME=cora COORDINATOR_PASSWORD='a long password' tmp/main
 
 It listens on `HOST` and `PORT` (127.0.0.1:8080), and keeps its data in `DATA` (data/). The first
-start needs the two settings above. Starting with a new name adds another coordinator.
+start needs the two settings above. Starting with a name that nobody has joined under adds another
+coordinator. Nothing changes an account's password, not even a new `COORDINATOR_PASSWORD`.
 
 In another shell, with curl and Python, this takes one bike from donation to the door:
 
@@ -85,7 +86,8 @@ which would be refused if it broke one.
 - A job is claimed only while it's free, by the caller, who has the skill that the job names. Nobody
   keeps a job after losing that skill.
 - Whoever claims a removal or a fitting is recorded for good as a repairer of the job's bike. No
-  repairer can claim its safety check or mark it ready, and only a ready bike rides out.
+  repairer can claim its safety check or mark it ready, and only a ready bike rides out. People are
+  known by their accounts, so someone who's let in twice counts as two.
 
 **Proved and checked in the same way, of a workshop that began empty.** These proofs rest on
 src/validity.stet, which every route is proved to keep true. Nothing reads older data to see that
@@ -97,9 +99,9 @@ it's true there too, so for such data there's only the check at each change.
   promises would free.
 - A job names the skill for its task, or for its kind of part in the table in src/parts.stet. The
   table itself is only tested. A fitting is a job on the bike that gets the part.
-- A bike becomes ready only when it needs nothing, on the word of whoever holds its safety check.
-  Its parts, its repairers and its checker then stay as they are until it rides out, unless it stops
-  being ready.
+- A bike becomes ready only when it needs nothing, in a request from whoever holds its safety check.
+  That they said it passed is only tested. Its parts, its repairers and its checker then stay as
+  they are until it rides out, unless it stops being ready.
 
 **Proved of reports,** in such a workshop: a part that's reported as removed, fitted or faulty is no
 longer on offer where it was.
@@ -122,6 +124,8 @@ on hand. Making those lists from the tables is only tested, and so are each prop
 - The other rules for proposals, against a plain model in made-up workshops of up to forty bikes.
   The model then approves them all. Planning has to finish just the bikes that it can in turn, the
   forecast has to come true, and each repairable donor has to get a removal. The last two each have
-  an exception, and those are the open questions in NOTES.md.
-- The order of the lists, finding another source after a fault, which routes each role may use,
-  races and crashes, and that the built server answers at its limits.
+  an exception, and those are the first two open questions in NOTES.md. A removal may still be for a
+  bike that stays stuck.
+- The order of the lists, finding another source after a fault, which routes each role may use, who
+  may hand a job back or report on it, races and crashes, and that the built server answers at its
+  limits.
