@@ -1,8 +1,8 @@
 # Notes
 
 ## Open questions
-Both follow from rules that the owner has set, so nothing was changed. Each has an example at the
-end of src/proposals.tests.
+The first two follow from rules that the owner has set, and can cost a repairable bike. Their
+examples are at the end of src/proposals.tests, and the next two's end src/donors.tests.
 1. **Should the parts on hand include those promised to a bike with no shortage, if it could swap?**
    They don't, so a repairable bike can be proposed that planning then has no use for. Say that Blue
    takes any chain and is promised the only loose one, of 8 speeds, which Red has to have. Gray is
@@ -10,7 +10,19 @@ end of src/proposals.tests.
    the swap, and Gray is a donor with no removal. If the wreck wasn't proposed, Gray is stripped.
 2. **Should approved donors' parts go first to `would_finish`?** They go by fewest needs, while the
    forecast puts first the bikes that the wrecks finish. So a bike that the forecast left out can
-   take a part from one that it named. That happened in a fifth of made-up workshops of forty bikes.
+   take a part from one that it named. That happened in 9% to 22% of made-up workshops of forty
+   bikes, depending on how they were made. Fewer bikes may then be finished than were forecast, and
+   a repairable donor may be stripped only for a bike that stays stuck.
+3. **Should an approval lapse when the bike turns out better than was thought?** It doesn't. A wreck
+   that's inspected again and found whole is still a donor. And a bike that has been fully repaired
+   since the proposals were read can still be approved, which withdraws its safety check. Refusing
+   that would also stop a coordinator from choosing to strip a complete bike.
+4. **Should a bike that stays stuck take a loose part from one that's about to roll?** It does, if a
+   donor has a part that fits only the second, which then waits for a removal. That meets the most
+   needs, but may get no bike rolling sooner. The stuck bike could go without instead.
+5. **What should someone do who forgets their password?** They can only join under a new name. Once
+   they're let in, they can check bikes that they repaired under the old one. A coordinator could be
+   allowed to reset passwords, but could then act as anyone.
 
 ## Rules that must always hold
 1. A part is never promised to two bikes.
@@ -59,8 +71,8 @@ end of src/proposals.tests.
 - A bike that stays stuck may still be offered what's left on the wrecks and the proposed bikes.
 - Proposals reserve nothing, so `would_finish` is a forecast. Once donors are approved, their parts
   are given out like any others.
-- A coordinator may approve any inspected, unfinished bike, proposed or not, and may take that back.
-  The bike then needs whatever was stripped from it.
+- A coordinator may approve any inspected bike that hasn't passed its safety check, proposed or not,
+  and may take that back. The bike then needs whatever was stripped from it.
 - While someone holds a job on a bike, or a removal for it, the bike can't become or stop being a
   donor, be sent for inspection or leave. A loose part can't be deleted while it's being fitted.
 - Only parts that some bike needs are stripped. A bike that leaves takes its other parts with it.

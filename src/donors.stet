@@ -57,7 +57,7 @@ pub fn decide(edit state: State, edit tx: Tx, id: Str, decision: Decision) {
 
   if decision == :donor and bike.stage is not (:in_repair | :beyond_repair) {
     fail error.conflict(
-      "Only a bike that's inspected and unfinished can be a donor.",
+      "Only a bike that's inspected and hasn't passed its check can be a donor.",
       "wrong_stage",
     )
   }

@@ -217,7 +217,7 @@ test "a bike that turns out not to be needed as a donor is finished if it can be
   })
 }
 
-// The next two are the open questions in NOTES.md.
+// The rest are the first two open questions in NOTES.md.
 test "once donors are approved, a bike with fewer needs may take a forecast bike's part"
     with scenarios {
   with_server(() => {
@@ -250,5 +250,29 @@ test "a repairable donor gets no removal if a swap with a bike that has no short
     for donor in [wreck, gray] { _ = decide(cora, donor, "donor") }
     for bike in [blue, red] { expect ann.get("/bikes/{bike}").int_at("shortages") == 0 }
     expect ann.get("/bikes/{gray}").int_at("jobs.size") == 0
+  })
+}
+
+test "a repairable donor may be stripped only for a forecast bike that then stays stuck"
+    with scenarios {
+  with_server(() => {
+    (cora, ann, _) = crew()
+    _ = inspected_bike(ann, "Red", ["fork missing"])
+    _ = inspected_bike(ann, "Green", ["chain missing", "stem missing"])
+    _ = inspected_bike(ann, "Blue", ["chain missing", "saddle missing", "tire missing"])
+    pink = inspected_bike(ann, "Pink", ["stem missing", "crankset missing", "cassette missing"])
+    gray = inspected_bike(ann, "Gray", ["fork good", "stem good", "headset missing"])
+    teal = inspected_bike(ann, "Teal", ["crankset good", "cassette good", "headset missing"])
+    on_wreck: List<Str> = ["chain good", "saddle good", "tire good"]
+    wreck = inspected_bike(ann, "Wreck", on_wreck, frame_is_sound: false)
+    expect advice(cora) == "Wreck, Teal, Gray for Red, Blue, Pink"
+
+    for donor in [wreck, teal, gray] { _ = decide(cora, donor, "donor") }
+    stripped = ann.get("/bikes/{teal}")
+    for at in 0..2 {
+      expect stripped.text_at("jobs.{at}.need.bike.label") == "Pink"
+    }
+
+    expect ann.get("/bikes/{pink}").int_at("shortages") == 1
   })
 }
