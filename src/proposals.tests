@@ -1,14 +1,18 @@
-import server/scenarios { TestClient }
+import server/scenarios { Reply, TestClient }
 import ./helpers { crew, decide, inspected_bike, stocked, with_server }
+
+fn labels(reply: Reply, list: Str, field: Str = "label") -> Text {
+  List.filled_by(reply.int_at("{list}.size"), i => reply.text_at("{list}.{i}.{field}")).join(", ")
+}
 
 // Returns the proposed donors and the bikes that they'd finish, as in "Gray, Rust for Red".
 fn advice(cora: TestClient) -> Text {
   reply = cora.get("/proposals")
-  donors =
-    List.filled_by(reply.int_at("proposals.size"), i => reply.text_at("proposals.{i}.donor.label"))
-  finished =
-    List.filled_by(reply.int_at("would_finish.size"), i => reply.text_at("would_finish.{i}.label"))
-  "{donors.join(", ")} for {finished.join(", ")}"
+  "{labels(reply, "proposals", "donor.label")} for {labels(reply, "would_finish")}"
+}
+
+fn shortages(by: TestClient, bikes: [Text]) -> List<Int> {
+  bikes.map(id => by.get("/bikes/{id}").int_at("shortages"))
 }
 
 test "of two stuck bikes, the worse is proposed, and nothing is stripped yet" with scenarios {
@@ -217,62 +221,73 @@ test "a bike that turns out not to be needed as a donor is finished if it can be
   })
 }
 
-// The rest are the first two open questions in NOTES.md.
-test "once donors are approved, a bike with fewer needs may take a forecast bike's part"
+test "the forecast follows the turns, and gives up no bike for one that would stay stuck"
     with scenarios {
+  is_wreck_first = each(true, false)
   with_server(() => {
     (cora, ann, _) = crew()
     red = inspected_bike(ann, "Red", ["fork missing"])
     green = inspected_bike(ann, "Green", ["chain missing", "stem missing"])
     blue = inspected_bike(ann, "Blue", ["chain missing", "saddle missing", "tire missing"])
-    gray = inspected_bike(ann, "Gray", ["fork good", "stem good", "headset missing"])
-    on_wreck: List<Str> = ["chain good", "saddle good", "tire good"]
-    wreck = inspected_bike(ann, "Wreck", on_wreck, frame_is_sound: false)
-    expect advice(cora) == "Wreck, Gray for Red, Blue"
-
-    for donor in [wreck, gray] { _ = decide(cora, donor, "donor") }
-    expect [red, green, blue].map(id => ann.get("/bikes/{id}").int_at("shortages")) == [0, 0, 1]
-  })
-}
-
-test "a repairable donor gets no removal if a swap with a bike that has no shortage will do"
-    with scenarios {
-  with_server(() => {
-    (cora, ann, _) = crew()
-    _ = stocked(ann, "chain speeds=8")
-    blue = inspected_bike(ann, "Blue", ["chain missing"])
-    red = inspected_bike(ann, "Red", ["chain speeds=8 missing", "fork missing"])
-    wreck =
-      inspected_bike(ann, "Wreck", ["chain speeds=9 good", "fork good"], frame_is_sound: false)
-    gray = inspected_bike(ann, "Gray", ["chain speeds=8 good", "headset missing"])
-    expect advice(cora) == "Wreck, Gray for Red"
-
-    for donor in [wreck, gray] { _ = decide(cora, donor, "donor") }
-    for bike in [blue, red] { expect ann.get("/bikes/{bike}").int_at("shortages") == 0 }
-    expect ann.get("/bikes/{gray}").int_at("jobs.size") == 0
-  })
-}
-
-test "a repairable donor may be stripped only for a forecast bike that then stays stuck"
-    with scenarios {
-  with_server(() => {
-    (cora, ann, _) = crew()
-    _ = inspected_bike(ann, "Red", ["fork missing"])
-    _ = inspected_bike(ann, "Green", ["chain missing", "stem missing"])
-    _ = inspected_bike(ann, "Blue", ["chain missing", "saddle missing", "tire missing"])
     pink = inspected_bike(ann, "Pink", ["stem missing", "crankset missing", "cassette missing"])
     gray = inspected_bike(ann, "Gray", ["fork good", "stem good", "headset missing"])
     teal = inspected_bike(ann, "Teal", ["crankset good", "cassette good", "headset missing"])
     on_wreck: List<Str> = ["chain good", "saddle good", "tire good"]
     wreck = inspected_bike(ann, "Wreck", on_wreck, frame_is_sound: false)
-    expect advice(cora) == "Wreck, Teal, Gray for Red, Blue, Pink"
+    expect advice(cora) == "Wreck, Gray for Red, Green"
 
-    for donor in [wreck, teal, gray] { _ = decide(cora, donor, "donor") }
-    stripped = ann.get("/bikes/{teal}")
-    for at in 0..2 {
-      expect stripped.text_at("jobs.{at}.need.bike.label") == "Pink"
+    for donor in if is_wreck_first { [wreck, gray] } else { [gray, wreck] } {
+      expect decide(cora, donor, "donor").status() == 200
     }
 
-    expect ann.get("/bikes/{pink}").int_at("shortages") == 1
+    expect shortages(ann, [red, green, blue, pink, teal]) == [0, 0, 1, 3, 1]
+  })
+}
+
+test "a wreck supplies a bike that has no shortage, to free its part for another" with scenarios {
+  also_needed = each(List<Str>(), ["fork missing"])
+  with_server(() => {
+    (cora, ann, _) = crew()
+    eight = stocked(ann, "chain speeds=8")
+    _ = inspected_bike(ann, "Blue", ["chain missing"])
+    red = inspected_bike(ann, "Red", ["chain speeds=8 missing"] + also_needed)
+    wreck =
+      inspected_bike(ann, "Wreck", ["chain speeds=9 good", "fork good"], frame_is_sound: false)
+    _ = inspected_bike(ann, "Gray", ["chain speeds=8 good", "headset missing"])
+    expect advice(cora) == "Wreck for Red"
+    expect cora.get("/proposals").text_at("proposals.0.supplies.0.need.bike.label") == "Blue"
+
+    expect decide(cora, wreck, "donor").text_at("jobs.0.need.bike.label") == "Blue"
+    expect ann.get("/bikes/{red}").text_at("jobs.0.part.id") == eight
+  })
+}
+
+// Blue has no shortage, but Green is ahead of it, and would take its chain if there were a stem.
+fn one_that_would_take_anothers_chain(ann: TestClient) -> (Text, Text) {
+  for kind in ["chain", "saddle", "tire"] { _ = stocked(ann, kind) }
+  blue = inspected_bike(ann, "Blue", ["chain missing", "saddle missing", "tire missing"])
+  (blue, inspected_bike(ann, "Green", ["chain missing", "stem missing"]))
+}
+
+test "the coordinator is told of a bike that would lose its part" with scenarios {
+  with_server(() => {
+    (cora, ann, _) = crew()
+    (blue, green) = one_that_would_take_anothers_chain(ann)
+    wreck = inspected_bike(ann, "Wreck", ["stem good"], frame_is_sound: false)
+    expect advice(cora) == "Wreck for Green"
+    expect labels(cora.get("/proposals"), "would_stall") == "Blue"
+
+    _ = decide(cora, wreck, "donor")
+    expect shortages(ann, [green, blue]) == [0, 1]
+  })
+}
+
+test "a repairable bike isn't given up just to trade one bike for another" with scenarios {
+  with_server(() => {
+    (cora, ann, _) = crew()
+    _ = one_that_would_take_anothers_chain(ann)
+    _ = inspected_bike(ann, "Gray", ["stem good", "headset missing"])
+    expect advice(cora) == " for "
+    expect labels(cora.get("/proposals"), "would_stall") == ""
   })
 }
