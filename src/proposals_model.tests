@@ -154,10 +154,12 @@ pub fn expect_sound_proposals(state: State) {
   expect_sound_approval(state, shop, donors, finished)
 }
 
-// Approves every proposal, and compares what planning then does with the forecast.
+// Approves every proposal, in some order, and compares what planning then does with the forecast.
 fn expect_sound_approval(state: State, shop: Workshop, donors: [Text], forecast: [Text]) {
   var approved = copy state, tx = saved_state.fake_tx("cora", Moment.from_seconds(1_000_000))
-  for id in donors {
+  var shuffled = copy donors, rng = random.new(u64(state.parts.size()))
+  rng.shuffle(edit shuffled)
+  for id in shuffled {
     decide(edit approved, edit tx, id, :donor) catch _ { panic("a proposal can be approved") }
   }
 
@@ -170,18 +172,15 @@ fn expect_sound_approval(state: State, shop: Workshop, donors: [Text], forecast:
 
   expect queue.filter(id => not still_stuck.has(id)) == planned
 
-  // So the forecast comes true, and costs no other bike its parts, until a bike that it left out
-  // takes its turn and is finished. NOTES.md asks the owner about that.
-  counted_on = queue.filter(id => forecast.has(id) or not shop.stuck.has(id))
-  for id in queue {
-    if counted_on.has(id) { expect planned.has(id) } else if planned.has(id) { break }
-  }
+  // The coordinator was told of just the bikes that were finished, and no other lost its parts.
+  expect forecast == planned.filter(id => shop.stuck.has(id))
+  expect still_stuck.filter(id => not shop.stuck.has(id)) == []
 
-  // Each repairable donor gets a removal. The one exception is also in NOTES.md: the forecast could
-  // have done without it, by a swap with a bike that has no shortage.
+  // No repairable bike was given up in vain.
   for id in donors.filter(id => shop.repairable.has(id)) {
-    expect approved.jobs_on(id).any(((_, job)) => job.task is :removal(_))
-      or shop.can_plan(counted_on, donors.filter(other => other != id))
+    expect approved.jobs_on(id).any(((_, job)) => {
+      job.task is :removal(promise) and planned.has(approved.bike_needing(promise.need))
+    })
   }
 }
 
