@@ -1,26 +1,15 @@
 # Notes
 
 ## Open questions
-The first two follow from rules that the owner has set, and can cost a repairable bike. Their
-examples are at the end of src/proposals.tests, and the next two's end src/donors.tests.
-1. **Should the parts on hand include those promised to a bike with no shortage, if it could swap?**
-   They don't, so a repairable bike can be proposed that planning then has no use for. Say that Blue
-   takes any chain and is promised the only loose one, of 8 speeds, which Red has to have. Gray is
-   proposed for its 8, though a wreck's 9 would do for Blue. If both are approved, planning makes
-   the swap, and Gray is a donor with no removal. If the wreck wasn't proposed, Gray is stripped.
-2. **Should approved donors' parts go first to `would_finish`?** They go by fewest needs, while the
-   forecast puts first the bikes that the wrecks finish. So a bike that the forecast left out can
-   take a part from one that it named. That happened in 9% to 22% of made-up workshops of forty
-   bikes, depending on how they were made. Fewer bikes may then be finished than were forecast, and
-   a repairable donor may be stripped only for a bike that stays stuck.
-3. **Should an approval lapse when the bike turns out better than was thought?** It doesn't. A wreck
+The first two have examples at the end of src/donors.tests.
+1. **Should an approval lapse when the bike turns out better than was thought?** It doesn't. A wreck
    that's inspected again and found whole is still a donor. And a bike that has been fully repaired
    since the proposals were read can still be approved, which withdraws its safety check. Refusing
    that would also stop a coordinator from choosing to strip a complete bike.
-4. **Should a bike that stays stuck take a loose part from one that's about to roll?** It does, if a
+2. **Should a bike that stays stuck take a loose part from one that's about to roll?** It does, if a
    donor has a part that fits only the second, which then waits for a removal. That meets the most
    needs, but may get no bike rolling sooner. The stuck bike could go without instead.
-5. **What should someone do who forgets their password?** They can only join under a new name. Once
+3. **What should someone do who forgets their password?** They can only join under a new name. Once
    they're let in, they can check bikes that they repaired under the old one. A coordinator could be
    allowed to reset passwords, but could then act as anyone.
 
@@ -34,10 +23,14 @@ examples are at the end of src/proposals.tests, and the next two's end src/donor
 5. No bike rides out without passing a safety check by someone who didn't repair it, or with any
    change to its parts since that check.
 6. A job is with one volunteer at a time, who has the skill for its task and its kind of part.
-7. No bike is proposed that the wrecks would finish in its turn.
-8. The parts on hand and the proposed bikes have enough to finish all of `would_finish` together.
-9. No repairable bike is proposed that the forecast bikes could do without, given the parts on hand,
-   the wrecks and the other proposed bikes.
+7. No bike in the outcome of the wrecks alone is proposed.
+8. If all the proposals are approved, in any order, and nothing else changes, `would_finish` and
+   `would_stall` come exactly true.
+9. No repairable bike is proposed that the proposals' outcome could do without, given the parts on
+   hand, the wrecks and the other proposed bikes. So once they're all approved, each gets a removal
+   for a bike with no shortage.
+10. Repairable bikes are proposed only if the proposals' outcome has more bikes than that of the
+    wrecks alone.
 
 ## Other rules
 - The "recorded fitting sizes" are the bike's. A part has to have every size that the inspection
@@ -60,17 +53,19 @@ examples are at the end of src/proposals.tests, and the next two's end src/donor
   unsound frame or a shortage. One that could be repaired is proposed only to finish another bike.
 - A *stuck* bike is one in repair that has a shortage. A *wreck* has an unsound frame, and may be
   proposed. The *parts on hand* are the good ones in the bins and on approved donors, less those in
-  a claimed job or promised to a bike with no shortage. Bikes can be *finished together* if each of
-  their needs that isn't in a claimed job can have a fitting part of its own.
-- Wrecks come first. Stuck bikes take turns by fewest needs, and then longest wait. Each goes in
-  `would_finish` if the parts on hand and the wrecks can finish it together with those before it
-  that did. Only then are repairable bikes given up to finish others, in the same order.
-- No stuck bike is left out of both lists if the parts on hand, the wrecks and the proposed bikes
-  could finish it together with all of `would_finish`.
-- `would_finish` is in order of fewest needs, and then longest wait.
+  a claimed job. Bikes can be *finished together* if each of their needs that isn't in a claimed job
+  can have a fitting part of its own. The *outcome* of some bikes is the bikes in repair, donors
+  aside, that would have no shortage if just those were also approved.
+- `would_finish` has the stuck bikes in the proposals' outcome. `would_stall` has the bikes that
+  have no shortage now, and aren't in it. Both are in order of fewest needs, and then longest wait.
+- Wrecks come first, even if they'd stall as many bikes as they'd finish, or more. Only then are
+  repairable bikes given up to finish others, in turn. That includes a bike that would stall.
+- No stuck bike is left out of both the proposals and `would_finish` if the parts on hand, the
+  wrecks and the proposed bikes could finish it together with all of the proposals' outcome.
+- A proposal may supply a bike that has no shortage, to free its part for another.
 - A bike that stays stuck may still be offered what's left on the wrecks and the proposed bikes.
-- Proposals reserve nothing, so `would_finish` is a forecast. Once donors are approved, their parts
-  are given out like any others.
+- Proposals reserve nothing. Once donors are approved, their parts are given out like any others, so
+  a part may not go to the need that `supplies` named.
 - A coordinator may approve any inspected bike that hasn't passed its safety check, proposed or not,
   and may take that back. The bike then needs whatever was stripped from it.
 - While someone holds a job on a bike, or a removal for it, the bike can't become or stop being a

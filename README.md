@@ -55,7 +55,7 @@ Anyone may join, but sees only `/me` until a coordinator lets them in. ★ is fo
 | `POST /bikes` | `label` | Takes in a bike, and releases its inspection |
 | `GET /bikes` | | Closest to riding out first. `shortages` are the `needs` that have no part promised |
 | `GET /bikes/:id` | | Its parts and jobs, who repaired it, and who passed it |
-| `GET /proposals` ★ | | Bikes worth stripping, what each would supply, and the bikes that they `would_finish` |
+| `GET /proposals` ★ | | Bikes worth stripping, what each would supply, and the bikes that they `would_finish` or `would_stall` |
 | `PUT /bikes/:id/decision` ★ | `decision` | `donor` approves stripping it, `keeper` stops it being proposed, and `undecided` is neither |
 | `POST /bikes/:id/reinspect`, `/ride-out`, `/scrap` ★ | | Has it inspected afresh, or signs it out |
 | `POST /stock` | `kind`, `sizes`, `bin` | Adds a good loose part. See also `GET /stock` and `DELETE /stock/:id` |
@@ -74,8 +74,9 @@ Anyone may join, but sees only `/me` until a coordinator lets them in. ★ is fo
 - **Errors** look like `{"error":"own_repair","message":"…"}`. A write that's repeated with the same
   `idempotency-key` header is done once.
 - **Proposals** use the parts on hand first, then wrecks, and only then give up repairable bikes,
-  each of which is needed for `would_finish`. They don't look for the fewest donors or the most
-  bikes finished, so another choice may do better. NOTES.md has their rules.
+  each of which is needed. Approve them all, and the bikes in `would_finish` stop being stuck, while
+  those in `would_stall` lose a part to an earlier bike. They don't look for the fewest donors or
+  the most bikes finished, so another choice may do better. NOTES.md has their rules.
 
 ## What's proved, and what isn't
 
@@ -108,11 +109,16 @@ longer on offer where it was.
 
 **Proved of planning:** it never gives anyone a job, and never changes or withdraws a claimed one.
 
-**Proved of the proposals,** given the lists of stuck bikes, needs, wrecks, donors' parts and parts
-on hand. Making those lists from the tables is only tested, and so are each proposal's `supplies`.
-- A bike that the wrecks would finish in its turn is in `would_finish`, and isn't proposed.
-- The parts on hand and the proposed bikes have enough to finish all of `would_finish` together.
-- No repairable bike is proposed that `would_finish` could do without, or that's in it.
+**Proved of the proposals,** given the lists of bikes in repair, stuck bikes, needs, wrecks, donors'
+parts and parts on hand. Making those lists from the tables is only tested, and so are each
+proposal's `supplies`. The *outcome* here is the bikes that can each be finished in their turn,
+together with those before them. That planning finishes just those is only tested.
+- `would_finish` is exactly the stuck bikes in the proposals' outcome, and `would_stall` is exactly
+  the bikes with no shortage that it leaves out.
+- The parts on hand and the proposed bikes have enough to finish all of that outcome together.
+- No bike in the outcome of the wrecks alone is proposed.
+- A repairable bike is proposed only if it's stuck, the outcome couldn't do without it, and the
+  outcome has more bikes than that of the wrecks alone.
 - The search in src/forecast.stet never panics. That doesn't cover src/proposals.stet, which calls
   it, and nothing proves that it ends.
 
@@ -121,11 +127,10 @@ on hand. Making those lists from the tables is only tested, and so are each prop
   workshop checks at each step that no useful part sits idle and that each finished bike gets its
   check. A brute-force search checks that the matching meets as many needs as it can, and moves no
   promise for nothing.
-- The other rules for proposals, against a plain model in made-up workshops of up to forty bikes.
-  The model then approves them all. Planning has to finish just the bikes that it can in turn, the
-  forecast has to come true, and each repairable donor has to get a removal. The last two each have
-  an exception, and those are the first two open questions in NOTES.md. A removal may still be for a
-  bike that stays stuck.
+- The other rules for proposals, and that any are made at all, against a plain model in made-up
+  workshops of up to forty bikes. The model then approves them all, in a shuffled order. Both lists
+  have to come exactly true, and each repairable donor has to get a removal for a bike with no
+  shortage.
 - The order of the lists, finding another source after a fault, which routes each role may use, who
   may hand a job back or report on it, races and crashes, and that the built server answers at its
   limits.

@@ -18,14 +18,20 @@ pub fn add_routes(edit router: http.Router<Text>) {
 
 data SupplyView is Json { part: PartView, need: PartView }
 data ProposalView is Json { donor: BikeSummary, supplies: List<SupplyView> }
-data ProposalList is Json { proposals: List<ProposalView>, would_finish: List<BikeName> }
+
+data ProposalList is Json {
+  proposals: List<ProposalView>,
+  would_finish: List<BikeName>,
+  would_stall: List<BikeName>,
+}
 
 fn list_proposals(caller: SignedIn<Text>, request: Request) -> ProposalList {
   access.read(request, caller, :coordinators, state => {
-    (proposed, rescued) = proposals.propose(state)
+    advice = proposals.propose(state)
     ProposalList {
-      proposals: proposed.map(proposal => view(state, proposal)),
-      would_finish: rescued.map(id => views.bike_name(state, id)),
+      proposals: advice.proposals.map(proposal => view(state, proposal)),
+      would_finish: advice.would_finish.map(id => views.bike_name(state, id)),
+      would_stall: advice.would_stall.map(id => views.bike_name(state, id)),
     }
   })
 }

@@ -8,7 +8,8 @@ pub data Spare { spec: Spec, bike: Text }
 
 // Needs are known by their positions, and parts by theirs among the spares and then those on hand.
 pub data Workshop {
-  stuck: List<Text>,  // in the order of their turns
+  queue: List<Text>,  // the bikes in repair, donors aside, in the order of their turns
+  stuck: List<Text>,  // those of them that have a shortage now
   needs: List<Need>,
   spares: List<Spare>,
   on_hand: List<Spec>,
@@ -46,18 +47,61 @@ pub spec fn Workshop.fits(self, part: Int, need: Int) -> Bool {
     )
 }
 
-// Those of these bikes that the wrecks would finish, when they take their turns in this order.
-pub spec fn Workshop.finished_by_wrecks(self, turns: [Text]) -> [Text] {
-  claim every bike in result { turns.has(bike) }
+// The bikes that would have no shortage if just these donors were also approved.
+pub spec fn Workshop.outcome(self, donors: [Text]) -> [Text] { @finished_in_turn(@queue, donors) }
+
+// Each bike is finished if it can be, together with those before it that were.
+pub spec fn Workshop.finished_in_turn(self, turns: [Text], donors: [Text]) -> [Text] {
+  claim every bike in result { turns.has(bike) and not donors.has(bike) }
 
   bike = turns.last() else return []
-  earlier = @finished_by_wrecks(turns[..turns.size - 1])
-  if @can_finish(earlier + [bike], @wrecks) { earlier + [bike] } else { earlier }
+  earlier = @finished_in_turn(turns[..turns.size - 1], donors)
+  is_finished = not donors.has(bike) and @can_finish(earlier + [bike], donors)
+  if is_finished { earlier + [bike] } else { earlier }
+}
+
+// Whether these bikes could be finished from the wrecks and the other donors.
+pub spec fn Workshop.can_do_without(self, donor: Str, bikes: [Text], donors: [Text]) -> Bool {
+  any chosen: List<Int?> {
+    @finishes(chosen, bikes, @wrecks + donors) and not @takes_from(chosen, donor)
+  }
 }
 
 // Whether any need gets a spare from this bike.
 pub spec fn Workshop.takes_from(self, chosen: [Int?], donor: Str) -> Bool {
   any choice in chosen {
     choice is some(part) and 0 <= part < @spares.size and @spares[part].bike == donor
+  }
+}
+
+// Leaving out donors changes no outcome that can do without them, unless they'd take turns.
+pub proof fn has_same_outcome(shop: Workshop, turns: [Text], fewer: [Text], donors: [Text]) {
+  require every donor in fewer { donors.has(donor) }
+  require every bike in turns { fewer.has(bike) or not donors.has(bike) }
+  require shop.can_finish(shop.finished_in_turn(turns, donors), fewer)
+  claim shop.finished_in_turn(turns, fewer) == shop.finished_in_turn(turns, donors)
+
+  if turns.last() is some(bike) {
+    earlier = shop.finished_in_turn(turns[..turns.size - 1], donors)
+    is_no_harder(shop, earlier, fewer, shop.finished_in_turn(turns, donors), fewer)
+    has_same_outcome(shop, turns[..turns.size - 1], fewer, donors)
+    is_no_harder(shop, earlier + [bike], donors, earlier + [bike], fewer)
+  }
+}
+
+// It's no harder to finish fewer bikes, or from more donors.
+pub proof fn is_no_harder(
+  shop: Workshop,
+  bikes: [Text],
+  donors: [Text],
+  more_bikes: [Text],
+  fewer_donors: [Text],
+) {
+  require every bike in bikes { more_bikes.has(bike) }
+  require every donor in fewer_donors { donors.has(donor) }
+  claim if shop.can_finish(more_bikes, fewer_donors) { shop.can_finish(bikes, donors) }
+
+  prove every chosen: List<Int?> {
+    if shop.finishes(chosen, more_bikes, fewer_donors) { shop.finishes(chosen, bikes, donors) }
   }
 }

@@ -1,5 +1,5 @@
-// Works out which stuck bikes could be finished, and with parts from which others. It knows nothing
-// of the store, and names each need and part by its position in a list.
+// Works out which bikes to give up, and which would then be finished. It knows nothing of the
+// store, and names each need and part by its position in a list.
 //
 // All the needs share one Pairing, so no bike loses out because an earlier one took the wrong part.
 // A donor that's left whole holds on to its spares, by a seeker for each that accepts no other. So
@@ -10,64 +10,41 @@ import ./finishing { Workshop }
 import ./matching
 import ./pairing { accepts, only_accepts, Pairing }
 
-// `part_for` has the part for each need, if its bike is finished.
-pub data Forecast { finished: List<Text>, part_for: List<Int?> }
+// With the wrecks and `given_up` as donors, `outcome` has the bikes that would have no shortage.
+pub data Choice { given_up: List<Text>, outcome: List<Text> }
+
+// `part_for` has the part for each need, if its bike is in the outcome.
+pub data Forecast { choice: Choice, part_for: List<Int?> }
 
 // Of two donors that are equally useful, the one whose spares come first is left whole.
 pub fn make(shop: Workshop) -> Forecast {
   claim never panics
+  claim result.choice.is_settled(shop) and result.choice.does_better_than_wrecks(shop)
 
-  // Each bike that the wrecks would finish in its turn is finished.
-  claim every bike in shop.finished_by_wrecks(shop.stuck) { result.finished.has(bike) }
-
-  // Each need of a finished bike gets a fitting part of its own.
-  claim shop.is_allocation(result.part_for)
-  claim every need, choice in result.part_for {
-    (choice is not none) == result.finished.has(shop.needs[need].bike)
-  }
-
-  // A repairable donor isn't one of the finished bikes, and they couldn't do without it.
-  claim every donor: Text {
-    if shop.takes_from(result.part_for, donor) and not shop.wrecks.has(donor) {
-      not result.finished.has(donor) and result.depends_on(shop, donor)
-    }
-  }
+  // Each need of a bike in the outcome gets a fitting part of its own, from hand or from a donor.
+  claim shop.finishes(result.part_for, result.choice.outcome, shop.wrecks + result.choice.given_up)
 
   var search = Search(shop)
-  search.strip(shop.wrecks)
-  by_wrecks = search.finish_with_wrecks(shop)
-  proof finishes_what_it_met(search, by_wrecks, shop.wrecks)
-  finished = search.finish_with_donors(shop, by_wrecks)
-
-  spec settled = search
-  search.share_out(shop, by_wrecks, finished)
-  forecast = Forecast { finished, part_for: search.pairing.target_of[shop.spares.size..] }
+  by_wrecks = search.settle(shop, [])
+  choice = search.give_up_bikes(shop, by_wrecks)
+  search.share_out(shop, by_wrecks.outcome, choice)
   proof is_an_allocation(search)
-
-  prove every chosen: List<Int?> {
-    if forecast.could_be_met_by(shop, chosen) { settled.meets(chosen, [], []) }
-  }
-
-  forecast
+  Forecast { choice, part_for: search.pairing.target_of[shop.spares.size..] }
 }
 
-// However its bikes are finished from the parts on hand, the wrecks and its donors, this bike gives
-// one of the parts.
-pub spec fn Forecast.depends_on(self, shop: Workshop, donor: Str) -> Bool {
-  every chosen: List<Int?> {
-    if @could_be_met_by(shop, chosen) { shop.takes_from(chosen, donor) }
-  }
+// The outcome is what planning would make of these donors, and it needs each bike that's given up.
+pub spec fn Choice.is_settled(self, shop: Workshop) -> Bool {
+  @outcome == shop.outcome(shop.wrecks + @given_up)
+    and shop.can_finish(@outcome, shop.wrecks + @given_up)
+    and every donor in @given_up { not shop.can_do_without(donor, @outcome, @given_up) }
 }
 
-pub spec fn Forecast.could_be_met_by(self, shop: Workshop, chosen: [Int?]) -> Bool {
-  shop.is_allocation(chosen) and every need, choice in chosen {
-    if choice is some(part) {
-      part >= shop.spares.size
-        or shop.wrecks.has(shop.spares[part].bike)
-        or shop.takes_from(@part_for, shop.spares[part].bike)
-    } else {
-      not @finished.has(shop.needs[need].bike)
-    }
+// It gives up no bike that the wrecks would finish, and none at all unless more bikes are finished.
+pub spec fn Choice.does_better_than_wrecks(self, shop: Workshop) -> Bool {
+  every donor in @given_up {
+    shop.stuck.has(donor)
+      and not shop.outcome(shop.wrecks).has(donor)
+      and @outcome.size > shop.outcome(shop.wrecks).size
   }
 }
 
@@ -127,34 +104,110 @@ fn Search.new(shop: Workshop) -> Search {
   }
 }
 
-// Gives each stuck bike its turn, with only the wrecks stripped. Returns those that it finishes.
-fn Search.finish_with_wrecks(edit self, shop: Workshop) -> List<Text> {
-  proved require identical(@shop, shop) and @has_met([]) and @has_stripped(shop.wrecks)
+// Adds repairable donors for as long as that gets more bikes finished.
+fn Search.give_up_bikes(edit self, shop: Workshop, by_wrecks: Choice) -> Choice {
+  proved require identical(@shop, shop) and by_wrecks.is_settled(shop)
+  proved require by_wrecks.given_up.is_empty() and by_wrecks.outcome == shop.outcome(shop.wrecks)
   claim never panics
-  claim result == shop.finished_by_wrecks(shop.stuck)
-  claim @has_met(result)
-    and @has_stripped(shop.wrecks)
-    and every bike in result { shop.stuck.has(bike) }
+  claim result.is_settled(shop) and result.does_better_than_wrecks(shop)
 
+  pool = shop.stuck.filter(bike => not by_wrecks.outcome.has(bike))
+  var best = copy by_wrecks
+  loop {
+    invariant best.is_settled(shop) and best.does_better_than_wrecks(shop)
+    invariant best.outcome.size >= by_wrecks.outcome.size
+
+    // The search only suggests donors, since their other parts may let an earlier bike jump in.
+    next = @settle(shop, @donors_for(shop, best.others_last(shop), best.given_up, pool))
+    if next.outcome.size <= best.outcome.size { return best }
+    best = next
+  }
+}
+
+fn Choice.others_last(self, shop: Workshop) -> List<Text> {
+  shop.queue.sorted_by(bike => not @outcome.has(bike))
+}
+
+// Finishes each of these bikes that it can, in this order, and returns those that it gave up. It
+// starts with `given_up`, and takes any more from `pool`.
+fn Search.donors_for(
+  edit self,
+  shop: Workshop,
+  turns: [Text],
+  given_up: [Text],
+  pool: [Text],
+) -> List<Text> {
+  claim never panics
+  claim every donor in result { pool.has(donor) }
+
+  @start_again(shop.wrecks + given_up)
+  var unfinished = copy pool
+  for bike in turns {
+    if @stripped.has(bike) { continue }
+    others = unfinished.filter(other => other != bike)
+    if @meet(@needs_on([bike]), others) { unfinished = others }
+  }
+
+  @spares_of.keys().filter(donor => @stripped.has(donor) and pool.has(donor))
+}
+
+// Works out what would come of giving up these bikes. One that turns out not to be needed is left
+// whole, and so takes a turn of its own, which may change the outcome.
+fn Search.settle(edit self, shop: Workshop, bikes: [Text]) -> Choice {
+  proved require identical(@shop, shop)
+  claim never panics
+  claim result.is_settled(shop) and every donor in result.given_up { bikes.has(donor) }
+
+  var given_up = copy bikes
+  loop {
+    invariant every donor in given_up { bikes.has(donor) }
+
+    outcome = @take_turns(shop, given_up)
+    proof finishes_what_it_met(self, outcome, shop.wrecks + given_up)
+    spec all_stripped = self
+    spared = @spare_needless(given_up)
+    if spared.is_empty() {
+      prove every chosen: List<Int?> {
+        if shop.finishes(chosen, outcome, shop.wrecks + given_up) {
+          all_stripped.meets(chosen, [], [])
+        }
+      }
+
+      return Choice { given_up, outcome }
+    }
+
+    given_up.retain(donor => not spared.has(donor))
+  }
+}
+
+// Does what planning would, if the wrecks and these bikes were approved.
+fn Search.take_turns(edit self, shop: Workshop, given_up: [Text]) -> List<Text> {
+  proved require identical(@shop, shop)
+  claim never panics
+  claim result == shop.outcome(shop.wrecks + given_up)
+  claim @has_met(result) and @has_stripped(shop.wrecks + given_up)
+
+  donors = shop.wrecks + given_up
+  @start_again(donors)
   var finished = List<Text>()
-  for bike in shop.stuck {
-    invariant @has_met(finished)
-      and @has_stripped(shop.wrecks)
-      and every earlier in finished { shop.stuck.has(earlier) }
+  for done, bike in shop.queue {
+    invariant @has_met(finished) and @has_stripped(donors)
+    invariant finished == shop.finished_in_turn(shop.queue[..done], donors)
 
+    if @stripped.has(bike) { continue }
     spec before = self
-    prove if finished.has(bike) { shop.can_finish(finished + [bike], shop.wrecks) } by {
-      finishes_what_it_met(self, finished + [bike], shop.wrecks)
+    prove if finished.has(bike) { shop.can_finish(finished + [bike], donors) } by {
+      finishes_what_it_met(self, finished + [bike], donors)
     }
 
     needs = @needs_on([bike])
     is_met = @meet(needs, [])
-    prove if is_met { shop.can_finish(finished + [bike], shop.wrecks) } by {
-      finishes_what_it_met(self, finished + [bike], shop.wrecks)
+    prove if is_met { shop.can_finish(finished + [bike], donors) } by {
+      finishes_what_it_met(self, finished + [bike], donors)
     }
 
     prove every chosen: List<Int?> {
-      if shop.finishes(chosen, finished + [bike], shop.wrecks) { before.meets(chosen, needs, []) }
+      if shop.finishes(chosen, finished + [bike], donors) { before.meets(chosen, needs, []) }
     }
 
     if is_met { finished.push(bike) }
@@ -163,61 +216,20 @@ fn Search.finish_with_wrecks(edit self, shop: Workshop) -> List<Text> {
   finished
 }
 
-// Gives the other stuck bikes their turns, and returns all that are finished. A bike that could be
-// repaired is only given up to finish another.
-fn Search.finish_with_donors(edit self, shop: Workshop, by_wrecks: [Text]) -> List<Text> {
-  proved require identical(@shop, shop) and @has_met(by_wrecks) and @has_stripped(shop.wrecks)
-  proved require every bike in by_wrecks { shop.stuck.has(bike) }
+// Leaves whole each of these donors that the others make needless, and returns those.
+fn Search.spare_needless(edit self, donors: [Text]) -> List<Text> {
   claim never panics
-  claim @has_met(result) and @keeps_apart(result) and @needs_every_donor()
-  claim every bike in by_wrecks { result.has(bike) }
-
-  var finished = copy by_wrecks, waiting = copy shop.stuck
-  while not waiting.is_empty() {
-    invariant @has_met(finished) and @keeps_apart(finished) and @needs_every_donor()
-    invariant every bike in finished { shop.stuck.has(bike) }
-    invariant every bike in waiting { shop.stuck.has(bike) }
-
-    for bike in waiting {
-      invariant @has_met(finished) and @keeps_apart(finished)
-
-      if finished.has(bike) or @stripped.has(bike) { continue }
-      others = shop.stuck.filter(other => other != bike and not finished.has(other))
-      if @meet(@needs_on([bike]), others) { finished.push(bike) }
-    }
-
-    // Later donors may do an earlier one's job too. Then it's left whole, and gets a turn of its
-    // own. A round that finishes no bike strips none, so it spares none and is the last.
-    spared = @spare_needless_donors(shop)
-    waiting = shop.stuck.filter(bike => spared.has(bike))
+  claim if result.is_empty() {
+    every donor in donors { (old self).needs_donor(donor) }
   }
 
-  in_turn = shop.stuck.filter(bike => finished.has(bike))
-  prove every bike: Text { in_turn.has(bike) == finished.has(bike) }
-  in_turn
-}
-
-// Leaves whole each repairable donor that the others make needless, and returns those.
-fn Search.spare_needless_donors(edit self, shop: Workshop) -> List<Text> {
-  proved require identical(@shop, shop)
-  claim never panics
-  claim @needs_every_donor() and @meets_the_same_as(old self)
-  claim every donor: Text {
-    if @stripped.has(donor) != (old @stripped).has(donor) {
-      not @stripped.has(donor) and not shop.wrecks.has(donor)
-    }
-  }
-
-  donors = @given_up(shop)
   var spared = List<Text>()
   for done, donor in donors {
-    invariant every other: Text {
-      if @stripped.has(other) != (old @stripped).has(other) {
-        not @stripped.has(other) and not shop.wrecks.has(other)
-      }
+    invariant @meets_the_same_as(old self)
+    invariant if spared.is_empty() {
+      every other: Text { @stripped.has(other) == (old @stripped).has(other) }
+        and every at in 0..done { (old self).needs_donor(donors[at]) }
     }
-
-    invariant every at in 0..done { not @stripped.has(donors[at]) or @needs_donor(donors[at]) }
 
     if @leave_whole(donor) { spared.push(donor) }
   }
@@ -312,17 +324,6 @@ fn Search.least_useful_first(self, donors: [Text], needs: [Int]) -> List<Text> {
   positions.sorted_by(at => (could_meet[at], at)).map(at => @spares_of.key_at(at))
 }
 
-// The stripped donors that could have been repaired, in the order of their spares.
-fn Search.given_up(self, shop: Workshop) -> List<Text> {
-  claim never panics
-  claim every donor: Text {
-    result.has(donor)
-      == (@spares_of.has(donor) and @stripped.has(donor) and not shop.wrecks.has(donor))
-  }
-
-  @spares_of.keys().filter(donor => @stripped.has(donor) and not shop.wrecks.has(donor))
-}
-
 fn Search.strip(edit self, donors: [Text]) {
   claim never panics
   claim @meets_the_same_as(old self)
@@ -367,22 +368,19 @@ fn Search.leave_whole(edit self, donor: Str) -> Bool {
 
 // Gives out the parts afresh, now that it's known who gets them. The parts on hand go first, only
 // the wrecks that are needed are stripped, and the bikes in `by_wrecks` wait for no other donor.
-fn Search.share_out(edit self, shop: Workshop, by_wrecks: [Text], finished: [Text]) {
-  proved require identical(@shop, shop)
-    and @has_met(finished)
-    and shop.can_finish(by_wrecks, shop.wrecks)
-  proved require every bike in by_wrecks { finished.has(bike) }
+fn Search.share_out(edit self, shop: Workshop, by_wrecks: [Text], choice: Choice) {
+  proved require identical(@shop, shop) and shop.can_finish(by_wrecks, shop.wrecks)
+  proved require shop.can_finish(choice.outcome, shop.wrecks + choice.given_up)
   claim never panics
-  claim @has_met(finished)
+  claim @has_met(choice.outcome)
   claim every donor: Text {
-    if @stripped.has(donor) { (old @stripped).has(donor) or shop.wrecks.has(donor) }
+    if @stripped.has(donor) { choice.given_up.has(donor) or shop.wrecks.has(donor) }
   }
 
-  (first, needs) = (@needs_on(by_wrecks), @needs_on(finished))
-  given_up = @given_up(shop)
-  proof is_an_allocation(self)
-  @pairing.remove_all(needs)
-  @leave_all_whole()
+  // A bike with no shortage chooses first, so that it's supplied only to free its part for another.
+  bikes = choice.outcome.sorted_by(bike => shop.stuck.has(bike))
+  (first, needs) = (@needs_on(bikes.filter(bike => by_wrecks.has(bike))), @needs_on(bikes))
+  @start_again([])
 
   _ = @try_each(first)
   spec after_first = self
@@ -396,26 +394,40 @@ fn Search.share_out(edit self, shop: Workshop, by_wrecks: [Text], finished: [Tex
   }
 
   if not @meet(first, shop.wrecks) { panic("the wrecks finished these before") }
-  @strip(given_up)
-  prove @meets((old self).chosen(), needs, shop.wrecks)
+  @strip(choice.given_up)
+  prove every chosen: List<Int?> {
+    if shop.finishes(chosen, choice.outcome, shop.wrecks + choice.given_up) {
+      @meets(chosen, needs, shop.wrecks)
+    }
+  }
+
   if not @meet(needs, shop.wrecks) { panic("the donors finished these before") }
 }
 
-fn Search.leave_all_whole(edit self) {
-  proved require @has_met([])
+// Takes back every need's part, and leaves just these donors stripped.
+fn Search.start_again(edit self, donors: [Text]) {
   claim never panics
-  claim @has_met([]) and @has_stripped([])
+  claim @has_met([]) and @has_stripped(donors)
 
-  donors = @stripped.keys()
-  for done, donor in donors {
-    invariant every other: Text {
-      if @stripped.has(other) { donors[done..].has(other) }
+  spare_count = @donor_of.size
+  needs = List.filled_by(@pairing.options.size - spare_count, at => spare_count + at)
+  prove every seeker: Int {
+    if @is_need(seeker) { needs[seeker - spare_count] == seeker and needs.has(seeker) }
+  }
+
+  @pairing.remove_all(needs)
+  others = @stripped.keys().filter(donor => not donors.has(donor))
+  for done, donor in others {
+    invariant @has_met([]) and every other: Text {
+      if @stripped.has(other) { donors.has(other) or others[done..].has(other) }
     }
 
     spec nothing = range_list(0, @shop.needs.size).map(_ => no_part())
     prove @meets(nothing, [], []) and not @shop.takes_from(nothing, donor)
     _ = @leave_whole(donor)
   }
+
+  @strip(donors)
 }
 
 fn Search.needs_on(self, bikes: [Text]) -> List<Int> {

@@ -10,6 +10,10 @@ import ./state { Part, Promise, State }
 
 pub data Proposal { donor: Text, supplies: List<Promise> }
 
+// If all of the proposals were approved, the bikes in `would_finish` would stop being stuck, and
+// those in `would_stall` would start.
+pub data Advice { proposals: List<Proposal>, would_finish: List<Text>, would_stall: List<Text> }
+
 // A good part on a bike that may be proposed. `donor` is a position in `Search.candidates`.
 data Spare { id: Text, donor: Int, is_taken: Bool = false }
 
@@ -35,23 +39,24 @@ type Search {
     if candidate.is_wreck { @shop.wrecks.has(candidate.id) }
   }
 
-// Returns the proposals, and the bikes that could be finished if they were all approved.
-pub fn propose(state: State) -> (List<Proposal>, List<Text>) {
-  claim keeps_the_rules(Search(state).shop, result.0.map(proposal => proposal.donor), result.1)
+pub fn propose(state: State) -> Advice {
+  claim keeps_the_rules(Search(state).shop, result, result.proposals.map(it => it.donor))
 
   var search = Search(state)
   spec shop = search.shop
   made = forecast.make(search.shop)
+  outcome = made.choice.outcome
   search.commit(search.picks_for(made))
 
   // The others can have what costs no more bikes.
-  for id in copy search.shop.stuck {
+  stuck = copy search.shop.stuck
+  for id in stuck {
     invariant every donor: Text {
       search.proposes(donor) == shop.takes_from(made.part_for, donor)
         or (search.proposes(donor) and shop.wrecks.has(donor))
     }
 
-    if search.is_proposed(id) or made.finished.has(id) { continue }
+    if search.is_proposed(id) or outcome.has(id) { continue }
     shortages = search.options_for(standing.shortages(state, id))
     search.commit(search.pick(shortages))
   }
@@ -60,47 +65,75 @@ pub fn propose(state: State) -> (List<Proposal>, List<Text>) {
   proposed = chosen.map(donor => Proposal { donor: donor.id, supplies: donor.supplies })
   spec donors = proposed.map(proposal => proposal.donor)
   prove every donor: Text { donors.has(donor) == search.proposes(donor) }
-  prove shop.finishes(made.part_for, made.finished, donors)
+  proof has_the_forecast_outcome(shop, made, donors)
+  Advice {
+    proposals: proposed,
+    would_finish: outcome.filter(id => stuck.has(id)),
+    would_stall: search.shop.queue.filter(id => not stuck.has(id) and not outcome.has(id)),
+  }
+}
+
+// Rules 7 to 10 in NOTES.md.
+spec fn keeps_the_rules(shop: Workshop, advice: Advice, donors: [Text]) -> Bool {
+  outcome = shop.outcome(donors)
+  advice.would_finish == outcome.filter(bike => shop.stuck.has(bike))
+    and advice.would_stall
+      == shop.queue.filter(bike => not shop.stuck.has(bike) and not outcome.has(bike))
+    and are_worth_stripping(shop, donors)
+}
+
+spec fn are_worth_stripping(shop: Workshop, donors: [Text]) -> Bool {
+  (outcome, by_wrecks) = (shop.outcome(donors), shop.outcome(shop.wrecks))
+  shop.can_finish(outcome, donors) and every donor in donors {
+    not by_wrecks.has(donor)
+      and if not shop.wrecks.has(donor) {
+        shop.stuck.has(donor)
+          and outcome.size > by_wrecks.size
+          and not shop.can_finish(outcome, shop.wrecks + donors.filter(other => other != donor))
+      }
+  }
+}
+
+// The forecast counts on all of the wrecks, but needs only those that it takes parts from.
+proof fn has_the_forecast_outcome(shop: Workshop, made: Forecast, donors: [Text]) {
+  require made.choice.is_settled(shop), made.choice.does_better_than_wrecks(shop)
+  require shop.finishes(made.part_for, made.choice.outcome, shop.wrecks + made.choice.given_up)
+  require every bike in shop.queue { not shop.wrecks.has(bike) }
+  require every donor: Text {
+    donors.has(donor) == shop.takes_from(made.part_for, donor)
+      or (donors.has(donor) and shop.wrecks.has(donor))
+  }
+
+  claim shop.outcome(donors) == made.choice.outcome and are_worth_stripping(shop, donors)
+
+  (given_up, outcome) = (made.choice.given_up, made.choice.outcome)
+  prove shop.finishes(made.part_for, outcome, donors)
+  prove every donor in given_up { donors.has(donor) }
+  prove every donor: Text {
+    if shop.takes_from(made.part_for, donor) { (shop.wrecks + given_up).has(donor) }
+  }
+
+  prove every donor in donors { shop.wrecks.has(donor) or given_up.has(donor) }
+  finishing.has_same_outcome(shop, shop.queue, donors, shop.wrecks + given_up)
   prove every donor in donors {
     if not shop.wrecks.has(donor) {
-      not shop.can_finish(made.finished, shop.wrecks + donors.filter(other => other != donor))
+      not shop.can_finish(outcome, shop.wrecks + donors.filter(other => other != donor))
     }
   } by {
     prove every other_way: List<Int?> {
-      if shop.finishes(
-        other_way,
-        made.finished,
-        shop.wrecks + donors.filter(other => other != donor),
-      ) {
-        made.could_be_met_by(shop, other_way) and not shop.takes_from(other_way, donor)
+      if shop.finishes(other_way, outcome, shop.wrecks + donors.filter(other => other != donor)) {
+        shop.finishes(other_way, outcome, shop.wrecks + given_up)
+          and not shop.takes_from(other_way, donor)
       }
     }
   }
-
-  (proposed, made.finished)
-}
-
-// Rules 7, 8 and 9 in NOTES.md.
-spec fn keeps_the_rules(shop: Workshop, donors: [Text], would_finish: [Text]) -> Bool {
-  every bike in shop.finished_by_wrecks(shop.stuck) {
-    would_finish.has(bike) and not donors.has(bike)
-  }
-    and shop.can_finish(would_finish, donors)
-    and every donor in donors {
-      shop.wrecks.has(donor)
-        or (not would_finish.has(donor)
-          and not shop.can_finish(
-            would_finish,
-            shop.wrecks + donors.filter(other => other != donor),
-          ))
-    }
 }
 
 fn Search.new(state: State) -> Search {
-  claim every bike in result.shop.stuck { not result.shop.wrecks.has(bike) }
+  claim every bike in result.shop.queue { not result.shop.wrecks.has(bike) }
   claim every candidate in result.candidates { candidate.supplies.is_empty() }
 
-  stuck = planning.bikes_to_repair(state).filter(id => is_stuck(state, id))
+  queue = planning.bikes_to_repair(state)
   candidates = standing.closest_first(state)
     .filter(id => may_propose(state, id))
     .map(id => Candidate { id, is_wreck: state.bike(id).stage == :beyond_repair })
@@ -113,30 +146,18 @@ fn Search.new(state: State) -> Search {
     }
   }
 
-  needs = planning.open_needs(state, stuck)
+  needs = planning.open_needs(state, queue)
   spare_specs = on_donors.map(spare => spare.spec)
   shop = Workshop {
     needs: needs.map(((_, need)) => Need { spec: need.spec, bike: need.needy_bike() }),
     spares: on_donors,
-    on_hand: parts_on_hand(state, Set.of(stuck)),
+    on_hand: planning.available_parts(state).map(((_, part)) => part.spec),
     wrecks: candidates.filter(candidate => candidate.is_wreck).map(candidate => candidate.id),
-    stuck,
+    stuck: queue.filter(id => is_stuck(state, id)),
+    queue,
   }
 
   Search { shop, need_ids: needs.map(((id, _)) => id), candidates, spares, spare_specs }
-}
-
-// Parts in the bins and on approved donors that no finishable bike is counting on. Some are
-// promised to stuck bikes, but planning gives them to any bike that they would finish.
-fn parts_on_hand(state: State, stuck: Set<Text>) -> List<Spec> {
-  var on_hand = List<Spec>()
-  for (id, part) in planning.available_parts(state) {
-    promise = state.job_for(id)?.1.task.promise()
-    if promise is some(made) and not stuck.has(state.bike_needing(made.need)) { continue }
-    on_hand.push(part.spec)
-  }
-
-  on_hand
 }
 
 // The spares that the forecast sets aside.

@@ -5,7 +5,7 @@ import server/saved_state
 import ./donors { decide }
 import ./parts { Kind, Measure, Spec }
 import ./planning
-import ./proposals { Proposal }
+import ./proposals { Advice, Proposal }
 import ./state { Bike, Decision, Job, Part, State }
 
 type Workshop {
@@ -14,18 +14,16 @@ type Workshop {
   needs: Map<Text, List<Spec>> = Map(),  // each bike's, apart from those in a claimed job
   good: Map<Text, List<Spec>> = Map(),   // each bike's
   on_hand: List<Spec> = [],
-  spoken_for: List<Spec> = [],  // promised to a bike with no shortage, in a job that's unclaimed
   wrecks: List<Text> = [],
   repairable: List<Text> = [],  // the others that may be proposed
 }
 
 fn Workshop.new(state: State) -> Workshop {
-  var shop = Workshop {}, promised_to = Map<Text, Text>(), met = Set<Text>()
+  var shop = Workshop {}, met = Set<Text>()
   var claimed = Set<Text>(), busy = Set<Text>()
   for job in state.jobs.all().values() {
     promise = job.task.promise() else continue
     needy = state.bike_needing(promise.need)
-    promised_to[promise.part] = needy
     met.add(promise.need)
     if job.holder is none { continue }
     claimed.extend([promise.need, promise.part])
@@ -56,12 +54,7 @@ fn Workshop.new(state: State) -> Workshop {
     if is_short { shop.stuck.push(id) }
   }
 
-  for (id, part) in supply {
-    if claimed.has(id) { continue }
-    is_spoken_for = promised_to.get(id) is some(bike) and not shop.stuck.has(bike)
-    if is_spoken_for { shop.spoken_for.push(part.spec) } else { shop.on_hand.push(part.spec) }
-  }
-
+  shop.on_hand = supply.filter(((id, _)) => not claimed.has(id)).map(((_, part)) => part.spec)
   shop
 }
 
@@ -75,10 +68,14 @@ fn Workshop.can_finish(self, bikes: [Text], donors: [Text]) -> Bool {
   most_met(needs, @on_hand + specs_of(@good, donors)) == needs.size
 }
 
-// The same for planning, which may also move the promises of bikes that have no shortage.
-fn Workshop.can_plan(self, bikes: [Text], donors: [Text]) -> Bool {
-  needs = specs_of(@needs, bikes)
-  most_met(needs, @on_hand + @spoken_for + specs_of(@good, donors)) == needs.size
+// The bikes that would have no shortage if just these were also approved.
+fn Workshop.outcome(self, donors: [Text]) -> List<Text> {
+  var finished = List<Text>()
+  for id in @in_repair {
+    if not donors.has(id) and @can_finish(finished + [id], donors) { finished.push(id) }
+  }
+
+  finished
 }
 
 fn would_do(part: Spec, need: Spec) -> Bool {
@@ -119,62 +116,70 @@ fn find_part(
 }
 
 pub fn expect_sound_proposals(state: State) {
-  shop = Workshop(state)
-  (proposed, finished) = proposals.propose(state)
-  donors = proposed.map(proposal => proposal.donor)
+  (shop, advice) = (Workshop(state), proposals.propose(state))
+  donors = advice.proposals.map(proposal => proposal.donor)
   (wrecks, given_up) =
     (donors.filter(id => shop.wrecks.has(id)), donors.filter(id => shop.repairable.has(id)))
   expect wrecks.size + given_up.size == donors.size
-  expect not donors.any(id => finished.has(id))
-  expect finished == shop.stuck.filter(id => finished.has(id))
-  expect shop.can_finish(finished, donors)
 
   // Wrecks come first, and the bikes that they finish depend on no other donor.
-  var accepted = List<Text>()
-  for id in shop.stuck {
-    if shop.can_finish(accepted + [id], shop.wrecks) { accepted.push(id) }
-  }
+  (finished, by_wrecks) = (shop.outcome(donors), shop.outcome(shop.wrecks))
+  expect not donors.any(id => by_wrecks.has(id))
+  expect shop.can_finish(by_wrecks.filter(id => finished.has(id)), wrecks)
+  expect finished == shop.outcome(shop.wrecks + given_up)
 
-  expect accepted.filter(id => not finished.has(id)) == []
-  expect shop.can_finish(accepted, wrecks)
-
-  // No repairable bike is given up that the forecast could do without.
+  // No repairable bike is given up that the outcome could do without, or for no gain.
+  expect given_up.is_empty() or finished.size > by_wrecks.size
   for id in given_up {
     expect not shop.can_finish(finished, shop.wrecks + given_up.filter(other => other != id))
   }
 
-  // No bike is passed over that could be finished too, even by giving up more.
-  for id in shop.stuck {
+  // No bike is passed over that could be finished too, even by giving up more, unless those donors
+  // might let another jump in.
+  pool = shop.repairable.filter(id => not finished.has(id) and not by_wrecks.has(id))
+  for id in shop.in_repair {
     if finished.has(id) or donors.has(id) { continue }
-    others = shop.repairable.filter(other => other != id and not finished.has(other))
-    expect not shop.can_finish(finished + [id], shop.wrecks + others)
+    most = shop.wrecks + pool.filter(other => other != id)
+    expect not shop.can_finish(finished + [id], most) or shop.may_jump_in(finished + [id], most)
   }
 
-  expect_sound_supplies(state, shop, proposed, finished)
-  expect_sound_approval(state, shop, donors, finished)
+  expect_sound_supplies(state, shop, advice.proposals, finished)
+  expect_sound_approval(state, shop, advice)
+}
+
+// Whether some other bike could be finished in its turn, ahead of one of these.
+fn Workshop.may_jump_in(self, bikes: [Text], donors: [Text]) -> Bool {
+  var ahead = List<Text>()
+  for id in @in_repair {
+    if ahead.size == bikes.size { break }
+    if bikes.has(id) {
+      ahead.push(id)
+    } else if @can_finish(ahead + [id], donors.filter(other => other != id)) {
+      return true
+    }
+  }
+
+  false
 }
 
 // Approves every proposal, in some order, and compares what planning then does with the forecast.
-fn expect_sound_approval(state: State, shop: Workshop, donors: [Text], forecast: [Text]) {
+fn expect_sound_approval(state: State, shop: Workshop, advice: Advice) {
   var approved = copy state, tx = saved_state.fake_tx("cora", Moment.from_seconds(1_000_000))
-  var shuffled = copy donors, rng = random.new(u64(state.parts.size()))
-  rng.shuffle(edit shuffled)
-  for id in shuffled {
+  var donors = advice.proposals.map(proposal => proposal.donor)
+  var rng = random.new(u64(state.parts.size()))
+  rng.shuffle(edit donors)
+  for id in donors {
     decide(edit approved, edit tx, id, :donor) catch _ { panic("a proposal can be approved") }
   }
 
-  // Planning finishes each bike that it can in its turn, whatever was forecast.
-  (queue, still_stuck) = (shop.in_repair.filter(id => not donors.has(id)), Workshop(approved).stuck)
-  var planned = List<Text>()
-  for id in queue {
-    if shop.can_plan(planned + [id], donors) { planned.push(id) }
-  }
+  // Planning finishes each bike that it can in its turn.
+  still_stuck = Workshop(approved).stuck
+  planned = shop.in_repair.filter(id => not donors.has(id) and not still_stuck.has(id))
+  expect planned == shop.outcome(donors)
 
-  expect queue.filter(id => not still_stuck.has(id)) == planned
-
-  // The coordinator was told of just the bikes that were finished, and no other lost its parts.
-  expect forecast == planned.filter(id => shop.stuck.has(id))
-  expect still_stuck.filter(id => not shop.stuck.has(id)) == []
+  // The coordinator was told of just the bikes that were finished, and those that lost their parts.
+  expect advice.would_finish == planned.filter(id => shop.stuck.has(id))
+  expect advice.would_stall == still_stuck.filter(id => not shop.stuck.has(id))
 
   // No repairable bike was given up in vain.
   for id in donors.filter(id => shop.repairable.has(id)) {

@@ -128,7 +128,7 @@ fn coordinator_step(edit state: State, edit diary: Diary, edit tx: Tx, edit rng:
       donors.decide(edit state, edit tx, bike, decision)
       if decision == :donor { diary.approved.add(bike) } else { diary.approved.swap_remove(bike) }
     }
-    else => for proposal in proposals.propose(state).0 {
+    else => for proposal in proposals.propose(state).proposals {
       donors.decide(edit state, edit tx, proposal.donor, :donor) catch _ {
         panic("a proposal can be approved")
       }

@@ -66,17 +66,6 @@ spec fn Search.has_stripped(self, donors: [Text]) -> Bool {
   every donor: Text { @stripped.has(donor) == donors.has(donor) }
 }
 
-// Every wreck is stripped, and no other bike is both stripped and finished.
-spec fn Search.keeps_apart(self, finished: [Text]) -> Bool {
-  every donor: Text {
-    if @shop.wrecks.has(donor) {
-      @stripped.has(donor)
-    } else {
-      not (@stripped.has(donor) and finished.has(donor))
-    }
-  }
-}
-
 // Whether `chosen` meets the needs that are met now and `more`, and strips no others but `donors`.
 spec fn Search.meets(self, chosen: [Int?], more: [Int], donors: [Text]) -> Bool {
   @shop.is_allocation(chosen) and every need, choice in chosen {
@@ -93,14 +82,6 @@ spec fn Search.meets(self, chosen: [Int?], more: [Int], donors: [Text]) -> Bool 
 spec fn Search.needs_donor(self, donor: Str) -> Bool {
   every chosen: List<Int?> {
     if @meets(chosen, [], []) { @shop.takes_from(chosen, donor) }
-  }
-}
-
-spec fn Search.needs_every_donor(self) -> Bool {
-  every donor: Text {
-    if @spares_of.has(donor) and @stripped.has(donor) and not @shop.wrecks.has(donor) {
-      @needs_donor(donor)
-    }
   }
 }
 
