@@ -60,6 +60,9 @@ The first two have examples at the end of src/donors.tests.
   have no shortage now, and aren't in it. Both are in order of fewest needs, and then longest wait.
 - Wrecks come first, even if they'd stall as many bikes as they'd finish, or more. Only then are
   repairable bikes given up to finish others, in turn. That includes a bike that would stall.
+- Repairable bikes are added to the proposals only while that makes the outcome larger, which may be
+  by stalling one bike to finish two. None is left whole if adding just that one would do so within
+  the rules, unless it's in the outcome itself.
 - No stuck bike is left out of both the proposals and `would_finish` if the parts on hand, the
   wrecks and the proposed bikes could finish it together with all of the proposals' outcome.
 - A proposal may supply a bike that has no shortage, to free its part for another.

@@ -60,6 +60,11 @@ pub spec fn Workshop.finished_in_turn(self, turns: [Text], donors: [Text]) -> [T
   if is_finished { earlier + [bike] } else { earlier }
 }
 
+// Whether these bikes are all stuck, and the wrecks alone would finish none of them.
+pub spec fn Workshop.may_give_up(self, bikes: [Text]) -> Bool {
+  every bike in bikes { @stuck.has(bike) and not @outcome(@wrecks).has(bike) }
+}
+
 // Whether these bikes could be finished from the wrecks and the other donors.
 pub spec fn Workshop.can_do_without(self, donor: Str, bikes: [Text], donors: [Text]) -> Bool {
   any chosen: List<Int?> {

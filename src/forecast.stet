@@ -19,7 +19,7 @@ pub data Forecast { choice: Choice, part_for: List<Int?> }
 // Of two donors that are equally useful, the one whose spares come first is left whole.
 pub fn make(shop: Workshop) -> Forecast {
   claim never panics
-  claim result.choice.is_settled(shop) and result.choice.does_better_than_wrecks(shop)
+  claim result.choice.is_allowed(shop)
 
   // Each need of a bike in the outcome gets a fitting part of its own, from hand or from a donor.
   claim shop.finishes(result.part_for, result.choice.outcome, shop.wrecks + result.choice.given_up)
@@ -39,13 +39,10 @@ pub spec fn Choice.is_settled(self, shop: Workshop) -> Bool {
     and every donor in @given_up { not shop.can_do_without(donor, @outcome, @given_up) }
 }
 
-// It gives up no bike that the wrecks would finish, and none at all unless more bikes are finished.
-pub spec fn Choice.does_better_than_wrecks(self, shop: Workshop) -> Bool {
-  every donor in @given_up {
-    shop.stuck.has(donor)
-      and not shop.outcome(shop.wrecks).has(donor)
-      and @outcome.size > shop.outcome(shop.wrecks).size
-  }
+// It's settled, and gives up no bike unless that finishes more than the wrecks alone would.
+pub spec fn Choice.is_allowed(self, shop: Workshop) -> Bool {
+  gain = @outcome.size - shop.outcome(shop.wrecks).size
+  @is_settled(shop) and shop.may_give_up(@given_up) and gain >= min(@given_up.size, 1)
 }
 
 // The targets are the spares and then the parts on hand. The seekers are the holds and then the
@@ -104,29 +101,65 @@ fn Search.new(shop: Workshop) -> Search {
   }
 }
 
-// Adds repairable donors for as long as that gets more bikes finished.
+// Adds repairable donors for as long as that gets more bikes finished. Each way of choosing them is
+// only a suggestion, since their other parts may let an earlier bike jump in.
 fn Search.give_up_bikes(edit self, shop: Workshop, by_wrecks: Choice) -> Choice {
-  proved require identical(@shop, shop) and by_wrecks.is_settled(shop)
-  proved require by_wrecks.given_up.is_empty() and by_wrecks.outcome == shop.outcome(shop.wrecks)
+  proved require identical(@shop, shop) and by_wrecks.is_allowed(shop)
+  proved require by_wrecks.outcome == shop.outcome(shop.wrecks)
   claim never panics
-  claim result.is_settled(shop) and result.does_better_than_wrecks(shop)
+  claim result.is_allowed(shop)
 
   pool = shop.stuck.filter(bike => not by_wrecks.outcome.has(bike))
   var best = copy by_wrecks
   loop {
-    invariant best.is_settled(shop) and best.does_better_than_wrecks(shop)
-    invariant best.outcome.size >= by_wrecks.outcome.size
+    invariant best.is_allowed(shop)
 
-    // The search only suggests donors, since their other parts may let an earlier bike jump in.
-    next = @settle(shop, @donors_for(shop, best.others_last(shop), best.given_up, pool))
-    if next.outcome.size <= best.outcome.size { return best }
-    best = next
+    // First the bikes get turns that cost no other its parts, and then turns that may.
+    count = best.outcome.size
+    others_last = shop.queue.sorted_by(bike => not best.outcome.has(bike))
+    @consider(shop, @donors_for(shop, others_last, best.given_up, pool), edit best)
+    in_turn = @donors_for(shop, shop.queue, best.given_up, pool)
+    if best.gives_up_all(in_turn) { return best }
+    @consider(shop, in_turn, edit best)
+    if best.outcome.size == count { @try_one_at_a_time(shop, pool, edit best) }
+    if best.outcome.size == count { return best }
   }
 }
 
-fn Choice.others_last(self, shop: Workshop) -> List<Text> {
-  shop.queue.sorted_by(bike => not @outcome.has(bike))
+// One donor that does harm can spoil a whole suggestion. So this looks for donors for each bike by
+// itself, and then tries each donor by itself.
+fn Search.try_one_at_a_time(edit self, shop: Workshop, pool: [Text], edit best: Choice) {
+  proved require identical(@shop, shop) and best.is_allowed(shop) and shop.may_give_up(pool)
+  claim never panics
+  claim best.is_allowed(shop)
+
+  for bike in shop.queue {
+    invariant best.is_allowed(shop)
+
+    if best.outcome.has(bike) or best.given_up.has(bike) { continue }
+    @consider(shop, @donors_for(shop, (copy best.outcome) + [bike], best.given_up, pool), edit best)
+  }
+
+  for donor in reverse pool {
+    invariant best.is_allowed(shop)
+
+    if best.outcome.has(donor) { continue }
+    @consider(shop, (copy best.given_up) + [donor], edit best)
+  }
 }
+
+// Giving up these bikes becomes the best choice, if that would finish more.
+fn Search.consider(edit self, shop: Workshop, bikes: [Text], edit best: Choice) {
+  proved require identical(@shop, shop) and best.is_allowed(shop) and shop.may_give_up(bikes)
+  claim never panics
+  claim best.is_allowed(shop)
+
+  if best.gives_up_all(bikes) { return }
+  choice = @settle(shop, bikes)
+  if choice.outcome.size > best.outcome.size { best = choice }
+}
+
+fn Choice.gives_up_all(self, bikes: [Text]) -> Bool { bikes.all(bike => @given_up.has(bike)) }
 
 // Finishes each of these bikes that it can, in this order, and returns those that it gave up. It
 // starts with `given_up`, and takes any more from `pool`.

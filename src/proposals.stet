@@ -96,7 +96,7 @@ spec fn are_worth_stripping(shop: Workshop, donors: [Text]) -> Bool {
 
 // The forecast counts on all of the wrecks, but needs only those that it takes parts from.
 proof fn has_the_forecast_outcome(shop: Workshop, made: Forecast, donors: [Text]) {
-  require made.choice.is_settled(shop), made.choice.does_better_than_wrecks(shop)
+  require made.choice.is_allowed(shop)
   require shop.finishes(made.part_for, made.choice.outcome, shop.wrecks + made.choice.given_up)
   require every bike in shop.queue { not shop.wrecks.has(bike) }
   require every donor: Text {

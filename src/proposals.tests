@@ -291,3 +291,49 @@ test "a repairable bike isn't given up just to trade one bike for another" with 
     expect labels(cora.get("/proposals"), "would_stall") == ""
   })
 }
+
+test "repairable bikes are given up to finish two bikes in place of one" with scenarios {
+  (stems, expected) = each((["Gray"], "Gray"), (["Gray", "Teal"], "Teal, Gray"))
+  with_server(() => {
+    (cora, ann, _) = crew()
+    _ = one_that_would_take_anothers_chain(ann)
+    _ = inspected_bike(ann, "Pink", ["saddle missing", "stem missing"])
+    for label in stems {
+      listed = List.filled(2 / stems.size, "stem good"[..]) + ["headset missing"]
+      _ = inspected_bike(ann, label, listed)
+    }
+
+    expect advice(cora) == "{expected} for Green, Pink"
+    expect labels(cora.get("/proposals"), "would_stall") == "Blue"
+  })
+}
+
+// Gray's fork would finish Red, but its stem would let Green take a part from each of three bikes.
+fn one_that_would_cost_more_than_it_gave(ann: TestClient) {
+  _ = inspected_bike(ann, "Red", ["fork missing"])
+  _ = inspected_bike(ann, "Green", [
+    "chain missing", "saddle missing", "tire missing", "stem missing",
+  ])
+  for (scarce, own) in [("chain", "tube"), ("saddle", "grips"), ("tire", "pedals")] {
+    kinds = [scarce, own, own, own]
+    for kind in kinds { _ = stocked(ann, kind) }
+    listed = kinds.map(kind => "{kind} missing")
+    _ = inspected_bike(ann, scarce, listed.map(words => words[..]))
+  }
+
+  _ = inspected_bike(ann, "Gray", ["fork good", "stem good", "headset missing", "shifter missing"])
+}
+
+test "a donor that would do harm doesn't stop others from being proposed" with scenarios {
+  with_server(() => {
+    (cora, ann, _) = crew()
+    one_that_would_cost_more_than_it_gave(ann)
+    expect advice(cora) == " for "
+    _ = inspected_bike(ann, "Pink", ["crankset missing", "cassette missing"])
+    _ = inspected_bike(ann, "Teal", ["crankset good", "headset missing"])
+    _ = inspected_bike(ann, "Rust", ["cassette good", "headset missing"])
+    expect advice(cora) == "Rust, Teal for Pink"
+    _ = inspected_bike(ann, "Gold", ["fork good", "headset missing"])
+    expect advice(cora) == "Gold, Rust, Teal for Red, Pink"
+  })
+}

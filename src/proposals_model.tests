@@ -130,9 +130,7 @@ pub fn expect_sound_proposals(state: State) {
 
   // No repairable bike is given up that the outcome could do without, or for no gain.
   expect given_up.is_empty() or finished.size > by_wrecks.size
-  for id in given_up {
-    expect not shop.can_finish(finished, shop.wrecks + given_up.filter(other => other != id))
-  }
+  expect shop.needs_each(finished, given_up)
 
   // No bike is passed over that could be finished too, even by giving up more, unless those donors
   // might let another jump in.
@@ -143,8 +141,19 @@ pub fn expect_sound_proposals(state: State) {
     expect not shop.can_finish(finished + [id], most) or shop.may_jump_in(finished + [id], most)
   }
 
+  // Nor would giving up any one more bike finish more, within those rules.
+  for id in pool.filter(id => not given_up.has(id)) {
+    more = shop.outcome(shop.wrecks + given_up + [id])
+    expect more.size <= finished.size or not shop.needs_each(more, given_up + [id])
+  }
+
   expect_sound_supplies(state, shop, advice.proposals, finished)
   expect_sound_approval(state, shop, advice)
+}
+
+// Whether these bikes can't be finished without any one of these repairable donors.
+fn Workshop.needs_each(self, bikes: [Text], given_up: [Text]) -> Bool {
+  given_up.all(id => not @can_finish(bikes, @wrecks + given_up.filter(other => other != id)))
 }
 
 // Whether some other bike could be finished in its turn, ahead of one of these.
