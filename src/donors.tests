@@ -74,7 +74,7 @@ test "a new loose part calls off a removal by taking the place of one that's pro
   })
 }
 
-// The rest are the third and fourth open questions in NOTES.md.
+// This is the first open question in NOTES.md.
 test "a bike that needs nothing can become a donor, or stay one" with scenarios {
   with_server(() => {
     (cora, ann, _) = crew()
@@ -86,19 +86,5 @@ test "a bike that needs nothing can become a donor, or stay one" with scenarios 
     _ = cora.post("/bikes/{gray}/reinspect", "")
     again = ann.post("{claim_on(ann, gray)}/inspected", helpers.inspection(["chain good"]))
     expect again.text_at("jobs.0.task") == "removal"
-  })
-}
-
-test "a stuck bike takes a loose part from one that a donor can supply" with scenarios {
-  with_server(() => {
-    (cora, ann, _) = crew()
-    eight = stocked(ann, "chain speeds=8")
-    wreck = inspected_bike(ann, "Wreck", ["chain speeds=9 good"], frame_is_sound: false)
-    _ = inspected_bike(ann, "Blue", ["chain missing"])
-    expect helpers.decide(cora, wreck, "donor").int_at("jobs.size") == 0
-
-    red = inspected_bike(ann, "Red", ["chain speeds=8 missing", "fork missing"])
-    expect ann.get("/bikes/{red}").text_at("jobs.0.part.id") == eight
-    expect ann.get("/bikes/{wreck}").text_at("jobs.0.need.bike.label") == "Blue"
   })
 }

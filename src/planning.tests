@@ -74,3 +74,42 @@ test "a cracked tire doesn't withdraw the job to fit the other one" with scenari
     expect ann.post("/jobs/{second}/claim", "").status() == 200
   })
 }
+
+test "a stuck bike doesn't take a loose part from one that's about to roll" with scenarios {
+  with_server(() => {
+    (cora, ann, _) = crew()
+    _ = stocked(ann, "chain speeds=8")
+    wreck = inspected_bike(ann, "Wreck", ["chain speeds=9 good"], frame_is_sound: false)
+    _ = decide(cora, wreck, "donor")
+    blue = inspected_bike(ann, "Blue", ["chain missing"])
+    fitting = job_on(ann, blue)
+
+    red = inspected_bike(ann, "Red", ["chain speeds=8 missing", "fork missing"])
+    expect ann.get("/bikes/{wreck}").int_at("jobs.size") == 0
+    expect job_on(ann, blue) == fitting
+    expect ann.get("/bikes/{red}").int_at("shortages") == 2
+
+    _ = stocked(ann, "fork")
+    expect ann.get("/bikes/{red}").int_at("jobs.size") == 2
+    expect ann.get("/bikes/{wreck}").text_at("jobs.0.need.bike.label") == "Blue"
+  })
+}
+
+test "a stuck bike gives up its loose part to one that would wait, unless it's claimed"
+    with scenarios {
+  is_claimed = each(false, true)
+  with_server(() => {
+    (cora, ann, _) = crew()
+    chain = stocked(ann, "chain")
+    red = inspected_bike(ann, "Red", ["chain missing", "fork missing"])
+    expect ann.get("/bikes/{red}").text_at("jobs.0.part.id") == chain
+    wreck = inspected_bike(ann, "Wreck", ["chain good"], frame_is_sound: false)
+    _ = decide(cora, wreck, "donor")
+    if is_claimed { _ = claim_on(ann, red) }
+
+    blue = inspected_bike(ann, "Blue", ["chain missing"])
+    (fitted, waiting) = if is_claimed { (red, "Blue") } else { (blue, "Red") }
+    expect ann.get("/bikes/{wreck}").text_at("jobs.0.need.bike.label") == waiting
+    expect ann.get("/bikes/{fitted}").text_at("jobs.0.part.id") == chain
+  })
+}
