@@ -87,7 +87,7 @@ fn all_ways(needs: [Need], offers: [Offer], so_far: [Int?]) -> List<List<Int?>> 
   next = needs.get(so_far.size) else return [copy so_far]
   var ways = all_ways(needs, offers, so_far + [none])
   for at, offer in offers {
-    if so_far.has(at) or not next.spec.sizes.all(size => offer.spec.sizes.has(size)) { continue }
+    if so_far.has(at) or not would_do(offer, next) { continue }
     ways.append(all_ways(needs, offers, so_far + [some(at)]))
   }
 
@@ -123,22 +123,62 @@ fn promises_kept(needs: [Need], way: [Int?]) -> Set<Int> {
   Set.of(everyone.filter(at => way[at] is not none and way[at] == needs[at].promised))
 }
 
+fn is_stuck(needs: [Need], way: [Int?], need: Int) -> Bool {
+  List
+    .filled_by(needs.size, at => at)
+    .any(at => needs[at].bike == needs[need].bike and way[at] is none)
+}
+
+// The pairs of a need that waits for a removal though its bike has no shortage, and a loose part
+// that a stuck bike gets.
+fn waits(needs: [Need], offers: [Offer], way: [Int?]) -> List<(Need, Offer)> {
+  var pairs = List<(Need, Offer)>()
+  for at, waiting in needs {
+    if is_stuck(needs, way, at) or is_from_bins(offers, way[at]) { continue }
+    for other, choice in way {
+      if choice is some(held) and offers[held].is_loose and is_stuck(needs, way, other) {
+        pairs.push((waiting, offers[held]))
+      }
+    }
+  }
+
+  pairs
+}
+
+fn would_do(offer: Offer, need: Need) -> Bool {
+  need.spec.sizes.all(size => offer.spec.sizes.has(size))
+}
+
+// Up to five needs and six offers, with any promises that could have been made.
+fn any_contest(edit rng: random.Rng) -> (List<Need>, List<Offer>) {
+  offers = List.filled_by(rng.between(1, 6), _ => Offer {
+    spec: chain(letters_of(Mask(rng.below(8)))),
+    is_loose: rng.chance(0.5),
+  })
+
+  bikes = List.filled_by(rng.between(1, 5), _ => rng.below(4)).sorted()
+  var needs = bikes.map(bike => need("{bike}", ["", "", "a", "b", "c"][rng.below(5)]))
+  earlier = all_ways(needs, offers, [])
+  for at, promise in earlier[rng.below(earlier.size)] { needs[at].promised = promise }
+
+  (needs, offers)
+}
+
+test "no bike that could roll waits while a stuck one has a loose part that would do" (seed: u64) {
+  var rng = random.new(seed)
+  for _ in 0..20 {
+    (needs, offers) = any_contest(edit rng)
+    expect not waits(needs, offers, assign(needs, offers)).any(((one, part)) => would_do(part, one))
+  }
+}
+
 test "no promise is broken that could have been kept at no cost" (seed: u64) {
   var rng = random.new(seed)
   for _ in 0..20 {
-    offers = List.filled_by(rng.between(1, 6), _ => Offer {
-      spec: chain(letters_of(Mask(rng.below(8)))),
-      is_loose: rng.chance(0.5),
-    })
-
-    bikes = List.filled_by(rng.between(1, 5), _ => rng.below(4)).sorted()
-    var needs = bikes.map(bike => need("{bike}", ["", "", "a", "b", "c"][rng.below(5)]))
-    earlier = all_ways(needs, offers, [])
-    for at, promise in earlier[rng.below(earlier.size)] { needs[at].promised = promise }
-
+    (needs, offers) = any_contest(edit rng)
     chosen = assign(needs, offers)
     kept = promises_kept(needs, chosen)
-    for other in earlier {
+    for other in all_ways(needs, offers, []) {
       also_kept = promises_kept(needs, other)
       if not also_kept.has_all(kept) or not is_as_good(needs, offers, other, chosen) { continue }
 

@@ -153,7 +153,7 @@ fn Search.new(state: State) -> Search {
     spares: on_donors,
     on_hand: planning.available_parts(state).map(((_, part)) => part.spec),
     wrecks: candidates.filter(candidate => candidate.is_wreck).map(candidate => candidate.id),
-    stuck: queue.filter(id => is_stuck(state, id)),
+    stuck: queue.filter(id => standing.is_stuck(state, id)),
     queue,
   }
 
@@ -186,13 +186,12 @@ spec fn Search.proposes(self, bike_id: Str) -> Bool {
   any candidate in @candidates { candidate.id == bike_id and candidate.supplies.size > 0 }
 }
 
-fn is_stuck(state: State, id: Str) -> Bool { not standing.shortages(state, id).is_empty() }
-
 // A bike that the bins and the approved donors can finish is never proposed.
 fn may_propose(state: State, id: Str) -> Bool {
   bike = state.bike(id)
   bike.decision == :undecided
-    and (bike.stage == :beyond_repair or (bike.stage == :in_repair and is_stuck(state, id)))
+    and (bike.stage == :beyond_repair
+      or (bike.stage == :in_repair and standing.is_stuck(state, id)))
     and not state.is_being_worked_on(id)
 }
 

@@ -192,6 +192,21 @@ fn expect_sound(state: State, diary: Diary) {
   loose = state.loose_parts().filter(((id, _)) => not in_use.has(id)).map(((_, part)) => part.spec)
   expect proposals_model.most_met(wanted, loose) == free.count(job => job.task is :fitting(_))
 
+  // No bike that could roll waits for a removal while a stuck one has a loose part that would do.
+  stuck_at = all_parts.filter_map((id, part) => {
+    if part.condition == :good or promised.has(id) { none } else { some(part.place) }
+  })
+
+  for job in free {
+    :removal(awaited) = job.task else continue
+    need = state.part(awaited.need)
+    expect stuck_at.has(need.place) or not free.any(other => {
+      other.task is :fitting(made)
+        and stuck_at.has(:on_bike(other.bike))
+        and would_do(state.part(made.part), need)
+    })
+  }
+
   for id, bike in state.bikes.all().to_map() {
     is_whole =
       not all_parts.any((_, part) => part.place == :on_bike(id) and part.condition != :good)

@@ -1,7 +1,8 @@
 // What each of `State.rules` means. Every function here says whether a change from `before` to
-// `after`, made by `user`, keeps to one rule. They look only at the rows that changed.
+// `after`, made by `user`, keeps to one rule. Most look only at the rows that changed.
 // Their claims only serve to prove that no route breaks one.
-import ./parts
+import ./parts { Spec }
+import ./standing
 import ./state { Job, Part, Promise, Stage, State }
 import ./validity
 
@@ -82,6 +83,37 @@ fn can_be_kept(state: State, promise: Promise?) -> Bool {
     and part.condition == :good
     and need.condition != :good
     and parts.fits(part.spec, need.spec)
+}
+
+// A bike with no shortage doesn't wait for a removal while a stuck one is promised a loose part
+// that would do. One promise can change whether a bike is stuck, so this looks at all the unclaimed
+// ones.
+pub fn stuck_bikes_hold_nobody_up(before: State, after: State) -> Bool {
+  is_just_claiming = after.jobs.all_changes(before.jobs, (_, _, now) => now?.holder is not none)
+    and after.parts.all_changes(before.parts, (_, _, _) => false)
+  if is_just_claiming { return true }
+
+  var is_stuck = Map<Text, Bool>(), held = Set<Spec>(), removals = List<Promise>()
+  for job in after.jobs.all().values() {
+    if job.holder is not none { continue }
+    if job.task is :removal(promise) { removals.push(promise) }
+    if job.task is :fitting(promise)
+        and is_stuck.get_or_insert_by(job.bike, () => standing.is_stuck(after, job.bike))
+        and after.parts.get(promise.part) is some(part) {
+      held.add(part.spec)
+    }
+  }
+
+  held_of_kind = held.keys().group_by(spec => spec.kind)
+  for promise in removals {
+    need = after.parts.get(promise.need) else continue
+    alike = held_of_kind.get(need.spec.kind) else continue
+    bike = need.needy_bike()
+    if is_stuck.get_or_insert_by(bike, () => standing.is_stuck(after, bike)) { continue }
+    if alike.any(part => parts.fits(part, need.spec)) { return false }
+  }
+
+  true
 }
 
 // ## Stripping

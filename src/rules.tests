@@ -210,6 +210,32 @@ test "a removal may start if the swaps end at a claimed job, or at no spare part
   expect broken(before, "ann", state => give(edit state, "a", "ann")) == ""
 }
 
+test "a stuck bike keeps no loose part from one that could roll" {
+  rule = "a stuck bike keeps no loose part from one that could roll"
+  var before = with_gray(:donor)
+  before.jobs.put("a", removal())
+  before.jobs.put("b", fitting("blue", "8"))
+  unmet = chain("7", :missing, :on_bike("blue"))
+  expect broken(before, "ann", state => state.parts.put("unmet", unmet)) == rule
+
+  before.parts.put("unmet", unmet)
+  before.jobs.remove("b")
+  expect broken(before, "ann", state => state.jobs.put("b", fitting("blue", "8"))) == rule
+
+  // It may if either job is claimed, if the other bike is stuck too, or if the part doesn't fit.
+  match each(0..4) {
+    0 => give(edit before, "a", "ann")
+    1 => before.jobs.put("b", Job { ..fitting("blue", "8"), holder: "ann" })
+    2 => before.parts.put("also unmet", chain("7", :missing, :on_bike("red")))
+    else => for id in ["8", "blue chain"] {
+      expect before.parts.update(id, part => { part.spec = unmet.spec })
+    }
+  }
+
+  if not before.jobs.has("b") { before.jobs.put("b", fitting("blue", "8")) }
+  expect broken(before, "ann", state => state.parts.remove("9")) == ""
+}
+
 // Ann has fitted Red's chain, and `checker` holds its safety check.
 fn with_check(checker: Str) -> State {
   var state = workshop()

@@ -6,6 +6,8 @@ pub fn shortages(state: State, bike_id: Str) -> List<(Text, Part)> {
   state.needs_of(bike_id).filter(((id, _)) => state.job_for(id) is none)
 }
 
+pub fn is_stuck(state: State, bike_id: Str) -> Bool { not shortages(state, bike_id).is_empty() }
+
 // The ids of the bikes in the workshop, closest first. Among those in repair, a shortage counts for
 // more than any amount of work that can already be done.
 pub fn closest_first(state: State) -> List<Text> {

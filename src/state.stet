@@ -225,6 +225,12 @@ pub State is saved_state.Stored {
       tx.keeps_rule("only a ready bike rides out", rules.only_ready_bikes_ride_out(before, after))
     proved require only_ready_bikes_ride_out
 
+    // This one is checked, but not proved.
+    tx.guard_rule(
+      "a stuck bike keeps no loose part from one that could roll",
+      rules.stuck_bikes_hold_nobody_up(before, after),
+    )
+
     // The other rules are proved of a valid workshop, and every change keeps it valid. Only the
     // tests that break a rule on purpose skip these.
     if not tx.skips_proof {
