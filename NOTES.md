@@ -1,14 +1,14 @@
 # Notes
 
 ## Open questions
-The first two have examples at the end of src/donors.tests.
+The first has an example at the end of src/donors.tests.
 1. **Should an approval lapse when the bike turns out better than was thought?** It doesn't. A wreck
    that's inspected again and found whole is still a donor. And a bike that has been fully repaired
    since the proposals were read can still be approved, which withdraws its safety check. Refusing
    that would also stop a coordinator from choosing to strip a complete bike.
-2. **Should a bike that stays stuck take a loose part from one that's about to roll?** It does, if a
-   donor has a part that fits only the second, which then waits for a removal. That meets the most
-   needs, but may get no bike rolling sooner. The stuck bike could go without instead.
+2. **Should a stuck bike give up a loose part that would only help by a swap?** Say that Green waits
+   for a removal, and Red's loose chain doesn't fit it, but would do for Blue, whose chain does. Rule
+   11 doesn't cover that, so Red keeps its job. src/matching.tests has the example.
 3. **What should someone do who forgets their password?** They can only join under a new name. Once
    they're let in, they can check bikes that they repaired under the old one. A coordinator could be
    allowed to reset passwords, but could then act as anyone.
@@ -31,6 +31,8 @@ The first two have examples at the end of src/donors.tests.
    for a bike with no shortage.
 10. Repairable bikes are proposed only if the proposals' outcome has more bikes than that of the
     wrecks alone.
+11. A bike with no shortage never waits for an unclaimed removal while a loose part that fits that
+    need is promised, unclaimed, to a stuck bike.
 
 ## Other rules
 - The "recorded fitting sizes" are the bike's. A part has to have every size that the inspection
@@ -47,6 +49,10 @@ The first two have examples at the end of src/donors.tests.
 - An unclaimed job whose part is no longer the best choice is withdrawn, and claiming it gets 404.
   A job stays if every bike can get as many parts, with as few removals, without withdrawing it or
   any other. But a removal may give way to a loose part.
+- Rule 11 comes before meeting the most needs, and before keeping an unclaimed job. Where it's at
+  stake, the bikes with no shortage get as many loose parts of that kind as swapping allows, and the
+  stuck ones share what's left in turn. The same goes where one of their fittings would otherwise
+  turn into a removal, while a stuck bike has a loose part of that kind.
 - Sizes are compared as text, ignoring case and surrounding spaces, so "27.2" isn't "27.20".
 - A bike with an unsound frame gets no parts and no safety check.
 - A bike is proposed as a donor only if it's undecided, nobody is working on it, and it has an

@@ -3,6 +3,7 @@
 import ./pairing { Pairing }
 import ./parts { Kind, Spec }
 import ./promises
+import ./rolling
 
 // Needs with the same `bike` are on one bike. `promised` is the offer that it has now, if any.
 pub data Need { spec: Spec, bike: Text, promised: Int? = none }
@@ -13,7 +14,8 @@ pub data Offer { spec: Spec, is_loose: Bool }
 // Returns the offer for each need, if it gets one. Bikes come first if their needs do.
 //
 // It meets as many needs as can be met, with as few parts from donors as that takes. It keeps
-// each promise that it can at no cost to any bike, unless a loose part takes a donor's place.
+// each promise that it can at no cost to any bike, unless a loose part takes a donor's place. But
+// before either of those, a stuck bike gives up a loose part that one with no shortage waits for.
 pub fn assign(needs: [Need], offers: [Offer]) -> List<Int?> {
   claim result.size == needs.size
   claim every need, choice in result {
@@ -31,15 +33,42 @@ pub fn assign(needs: [Need], offers: [Offer]) -> List<Int?> {
   claim any in_group: List<Bool> { has_used_up_the_bins(in_group, needs, offers, result) }
 
   options = fitting_parts(needs.map(need => need.spec), offers.map(offer => offer.spec))
-  served = choose_needs(needs, Pairing(options, offers.size))
-  first = share_out(needs, offers, options, served, needs.map(need => need.promised))
-  steadier = promises.put_back(needs, offers, options, first)
-  if steadier == first { return first }
+  first = first_plan(needs, offers, options)
+  var best = promises.put_back(needs, offers, options, first)
+  if rolling.narrow(needs, offers, options, best) is some(fewer) {
+    best = promises.put_back(needs, offers, fewer, first_plan(needs, offers, fewer))
+  }
 
-  // That's as good a plan, so sharing out from it moves nothing. But the claims then hold of it,
-  // whatever `put_back` did.
-  met = List.filled_by(needs.size, at => at).filter(at => steadier[at] is not none)
-  share_out(needs, offers, options, met, steadier)
+  if best == first { return first }
+
+  // That uses as many loose parts, so sharing out from it moves nothing. But the claims then hold
+  // of it, however it was made.
+  met = List.filled_by(needs.size, at => at).filter(at => best[at] is not none)
+  share_out(needs, offers, options, met, best)
+}
+
+fn first_plan(needs: [Need], offers: [Offer], options: [List<Int>]) -> List<Int?> {
+  proved require options.size == needs.size and pairing.all_below(options, offers.size)
+  claim if has_all_that_fit(options, needs, offers) { is_sound(result, needs, offers) }
+
+  served = choose_needs(needs, Pairing(options, offers.size))
+  share_out(needs, offers, options, served, needs.map(need => need.promised))
+}
+
+spec fn has_all_that_fit(options: [List<Int>], needs: [Need], offers: [Offer]) -> Bool {
+  options.size == needs.size and every at, found in options {
+    are_what_fits(found, offers.map(offer => offer.spec), needs[at].spec)
+  }
+}
+
+// What `assign` claims.
+spec fn is_sound(chosen: [Int?], needs: [Need], offers: [Offer]) -> Bool {
+  chosen.size == needs.size
+    and pairing.is_one_to_one(chosen)
+    and every need, choice in chosen {
+      if choice is some(offer) { can_meet(offers, offer, needs, need) }
+    }
+    and any in_group: List<Bool> { has_used_up_the_bins(in_group, needs, offers, chosen) }
 }
 
 // The parts choose among the needs that are to be served, and the loose ones choose first. That
@@ -52,21 +81,14 @@ fn share_out(
   served: [Int],
   preferred: [Int?],
 ) -> List<Int?> {
-  proved require options.size == needs.size and every at, found in options {
-    are_what_fits(found, offers.map(offer => offer.spec), needs[at].spec)
-  }
+  proved require options.size == needs.size and pairing.all_below(options, offers.size)
+  claim if has_all_that_fit(options, needs, offers) { is_sound(result, needs, offers) }
 
-  claim result.size == needs.size and pairing.is_one_to_one(result)
-  claim every need, choice in result {
-    if choice is some(offer) { can_meet(offers, offer, needs, need) }
-  }
-
-  claim any in_group: List<Bool> { has_used_up_the_bins(in_group, needs, offers, result) }
-
+  spec is_complete = has_all_that_fit(options, needs, offers)
   var takers = List.filled(offers.size, List<Int>())
   for done, need in served {
     invariant every offer, of_offer in takers {
-      every taker in of_offer { served.has(taker) and can_meet(offers, offer, needs, taker) }
+      every taker in of_offer { served.has(taker) and pairing.accepts(options, taker, offer) }
     }
 
     invariant every at in 0..done {
@@ -78,7 +100,9 @@ fn share_out(
 
   prove every need in served {
     every at, offer in offers {
-      if parts.fits(offer.spec, needs[need].spec) { pairing.accepts(takers, at, need) }
+      if is_complete and parts.fits(offer.spec, needs[need].spec) {
+        pairing.accepts(takers, at, need)
+      }
     }
   }
 
@@ -96,7 +120,10 @@ fn share_out(
 
   prove every need in 0..needs.size {
     every at, offer in offers {
-      if in_group[need] and offer.is_loose and parts.fits(offer.spec, needs[need].spec) {
+      if is_complete
+          and in_group[need]
+          and offer.is_loose
+          and parts.fits(offer.spec, needs[need].spec) {
         from_bins.is_paired(at)
           and pairs.is_paired(at)
           and pairs.target_of[at] is some(other)
@@ -105,7 +132,10 @@ fn share_out(
     }
   }
 
-  prove has_used_up_the_bins(in_group, needs, offers, pairs.seeker_of)
+  prove if is_complete {
+    has_used_up_the_bins(in_group, needs, offers, pairs.seeker_of)
+  }
+
   pairs.seeker_of
 }
 

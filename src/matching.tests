@@ -32,7 +32,38 @@ test "a removal gives way to a new loose part, but not to one that's promised" {
   expect assign([red, need("blue", "")], [on_donor("b"), loose("b")]) == [some(1), some(0)]
 
   needs = [red, need("blue", ""), Need { ..need("blue", ""), promised: 1 }]
-  expect assign(needs, [on_donor("b"), loose("b")]) == [some(0), none, some(1)]
+  offers = [on_donor("b"), loose("b")]
+  both_stuck = needs[..] + [need("red", "z"), need("blue", "z")]
+  expect assign(both_stuck, offers) == [some(0), none, some(1), none, none]
+
+  // Unless its own bike could roll, and the other couldn't.
+  expect assign(needs, offers) == [some(1), some(0), none]
+}
+
+test "the stuck bike whose turn is last is the one that goes without" {
+  needs = [
+    need("blue", ""),
+    need("red", "a"),
+    need("red", "z"),
+    need("pink", "a"),
+    need("pink", "z"),
+  ]
+  expect assign(needs, [loose("a"), loose("a"), on_donor("b")]).map(it => it is not none)
+    == [true, true, false, false, false]
+}
+
+// Red's part fits only Blue, whose own part fits Green.
+test "a stuck bike may keep a loose part that would only help by a swap, but can't take one" {
+  (blue, green, red) = (need("blue", "a"), need("green", "c"), need("red", "b"))
+  offers = [loose("ab"), loose("ac"), on_donor("c")]
+  expect assign(
+    [Need { ..blue, promised: 1 }, green, Need { ..red, promised: 0 }, need("red", "z")],
+    offers,
+  ) == [some(1), some(2), some(0), none]
+  expect assign(
+    [Need { ..blue, promised: 0 }, Need { ..green, promised: 1 }, red, need("red", "z")],
+    offers,
+  ) == [some(0), some(1), none, none]
 }
 
 // Sizes are the bits of a mask here, so that the model below shares nothing with `fits`.
@@ -48,8 +79,8 @@ fn best(wanted: [(Bike, Mask)], stock: [(Mask, Bool)], used: u32) -> (Int, Int) 
   var most = best(wanted[1..], stock, used)
   for at, (has, is_loose) in stock {
     if (used & (1 << at)) != 0 or (has & mask) != mask { continue }
-    (met, from_bins) = best(wanted[1..], stock, used | (1 << at))
-    score = (met + 1, from_bins + if is_loose { 1 } else { 0 })
+    (count, from_bins) = best(wanted[1..], stock, used | (1 << at))
+    score = (count + 1, from_bins + if is_loose { 1 } else { 0 })
     if score > most { most = score }
   }
 
@@ -69,7 +100,7 @@ test "the assignment is as good as the best of all" (
     if promises[at] < stock.size { needs[at].promised = Int(promises[at]) }
   }
 
-  chosen = assign(needs, offers)
+  (asked, chosen) = (copy needs, assign(needs, offers))
   var used = Set<Int>()
   for at, choice in chosen {
     needs[at].promised = choice
@@ -78,7 +109,10 @@ test "the assignment is as good as the best of all" (
     expect (stock[offer].0 & wanted[at].1) == wanted[at].1
   }
 
-  expect (used.size, used.count(offer => stock[offer].1)) == best(wanted, stock, 0)
+  // Needs go unmet only for the sake of a bike that could roll, which the last test looks into.
+  (most, from_bins) = best(wanted, stock, 0)
+  expect used.count(offer => stock[offer].1) == from_bins
+  expect used.size == most or ways_to_hold_up(asked, offers, chosen).any(way => met(way) == most)
   expect assign(needs, offers) == chosen  // Planning again changes nothing.
 }
 
@@ -129,6 +163,8 @@ fn is_stuck(needs: [Need], way: [Int?], need: Int) -> Bool {
     .any(at => needs[at].bike == needs[need].bike and way[at] is none)
 }
 
+fn met(way: [Int?]) -> Int { way.count(choice => choice is not none) }
+
 // The pairs of a need that waits for a removal though its bike has no shortage, and a loose part
 // that a stuck bike gets.
 fn waits(needs: [Need], offers: [Offer], way: [Int?]) -> List<(Need, Offer)> {
@@ -143,6 +179,28 @@ fn waits(needs: [Need], offers: [Offer], way: [Int?]) -> List<(Need, Offer)> {
   }
 
   pairs
+}
+
+// Every way to finish the same bikes as `chosen` does.
+fn rivals(needs: [Need], offers: [Offer], chosen: [Int?]) -> List<List<Int?>> {
+  everyone = List.filled_by(needs.size, at => at)
+  finished = everyone.filter(at => not is_stuck(needs, chosen, at))
+  all_ways(needs, offers, []).filter(way => finished.all(at => way[at] is not none))
+}
+
+// Those in which such a part would do for such a need, or the need has lost its fitting.
+fn ways_to_hold_up(needs: [Need], offers: [Offer], chosen: [Int?]) -> List<List<Int?>> {
+  rivals(needs, offers, chosen).filter(way => {
+    waits(needs, offers, way)
+      .any(((one, part)) => would_do(part, one) or is_from_bins(offers, one.promised))
+  })
+}
+
+// How many loose parts go to bikes with no shortage.
+fn head_start(needs: [Need], offers: [Offer], way: [Int?]) -> Int {
+  List
+    .filled_by(needs.size, at => at)
+    .count(at => is_from_bins(offers, way[at]) and not is_stuck(needs, way, at))
 }
 
 fn would_do(offer: Offer, need: Need) -> Bool {
@@ -168,7 +226,14 @@ test "no bike that could roll waits while a stuck one has a loose part that woul
   var rng = random.new(seed)
   for _ in 0..20 {
     (needs, offers) = any_contest(edit rng)
-    expect not waits(needs, offers, assign(needs, offers)).any(((one, part)) => would_do(part, one))
+    chosen = assign(needs, offers)
+    expect not waits(needs, offers, chosen).any(((one, part)) => would_do(part, one))
+
+    // Planning again changes nothing.
+    expect assign(
+      List.filled_by(needs.size, at => Need { ..needs[at], promised: chosen[at] }),
+      offers,
+    ) == chosen
   }
 }
 
@@ -178,9 +243,14 @@ test "no promise is broken that could have been kept at no cost" (seed: u64) {
     (needs, offers) = any_contest(edit rng)
     chosen = assign(needs, offers)
     kept = promises_kept(needs, chosen)
+    is_contested = ways_to_hold_up(needs, offers, chosen).any(way => met(way) >= met(chosen))
     for other in all_ways(needs, offers, []) {
       also_kept = promises_kept(needs, other)
       if not also_kept.has_all(kept) or not is_as_good(needs, offers, other, chosen) { continue }
+
+      if is_contested and head_start(needs, offers, other) < head_start(needs, offers, chosen) {
+        continue
+      }
 
       // Sparing a need its wait is worth withdrawing a removal, but never a fitting.
       expect not also_kept.difference(kept).any(at => is_from_bins(offers, other[at]))
@@ -188,5 +258,17 @@ test "no promise is broken that could have been kept at no cost" (seed: u64) {
         expect also_kept == kept
       }
     }
+  }
+}
+
+test "a need goes without only so that bikes that could roll get the most loose parts" (seed: u64) {
+  var rng = random.new(seed)
+  for _ in 0..20 {
+    (needs, offers) = any_contest(edit rng)
+    chosen = assign(needs, offers)
+    others = rivals(needs, offers, chosen)
+    if others.all(way => met(way) <= met(chosen)) { continue }
+    expect others.map(way => (head_start(needs, offers, way), met(way))).max()
+      == (head_start(needs, offers, chosen), met(chosen))
   }
 }

@@ -6,6 +6,7 @@ import ./donors { decide }
 import ./parts { Kind, Measure, Spec }
 import ./planning
 import ./proposals { Advice, Proposal }
+import ./rules
 import ./state { Bike, Decision, Job, Part, State }
 
 type Workshop {
@@ -181,6 +182,8 @@ fn expect_sound_approval(state: State, shop: Workshop, advice: Advice) {
     decide(edit approved, edit tx, id, :donor) catch _ { panic("a proposal can be approved") }
   }
 
+  expect_steady(approved)
+
   // Planning finishes each bike that it can in its turn.
   still_stuck = Workshop(approved).stuck
   planned = shop.in_repair.filter(id => not donors.has(id) and not still_stuck.has(id))
@@ -244,6 +247,14 @@ fn any_spec(edit rng: random.Rng, kinds: Int, is_good: Bool) -> Spec {
   Spec { kind: Kind.all[rng.below(kinds)], sizes }
 }
 
+// No stuck bike holds another up, and planning again would withdraw no job.
+fn expect_steady(state: State) {
+  expect rules.stuck_bikes_hold_nobody_up(State {}, state)
+  var again = copy state, tx = saved_state.fake_tx("ann", Moment.from_seconds(2_000_000))
+  planning.replan(edit again, edit tx)
+  expect again.jobs.all().to_list() == state.jobs.all().to_list()
+}
+
 // It has wrecks, keepers, approved donors, loose parts and claimed jobs.
 fn any_workshop(edit rng: random.Rng, bike_count: Int) -> State {
   var state = State {}, tx = saved_state.fake_tx("ann", Moment.epoch())
@@ -272,6 +283,7 @@ fn any_workshop(edit rng: random.Rng, bike_count: Int) -> State {
   }
 
   planning.replan(edit state, edit tx)
+  expect_steady(state)
   for id, job in state.jobs.all().to_map() {
     if rng.below(6) == 0 { state.jobs.put(id, Job { ..job, holder: "ann" }) }
   }
