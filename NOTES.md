@@ -53,6 +53,7 @@ The first has an example at the end of src/donors.tests.
   stake, the bikes with no shortage get as many loose parts of that kind as swapping allows, and the
   stuck ones share what's left in turn. The same goes where one of their fittings would otherwise
   turn into a removal, while a stuck bike has a loose part of that kind.
+- The server plans once as it starts, so an upgrade may withdraw unclaimed jobs that broke rule 11.
 - Sizes are compared as text, ignoring case and surrounding spaces, so "27.2" isn't "27.20".
 - A bike with an unsound frame gets no parts and no safety check.
 - A bike is proposed as a donor only if it's undecided, nobody is working on it, and it has an

@@ -8,12 +8,14 @@ import server/auth
 import server/config
 import server/http
 import server/members
+import server/rules
 import server/saved_state
 import ./accounts
 import ./bikes
 import ./donors
 import ./jobs
 import ./people
+import ./planning
 import ./stock
 import ./state { database }
 
@@ -51,6 +53,9 @@ fn main() {
   http_config.validate(host)
   with saved_state.Store = database.open() {
     people.add_first_coordinator()
+
+    // An earlier release may have left promises that today's rules don't allow.
+    database.change(rules.no_caller(), (state, tx) => planning.replan(edit state, edit tx))
 
     // Up to four cores serve requests. They share what's provided above, and each has its own
     // copy of anything that's created inside this call.

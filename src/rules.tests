@@ -2,6 +2,7 @@
 // were weakened or removed.
 import server/saved_state
 import ./parts { Condition, Measure, Skill, Spec }
+import ./planning
 import ./state { Bike, Decision, Job, Part, Person, Place, Promise, Stage }
 
 fn chain(speeds: Str, condition: Condition, place: Place) -> Part {
@@ -234,6 +235,17 @@ test "a stuck bike keeps no loose part from one that could roll" {
 
   if not before.jobs.has("b") { before.jobs.put("b", fitting("blue", "8")) }
   expect broken(before, "ann", state => state.parts.remove("9")) == ""
+}
+
+test "planning may put right, with nobody signed in, the promises of an earlier release" {
+  var before = with_gray(:donor), tx = saved_state.fake_tx("", Moment.epoch())
+  before.parts.put("unmet", chain("7", :missing, :on_bike("blue")))
+  before.jobs.put("a", removal())
+  before.jobs.put("b", fitting("blue", "8"))
+  expect broken(before, "", state => {
+    planning.replan(edit state, edit tx)
+    expect state.job_for("8")?.1 == fitting("red", "8")
+  }) == ""
 }
 
 // Ann has fitted Red's chain, and `checker` holds its safety check.
