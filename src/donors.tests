@@ -1,4 +1,4 @@
-import server/scenarios
+import server/scenarios { Reply, TestClient }
 import ./helpers { claim_on, crew, donate, inspected_bike, job_on, stocked, with_server }
 
 test "an approved donor's part is removed, and then fitted" with scenarios {
@@ -74,17 +74,85 @@ test "a new loose part calls off a removal by taking the place of one that's pro
   })
 }
 
-// This is the first open question in NOTES.md.
-test "a bike that needs nothing can become a donor, or stay one" with scenarios {
+// Gray is proposed for Red's sake, but is then repaired. Returns both ids.
+fn repaired_since_it_was_proposed(cora: TestClient, ann: TestClient) -> (Text, Text) {
+  red = inspected_bike(ann, "Red", ["chain missing"])
+  gray = inspected_bike(ann, "Gray", ["chain good", "saddle missing"])
+  expect cora.get("/proposals").text_at("proposals.0.donor.id") == gray
+  _ = stocked(ann, "saddle")
+  expect ann.post("{claim_on(ann, gray)}/fitted", "").text_at("jobs.0.task") == "safety_check"
+  (red, gray)
+}
+
+fn insist(by: TestClient, bike: Str, decision: Str = "donor") -> Reply {
+  by.put("/bikes/{bike}/decision", "\{\"decision\":\"{decision}\",\"even_if_whole\":true}")
+}
+
+test "a whole bike becomes a donor only if the coordinator insists" with scenarios {
   with_server(() => {
     (cora, ann, _) = crew()
-    _ = inspected_bike(ann, "Red", ["chain missing"])
-    gray = inspected_bike(ann, "Gray", ["chain good"])
-    expect ann.get("/bikes/{gray}").text_at("jobs.0.task") == "safety_check"
-    expect helpers.decide(cora, gray, "donor").text_at("jobs.0.task") == "removal"
+    (_, gray) = repaired_since_it_was_proposed(cora, ann)
+    check = job_on(ann, gray)
+    refused = helpers.decide(cora, gray, "donor")
+    expect refused.status() == 409 and refused.text_at("error") == "bike_is_whole"
+    expect cora.put("/bikes/{gray}/decision", `{"decision":"donor","even_if_whole":false}`).status()
+      == 409
+    expect job_on(ann, gray) == check
 
+    donor = insist(cora, gray)
+    expect donor.status() == 200 and donor.int_at("jobs.size") == 1
+    expect donor.text_at("jobs.0.task") == "removal"
+    expect donor.text_at("jobs.0.need.bike.label") == "Red"
+
+    again = helpers.decide(cora, gray, "donor")
+    expect again.status() == 200 and again.text_at("decision") == "donor"
+    expect again.text_at("jobs.0.id") == donor.text_at("jobs.0.id")
+  })
+}
+
+test "the other refusals come before a whole bike's, and insisting lifts none of them"
+    with scenarios {
+  with_server(() => {
+    (cora, ann, bo) = crew()
+    (_, gray) = repaired_since_it_was_proposed(cora, ann)
+    expect insist(ann, gray).status() == 403
+    expect insist(cora, gray, "keeper").text_at("decision") == "keeper"
+    expect helpers.decide(cora, gray, "donor").text_at("error") == "bike_is_whole"
+
+    check = claim_on(bo, gray)
+    for error in ["in_use", "wrong_stage"] {
+      expect helpers.decide(cora, gray, "donor").text_at("error") == error
+      expect insist(cora, gray).text_at("error") == error
+      _ = bo.post("{check}/checked", `{"passed":true}`)
+    }
+  })
+}
+
+test "a donor that's found whole becomes undecided, and any other stays a donor" with scenarios {
+  (saddle, frame_is_sound, decision, task, shortages) = each(
+    ("saddle good", true, "undecided", "safety_check", 1),
+    ("saddle cracked", true, "donor", "removal", 0),
+    ("saddle good", false, "donor", "removal", 0),
+  )
+  with_server(() => {
+    (cora, ann, _) = crew()
+    (red, gray) = repaired_since_it_was_proposed(cora, ann)
+    _ = insist(cora, gray)
     _ = cora.post("/bikes/{gray}/reinspect", "")
-    again = ann.post("{claim_on(ann, gray)}/inspected", helpers.inspection(["chain good"]))
-    expect again.text_at("jobs.0.task") == "removal"
+    report = helpers.inspection(["chain good", saddle], frame_is_sound)
+    found = ann.post("{claim_on(ann, gray)}/inspected", report)
+    expect found.text_at("decision") == decision
+    expect found.int_at("jobs.size") == 1 and found.text_at("jobs.0.task") == task
+    expect ann.get("/bikes/{red}").int_at("shortages") == shortages
+  })
+}
+
+test "a keeper that's found whole stays a keeper" with scenarios {
+  with_server(() => {
+    (cora, ann, _) = crew()
+    red = donate(ann, "Red")
+    _ = helpers.decide(cora, red, "keeper")
+    found = ann.post("{claim_on(ann, red)}/inspected", helpers.inspection(["chain good"]))
+    expect found.text_at("decision") == "keeper"
   })
 }
