@@ -57,6 +57,11 @@ fn set_decision(caller: SignedIn<Text>, request: Request, id: Str, given: Verdic
 pub fn decide(edit state: State, edit tx: Tx, id: Str, decision: Decision) {
   claim if succeeds and validity.is_valid(old state) { validity.is_valid(state) }
 
+  // No whole bike is made a donor.
+  claim if state.is_whole(id) and state.bikes.row(id)?.decision == :donor {
+    (old state).bikes.row(id)?.decision == :donor
+  }
+
   bike = error.found(state.bikes.get(id))
   if not bike.is_here() { fail error.conflict("That bike has left.", "wrong_stage") }
   if decision == bike.decision { return }

@@ -213,6 +213,7 @@ fn expect_sound(state: State, diary: Diary) {
     is_finished = bike.stage == :in_repair and is_whole and not diary.approved.has(id)
     expect jobs.count(job => job.bike == id and job.task is :safety_check)
       == if is_finished { 1 } else { 0 }
+    expect not (bike.stage == :in_repair and is_whole and bike.decision == :donor)
     expect (bike.stage == :ready) == diary.passed.has(id)
     expect is_whole or bike.stage != :ready
   }

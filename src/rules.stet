@@ -124,6 +124,12 @@ pub fn coordinators_decide(before: State, after: State, user: Str) -> Bool {
   })
 }
 
+pub fn approvals_lapse(before: State, after: State) -> Bool {
+  after.bikes.all_changes(before.bikes, (id, was, now) => {
+    now?.decision != :donor or was?.stage != :awaiting_inspection or not after.is_whole(id)
+  })
+}
+
 pub fn jobs_strip_only_donors(before: State, after: State) -> Bool {
   claim if validity.is_valid(after) { result }
 
@@ -247,12 +253,14 @@ pub fn ready_bikes_were_checked(before: State, after: State, user: Str) -> Bool 
     after.bikes.row(id) is some(bike)
       and bike.stage == :ready
       and before.bikes.row(id)?.stage != :ready
-      and not (validity.is_whole(after, id) and bike.passed_by == some(user) and any job_id: Text {
-        before.jobs.row(job_id) is some(job)
-          and job.bike == id
-          and job.task is :safety_check
-          and job.holder == some(user)
-      })
+      and not (validity.needs_nothing(after, id)
+        and bike.passed_by == some(user)
+        and any job_id: Text {
+          before.jobs.row(job_id) is some(job)
+            and job.bike == id
+            and job.task is :safety_check
+            and job.holder == some(user)
+        })
   }
 
   after.bikes.all_changes(before.bikes, (id, was, now) => {

@@ -137,6 +137,21 @@ test "only a coordinator decides that a bike is a donor" {
     == "only a coordinator decides that a bike is a donor"
 }
 
+fn gray_awaiting_inspection() -> State {
+  var state = with_gray(:donor)
+  state.set_stage("gray", :awaiting_inspection)
+  state
+}
+
+test "a donor that's found whole stops being one" {
+  var before = gray_awaiting_inspection()
+  expect broken(before, "ann", state => state.set_stage("gray", :in_repair))
+    == "a donor that's found whole stops being one"
+  expect broken(before, "ann", state => state.set_stage("gray", :beyond_repair)) == ""
+  before.set_condition("gray chain", :cracked)
+  expect broken(before, "ann", state => state.set_stage("gray", :in_repair)) == ""
+}
+
 test "no job takes a part off a bike that isn't a donor" {
   rule = "no job takes a part off a bike that isn't a donor"
   var before = with_gray(:donor)

@@ -182,6 +182,12 @@ pub State is saved_state.Stored {
     )
     proved require coordinators_decide
 
+    approvals_lapse = tx.keeps_rule(
+      "a donor that's found whole stops being one",
+      rules.approvals_lapse(before, after),
+    )
+    proved require approvals_lapse
+
     jobs_strip_only_donors = rules.jobs_strip_only_donors(before, after)
     tx.guard_rule("no job takes a part off a bike that isn't a donor", jobs_strip_only_donors)
 
@@ -305,6 +311,14 @@ pub fn State.needs_of(self, bike_id: Str) -> List<(Text, Part)> {
   }
 
   @parts_on(bike_id).filter(((_, part)) => part.condition != :good)
+}
+
+// Whether the bike has a sound frame and needs nothing, so that only its safety check is left.
+pub fn State.is_whole(self, bike_id: Str) -> Bool {
+  claim result
+    == (@bikes.row(bike_id)?.stage == :in_repair and validity.needs_nothing(self, bike_id))
+
+  @bikes.get(bike_id)?.stage == :in_repair and @needs_of(bike_id).is_empty()
 }
 
 // The jobs whose promises name this part or need. Unless a rule is broken, there's at most one.

@@ -31,7 +31,8 @@ pub spec fn can_be_planned(state: State) -> Bool {
 pub spec fn is_sound(state: State, job: Job) -> Bool {
   state.bikes.row(job.bike) is some(bike) and match job.task {
     :inspection => job.skill == :inspection and bike.stage == :awaiting_inspection
-    :safety_check => job.skill == :safety_check and bike.wants_parts() and is_whole(state, job.bike)
+    :safety_check =>
+      job.skill == :safety_check and bike.wants_parts() and needs_nothing(state, job.bike)
     :removal(promise) => can_be_kept(state, promise, job.skill)
       and state.is_on(promise.part, job.bike)
       and bike.gives_parts()
@@ -53,7 +54,7 @@ pub spec fn can_be_kept(state: State, promise: Promise, skill: Skill) -> Bool {
     and bike.wants_parts()
 }
 
-pub spec fn is_whole(state: State, bike_id: Str) -> Bool {
+pub spec fn needs_nothing(state: State, bike_id: Str) -> Bool {
   every id: Text {
     if state.parts.row(id) is some(part) and state.is_on(id, bike_id) { part.condition == :good }
   }
