@@ -1,17 +1,12 @@
 # Notes
 
 ## Open questions
-The first has an example at the end of src/donors.tests.
-1. **Should an approval lapse when the bike turns out better than was thought?** It doesn't. A wreck
-   that's inspected again and found whole is still a donor. And a bike that has been fully repaired
-   since the proposals were read can still be approved, which withdraws its safety check. Refusing
-   that would also stop a coordinator from choosing to strip a complete bike.
-2. **Should a stuck bike give up a loose part that would only help by a swap?** Say that Green waits
-   for a removal, and Red's loose chain doesn't fit it, but would do for Blue, whose chain does. Rule
-   11 doesn't cover that, so Red keeps its job. src/matching.tests has the example.
-3. **What should someone do who forgets their password?** They can only join under a new name. Once
-   they're let in, they can check bikes that they repaired under the old one. A coordinator could be
-   allowed to reset passwords, but could then act as anyone.
+1. **Should a stuck bike give up a loose part that would only help by a swap?** Say that Green waits
+   for a removal, and Red's loose chain doesn't fit it, but would do for Blue, whose chain does.
+   Rule 11 doesn't cover that, so Red keeps its job. src/matching.tests has the example.
+2. **Should a repairable bike be given up for a mere trade, if other proposals gain?** Rule 10 only
+   counts the whole outcome, so it allows that. Such a donor isn't added for its own sake, but can
+   come along with a group of donors that together finish more. `would_stall` shows any such cost.
 
 ## Rules that must always hold
 1. A part is never promised to two bikes.
@@ -33,6 +28,8 @@ The first has an example at the end of src/donors.tests.
     wrecks alone.
 11. A bike with no shortage never waits for an unclaimed removal while a loose part that fits that
     need is promised, unclaimed, to a stuck bike.
+12. No whole bike is made a donor unless a coordinator says `even_if_whole`. A donor that a new
+    inspection finds whole becomes undecided.
 
 ## Other rules
 - The "recorded fitting sizes" are the bike's. A part has to have every size that the inspection
@@ -78,6 +75,9 @@ The first has an example at the end of src/donors.tests.
   a part may not go to the need that `supplies` named.
 - A coordinator may approve any inspected bike that hasn't passed its safety check, proposed or not,
   and may take that back. The bike then needs whatever was stripped from it.
+- A bike is *whole* if its latest inspection found its frame sound, and it now needs nothing. Any
+  other refusal comes before `bike_is_whole`, and approving a bike that's already a donor changes
+  nothing. So a whole bike that was approved before rule 12 is still a donor.
 - While someone holds a job on a bike, or a removal for it, the bike can't become or stop being a
   donor, be sent for inspection or leave. A loose part can't be deleted while it's being fitted.
 - Only parts that some bike needs are stripped. A bike that leaves takes its other parts with it.

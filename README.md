@@ -12,7 +12,9 @@ SPEC.md is the brief, and NOTES.md has the choices that it left open.
 
 It listens on `HOST` and `PORT` (127.0.0.1:8080), and keeps its data in `DATA` (data/). The first
 start needs the two settings above. Starting with a name that nobody has joined under adds another
-coordinator. Nothing changes an account's password, not even a new `COORDINATOR_PASSWORD`.
+coordinator. Nothing changes an account's password, not even a new `COORDINATOR_PASSWORD`. There's
+no reset, since a coordinator could then act as anyone. Someone who forgets theirs can only join
+under a new name, and could then check a bike that they repaired under the old one.
 
 In another shell, with curl and Python, this takes one bike from donation to the door:
 
@@ -56,7 +58,7 @@ Anyone may join, but sees only `/me` until a coordinator lets them in. ★ is fo
 | `GET /bikes` | | Closest to riding out first. `shortages` are the `needs` that have no part promised |
 | `GET /bikes/:id` | | Its parts and jobs, who repaired it, and who passed it |
 | `GET /proposals` ★ | | Bikes worth stripping, what each would supply, and the bikes that they `would_finish` or `would_stall` |
-| `PUT /bikes/:id/decision` ★ | `decision` | `donor` approves stripping it, `keeper` stops it being proposed, and `undecided` is neither |
+| `PUT /bikes/:id/decision` ★ | `decision`, `even_if_whole` | `donor` approves stripping it, `keeper` stops it being proposed, and `undecided` is neither |
 | `POST /bikes/:id/reinspect`, `/ride-out`, `/scrap` ★ | | Has it inspected afresh, or signs it out |
 | `POST /stock` | `kind`, `sizes`, `bin` | Adds a good loose part. See also `GET /stock` and `DELETE /stock/:id` |
 | `GET /jobs` | | Jobs that you hold or may claim, most useful first. `?all=true` lists everyone's |
@@ -73,6 +75,8 @@ Anyone may join, but sees only `/me` until a coordinator lets them in. ★ is fo
 - **Conditions:** `good`, `missing`, or one of the faults: `worn_out`, `seized` and `cracked`.
 - **Errors** look like `{"error":"own_repair","message":"…"}`. A write that's repeated with the same
   `idempotency-key` header is done once.
+- **A whole bike,** with a sound frame and no needs, gets 409 `bike_is_whole` if it's made a donor
+  without `"even_if_whole": true`. A donor that a new inspection finds whole becomes undecided.
 - **Proposals** use the parts on hand first, then wrecks, and only then give up repairable bikes,
   each of which is needed. Approve them all, and the bikes in `would_finish` stop being stuck, while
   those in `would_stall` lose a part to an earlier bike. They don't look for the fewest donors or
@@ -84,6 +88,7 @@ Anyone may join, but sees only `/me` until a coordinator lets them in. ★ is fo
 which would be refused if it broke one.
 - Only a coordinator gives out roles and skills, or makes a bike a donor. The server's settings can
   also add a coordinator.
+- An inspection that finds a bike whole never leaves it a donor.
 - A job is claimed only while it's free, by the caller, who has the skill that the job names. Nobody
   keeps a job after losing that skill.
 - Whoever claims a removal or a fitting is recorded for good as a repairer of the job's bike. No
@@ -109,6 +114,9 @@ while a stuck one is promised a loose part that fits.
 
 **Proved of reports,** in such a workshop: a part that's reported as removed, fitted or faulty is no
 longer on offer where it was.
+
+**Proved of deciding on a bike:** a whole one isn't made a donor without `even_if_whole`. That the
+route passes on what was sent, and that no other route makes a donor, are only tested.
 
 **Proved of planning:** it never gives anyone a job, and never changes or withdraws a claimed one.
 

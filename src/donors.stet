@@ -44,22 +44,28 @@ fn view(state: State, proposal: proposals.Proposal) -> ProposalView {
   ProposalView { donor: views.bike_summary(state, proposal.donor), supplies }
 }
 
-data Verdict is Json { decision: Decision }
+data Verdict is Json { decision: Decision, even_if_whole: Bool = false }
 
 fn set_decision(caller: SignedIn<Text>, request: Request, id: Str, given: Verdict) -> Response {
   access.write_as_coordinator(request, caller, (state, tx) => {
-    decide(edit state, edit tx, id, given.decision)
+    decide(edit state, edit tx, id, given.decision, given.even_if_whole)
     http.json_of(200, views.bike(state, id))
   })
 }
 
 // An approval can be taken back. The bike then needs whatever has been stripped from it.
-pub fn decide(edit state: State, edit tx: Tx, id: Str, decision: Decision) {
+pub fn decide(
+  edit state: State,
+  edit tx: Tx,
+  id: Str,
+  decision: Decision,
+  even_if_whole: Bool = false,
+) {
   claim if succeeds and validity.is_valid(old state) { validity.is_valid(state) }
 
-  // No whole bike is made a donor.
+  // No whole bike is made a donor, unless the coordinator insists.
   claim if state.is_whole(id) and state.bikes.row(id)?.decision == :donor {
-    (old state).bikes.row(id)?.decision == :donor
+    even_if_whole or (old state).bikes.row(id)?.decision == :donor
   }
 
   bike = error.found(state.bikes.get(id))
@@ -75,6 +81,13 @@ pub fn decide(edit state: State, edit tx: Tx, id: Str, decision: Decision) {
 
   if (decision == :donor or bike.decision == :donor) and state.is_being_worked_on(id) {
     fail error.conflict("Someone is working on that bike.", "in_use")
+  }
+
+  if decision == :donor and not even_if_whole and state.is_whole(id) {
+    fail error.conflict(
+      "That bike needs nothing. Send even_if_whole to strip it anyway.",
+      "bike_is_whole",
+    )
   }
 
   state.bikes.put(id, Bike { ..bike, decision })

@@ -32,6 +32,23 @@ test "a claim, new stock and a change of mind may race, and the need keeps one s
   })
 }
 
+test "an approval that races with a bike's last fitting never strips it" with scenarios {
+  with_server(() => {
+    (cora, ann, _) = crew()
+    _ = inspected_bike(ann, "Red", ["chain missing"])
+    gray = inspected_bike(ann, "Gray", ["chain good", "saddle missing"])
+    _ = stocked(ann, "saddle")
+    fitting = claim_on(ann, gray)
+    statuses = simulate(only: [], () => tasks.map_index(2, i => match i {
+      0 => ann.post("{fitting}/fitted", "").status()
+      else => decide(cora, gray, "donor").status()
+    }))
+
+    expect statuses == [200, 409]
+    expect ann.get("/bikes/{gray}").text_at("jobs.0.task") == "safety_check"
+  })
+}
+
 fn report_removal(by: TestClient, job: Str) -> Reply {
   by.with_header("idempotency-key", "k").post("{job}/removed", `{"bin":"B2"}`)
 }

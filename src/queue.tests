@@ -15,6 +15,7 @@ const volunteers: List<Text> = ["ann", "bo", "cy"]
 
 type Diary {
   approved: Set<Text> = Set(),
+  insisted: Set<Text> = Set(),         // approved with `even_if_whole`, and not inspected since
   repairs: Set<(Text, Text)> = Set(),  // who, and which bike
   passed: Set<Text> = Set(),
   good_parts: Int = 0,  // on bikes and in bins together
@@ -52,7 +53,12 @@ fn do_job(edit state: State, edit diary: Diary, edit tx: Tx, edit rng: random.Rn
 
       diary.good_parts += findings.count(found => found.condition == :good)
         - good_on(state, job.bike)
-      _ = work.record_inspection(edit state, edit tx, id, rng.below(5) > 0, findings)
+      frame_is_sound = rng.below(5) > 0
+      _ = work.record_inspection(edit state, edit tx, id, frame_is_sound, findings)
+      diary.insisted.swap_remove(job.bike)
+      if frame_is_sound and findings.all(found => found.condition == :good) {
+        diary.approved.swap_remove(job.bike)
+      }
     }
     :removal(_) => {
       _ = work.record_removal(edit state, edit tx, id, "bin")
@@ -124,9 +130,14 @@ fn coordinator_step(edit state: State, edit diary: Diary, edit tx: Tx, edit rng:
       expect diary.passed.swap_remove(bike) or move != :ride_out
     }
     2 | 3 => {
-      decision = Decision.all[rng.below(3)]
-      donors.decide(edit state, edit tx, bike, decision)
-      if decision == :donor { diary.approved.add(bike) } else { diary.approved.swap_remove(bike) }
+      (decision, even_if_whole) = (Decision.all[rng.below(3)], rng.below(3) == 0)
+      donors.decide(edit state, edit tx, bike, decision, even_if_whole)
+      if decision != :donor {
+        diary.approved.swap_remove(bike)
+        diary.insisted.swap_remove(bike)
+      } else if diary.approved.add(bike) and even_if_whole {
+        diary.insisted.add(bike)
+      }
     }
     else => for proposal in proposals.propose(state).proposals {
       donors.decide(edit state, edit tx, proposal.donor, :donor) catch _ {
@@ -213,7 +224,11 @@ fn expect_sound(state: State, diary: Diary) {
     is_finished = bike.stage == :in_repair and is_whole and not diary.approved.has(id)
     expect jobs.count(job => job.bike == id and job.task is :safety_check)
       == if is_finished { 1 } else { 0 }
-    expect not (bike.stage == :in_repair and is_whole and bike.decision == :donor)
+    expect (bike.decision == :donor) == diary.approved.has(id)
+    if bike.stage == :in_repair and is_whole and bike.decision == :donor {
+      expect diary.insisted.has(id)
+    }
+
     expect (bike.stage == :ready) == diary.passed.has(id)
     expect is_whole or bike.stage != :ready
   }

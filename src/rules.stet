@@ -118,9 +118,16 @@ pub fn stuck_bikes_hold_nobody_up(before: State, after: State) -> Bool {
 
 // ## Stripping
 
+// The one decision that anyone else can change is an approval, by finding the bike whole.
 pub fn coordinators_decide(before: State, after: State, user: Str) -> Bool {
-  before.role_of(user) == :coordinator or after.bikes.all_changes(before.bikes, (_, was, now) => {
-    (was?.decision else :undecided) == (now?.decision else :undecided)
+  before.role_of(user) == :coordinator or after.bikes.all_changes(before.bikes, (id, was, now) => {
+    (earlier, later) = (was?.decision else :undecided, now?.decision else :undecided)
+    earlier == later
+      or (earlier == :donor
+        and later == :undecided
+        and after.is_whole(id)
+        and before.jobs_on(id)
+          .any(((_, job)) => job.task is :inspection and job.holder == some(user)))
   })
 }
 

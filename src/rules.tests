@@ -140,6 +140,7 @@ test "only a coordinator decides that a bike is a donor" {
 fn gray_awaiting_inspection() -> State {
   var state = with_gray(:donor)
   state.set_stage("gray", :awaiting_inspection)
+  state.jobs.put("a", Job { bike: "gray", task: :inspection, skill: :inspection, holder: "ann" })
   state
 }
 
@@ -150,6 +151,22 @@ test "a donor that's found whole stops being one" {
   expect broken(before, "ann", state => state.set_stage("gray", :beyond_repair)) == ""
   before.set_condition("gray chain", :cracked)
   expect broken(before, "ann", state => state.set_stage("gray", :in_repair)) == ""
+}
+
+test "an inspector changes a decision only by making a whole donor undecided" {
+  rule = "only a coordinator decides that a bike is a donor"
+  (who, was, now) =
+    (each("ann", "bo"), each(Decision.donor, :keeper), each(Decision.undecided, :keeper))
+  (stage, condition) = (each(Stage.in_repair, :beyond_repair), each(Condition.good, :cracked))
+  var before = gray_awaiting_inspection()
+  decide_gray(edit before, was)
+  before.set_condition("gray chain", condition)
+  has_lapsed =
+    who == "ann" and (was, now, stage, condition) == (:donor, :undecided, :in_repair, :good)
+  expect broken(before, who, state => {
+    state.set_stage("gray", stage)
+    decide_gray(edit state, now)
+  }) == if was == now or has_lapsed { "" } else { rule }
 }
 
 test "no job takes a part off a bike that isn't a donor" {

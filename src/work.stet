@@ -47,6 +47,13 @@ pub fn record_inspection(
 
   state.forget_parts(earlier)
   state.set_stage(job.bike, if frame_is_sound { :in_repair } else { :beyond_repair })
+
+  // It was approved as something worse than it has turned out to be.
+  bike = state.bike(job.bike)
+  if bike.decision == :donor and state.is_whole(job.bike) {
+    state.bikes.put(job.bike, Bike { ..bike, decision: :undecided })
+  }
+
   planning.replan(edit state, edit tx)
   job.bike
 }

@@ -30,7 +30,8 @@ def claim_the_only_removal():
         call("POST", "/stock", chain("8" if at < needs - 1 else "9") | {"bin": "A1"}, 201)
     for _ in range(199):
         inspect_chains("missing")
-    call("PUT", f"/bikes/{inspect_chains('good')}/decision", {"decision": "donor"})
+    approval = {"decision": "donor", "even_if_whole": True}
+    call("PUT", f"/bikes/{inspect_chains('good')}/decision", approval)
 
     tasks = [job["task"] for job in call("GET", "/jobs")["jobs"]]
     assert (tasks.count("fitting"), tasks.count("removal")) == (needs - 1, 1)

@@ -22,8 +22,9 @@ def inspect(parts, condition):
 def take_the_rare_parts():
     common = [{"kind": kind, "sizes": {"size": "common"}} for kind in KINDS]
     rare = [{"kind": kind, "sizes": {"size": "rare"}} for kind in KINDS * 3]
+    approval = {"decision": "donor", "even_if_whole": True}
     for parts in [rare] + [common * 4] * 52:
-        call("PUT", f"/bikes/{inspect(parts, 'good')}/decision", {"decision": "donor"})
+        call("PUT", f"/bikes/{inspect(parts, 'good')}/decision", approval)
     ahead = [inspect(common * 3 + [part], "missing") for part in rare]
     behind = [inspect(common * 3 + [part], "missing") for part in (common * 3)[1:]]
 
