@@ -88,25 +88,7 @@ pub proof fn has_same_outcome(shop: Workshop, turns: [Text], fewer: [Text], dono
 
   if turns.last() is some(bike) {
     earlier = shop.finished_in_turn(turns[..turns.size - 1], donors)
-    is_no_harder(shop, earlier, fewer, shop.finished_in_turn(turns, donors), fewer)
     has_same_outcome(shop, turns[..turns.size - 1], fewer, donors)
-    is_no_harder(shop, earlier + [bike], donors, earlier + [bike], fewer)
-  }
-}
-
-// It's no harder to finish fewer bikes, or from more donors.
-pub proof fn is_no_harder(
-  shop: Workshop,
-  bikes: [Text],
-  donors: [Text],
-  more_bikes: [Text],
-  fewer_donors: [Text],
-) {
-  require every bike in bikes { more_bikes.has(bike) }
-  require every donor in fewer_donors { donors.has(donor) }
-  claim if shop.can_finish(more_bikes, fewer_donors) { shop.can_finish(bikes, donors) }
-
-  prove every chosen: List<Int?> {
-    if shop.finishes(chosen, more_bikes, fewer_donors) { shop.finishes(chosen, bikes, donors) }
+    prove if shop.can_finish(earlier + [bike], fewer) { shop.can_finish(earlier + [bike], donors) }
   }
 }

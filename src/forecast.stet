@@ -112,8 +112,6 @@ fn Search.give_up_bikes(edit self, shop: Workshop, by_wrecks: Choice) -> Choice 
   pool = shop.stuck.filter(bike => not by_wrecks.outcome.has(bike))
   var best = copy by_wrecks
   loop {
-    invariant best.is_allowed(shop)
-
     // First the bikes get turns that cost no other its parts, and then turns that may.
     count = best.outcome.size
     others_last = shop.queue.sorted_by(bike => not best.outcome.has(bike))
@@ -134,15 +132,11 @@ fn Search.try_one_at_a_time(edit self, shop: Workshop, pool: [Text], edit best: 
   claim best.is_allowed(shop)
 
   for bike in shop.queue {
-    invariant best.is_allowed(shop)
-
     if best.outcome.has(bike) or best.given_up.has(bike) { continue }
     @consider(shop, @donors_for(shop, (copy best.outcome) + [bike], best.given_up, pool), edit best)
   }
 
   for donor in reverse pool {
-    invariant best.is_allowed(shop)
-
     if best.outcome.has(donor) { continue }
     @consider(shop, (copy best.given_up) + [donor], edit best)
   }
@@ -193,8 +187,6 @@ fn Search.settle(edit self, shop: Workshop, bikes: [Text]) -> Choice {
 
   var given_up = copy bikes
   loop {
-    invariant every donor in given_up { bikes.has(donor) }
-
     outcome = @take_turns(shop, given_up)
     proof finishes_what_it_met(self, outcome, shop.wrecks + given_up)
     spec all_stripped = self

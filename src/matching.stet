@@ -114,10 +114,13 @@ fn share_out(
   // The group is the needs that no spare loose part's search came to.
   spec in_group =
     range_list(0, needs.size).map(at => served.has(at) and not from_bins.is_dead_end[at])
+
+  // Only its needs are met from donors.
   prove every need, choice in pairs.seeker_of {
     if choice is some(offer) and not offers[offer].is_loose { in_group[need] }
   }
 
+  // It has every loose part that fits one of them.
   prove every need in 0..needs.size {
     every at, offer in offers {
       if is_complete

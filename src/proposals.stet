@@ -107,12 +107,9 @@ proof fn has_the_forecast_outcome(shop: Workshop, made: Forecast, donors: [Text]
   claim shop.outcome(donors) == made.choice.outcome and are_worth_stripping(shop, donors)
 
   (given_up, outcome) = (made.choice.given_up, made.choice.outcome)
-  prove shop.finishes(made.part_for, outcome, donors)
-  prove every donor in given_up { donors.has(donor) }
-  prove every donor: Text {
-    if shop.takes_from(made.part_for, donor) { (shop.wrecks + given_up).has(donor) }
-  }
 
+  // The repairable donors are just the bikes that were given up, since each of those is needed.
+  prove every donor in given_up { donors.has(donor) }
   prove every donor in donors { shop.wrecks.has(donor) or given_up.has(donor) }
   finishing.has_same_outcome(shop, shop.queue, donors, shop.wrecks + given_up)
   prove every donor in donors {
