@@ -262,6 +262,20 @@ test "a wreck supplies a bike that has no shortage, to free its part for another
   })
 }
 
+test "a bike with no shortage isn't supplied if the donor's part fits the stuck one"
+    with scenarios {
+  with_server(() => {
+    (cora, ann, _) = crew()
+    for kind in ["chain", "saddle", "tire"] { _ = stocked(ann, kind) }
+    _ = inspected_bike(ann, "Blue", ["chain missing", "saddle missing", "tire missing"])
+    _ = inspected_bike(ann, "Red", ["chain missing", "fork missing"])
+    wreck = inspected_bike(ann, "Wreck", ["chain good", "fork good"], frame_is_sound: false)
+    expect advice(cora) == "Wreck for Red"
+    expect labels(cora.get("/proposals"), "proposals.0.supplies", "need.bike.label") == "Red, Red"
+    expect labels(decide(cora, wreck, "donor"), "jobs", "need.bike.label") == "Red, Red"
+  })
+}
+
 // Blue has no shortage, but Green is ahead of it, and would take its chain if there were a stem.
 fn one_that_would_take_anothers_chain(ann: TestClient) -> (Text, Text) {
   for kind in ["chain", "saddle", "tire"] { _ = stocked(ann, kind) }
