@@ -50,7 +50,7 @@
   stake, the bikes with no shortage get as many loose parts of that kind as swapping allows, and the
   stuck ones share what's left in turn. The same goes where one of their fittings would otherwise
   turn into a removal, while a stuck bike has a loose part of that kind.
-- The server plans once as it starts, so an upgrade may withdraw unclaimed jobs that broke rule 11.
+- The server plans once as it starts, so an upgrade may withdraw unclaimed jobs for rule 11's sake.
 - Sizes are compared as text, ignoring case and surrounding spaces, so "27.2" isn't "27.20".
 - A bike with an unsound frame gets no parts and no safety check.
 - A bike is proposed as a donor only if it's undecided, nobody is working on it, and it has an
@@ -65,7 +65,7 @@
 - Wrecks come first, even if they'd stall as many bikes as they'd finish, or more. Only then are
   repairable bikes given up to finish others, in turn. That includes a bike that would stall.
 - Repairable bikes are added to the proposals only while that makes the outcome larger, which may be
-  by stalling one bike to finish two. None is left whole if adding just that one would do so within
+  by stalling one bike to finish two. None is passed over if adding just that one would do so within
   the rules, unless it's in the outcome itself.
 - No stuck bike is left out of both the proposals and `would_finish` if the parts on hand, the
   wrecks and the proposed bikes could finish it together with all of the proposals' outcome.

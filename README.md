@@ -109,9 +109,6 @@ it's true there too, so for such data there's only the check at each change.
   That they said it passed is only tested. Its parts, its repairers and its checker then stay as
   they are until it rides out, unless it stops being ready.
 
-**Checked at every change, but not proved:** no bike without a shortage is left waiting for a removal
-while a stuck one is promised a loose part that fits.
-
 **Proved of reports,** in such a workshop: a part that's reported as removed, fitted or faulty is no
 longer on offer where it was.
 
@@ -133,11 +130,14 @@ together with those before them. That planning finishes just those is only teste
 - The search in src/forecast.stet never panics. That doesn't cover src/proposals.stet, which calls
   it, and nothing proves that it ends.
 
+**Checked at every change of promises or parts, but not proved:** a bike with no shortage never waits
+for an unclaimed removal while a stuck one has an unclaimed promise of a loose part that fits.
+
 **Only tested:**
 - That work gets done, since a server that released no jobs would keep all the rules above. A random
   workshop checks at each step that no useful part sits idle and that each finished bike gets its
-  check. A brute-force search checks that the matching meets as many needs as it can, and moves no
-  promise for nothing, except to get loose parts to the bikes that could roll.
+  check. A brute-force search checks that the matching meets as many needs as it can, and keeps each
+  promise that it can, unless that would cost a bike that could roll a loose part.
 - The other rules for proposals, and that any are made at all, against a plain model in made-up
   workshops of up to forty bikes. The model then approves them all, in a shuffled order. Both lists
   have to come exactly true, and each repairable donor has to get a removal for a bike with no
