@@ -209,13 +209,13 @@ pub spec fn can_meet(offers: [Offer], offer: Int, needs: [Need], need: Int) -> B
 }
 
 // Bikes that can be finished go first, so that a scarce part isn't spent on one that would still be
-// stuck. The others get what's left over.
+// stuck. The others get what's left over, in the same order.
 fn choose_needs(needs: [Need], take pairs: Pairing) -> List<Int> {
-  everyone = List.filled_by(needs.size, at => at)
-  for _, of_one_bike in everyone.group_by(at => needs[at].bike) { _ = pairs.add_all(of_one_bike) }
+  by_bike = List.filled_by(needs.size, at => at).group_by(at => needs[at].bike).values()
+  for of_one_bike in by_bike { _ = pairs.add_all(of_one_bike) }
 
   var served = List<Int>()
-  for need in everyone {
+  for need in by_bike.flat_map(of_one_bike => of_one_bike) {
     if pairs.add(need) { served.push(need) }
   }
 

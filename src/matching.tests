@@ -52,6 +52,13 @@ test "the stuck bike whose turn is last is the one that goes without" {
     == [true, true, false, false, false]
 }
 
+test "what's left goes to the earlier bike, however the needs are listed" {
+  (blue, red, green) = (need("blue", ""), need("red", ""), need("green", ""))
+  needs = [blue, need("green", "a"), blue, red, green, red]
+  expect assign(needs, [loose("a"), on_donor(""), on_donor("")])
+    == [some(0), none, some(1), none, some(2), none]
+}
+
 // Red's part fits only Blue, whose own part fits Green.
 test "a stuck bike may keep a loose part that would only help by a swap, but can't take one" {
   (blue, green, red) = (need("blue", "a"), need("green", "c"), need("red", "b"))
