@@ -1,12 +1,7 @@
 # Notes
 
 ## Open questions
-1. **Should a stuck bike give up a loose part that would only help by a swap?** Say that Green waits
-   for a removal, and Red's loose chain doesn't fit it, but would do for Blue, whose chain does.
-   Rule 11 doesn't cover that, so Red keeps its job. src/matching.tests has the example.
-2. **Should a repairable bike be given up for a mere trade, if other proposals gain?** Rule 10 only
-   counts the whole outcome, so it allows that. Such a donor isn't added for its own sake, but can
-   come along with a group of donors that together finish more. `would_stall` shows any such cost.
+None.
 
 ## Rules that must always hold
 1. A part is never promised to two bikes.
@@ -30,6 +25,16 @@
     need is promised, unclaimed, to a stuck bike.
 12. No whole bike is made a donor unless a coordinator says `even_if_whole`. A donor that a new
     inspection finds whole becomes undecided.
+13. The shopping list stays within its budget, and its bikes couldn't be added with fewer parts
+    bought.
+14. If the whole list is ordered and every wreck is approved, in any order, and nothing else changes,
+    the bikes in repair with no shortage, donors aside, are exactly the outcome of the wrecks alone
+    and those listed.
+15. While an order stands, its part goes to no other need, and its need gets no other part. So nobody
+    is sent to fit it before it arrives.
+
+Wherever parts are shared out, forecast or shopped for, an ordered need and the part that's kept for
+it count as being in a claimed job. That includes rules 3 and 11.
 
 ## Other rules
 - The "recorded fitting sizes" are the bike's. A part has to have every size that the inspection
@@ -50,11 +55,14 @@
   stake, the bikes with no shortage get as many loose parts of that kind as swapping allows, and the
   stuck ones share what's left in turn. The same goes where one of their fittings would otherwise
   turn into a removal, while a stuck bike has a loose part of that kind.
+- A stuck bike keeps a loose part that would only help a bike with no shortage by a swap, unless that
+  kind of part is being shared out again for rule 11. src/matching.tests has an example.
 - The server plans once as it starts, so an upgrade may withdraw unclaimed jobs for rule 11's sake.
 - Sizes are compared as text, ignoring case and surrounding spaces, so "27.2" isn't "27.20".
 - A bike with an unsound frame gets no parts and no safety check.
-- A bike is proposed as a donor only if it's undecided, nobody is working on it, and it has an
-  unsound frame or a shortage. One that could be repaired is proposed only to finish another bike.
+- A bike is proposed as a donor only if it's undecided, nobody is working on it, it has no order, and
+  it has an unsound frame or a shortage. One that could be repaired is proposed only to finish
+  another bike.
 - A *stuck* bike is one in repair that has a shortage. A *wreck* has an unsound frame, and may be
   proposed. The *parts on hand* are the good ones in the bins and on approved donors, less those in
   a claimed job. Bikes can be *finished together* if each of their needs that isn't in a claimed job
@@ -67,6 +75,8 @@
 - Repairable bikes are added to the proposals only while that makes the outcome larger, which may be
   by stalling one bike to finish two. None is passed over if adding just that one would do so within
   the rules, unless it's in the outcome itself.
+- A repairable donor that only trades one bike for another isn't added for its own sake, but can come
+  along with a group of donors that together finish more. `would_stall` shows any such cost.
 - No stuck bike is left out of both the proposals and `would_finish` if the parts on hand, the
   wrecks and the proposed bikes could finish it together with all of the proposals' outcome.
 - A proposal may supply a bike that has no shortage, to free its part for another.
@@ -88,4 +98,22 @@
 - Coordinators need skills to claim jobs, like anyone else. Losing a skill hands back the jobs that
   take it, and an outsider has none. The last coordinator can't step down.
 - The workshop holds 200 bikes, each with up to 4 parts of a kind and 6 sizes to a part. The bins
-  take 2,000 parts, though a removal is never refused for lack of room.
+  take 2,000 parts, kept ones included, though a removal or an arrival is never refused for lack of
+  room.
+- The shopping list starts from the outcome of the wrecks alone, and adds other bikes in repair,
+  donors aside, one at a time. A bike's cost is the price of the fewest of its needs that must be
+  bought, for it to be finished together with those already counted, from the parts on hand and the
+  wrecks. The cheapest comes next, with ties by fewest needs and then longest wait. Costs are then
+  worked out afresh, until no bike fits what's left of the budget.
+- A bike that must buy a kind with no price is left out of the list. `unpriced` has those kinds for
+  all the bikes that are left out, as they stand once the list is complete.
+- Removing the price of a kind that has none changes nothing, and gets 204.
+- Any need of a bike in repair, donors aside, may be ordered, listed or priced or not, unless it has
+  an order or a claimed job. It's then no shortage, and its unclaimed job is withdrawn. It still
+  counts as a need for its bike's turn.
+- A part that arrives is kept for its need if it fits. Otherwise it's ordinary stock, and the order
+  ends. An order also ends when its part is fitted, reported faulty or deleted from stock.
+- Deleting an order makes any kept part ordinary stock. It's refused while the fitting is claimed.
+- A bike with an order can't be made a donor, reinspected or scrapped. Any other refusal comes before
+  `has_orders`.
+- Ordering or receiving a part makes nobody a repairer.
