@@ -68,6 +68,7 @@ Anyone may join, but sees only `/me` until a coordinator lets them in. ★ is fo
 | `POST /jobs/:id/fitted` | | The last fitting releases the bike's safety check |
 | `POST /jobs/:id/faulty` | `condition` | The promised part is no use, so another is looked for |
 | `POST /jobs/:id/checked` | `passed`, `faults` | Each fault, if there are any, has a `part` id and a `condition` |
+| `PUT /prices/:kind` ★ | `price` | In whole cents, from 0 to 1,000,000. See also `GET /prices` and `DELETE /prices/:kind` ★ |
 
 - **Skills:** `inspection`, `wheels`, `brakes`, `drivetrain`, `steering`, `general` and
   `safety_check`. src/parts.stet lists the kinds of part, and the skill that each takes.

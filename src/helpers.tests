@@ -92,3 +92,7 @@ pub fn stocked(by: TestClient, words: Str) -> Text {
 pub fn decide(by: TestClient, bike: Str, decision: Str) -> Reply {
   by.put("/bikes/{bike}/decision", json.object().put("decision", decision).finish())
 }
+
+pub fn set_price(by: TestClient, kind: Str, cents: Int) -> Reply {
+  by.put("/prices/{kind}", json.object().put("price", cents).finish())
+}

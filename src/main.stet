@@ -16,6 +16,7 @@ import ./donors
 import ./jobs
 import ./people
 import ./planning
+import ./prices
 import ./stock
 import ./state { database }
 
@@ -29,6 +30,7 @@ fn add_routes(edit router: http.Router<Text>) {
     donors.add_routes(edit group)
     stock.add_routes(edit group)
     jobs.add_routes(edit group)
+    prices.add_routes(edit group)
   })
 
   router.health("/healthz", () => true)

@@ -94,6 +94,9 @@ fn set_up_crew(name: Str) -> Customer {
   _ = cora.post("/bikes/{spare}/scrap", "")
   _ = ann.delete("/stock/{stocked(ann, "fork")}")
   _ = stocked(ann, "saddle of={name}")
+  _ = helpers.set_price(cora, "chain", 800)
+  _ = helpers.set_price(cora, "fork", 3500)
+  _ = cora.delete("/prices/fork")
   _ = inspected_bike(ann, name, ["chain of={name} missing", "saddle of={name} cracked"])
   Customer {
     people: [cora, ann, bo, outsider],
@@ -102,6 +105,7 @@ fn set_up_crew(name: Str) -> Customer {
       (ann, "GET /people"),
       (ann, "GET /proposals"),
       (ann, "POST PUT /bikes/:id/*"),
+      (ann, "PUT DELETE /prices/:kind"),
     ],
   }
 }

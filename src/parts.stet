@@ -31,6 +31,9 @@ pub table Kind     | skill: Skill {
   seatpost         | :general
 }
 
+// What a new part costs, in cents.
+pub type Price = Int where 0 <= it <= 1_000_000
+
 pub type Condition = good | worn_out | seized | cracked | missing
 
 // What can turn out to be wrong with a part that was thought to be good.

@@ -2,7 +2,7 @@
 // response is sent.
 import server/saved_state { Tx }
 import server/store
-import ./parts { Condition, Skill, Spec }
+import ./parts { Condition, Price, Skill, Spec }
 import ./rules
 import ./validity
 
@@ -125,12 +125,13 @@ pub JobIndexes is store.Indexes<Text, Job> {
 
 pub type Jobs = store.Table<Text, Job, store.InMemory, JobIndexes>
 
-// Each table's key is an id. A person's is that of their account.
+// Each table's key is an id. A person's is that of their account, and a price's is its kind's name.
 pub type State {
   pub people: store.Table<Text, Person, store.InMemory, PersonIndexes> = store.Table(),
   pub bikes: store.Table<Text, Bike, store.InMemory, BikeIndexes> = store.Table(),
   pub parts: store.Table<Text, Part, store.InMemory, PartIndexes> = store.Table(),
   pub jobs: Jobs = store.Table(),
+  pub prices: store.Table<Text, Price> = store.Table(),
 }
 
 pub State is store.Tables
@@ -143,7 +144,8 @@ pub State is saved_state.Stored {
   // A change that breaks one of these saves nothing, whichever route makes it. Routes refuse such
   // requests first, so these are for the day that one has a bug.
   fn rules(before: State, after: State, edit tx: Tx) {
-    State { people: _, bikes: _, parts: _, jobs: _ } = after  // A new table has to be listed here.
+    // A new table has to be listed here.
+    State { people: _, bikes: _, parts: _, jobs: _, prices: _ } = after
     user = tx.user_id
 
     roles_are_given = tx.keeps_rule(
