@@ -55,7 +55,7 @@ Anyone may join, but sees only `/me` until a coordinator lets them in. ★ is fo
 | `GET /me`, `GET /people` ★ | | Roles and skills. For the next page, pass `next` as `?from=` |
 | `PUT /people/:id` ★ | `role`, `skills` | The role is `outsider`, `volunteer` or `coordinator` |
 | `POST /bikes` | `label` | Takes in a bike, and releases its inspection |
-| `GET /bikes` | | Closest to riding out first. `shortages` are the `needs` that have no part promised |
+| `GET /bikes` | | Closest to riding out first. `shortages` are the `needs` that have no part promised or ordered, and `on_order` counts the parts yet to arrive |
 | `GET /bikes/:id` | | Its parts and jobs, who repaired it, and who passed it |
 | `GET /proposals` ★ | | Bikes worth stripping, what each would supply, and the bikes that they `would_finish` or `would_stall` |
 | `PUT /bikes/:id/decision` ★ | `decision`, `even_if_whole` | `donor` approves stripping it, `keeper` stops it being proposed, and `undecided` is neither |
@@ -69,6 +69,7 @@ Anyone may join, but sees only `/me` until a coordinator lets them in. ★ is fo
 | `POST /jobs/:id/faulty` | `condition` | The promised part is no use, so another is looked for |
 | `POST /jobs/:id/checked` | `passed`, `faults` | Each fault, if there are any, has a `part` id and a `condition` |
 | `PUT /prices/:kind` ★ | `price` | In whole cents, from 0 to 1,000,000. See also `GET /prices` and `DELETE /prices/:kind` ★ |
+| `POST /orders` ★ | `need` | Orders a part for that need alone. See also `GET /orders` and `DELETE /orders/:id` ★ |
 
 - **Skills:** `inspection`, `wheels`, `brakes`, `drivetrain`, `steering`, `general` and
   `safety_check`. src/parts.stet lists the kinds of part, and the skill that each takes.

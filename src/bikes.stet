@@ -5,6 +5,7 @@ import server/http { Request, Response, SignedIn }
 import server/saved_state { Tx }
 import server/verbs { Verbs }
 import ./access
+import ./orders
 import ./planning
 import ./standing
 import ./state { Bike, Label, Stage, State }
@@ -103,6 +104,7 @@ pub fn move_bike(edit state: State, edit tx: Tx, id: Str, move: Move) {
     fail error.conflict("Someone is working on that bike.", "in_use")
   }
 
+  orders.check_has_none(state, id)
   state.set_stage(id, move.to)
   if move != :reinspect { state.forget_parts(state.parts_on(id)) }
   planning.replan(edit state, edit tx)

@@ -5,6 +5,7 @@ import server/http { Request, Response, SignedIn }
 import server/saved_state { Tx }
 import server/verbs { Verbs }
 import ./access
+import ./orders
 import ./planning
 import ./proposals
 import ./state { Bike, Decision, State }
@@ -90,6 +91,7 @@ pub fn decide(
     )
   }
 
+  if decision == :donor { orders.check_has_none(state, id) }
   state.bikes.put(id, Bike { ..bike, decision })
   planning.replan(edit state, edit tx)
 }

@@ -96,3 +96,25 @@ pub fn decide(by: TestClient, bike: Str, decision: Str) -> Reply {
 pub fn set_price(by: TestClient, kind: Str, cents: Int) -> Reply {
   by.put("/prices/{kind}", json.object().put("price", cents).finish())
 }
+
+// The id of the bike's first part of this kind.
+pub fn part_of(by: TestClient, bike: Str, kind: Str) -> Text {
+  shown = by.get("/bikes/{bike}")
+  for at in 0..shown.int_at("parts.size") {
+    if shown.text_at("parts.{at}.kind") == kind { return shown.text_at("parts.{at}.id") }
+  }
+
+  panic("the bike has a part of that kind")
+}
+
+pub fn order(by: TestClient, need: Str) -> Reply {
+  by.post("/orders", json.object().put("need", need).finish())
+}
+
+pub fn standing_of(by: TestClient, bike: Str) -> Text {
+  shown = by.get("/bikes/{bike}")
+  [needs, shortages, on_order, jobs] = ["needs", "shortages", "on_order", "jobs.size"].map(
+    field => shown.int_at(field)
+  ) else panic("there are four")
+  "needs {needs}, shortages {shortages}, on order {on_order}, jobs {jobs}"
+}

@@ -14,6 +14,7 @@ import ./accounts
 import ./bikes
 import ./donors
 import ./jobs
+import ./orders
 import ./people
 import ./planning
 import ./prices
@@ -31,6 +32,7 @@ fn add_routes(edit router: http.Router<Text>) {
     stock.add_routes(edit group)
     jobs.add_routes(edit group)
     prices.add_routes(edit group)
+    orders.add_routes(edit group)
   })
 
   router.health("/healthz", () => true)

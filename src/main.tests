@@ -98,6 +98,13 @@ fn set_up_crew(name: Str) -> Customer {
   _ = helpers.set_price(cora, "fork", 3500)
   _ = cora.delete("/prices/fork")
   _ = inspected_bike(ann, name, ["chain of={name} missing", "saddle of={name} cracked"])
+
+  pink = inspected_bike(ann, name, ["stem missing", "tire missing", "tube missing"])
+  ordered = ["stem", "tire", "tube"].map(kind => {
+    "/orders/{helpers.order(cora, helpers.part_of(ann, pink, kind)).text_at("id")}"
+  })
+
+  expect cora.delete(ordered[0]).status() == 204
   Customer {
     people: [cora, ann, bo, outsider],
     refused: [
@@ -106,6 +113,8 @@ fn set_up_crew(name: Str) -> Customer {
       (ann, "GET /proposals"),
       (ann, "POST PUT /bikes/:id/*"),
       (ann, "PUT DELETE /prices/:kind"),
+      (ann, "POST /orders"),
+      (ann, "DELETE /orders/:id"),
     ],
   }
 }

@@ -235,12 +235,13 @@ spec fn meets(job: Job, need_id: Str, source: (Text, Part)) -> Bool {
     and (job.task is :fitting(_)) == (source.1.place is :in_bin(_))
 }
 
-// These bikes' needs, in order, apart from those that someone is working on.
+// These bikes' needs, in order, apart from those that have a claimed job or an order.
 pub fn open_needs(state: State, bikes: [Text]) -> List<(Text, Part)> {
   claim if bikes.all_distinct(id => id) { state.has_parts(result) }
   claim every (id, need) in result {
     need.condition != :good
       and not state.is_claimed(id)
+      and not state.is_ordered(id)
       and any bike in bikes { state.is_on(id, bike) }
   }
 
@@ -254,7 +255,7 @@ pub fn open_needs(state: State, bikes: [Text]) -> List<(Text, Part)> {
     needs.append(state.needs_of(bike))
   }
 
-  needs.retain(((id, _)) => not state.is_in_hand(id))
+  needs.retain(((id, _)) => not state.is_spoken_for(id))
   needs
 }
 

@@ -190,6 +190,7 @@ fn may_propose(state: State, id: Str) -> Bool {
     and (bike.stage == :beyond_repair
       or (bike.stage == :in_repair and standing.is_stuck(state, id)))
     and not state.is_being_worked_on(id)
+    and not state.has_orders(id)
 }
 
 // The hardest to meet come first, so that an easy one doesn't take their only part.

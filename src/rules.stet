@@ -91,6 +91,7 @@ fn can_be_kept(state: State, promise: Promise?) -> Bool {
 pub fn stuck_bikes_hold_nobody_up(before: State, after: State) -> Bool {
   is_just_claiming = after.jobs.all_changes(before.jobs, (_, _, now) => now?.holder is not none)
     and after.parts.all_changes(before.parts, (_, _, _) => false)
+    and after.orders.all_changes(before.orders, (_, _, _) => false)
   if is_just_claiming { return true }
 
   var is_stuck = Map<Text, Bool>(), held = Set<Spec>(), removals = List<Promise>()

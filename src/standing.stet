@@ -1,9 +1,16 @@
 // How close each bike is to riding out.
 import ./state { Bike, Job, Part, State }
 
-// The needs that nothing in the bins or on an approved donor has been promised to.
+// The needs that have no order, and no promise of a part in the bins or on an approved donor.
 pub fn shortages(state: State, bike_id: Str) -> List<(Text, Part)> {
-  state.needs_of(bike_id).filter(((id, _)) => state.job_for(id) is none)
+  state.needs_of(bike_id)
+    .filter(((id, _)) => state.job_for(id) is none and state.order_for(id) is none)
+}
+
+// How many of the bike's ordered parts have yet to arrive.
+pub fn on_order(state: State, bike_id: Str) -> Int {
+  state.needs_of(bike_id)
+    .count(((id, _)) => state.order_for(id) is some(order) and order.part is none)
 }
 
 pub fn is_stuck(state: State, bike_id: Str) -> Bool { not shortages(state, bike_id).is_empty() }

@@ -125,6 +125,24 @@ pub JobIndexes is store.Indexes<Text, Job> {
 
 pub type Jobs = store.Table<Text, Job, store.InMemory, JobIndexes>
 
+// A part that's bought for `need`. Once it has arrived, `part` is its id in the bins.
+pub data Order { need: Text, part: Text? = none }
+
+pub spec fn Order.names(self, part_id: Str) -> Bool {
+  @need == part_id or (@part is some(kept) and kept == part_id)
+}
+
+pub data OrderIndexes {
+  part: store.Index<Text>,  // by both the need and the part that's kept for it
+}
+
+pub OrderIndexes is store.Indexes<Text, Order> {
+  fn add_keys(edit self, _id: Text, order: Order) {
+    @part.add(order.need)
+    if order.part is some(kept) { @part.add(kept) }
+  }
+}
+
 // Each table's key is an id. A person's is that of their account, and a price's is its kind's name.
 pub type State {
   pub people: store.Table<Text, Person, store.InMemory, PersonIndexes> = store.Table(),
@@ -132,6 +150,7 @@ pub type State {
   pub parts: store.Table<Text, Part, store.InMemory, PartIndexes> = store.Table(),
   pub jobs: Jobs = store.Table(),
   pub prices: store.Table<Text, Price> = store.Table(),
+  pub orders: store.Table<Text, Order, store.InMemory, OrderIndexes> = store.Table(),
 }
 
 pub State is store.Tables
@@ -145,7 +164,7 @@ pub State is saved_state.Stored {
   // requests first, so these are for the day that one has a bug.
   fn rules(before: State, after: State, edit tx: Tx) {
     // A new table has to be listed here.
-    State { people: _, bikes: _, parts: _, jobs: _, prices: _ } = after
+    State { people: _, bikes: _, parts: _, jobs: _, prices: _, orders: _ } = after
     user = tx.user_id
 
     roles_are_given = tx.keeps_rule(
@@ -346,6 +365,37 @@ pub spec fn State.is_claimed(self, part_id: Str) -> Bool {
   any id: Text {
     @jobs.row(id) is some(job) and job.holder is not none and job.names(part_id)
   }
+}
+
+// The orders that name this need or kept part. Unless a rule is broken, there's at most one.
+pub fn State.orders_naming(self, part_id: Str) -> List<(Text, Order)> {
+  claim every (id, order) in result { @orders.row(id) == order and order.names(part_id) }
+  claim every id: Text {
+    if @orders.row(id) is some(order) and order.names(part_id) { lists(result, id) }
+  }
+
+  @orders.all_with_key(it => it.part, part_id).to_list()
+}
+
+pub fn State.order_for(self, part_id: Str) -> Order? { @orders_naming(part_id).pop()?.1 }
+
+pub spec fn State.is_ordered(self, part_id: Str) -> Bool {
+  any id: Text { @orders.row(id) is some(order) and order.names(part_id) }
+}
+
+// Whether a claimed job or an order has this part or need, which then isn't shared out.
+pub fn State.is_spoken_for(self, part_id: Str) -> Bool {
+  claim result == (@is_claimed(part_id) or @is_ordered(part_id))
+
+  @is_in_hand(part_id) or not @orders_naming(part_id).is_empty()
+}
+
+pub fn State.has_orders(self, bike_id: Str) -> Bool {
+  claim result or every id: Text {
+    if @orders.row(id) is some(order) { not @is_on(order.need, bike_id) }
+  }
+
+  @parts_on(bike_id).any(((id, _)) => not @orders_naming(id).is_empty())
 }
 
 // Whether someone has the bike on a stand, or is removing a part for it.

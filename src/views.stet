@@ -4,7 +4,7 @@ import format { Flat }
 import json { Json }
 import ./parts { Condition, Kind, Skill }
 import ./standing
-import ./state { Bike, Decision, Job, Stage, State, Task }
+import ./state { Bike, Decision, Job, Order, Stage, State, Task }
 
 pub data BikeName is Json { id: Text, label: Text }
 
@@ -17,6 +17,7 @@ pub data BikeSummary is Json {
   decision: Decision,
   needs: Int,
   shortages: Int,
+  on_order: Int,
 }
 
 pub fn bike_summary(state: State, id: Str) -> BikeSummary {
@@ -28,6 +29,7 @@ pub fn bike_summary(state: State, id: Str) -> BikeSummary {
     decision: row.decision,
     needs: state.needs_of(id).size,
     shortages: standing.shortages(state, id).size,
+    on_order: standing.on_order(state, id),
   }
 }
 
@@ -106,4 +108,12 @@ table task_name(task: Task) -> Str {
   :removal(_)   => "removal"
   :fitting(_)   => "fitting"
   :safety_check => "safety_check"
+}
+
+// `part` is null until it arrives.
+pub data OrderView { id: Text, need: PartView, part: PartView? }
+pub OrderView is Json { writes_null = true }
+
+pub fn order(state: State, id: Str, row: Order) -> OrderView {
+  OrderView { id, need: part(state, row.need), part: row.part.map(kept => part(state, kept)) }
 }
