@@ -111,6 +111,15 @@ pub fn order(by: TestClient, need: Str) -> Reply {
   by.post("/orders", json.object().put("need", need).finish())
 }
 
+// Orders the bike's first part of this kind, and returns the order's path.
+pub fn order_on(by: TestClient, bike: Str, kind: Str) -> Text {
+  "/orders/{order(by, part_of(by, bike, kind)).text_at("id")}"
+}
+
+pub fn arrive(by: TestClient, order_path: Str, sizes: Str = `{}`) -> Reply {
+  by.post("{order_path}/arrived", "\{\"bin\":\"N1\",\"sizes\":{sizes}}")
+}
+
 pub fn standing_of(by: TestClient, bike: Str) -> Text {
   shown = by.get("/bikes/{bike}")
   [needs, shortages, on_order, jobs] = ["needs", "shortages", "on_order", "jobs.size"].map(

@@ -100,11 +100,9 @@ fn set_up_crew(name: Str) -> Customer {
   _ = inspected_bike(ann, name, ["chain of={name} missing", "saddle of={name} cracked"])
 
   pink = inspected_bike(ann, name, ["stem missing", "tire missing", "tube missing"])
-  ordered = ["stem", "tire", "tube"].map(kind => {
-    "/orders/{helpers.order(cora, helpers.part_of(ann, pink, kind)).text_at("id")}"
-  })
-
+  ordered = ["stem", "tire", "tube"].map(kind => helpers.order_on(cora, pink, kind))
   expect cora.delete(ordered[0]).status() == 204
+  expect helpers.arrive(ann, ordered[1]).status() == 200
   Customer {
     people: [cora, ann, bo, outsider],
     refused: [

@@ -1,18 +1,21 @@
-// Parts that are bought for one need. While its order stands, the need gets no other part.
+// Parts that are bought for one need. While its order stands, the need gets no other part, and the
+// part goes to no other need.
 import error
 import json { Json }
 import server/http { Request, Response, SignedIn }
 import server/saved_state { Tx }
 import server/verbs { Verbs }
 import ./access
+import ./parts { TypedSizes }
 import ./planning
-import ./state { Order, State }
+import ./state { Label, Order, Part, State }
 import ./validity
 import ./views { OrderView }
 
 pub fn add_routes(edit router: http.Router<Text>) {
   router.write("POST /orders", add)
   router.read("GET /orders", list)
+  router.write("POST /orders/:id/arrived", arrived)
   router.write("DELETE /orders/:id", delete)
 }
 
@@ -55,6 +58,39 @@ fn list(caller: SignedIn<Text>, request: Request) -> OrderList {
   })
 }
 
+data Arrival is Json { bin: Label, sizes: TypedSizes }
+
+fn arrived(caller: SignedIn<Text>, request: Request, id: Str, report: Arrival) -> Response {
+  access.write_as_volunteer(request, caller, (state, tx) => {
+    part_id = receive(edit state, edit tx, id, report.sizes, report.bin)
+    http.json_of(200, views.part(state, part_id))
+  })
+}
+
+// Puts the part in a bin, however full they are, and returns its id. One that doesn't fit is
+// ordinary stock.
+pub fn receive(edit state: State, edit tx: Tx, id: Str, sizes: TypedSizes, bin: Label) -> Text {
+  claim if succeeds and validity.is_valid(old state) { validity.is_valid(state) }
+
+  order = error.found(state.orders.get(id))
+  if order.part is not none {
+    fail error.conflict("That part has already arrived.", "already_arrived")
+  }
+
+  wanted = state.part(order.need).spec
+  measured = parts.read_spec(wanted.kind, sizes)
+  part_id = tx.new_id()
+  state.parts.insert(part_id, Part { spec: measured, condition: :good, place: :in_bin(bin) })
+  if parts.fits(measured, wanted) {
+    state.orders.put(id, Order { ..order, part: part_id })
+  } else {
+    state.orders.remove(id)
+  }
+
+  planning.replan(edit state, edit tx)
+  part_id
+}
+
 fn delete(caller: SignedIn<Text>, request: Request, id: Str) -> Response {
   access.write_as_coordinator(request, caller, (state, tx) => {
     cancel(edit state, edit tx, id)
@@ -62,10 +98,15 @@ fn delete(caller: SignedIn<Text>, request: Request, id: Str) -> Response {
   })
 }
 
+// Any part that was kept becomes ordinary stock.
 pub fn cancel(edit state: State, edit tx: Tx, id: Str) {
   claim if succeeds and validity.is_valid(old state) { validity.is_valid(state) }
 
-  _ = error.found(state.orders.get(id))
+  order = error.found(state.orders.get(id))
+  if state.is_in_hand(order.need) {
+    fail error.conflict("Someone is fitting that part.", "in_use")
+  }
+
   state.orders.remove(id)
   planning.replan(edit state, edit tx)
 }

@@ -1,6 +1,8 @@
 import server/scenarios
+import ./state { Bike }
 import ./helpers {
-  claim_on, crew, decide, inspected_bike, job_on, order, part_of, standing_of, stocked, with_server,
+  arrive, claim_on, crew, decide, inspected_bike, job_on, order, order_on, part_of, standing_of,
+  stocked, with_server,
 }
 
 test "an ordered need is no shortage, and gives up its unclaimed job" with scenarios {
@@ -125,4 +127,114 @@ test "an order leaves its bike's turn as it was" with scenarios {
     expect standing_of(ann, blue) == "needs 1, shortages 0, on order 0, jobs 1"
     expect standing_of(ann, red) == "needs 2, shortages 1, on order 1, jobs 0"
   })
+}
+
+test "a part is kept if it fits when it arrives, and is ordinary stock if not" with scenarios {
+  with_server(() => {
+    (cora, ann, _) = crew()
+    red = inspected_bike(ann, "Red", ["seatpost diameter=27.2 missing"])
+    blue = inspected_bike(ann, "Blue", ["seatpost diameter=26.8 missing"])
+    first = order_on(cora, red, "seatpost")
+    expect arrive(ann, first, `{"diameter":" "}`).status() == 400
+    thin = arrive(ann, first, `{"diameter":"26.8"}`)
+    expect thin.status() == 200 and thin.text_at("bin") == "N1"
+    expect ann.get("/bikes/{blue}").text_at("jobs.0.part.id") == thin.text_at("id")
+    expect standing_of(ann, red) == "needs 1, shortages 1, on order 0, jobs 0"
+    expect ann.get("/orders").int_at("orders.size") == 0
+    expect arrive(ann, first, `{"diameter":"26.8"}`).status() == 404
+
+    (second, sizes) = (order_on(cora, red, "seatpost"), `{"Diameter":"27.2","length":"350"}`)
+    right = arrive(ann, second, sizes)
+    expect ann.get("/bikes/{red}").text_at("jobs.0.part.id") == right.text_at("id")
+    expect ann.get("/orders").json_at("orders.0.part") == right.body
+    again = arrive(ann, second, sizes)
+    expect again.status() == 409 and again.text_at("error") == "already_arrived"
+    expect ann.get("/stock").int_at("parts.size") == 2
+
+    _ = ann.post("{claim_on(ann, red)}/faulty", `{"condition":"cracked"}`)
+    expect ann.get("/orders").int_at("orders.size") == 0
+    expect standing_of(ann, red) == "needs 1, shortages 1, on order 0, jobs 0"
+  })
+}
+
+test "an order stands until its part is fitted, and makes nobody a repairer" with scenarios {
+  with_server(() => {
+    (cora, ann, bo) = crew()
+    _ = stocked(ann, "chain")
+    red = inspected_bike(ann, "Red", ["chain missing"])
+    blue = inspected_bike(ann, "Blue", ["chain missing"])
+    (reds, blues) = (part_of(ann, red, "chain"), part_of(ann, blue, "chain"))
+    ordered = order_on(cora, red, "chain")
+    expect order(cora, reds).text_at("error") == "in_use"
+    fitting = claim_on(bo, blue)
+    expect order(cora, blues).text_at("error") == "in_use"
+    _ = bo.post("{fitting}/fitted", "")
+    expect order(cora, blues).text_at("error") == "not_needed"
+
+    _ = stocked(ann, "chain")
+    expect standing_of(ann, red) == "needs 1, shortages 0, on order 1, jobs 0"
+    bought = arrive(ann, ordered).text_at("id")
+    expect ann.get("/bikes/{red}").text_at("jobs.0.part.id") == bought
+    kept_fitting = claim_on(bo, red)
+    refused = cora.delete(ordered)
+    expect refused.status() == 409 and refused.text_at("error") == "in_use"
+
+    expect bo.post("{kept_fitting}/fitted", "").json_at("repaired_by") == `["bo"]`
+    expect ann.get("/orders").int_at("orders.size") == 0
+    expect cora.delete(ordered).status() == 404
+    expect ann.post("{job_on(ann, red)}/claim", "").text_at("task") == "safety_check"
+  })
+}
+
+test "a kept part isn't swapped to save a removal, and deleting it ends its order" with scenarios {
+  is_deleted = each(false, true)
+  with_server(() => {
+    (cora, ann, _) = crew()
+    blue = inspected_bike(ann, "Blue", ["chain missing"])
+    eight = arrive(ann, order_on(cora, blue, "chain"), `{"speeds":"8"}`).text_at("id")
+    fitting = job_on(ann, blue)
+    nine = stocked(ann, "chain speeds=9")
+    red = inspected_bike(ann, "Red", ["chain speeds=8 missing"])
+    wreck = inspected_bike(ann, "Wreck", ["chain speeds=8 good"], frame_is_sound: false)
+    expect cora.get("/proposals").text_at("would_finish.0.id") == red
+    expect decide(cora, wreck, "donor").text_at("jobs.0.need.bike.id") == red
+    expect job_on(ann, blue) == fitting
+
+    if is_deleted { expect ann.delete("/stock/{eight}").status() == 204 }
+    _ = claim_on(ann, wreck)
+    expect ann.get("/orders").int_at("orders.size") == if is_deleted { 0 } else { 1 }
+    expect ann.get("/bikes/{blue}").text_at("jobs.0.part.id")
+      == if is_deleted { nine } else { eight }
+  })
+}
+
+test "a stuck bike keeps its ordered part from one that could roll" with scenarios {
+  with_server(() => {
+    (cora, ann, _) = crew()
+    blue = inspected_bike(ann, "Blue", ["chain missing", "fork missing"])
+    ordered = order_on(cora, blue, "chain")
+    chain = arrive(ann, ordered).text_at("id")
+    red = inspected_bike(ann, "Red", ["chain missing"])
+    wreck = inspected_bike(ann, "Wreck", ["chain good"], frame_is_sound: false)
+    expect decide(cora, wreck, "donor").text_at("jobs.0.need.bike.id") == red
+    expect ann.get("/bikes/{blue}").text_at("jobs.0.part.id") == chain
+
+    _ = cora.delete(ordered)
+    expect ann.get("/bikes/{red}").text_at("jobs.0.part.id") == chain
+  })
+}
+
+test "a part can arrive when the bins are full" {
+  var state = State {}, tx = saved_state.fake_tx("ann", Moment.epoch())
+  chain = parts.Spec { kind: :chain, sizes: [] }
+  for i in 0..2_000 {
+    state.parts.insert("{i}", Part { spec: chain, condition: :good, place: :in_bin("A1") })
+  }
+
+  state.bikes.insert("red", Bike { label: "Red", stage: :in_repair })
+  state.parts.insert("need", Part { spec: chain, condition: :missing, place: :on_bike("red") })
+  id = place(edit state, edit tx, "need")
+  bought = receive(edit state, edit tx, id, Map(), "N1")
+  expect state.loose_parts().size == 2_001
+  expect state.job_for("need")?.1.task.promise()?.part == bought
 }

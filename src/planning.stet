@@ -1,7 +1,7 @@
 // Keeps the queue in step with the bikes and the bins. This is the only module that releases jobs.
 import server/saved_state { Tx }
 import ./matching { Need, Offer }
-import ./state { Job, Jobs, lists, Part, Promise, State }
+import ./state { Job, Jobs, lists, Order, Part, Promise, State }
 import ./validity
 
 // Works out which jobs there should be, releases the new ones and withdraws the rest. A job that
@@ -26,7 +26,11 @@ pub fn replan(edit state: State, edit tx: Tx) {
 
   repairs = repair_jobs(state)
   spec planned = repairs
-  set_unclaimed_jobs(edit state.jobs, edit tx, whole_bike_jobs(state) + repairs)
+  set_unclaimed_jobs(
+    edit state.jobs,
+    edit tx,
+    whole_bike_jobs(state) + kept_fittings(state) + repairs,
+  )
   prove if validity.can_be_planned(old state) { validity.has_sound_jobs(state) }
   prove every group: List<Text> {
     if use_up_the_bins(old state, planned, group) { validity.has_used_up_the_bins(state, group) }
@@ -150,6 +154,20 @@ fn whole_bike_jobs(state: State) -> List<Job> {
   jobs
 }
 
+// A part that arrived for an order goes straight to its need.
+fn kept_fittings(state: State) -> List<Job> {
+  claim every job in result { job.holder is none }
+
+  var jobs = List<Job>()
+  for Order { need, part } in state.orders.all().values() {
+    kept = part else continue
+    if state.is_in_hand(need) { continue }
+    jobs.push(job_to_keep(Promise { need, part: kept }, state.part(kept), state.bike_needing(need)))
+  }
+
+  jobs
+}
+
 fn repair_jobs(state: State) -> List<Job> {
   claim every job in result { job.holder is none and job.task.promise() is not none }
   claim if validity.can_be_planned(state) {
@@ -259,12 +277,18 @@ pub fn open_needs(state: State, bikes: [Text]) -> List<(Text, Part)> {
   needs
 }
 
-// The good parts in the bins and on approved donors, apart from those that someone is working with.
+// The good parts in the bins and on approved donors, apart from those that a claimed job or an
+// order has.
 pub fn available_parts(state: State) -> List<(Text, Part)> {
   claim state.has_parts(result)
-  claim every (id, part) in result { not state.is_claimed(id) and may_take(state, part) }
+  claim every (id, part) in result {
+    not state.is_claimed(id) and not state.is_ordered(id) and may_take(state, part)
+  }
+
   claim every id: Text {
-    if state.is_loose(id) and not state.is_claimed(id) { lists(result, id) }
+    if state.is_loose(id) and not state.is_claimed(id) and not state.is_ordered(id) {
+      lists(result, id)
+    }
   }
 
   var supply = state.loose_parts()
@@ -279,7 +303,7 @@ pub fn available_parts(state: State) -> List<(Text, Part)> {
     if bike.gives_parts() { supply.append(state.good_parts_of(id)) }
   }
 
-  supply.retain(((id, _)) => not state.is_in_hand(id))
+  supply.retain(((id, _)) => not state.is_spoken_for(id))
   supply
 }
 

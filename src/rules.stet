@@ -87,7 +87,7 @@ fn can_be_kept(state: State, promise: Promise?) -> Bool {
 
 // A bike with no shortage doesn't wait for a removal while a stuck one is promised a loose part
 // that would do. One promise can change whether a bike is stuck, so this looks at all the unclaimed
-// ones.
+// ones. A part that's kept for an order doesn't count.
 pub fn stuck_bikes_hold_nobody_up(before: State, after: State) -> Bool {
   is_just_claiming = after.jobs.all_changes(before.jobs, (_, _, now) => now?.holder is not none)
     and after.parts.all_changes(before.parts, (_, _, _) => false)
@@ -99,6 +99,7 @@ pub fn stuck_bikes_hold_nobody_up(before: State, after: State) -> Bool {
     if job.holder is not none { continue }
     if job.task is :removal(promise) { removals.push(promise) }
     if job.task is :fitting(promise)
+        and after.order_for(promise.part) is none
         and is_stuck.get_or_insert_by(job.bike, () => standing.is_stuck(after, job.bike))
         and after.parts.get(promise.part) is some(part) {
       held.add(part.spec)
@@ -178,7 +179,8 @@ pub fn bins_come_first(before: State, after: State) -> Bool {
 }
 
 // Whether a loose part fits the need, and is spare or could be freed by swapping unclaimed
-// promises. This doesn't use planning's search, so that it would notice a mistake there.
+// promises. One that's kept for an order can't be. This doesn't use planning's search, so that it
+// would notice a mistake there.
 fn bins_would_do(state: State, need_id: Str) -> Bool {
   claim if validity.has_sound_jobs(state) and validity.is_beyond_the_bins(state, need_id) {
     not result
@@ -196,6 +198,7 @@ fn bins_would_do(state: State, need_id: Str) -> Bool {
 
       if is_tried[at] or not parts.fits(part.spec, need.spec) { continue }
       is_tried[at] = true
+      if state.order_for(id) is not none { continue }
       prove every group: List<Text> {
         if group.has(next) and not state.is_claimed(id) { validity.is_loose_for(state, id, group) }
       }

@@ -468,3 +468,18 @@ pub fn State.forget_parts(edit self, rows: [(Text, Part)]) {
 
   for (id, _) in rows { @parts.remove(id) }
 }
+
+// For a loose part that's used up or gone. Any order that it was kept for ends.
+pub fn State.remove_loose_part(edit self, part_id: Str) {
+  claim every id: Text {
+    @orders.row(id)
+      == if (old @orders).row(id) is some(order) and order.names(part_id) {
+        none
+      } else {
+        (old @orders).row(id)
+      }
+  }
+
+  for (id, _) in @orders_naming(part_id) { @orders.remove(id) }
+  @parts.remove(part_id)
+}

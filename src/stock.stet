@@ -67,6 +67,6 @@ pub fn discard(edit state: State, edit tx: Tx, id: Str) {
     fail error.conflict("Someone is fitting that part.", "in_use")
   }
 
-  state.parts.remove(id)
+  state.remove_loose_part(id)
   planning.replan(edit state, edit tx)
 }

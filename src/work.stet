@@ -92,7 +92,7 @@ pub fn record_fitting(edit state: State, edit tx: Tx, job_id: Str) -> Text {
   job = queue.finish(edit state, tx, job_id)
   :fitting(promise) = job.task else fail wrong_task()
 
-  state.parts.remove(promise.part)
+  state.remove_loose_part(promise.part)
   state.set_condition(promise.need, :good)
   planning.replan(edit state, edit tx)
   job.bike
@@ -109,7 +109,7 @@ pub fn record_fault(edit state: State, edit tx: Tx, job_id: Str, fault: Fault) -
   job = queue.finish(edit state, tx, job_id)
   match job.task {
     :removal(promise) => state.set_condition(promise.part, fault.condition)
-    :fitting(promise) => state.parts.remove(promise.part)
+    :fitting(promise) => state.remove_loose_part(promise.part)
     :inspection | :safety_check => fail wrong_task()
   }
 
