@@ -49,6 +49,56 @@ test "an approval that races with a bike's last fitting never strips it" with sc
   })
 }
 
+test "an order may race with a claim and an approval, and the need keeps one source"
+    with scenarios {
+  with_server(() => {
+    (cora, ann, _) = crew()
+    _ = stocked(ann, "chain")
+    red = inspected_bike(ann, "Red", ["chain missing"])
+    (need, fitting) = (helpers.part_of(ann, red, "chain"), job_on(ann, red))
+    statuses = simulate(only: [], () => tasks.map_index(3, i => match i {
+      0 => helpers.order(cora, need).status()
+      1 => ann.post("{fitting}/claim", "").status()
+      else => decide(cora, red, "donor").status()
+    }))
+
+    expect [[201, 404, 409], [409, 200, 409], [409, 404, 200]].any(one_wins => statuses == one_wins)
+    expect ann.get("/orders").int_at("orders.size") == statuses.count(status => status == 201)
+    expect ann.get("/jobs?all=true").int_at("jobs.size") == if statuses[1] == 200 { 1 } else { 0 }
+  })
+}
+
+test "two reports of one arrival add one part" with scenarios {
+  with_server(() => {
+    (cora, ann, bo) = crew()
+    ordered = helpers.order_on(cora, inspected_bike(ann, "Red", ["chain missing"]), "chain")
+    statuses = simulate(only: [], () => tasks.map_index(2, i => {
+      helpers.arrive(if i == 0 { ann } else { bo }, ordered).status()
+    }))
+
+    expect statuses.sorted() == [200, 409]
+    expect ann.get("/stock").int_at("parts.size") == 1
+  })
+}
+
+test "whatever fails during an arrival, the part is neither lost nor doubled" with scenarios {
+  with_server(() => {
+    (cora, ann, _) = crew()
+    red = inspected_bike(ann, "Red", ["chain missing"])
+    ordered = helpers.order_on(cora, red, "chain")
+    reporter = ann.with_header("idempotency-key", "k")
+    reply = simulate(() => helpers.arrive(reporter, ordered))
+
+    in_bins = ann.get("/stock").int_at("parts.size")
+    if reply.end is :status(200) { expect in_bins == 1 }
+    expect ann.get("/bikes/{red}").int_at("on_order") == 1 - in_bins
+
+    expect helpers.arrive(reporter, ordered).status() == 200
+    expect ann.get("/stock").int_at("parts.size") == 1
+    expect helpers.standing_of(ann, red) == "needs 1, shortages 0, on order 0, jobs 1"
+  })
+}
+
 fn report_removal(by: TestClient, job: Str) -> Reply {
   by.with_header("idempotency-key", "k").post("{job}/removed", `{"bin":"B2"}`)
 }

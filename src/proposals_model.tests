@@ -1,8 +1,9 @@
 // Judges proposals by the rules in NOTES.md. It reads the tables for itself and has its own slow
 // matching, so that it shares no mistake with the code.
 import random
-import server/saved_state
+import server/saved_state { Tx }
 import ./donors { decide }
+import ./orders
 import ./parts { Kind, Measure, Spec }
 import ./planning
 import ./proposals { Advice, Proposal }
@@ -12,7 +13,7 @@ import ./state { Bike, Decision, Job, Part, State }
 type Workshop {
   in_repair: List<Text> = [],            // by fewest needs, and then longest wait
   stuck: List<Text> = [],                // in the same order
-  needs: Map<Text, List<Spec>> = Map(),  // each bike's, apart from those in a claimed job
+  needs: Map<Text, List<Spec>> = Map(),  // each bike's, apart from those claimed or ordered
   good: Map<Text, List<Spec>> = Map(),   // each bike's
   on_hand: List<Spec> = [],
   wrecks: List<Text> = [],
@@ -29,6 +30,13 @@ fn Workshop.new(state: State) -> Workshop {
     if job.holder is none { continue }
     claimed.extend([promise.need, promise.part])
     busy.extend([job.bike, needy])
+  }
+
+  for order in state.orders.all().values() {
+    met.add(order.need)
+    claimed.add(order.need)
+    if order.part is some(kept) { claimed.add(kept) }
+    busy.add(state.bike_needing(order.need))
   }
 
   var ranks = List<(Int, Text, Bool)>(), supply = state.loose_parts()
@@ -77,6 +85,10 @@ fn Workshop.outcome(self, donors: [Text]) -> List<Text> {
   }
 
   finished
+}
+
+fn is_ordered(state: State, need: Str) -> Bool {
+  state.orders.all().values().any(order => order.need == need)
 }
 
 fn would_do(part: Spec, need: Spec) -> Bool {
@@ -221,7 +233,7 @@ fn expect_sound_supplies(state: State, shop: Workshop, proposed: [Proposal], fin
   for bike in shop.stuck {
     if finished.has(bike) or donors.has(bike) { continue }
     for (id, need) in state.needs_of(bike) {
-      if named.has(id) or state.job_for(id) is not none { continue }
+      if named.has(id) or state.job_for(id) is not none or is_ordered(state, id) { continue }
       expect not left.any(((_, part)) => would_do(part.spec, need.spec))
     }
   }
@@ -229,7 +241,9 @@ fn expect_sound_supplies(state: State, shop: Workshop, proposed: [Proposal], fin
   // The parts on hand can do all that the supplies leave, and as much as they ever could.
   rest = finished
     .flat_map(id => state.needs_of(id))
-    .filter(((id, _)) => not state.is_in_hand(id) and not named.has(id))
+    .filter(
+      ((id, _)) => not state.is_in_hand(id) and not is_ordered(state, id) and not named.has(id)
+    )
     .map(((_, need)) => need.spec)
   expect most_met(rest, shop.on_hand) == rest.size
   expect most_met(specs_of(shop.needs, finished), shop.on_hand) == rest.size
@@ -255,7 +269,20 @@ fn expect_steady(state: State) {
   expect again.jobs.all().to_list() == state.jobs.all().to_list()
 }
 
-// It has wrecks, keepers, approved donors, loose parts and claimed jobs.
+// About half of them arrive, and not all of those fit.
+fn order_some_parts(edit state: State, edit tx: Tx, edit rng: random.Rng) {
+  for (need, _) in planning.open_needs(state, planning.bikes_to_repair(state)) {
+    if rng.below(8) > 0 { continue }
+    id = orders.place(edit state, edit tx, need)
+    sizes =
+      Map.of(any_spec(edit rng, 1, true).sizes, size => (size.name, parts.SizeText(size.value)))
+    if rng.below(2) == 0 { _ = orders.receive(edit state, edit tx, id, sizes, "bin") }
+  }
+
+  expect_steady(state)
+}
+
+// It has wrecks, keepers, approved donors, loose parts, orders and claimed jobs.
 fn any_workshop(edit rng: random.Rng, bike_count: Int) -> State {
   var state = State {}, tx = saved_state.fake_tx("ann", Moment.epoch())
   kinds = rng.between(2, 8)
@@ -284,6 +311,7 @@ fn any_workshop(edit rng: random.Rng, bike_count: Int) -> State {
 
   planning.replan(edit state, edit tx)
   expect_steady(state)
+  if rng.below(2) == 0 { order_some_parts(edit state, edit tx, edit rng) }
   for id, job in state.jobs.all().to_map() {
     if rng.below(6) == 0 { state.jobs.put(id, Job { ..job, holder: "ann" }) }
   }

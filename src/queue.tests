@@ -3,11 +3,12 @@
 import random
 import ./bikes { Move }
 import ./donors
+import ./orders
 import ./parts { Condition, Fault, Kind, Measure, Skill, Spec }
 import ./people
 import ./proposals
 import ./proposals_model
-import ./state { Decision, Part, Person }
+import ./state { Decision, Job, Order, Part, Person }
 import ./stock
 import ./work { FaultyPart, Finding }
 
@@ -18,6 +19,7 @@ type Diary {
   insisted: Set<Text> = Set(),         // approved with `even_if_whole`, and not inspected since
   repairs: Set<(Text, Text)> = Set(),  // who, and which bike
   passed: Set<Text> = Set(),
+  orders: Map<Text, Order> = Map(),
   good_parts: Int = 0,  // on bikes and in bins together
 }
 
@@ -31,12 +33,21 @@ fn any_spec(edit rng: random.Rng) -> Spec {
   Spec { kind: [Kind.chain, Kind.saddle][rng.below(2)], sizes }
 }
 
+fn Diary.has_order_naming(self, id: Str) -> Bool {
+  @orders.any((_, order) => order.need == id or order.part == some(id))
+}
+
+fn Diary.end_order_of(edit self, part_id: Str) {
+  @orders.retain((_, order) => order.part != some(part_id))
+}
+
 fn good_on(state: State, bike: Str) -> Int {
   state.parts.all().values().count(part => part.place == :on_bike(bike) and part.condition == :good)
 }
 
 fn do_job(edit state: State, edit diary: Diary, edit tx: Tx, edit rng: random.Rng, id: Str) {
   job = state.jobs.get(id) else panic("it was just chosen")
+  if job.task is :fitting(promise) { diary.end_order_of(promise.part) }
   if job.task is (:removal(_) | :fitting(_)) and rng.below(5) == 0 {
     _ = work.record_fault(edit state, edit tx, id, Fault.all[rng.below(3)])
     diary.good_parts -= 1
@@ -79,7 +90,7 @@ fn do_job(edit state: State, edit diary: Diary, edit tx: Tx, edit rng: random.Rn
 }
 
 fn volunteer_step(edit state: State, edit diary: Diary, edit tx: Tx, edit rng: random.Rng) {
-  match rng.below(12) {
+  match rng.below(13) {
     0 => _ = bikes.take_in(edit state, edit tx, "bike")
     1 => {
       _ = stock.shelve(edit state, edit tx, any_spec(edit rng), "bin")
@@ -87,8 +98,24 @@ fn volunteer_step(edit state: State, edit diary: Diary, edit tx: Tx, edit rng: r
     }
     2 => {
       ids = state.parts.all().keys()
-      stock.discard(edit state, edit tx, rng.choice(ids) else return)
+      id = rng.choice(ids) else return
+      stock.discard(edit state, edit tx, id)
+      diary.end_order_of(id)
       diary.good_parts -= 1
+    }
+    3 => {
+      ids = diary.orders.keys()
+      id = rng.choice(ids) else return
+      order = copy diary.orders.get(id) else panic("it was just chosen")
+      sizes = Map.of(any_spec(edit rng).sizes, size => (size.name, parts.SizeText(size.value)))
+      part = orders.receive(edit state, edit tx, id, sizes, "bin")
+      expect order.part is none
+      diary.good_parts += 1
+      if would_do(state.part(part), state.part(order.need)) {
+        diary.orders[id] = Order { ..order, part }
+      } else {
+        diary.orders.swap_remove(id)
+      }
     }
     else => {
       jobs = state.jobs.all().to_list()
@@ -108,7 +135,7 @@ fn volunteer_step(edit state: State, edit diary: Diary, edit tx: Tx, edit rng: r
 fn coordinator_step(edit state: State, edit diary: Diary, edit tx: Tx, edit rng: random.Rng) {
   ids = state.bikes.all().keys()
   bike = rng.choice(ids) else return
-  match rng.below(6) {
+  match rng.below(9) {
     0 => {
       skills = if rng.below(4) == 0 {
         [Skill.inspection, Skill.general]
@@ -139,6 +166,17 @@ fn coordinator_step(edit state: State, edit diary: Diary, edit tx: Tx, edit rng:
         diary.insisted.add(bike)
       }
     }
+    6 | 7 => {
+      needs = state.parts.all().to_list().filter(((_, part)) => part.condition != :good)
+      (need, _) = rng.choice(needs) else return
+      diary.orders[orders.place(edit state, edit tx, need)] = Order { need }
+    }
+    8 => {
+      standing = diary.orders.keys()
+      id = rng.choice(standing) else return
+      orders.cancel(edit state, edit tx, id)
+      diary.orders.swap_remove(id)
+    }
     else => for proposal in proposals.propose(state).proposals {
       donors.decide(edit state, edit tx, proposal.donor, :donor) catch _ {
         panic("a proposal can be approved")
@@ -156,6 +194,19 @@ fn would_do(part: Part, need: Part) -> Bool {
     and need.spec.sizes.all(size => measured.get(size.name) == some(size.value))
 }
 
+// An ordered need has just the fitting of its own part, and no job at all before that arrives.
+fn expect_sound_orders(state: State, diary: Diary, jobs: [Job]) {
+  expect state.orders.all().to_map() == diary.orders
+  promises = jobs.filter_map(job => job.task.promise())
+  for _, order in diary.orders {
+    bike = state.bike_needing(order.need)
+    expect state.bike(bike).stage == :in_repair and not diary.approved.has(bike)
+    expect state.part(order.need).condition != :good
+    expect diary.orders.count((_, other) => other.need == order.need) == 1
+    expect promises.first_where(made => made.need == order.need)?.part == order.part
+  }
+}
+
 fn expect_sound(state: State, diary: Diary) {
   (all_parts, jobs) = (state.parts.all().to_map(), state.jobs.all().values())
   expect all_parts.count((_, part) => part.condition == :good) == diary.good_parts
@@ -171,6 +222,9 @@ fn expect_sound(state: State, diary: Diary) {
     expect would_do(state.part(promise.part), state.part(promise.need))
     if state.part(promise.part).place is :on_bike(donor) { expect diary.approved.has(donor) }
   }
+
+  expect_sound_orders(state, diary, jobs)
+  for _, order in diary.orders { promised.add(order.need) }
 
   // No part sits idle that would meet a need, or that would save a removal.
   for id, part in all_parts {
@@ -196,8 +250,11 @@ fn expect_sound(state: State, diary: Diary) {
   }
 
   // Nor would any other way of making the unclaimed promises save one.
-  (free, held) =
-    (jobs.filter(job => job.holder is none), jobs.filter(job => job.holder is not none))
+  held = jobs.filter(job => {
+    job.holder is not none or (job.task is :fitting(made) and diary.has_order_naming(made.part))
+  })
+
+  free = jobs.filter(job => not held.has(job))
   in_use = held.filter_map(job => job.task.promise()?.part)
   wanted = free.filter_map(job => job.task.promise()).map(made => state.part(made.need).spec)
   loose = state.loose_parts().filter(((id, _)) => not in_use.has(id)).map(((_, part)) => part.spec)
@@ -242,8 +299,8 @@ test "the rules hold whatever people do" (seed: u64) {
     state.people.put(name, Person { name, role: :volunteer, skills: copy Skill.all[..] })
   }
 
-  for step in 0..600 {
-    who = if rng.below(8) == 0 { "cora" } else { volunteers[rng.below(3)] }
+  for step in 0..700 {
+    who = if rng.below(6) == 0 { "cora" } else { volunteers[rng.below(3)] }
     var after = copy state, later = copy diary
     var tx = saved_state.fake_tx(who, Moment.from_seconds(step))
     {

@@ -85,6 +85,31 @@ fn can_be_kept(state: State, promise: Promise?) -> Bool {
     and parts.fits(part.spec, need.spec)
 }
 
+// An order has no part until it arrives, so until then no job may name its need.
+pub fn orders_are_honored(before: State, after: State) -> Bool {
+  claim if validity.is_valid(after) { result }
+
+  after.jobs.all_changes(
+    before.jobs,
+    (_, _, now) => now is not some(job) or honors_orders(after, job),
+  )
+    and after.orders.all_changes(before.orders, (_, _, now) => {
+      order = now else return true
+      jobs_honor_orders(after, order.need)
+        and (order.part is not some(kept) or jobs_honor_orders(after, kept))
+    })
+}
+
+fn jobs_honor_orders(state: State, part_id: Str) -> Bool {
+  state.jobs_naming(part_id).all(((_, job)) => honors_orders(state, job))
+}
+
+fn honors_orders(state: State, job: Job) -> Bool {
+  Promise { need, part } = job.task.promise() else return true
+  orders = state.orders_naming(need) + state.orders_naming(part)
+  orders.all(((_, order)) => order.need == need and order.part == some(part))
+}
+
 // A bike with no shortage doesn't wait for a removal while a stuck one is promised a loose part
 // that would do. One promise can change whether a bike is stuck, so this looks at all the unclaimed
 // ones. A part that's kept for an order doesn't count.

@@ -3,7 +3,7 @@
 import server/saved_state
 import ./parts { Condition, Measure, Skill, Spec }
 import ./planning
-import ./state { Bike, Decision, Job, Part, Person, Place, Promise, Stage }
+import ./state { Bike, Decision, Job, Order, Part, Person, Place, Promise, Stage }
 
 fn chain(speeds: Str, condition: Condition, place: Place) -> Part {
   wanted = Spec { kind: :chain, sizes: [Measure { name: "speeds", value: speeds }] }
@@ -112,6 +112,28 @@ test "a promised part is good, and fits" {
   expect broken(before, "ann", state => state.set_condition("8", :cracked)) == rule
   expect broken(before, "ann", state => state.parts.remove("8")) == rule
   expect broken(before, "ann", state => state.parts.put("8", before.part("9"))) == rule
+}
+
+test "an ordered need and its part are promised only to each other" {
+  (bike, part, kept) = (each("red", "blue"), each("8", "spare"), each(none, some("8")))
+  (job, order) = (fitting(bike, part), Order { need: "red chain", part: kept.map(id => copy id) })
+  is_honored = (bike == "red") == (kept == some(part))
+  rule = if is_honored {
+    ""
+  } else {
+    "an ordered need and its part are promised only to each other"
+  }
+
+  // Either may come first.
+  var before = workshop()
+  before.parts.put("spare", before.part("8"))
+  if each(true, false) {
+    before.orders.put("o", order)
+    expect broken(before, "ann", state => state.jobs.put("a", job)) == rule
+  } else {
+    before.jobs.put("a", job)
+    expect broken(before, "cora", state => state.orders.put("o", order)) == rule
+  }
 }
 
 // Adds Gray, which has a good chain of 8 speeds.
@@ -267,6 +289,18 @@ test "a stuck bike keeps no loose part from one that could roll" {
 
   if not before.jobs.has("b") { before.jobs.put("b", fitting("blue", "8")) }
   expect broken(before, "ann", state => state.parts.remove("9")) == ""
+}
+
+test "an order can't unstick a bike and leave it waiting behind a stuck one" {
+  var before = with_gray(:donor)
+  before.jobs.put("a", removal())
+  before.jobs.put("b", fitting("blue", "8"))
+  for bike in ["red", "blue"] {
+    before.parts.put("{bike} unmet", chain("7", :missing, :on_bike(bike)))
+  }
+
+  expect broken(before, "cora", state => state.orders.put("o", Order { need: "red unmet" }))
+    == "a stuck bike keeps no loose part from one that could roll"
 }
 
 test "planning may put right, with nobody signed in, the promises of an earlier release" {

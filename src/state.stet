@@ -194,6 +194,12 @@ pub State is saved_state.Stored {
     promised_parts_fit = rules.promised_parts_fit(before, after)
     tx.guard_rule("a promised part is good, and fits", promised_parts_fit)
 
+    orders_are_honored = rules.orders_are_honored(before, after)
+    tx.guard_rule(
+      "an ordered need and its part are promised only to each other",
+      orders_are_honored,
+    )
+
     jobs_name_their_skills = rules.jobs_name_their_skills(before, after)
     tx.guard_rule("a job names the skill for its task and its kind of part", jobs_name_their_skills)
 
@@ -264,6 +270,7 @@ pub State is saved_state.Stored {
       proved require if validity.is_valid(before) { validity.is_valid(after) }
       proved require if validity.is_valid(before) { parts_are_promised_once }
       proved require if validity.is_valid(before) { promised_parts_fit }
+      proved require if validity.is_valid(before) { orders_are_honored }
       proved require if validity.is_valid(before) { jobs_name_their_skills }
       proved require if validity.is_valid(before) { jobs_strip_only_donors }
       proved require if validity.is_valid(before) { parts_come_only_off_donors }

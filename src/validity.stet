@@ -1,7 +1,7 @@
 // What's true of the whole workshop between one change and the next. None of this runs. It's proved
 // of a new server and of every change, and the proofs of `State.rules` rest on it.
 import ./parts { Skill }
-import ./state { Job, Promise, State }
+import ./state { Job, Order, Promise, State }
 
 pub spec fn is_valid(state: State) -> Bool {
   has_sound_jobs(state) and any group: List<Text> { has_used_up_the_bins(state, group) }
@@ -25,6 +25,34 @@ pub spec fn can_be_planned(state: State) -> Bool {
         is_sound(state, job) and clashes_with_no_claim(state, id, job)
       }
     }
+    and every id: Text {
+      if state.orders.row(id) is some(order) {
+        is_sound_order(state, order) and is_only_order(state, id, order)
+      }
+    }
+}
+
+// It's for a need of a bike in repair, and any part that's kept for it is in a bin, and fits.
+pub spec fn is_sound_order(state: State, order: Order) -> Bool {
+  state.parts.row(order.need) is some(need)
+    and need.condition != :good
+    and need.place is :on_bike(bike_id)
+    and state.bikes.row(bike_id) is some(bike)
+    and bike.wants_parts()
+    and if order.part is some(kept) {
+      state.is_loose(kept)
+        and state.parts.row(kept) is some(part)
+        and parts.fits(part.spec, need.spec)
+    }
+}
+
+pub spec fn is_only_order(state: State, id: Str, order: Order) -> Bool {
+  every other_id: Text {
+    if state.orders.row(other_id) is some(other)
+        and (other.need == order.need or (order.part is not none and other.part == order.part)) {
+      other_id == id
+    }
+  }
 }
 
 // The job takes the right skill, and is what its bike is waiting for.
@@ -52,6 +80,17 @@ pub spec fn can_be_kept(state: State, promise: Promise, skill: Skill) -> Bool {
     and need.place is :on_bike(bike_id)
     and state.bikes.row(bike_id) is some(bike)
     and bike.wants_parts()
+    and honors_orders(state, promise)
+}
+
+// An order that names either side of the promise names both.
+pub spec fn honors_orders(state: State, promise: Promise) -> Bool {
+  every id: Text {
+    if state.orders.row(id) is some(order)
+        and (order.names(promise.need) or order.names(promise.part)) {
+      order.need == promise.need and order.part == some(promise.part)
+    }
+  }
 }
 
 pub spec fn needs_nothing(state: State, bike_id: Str) -> Bool {
@@ -83,8 +122,8 @@ pub spec fn clashes_with_no_claim(state: State, id: Str, job: Job) -> Bool {
 }
 
 // This group of needs has every one whose removal is waiting to be claimed, and each loose part
-// that fits any of them is already the group's, or is in a claimed job. So no swap of promises
-// could get the group another loose part, and save a removal.
+// that fits any of them is already the group's, or is in a claimed job or an order. So no swap
+// of promises could get the group another loose part, and save a removal.
 pub spec fn has_used_up_the_bins(state: State, group: [Text]) -> Bool {
   every id: Text {
     if state.jobs.row(id) is some(job) and job.holder is none and job.task is :removal(promise) {
@@ -100,13 +139,16 @@ pub spec fn has_used_up_the_bins(state: State, group: [Text]) -> Bool {
     }
 }
 
-// The part is in a bin and in no claimed job, and fits one of these needs.
+// The part is in a bin and in no claimed job or order, and fits one of these needs.
 pub spec fn is_loose_for(state: State, part_id: Str, group: [Text]) -> Bool {
-  state.is_loose(part_id) and not state.is_claimed(part_id) and any need_id in group {
-    state.parts.row(part_id) is some(part)
-      and state.parts.row(need_id) is some(need)
-      and parts.fits(part.spec, need.spec)
-  }
+  state.is_loose(part_id)
+    and not state.is_claimed(part_id)
+    and not state.is_ordered(part_id)
+    and any need_id in group {
+      state.parts.row(part_id) is some(part)
+        and state.parts.row(need_id) is some(need)
+        and parts.fits(part.spec, need.spec)
+    }
 }
 
 pub spec fn promises(job: Job, part_id: Str, group: [Text]) -> Bool {
