@@ -69,6 +69,7 @@ Anyone may join, but sees only `/me` until a coordinator lets them in. ★ is fo
 | `POST /jobs/:id/faulty` | `condition` | The promised part is no use, so another is looked for |
 | `POST /jobs/:id/checked` | `passed`, `faults` | Each fault, if there are any, has a `part` id and a `condition` |
 | `PUT /prices/:kind` ★ | `price` | In whole cents, from 0 to 1,000,000. See also `GET /prices` and `DELETE /prices/:kind` ★ |
+| `GET /shopping?budget=5000` ★ | | The `bikes` that this many cents would finish, cheapest first, each with its `cost` and what to `buy`. Also the `total`, and the kinds that are `unpriced` |
 | `POST /orders` ★ | `need` | Orders a part for that need alone. See also `GET /orders` and `DELETE /orders/:id` ★ |
 | `POST /orders/:id/arrived` | `bin`, `sizes` | Returns the new part. If it fits, it's kept for the need, and its fitting is released |
 

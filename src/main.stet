@@ -18,6 +18,7 @@ import ./orders
 import ./people
 import ./planning
 import ./prices
+import ./shopping
 import ./stock
 import ./state { database }
 
@@ -32,6 +33,7 @@ fn add_routes(edit router: http.Router<Text>) {
     stock.add_routes(edit group)
     jobs.add_routes(edit group)
     prices.add_routes(edit group)
+    shopping.add_routes(edit group)
     orders.add_routes(edit group)
   })
 

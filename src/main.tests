@@ -150,6 +150,7 @@ fn set_up_crew(name: Str) -> Customer {
   _ = inspected_bike(ann, name, ["chain of={name} missing", "saddle of={name} cracked"])
 
   pink = inspected_bike(ann, name, ["stem missing", "tire missing", "tube missing"])
+  _ = cora.get("/shopping?budget=5000")
   ordered = ["stem", "tire", "tube"].map(kind => helpers.order_on(cora, pink, kind))
   expect cora.delete(ordered[0]).status() == 204
   expect helpers.arrive(ann, ordered[1]).status() == 200
@@ -161,6 +162,7 @@ fn set_up_crew(name: Str) -> Customer {
       (ann, "GET /proposals"),
       (ann, "POST PUT /bikes/:id/*"),
       (ann, "PUT DELETE /prices/:kind"),
+      (ann, "GET /shopping"),
       (ann, "POST /orders"),
       (ann, "DELETE /orders/:id"),
     ],

@@ -296,6 +296,26 @@ pub fn Pairing.add_all(edit self, seekers: [Int]) -> Bool {
   true
 }
 
+// Adds these seekers in order, and returns those that get no target. Unless that's just `expected`,
+// it then puts everything back as it was, so the dead ends needn't be found again.
+pub fn Pairing.add_all_but(edit self, seekers: [Int], expected: [Int]) -> List<Int> {
+  require every seeker in seekers { 0 <= seeker < @options.size }
+
+  (target_of, seeker_of, is_dead_end) = (copy @target_of, copy @seeker_of, copy @is_dead_end)
+  var unmet = List<Int>()
+  for seeker in seekers {
+    if not @add(seeker) { unmet.push(seeker) }
+  }
+
+  if unmet != expected {
+    @target_of = target_of
+    @seeker_of = seeker_of
+    @is_dead_end = is_dead_end
+  }
+
+  unmet
+}
+
 // Frees these seekers' targets.
 pub fn Pairing.remove_all(edit self, seekers: [Int]) {
   require every seeker in seekers { 0 <= seeker < @options.size }

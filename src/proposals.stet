@@ -184,7 +184,7 @@ spec fn Search.proposes(self, bike_id: Str) -> Bool {
 }
 
 // A bike that the bins and the approved donors can finish is never proposed.
-fn may_propose(state: State, id: Str) -> Bool {
+pub fn may_propose(state: State, id: Str) -> Bool {
   bike = state.bike(id)
   bike.decision == :undecided
     and (bike.stage == :beyond_repair
