@@ -10,7 +10,7 @@ import ./proposals { Advice, Proposal }
 import ./rules
 import ./state { Bike, Decision, Job, Part, State }
 
-type Workshop {
+pub data Workshop {
   in_repair: List<Text> = [],            // by fewest needs, and then longest wait
   stuck: List<Text> = [],                // in the same order
   needs: Map<Text, List<Spec>> = Map(),  // each bike's, apart from those claimed or ordered
@@ -20,7 +20,7 @@ type Workshop {
   repairable: List<Text> = [],  // the others that may be proposed
 }
 
-fn Workshop.new(state: State) -> Workshop {
+pub fn Workshop.new(state: State) -> Workshop {
   var shop = Workshop {}, met = Set<Text>()
   var claimed = Set<Text>(), busy = Set<Text>()
   for job in state.jobs.all().values() {
@@ -67,7 +67,7 @@ fn Workshop.new(state: State) -> Workshop {
   shop
 }
 
-fn specs_of(by_bike: Map<Text, List<Spec>>, bikes: [Text]) -> List<Spec> {
+pub fn specs_of(by_bike: Map<Text, List<Spec>>, bikes: [Text]) -> List<Spec> {
   bikes.flat_map(id => by_bike.get(id) else panic("every bike is listed"))
 }
 
@@ -78,7 +78,7 @@ fn Workshop.can_finish(self, bikes: [Text], donors: [Text]) -> Bool {
 }
 
 // The bikes that would have no shortage if just these were also approved.
-fn Workshop.outcome(self, donors: [Text]) -> List<Text> {
+pub fn Workshop.outcome(self, donors: [Text]) -> List<Text> {
   var finished = List<Text>()
   for id in @in_repair {
     if not donors.has(id) and @can_finish(finished + [id], donors) { finished.push(id) }
@@ -262,7 +262,7 @@ fn any_spec(edit rng: random.Rng, kinds: Int, is_good: Bool) -> Spec {
 }
 
 // No stuck bike holds another up, and planning again would withdraw no job.
-fn expect_steady(state: State) {
+pub fn expect_steady(state: State) {
   expect rules.stuck_bikes_hold_nobody_up(State {}, state)
   var again = copy state, tx = saved_state.fake_tx("ann", Moment.from_seconds(2_000_000))
   planning.replan(edit again, edit tx)
@@ -283,7 +283,7 @@ fn order_some_parts(edit state: State, edit tx: Tx, edit rng: random.Rng) {
 }
 
 // It has wrecks, keepers, approved donors, loose parts, orders and claimed jobs.
-fn any_workshop(edit rng: random.Rng, bike_count: Int) -> State {
+pub fn any_workshop(edit rng: random.Rng, bike_count: Int) -> State {
   var state = State {}, tx = saved_state.fake_tx("ann", Moment.epoch())
   kinds = rng.between(2, 8)
   for _ in 0..bike_count {

@@ -8,6 +8,7 @@ import ./parts { Condition, Fault, Kind, Measure, Skill, Spec }
 import ./people
 import ./proposals
 import ./proposals_model
+import ./shopping_model
 import ./state { Decision, Job, Order, Part, Person }
 import ./stock
 import ./work { FaultyPart, Finding }
@@ -299,6 +300,7 @@ test "the rules hold whatever people do" (seed: u64) {
     state.people.put(name, Person { name, role: :volunteer, skills: copy Skill.all[..] })
   }
 
+  shopping_model.set_any_prices(edit state, edit rng)
   for step in 0..700 {
     who = if rng.below(6) == 0 { "cora" } else { volunteers[rng.below(3)] }
     var after = copy state, later = copy diary
@@ -320,5 +322,6 @@ test "the rules hold whatever people do" (seed: u64) {
     diary = later
     expect_sound(state, diary)
     proposals_model.expect_sound_proposals(state)
+    shopping_model.expect_sound_list(state, rng.below(8) * 100)
   }
 }

@@ -30,7 +30,8 @@ def call(method, path, body=None, status=200):
     connection.request(method, path, None if body is None else json.dumps(body), headers)
     response = connection.getresponse()
     text = response.read()
-    route = method + " " + "/".join(":id" if len(p) > 20 else p for p in path.split("/"))
+    route = method + " " + "/".join(":id" if len(p) > 20 else p for p in path.split("?")[0].split("/"))
+    route = "PUT /prices/:kind" if route.startswith("PUT /prices") else route
     slowest[route] = max(slowest.get(route, 0), time.monotonic() - began)
     assert response.status == status, (route, response.status, text[:300])
     return json.loads(text) if text else None
@@ -63,6 +64,14 @@ def claim(task):
     return "/jobs/" + job["id"]
 
 
+def order_parts():
+    needs = [item["need"] for bike in call("GET", "/shopping?budget=100000000")["bikes"] for item in bike["buy"]]
+    orders = [call("POST", "/orders", {"need": need["id"]}, 201) for need in needs[:2]]
+    call("POST", f"/orders/{orders[0]['id']}/arrived", {"bin": "N1", "sizes": needs[0]["sizes"]})
+    call("DELETE", "/orders/" + orders[1]["id"], status=204)
+    assert [order["part"]["bin"] for order in call("GET", "/orders")["orders"]] == ["N1"]
+
+
 def fill_and_use():
     for _ in range(2000):
         part = call("POST", "/stock", {"kind": "chain", "sizes": sizes(6), "bin": "A1"}, 201)
@@ -72,6 +81,9 @@ def fill_and_use():
     needy = [inspect(0.1, True) for _ in range(120)]
     call("POST", "/bikes", {"label": "one too many"}, 409)
     assert call("GET", "/proposals")["would_finish"]
+    for kind in KINDS:
+        call("PUT", "/prices/" + kind, {"price": 1_000_000})
+    assert call("GET", "/shopping?budget=100000000")["bikes"]
     for wreck in wrecks:
         call("PUT", f"/bikes/{wreck}/decision", {"decision": "donor"})
 
@@ -81,6 +93,7 @@ def fill_and_use():
     promised = [job["part"]["id"] for job in call("GET", "/jobs?all=true")["jobs"]]
     assert len(promised) == len(set(promised)) > 5000
 
+    order_parts()
     call("POST", claim("removal") + "/removed", {"bin": "B2"})
     call("POST", claim("removal") + "/faulty", {"condition": "seized"})
     call("POST", claim("fitting") + "/fitted")
