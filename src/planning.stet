@@ -24,16 +24,11 @@ pub fn replan(edit state: State, edit tx: Tx) {
   // However the unclaimed jobs stood, afterward they're all sound, and none clashes with another.
   claim if validity.can_be_planned(old state) { validity.is_valid(state) }
 
-  repairs = repair_jobs(state)
-  spec planned = repairs
-  set_unclaimed_jobs(
-    edit state.jobs,
-    edit tx,
-    whole_bike_jobs(state) + kept_fittings(state) + repairs,
-  )
+  wanted = wanted_jobs(state)
+  set_unclaimed_jobs(edit state.jobs, edit tx, wanted)
   prove if validity.can_be_planned(old state) { validity.has_sound_jobs(state) }
   prove every group: List<Text> {
-    if use_up_the_bins(old state, planned, group) { validity.has_used_up_the_bins(state, group) }
+    if use_up_the_bins(old state, wanted, group) { validity.has_used_up_the_bins(state, group) }
   } by {
     prove every part_id: Text { state.is_claimed(part_id) == (old state).is_claimed(part_id) }
     prove every part_id: Text {
@@ -41,6 +36,35 @@ pub fn replan(edit state: State, edit tx: Tx) {
         == validity.is_loose_for(old state, part_id, group)
     }
   }
+}
+
+// The unclaimed jobs that there should be.
+fn wanted_jobs(state: State) -> List<Job> {
+  claim every job in result { job.holder is none }
+  claim if validity.can_be_planned(state) {
+    none_clash(result) and every job in result { may_release(state, job) }
+  }
+
+  claim any group: List<Text> { use_up_the_bins(state, result, group) }
+
+  repairs = repair_jobs(state)
+  spec planned = repairs
+  kept = kept_fittings(state)
+  prove if validity.can_be_planned(state) {
+    every job in kept { validity.is_sound(state, job) }
+  }
+
+  prove if validity.can_be_planned(state) {
+    none_clash(kept) and every job in kept { may_release(state, job) }
+  }
+
+  jobs = whole_bike_jobs(state) + kept + repairs
+  prove every job in planned { jobs.has(job) }
+  prove every group: List<Text> {
+    if use_up_the_bins(state, planned, group) { use_up_the_bins(state, jobs, group) }
+  }
+
+  jobs
 }
 
 // A job that's already there keeps its id.
@@ -156,20 +180,38 @@ fn whole_bike_jobs(state: State) -> List<Job> {
 
 // A part that arrived for an order goes straight to its need.
 fn kept_fittings(state: State) -> List<Job> {
-  claim every job in result { job.holder is none }
+  claim every job in result { is_kept_fitting(state, job) }
 
   var jobs = List<Job>()
-  for Order { need, part } in state.orders.all().values() {
+  orders = state.orders.all().to_map()
+  for _, Order { need, part } in orders {
+    invariant every job in jobs { is_kept_fitting(state, job) }
+
     kept = part else continue
     if state.is_in_hand(need) { continue }
-    jobs.push(job_to_keep(Promise { need, part: kept }, state.part(kept), state.bike_needing(need)))
+    skill = state.part(kept).spec.kind.skill
+    promise = Promise { need, part: kept }
+    jobs.push(Job { bike: state.bike_needing(need), task: :fitting(promise), skill })
   }
 
   jobs
 }
 
+spec fn is_kept_fitting(state: State, job: Job) -> Bool {
+  job.holder is none
+    and job.task is :fitting(promise)
+    and not state.is_claimed(promise.need)
+    and state.is_on(promise.need, job.bike)
+    and state.parts.row(promise.part)?.spec.kind.skill == job.skill
+    and any id: Text {
+      state.orders.row(id) is some(order)
+        and order.need == promise.need
+        and order.part == some(promise.part)
+    }
+}
+
 fn repair_jobs(state: State) -> List<Job> {
-  claim every job in result { job.holder is none and job.task.promise() is not none }
+  claim every job in result { job.holder is none and is_shared_out(state, job) }
   claim if validity.can_be_planned(state) {
     none_clash(result) and every job in result { may_release(state, job) }
   }
@@ -191,7 +233,7 @@ fn repair_jobs(state: State) -> List<Job> {
   chosen = matching.assign(needs, offers)
   var jobs = List<Job>()
   for at, choice in chosen {
-    invariant every job in jobs { job.holder is none and job.task.promise() is not none }
+    invariant every job in jobs { job.holder is none and is_shared_out(state, job) }
     invariant every job in jobs {
       any earlier in 0..at {
         chosen[earlier] is some(offer) and meets(job, demand[earlier].0, supply[offer])
@@ -244,6 +286,12 @@ fn repair_jobs(state: State) -> List<Job> {
   }
 
   jobs
+}
+
+spec fn is_shared_out(state: State, job: Job) -> Bool {
+  job.task.promise() is some(promise)
+    and not state.is_ordered(promise.need)
+    and not state.is_ordered(promise.part)
 }
 
 spec fn meets(job: Job, need_id: Str, source: (Text, Part)) -> Bool {

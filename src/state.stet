@@ -478,15 +478,26 @@ pub fn State.forget_parts(edit self, rows: [(Text, Part)]) {
 
 // For a loose part that's used up or gone. Any order that it was kept for ends.
 pub fn State.remove_loose_part(edit self, part_id: Str) {
+  @end_orders_naming(part_id)
+  @parts.remove(part_id)
+}
+
+fn State.end_orders_naming(edit self, part_id: Str) {
   claim every id: Text {
-    @orders.row(id)
-      == if (old @orders).row(id) is some(order) and order.names(part_id) {
-        none
-      } else {
-        (old @orders).row(id)
-      }
+    if (old @orders).row(id) is some(order) and order.names(part_id) {
+      @orders.row(id) is none
+    } else {
+      @orders.row(id) == (old @orders).row(id)
+    }
   }
 
-  for (id, _) in @orders_naming(part_id) { @orders.remove(id) }
-  @parts.remove(part_id)
+  ended = @orders_naming(part_id)
+  for done, (id, _) in ended {
+    invariant every other: Text {
+      @orders.row(other)
+        == if lists(ended[..done], other) { none } else { (old @orders).row(other) }
+    }
+
+    @orders.remove(id)
+  }
 }
