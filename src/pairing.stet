@@ -300,10 +300,24 @@ pub fn Pairing.add_all(edit self, seekers: [Int]) -> Bool {
 // it then puts everything back as it was, so the dead ends needn't be found again.
 pub fn Pairing.add_all_but(edit self, seekers: [Int], expected: [Int]) -> List<Int> {
   require every seeker in seekers { 0 <= seeker < @options.size }
+  proved require seekers.all_distinct(seeker => seeker)
+  claim identical(@options, old @options) and @keeps_dead_ends_of(old self)
+  claim every seeker in result { seekers.has(seeker) }
+  claim result.all_distinct(seeker => seeker)
+  claim if result == expected {
+    @has_tried(old self, seekers, result)
+  } else {
+    identical(self, old self)
+  }
 
   (target_of, seeker_of, is_dead_end) = (copy @target_of, copy @seeker_of, copy @is_dead_end)
   var unmet = List<Int>()
-  for seeker in seekers {
+  for done, seeker in seekers {
+    invariant identical(@options, old @options) and @keeps_dead_ends_of(old self)
+    invariant @has_tried(old self, seekers[..done], unmet)
+    invariant every other in unmet { seekers[..done].has(other) }
+    invariant unmet.all_distinct(one => one)
+
     if not @add(seeker) { unmet.push(seeker) }
   }
 
@@ -314,6 +328,14 @@ pub fn Pairing.add_all_but(edit self, seekers: [Int], expected: [Int]) -> List<I
   }
 
   unmet
+}
+
+// Each of these seekers has a target, or else is in `unmet` and accepts only dead ends.
+pub spec fn Pairing.has_tried(self, earlier: Pairing, seekers: [Int], unmet: [Int]) -> Bool {
+  every seeker in unmet { only_accepts(@options, seeker, @is_dead_end) } and every seeker: Int {
+    @is_paired(seeker)
+      == (earlier.is_paired(seeker) or (seekers.has(seeker) and not unmet.has(seeker)))
+  }
 }
 
 // Frees these seekers' targets.
