@@ -51,13 +51,12 @@ pub fn fill(shop: Workshop, budget: Size) -> Basket {
   // lowest quote, and that turns out to be still right. The earliest turn wins a tie.
   var purchases = List<Purchase>(), total = 0
   while quotes.find_min_by(quote => (quote.cost is none, quote.cost else 0)) is some(at) {
-    invariant total == purchases.sum(it => it.cost) and 0 <= total <= budget
-    invariant every purchase in purchases { shop.charges_rightly(purchase) }
-    invariant shop.offers_what_fits(pairs.options)
     invariant shop.lists_only_stuck_bikes(purchases)
     invariant shop.has_met(pairs, shop.counted(purchases), bought(purchases))
-    invariant are_beyond_reach(pairs, bought(purchases))
     invariant shop.are_quotes(quotes, shop.counted(purchases))
+
+    // This is why no fewer parts would do.
+    invariant are_beyond_reach(pairs, bought(purchases))
 
     quote = quotes[at]
     if quote.cost is not some(cost) or cost > budget - total { break }
@@ -97,21 +96,15 @@ fn take_turns(shop: Workshop, edit pairs: Pairing) -> List<Quote> {
 
   var stuck = List<Quote>()
   for done, bike in shop.queue {
-    invariant identical(pairs.options, old pairs.options)
     invariant shop.has_met(pairs, shop.finished_in_turn(shop.queue[..done], []), [])
     invariant shop.are_quotes(stuck, shop.finished_in_turn(shop.queue[..done], []))
     invariant every quote in stuck { shop.queue[..done].has(quote.bike) }
 
     spec earlier = shop.finished_in_turn(shop.queue[..done], [])
-    spec before = pairs
     needs = shop.needs_on(bike)
     is_met = pairs.add_all(needs)
     prove if is_met { shop.can_finish(earlier + [bike], []) } by {
       finishes_what_it_met(shop, pairs, earlier + [bike], [])
-    }
-
-    prove every chosen: List<Int?> {
-      if shop.finishes(chosen, earlier + [bike], []) { before.makes_room(chosen, needs) }
     }
 
     prove shop.finished_in_turn(shop.queue[..done + 1], [])
@@ -127,9 +120,6 @@ fn Workshop.needs_on(self, bike: Text) -> List<Int> {
 
   var found = List<Int>()
   for at, need in @needs {
-    invariant found.all_distinct(one => one)
-    invariant every other: Int { found.has(other) == (other < at and @is_on(other, bike)) }
-
     if need.bike == bike { found.push(at) }
   }
 
@@ -140,11 +130,7 @@ fn Workshop.cost_of(self, buy: [Int]) -> Int? {
   claim if result is some(cost) { @costs(buy, cost) }
 
   var cost = 0
-  for done, need in buy {
-    invariant @costs(buy[..done], cost)
-
-    cost += try @needs[need].price
-  }
+  for need in buy { cost += try @needs[need].price }
 
   cost
 }

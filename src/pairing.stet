@@ -313,10 +313,8 @@ pub fn Pairing.add_all_but(edit self, seekers: [Int], expected: [Int]) -> List<I
   (target_of, seeker_of, is_dead_end) = (copy @target_of, copy @seeker_of, copy @is_dead_end)
   var unmet = List<Int>()
   for done, seeker in seekers {
-    invariant identical(@options, old @options) and @keeps_dead_ends_of(old self)
     invariant @has_tried(old self, seekers[..done], unmet)
     invariant every other in unmet { seekers[..done].has(other) }
-    invariant unmet.all_distinct(one => one)
 
     if not @add(seeker) { unmet.push(seeker) }
   }

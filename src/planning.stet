@@ -47,24 +47,12 @@ fn wanted_jobs(state: State) -> List<Job> {
 
   claim any group: List<Text> { use_up_the_bins(state, result, group) }
 
-  repairs = repair_jobs(state)
-  spec planned = repairs
   kept = kept_fittings(state)
-  prove if validity.can_be_planned(state) {
-    every job in kept { validity.is_sound(state, job) }
-  }
-
   prove if validity.can_be_planned(state) {
     none_clash(kept) and every job in kept { may_release(state, job) }
   }
 
-  jobs = whole_bike_jobs(state) + kept + repairs
-  prove every job in planned { jobs.has(job) }
-  prove every group: List<Text> {
-    if use_up_the_bins(state, planned, group) { use_up_the_bins(state, jobs, group) }
-  }
-
-  jobs
+  whole_bike_jobs(state) + kept + repair_jobs(state)
 }
 
 // A job that's already there keeps its id.

@@ -33,6 +33,16 @@ pub fn record_inspection(
 
   // An earlier inspection's rows go last, so that a proof knows that no id is used again.
   earlier = state.parts_on(job.bike)
+
+  // Only a bike in repair has orders, so none names those rows.
+  prove if validity.is_valid(old state) {
+    every id: Text {
+      if state.orders.row(id) is some(order) {
+        validity.is_sound_order(state, order) and not state.is_on(order.need, job.bike)
+      }
+    }
+  }
+
   for Finding { spec, condition } in findings {
     invariant every id: Text {
       if (old state).parts.row(id) is some(part) {
@@ -52,6 +62,12 @@ pub fn record_inspection(
   bike = state.bike(job.bike)
   if bike.decision == :donor and state.is_whole(job.bike) {
     state.bikes.put(job.bike, Bike { ..bike, decision: :undecided })
+  }
+
+  prove if validity.is_valid(old state) {
+    every id: Text {
+      if state.orders.row(id) is some(order) { validity.is_sound_order(state, order) }
+    }
   }
 
   planning.replan(edit state, edit tx)

@@ -109,8 +109,6 @@ spec fn Workshop.are_quotes(self, quotes: [Quote], counted: [Text]) -> Bool {
 proof fn finishes_what_it_met(shop: Workshop, pairs: Pairing, bikes: [Text], ordered: [Int]) {
   require shop.offers_what_fits(pairs.options), shop.has_met(pairs, bikes, ordered)
   claim shop.can_finish(bikes, ordered)
-
-  prove shop.finishes(pairs.target_of, bikes, ordered)
 }
 
 proof fn adds_a_bike(
@@ -134,7 +132,6 @@ proof fn adds_a_bike(
   claim shop.has_met(pairs, shop.counted(purchases + [next]), bought(purchases + [next]))
 
   prove bought(purchases + [next]) == bought(purchases) + next.buy
-  prove shop.counted(purchases + [next]) == shop.counted(purchases) + [next.bike]
 }
 
 proof fn comes_true(shop: Workshop, pairs: Pairing, purchases: [Purchase]) {
@@ -144,7 +141,6 @@ proof fn comes_true(shop: Workshop, pairs: Pairing, purchases: [Purchase]) {
     shop.outcome(bought(purchases)).has(bike) == shop.counted(purchases).has(bike)
   }
 
-  finishes_what_it_met(shop, pairs, shop.counted(purchases), bought(purchases))
   nobody_jumps_in(shop, shop.queue, shop.counted(purchases), bought(purchases))
 }
 
@@ -166,21 +162,12 @@ proof fn nobody_jumps_in(shop: Workshop, turns: [Text], counted: [Text], ordered
   if turns.last() is some(last) {
     earlier = turns[..turns.size - 1]
     (was, now) = (shop.finished_in_turn(earlier, []), shop.finished_in_turn(earlier, ordered))
-    prove every bike in was { shop.finished_in_turn(turns, []).has(bike) }
     nobody_jumps_in(shop, earlier, counted, ordered)
-    prove every chosen: List<Int?> {
-      if counted.has(last) and shop.finishes(chosen, counted, ordered) {
-        shop.finishes(chosen, now + [last], ordered)
-      }
-    }
-
     prove every chosen: List<Int?> {
       if not counted.has(last) and shop.finishes(chosen, now + [last], ordered) {
         shop.finishes(chosen, was + [last], [])
       }
     }
-
-    prove shop.can_finish(now + [last], ordered) == counted.has(last)
   }
 }
 
@@ -238,7 +225,6 @@ proof fn too_few_dead_ends(
     // A part that's bought is numbered below 0, by its need.
     sources = crowd.map(need => chosen[need] else (-1 - need))
     new_parts = others.map(need => -1 - need)
-    prove every need in others { new_parts.has(-1 - need) }
     prove every need in crowd {
       if chosen[need] is some(part) { accepts(pairs.options, need, part) } else { others.has(need) }
     }
@@ -247,8 +233,6 @@ proof fn too_few_dead_ends(
       if chosen[need] is some(part) { dead_ends.has(part) } else { new_parts.has(-1 - need) }
     }
 
-    prove every source in sources { dead_ends.has(source) or new_parts.has(source) }
-    prove every source in sources { (dead_ends + new_parts).has(source) }
     prove sources.all_distinct(source => source)
     pigeonhole(sources, source => source, dead_ends + new_parts)
   }
