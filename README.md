@@ -3,6 +3,7 @@
 An HTTP service that runs a community bicycle workshop's repair queue. Volunteers inspect donated
 bikes. The service matches what each one needs against the bins and the other bikes, proposes
 donors for a coordinator to approve, and releases removal, fitting and safety-check jobs by skill.
+It also lists the parts to buy within a budget, and keeps each ordered part for its bike.
 SPEC.md is the brief, and NOTES.md has the choices that it left open.
 
 ## Running it
@@ -85,6 +86,12 @@ Anyone may join, but sees only `/me` until a coordinator lets them in. ★ is fo
   each of which is needed. Approve them all, and the bikes in `would_finish` stop being stuck, while
   those in `would_stall` lose a part to an earlier bike. They don't look for the fewest donors or
   the most bikes finished, so another choice may do better. NOTES.md has their rules.
+- **The shopping list** counts on every wreck being approved, and gives up no repairable bike. Order
+  it all and approve the wrecks, and its bikes have no shortage. It takes the cheapest bike each
+  time, so another choice may finish more for the money. To order an item, send its `need`'s `id`.
+- **An order** stands until its part is fitted, reported faulty or deleted from stock, or arrives and
+  doesn't fit. Until then its bike isn't proposed, and gets 409 `has_orders` if it's made a donor,
+  reinspected or scrapped. In replies, a `need` or a `part` is shown as it is in a job.
 
 ## What's proved, and what isn't
 
@@ -106,7 +113,9 @@ it's true there too, so for such data there's only the check at each change.
   records. Reading sizes as volunteers type them is only tested.
 - Only an approved donor has parts taken off it. A new inspection can record any part as missing.
 - No removal is claimed while a loose part would do that's spare, or that swapping unclaimed
-  promises would free.
+  promises would free. A part that's kept for an order is neither.
+- While an order stands, its part is promised to no other need, and its need is promised no other
+  part, and so none before the order's part arrives.
 - A job names the skill for its task, or for its kind of part in the table in src/parts.stet. The
   table itself is only tested. A fitting is a job on the bike that gets the part.
 - A bike becomes ready only when it needs nothing, in a request from whoever holds its safety check.
@@ -115,6 +124,10 @@ it's true there too, so for such data there's only the check at each change.
 
 **Proved of reports,** in such a workshop: a part that's reported as removed, fitted or faulty is no
 longer on offer where it was.
+
+**Proved of orders,** in such a workshop: each is for a need of a bike in repair that isn't a donor,
+no need has two, and a part that's kept is in a bin and fits. That a part which fits is kept, that
+its fitting is released, and that an order ends no sooner than it should are only tested.
 
 **Proved of deciding on a bike:** a whole one isn't made a donor without `even_if_whole`. That the
 route passes on what was sent, and that no other route makes a donor, are only tested.
@@ -134,8 +147,17 @@ together with those before them. That planning finishes just those is only teste
 - The search in src/forecast.stet never panics. That doesn't cover src/proposals.stet, which calls
   it, and nothing proves that it ends.
 
-**Checked at every change of promises or parts, but not proved:** a bike with no shortage never waits
-for an unclaimed removal while a stuck one has an unclaimed promise of a loose part that fits.
+**Proved of the shopping list,** given the lists of bikes in repair, needs, prices, and the parts on
+hand and on wrecks. Making those from the tables, and the reply from the answer, are only tested.
+- Each bike's cost is the sum of the prices of what it buys, which are its own needs. The total is
+  the sum of the costs, and is within the budget.
+- No fewer parts would finish the listed bikes together with the outcome of the wrecks alone.
+- With those needs ordered, the outcome of the wrecks is exactly what it was and the listed bikes.
+  That planning finishes just those is only tested.
+
+**Checked at every change of promises, parts or orders, but not proved:** a bike with no shortage
+never waits for an unclaimed removal while a stuck one has an unclaimed promise of a loose part that
+fits, and isn't kept for an order.
 
 **Only tested:**
 - That work gets done, since a server that released no jobs would keep all the rules above. A random
@@ -146,6 +168,9 @@ for an unclaimed removal while a stuck one has an unclaimed promise of a loose p
   workshops of up to forty bikes. The model then approves them all, in a shuffled order. Both lists
   have to come exactly true, and each repairable donor has to get a removal for a bike with no
   shortage.
+- That the shopping list takes the cheapest bike each time, goes on while one fits the budget, and
+  names the right kinds as `unpriced`, against a plain model in the same kind of workshops. The model
+  then orders it all and approves every wreck, in a shuffled order, and the list has to come true.
 - The order of the lists, finding another source after a fault, which routes each role may use, who
   may hand a job back or report on it, races and crashes, and that the built server answers at its
   limits.
