@@ -5,8 +5,8 @@ import ./state { Job, Jobs, lists, Order, Part, Promise, State }
 import ./validity
 
 // Works out which jobs there should be, releases the new ones and withdraws the rest. A job that
-// has been claimed is left alone, along with its part. Call this after changing a bike or a part,
-// or freeing a job.
+// has been claimed is left alone, along with its part. Call this after changing a bike, a part or
+// an order, or freeing a job.
 pub fn replan(edit state: State, edit tx: Tx) {
   // It never gives anyone a job, and never changes one that someone holds.
   claim every id: Text {
