@@ -1,7 +1,11 @@
 # Notes
 
 ## Open questions
-None.
+- Should replacing an account undo a safety check? The ticket doesn't mention checks, but it says
+  that both accounts are one person's, and rule 5 outranks it. So that person can't check a bike that
+  they repaired under either account. If they hold such a check, it's handed back though they keep
+  the skill, and if they've passed one, the bike needs another. Refusing the replacement until then
+  would keep rule 5 too.
 
 ## Rules that must always hold
 1. A part is never promised to two bikes.
@@ -11,7 +15,7 @@ None.
    by swapping the promises that nobody has claimed.
 4. No bike is stripped unless a coordinator has approved it as a donor.
 5. No bike rides out without passing a safety check by someone who didn't repair it, or with any
-   change to its parts since that check.
+   change to its parts since that check. Accounts that replacements have linked are one person.
 6. A job is with one volunteer at a time, who has the skill for its task and its kind of part.
 7. No bike in the outcome of the wrecks alone is proposed.
 8. If all the proposals are approved, in any order, and nothing else changes, `would_finish` and
@@ -32,6 +36,9 @@ None.
     and those listed.
 15. While an order stands, its part goes to no other need, and its need gets no other part. So nobody
     is sent to fit it before it arrives.
+16. Only a coordinator can replace an account.
+17. A replaced account stays an outsider for good.
+18. A refused request to replace an account changes neither account.
 
 Wherever parts are shared out, forecast or shopped for, an ordered need and the part that's kept for
 it count as being in a claimed job. That includes rules 3 and 11.
@@ -97,6 +104,13 @@ it count as being in a claimed job. That includes rules 3 and 11.
   bike back for inspection. A new inspection replaces the bike's whole list of parts.
 - Coordinators need skills to claim jobs, like anyone else. Losing a skill hands back the jobs that
   take it, and an outsider has none. The last coordinator can't step down.
+- An account that replaces another takes its role and skills in place of its own, but none of its
+  jobs. It can't be undone, and a replaced account can't be given a role, replace another or be
+  replaced again.
+- An account counts as having repaired whatever the accounts that it replaced did, however far back.
+  `repaired_by` and `passed_by` still name the account that did the work.
+- If a replacement shows that a ready bike was passed by one of its repairers, the bike goes back to
+  `in_repair` and waits for another check. One that has already ridden out stays as it is.
 - The workshop holds 200 bikes, each with up to 4 parts of a kind and 6 sizes to a part. The bins
   take 2,000 parts, kept ones included, though a removal or an arrival is never refused for lack of
   room.
