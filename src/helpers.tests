@@ -19,9 +19,19 @@ pub fn join(name: Str) -> TestClient {
   as_user(name).with_login(anonymous().post("/join", "name={name}&password={name}+password", :form))
 }
 
+pub fn id_of(person: TestClient) -> Text { person.get("/me").text_at("id") }
+
 pub fn appoint(by: TestClient, person: TestClient, role: Role, skills: [Skill]) -> Reply {
   body = json.object().put("role", role.name).put("skills", skills.map(skill => "{skill.name}"))
-  by.put("/people/{person.get("/me").text_at("id")}", body.finish())
+  by.put("/people/{id_of(person)}", body.finish())
+}
+
+pub fn replace_by_id(by: TestClient, old_id: Str, new_id: Str) -> Reply {
+  by.post("/people/{old_id}/replace", json.object().put("with", new_id).finish())
+}
+
+pub fn replace_account(by: TestClient, former: TestClient, successor: TestClient) -> Reply {
+  replace_by_id(by, id_of(former), id_of(successor))
 }
 
 pub fn volunteer(cora: TestClient, name: Str, skills: [Skill]) -> TestClient {

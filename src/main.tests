@@ -128,6 +128,7 @@ fn set_up_crew(name: Str) -> Customer {
   cora = log_in("cora")
   (ann, bo) = (volunteer(cora, "{name}a", Skill.all), volunteer(cora, "{name}b", Skill.all))
   outsider = join("{name}c")
+  expect helpers.replace_account(cora, join("{name}d"), outsider).status() == 200
   gray = inspected_bike(ann, name, ["chain of={name} good"; 3], frame_is_sound: false)
   red = inspected_bike(ann, name, ["chain of={name} missing"])
   _ = cora.get("/proposals")
@@ -159,6 +160,7 @@ fn set_up_crew(name: Str) -> Customer {
     refused: [
       (outsider, "/* except /me /logout /join /login /healthz"),
       (ann, "GET /people"),
+      (ann, "POST /people/:id/replace"),
       (ann, "GET /proposals"),
       (ann, "POST PUT /bikes/:id/*"),
       (ann, "PUT DELETE /prices/:kind"),

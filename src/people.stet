@@ -9,6 +9,7 @@ import server/verbs { Verbs }
 import ./access
 import ./paging { PageQuery }
 import ./parts { Skill }
+import ./planning
 import ./queue
 import ./state { database, Person, Role, State }
 import ./validity
@@ -17,12 +18,25 @@ pub fn add_routes(edit router: http.Router<Text>) {
   router.read("GET /me", show_me)
   router.read("GET /people", list)
   router.write("PUT /people/:id", appoint)
+  router.write("POST /people/:id/replace", replace_account)
 }
 
-data PersonView is Json { id: Text, name: Text, role: Role, skills: List<Skill> }
+data PersonView is Json {
+  id: Text,
+  name: Text,
+  role: Role,
+  skills: List<Skill>,
+  replaced_by: Text?,
+}
 
 fn view(id: Str, person: Person) -> PersonView {
-  PersonView { id, name: person.name, role: person.role, skills: person.skills }
+  PersonView {
+    id,
+    name: person.name,
+    role: person.role,
+    skills: person.skills,
+    replaced_by: person.replaced_by,
+  }
 }
 
 // This is all that an outsider may see.
@@ -53,15 +67,69 @@ pub fn set_role(edit state: State, edit tx: Tx, id: Str, role: Role, skills: [Sk
   claim if succeeds and validity.is_valid(old state) { validity.is_valid(state) }
 
   var person = error.found(state.people.get(id))
+  check_is_not_replaced(person)
   person.role = role
   person.skills = Skill.all.filter(skill => role != :outsider and skills.has(skill))
   state.people.put(id, person)
+  check_has_coordinator(state)
+
+  queue.hand_back_unskilled(edit state, id)
+  planning.replan(edit state, edit tx)
+  person
+}
+
+data Replacement { new_id: Text }
+Replacement is Json { new_id as "with" }
+
+fn replace_account(
+  caller: SignedIn<Text>,
+  request: Request,
+  id: Str,
+  given: Replacement,
+) -> Response {
+  access.write_as_coordinator(request, caller, (state, tx) => {
+    person = hand_over(edit state, edit tx, id, given.new_id)
+    tx.withhold_stored_responses(id)
+    tx.withhold_stored_responses(given.new_id)
+    http.json_of(200, view(given.new_id, person))
+  })
+}
+
+// Both accounts are the same person's, who goes on under the new one. Returns its row.
+pub fn hand_over(edit state: State, edit tx: Tx, old_id: Str, new_id: Str) -> Person {
+  claim if succeeds and validity.is_valid(old state) { validity.is_valid(state) }
+
+  former = error.found(state.people.get(old_id))
+  var person = error.found(state.people.get(new_id))
+  if old_id == new_id {
+    fail error.conflict("An account can't replace itself.", "same_account")
+  }
+
+  check_is_not_replaced(former)
+  check_is_not_replaced(person)
+
+  person.role = former.role
+  person.skills = former.skills
+  state.people.put(new_id, person)
+  state.people.put(old_id, Person { ..former, role: :outsider, skills: [], replaced_by: new_id })
+  check_has_coordinator(state)
+
+  queue.hand_back_unskilled(edit state, old_id)
+  queue.hand_back_unskilled(edit state, new_id)
+  planning.replan(edit state, edit tx)
+  person
+}
+
+fn check_is_not_replaced(person: Person) {
+  if person.replaced_by is not none {
+    fail error.conflict("That account has been replaced.", "replaced")
+  }
+}
+
+fn check_has_coordinator(state: State) {
   if state.people.count_by(it => it.role, Role.coordinator.name) == 0 {
     fail error.conflict("The workshop needs a coordinator.", "last_coordinator")
   }
-
-  queue.hand_back_unskilled(edit state, edit tx, id)
-  person
 }
 
 // The first coordinator comes from the server's settings. If the role went to whoever joined first,

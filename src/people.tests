@@ -1,5 +1,7 @@
-import server/scenarios { anonymous, kill, start }
-import ./helpers { join, log_in, volunteer, with_server }
+import server/scenarios { Reply, TestClient, anonymous, kill, start }
+import ./helpers {
+  claim_on, donate, id_of, inspection, join, log_in, replace_by_id, volunteer, with_server,
+}
 
 test "someone who joins is an outsider, and is remembered after a crash" with scenarios {
   with_server(() => {
@@ -35,5 +37,157 @@ test "the last coordinator can't step down" with scenarios {
     kill()
     start([])
     expect cora.get("/people").status() == 403
+  })
+}
+
+// Cora, Ann, and a new account of Ann's that has just joined.
+fn forgetful_crew() -> (TestClient, TestClient, TestClient) {
+  cora = log_in("cora")
+  (cora, volunteer(cora, "ann", [:inspection, :wheels]), join("ann2"))
+}
+
+fn refusal_in(reply: Reply) -> Text { "{reply.status()} {reply.text_at("error")}" }
+
+fn role_and_skills(shown: Reply) -> Text { "{shown.text_at("role")} {shown.json_at("skills")}" }
+
+test "a new account takes the old one's role and skills, and keeps them after a crash"
+    with scenarios {
+  with_server(() => {
+    (cora, ann, ann2) = forgetful_crew()
+    reply = helpers.replace_account(cora, ann, ann2)
+    expect reply.status() == 200 and not reply.contains("replaced_by")
+    expect reply.text_at("id") == id_of(ann2) and reply.text_at("name") == "ann2"
+    expect role_and_skills(reply) == `volunteer ["inspection","wheels"]`
+
+    if each(false, true) {
+      kill()
+      start([])
+    }
+
+    expect ann2.get("/bikes").status() == 200 and log_in("ann2").get("/bikes").status() == 200
+    expect role_and_skills(ann2.get("/me")) == `volunteer ["inspection","wheels"]`
+    expect refusal_in(ann.get("/bikes")) == "403 outsider"
+    me = log_in("ann").get("/me")
+    expect role_and_skills(me) == "outsider []" and me.text_at("replaced_by") == id_of(ann2)
+
+    listed = cora.get("/people")
+    for at in 0..3 {
+      is_ann = listed.text_at("people.{at}.name") == "ann"
+      expect listed.json_at("people.{at}").contains("replaced_by") == is_ann
+      if is_ann {
+        expect listed.text_at("people.{at}.replaced_by") == id_of(ann2)
+      }
+    }
+  })
+}
+
+test "a replaced account hands back its jobs" with scenarios {
+  with_server(() => {
+    (cora, ann, ann2) = forgetful_crew()
+    job = claim_on(ann, donate(ann, "Red"))
+    expect helpers.replace_account(cora, ann, ann2).status() == 200
+    expect not cora.get("/jobs?all=true").contains("claimed_by")
+
+    report = inspection([], frame_is_sound: false)
+    expect ann.post("{job}/inspected", report).status() == 403
+    expect ann2.post("{job}/claim", "").status() == 200
+    expect ann2.post("{job}/inspected", report).status() == 200
+  })
+}
+
+test "the new account loses its own skills, and the jobs that took them" with scenarios {
+  with_server(() => {
+    cora = log_in("cora")
+    inspects = each(true, false)
+    skills: List<Skill> = if inspects { [:inspection, :wheels] } else { [:wheels] }
+    (ann, ann2) = (volunteer(cora, "ann", skills), volunteer(cora, "ann2", [:inspection, :brakes]))
+    _ = claim_on(ann2, donate(ann2, "Red"))
+
+    reply = helpers.replace_account(cora, ann, ann2)
+    jobs = cora.get("/jobs?all=true")
+    if inspects {
+      expect reply.json_at("skills") == `["inspection","wheels"]`
+      expect jobs.text_at("jobs.0.claimed_by") == "ann2"
+    } else {
+      expect reply.json_at("skills") == `["wheels"]`
+      expect jobs.int_at("jobs.size") == 1 and not jobs.contains("claimed_by")
+    }
+  })
+}
+
+test "a refused replacement changes neither account" with scenarios {
+  with_server(() => {
+    (cora, ann, ann2) = forgetful_crew()
+    job = claim_on(ann, donate(ann, "Red"))
+    before = cora.get("/people").json_at("people")
+    expect refusal_in(helpers.replace_account(ann, ann, ann2)) == "403 not_coordinator"
+    expect refusal_in(helpers.replace_account(ann2, ann, ann2)) == "403 outsider"
+    expect replace_by_id(ann, "nobody", "nobody").status() == 403
+    for body in [`{}`, `{"with":null}`, `{"with":7}`, `{"with":["a"]}`, `[]`, ""] {
+      expect cora.post("/people/{id_of(ann)}/replace", body).status() == 400
+      expect ann.post("/people/{id_of(ann)}/replace", body).status() == 400
+    }
+
+    expect replace_by_id(cora, "nobody", id_of(ann2)).status() == 404
+    for unknown in ["nobody", "", "n".repeat(60_000)] {
+      expect replace_by_id(cora, id_of(ann), unknown).status() == 404
+    }
+
+    expect replace_by_id(cora, "nobody", "nobody").status() == 404
+    expect refusal_in(helpers.replace_account(cora, ann, ann)) == "409 same_account"
+    expect refusal_in(helpers.replace_account(cora, ann, cora)) == "409 last_coordinator"
+    expect cora.get("/people").json_at("people") == before
+    expect ann.post("{job}/inspected", inspection([])).status() == 200
+  })
+}
+
+test "a replacement can't be undone, but the new account may be replaced in its turn"
+    with scenarios {
+  with_server(() => {
+    (cora, ann, ann2) = forgetful_crew()
+    ann3 = join("ann3")
+    expect helpers.replace_account(cora, ann, ann2).status() == 200
+    for role in Role.all {
+      expect refusal_in(helpers.appoint(cora, ann, role, [])) == "409 replaced"
+    }
+
+    for (former, successor) in [(ann, ann3), (ann2, ann), (ann, cora), (cora, ann)] {
+      expect refusal_in(helpers.replace_account(cora, former, successor)) == "409 replaced"
+    }
+
+    expect refusal_in(helpers.replace_account(cora, ann, ann)) == "409 same_account"
+    expect replace_by_id(cora, id_of(ann), "nobody").status() == 404
+
+    expect helpers.replace_account(cora, ann2, ann3).status() == 200
+    expect role_and_skills(ann3.get("/me")) == `volunteer ["inspection","wheels"]`
+    expect ann.get("/me").text_at("replaced_by") == id_of(ann2)
+    expect ann2.get("/me").text_at("replaced_by") == id_of(ann3)
+  })
+}
+
+test "a coordinator may replace their own account" with scenarios {
+  with_server(() => {
+    (cora, cora2) = (log_in("cora"), join("cora2"))
+    expect helpers.replace_account(cora, cora, cora2).status() == 200
+
+    // The settings still name her, but don't give the role back.
+    if each(false, true) {
+      kill()
+      start([])
+    }
+
+    expect cora2.get("/me").text_at("role") == "coordinator"
+    expect refusal_in(cora.get("/people")) == "403 outsider"
+  })
+}
+
+test "neither account is sent a stored reply from before the replacement" with scenarios {
+  with_server(() => {
+    (cora, ann, ann2) = forgetful_crew()
+    expect helpers.appoint(cora, ann2, :volunteer, []).status() == 200
+    donor = each(ann, ann2).with_header("idempotency-key", "k")
+    _ = donate(donor, "Red")
+    expect helpers.replace_account(cora, ann, ann2).status() == 200
+    expect refusal_in(donor.post("/bikes", `{"label":"Red"}`)) == "409 already_done"
   })
 }

@@ -80,9 +80,9 @@ pub fn hand_back(edit state: State, edit tx: Tx, id: Str) {
   planning.replan(edit state, edit tx)
 }
 
-// For when a person's skills have changed.
-pub fn hand_back_unskilled(edit state: State, edit tx: Tx, person_id: Str) {
-  claim if validity.can_be_planned(old state) { validity.is_valid(state) }
+// For when a person's skills have changed. Replan afterward.
+pub fn hand_back_unskilled(edit state: State, person_id: Str) {
+  claim if validity.can_be_planned(old state) { validity.can_be_planned(state) }
   claim every id: Text {
     if state.jobs.row(id) is some(job) and job.holder is some(holder) {
       (old state).jobs.row(id) == job
@@ -103,8 +103,6 @@ pub fn hand_back_unskilled(edit state: State, edit tx: Tx, person_id: Str) {
 
     if not state.has_skill(person_id, job.skill) { state.jobs.put(id, Job { ..job, holder: none }) }
   }
-
-  planning.replan(edit state, edit tx)
 }
 
 // Takes the caller's own job out of the queue, so that its result can be recorded.

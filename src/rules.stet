@@ -21,6 +21,22 @@ pub fn roles_are_given(before: State, after: State, user: Str, is_from_settings:
   is_just_joining or before.role_of(user) == :coordinator
 }
 
+pub fn coordinators_replace(before: State, after: State, user: Str) -> Bool {
+  before.role_of(user) == :coordinator
+    or after.people.all_changes(
+      before.people,
+      (_, was, now) => was?.replaced_by == now?.replaced_by,
+    )
+}
+
+pub fn replacements_are_final(before: State, after: State) -> Bool {
+  after.people.all_changes(before.people, (_, was, now) => {
+    if was?.replaced_by is not none { return now == was }
+    person = now else return true
+    person.replaced_by is none or (person.role == :outsider and person.skills.is_empty())
+  })
+}
+
 pub fn claims_are_fair(before: State, after: State, user: Str) -> Bool {
   after.jobs.all_changes(before.jobs, (_, was, now) => {
     job = now else return true

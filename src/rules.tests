@@ -49,6 +49,33 @@ test "only a coordinator gives out roles and skills" {
   expect broken(workshop(), "new", state => state.people.put("new", boss)) == rule
 }
 
+fn replaced(name: Str, by: Str) -> Person { Person { name, replaced_by: by } }
+
+test "only a coordinator replaces an account" {
+  (who, id) = (each("cora", "ann", "bo", "new"), each("ann", "new"))
+  rule = broken(workshop(), who, state => state.people.put(id, replaced(id, "bo")))
+  expect rule == match (who, id) {
+    ("cora", _) => ""
+    ("new", "new") => "only a coordinator replaces an account"
+    else => "only a coordinator gives out roles and skills"
+  }
+}
+
+test "a replaced account stays an outsider for good" {
+  rule = "a replaced account stays an outsider for good"
+  var before = workshop()
+  gone = replaced("ann", "bo")
+  kept = each(Person { ..gone, role: :volunteer }, Person { ..gone, skills: [:wheels] })
+  expect broken(before, "cora", state => state.people.put("ann", kept)) == rule
+
+  before.people.put("ann", gone)
+  for person in [kept, replaced("ann", "cora"), Person { name: "ann" }] {
+    expect broken(before, "cora", state => state.people.put("ann", person)) == rule
+  }
+
+  expect broken(before, "cora", state => state.people.remove("ann")) == rule
+}
+
 fn give(edit state: State, job_id: Str, person_id: Str) {
   expect state.jobs.update(job_id, job => { job.holder = person_id })
 }

@@ -9,7 +9,12 @@ import ./validity
 // Anyone may join, and is an outsider until a coordinator lets them in.
 pub type Role = outsider | volunteer | coordinator
 
-pub data Person { name: Text, role: Role = :outsider, skills: List<Skill> = [] }
+pub data Person {
+  name: Text,
+  role: Role = :outsider,
+  skills: List<Skill> = [],
+  replaced_by: Text? = none,  // the id of the account that took this one's place
+}
 
 pub data PersonIndexes { role: store.Index<Text> }
 
@@ -172,6 +177,18 @@ pub State is saved_state.Stored {
       rules.roles_are_given(before, after, user, tx.role > 0),
     )
     proved require roles_are_given
+
+    coordinators_replace = tx.keeps_rule(
+      "only a coordinator replaces an account",
+      rules.coordinators_replace(before, after, user),
+    )
+    proved require coordinators_replace
+
+    replacements_are_final = tx.keeps_rule(
+      "a replaced account stays an outsider for good",
+      rules.replacements_are_final(before, after),
+    )
+    proved require replacements_are_final
 
     claims_are_fair = tx.keeps_rule(
       "a job is claimed only while it's free, by someone with its skill",
