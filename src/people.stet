@@ -73,7 +73,7 @@ pub fn set_role(edit state: State, edit tx: Tx, id: Str, role: Role, skills: [Sk
   state.people.put(id, person)
   check_has_coordinator(state)
 
-  queue.hand_back_unskilled(edit state, id)
+  queue.hand_back_barred(edit state, id)
   planning.replan(edit state, edit tx)
   person
 }
@@ -110,14 +110,24 @@ pub fn hand_over(edit state: State, edit tx: Tx, old_id: Str, new_id: Str) -> Pe
 
   person.role = former.role
   person.skills = former.skills
+  person.earlier_accounts += former.earlier_accounts
+  person.earlier_accounts.push(old_id)
   state.people.put(new_id, person)
   state.people.put(old_id, Person { ..former, role: :outsider, skills: [], replaced_by: new_id })
   check_has_coordinator(state)
 
-  queue.hand_back_unskilled(edit state, old_id)
-  queue.hand_back_unskilled(edit state, new_id)
+  undo_own_checks(edit state, new_id)
+  queue.hand_back_barred(edit state, old_id)
+  queue.hand_back_barred(edit state, new_id)
   planning.replan(edit state, edit tx)
   person
+}
+
+// A bike that they repaired under one account and passed under another waits for a new check.
+fn undo_own_checks(edit state: State, person_id: Str) {
+  for (id, _) in state.bikes_here() {
+    if state.has_passed_own_repair(person_id, id) { state.set_stage(id, :in_repair) }
+  }
 }
 
 fn check_is_not_replaced(person: Person) {

@@ -1,6 +1,6 @@
 import server/scenarios { Reply, TestClient, anonymous, kill, start }
 import ./helpers {
-  claim_on, donate, id_of, inspection, join, log_in, replace_by_id, volunteer, with_server,
+  claim_on, donate, id_of, inspection, job_on, join, log_in, replace_by_id, volunteer, with_server,
 }
 
 test "someone who joins is an outsider, and is remembered after a crash" with scenarios {
@@ -189,5 +189,85 @@ test "neither account is sent a stored reply from before the replacement" with s
     _ = donate(donor, "Red")
     expect helpers.replace_account(cora, ann, ann2).status() == 200
     expect refusal_in(donor.post("/bikes", `{"label":"Red"}`)) == "409 already_done"
+  })
+}
+
+// Takes in a bike, which this person fits a chain to. Returns its id.
+fn repaired_bike(by: TestClient) -> Text {
+  bike = helpers.inspected_bike(by, "Red", ["chain missing"])
+  _ = helpers.stocked(by, "chain")
+  expect by.post("{claim_on(by, bike)}/fitted", "").text_at("jobs.0.task") == "safety_check"
+  bike
+}
+
+fn pass(by: TestClient, bike: Str) {
+  expect by.post("{claim_on(by, bike)}/checked", `{"passed":true}`).text_at("stage") == "ready"
+}
+
+test "nobody checks a bike that they repaired under an earlier account" with scenarios {
+  with_server(() => {
+    (cora, ann, bo) = helpers.crew()
+    red = repaired_bike(ann)
+    var latest = ann
+    for name in ["ann2", "ann3"] {
+      next = join(name)
+      expect helpers.replace_account(cora, latest, next).status() == 200
+      latest = next
+      expect latest.get("/jobs").int_at("jobs.size") == 0
+      expect refusal_in(latest.post("{job_on(bo, red)}/claim", "")) == "403 own_repair"
+    }
+
+    // Nor does it help to take another account's place, or to restart.
+    expect helpers.replace_account(cora, volunteer(cora, "ann0", Skill.all), latest).status() == 200
+    kill()
+    start([])
+    expect refusal_in(latest.post("{job_on(bo, red)}/claim", "")) == "403 own_repair"
+
+    pass(bo, red)
+    expect cora.post("/bikes/{red}/ride-out", "").json_at("repaired_by") == `["ann"]`
+  })
+}
+
+test "a check of what turns out to be one's own repair is handed back" with scenarios {
+  with_server(() => {
+    (cora, ann, bo) = helpers.crew()
+    ann2 = volunteer(cora, "ann2", Skill.all)
+    (red, blue) = (repaired_bike(ann), repaired_bike(bo))
+    (own, other) = (claim_on(ann2, red), claim_on(ann2, blue))
+    expect helpers.replace_account(cora, ann, ann2).status() == 200
+
+    expect refusal_in(ann2.post("{own}/checked", `{"passed":true}`)) == "403 not_your_job"
+    expect ann2.post("{other}/checked", `{"passed":true}`).status() == 200
+    expect bo.post("{own}/claim", "").status() == 200
+  })
+}
+
+test "a bike that turns out to have been passed by its repairer needs another check"
+    with scenarios {
+  with_server(() => {
+    (cora, ann, bo) = helpers.crew()
+    ann2 = volunteer(cora, "ann2", Skill.all)
+    (repairer, checker) = each((ann, ann2), (ann2, ann))
+    (red, gone) = (repaired_bike(repairer), repaired_bike(repairer))
+    (blue, green) = (repaired_bike(bo), repaired_bike(repairer))
+    for bike in [red, gone, blue] { pass(checker, bike) }
+    pass(bo, green)
+    expect cora.post("/bikes/{gone}/ride-out", "").status() == 200
+
+    // The two may be linked directly, or only through a third account.
+    if each(true, false) {
+      expect helpers.replace_account(cora, ann, ann2).status() == 200
+    } else {
+      ann3 = join("ann3")
+      expect helpers.replace_account(cora, ann, ann3).status() == 200
+      expect cora.get("/bikes/{red}").text_at("stage") == "ready"
+      expect helpers.replace_account(cora, ann2, ann3).status() == 200
+    }
+
+    stages = [red, gone, blue, green].map(bike => cora.get("/bikes/{bike}").text_at("stage"))
+    expect stages == ["in_repair", "ridden_out", "ready", "ready"]
+    expect refusal_in(cora.post("/bikes/{red}/ride-out", "")) == "409 wrong_stage"
+    pass(bo, red)
+    expect cora.post("/bikes/{red}/ride-out", "").text_at("passed_by") == "bo"
   })
 }

@@ -80,13 +80,16 @@ pub fn hand_back(edit state: State, edit tx: Tx, id: Str) {
   planning.replan(edit state, edit tx)
 }
 
-// For when a person's skills have changed. Replan afterward.
-pub fn hand_back_unskilled(edit state: State, person_id: Str) {
+fn may_hold(state: State, person_id: Str, job: Job) -> Bool {
+  refusal(state, person_id, Job { ..job, holder: none }) is none
+}
+
+// Frees the jobs that this person could no longer claim. Replan afterward.
+pub fn hand_back_barred(edit state: State, person_id: Str) {
   claim if validity.can_be_planned(old state) { validity.can_be_planned(state) }
   claim every id: Text {
     if state.jobs.row(id) is some(job) and job.holder is some(holder) {
-      (old state).jobs.row(id) == job
-        and (holder != person_id or state.has_skill(holder, job.skill))
+      (old state).jobs.row(id) == job and (holder != person_id or may_hold(state, holder, job))
     }
   }
 
@@ -95,13 +98,11 @@ pub fn hand_back_unskilled(edit state: State, person_id: Str) {
     invariant every other: Text {
       if state.jobs.row(other) is some(held) and held.holder is not none {
         (old state).jobs.row(other) == held
-          and (held.holder != person_id
-            or _rest.has(other)
-            or state.has_skill(person_id, held.skill))
+          and (held.holder != person_id or _rest.has(other) or may_hold(state, person_id, held))
       }
     }
 
-    if not state.has_skill(person_id, job.skill) { state.jobs.put(id, Job { ..job, holder: none }) }
+    if not may_hold(state, person_id, job) { state.jobs.put(id, Job { ..job, holder: none }) }
   }
 }
 

@@ -265,14 +265,14 @@ spec fn stays_in_group(state: State, first: Str, needs: [Text]) -> Bool {
 // ## Safety
 
 pub fn repairers_are_remembered(before: State, after: State) -> Bool {
-  after.bikes.all_changes(before.bikes, (id, was, _) => {
+  after.bikes.all_changes(before.bikes, (_, was, now) => {
     bike = was else return true
-    bike.repairers.all(person_id => after.has_repaired(person_id, id))
+    bike.repairers.all(person_id => now?.repairers.has(person_id) == true)
   })
     and after.jobs.all_changes(before.jobs, (_, _, now) => {
       job = now else return true
       holder = job.holder else return true
-      job.task.promise() is none or after.has_repaired(holder, job.bike)
+      job.task.promise() is none or after.bikes.get(job.bike)?.repairers.has(holder) == true
     })
 }
 
@@ -297,6 +297,36 @@ pub fn checks_go_to_others(before: State, after: State) -> Bool {
 pub fn checks_are_independent(before: State, after: State, user: Str) -> Bool {
   after.bikes.all_changes(before.bikes, (id, was, now) => {
     now?.stage != :ready or was?.stage == :ready or not after.has_repaired(user, id)
+  })
+}
+
+// No account loses an earlier one, and one that's replaced passes them all on, along with itself.
+pub fn accounts_are_remembered(before: State, after: State) -> Bool {
+  after.people.all_changes(before.people, (id, was, now) => {
+    person = now else return was is none
+    (was is not some(earlier) or has_accounts(after, id, earlier.earlier_accounts))
+      and (person.replaced_by is not some(next)
+        or (after.people.get(next)?.replaced_by is none
+          and after.has_account(next, id)
+          and has_accounts(after, next, person.earlier_accounts)))
+  })
+}
+
+fn has_accounts(state: State, person_id: Str, ids: [Text]) -> Bool {
+  ids.all(id => state.has_account(person_id, id))
+}
+
+// A check that looked independent may turn out not to be, once two accounts are one person's.
+pub fn own_checks_are_undone(before: State, after: State) -> Bool {
+  after.people.all_changes(before.people, (id, was, now) => {
+    person = now else return true
+    if person.earlier_accounts.is_empty() or was?.earlier_accounts == person.earlier_accounts {
+      return true
+    }
+
+    after.jobs_held_by(id)
+        .all(((_, job)) => job.task is not :safety_check or not after.has_repaired(id, job.bike))
+      and after.bikes_here().all(((bike_id, _)) => not after.has_passed_own_repair(id, bike_id))
   })
 }
 

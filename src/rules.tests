@@ -51,9 +51,15 @@ test "only a coordinator gives out roles and skills" {
 
 fn replaced(name: Str, by: Str) -> Person { Person { name, replaced_by: by } }
 
+fn add_earlier_account(edit state: State, person_id: Str, id: Str) {
+  expect state.people.update(person_id, person => person.earlier_accounts.push(id))
+}
+
 test "only a coordinator replaces an account" {
   (who, id) = (each("cora", "ann", "bo", "new"), each("ann", "new"))
-  rule = broken(workshop(), who, state => state.people.put(id, replaced(id, "bo")))
+  var before = workshop()
+  add_earlier_account(edit before, "bo", id)
+  rule = broken(before, who, state => state.people.put(id, replaced(id, "bo")))
   expect rule == match (who, id) {
     ("cora", _) => ""
     ("new", "new") => "only a coordinator replaces an account"
@@ -387,6 +393,48 @@ test "nobody passes a bike that they repaired" {
   expect broken(with_check("bo"), "bo", state => pass_red(edit state, "bo")) == ""
   expect broken(with_check("ann"), "ann", state => pass_red(edit state, "ann"))
     == "nobody passes a bike that they repaired"
+}
+
+test "a repairer's earlier account bars them from a check too" {
+  var before = with_check("bo")
+  add_earlier_account(edit before, "bo", "ann")
+  expect broken(before, "bo", state => pass_red(edit state, "bo"))
+    == "nobody passes a bike that they repaired"
+  expect before.jobs.update("a", job => { job.holder = none })
+  expect broken(before, "bo", state => give(edit state, "a", "bo"))
+    == "no repairer is given a bike's safety check"
+}
+
+test "a person's earlier accounts are remembered as theirs" {
+  rule = "a person's earlier accounts are remembered as theirs"
+  var before = workshop()
+  add_earlier_account(edit before, "ann", "first")
+  expect broken(before, "cora", state => state.people.put("ann", Person { name: "ann" })) == rule
+  expect broken(before, "cora", state => state.people.remove("ann")) == rule
+
+  gone = Person { ..replaced("ann", "bo"), earlier_accounts: ["first"] }
+  (has_ann, has_first, is_replaced) = (each(true, false), each(true, false), each(true, false))
+  if is_replaced { before.people.put("bo", replaced("bo", "cora")) }
+  if has_ann { add_earlier_account(edit before, "bo", "ann") }
+  if has_first { add_earlier_account(edit before, "bo", "first") }
+  expect broken(before, "cora", state => state.people.put("ann", gone))
+    == if has_ann and has_first and not is_replaced { "" } else { rule }
+}
+
+test "nobody keeps a check of what they repaired under another account" {
+  rule = "nobody keeps a check of what they repaired under another account"
+  var before = with_check("bo")
+  expect broken(before, "cora", state => add_earlier_account(edit state, "bo", "ann")) == rule
+  expect broken(before, "cora", state => add_earlier_account(edit state, "bo", "cy")) == ""
+
+  before.jobs.remove("a")
+  pass_red(edit before, "bo")
+  (id, earlier) = each(("bo", "ann"), ("ann", "bo"))
+  expect broken(before, "cora", state => add_earlier_account(edit state, id, earlier)) == rule
+  expect broken(before, "cora", state => {
+    add_earlier_account(edit state, id, earlier)
+    state.set_stage("red", :in_repair)
+  }) == ""
 }
 
 test "a bike is ready only when it needs nothing and its checker says so" {

@@ -13,7 +13,8 @@ pub data Person {
   name: Text,
   role: Role = :outsider,
   skills: List<Skill> = [],
-  replaced_by: Text? = none,  // the id of the account that took this one's place
+  replaced_by: Text? = none,          // the id of the account that took this one's place
+  earlier_accounts: List<Text> = [],  // those that it has replaced, and all of theirs
 }
 
 pub data PersonIndexes { role: store.Index<Text> }
@@ -262,6 +263,18 @@ pub State is saved_state.Stored {
     )
     proved require checks_are_independent
 
+    accounts_are_remembered = tx.keeps_rule(
+      "a person's earlier accounts are remembered as theirs",
+      rules.accounts_are_remembered(before, after),
+    )
+    proved require accounts_are_remembered
+
+    own_checks_are_undone = tx.keeps_rule(
+      "nobody keeps a check of what they repaired under another account",
+      rules.own_checks_are_undone(before, after),
+    )
+    proved require own_checks_are_undone
+
     ready_bikes_were_checked = rules.ready_bikes_were_checked(before, after, user)
     tx.guard_rule(
       "a bike is ready only when it needs nothing and its checker says so",
@@ -471,10 +484,31 @@ pub fn State.loose_parts(self) -> List<(Text, Part)> {
   @parts.all_with_key(it => it.loose, only_key).to_list()
 }
 
-pub fn State.has_repaired(self, person_id: Str, bike_id: Str) -> Bool {
-  claim result == (@bikes.get(bike_id) is some(bike) and bike.repairers.has(person_id))
+// Whether `id` is this person's account, or an earlier one of theirs.
+pub fn State.has_account(self, person_id: Str, id: Str) -> Bool {
+  claim result
+    == (id == person_id
+      or (@people.row(person_id) is some(person) and person.earlier_accounts.has(id)))
 
-  @bikes.get(bike_id)?.repairers.has(person_id) else false
+  id == person_id or (@people.get(person_id)?.earlier_accounts.has(id) else false)
+}
+
+// Under any of their accounts.
+pub fn State.has_repaired(self, person_id: Str, bike_id: Str) -> Bool {
+  claim result
+    == (@bikes.row(bike_id) is some(bike)
+      and any id in bike.repairers { @has_account(person_id, id) })
+
+  @bikes.get(bike_id)?.repairers.any(id => @has_account(person_id, id)) else false
+}
+
+// Whether the bike is ready on the word of this person, who also repaired it.
+pub fn State.has_passed_own_repair(self, person_id: Str, bike_id: Str) -> Bool {
+  @bikes.get(bike_id) is some(bike)
+    and bike.stage == :ready
+    and bike.passed_by is some(checker)
+    and @has_account(person_id, checker)
+    and @has_repaired(person_id, bike_id)
 }
 
 pub fn State.set_stage(edit self, bike_id: Str, stage: Stage) {
