@@ -99,6 +99,58 @@ test "whatever fails during an arrival, the part is neither lost nor doubled" wi
   })
 }
 
+test "two replacements and an appointment may race, and the account is replaced once"
+    with scenarios {
+  with_server(() => {
+    (cora, ann, _) = crew()
+    successors = [join("ann2"), join("ann3")]
+    (old_id, new_ids) = (helpers.id_of(ann), successors.map(person => helpers.id_of(person)))
+    statuses = simulate(only: [], () => tasks.map_index(3, i => match i {
+      0 | 1 => helpers.replace_by_id(cora, old_id, new_ids[i]).status()
+      else => cora.put("/people/{old_id}", `{"role":"coordinator","skills":[]}`).status()
+    }))
+
+    expect statuses[..2].sorted() == [200, 409] and statuses[2] is (200 | 409)
+    (won, me) = (if statuses[0] == 200 { 0 } else { 1 }, ann.get("/me"))
+    expect me.text_at("role") == "outsider" and me.text_at("replaced_by") == new_ids[won]
+    expect successors[1 - won].get("/me").text_at("role") == "outsider"
+    expect successors[won].get("/me").text_at("role")
+      == if statuses[2] == 200 { "coordinator" } else { "volunteer" }
+  })
+}
+
+test "a check that races with a replacement never leaves one's own repair ready" with scenarios {
+  with_server(() => {
+    (cora, ann, ann2) = crew()
+    _ = stocked(ann, "chain")
+    red = inspected_bike(ann, "Red", ["chain missing"])
+    _ = ann.post("{claim_on(ann, red)}/fitted", "")
+    (check, old_id, new_id) = (claim_on(ann2, red), helpers.id_of(ann), helpers.id_of(ann2))
+    statuses = simulate(only: [], () => tasks.map_index(2, i => match i {
+      0 => helpers.replace_by_id(cora, old_id, new_id).status()
+      else => ann2.post("{check}/checked", `{"passed":true}`).status()
+    }))
+
+    expect statuses[0] == 200 and statuses[1] is (200 | 403)
+    bike = cora.get("/bikes/{red}")
+    expect bike.text_at("stage") == "in_repair" and bike.text_at("jobs.0.task") == "safety_check"
+    expect not bike.contains("claimed_by")
+  })
+}
+
+test "whatever fails during a replacement, both accounts change or neither does" with scenarios {
+  with_server(() => {
+    (cora, cora2) = (log_in("cora"), join("cora2"))
+    (old_id, new_id) = (helpers.id_of(cora), helpers.id_of(cora2))
+    reply = simulate(() => helpers.replace_by_id(cora, old_id, new_id))
+
+    is_done = cora.get("/me").contains("replaced_by")
+    if reply.end is :status(200) { expect is_done }
+    expect [cora, cora2].map(person => person.get("/me").text_at("role"))
+      == if is_done { ["outsider", "coordinator"] } else { ["coordinator", "outsider"] }
+  })
+}
+
 fn report_removal(by: TestClient, job: Str) -> Reply {
   by.with_header("idempotency-key", "k").post("{job}/removed", `{"bin":"B2"}`)
 }

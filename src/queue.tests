@@ -13,13 +13,13 @@ import ./state { Decision, Job, Order, Part, Person }
 import ./stock
 import ./work { FaultyPart, Finding }
 
-const volunteers: List<Text> = ["ann", "bo", "cy"]
-
 type Diary {
+  volunteers: List<Text> = ["ann", "bo", "cy"],  // the accounts in use
+  replaced: Map<Text, Text> = Map(),  // each of the others, and the one that took its place
   approved: Set<Text> = Set(),
   insisted: Set<Text> = Set(),         // approved with `even_if_whole`, and not inspected since
   repairs: Set<(Text, Text)> = Set(),  // who, and which bike
-  passed: Set<Text> = Set(),
+  passed: Map<Text, Text> = Map(),     // which bike, and who
   orders: Map<Text, Order> = Map(),
   good_parts: Int = 0,  // on bikes and in bins together
 }
@@ -40,6 +40,14 @@ fn Diary.has_order_naming(self, id: Str) -> Bool {
 
 fn Diary.end_order_of(edit self, part_id: Str) {
   @orders.retain((_, order) => order.part != some(part_id))
+}
+
+fn Diary.latest_account(self, id: Str) -> Text {
+  if @replaced.get(id) is some(next) { @latest_account(next) } else { id }
+}
+
+fn Diary.has_repaired(self, id: Str, bike: Str) -> Bool {
+  @repairs.any(((who, which)) => which == bike and @latest_account(who) == @latest_account(id))
 }
 
 fn good_on(state: State, bike: Str) -> Int {
@@ -84,8 +92,8 @@ fn do_job(edit state: State, edit diary: Diary, edit tx: Tx, edit rng: random.Rn
       diary.good_parts -= 1
     } else {
       _ = work.record_check(edit state, edit tx, id, :passed)
-      expect not diary.repairs.has((tx.user_id, job.bike))
-      diary.passed.add(job.bike)
+      expect not diary.has_repaired(tx.user_id, job.bike)
+      diary.passed[job.bike] = tx.user_id
     }
   }
 }
@@ -133,10 +141,24 @@ fn volunteer_step(edit state: State, edit diary: Diary, edit tx: Tx, edit rng: r
   }
 }
 
+// Someone joins in a volunteer's place. They're either that volunteer, or a newcomer who's needed
+// because two of the volunteers turn out to be one.
+fn replace_volunteer(edit state: State, edit diary: Diary, edit tx: Tx, edit rng: random.Rng) {
+  (at, joined) = (rng.below(3), "account {diary.replaced.size}")
+  state.people.insert(joined, Person { name: joined, role: :volunteer, skills: copy Skill.all[..] })
+  former = replace(edit diary.volunteers[at], joined)
+  successor = diary.volunteers[rng.below(3)]
+  _ = people.hand_over(edit state, edit tx, former, successor)
+  diary.replaced[former] = successor
+  for bike, checker in copy diary.passed {
+    if diary.has_repaired(checker, bike) { diary.passed.swap_remove(bike) }
+  }
+}
+
 fn coordinator_step(edit state: State, edit diary: Diary, edit tx: Tx, edit rng: random.Rng) {
   ids = state.bikes.all().keys()
   bike = rng.choice(ids) else return
-  match rng.below(9) {
+  match rng.below(10) {
     0 => {
       skills = if rng.below(4) == 0 {
         [Skill.inspection, Skill.general]
@@ -144,7 +166,7 @@ fn coordinator_step(edit state: State, edit diary: Diary, edit tx: Tx, edit rng:
         copy Skill.all[..]
       }
 
-      _ = people.set_role(edit state, edit tx, volunteers[rng.below(3)], :volunteer, skills)
+      _ = people.set_role(edit state, edit tx, diary.volunteers[rng.below(3)], :volunteer, skills)
     }
     1 | 5 => {
       move = if diary.passed.has(bike) and rng.below(4) > 0 {
@@ -155,7 +177,7 @@ fn coordinator_step(edit state: State, edit diary: Diary, edit tx: Tx, edit rng:
 
       if move != :reinspect { diary.good_parts -= good_on(state, bike) }
       bikes.move_bike(edit state, edit tx, bike, move)
-      expect diary.passed.swap_remove(bike) or move != :ride_out
+      expect diary.passed.swap_remove(bike) is not none or move != :ride_out
     }
     2 | 3 => {
       (decision, even_if_whole) = (Decision.all[rng.below(3)], rng.below(3) == 0)
@@ -178,6 +200,7 @@ fn coordinator_step(edit state: State, edit diary: Diary, edit tx: Tx, edit rng:
       orders.cancel(edit state, edit tx, id)
       diary.orders.swap_remove(id)
     }
+    9 => replace_volunteer(edit state, edit diary, edit tx, edit rng)
     else => for proposal in proposals.propose(state).proposals {
       donors.decide(edit state, edit tx, proposal.donor, :donor) catch _ {
         panic("a proposal can be approved")
@@ -212,10 +235,16 @@ fn expect_sound(state: State, diary: Diary) {
   (all_parts, jobs) = (state.parts.all().to_map(), state.jobs.all().values())
   expect all_parts.count((_, part) => part.condition == :good) == diary.good_parts
 
+  for id, person in state.people.all().to_map() {
+    expect person.replaced_by == diary.replaced.get(id)
+    if diary.replaced.has(id) { expect person.role == :outsider and person.skills.is_empty() }
+  }
+
   var promised = Set<Text>()
   for job in jobs {
     if job.holder is some(holder) {
       expect state.people.get(holder)?.skills.has(job.skill) == true
+      expect job.task is not :safety_check or not diary.has_repaired(holder, job.bike)
     }
 
     promise = job.task.promise() else continue
@@ -296,13 +325,13 @@ test "the rules hold whatever people do" (seed: u64) {
   set_time_limit(10m)
   var state = State {}, diary = Diary {}, rng = random.new(seed)
   state.people.put("cora", Person { name: "cora", role: :coordinator })
-  for name in volunteers {
+  for name in diary.volunteers {
     state.people.put(name, Person { name, role: :volunteer, skills: copy Skill.all[..] })
   }
 
   shopping_model.set_any_prices(edit state, edit rng)
   for step in 0..700 {
-    who = if rng.below(6) == 0 { "cora" } else { volunteers[rng.below(3)] }
+    who = if rng.below(6) == 0 { "cora" } else { diary.volunteers[rng.below(3)] }
     var after = copy state, later = copy diary
     var tx = saved_state.fake_tx(who, Moment.from_seconds(step))
     {

@@ -72,6 +72,17 @@ def order_parts():
     assert [order["part"]["bin"] for order in call("GET", "/orders")["orders"]] == ["N1"]
 
 
+def replace_own_account():
+    global token
+    for job in call("GET", "/jobs")["jobs"][:200]:
+        call("POST", f"/jobs/{job['id']}/claim")
+    old_id = call("GET", "/me")["id"]
+    joined = call("POST", "/join", LOGIN | {"name": "cora2"}, 201)
+    assert call("POST", f"/people/{old_id}/replace", {"with": joined["id"]})["skills"] == SKILLS
+    token = joined["token"]
+    assert not any("claimed_by" in job for job in call("GET", "/jobs?all=true")["jobs"])
+
+
 def fill_and_use():
     for _ in range(2000):
         part = call("POST", "/stock", {"kind": "chain", "sizes": sizes(6), "bin": "A1"}, 201)
@@ -101,6 +112,7 @@ def fill_and_use():
     call("DELETE", "/stock/" + part["id"], status=204)
     call("POST", f"/bikes/{wrecks[0]}/reinspect")
     call("POST", f"/bikes/{needy[0]}/scrap")
+    replace_own_account()
 
 
 def run(scene):
