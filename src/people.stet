@@ -11,7 +11,7 @@ import ./paging { PageQuery }
 import ./parts { Skill }
 import ./planning
 import ./queue
-import ./state { database, Person, Role, State }
+import ./state { Bike, database, lists, Person, Role, State }
 import ./validity
 
 pub fn add_routes(edit router: http.Router<Text>) {
@@ -99,6 +99,26 @@ fn replace_account(
 pub fn hand_over(edit state: State, edit tx: Tx, old_id: Str, new_id: Str) -> Person {
   claim if succeeds and validity.is_valid(old state) { validity.is_valid(state) }
 
+  claim if succeeds {
+    (old state).people.row(old_id) is some(was)
+      and state.people.row(new_id) is some(now)
+      and now.role == was.role
+      and now.skills == was.skills
+      and state.people.row(old_id)?.replaced_by == some(new_id)
+  }
+
+  // No bike is left ready that was repaired under one of these accounts and passed under the other.
+  claim if succeeds {
+    every id: Text {
+      if state.bikes.row(id) is some(bike)
+          and bike.stage == :ready
+          and bike.passed_by is some(checker) {
+        not (checker == new_id and bike.repairers.has(old_id))
+          and not (checker == old_id and bike.repairers.has(new_id))
+      }
+    }
+  }
+
   former = error.found(state.people.get(old_id))
   var person = error.found(state.people.get(new_id))
   if old_id == new_id {
@@ -125,8 +145,31 @@ pub fn hand_over(edit state: State, edit tx: Tx, old_id: Str, new_id: Str) -> Pe
 
 // A bike that they repaired under one account and passed under another waits for a new check.
 fn undo_own_checks(edit state: State, person_id: Str) {
-  for (id, _) in state.bikes_here() {
+  claim every id: Text {
+    state.bikes.row(id) == without_own_check(old state, person_id, id)
+  }
+
+  bikes = state.bikes_here()
+  for done, (id, _) in bikes {
+    invariant every other: Text {
+      state.bikes.row(other)
+        == if lists(bikes[..done], other) {
+          without_own_check(old state, person_id, other)
+        } else {
+          (old state).bikes.row(other)
+        }
+    }
+
     if state.has_passed_own_repair(person_id, id) { state.set_stage(id, :in_repair) }
+  }
+}
+
+spec fn without_own_check(state: State, person_id: Str, bike_id: Str) -> Bike? {
+  bike = try state.bikes.row(bike_id)
+  if state.has_passed_own_repair(person_id, bike_id) {
+    Bike { ..bike, stage: :in_repair }
+  } else {
+    bike
   }
 }
 

@@ -466,6 +466,9 @@ pub fn State.jobs_held_by(self, person_id: Str) -> List<(Text, Job)> {
 pub fn State.bikes_here(self) -> List<(Text, Bike)> {
   claim result.all_distinct(row => row.0)
   claim every (id, bike) in result { @bikes.row(id) == bike }
+  claim every id: Text {
+    if @bikes.row(id) is some(bike) and bike.is_here() { lists(result, id) }
+  }
 
   @bikes.all_with_key(it => it.here, only_key).to_list()
 }
@@ -504,6 +507,13 @@ pub fn State.has_repaired(self, person_id: Str, bike_id: Str) -> Bool {
 
 // Whether the bike is ready on the word of this person, who also repaired it.
 pub fn State.has_passed_own_repair(self, person_id: Str, bike_id: Str) -> Bool {
+  claim result
+    == (@bikes.row(bike_id) is some(bike)
+      and bike.stage == :ready
+      and bike.passed_by is some(checker)
+      and @has_account(person_id, checker)
+      and @has_repaired(person_id, bike_id))
+
   @bikes.get(bike_id) is some(bike)
     and bike.stage == :ready
     and bike.passed_by is some(checker)
