@@ -233,7 +233,6 @@ proof fn too_few_dead_ends(
       if chosen[need] is some(part) { dead_ends.has(part) } else { new_parts.has(-1 - need) }
     }
 
-    prove sources.all_distinct(source => source)
     pigeonhole(sources, source => source, dead_ends + new_parts)
   }
 }
