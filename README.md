@@ -14,8 +14,9 @@ SPEC.md is the brief, and NOTES.md has the choices that it left open.
 It listens on `HOST` and `PORT` (127.0.0.1:8080), and keeps its data in `DATA` (data/). The first
 start needs the two settings above. Starting with a name that nobody has joined under adds another
 coordinator. Nothing changes an account's password, not even a new `COORDINATOR_PASSWORD`. There's
-no reset, since a coordinator could then act as anyone. Someone who forgets theirs can only join
-under a new name, and could then check a bike that they repaired under the old one.
+no reset, since a coordinator could then act as anyone. Someone who forgets theirs joins under a
+new name, and a coordinator replaces the old account with it. Until then the two count as two people,
+and one could check a bike that the other repaired.
 
 In another shell, with curl and Python, this takes one bike from donation to the door:
 
@@ -55,6 +56,7 @@ Anyone may join, but sees only `/me` until a coordinator lets them in. ★ is fo
 | `POST /join`, `/login` | `name`, `password` | Returns a bearer `token`, which `POST /logout` ends |
 | `GET /me`, `GET /people` ★ | | Roles and skills. For the next page, pass `next` as `?from=` |
 | `PUT /people/:id` ★ | `role`, `skills` | The role is `outsider`, `volunteer` or `coordinator` |
+| `POST /people/:id/replace` ★ | `with` | Gives this account's role and skills to the one whose id is `with`, and returns that one |
 | `POST /bikes` | `label` | Takes in a bike, and releases its inspection |
 | `GET /bikes` | | Closest to riding out first. `shortages` are the `needs` that have no part promised or ordered, and `on_order` counts the parts yet to arrive |
 | `GET /bikes/:id` | | Its parts and jobs, who repaired it, and who passed it |
@@ -80,6 +82,10 @@ Anyone may join, but sees only `/me` until a coordinator lets them in. ★ is fo
 - **Conditions:** `good`, `missing`, or one of the faults: `worn_out`, `seized` and `cracked`.
 - **Errors** look like `{"error":"own_repair","message":"…"}`. A write that's repeated with the same
   `idempotency-key` header is done once.
+- **A replaced account** is an outsider for good, and shows `replaced_by`. Giving it a role, or naming
+  it in another replacement, gets 409 `replaced`. Its owner can't check a bike that they repaired
+  under any of their accounts. Such a check is handed back if they hold it, and if they've passed it,
+  the bike needs another before it rides out.
 - **A whole bike,** with a sound frame and no needs, gets 409 `bike_is_whole` if it's made a donor
   without `"even_if_whole": true`. A donor that a new inspection finds whole becomes undecided.
 - **Proposals** use the parts on hand first, then wrecks, and only then give up repairable bikes,
@@ -97,14 +103,19 @@ Anyone may join, but sees only `/me` until a coordinator lets them in. ★ is fo
 
 **Proved of every route,** trusting the store and sign-in. Each is also checked at every change,
 which would be refused if it broke one.
-- Only a coordinator gives out roles and skills, or makes a bike a donor. The server's settings can
-  also add a coordinator.
+- Only a coordinator gives out roles and skills, replaces an account, or makes a bike a donor. The
+  server's settings can also add a coordinator.
+- A replaced account is an outsider with no skills, and its role, skills and `replaced_by` never
+  change again.
 - An inspection that finds a bike whole never leaves it a donor.
 - A job is claimed only while it's free, by the caller, who has the skill that the job names. Nobody
   keeps a job after losing that skill.
 - Whoever claims a removal or a fitting is recorded for good as a repairer of the job's bike. No
   repairer can claim its safety check or mark it ready, and only a ready bike rides out. People are
-  known by their accounts, so someone who's let in twice counts as two.
+  known by their accounts, so someone who's let in twice counts as two, until one replaces the other.
+- An account counts for good as the repairer of whatever those that it replaced had repaired, however
+  far back. No replacement leaves its owner holding the check of such a bike, or leaves one ready that
+  they passed under any of those accounts.
 
 **Proved and checked in the same way, of a workshop that began empty.** These proofs rest on
 src/validity.stet, which every route is proved to keep true. Nothing reads older data to see that
@@ -131,6 +142,10 @@ its fitting is released, and that an order ends no sooner than it should are onl
 
 **Proved of deciding on a bike:** a whole one isn't made a donor without `even_if_whole`. That the
 route passes on what was sent, and that no other route makes a donor, are only tested.
+
+**Proved of a replacement** that goes through: the new account has just the old one's role and
+skills, and is the old one's `replaced_by`. Which requests are refused, that a refusal changes neither
+account, and that other jobs and checks stand are only tested.
 
 **Proved of planning:** it never gives anyone a job, and never changes or withdraws a claimed one.
 
