@@ -101,78 +101,81 @@ Anyone may join, but sees only `/me` until a coordinator lets them in. ★ is fo
 
 ## What's proved, and what isn't
 
-**Proved of every route,** trusting the store and sign-in. Each is also checked at every change,
-which would be refused if it broke one.
+The proofs trust the store and sign-in, and are about the workshop's records. **That the records say
+what people sent is only tested.** That includes a bike's frame, parts and sizes at its inspection,
+whether it passed its check, and the faults found there. It also includes the accounts that a
+replacement names, and whether `even_if_whole` was sent.
+
+**Proved of every route.** These are also checked at every change, and one that broke them would be
+refused.
 - Only a coordinator gives out roles and skills, replaces an account, or makes a bike a donor. The
   server's settings can also add a coordinator.
-- A replaced account is an outsider with no skills, and its role, skills and `replaced_by` never
-  change again.
+- A replaced account is an outsider with no skills, and never changes again.
 - An inspection that finds a bike whole never leaves it a donor.
-- A job is claimed only while it's free, by the caller, who has the skill that the job names. Nobody
-  keeps a job after losing that skill.
-- Whoever claims a removal or a fitting is recorded for good as a repairer of the job's bike. No
-  repairer can claim its safety check or mark it ready, and only a ready bike rides out. People are
-  known by their accounts, so someone who's let in twice counts as two, until one replaces the other.
-- An account counts for good as the repairer of whatever those that it replaced had repaired, however
-  far back. No replacement leaves its owner holding the check of such a bike, or leaves one ready that
-  they passed under any of those accounts.
+- People claim jobs only for themselves, and only free ones whose skill they have. Nobody keeps a job
+  after losing that skill.
+- Whoever claims a removal or a fitting counts for good as a repairer of the bike that they work on.
+  For a removal, that's the donor. That nobody reports on a job without claiming it is only tested.
+- No repairer can claim that bike's safety check or pass it, and only a ready bike rides out. But
+  someone with two accounts counts as two people, until one account replaces the other.
+- An account counts as having repaired whatever those it replaced did, however far back. After a
+  replacement, its owner holds no check of a bike that they repaired, and no such bike is still
+  ready because they passed it.
 
-**Proved and checked in the same way, of a workshop that began empty.** These proofs rest on
-src/validity.stet, which every route is proved to keep true. Nothing reads older data to see that
-it's true there too, so for such data there's only the check at each change.
+**Proved of every route, in a workshop that began empty.** These are checked at every change too.
+For data that an earlier release wrote, there's only that check.
 - A part is promised to only one bike, is good, and has the kind and every size that the need
-  records. Reading sizes as volunteers type them is only tested.
-- Only an approved donor has parts taken off it. A new inspection can record any part as missing.
-- No removal is claimed while a loose part would do that's spare, or that swapping unclaimed
-  promises would free. A part that's kept for an order is neither.
+  records.
+- Only an approved donor has parts taken off it, though a new inspection can record any part as
+  missing.
+- No removal is claimed while a spare loose part would do, or one that swapping unclaimed promises
+  would free. A part that's kept for an order doesn't count.
 - While an order stands, its part is promised to no other need, and its need is promised no other
-  part, and so none before the order's part arrives.
-- A job names the skill for its task, or for its kind of part in the table in src/parts.stet. The
-  table itself is only tested. A fitting is a job on the bike that gets the part.
-- A bike becomes ready only when it needs nothing, in a request from whoever holds its safety check.
-  That they said it passed is only tested. Its parts, its repairers and its checker then stay as
-  they are until it rides out, unless it stops being ready.
+  part.
+- A job asks for the skill that goes with its task or its kind of part, and a fitting is a job on the
+  bike that gets the part. Which skill goes with which kind is only tested.
+- Only the holder of a bike's safety check can make it ready, and only when it has no needs. That a
+  need goes away only by a fitting, a new inspection or the bike's leaving is only tested.
+- While a bike is ready, its parts, its repairers and its checker don't change.
 
-**Proved of reports,** in such a workshop: a part that's reported as removed, fitted or faulty is no
-longer on offer where it was.
+**Also proved in a workshop that began empty,** but not checked at each change:
+- A promised part that's reported as removed, fitted or faulty is no longer on offer where it was.
+- Each order is for a need of a bike in repair that isn't a donor, and no need has two. A part that's
+  kept for one is in a bin, and fits. That a part which fits is kept, that its fitting is released,
+  and that no order ends too soon are only tested.
 
-**Proved of orders,** in such a workshop: each is for a need of a bike in repair that isn't a donor,
-no need has two, and a part that's kept is in a bin and fits. That a part which fits is kept, that
-its fitting is released, and that an order ends no sooner than it should are only tested.
+**Proved of single actions:**
+- Deciding on a whole bike doesn't make it a donor without `even_if_whole`. That no other route makes
+  a donor is only tested.
+- A replacement that goes through gives the new account just the old one's role and skills, and sets
+  `replaced_by`. Which requests are refused, that a refusal changes neither account, and that other
+  jobs and checks stand are only tested.
+- Sharing out the parts again never gives anyone a job, and never changes or withdraws a claimed one.
 
-**Proved of deciding on a bike:** a whole one isn't made a donor without `even_if_whole`. That the
-route passes on what was sent, and that no other route makes a donor, are only tested.
+**Proved of the proposals and the shopping list.** Both are calculations on lists of bikes, needs,
+parts and prices, and only the calculations are proved. Drawing up those lists is only tested, and
+that's what stops a keeper from being proposed. Each proposal's `supplies`, and turning the shopping
+list into a reply, are only tested too. So is that the workshop then does as they forecast.
 
-**Proved of a replacement** that goes through: the new account has just the old one's role and
-skills, and is the old one's `replaced_by`. Which requests are refused, that a refusal changes neither
-account, and that other jobs and checks stand are only tested.
-
-**Proved of planning:** it never gives anyone a job, and never changes or withdraws a claimed one.
-
-**Proved of the proposals,** given the lists of bikes in repair, stuck bikes, needs, wrecks, donors'
-parts and parts on hand. Making those lists from the tables is only tested, and so are each
-proposal's `supplies`. The *outcome* here is the bikes that can each be finished in their turn,
-together with those before them. That planning finishes just those is only tested.
-- `would_finish` is exactly the stuck bikes in the proposals' outcome, and `would_stall` is exactly
-  the bikes with no shortage that it leaves out.
-- The parts on hand and the proposed bikes have enough to finish all of that outcome together.
-- No bike in the outcome of the wrecks alone is proposed.
+Bikes take turns, by fewest needs and then longest wait. The *outcome* of some donors is the bikes
+that could each get all their parts in their turn, if those donors were approved. A *stuck* bike has
+a shortage now, and a *wreck* is a bike with an unsound frame that may be proposed.
+- `would_finish` is exactly the stuck bikes in the proposals' outcome. `would_stall` is exactly the
+  bikes that have no shortage now, and aren't in it.
+- The bins, the approved donors and the proposed bikes have enough parts for that whole outcome.
+- No bike is proposed that's in the outcome of the wrecks alone.
 - A repairable bike is proposed only if it's stuck, the outcome couldn't do without it, and the
   outcome has more bikes than that of the wrecks alone.
-- The search in src/forecast.stet never panics. That doesn't cover src/proposals.stet, which calls
-  it, and nothing proves that it ends.
-
-**Proved of the shopping list,** given the lists of bikes in repair, needs, prices, and the parts on
-hand and on wrecks. Making those from the tables, and the reply from the answer, are only tested.
-- Each bike's cost is the sum of the prices of what it buys, which are its own needs. The total is
-  the sum of the costs, and is within the budget.
-- No fewer parts would finish the listed bikes together with the outcome of the wrecks alone.
-- With those needs ordered, the outcome of the wrecks is exactly what it was and the listed bikes.
-  That planning finishes just those is only tested.
+- The search for donors, in src/forecast.stet, never panics. It isn't proved to end, and the code
+  that calls it isn't covered.
+- On the shopping list, each bike buys only for its own needs, and its cost is the sum of their
+  prices. The total is the sum of the costs, and is within the budget.
+- With the whole list ordered, the wrecks' outcome gains exactly the listed bikes, and loses none.
+  That outcome couldn't be finished by buying fewer parts.
 
 **Checked at every change of promises, parts or orders, but not proved:** a bike with no shortage
-never waits for an unclaimed removal while a stuck one has an unclaimed promise of a loose part that
-fits, and isn't kept for an order.
+never waits for an unclaimed removal while a loose part that fits is promised, unclaimed, to a stuck
+bike. A part that's kept for an order doesn't count.
 
 **Only tested:**
 - That work gets done, since a server that released no jobs would keep all the rules above. A random
