@@ -19,6 +19,8 @@ pub fn join(name: Str) -> TestClient {
   as_user(name).with_login(anonymous().post("/join", "name={name}&password={name}+password", :form))
 }
 
+pub fn refusal_in(reply: Reply) -> Text { "{reply.status()} {reply.text_at("error")}" }
+
 pub fn id_of(person: TestClient) -> Text { person.get("/me").text_at("id") }
 
 pub fn appoint(by: TestClient, person: TestClient, role: Role, skills: [Skill]) -> Reply {

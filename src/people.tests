@@ -1,6 +1,7 @@
 import server/scenarios { Reply, TestClient, anonymous, kill, start }
 import ./helpers {
-  claim_on, donate, id_of, inspection, job_on, join, log_in, replace_by_id, volunteer, with_server,
+  claim_on, donate, id_of, inspection, job_on, join, log_in, refusal_in, replace_by_id, volunteer,
+  with_server,
 }
 
 test "someone who joins is an outsider, and is remembered after a crash" with scenarios {
@@ -45,8 +46,6 @@ fn forgetful_crew() -> (TestClient, TestClient, TestClient) {
   cora = log_in("cora")
   (cora, volunteer(cora, "ann", [:inspection, :wheels]), join("ann2"))
 }
-
-fn refusal_in(reply: Reply) -> Text { "{reply.status()} {reply.text_at("error")}" }
 
 fn role_and_skills(shown: Reply) -> Text { "{shown.text_at("role")} {shown.json_at("skills")}" }
 

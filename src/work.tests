@@ -1,7 +1,10 @@
-import server/scenarios
+import json
+import server/scenarios { kill, start }
 import ./helpers {
-  claim_on, crew, decide, donate, inspected_bike, inspection, job_on, stocked, with_server,
+  claim_on, crew, decide, donate, inspected_bike, inspection, job_on, refusal_in, stocked,
+  volunteer, with_server,
 }
+import ./parts { Skill }
 
 test "an inspection records a bike's parts, sizes and condition" with scenarios {
   with_server(() => {
@@ -105,5 +108,59 @@ test "a bike that fails with no part to blame is inspected afresh" with scenario
     expect failed.text_at("stage") == "awaiting_inspection"
     again = ann.post("{claim_on(ann, red)}/inspected", inspection(["chain seized"]))
     expect again.int_at("parts.size") == 1 and again.text_at("parts.0.kind") == "chain"
+  })
+}
+
+test "a failed check and its note stay with the bike, for everyone who looks it over"
+    with scenarios {
+  with_server(() => {
+    (cora, ann, bo) = crew()
+    dan = volunteer(cora, "dan", Skill.all)
+    red = inspected_bike(ann, "Red", ["tire missing"])
+    _ = stocked(ann, "tire")
+    expect not ann.get("/jobs").contains("failed_checks")
+    expect ann.post("{claim_on(ann, red)}/fitted", "").json_at("failed_checks") == "[]"
+    expect bo.get("/jobs").json_at("jobs.0.failed_checks") == "[]"
+
+    path = "{claim_on(bo, red)}/checked"
+    failed = bo.post(path, `{"passed":false,"note":"Bent down tube"}`)
+    warning = `[{"by":"bo","faults":[],"note":"Bent down tube"}]`
+    expect failed.text_at("stage") == "awaiting_inspection"
+    expect failed.json_at("failed_checks") == warning
+    expect failed.json_at("jobs.0.failed_checks") == warning
+    expect not ann.get("/bikes").contains("failed_checks")
+
+    _ = ann.post("{claim_on(ann, red)}/inspected", inspection([]))
+    expect dan.get("/jobs").json_at("jobs.0.failed_checks") == warning
+    check = job_on(dan, red)
+    expect dan.post("{check}/claim", "").json_at("failed_checks") == warning
+    expect dan.post("{check}/checked", `{"passed":true}`).status() == 200
+    expect cora.post("/bikes/{red}/ride-out", "").json_at("failed_checks") == warning
+
+    kill()
+    start([])
+    expect ann.get("/bikes/{red}").json_at("failed_checks") == warning
+  })
+}
+
+fn noted(passed: Bool, note: Str) -> Text {
+  json.object().put("passed", passed).put("note", note).finish()
+}
+
+test "a note has 1 to 500 bytes, and goes only with a failure" with scenarios {
+  note = each(" ", "n".repeat(500), "é".repeat(250))
+  with_server(() => {
+    (_, ann, _) = crew()
+    red = inspected_bike(ann, "Red", [])
+    path = "{claim_on(ann, red)}/checked"
+    for wrong in ["", "n".repeat(501), "é".repeat(251)] {
+      expect ann.post(path, noted(false, wrong)).status() == 400
+    }
+
+    expect ann.post(path, `{"passed":false,"note":7}`).status() == 400
+    expect refusal_in(ann.post(path, noted(true, "fine"))) == "400 has_note"
+    failed = ann.post(path, noted(false, note))
+    expect failed.int_at("failed_checks.size") == 1
+    expect failed.text_at("failed_checks.0.note") == note
   })
 }
