@@ -379,3 +379,23 @@ pub fn only_ready_bikes_ride_out(before: State, after: State) -> Bool {
     now?.stage != :ridden_out or was?.stage is some(:ready | :ridden_out)
   })
 }
+
+// When someone stops holding a bike's check, it has passed, or is as it was, or has a new failure.
+pub fn failures_are_recorded(before: State, after: State) -> Bool {
+  after.jobs.all_changes(before.jobs, (_, was, _) => {
+    job = was else return true
+    job.task is not :safety_check
+      or job.holder is none
+      or after.bikes.get(job.bike)?.stage == :ready
+      or after.is_whole(job.bike) == before.is_whole(job.bike)
+      or has_just_failed(before, after, job.bike)
+  })
+}
+
+fn has_just_failed(before: State, after: State, bike_id: Str) -> Bool {
+  after.failed_checks.count_under(bike_id) > before.failed_checks.count_under(bike_id)
+}
+
+pub fn failures_are_kept(before: State, after: State) -> Bool {
+  after.failed_checks.all_old_rows(before.failed_checks, _ => false)
+}

@@ -3,7 +3,7 @@
 import server/saved_state
 import ./parts { Condition, Measure, Skill, Spec }
 import ./planning
-import ./state { Bike, Decision, Job, Order, Part, Person, Place, Promise, Stage }
+import ./state { Bike, Decision, FailedCheck, Job, Order, Part, Person, Place, Promise, Stage }
 
 fn chain(speeds: Str, condition: Condition, place: Place) -> Part {
   wanted = Spec { kind: :chain, sizes: [Measure { name: "speeds", value: speeds }] }
@@ -474,4 +474,31 @@ test "only a ready bike rides out" {
     == "only a ready bike rides out"
   pass_red(edit before, "bo")
   expect broken(before, "cora", state => state.set_stage("red", :ridden_out)) == ""
+}
+
+fn failure_by(checker: Str) -> FailedCheck { FailedCheck { by: checker, faults: [], note: none } }
+
+test "a safety check that fails is recorded on its bike" {
+  (names_a_part, recorded_on) = (each(true, false), each(none, some("red"), some("blue")))
+  var before = with_check("bo")
+  before.failed_checks.put(("red", "1"), failure_by("bo"))
+  expect broken(before, "bo", state => {
+    state.jobs.remove("a")
+    if names_a_part {
+      state.set_condition("red chain", :cracked)
+    } else {
+      state.set_stage("red", :awaiting_inspection)
+    }
+
+    if recorded_on is some(bike) { state.failed_checks.put((bike, "2"), failure_by("bo")) }
+  }) == if recorded_on == "red" { "" } else { "a safety check that fails is recorded on its bike" }
+}
+
+test "a failed safety check is kept for good" {
+  rule = "a failed safety check is kept for good"
+  var before = workshop()
+  before.failed_checks.put(("red", "1"), failure_by("bo"))
+  expect broken(before, "cora", state => state.failed_checks.remove(("red", "1"))) == rule
+  expect broken(before, "cora", state => state.failed_checks.put(("red", "1"), failure_by("ann")))
+    == rule
 }

@@ -2,7 +2,7 @@
 // response is sent.
 import server/saved_state { Tx }
 import server/store
-import ./parts { Condition, Price, Skill, Spec }
+import ./parts { Condition, Kind, Price, Skill, Spec }
 import ./rules
 import ./validity
 
@@ -149,7 +149,16 @@ pub OrderIndexes is store.Indexes<Text, Order> {
   }
 }
 
+pub type Note = Text where 1 <= it.size <= 500, "must have 1 to 500 bytes"
+
+// It doesn't name the part's row, which a new inspection would replace.
+pub data FoundFault { kind: Kind, condition: Condition }
+
+// `by` is the checker's id.
+pub data FailedCheck { by: Text, faults: List<FoundFault>, note: Note? }
+
 // Each table's key is an id. A person's is that of their account, and a price's is its kind's name.
+// A failed check's comes after its bike's, so a bike's are together, oldest first.
 pub type State {
   pub people: store.Table<Text, Person, store.InMemory, PersonIndexes> = store.Table(),
   pub bikes: store.Table<Text, Bike, store.InMemory, BikeIndexes> = store.Table(),
@@ -157,6 +166,7 @@ pub type State {
   pub jobs: Jobs = store.Table(),
   pub prices: store.Table<Text, Price> = store.Table(),
   pub orders: store.Table<Text, Order, store.InMemory, OrderIndexes> = store.Table(),
+  pub failed_checks: store.Table<(Text, Text), FailedCheck> = store.Table(),
 }
 
 pub State is store.Tables
@@ -170,7 +180,7 @@ pub State is saved_state.Stored {
   // requests first, so these are for the day that one has a bug.
   fn rules(before: State, after: State, edit tx: Tx) {
     // A new table has to be listed here.
-    State { people: _, bikes: _, parts: _, jobs: _, prices: _, orders: _ } = after
+    State { people: _, bikes: _, parts: _, jobs: _, prices: _, orders: _, failed_checks: _ } = after
     user = tx.user_id
 
     roles_are_given = tx.keeps_rule(
@@ -287,6 +297,18 @@ pub State is saved_state.Stored {
     only_ready_bikes_ride_out =
       tx.keeps_rule("only a ready bike rides out", rules.only_ready_bikes_ride_out(before, after))
     proved require only_ready_bikes_ride_out
+
+    failures_are_recorded = tx.keeps_rule(
+      "a safety check that fails is recorded on its bike",
+      rules.failures_are_recorded(before, after),
+    )
+    proved require failures_are_recorded
+
+    failures_are_kept = tx.keeps_rule(
+      "a failed safety check is kept for good",
+      rules.failures_are_kept(before, after),
+    )
+    proved require failures_are_kept
 
     // This one is checked, but not proved.
     tx.guard_rule(
