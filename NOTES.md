@@ -39,6 +39,7 @@
 16. Only a coordinator can replace an account.
 17. A replaced account stays an outsider for good.
 18. A refused request to replace an account changes neither account.
+19. A failed safety check is never lost from its bike.
 
 Wherever parts are shared out, forecast or shopped for, an ordered need and the part that's kept for
 it count as being in a claimed job. That includes rules 3 and 11.
@@ -102,6 +103,9 @@ it count as being in a claimed job. That includes rules 3 and 11.
 - A removed part gets a new id in its bin. A fitted part is then known by the bike's sizes alone.
 - A part that fails a safety check becomes a need. A check that fails with no part named sends the
   bike back for inspection. A new inspection replaces the bike's whole list of parts.
+- A failed check lists its faults as they were reported, even if it names a part twice. Its `by` is
+  the account that did the check. A `note` that's null counts as none, and one on a pass gets 400
+  `has_note`. A check that a replacement undoes isn't a failure.
 - Coordinators need skills to claim jobs, like anyone else. Losing a skill hands back the jobs that
   take it, and an outsider has none. The last coordinator can't step down.
 - An account that replaces another takes its role and skills in place of its own, but none of its

@@ -59,7 +59,7 @@ Anyone may join, but sees only `/me` until a coordinator lets them in. ★ is fo
 | `POST /people/:id/replace` ★ | `with` | Gives this account's role and skills to the one whose id is `with`, and returns that one |
 | `POST /bikes` | `label` | Takes in a bike, and releases its inspection |
 | `GET /bikes` | | Closest to riding out first. `shortages` are the `needs` that have no part promised or ordered, and `on_order` counts the parts yet to arrive |
-| `GET /bikes/:id` | | Its parts and jobs, who repaired it, and who passed it |
+| `GET /bikes/:id` | | Its parts and jobs, who repaired it, who passed it, and its `failed_checks` |
 | `GET /proposals` ★ | | Bikes worth stripping, what each would supply, and the bikes that they `would_finish` or `would_stall` |
 | `PUT /bikes/:id/decision` ★ | `decision`, `even_if_whole` | `donor` approves stripping it, `keeper` stops it being proposed, and `undecided` is neither |
 | `POST /bikes/:id/reinspect`, `/ride-out`, `/scrap` ★ | | Has it inspected afresh, or signs it out |
@@ -70,7 +70,7 @@ Anyone may join, but sees only `/me` until a coordinator lets them in. ★ is fo
 | `POST /jobs/:id/removed` | `bin` | The part is off the donor, so its fitting is released |
 | `POST /jobs/:id/fitted` | | The last fitting releases the bike's safety check |
 | `POST /jobs/:id/faulty` | `condition` | The promised part is no use, so another is looked for |
-| `POST /jobs/:id/checked` | `passed`, `faults` | Each fault, if there are any, has a `part` id and a `condition` |
+| `POST /jobs/:id/checked` | `passed`, `faults`, `note` | Each fault, if there are any, has a `part` id and a `condition`. Only a failure may have a `note`, of 1 to 500 bytes |
 | `PUT /prices/:kind` ★ | `price` | In whole cents, from 0 to 1,000,000. See also `GET /prices` and `DELETE /prices/:kind` ★ |
 | `GET /shopping?budget=5000` ★ | | The `bikes` that this many cents would finish, cheapest first, each with its `cost` and what to `buy`. Also the `total`, and the kinds that are `unpriced` |
 | `POST /orders` ★ | `need` | Orders a part for that need alone. See also `GET /orders` and `DELETE /orders/:id` ★ |
@@ -82,6 +82,9 @@ Anyone may join, but sees only `/me` until a coordinator lets them in. ★ is fo
 - **Conditions:** `good`, `missing`, or one of the faults: `worn_out`, `seized` and `cracked`.
 - **Errors** look like `{"error":"own_repair","message":"…"}`. A write that's repeated with the same
   `idempotency-key` header is done once.
+- **A failed safety check** stays with its bike for good, and bars nothing. The bike, its inspection
+  and its safety check all show its `failed_checks`, oldest first. Each has the checker's name as
+  `by`, the `kind` and `condition` of its `faults`, and any `note`.
 - **A replaced account** is an outsider for good, and shows `replaced_by`. Giving it a role, or naming
   it in another replacement, gets 409 `replaced`. Its owner can't check a bike that they repaired
   under any of their accounts. Such a check is handed back if they hold it, and if they've passed it,

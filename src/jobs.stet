@@ -7,7 +7,7 @@ import ./access
 import ./parts { Condition, Fault, Kind, TypedSizes }
 import ./queue
 import ./standing
-import ./state { Label }
+import ./state { Label, Note }
 import ./views { JobView }
 import ./work { CheckResult, FaultyPart, Finding }
 
@@ -90,7 +90,7 @@ fn faulty(caller: SignedIn<Text>, request: Request, id: Str, report: FaultReport
 }
 
 data CheckFault is Json { part: Text, condition: Fault }
-data CheckReport is Json { passed: Bool, faults: List<CheckFault> = [] }
+data CheckReport is Json { passed: Bool, faults: List<CheckFault> = [], note: Note? }
 
 fn checked(caller: SignedIn<Text>, request: Request, id: Str, report: CheckReport) -> Response {
   access.write_as_volunteer(request, caller, (state, tx) => {
@@ -100,7 +100,8 @@ fn checked(caller: SignedIn<Text>, request: Request, id: Str, report: CheckRepor
       "A bike with faults can't pass.",
       "has_faults",
     )
-    outcome: CheckResult = if report.passed { :passed } else { :failed(faults) }
+    error.check(not report.passed or report.note is none, "Only a failure has a note.", "has_note")
+    outcome: CheckResult = if report.passed { :passed } else { :failed(faults, report.note) }
     bike_id = work.record_check(edit state, edit tx, id, outcome)
     http.json_of(200, views.bike(state, bike_id))
   })

@@ -174,6 +174,24 @@ test "whatever fails during a removal, the part is neither lost nor doubled" wit
   })
 }
 
+test "whatever fails during a failing report, the failure is neither lost nor doubled"
+    with scenarios {
+  with_server(() => {
+    (_, ann, _) = crew()
+    red = inspected_bike(ann, "Red", [])
+    (path, report) = ("{claim_on(ann, red)}/checked", `{"passed":false,"note":"Bent"}`)
+    checker = ann.with_header("idempotency-key", "k")
+    reply = simulate(() => checker.post(path, report))
+
+    bike = ann.get("/bikes/{red}")
+    if reply.end is :status(200) { expect bike.int_at("failed_checks.size") == 1 }
+    expect (bike.int_at("failed_checks.size") == 0) == (bike.text_at("stage") == "in_repair")
+
+    expect checker.post(path, report).status() == 200
+    expect ann.get("/bikes/{red}").int_at("failed_checks.size") == 1
+  })
+}
+
 // Everyone shares one workshop, so a "customer" here is just a crew. It passes through every kind
 // of job, and leaves some unfinished, to give the two searches below something to work on.
 fn set_up_crew(name: Str) -> Customer {

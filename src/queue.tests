@@ -9,7 +9,7 @@ import ./people
 import ./proposals
 import ./proposals_model
 import ./shopping_model
-import ./state { Decision, Job, Order, Part, Person }
+import ./state { Decision, FailedCheck, FoundFault, Job, Note, Order, Part, Person }
 import ./stock
 import ./work { FaultyPart, Finding }
 
@@ -17,9 +17,10 @@ type Diary {
   volunteers: List<Text> = ["ann", "bo", "cy"],  // the accounts in use
   replaced: Map<Text, Text> = Map(),  // each of the others, and the one that took its place
   approved: Set<Text> = Set(),
-  insisted: Set<Text> = Set(),         // approved with `even_if_whole`, and not inspected since
+  insisted: Set<Text> = Set(),  // approved with `even_if_whole`, and not inspected since
   repairs: Set<(Text, Text)> = Set(),  // who, and which bike
-  passed: Map<Text, Text> = Map(),     // which bike, and who
+  passed: Map<Text, Text> = Map(),  // which bike, and who
+  failed: Map<Text, List<FailedCheck>> = Map(),  // by bike
   orders: Map<Text, Order> = Map(),
   good_parts: Int = 0,  // on bikes and in bins together
 }
@@ -85,11 +86,19 @@ fn do_job(edit state: State, edit diary: Diary, edit tx: Tx, edit rng: random.Rn
       expect diary.approved.has(job.bike)
     }
     :fitting(_) => _ = work.record_fitting(edit state, edit tx, id)
-    :safety_check => if rng.below(3) == 0 and state.parts_on(job.bike).first() is some((part, _)) {
-      _ = work.record_check(edit state, edit tx, id, :failed([
-        FaultyPart { id: part, fault: :cracked },
-      ]))
-      diary.good_parts -= 1
+    :safety_check => if rng.below(3) == 0 {
+      var faulty = List<FaultyPart>(), faults = List<FoundFault>()
+      for (part_id, part) in state.parts_on(job.bike) {
+        if rng.below(2) == 0 { continue }
+        fault = Fault.all[rng.below(Fault.all.size)]
+        faulty.push(FaultyPart { id: part_id, fault })
+        faults.push(FoundFault { kind: part.spec.kind, condition: fault.condition })
+      }
+
+      note = if rng.below(2) == 0 { some(Note("about {id}")) } else { none }
+      _ = work.record_check(edit state, edit tx, id, :failed(faulty, note))
+      diary.good_parts -= faults.size
+      diary.failed.get_or_insert(job.bike, []).push(FailedCheck { by: tx.user_id, faults, note })
     } else {
       _ = work.record_check(edit state, edit tx, id, :passed)
       expect not diary.has_repaired(tx.user_id, job.bike)
@@ -318,6 +327,7 @@ fn expect_sound(state: State, diary: Diary) {
 
     expect (bike.stage == :ready) == diary.passed.has(id)
     expect is_whole or bike.stage != :ready
+    expect state.failed_checks_of(id) == (diary.failed.get(id) else [])
   }
 }
 

@@ -380,14 +380,15 @@ pub fn only_ready_bikes_ride_out(before: State, after: State) -> Bool {
   })
 }
 
-// When someone stops holding a bike's check, it has passed, or is as it was, or has a new failure.
+// When someone stops holding a bike's check, it's still whole, or has passed, or has a new failure.
 pub fn failures_are_recorded(before: State, after: State) -> Bool {
   after.jobs.all_changes(before.jobs, (_, was, _) => {
     job = was else return true
     job.task is not :safety_check
       or job.holder is none
+      or not before.is_whole(job.bike)
+      or after.is_whole(job.bike)
       or after.bikes.get(job.bike)?.stage == :ready
-      or after.is_whole(job.bike) == before.is_whole(job.bike)
       or has_just_failed(before, after, job.bike)
   })
 }

@@ -485,6 +485,11 @@ pub fn State.jobs_held_by(self, person_id: Str) -> List<(Text, Job)> {
   @jobs.all_with_key(it => it.holder, person_id).to_list()
 }
 
+// Oldest first.
+pub fn State.failed_checks_of(self, bike_id: Str) -> List<FailedCheck> {
+  @failed_checks.all().under(bike_id).values()
+}
+
 pub fn State.bikes_here(self) -> List<(Text, Bike)> {
   claim result.all_distinct(row => row.0)
   claim every (id, bike) in result { @bikes.row(id) == bike }

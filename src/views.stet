@@ -37,6 +37,7 @@ pub data BikeView is Json {
   summary: Flat<BikeSummary>,
   repaired_by: List<Text>,
   passed_by: Text?,
+  failed_checks: List<FailedCheckView>,
   parts: List<PartView>,
   jobs: List<JobView>,
 }
@@ -51,9 +52,21 @@ pub fn bike(state: State, id: Str) -> BikeView {
     } else {
       none
     },
+    failed_checks: failed_checks(state, id),
     parts: state.parts_on(id).map(((part_id, _)) => part(state, part_id)),
     jobs: state.jobs_on(id).map(((job_id, row)) => job(state, job_id, row)),
   }
+}
+
+pub data FaultView is Json { kind: Kind, condition: Condition }
+pub data FailedCheckView is Json { by: Text, faults: List<FaultView>, note: Text? }
+
+fn failed_checks(state: State, bike_id: Str) -> List<FailedCheckView> {
+  state.failed_checks_of(bike_id).map(check => FailedCheckView {
+    by: state.name_of(check.by),
+    faults: check.faults.map(fault => FaultView { kind: fault.kind, condition: fault.condition }),
+    note: check.note,
+  })
 }
 
 pub data PartView is Json {
@@ -79,7 +92,8 @@ pub fn part(state: State, id: Str) -> PartView {
   }
 }
 
-// A removal or a fitting has the `part` to fetch, and the `need` that it's for.
+// A removal or a fitting has the `part` to fetch, and the `need` that it's for. The other jobs
+// have their bike's `failed_checks`.
 pub data JobView is Json {
   id: Text,
   task: Text,
@@ -88,6 +102,7 @@ pub data JobView is Json {
   part: PartView?,
   need: PartView?,
   claimed_by: Text?,
+  failed_checks: List<FailedCheckView>?,
 }
 
 pub fn job(state: State, id: Str, row: Job) -> JobView {
@@ -100,6 +115,7 @@ pub fn job(state: State, id: Str, row: Job) -> JobView {
     part: promise.map(made => part(state, made.part)),
     need: promise.map(made => part(state, made.need)),
     claimed_by: row.holder.map(holder => state.name_of(holder)),
+    failed_checks: if promise is none { failed_checks(state, row.bike) } else { none },
   }
 }
 

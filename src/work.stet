@@ -5,7 +5,7 @@ import server/saved_state { Tx }
 import ./parts { Condition, Fault, Spec }
 import ./planning
 import ./queue
-import ./state { Bike, Label, Part, Promise, State }
+import ./state { Bike, FailedCheck, FoundFault, Label, Note, Part, Promise, State }
 import ./validity
 
 // Enough for a tricycle's tires or a tandem's saddles.
@@ -136,7 +136,7 @@ pub fn record_fault(edit state: State, edit tx: Tx, job_id: Str, fault: Fault) -
 pub data FaultyPart { id: Text, fault: Fault }
 
 // A bike that fails with no part to blame, as for a bent frame, goes back for inspection.
-pub type CheckResult = passed | failed(List<FaultyPart>)
+pub type CheckResult = passed | failed(faulty: List<FaultyPart>, note: Note?)
 
 pub fn record_check(edit state: State, edit tx: Tx, job_id: Str, outcome: CheckResult) -> Text {
   claim if succeeds and validity.is_valid(old state) { validity.is_valid(state) }
@@ -151,24 +151,40 @@ pub fn record_check(edit state: State, edit tx: Tx, job_id: Str, outcome: CheckR
       stage: :ready,
       passed_by: tx.user_id,
     })
-    :failed([]) => state.set_stage(job.bike, :awaiting_inspection)
-    :failed(faulty) => for FaultyPart { id, fault } in faulty {
-      // Only this bike's parts change, and no job names them.
-      invariant every other: Text {
-        state.parts.row(other) == (old state).parts.row(other)
-          or (state.is_on(other, job.bike) and (old state).is_on(other, job.bike))
-      }
-
-      if state.parts.get(id)?.place != some(:on_bike(job.bike)) {
-        fail error.bad_request("A faulty part isn't on that bike.", "wrong_part")
-      }
-
-      state.set_condition(id, fault.condition)
+    :failed(faulty, note) => {
+      record_failure(edit state, edit tx, job.bike, faulty, note)
+      if faulty.is_empty() { state.set_stage(job.bike, :awaiting_inspection) }
     }
   }
 
   planning.replan(edit state, edit tx)
   job.bike
+}
+
+// Each faulty part becomes a need.
+fn record_failure(edit state: State, edit tx: Tx, bike_id: Str, faulty: [FaultyPart], note: Note?) {
+  // Only this bike's parts change.
+  claim every other: Text {
+    state.parts.row(other) == (old state).parts.row(other)
+      or (state.is_on(other, bike_id) and (old state).is_on(other, bike_id))
+  }
+
+  var faults = List<FoundFault>()
+  for FaultyPart { id, fault } in faulty {
+    invariant every other: Text {
+      state.parts.row(other) == (old state).parts.row(other)
+        or (state.is_on(other, bike_id) and (old state).is_on(other, bike_id))
+    }
+
+    if state.parts.get(id)?.place != some(:on_bike(bike_id)) {
+      fail error.bad_request("A faulty part isn't on that bike.", "wrong_part")
+    }
+
+    state.set_condition(id, fault.condition)
+    faults.push(FoundFault { kind: state.part(id).spec.kind, condition: fault.condition })
+  }
+
+  state.failed_checks.insert((bike_id, tx.new_id()), FailedCheck { by: tx.user_id, faults, note })
 }
 
 fn wrong_task() -> error.Error {
