@@ -107,6 +107,18 @@ fn do_job(edit state: State, edit diary: Diary, edit tx: Tx, edit rng: random.Rn
   }
 }
 
+// Whether the job takes a part off a sound frame, for a bike that has a need with nothing coming.
+fn would_strip_in_vain(state: State, diary: Diary, job: Job) -> Bool {
+  :removal(promise) = job.task else return false
+  met = state.jobs.all().values().filter_map(other => other.task.promise()?.need)
+  state.bike(job.bike).stage == :in_repair and state.parts.all().to_map().any((id, part) => {
+    part.place == state.part(promise.need).place
+      and part.condition != :good
+      and not met.has(id)
+      and not diary.has_order_naming(id)
+  })
+}
+
 fn volunteer_step(edit state: State, edit diary: Diary, edit tx: Tx, edit rng: random.Rng) {
   match rng.below(13) {
     0 => _ = bikes.take_in(edit state, edit tx, "bike")
@@ -139,7 +151,13 @@ fn volunteer_step(edit state: State, edit diary: Diary, edit tx: Tx, edit rng: r
       jobs = state.jobs.all().to_list()
       (id, job) = rng.choice(jobs) else return
       if job.holder is none {
-        _ = claim_job(edit state, tx, id)
+        has_to_wait = would_strip_in_vain(state, diary, job)
+        _ = claim_job(edit state, tx, id) catch e {
+          expect has_to_wait or e.status == 403
+          fail e
+        }
+
+        expect not has_to_wait
         if job.task is (:removal(_) | :fitting(_)) { diary.repairs.add((tx.user_id, job.bike)) }
       } else if rng.below(8) == 0 {
         hand_back(edit state, edit tx, id)

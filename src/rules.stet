@@ -211,6 +211,19 @@ pub fn parts_come_only_off_donors(before: State, after: State, user: Str) -> Boo
   })
 }
 
+// A removal that's already under way may go on.
+pub fn sound_bikes_are_spared(before: State, after: State) -> Bool {
+  after.jobs.all_changes(before.jobs, (_, was, now) => {
+    job = now else return true
+    :removal(promise) = job.task else return true
+    job.holder is none
+      or was == now
+      or after.bikes.get(job.bike)?.stage == :beyond_repair
+      or after.parts.get(promise.need)?.place is not some(:on_bike(needy))
+      or not standing.is_stuck(after, needy)
+  })
+}
+
 pub fn bins_come_first(before: State, after: State) -> Bool {
   after.jobs.all_changes(before.jobs, (_, _, now) => {
     job = now else return true

@@ -257,6 +257,23 @@ test "no removal starts while a spare loose part would do" {
   expect broken(before, "ann", state => give(edit state, "a", "ann")) == ""
 }
 
+test "nobody starts to strip a sound frame for a bike that has a shortage" {
+  rule = "nobody starts to strip a sound frame for a bike that has a shortage"
+  (stage, is_ordered) = (each(Stage.in_repair, :beyond_repair), each(true, false))
+  var before = with_gray(:donor)
+  before.set_stage("gray", stage)
+  before.parts.remove("8")
+  before.parts.put("unmet", chain("7", :missing, :on_bike("red")))
+  if is_ordered { before.orders.put("o", Order { need: "unmet" }) }
+  before.jobs.put("a", removal())
+  expect before.bikes.update("gray", bike => bike.repairers.push("ann"))
+  expect broken(before, "ann", state => give(edit state, "a", "ann"))
+    == if stage == :in_repair and not is_ordered { rule } else { "" }
+
+  give(edit before, "a", "ann")
+  expect broken(before, "cora", state => state.orders.remove("o")) == ""
+}
+
 // Red's chain is to come off Gray. But Blue could let Red have the loose one of 8 speeds, if Green
 // let Blue have the silver one, and took the one of 9 speeds.
 fn with_two_swaps() -> State {

@@ -13,7 +13,20 @@ pub fn on_order(state: State, bike_id: Str) -> Int {
     .count(((id, _)) => state.order_for(id) is some(order) and order.part is none)
 }
 
-pub fn is_stuck(state: State, bike_id: Str) -> Bool { not shortages(state, bike_id).is_empty() }
+pub fn is_stuck(state: State, bike_id: Str) -> Bool {
+  claim result == any id: Text { is_shortage(state, id, bike_id) }
+
+  not shortages(state, bike_id).is_empty()
+}
+
+spec fn is_shortage(state: State, part_id: Str, bike_id: Str) -> Bool {
+  state.is_on(part_id, bike_id)
+    and state.parts.row(part_id)?.condition != :good
+    and not state.is_ordered(part_id)
+    and every id: Text {
+      if state.jobs.row(id) is some(job) { not job.names(part_id) }
+    }
+}
 
 // The ids of the bikes in the workshop, closest first. Among those in repair, a shortage counts for
 // more than any amount of work that can already be done.

@@ -252,6 +252,12 @@ pub State is saved_state.Stored {
     bins_come_first = rules.bins_come_first(before, after)
     tx.guard_rule("no removal starts while the bins would do", bins_come_first)
 
+    sound_bikes_are_spared = tx.keeps_rule(
+      "nobody starts to strip a sound frame for a bike that has a shortage",
+      rules.sound_bikes_are_spared(before, after),
+    )
+    proved require sound_bikes_are_spared
+
     repairers_are_remembered = tx.keeps_rule(
       "whoever works on a bike is remembered as its repairer",
       rules.repairers_are_remembered(before, after),
