@@ -40,6 +40,7 @@
 17. A replaced account stays an outsider for good.
 18. A refused request to replace an account changes neither account.
 19. A failed safety check is never lost from its bike.
+20. Nobody starts to strip a bike with a sound frame for a bike that has a shortage.
 
 Wherever parts are shared out, forecast or shopped for, an ordered need and the part that's kept for
 it count as being in a claimed job. That includes rules 3 and 11.
@@ -98,6 +99,9 @@ it count as being in a claimed job. That includes rules 3 and 11.
   nothing. So a whole bike that was approved before rule 12 is still a donor.
 - While someone holds a job on a bike, or a removal for it, the bike can't become or stop being a
   donor, be sent for inspection or leave. A loose part can't be deleted while it's being fitted.
+- Sharing out the parts takes no account of holds, so a stuck bike may be promised a repairable
+  donor's part, and wait, though an approved wreck has one too. Any other refusal comes before
+  `on_hold`.
 - Only parts that some bike needs are stripped. A bike that leaves takes its other parts with it.
 - A faulty loose part is thrown away. A faulty part on a donor stays there, and isn't offered again.
 - A removed part gets a new id in its bin. A fitted part is then known by the bike's sizes alone.

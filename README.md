@@ -91,6 +91,10 @@ Anyone may join, but sees only `/me` until a coordinator lets them in. ★ is fo
   the bike needs another before it rides out.
 - **A whole bike,** with a sound frame and no needs, gets 409 `bike_is_whole` if it's made a donor
   without `"even_if_whole": true`. A donor that a new inspection finds whole becomes undecided.
+- **A removal is on hold** while it's unclaimed, its donor has a sound frame, and the bike that it's
+  for has a shortage. It then shows `"on_hold":true`, is listed only by `GET /jobs?all=true` and on
+  its donor, and gets 409 `on_hold` if it's claimed. Its part is still promised. One that's already
+  claimed can be finished.
 - **Proposals** use the parts on hand first, then wrecks, and only then give up repairable bikes,
   each of which is needed. Approve them all, and the bikes in `would_finish` stop being stuck, while
   those in `would_stall` lose a part to an earlier bike. They don't look for the fewest donors or

@@ -32,14 +32,14 @@ fn list(caller: SignedIn<Text>, request: Request, wanted: Wanted) -> JobList {
       wanted.all or job.holder == some(caller.id) or queue.refusal(state, caller.id, job) is none
     })
 
-    JobList { jobs: rows.map(((id, job)) => views.job(state, id, job)) }
+    JobList { jobs: views.jobs(state, rows).filter(job => wanted.all or job.on_hold is none) }
   })
 }
 
 fn claim_job(caller: SignedIn<Text>, request: Request, id: Str) -> Response {
   access.write_as_volunteer(request, caller, (state, tx) => {
     job = queue.claim_job(edit state, tx, id)
-    http.json_of(200, views.job(state, id, job))
+    http.json_of(200, views.job(state, id, job, is_on_hold: false))
   })
 }
 

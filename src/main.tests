@@ -68,6 +68,27 @@ test "an order may race with a claim and an approval, and the need keeps one sou
   })
 }
 
+test "a removal's claim may race with a new shortage, and starts only if it comes first"
+    with scenarios {
+  with_server(() => {
+    (cora, ann, bo) = crew()
+    fork = stocked(ann, "fork")
+    _ = inspected_bike(ann, "Blue", ["saddle missing", "fork missing"])
+    gray = inspected_bike(ann, "Gray", ["saddle good", "grips missing"])
+    _ = decide(cora, gray, "donor")
+    removal = job_on(ann, gray)
+    statuses = simulate(only: [], () => tasks.map_index(2, i => match i {
+      0 => ann.post("{removal}/claim", "").status()
+      else => bo.delete("/stock/{fork}").status()
+    }))
+
+    expect statuses[0] is (200 | 409) and statuses[1] == 204
+    donor = ann.get("/bikes/{gray}")
+    expect donor.contains("on_hold") == (statuses[0] == 409)
+    expect donor.json_at("repaired_by") == if statuses[0] == 200 { `["ann"]` } else { "[]" }
+  })
+}
+
 test "two reports of one arrival add one part" with scenarios {
   with_server(() => {
     (cora, ann, bo) = crew()

@@ -2,12 +2,13 @@
 import error
 import server/saved_state { Tx }
 import ./planning
+import ./standing
 import ./state { Job, State }
 import ./validity
 
 pub type Refusal = taken | lacks_skill | own_repair
 
-// Returns why this person can't claim the job, or none if they can.
+// Returns why this person can't claim the job, or none if they can, once any hold on it has ended.
 pub fn refusal(state: State, person_id: Str, job: Job) -> Refusal? {
   claim (result is none)
     == (job.holder is none
@@ -41,9 +42,20 @@ pub fn claim_job(edit state: State, tx: Tx, id: Str) -> Job {
     validity.is_beyond_the_bins(state, promise.need)
   }
 
+  // A claim makes no shortage.
+  claim every part_id: Text {
+    every bike_id: Text {
+      standing.is_shortage(state, part_id, bike_id)
+        == standing.is_shortage(old state, part_id, bike_id)
+    }
+  }
+
   var job = error.found(state.jobs.get(id))
   if job.holder == some(tx.user_id) { return job }
   if refusal(state, tx.user_id, job) is some(reason) { fail reason.error() }
+  if standing.is_on_hold(state, job) {
+    fail error.conflict("The bike that the part is for still has a shortage.", "on_hold")
+  }
 
   if job.task.promise() is not none {
     var bike = state.bike(job.bike)

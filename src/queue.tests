@@ -152,6 +152,7 @@ fn volunteer_step(edit state: State, edit diary: Diary, edit tx: Tx, edit rng: r
       (id, job) = rng.choice(jobs) else return
       if job.holder is none {
         has_to_wait = would_strip_in_vain(state, diary, job)
+        expect standing.on_hold_among(state, jobs).has(id) == has_to_wait
         _ = claim_job(edit state, tx, id) catch e {
           expect has_to_wait or e.status == 403
           fail e

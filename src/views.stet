@@ -54,7 +54,7 @@ pub fn bike(state: State, id: Str) -> BikeView {
     },
     failed_checks: failed_checks(state, id),
     parts: state.parts_on(id).map(((part_id, _)) => part(state, part_id)),
-    jobs: state.jobs_on(id).map(((job_id, row)) => job(state, job_id, row)),
+    jobs: jobs(state, state.jobs_on(id)),
   }
 }
 
@@ -102,10 +102,16 @@ pub data JobView is Json {
   part: PartView?,
   need: PartView?,
   claimed_by: Text?,
+  on_hold: Bool?,  // true, or left out
   failed_checks: List<FailedCheckView>?,
 }
 
-pub fn job(state: State, id: Str, row: Job) -> JobView {
+pub fn jobs(state: State, rows: [(Text, Job)]) -> List<JobView> {
+  on_hold = standing.on_hold_among(state, rows)
+  rows.map(((id, row)) => job(state, id, row, on_hold.has(id)))
+}
+
+pub fn job(state: State, id: Str, row: Job, is_on_hold: Bool) -> JobView {
   promise = row.task.promise()
   JobView {
     id,
@@ -115,6 +121,7 @@ pub fn job(state: State, id: Str, row: Job) -> JobView {
     part: promise.map(made => part(state, made.part)),
     need: promise.map(made => part(state, made.need)),
     claimed_by: row.holder.map(holder => state.name_of(holder)),
+    on_hold: if is_on_hold { true } else { none },
     failed_checks: if promise is none { failed_checks(state, row.bike) } else { none },
   }
 }
