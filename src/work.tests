@@ -1,7 +1,7 @@
 import json
-import server/scenarios { kill, start }
+import server/scenarios { TestClient, kill, start }
 import ./helpers {
-  claim_on, crew, decide, donate, inspected_bike, inspection, job_on, refusal_in, stocked,
+  claim_on, crew, decide, donate, inspected_bike, inspection, job_on, part_of, refusal_in, stocked,
   volunteer, with_server,
 }
 import ./parts { Skill }
@@ -162,5 +162,79 @@ test "a note has 1 to 500 bytes, and goes only with a failure" with scenarios {
     failed = ann.post(path, noted(false, note))
     expect failed.int_at("failed_checks.size") == 1
     expect failed.text_at("failed_checks.0.note") == note
+  })
+}
+
+fn in_bins(by: TestClient) -> Int { by.get("/stock").int_at("parts.size") }
+
+test "a fitting that's reported as seized costs no part until the volunteer says which"
+    with scenarios {
+  with_server(() => {
+    (_, ann, bo) = crew()
+    for _ in 0..3 { _ = stocked(ann, "seatpost") }
+    red = inspected_bike(ann, "Red", ["seatpost seized"])
+    path = "{claim_on(ann, red)}/faulty"
+    expect refusal_in(bo.post(path, `{"condition":"seized"}`)) == "403 not_your_job"
+    for report in [`{"condition":"seized"}`, `{"condition":"seized","discard":false}`] {
+      refused = ann.post(path, report)
+      expect refusal_in(refused) == "409 which_part"
+      for words in ["loose part would be thrown away", "hand the job back and tell a coordinator"] {
+        expect refused.text_at("message").contains(words)
+      }
+    }
+
+    expect ann.get("/bikes/{red}").text_at("jobs.0.claimed_by") == "ann" and in_bins(ann) == 3
+    expect ann.post(path, `{"condition":"seized","discard":true}`).status() == 200
+    expect in_bins(ann) == 2
+    for report in [`{"condition":"cracked"}`, `{"condition":"missing"}`] {
+      expect ann.post("{claim_on(ann, red)}/faulty", report).status() == 200
+    }
+
+    expect in_bins(ann) == 0 and ann.get("/bikes/{red}").int_at("shortages") == 1
+  })
+}
+
+test "a donor's part that isn't there sends the need to the next donor" with scenarios {
+  with_server(() => {
+    (cora, ann, _) = crew()
+    red = inspected_bike(ann, "Red", ["chain missing"])
+    donors = ["Gray", "Rust"].map(label => {
+      inspected_bike(ann, label, ["chain good"], frame_is_sound: false)
+    })
+
+    for donor in donors { _ = decide(cora, donor, "donor") }
+    marked = ann.post("{claim_on(ann, donors[0])}/faulty", `{"condition":"missing"}`)
+    expect marked.status() == 200 and marked.text_at("parts.0.condition") == "missing"
+    expect ann.post("{claim_on(ann, donors[1])}/faulty", `{"condition":"seized"}`).status() == 200
+    expect ann.get("/jobs?all=true").int_at("jobs.size") == 0
+    expect ann.get("/bikes/{red}").int_at("shortages") == 1
+  })
+}
+
+// `more` is the rest of the report's fields.
+fn failure(part_id: Str, condition: Str, more: Str = "") -> Text {
+  fault = json.object().put("part", part_id).put("condition", condition).finish()
+  "\{\"passed\":false,\"faults\":[{fault}]{more}}"
+}
+
+test "a check may find a part missing, and each failure outlasts the parts that it named"
+    with scenarios {
+  with_server(() => {
+    (cora, ann, bo) = crew()
+    dan = volunteer(cora, "dan", Skill.all)
+    red = inspected_bike(ann, "Red", ["chain good", "saddle good"])
+    (chain, saddle) = (part_of(ann, red, "chain"), part_of(ann, red, "saddle"))
+    failed = bo.post("{claim_on(bo, red)}/checked", failure(saddle, "missing"))
+    expect failed.text_at("stage") == "in_repair" and failed.int_at("needs") == 1
+
+    _ = stocked(ann, "saddle")
+    _ = ann.post("{claim_on(ann, red)}/fitted", "")
+    _ = dan.post("{claim_on(dan, red)}/checked", failure(chain, "worn_out", `,"note":"Skips"`))
+    _ = cora.post("/bikes/{red}/reinspect", "")
+    first = `{"by":"bo","faults":[{"kind":"saddle","condition":"missing"}]}`
+    second = `{"by":"dan","faults":[{"kind":"chain","condition":"worn_out"}],"note":"Skips"}`
+    expect ann.post("{claim_on(ann, red)}/inspected", inspection([])).json_at("failed_checks")
+      == "[{first},{second}]"
+    expect cora.post("/bikes/{red}/scrap", "").json_at("failed_checks") == "[{first},{second}]"
   })
 }
