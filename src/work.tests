@@ -4,7 +4,7 @@ import ./helpers {
   claim_on, crew, decide, donate, inspected_bike, inspection, job_on, part_of, refusal_in, stocked,
   volunteer, with_server,
 }
-import ./parts { Skill }
+import ./parts { Condition, Skill }
 
 test "an inspection records a bike's parts, sizes and condition" with scenarios {
   with_server(() => {
@@ -237,4 +237,51 @@ test "a check may find a part missing, and each failure outlasts the parts that 
       == "[{first},{second}]"
     expect cora.post("/bikes/{red}/scrap", "").json_at("failed_checks") == "[{first},{second}]"
   })
+}
+
+// The conditions are those of an inspection, so this doesn't depend on the code's list of faults.
+test "any fault can be reported on any job, and costs a part only if it's plain which one"
+    with scenarios {
+  task = each("fitting", "removal", "inspection", "safety_check")
+  condition = each(Condition.all.filter(found => found != :good)).name
+  discard = each("", `,"discard":false`, `,"discard":true`)
+  with_server(() => {
+    (cora, ann, _) = crew()
+    bike = bike_awaiting(cora, ann, task)
+    job = claim_on(ann, bike)
+    (before, stock) = (ann.get("/bikes/{bike}").body, ann.get("/stock").body)
+    reply = ann.post("{job}/faulty", "\{\"condition\":\"{condition}\"{discard}}")
+
+    is_unclear = task == "fitting" and condition == "seized" and not discard.contains("true")
+    if is_unclear or task is ("inspection" | "safety_check") {
+      expect refusal_in(reply) == if is_unclear { "409 which_part" } else { "409 wrong_task" }
+      expect ann.get("/bikes/{bike}").body == before and ann.get("/stock").body == stock
+    } else {
+      expect reply.status() == 200 and in_bins(ann) == 0
+      expect reply.text_at("parts.0.condition")
+        == if task == "removal" { condition } else { "worn_out" }
+    }
+
+    if task == "safety_check" {
+      failed = ann.post("{job}/checked", failure(part_of(ann, bike, "chain"), condition))
+      expect failed.text_at("parts.0.condition") == condition
+      expect failed.text_at("failed_checks.0.faults.0.condition") == condition
+    }
+  })
+}
+
+// Returns the id of a bike whose only job has this task.
+fn bike_awaiting(cora: TestClient, ann: TestClient, task: Str) -> Text {
+  if task == "inspection" { return donate(ann, "Red") }
+  if task == "safety_check" { return inspected_bike(ann, "Red", ["chain good"]) }
+
+  red = inspected_bike(ann, "Red", ["chain worn_out"])
+  if task == "fitting" {
+    _ = stocked(ann, "chain")
+    return red
+  }
+
+  gray = inspected_bike(ann, "Gray", ["chain good"], frame_is_sound: false)
+  _ = decide(cora, gray, "donor")
+  gray
 }
