@@ -104,6 +104,8 @@ it count as being in a claimed job. That includes rules 3 and 11.
   `on_hold`.
 - Only parts that some bike needs are stripped. A bike that leaves takes its other parts with it.
 - A faulty loose part is thrown away. A faulty part on a donor stays there, and isn't offered again.
+  `missing` is a fault like any other, and a checker who reports it hasn't stripped the bike. Any
+  other refusal comes before `which_part`.
 - A removed part gets a new id in its bin. A fitted part is then known by the bike's sizes alone.
 - A part that fails a safety check becomes a need. A check that fails with no part named sends the
   bike back for inspection. A new inspection replaces the bike's whole list of parts.

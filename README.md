@@ -69,7 +69,7 @@ Anyone may join, but sees only `/me` until a coordinator lets them in. ★ is fo
 | `POST /jobs/:id/inspected` | `frame_is_sound`, `parts` | Each part has a `kind`, `sizes` and a `condition` |
 | `POST /jobs/:id/removed` | `bin` | The part is off the donor, so its fitting is released |
 | `POST /jobs/:id/fitted` | | The last fitting releases the bike's safety check |
-| `POST /jobs/:id/faulty` | `condition` | The promised part is no use, so another is looked for |
+| `POST /jobs/:id/faulty` | `condition`, `discard` | The promised part is no use, so another is looked for. A loose one is thrown away |
 | `POST /jobs/:id/checked` | `passed`, `faults`, `note` | Each fault, if there are any, has a `part` id and a `condition`. Only a failure may have a `note`, of 1 to 500 bytes |
 | `PUT /prices/:kind` ★ | `price` | In whole cents, from 0 to 1,000,000. See also `GET /prices` and `DELETE /prices/:kind` ★ |
 | `GET /shopping?budget=5000` ★ | | The `bikes` that this many cents would finish, cheapest first, each with its `cost` and what to `buy`. Also the `total`, and the kinds that are `unpriced` |
@@ -79,7 +79,10 @@ Anyone may join, but sees only `/me` until a coordinator lets them in. ★ is fo
 - **Skills:** `inspection`, `wheels`, `brakes`, `drivetrain`, `steering`, `general` and
   `safety_check`. src/parts.stet lists the kinds of part, and the skill that each takes.
 - **Sizes** are texts by name, as in `{"diameter":"27.2"}`.
-- **Conditions:** `good`, `missing`, or one of the faults: `worn_out`, `seized` and `cracked`.
+- **Conditions:** `good`, or one of the faults: `worn_out`, `seized`, `cracked` and `missing`.
+- **`seized` on a fitting** gets 409 `which_part` without `"discard": true`, because the loose part
+  would be thrown away. If it's the old part that's stuck, hand the job back and tell a coordinator.
+  Other faults, and removals, ignore `discard`.
 - **Errors** look like `{"error":"own_repair","message":"…"}`. A write that's repeated with the same
   `idempotency-key` header is done once.
 - **A failed safety check** stays with its bike for good, and bars nothing. The bike, its inspection

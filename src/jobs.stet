@@ -80,11 +80,11 @@ fn fitted(caller: SignedIn<Text>, request: Request, id: Str) -> Response {
   })
 }
 
-data FaultReport is Json { condition: Fault }
+data FaultReport is Json { condition: Fault, discard: Bool = false }
 
 fn faulty(caller: SignedIn<Text>, request: Request, id: Str, report: FaultReport) -> Response {
   access.write_as_volunteer(request, caller, (state, tx) => {
-    bike_id = work.record_fault(edit state, edit tx, id, report.condition)
+    bike_id = work.record_fault(edit state, edit tx, id, report.condition, report.discard)
     http.json_of(200, views.bike(state, bike_id))
   })
 }

@@ -41,6 +41,7 @@ pub table Fault | condition: Condition {
   worn_out      | :worn_out
   seized        | :seized
   cracked       | :cracked
+  missing       | :missing
 }
 
 // One fitting size, such as a diameter of 27.2. Both halves are name keys, so they can be compared.

@@ -59,7 +59,9 @@ fn do_job(edit state: State, edit diary: Diary, edit tx: Tx, edit rng: random.Rn
   job = state.jobs.get(id) else panic("it was just chosen")
   if job.task is :fitting(promise) { diary.end_order_of(promise.part) }
   if job.task is (:removal(_) | :fitting(_)) and rng.below(5) == 0 {
-    _ = work.record_fault(edit state, edit tx, id, Fault.all[rng.below(3)])
+    (fault, discard) = (Fault.all[rng.below(Fault.all.size)], rng.below(2) == 0)
+    _ = work.record_fault(edit state, edit tx, id, fault, discard)
+    expect job.task is :removal(_) or fault != :seized or discard
     diary.good_parts -= 1
     return
   }

@@ -195,7 +195,8 @@ fn takes_only_what_it_may(state: State, job: Job) -> Bool {
   }
 }
 
-// A part's row goes only when a new inspection replaces it, or when its bike leaves.
+// A part's row goes only when a new inspection replaces it, or when its bike leaves. A checker
+// who fails a bike for a missing part hasn't taken it off.
 pub fn parts_come_only_off_donors(before: State, after: State, user: Str) -> Bool {
   after.parts.all_changes(before.parts, (_, was, now) => {
     part = was else return true
@@ -207,8 +208,14 @@ pub fn parts_come_only_off_donors(before: State, after: State, user: Str) -> Boo
     changed.place == part.place
       and (changed.condition != :missing
         or part.condition == :missing
-        or before.bikes.get(bike_id)?.decision == :donor)
+        or before.bikes.get(bike_id)?.decision == :donor
+        or (holds_check(before, user, bike_id) and has_just_failed(before, after, bike_id)))
   })
+}
+
+fn holds_check(state: State, person_id: Str, bike_id: Str) -> Bool {
+  state.jobs_on(bike_id)
+    .any(((_, job)) => job.task is :safety_check and job.holder == some(person_id))
 }
 
 // A removal that's already under way may go on.
@@ -360,10 +367,7 @@ pub fn ready_bikes_were_checked(before: State, after: State, user: Str) -> Bool 
 
   after.bikes.all_changes(before.bikes, (id, was, now) => {
     if now?.stage != :ready or was?.stage == :ready { return true }
-    after.needs_of(id).is_empty()
-      and now?.passed_by == some(user)
-      and before.jobs_on(id)
-        .any(((_, job)) => job.task is :safety_check and job.holder == some(user))
+    after.needs_of(id).is_empty() and now?.passed_by == some(user) and holds_check(before, user, id)
   })
 }
 

@@ -519,3 +519,11 @@ test "a failed safety check is kept for good" {
   expect broken(before, "cora", state => state.failed_checks.put(("red", "1"), failure_by("ann")))
     == rule
 }
+
+test "only its checker finds a part missing from a bike that isn't a donor, and only by failing it" {
+  (who, has_failed) = (each("bo", "ann"), each(true, false))
+  expect broken(with_check("bo"), who, state => {
+    state.set_condition("red chain", :missing)
+    if has_failed { state.failed_checks.put(("red", "1"), failure_by(who)) }
+  }) == if who == "bo" and has_failed { "" } else { "a part comes off a bike only if it's a donor" }
+}

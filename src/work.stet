@@ -116,15 +116,27 @@ pub fn record_fitting(edit state: State, edit tx: Tx, job_id: Str) -> Text {
 
 // The promised part is no use. A loose one is thrown away, and one on a donor stays there, marked.
 // Either way it's never offered again, and the need looks for another source.
-pub fn record_fault(edit state: State, edit tx: Tx, job_id: Str, fault: Fault) -> Text {
+pub fn record_fault(
+  edit state: State,
+  edit tx: Tx,
+  job_id: Str,
+  fault: Fault,
+  discard: Bool,
+) -> Text {
   claim if succeeds and validity.is_valid(old state) { validity.is_valid(state) }
   claim if succeeds and validity.is_valid(old state) {
     has_spent_its_part(old state, state, job_id)
   }
 
+  // "Seized" may well mean the bike's old part, so it costs a loose one only if they say so.
+  claim every id: Text {
+    if fault == :seized and not discard and (old state).is_loose(id) { state.is_loose(id) }
+  }
+
   job = queue.finish(edit state, tx, job_id)
   match job.task {
     :removal(promise) => state.set_condition(promise.part, fault.condition)
+    :fitting(_) if fault == :seized and not discard => fail which_part()
     :fitting(promise) => state.remove_loose_part(promise.part)
     :inspection | :safety_check => fail wrong_task()
   }
@@ -189,4 +201,11 @@ fn record_failure(edit state: State, edit tx: Tx, bike_id: Str, faulty: [FaultyP
 
 fn wrong_task() -> error.Error {
   error.conflict("That report is for another kind of job.", "wrong_task")
+}
+
+fn which_part() -> error.Error {
+  error.conflict(
+    "The loose part would be thrown away, so send discard if that's the one that's seized. If the old part is stuck, hand the job back and tell a coordinator.",
+    "which_part",
+  )
 }
