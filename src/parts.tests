@@ -1,3 +1,7 @@
+import server/scenarios
+import ./helpers { arrive, crew, inspected_bike, log_in, order_on, stocked, with_server }
+import ./main
+
 fn seatpost(sizes: [(Text, SizeText)]) -> Spec { read_spec(:seatpost, Map.of_pairs(sizes)) }
 
 test "sizes are the same whatever their order, case and spacing" {
@@ -38,3 +42,57 @@ test "each kind of part takes the skill of its trade" {
 }
 
 expect Kind.all.all(kind => kind.skill is not (:inspection | :safety_check))
+
+fn match_each_other(a: Str, b: Str) -> Bool {
+  fits(seatpost([("diameter", SizeText(a))]), seatpost([("diameter", SizeText(b))]))
+}
+
+test "a number matches in any of its spellings" {
+  expect match_each_other(each("26", "26.0", "026mm"), each("26", "26.0", "026mm"))
+}
+
+test "other numbers don't match, and nor do fractions, commas or other units" {
+  (a, b) = each(
+    ("26", "260"),
+    ("2.10", "2.01"),
+    ("27.2", "27,2"),
+    ("1.75", "1 3/4"),
+    ("26", "26in"),
+    ("1", "1.00000000000000000001"),
+  )
+  expect not match_each_other(a, b) and not match_each_other(b, a)
+}
+
+test "a loose or ordered part is used however its size was typed" with scenarios {
+  with_server(() => {
+    (cora, ann, _) = crew()
+    loose = stocked(ann, "seatpost diameter=27.20")
+    red = inspected_bike(ann, "Red", ["seatpost diameter=27.2 missing"])
+    _ = inspected_bike(ann, "Wreck", ["seatpost diameter=27.2 good"], frame_is_sound: false)
+    expect cora.get("/proposals").int_at("proposals.size") == 0
+    expect ann.get("/bikes/{red}").text_at("jobs.0.part.id") == loose
+
+    bought = arrive(ann, order_on(cora, red, "seatpost"), `{"diameter":"27.2 MM"}`).text_at("id")
+    expect ann.get("/orders").text_at("orders.0.part.id") == bought
+    expect ann.get("/bikes/{red}").text_at("jobs.0.part.id") == bought
+  })
+}
+
+// A release that compared sizes as text saved this. The bins have a "27.20" seatpost and a "26.0"
+// tire. Red needs a "27.2" seatpost, which a wreck has. Blue needs a "026mm" tire, and has been
+// promised an approved donor's.
+const old_files: [(Str, [u8])] = embed "../test/data/sizes_as_text/"
+
+test "the sizes that an earlier release saved match as numbers too" with scenarios {
+  settings: List<Text> = ["DATA=.", "COORDINATOR_NAME=dora", "COORDINATOR_PASSWORD=dora password"]
+  scenarios.run(main.main, settings: settings, files: old_files, () => {
+    dora = log_in("dora")
+    expect dora.get("/proposals").int_at("proposals.size") == 0
+    jobs = dora.get("/jobs?all=true")
+    shown = List.filled_by(jobs.int_at("jobs.size"), at => {
+      "{jobs.text_at("jobs.{at}.task")} on {jobs.text_at("jobs.{at}.bike.label")}"
+    })
+
+    expect shown == ["fitting on Red", "fitting on Blue"]
+  })
+}
