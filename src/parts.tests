@@ -63,6 +63,49 @@ test "other numbers don't match, and nor do fractions, commas or other units" {
   expect not match_each_other(a, b) and not match_each_other(b, a)
 }
 
+type Meaning = millionths(Int) | words(Text)
+
+// What a short size means, by arithmetic, where the code only trims text.
+fn meaning_of(typed: Str) -> Meaning {
+  text = typed.trim().lower_ascii()
+  var value = 0, place: Int? = none, has_digit = false
+  for at, c in text.bytes {
+    if c.to_digit(10) is some(digit) {
+      place = place.map(last => last / 10)
+      value = if place is some(unit) {
+        value + digit * unit
+      } else {
+        value * 10 + digit * 1_000_000
+      }
+
+      has_digit = true
+    } else if has_digit and c == '.' and place is none {
+      place = 1_000_000
+      has_digit = false
+    } else if text[at..] is ("mm" | " mm") {
+      break
+    } else {
+      return :words(text)
+    }
+  }
+
+  if has_digit { :millionths(value) } else { :words(text) }
+}
+
+test "two sizes match just if they mean the same" {
+  pieces: List<Str> = ["0", "1", "9", ".", " ", "m", "Mm", ",", "-"]
+  var texts: List<Text> = [""], first_of = Map<Meaning, Spec>()
+  for _ in 0..5 {
+    texts = texts.flat_map(text => pieces.map(piece => text + piece))
+    for text in texts.filter(text => not text.is_blank()) {
+      part = seatpost([("diameter", SizeText(text))])
+      expect fits(part, first_of.get_or_insert(meaning_of(text), part))
+    }
+  }
+
+  expect Set.of(first_of.values()).size == first_of.size
+}
+
 test "a loose or ordered part is used however its size was typed" with scenarios {
   with_server(() => {
     (cora, ann, _) = crew()
