@@ -66,8 +66,10 @@ it count as being in a claimed job. That includes rules 3 and 11.
   turn into a removal, while a stuck bike has a loose part of that kind.
 - A stuck bike keeps a loose part that would only help a bike with no shortage by a swap, unless that
   kind of part is being shared out again for rule 11. src/matching.tests has an example.
-- The server plans once as it starts, so an upgrade may withdraw unclaimed jobs for rule 11's sake.
-- Sizes are compared as text, ignoring case and surrounding spaces, so "27.2" isn't "27.20".
+- The server plans once as it starts, so an upgrade may withdraw unclaimed jobs, for rule 11's sake
+  or because a loose part now matches.
+- A size that's a number is stored and shown in its shortest spelling, so "027.20 mm" becomes "27.2".
+  A point needs a digit on each side, so ".5" and "5." are text. A size's name is always text.
 - A bike with an unsound frame gets no parts and no safety check.
 - A bike is proposed as a donor only if it's undecided, nobody is working on it, it has no order, and
   it has an unsound frame or a shortage. One that could be repaired is proposed only to finish

@@ -78,7 +78,10 @@ Anyone may join, but sees only `/me` until a coordinator lets them in. ★ is fo
 
 - **Skills:** `inspection`, `wheels`, `brakes`, `drivetrain`, `steering`, `general` and
   `safety_check`. src/parts.stet lists the kinds of part, and the skill that each takes.
-- **Sizes** are texts by name, as in `{"diameter":"27.2"}`.
+- **Sizes** are texts by name, as in `{"diameter":"27.2"}`. Case and surrounding spaces don't count.
+  A value is a number if it's digits, perhaps with a point and more digits, and perhaps then "mm",
+  with or without one space. Equal numbers match, so "27.20" fits "27.2 mm". Fractions, commas and
+  other units aren't understood, and are compared as text, so "1 3/4" doesn't fit "1.75".
 - **Conditions:** `good`, or one of the faults: `worn_out`, `seized`, `cracked` and `missing`.
 - **`seized` on a fitting** gets 409 `which_part` without `"discard": true`, because the loose part
   would be thrown away. If it's the old part that's stuck, hand the job back and tell a coordinator.

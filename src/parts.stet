@@ -1,6 +1,7 @@
 // What a part is, and how volunteers describe one.
 import error
 import unicode
+import server/store
 
 pub type Skill = inspection | wheels | brakes | drivetrain | steering | general | safety_check
 
@@ -44,8 +45,35 @@ pub table Fault | condition: Condition {
   missing       | :missing
 }
 
-// One fitting size, such as a diameter of 27.2. Both halves are name keys, so they can be compared.
+// One fitting size, such as a diameter of 27.2. Both halves are name keys, and a number has its
+// shortest spelling, so they can be compared as text.
 pub data Measure { name: Text, value: Text }
+
+pub Measure is store.Row {
+  version = 2
+  fn upgrade(take old: MeasureV1) -> Measure {
+    Measure { name: old.name, value: shortest_spelling(old.value) }
+  }
+}
+
+// Earlier releases saved a number as it was typed.
+data MeasureV1 { name: Text, value: Text }
+pub MeasureV1 is store.Row
+
+// Turns "027.20 mm" into "27.2", and leaves what isn't a number as it is. It works on the digits,
+// since a float would round a long number.
+fn shortest_spelling(key: Str) -> Text {
+  number = key.strip_suffix(" mm") else key.trim_suffix("mm")
+  (before_point, after_point) = number.cut('.')
+  var whole = before_point, fraction = after_point else "0"
+  if not is_digits(whole) or not is_digits(fraction) { return key }
+
+  while whole != "0" and whole.strip_prefix("0") is some(rest) { whole = rest }
+  while fraction.strip_suffix("0") is some(rest) { fraction = rest }
+  if fraction.is_empty() { whole } else { "{whole}.{fraction}" }
+}
+
+fn is_digits(text: Str) -> Bool { not text.is_empty() and text.bytes.all(c => c.is_digit()) }
 
 // What decides where a part can go. The sizes are in order of name, and no name comes twice.
 pub data Spec { kind: Kind, sizes: List<Measure> }
@@ -57,7 +85,11 @@ pub type TypedSizes = Map<Text, SizeText> where it.size <= 6, "may have at most 
 pub fn read_spec(kind: Kind, typed: TypedSizes) -> Spec {
   var sizes = List<Measure>()
   for name, value in typed {
-    size = Measure { name: unicode.name_key(name), value: unicode.name_key(value) }
+    size = Measure {
+      name: unicode.name_key(name),
+      value: shortest_spelling(unicode.name_key(value)),
+    }
+
     error.check(name.size <= 40, "A size's name may have at most 40 bytes.", "bad_size")
     error.check(size.name != "" and size.value != "", "A size can't be blank.", "bad_size")
     error.check(sizes.all(other => other.name != size.name), "A size is given twice.", "bad_size")

@@ -58,6 +58,7 @@ test "other numbers don't match, and nor do fractions, commas or other units" {
     ("27.2", "27,2"),
     ("1.75", "1 3/4"),
     ("26", "26in"),
+    ("26", "２６"),
     ("1", "1.00000000000000000001"),
   )
   expect not match_each_other(a, b) and not match_each_other(b, a)
