@@ -140,6 +140,24 @@ test "a refused replacement changes neither account" with scenarios {
   })
 }
 
+test "a replacement with its ids the wrong way round is refused" with scenarios {
+  with_server(() => {
+    (cora, ann, ann2) = forgetful_crew()
+    (bo, dan) = (volunteer(cora, "bo", []), join("dan"))
+    expect refusal_in(helpers.replace_account(cora, ann, cora)) == "409 last_coordinator"
+    expect helpers.appoint(cora, dan, :coordinator, []).status() == 200
+
+    before = cora.get("/people").body
+    expect refusal_in(helpers.replace_account(cora, ann2, ann)) == "409 would_demote"
+    expect refusal_in(helpers.replace_account(cora, ann, dan)) == "409 would_demote"
+    expect cora.get("/people").body == before
+
+    expect helpers.replace_account(cora, ann, ann2).status() == 200
+    expect helpers.replace_account(cora, ann2, bo).status() == 200
+    expect refusal_in(helpers.replace_account(cora, ann, dan)) == "409 replaced"
+  })
+}
+
 test "a replacement can't be undone, but the new account may be replaced in its turn"
     with scenarios {
   with_server(() => {
