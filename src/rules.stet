@@ -37,6 +37,17 @@ pub fn replacements_are_final(before: State, after: State) -> Bool {
   })
 }
 
+pub fn replacements_demote_nobody(before: State, after: State) -> Bool {
+  after.people.all_changes(before.people, (_, _, now) => {
+    next = now?.replaced_by else return true
+    match before.role_of(next) {
+      :coordinator => after.role_of(next) == :coordinator
+      :volunteer => after.role_of(next) != :outsider
+      :outsider => true
+    }
+  })
+}
+
 pub fn claims_are_fair(before: State, after: State, user: Str) -> Bool {
   after.jobs.all_changes(before.jobs, (_, was, now) => {
     job = now else return true

@@ -3,7 +3,9 @@
 import server/saved_state
 import ./parts { Condition, Measure, Skill, Spec }
 import ./planning
-import ./state { Bike, Decision, FailedCheck, Job, Order, Part, Person, Place, Promise, Stage }
+import ./state {
+  Bike, Decision, FailedCheck, Job, Order, Part, Person, Place, Promise, Role, Stage,
+}
 
 fn chain(speeds: Str, condition: Condition, place: Place) -> Part {
   wanted = Spec { kind: :chain, sizes: [Measure { name: "speeds", value: speeds }] }
@@ -80,6 +82,21 @@ test "a replaced account stays an outsider for good" {
   }
 
   expect broken(before, "cora", state => state.people.remove("ann")) == rule
+}
+
+test "a replacement never lowers the new account's role" {
+  lowest_first = [Role.outsider, Role.volunteer, Role.coordinator]
+  (was, now) = (each(0..3), each(0..3))
+  var before = workshop()
+  before.people.put("bo", Person { name: "bo", role: lowest_first[was] })
+  expect broken(before, "cora", state => {
+    state.people.put("ann", replaced("ann", "bo"))
+    state.people.put("bo", Person {
+      name: "bo",
+      role: lowest_first[now],
+      earlier_accounts: ["ann"],
+    })
+  }) == if now < was { "a replacement never lowers the new account's role" } else { "" }
 }
 
 fn give(edit state: State, job_id: Str, person_id: Str) {

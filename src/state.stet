@@ -201,6 +201,12 @@ pub State is saved_state.Stored {
     )
     proved require replacements_are_final
 
+    replacements_demote_nobody = tx.keeps_rule(
+      "a replacement never lowers the new account's role",
+      rules.replacements_demote_nobody(before, after),
+    )
+    proved require replacements_demote_nobody
+
     claims_are_fair = tx.keeps_rule(
       "a job is claimed only while it's free, by someone with its skill",
       rules.claims_are_fair(before, after, user),
