@@ -41,6 +41,7 @@
 18. A refused request to replace an account changes neither account.
 19. A failed safety check is never lost from its bike.
 20. Nobody starts to strip a bike with a sound frame for a bike that has a shortage.
+21. A replacement never lowers the new account's role.
 
 Wherever parts are shared out, forecast or shopped for, an ordered need and the part that's kept for
 it count as being in a claimed job. That includes rules 3 and 11.
@@ -118,7 +119,7 @@ it count as being in a claimed job. That includes rules 3 and 11.
   take it, and an outsider has none. The last coordinator can't step down.
 - An account that replaces another takes its role and skills in place of its own, but none of its
   jobs. It can't be undone, and a replaced account can't be given a role, replace another or be
-  replaced again.
+  replaced again. Any other refusal comes before `would_demote`.
 - An account counts as having repaired whatever the accounts that it replaced did, however far back.
   `repaired_by` and `passed_by` still name the account that did the work.
 - If a replacement shows that a ready bike was passed by one of its repairers, the bike goes back to

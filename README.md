@@ -95,6 +95,7 @@ Anyone may join, but sees only `/me` until a coordinator lets them in. ★ is fo
   it in another replacement, gets 409 `replaced`. Its owner can't check a bike that they repaired
   under any of their accounts. Such a check is handed back if they hold it, and if they've passed it,
   the bike needs another before it rides out.
+- **A replacement** that would lower the role of the account in `with` gets 409 `would_demote`.
 - **A whole bike,** with a sound frame and no needs, gets 409 `bike_is_whole` if it's made a donor
   without `"even_if_whole": true`. A donor that a new inspection finds whole becomes undecided.
 - **A removal is on hold** while it's unclaimed, its donor has a sound frame, and the bike that it's

@@ -128,6 +128,7 @@ pub fn hand_over(edit state: State, edit tx: Tx, old_id: Str, new_id: Str) -> Pe
   check_is_not_replaced(former)
   check_is_not_replaced(person)
 
+  is_demoted = rank(former.role) < rank(person.role)
   person.role = former.role
   person.skills = former.skills
   person.earlier_accounts += former.earlier_accounts
@@ -135,12 +136,24 @@ pub fn hand_over(edit state: State, edit tx: Tx, old_id: Str, new_id: Str) -> Pe
   state.people.put(new_id, person)
   state.people.put(old_id, Person { ..former, role: :outsider, skills: [], replaced_by: new_id })
   check_has_coordinator(state)
+  if is_demoted {
+    fail error.conflict(
+      "That would lower the new account's role. Are the two ids the wrong way round?",
+      "would_demote",
+    )
+  }
 
   undo_own_checks(edit state, new_id)
   queue.hand_back_barred(edit state, old_id)
   queue.hand_back_barred(edit state, new_id)
   planning.replan(edit state, edit tx)
   person
+}
+
+table rank(role: Role) -> Int {
+  :outsider    => 0
+  :volunteer   => 1
+  :coordinator => 2
 }
 
 // A bike that they repaired under one account and passed under another waits for a new check.

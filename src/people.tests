@@ -158,6 +158,18 @@ test "a replacement with its ids the wrong way round is refused" with scenarios 
   })
 }
 
+test "a replacement goes through just if the new account's role is no higher" with scenarios {
+  lowest_first = [Role.outsider, Role.volunteer, Role.coordinator]
+  (given, had) = (each(0..3), each(0..3))
+  with_server(() => {
+    (cora, ann, ann2) = forgetful_crew()
+    expect helpers.appoint(cora, ann, lowest_first[given], []).status() == 200
+    expect helpers.appoint(cora, ann2, lowest_first[had], []).status() == 200
+    expect helpers.replace_account(cora, ann, ann2).status() == if given < had { 409 } else { 200 }
+    expect ann2.get("/me").text_at("role") == lowest_first[max(given, had)].name
+  })
+}
+
 test "a replacement can't be undone, but the new account may be replaced in its turn"
     with scenarios {
   with_server(() => {
