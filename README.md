@@ -18,6 +18,8 @@ no reset, since a coordinator could then act as anyone. Someone who forgets thei
 new name, and a coordinator replaces the old account with it. Until then the two count as two people,
 and one could check a bike that the other repaired.
 
+Data from any earlier release opens as it is. Going back to an earlier release takes a backup.
+
 In another shell, with curl and Python, this takes one bike from donation to the door:
 
 ```sh
@@ -118,13 +120,19 @@ Anyone may join, but sees only `/me` until a coordinator lets them in. ★ is fo
 The proofs trust the store and sign-in, and are about the workshop's records. **That the records say
 what people sent is only tested.** That includes a bike's frame, parts and sizes at its inspection,
 whether it passed its check, and the faults found there. It also includes the accounts that a
-replacement names, and whether `even_if_whole` was sent.
+replacement names, whether `even_if_whole` or `discard` was sent, and that two sizes are recorded
+alike just if they mean the same.
 
 **Proved of every route.** These are also checked at every change, and one that broke them would be
 refused.
 - Only a coordinator gives out roles and skills, replaces an account, or makes a bike a donor. The
   server's settings can also add a coordinator.
 - A replaced account is an outsider with no skills, and never changes again.
+- A replacement never lowers the new account's role.
+- Nobody claims a removal from a bike with a sound frame while the bike that it's for has a shortage.
+  That no other job is held up, and how a hold is shown, are only tested.
+- A safety check that sends a whole bike back for a part or an inspection adds a failure to that
+  bike, and no failure is ever changed or removed. What it says, and that it's shown, are only tested.
 - An inspection that finds a bike whole never leaves it a donor.
 - People claim jobs only for themselves, and only free ones whose skill they have. Nobody keeps a job
   after losing that skill.
@@ -141,7 +149,7 @@ For data that an earlier release wrote, there's only that check.
 - A part is promised to only one bike, is good, and has the kind and every size that the need
   records.
 - Only an approved donor has parts taken off it, though a new inspection can record any part as
-  missing.
+  missing, and so can a checker who fails the bike.
 - No removal is claimed while a spare loose part would do, or one that swapping unclaimed promises
   would free. A part that's kept for an order doesn't count.
 - While an order stands, its part is promised to no other need, and its need is promised no other
@@ -164,6 +172,7 @@ For data that an earlier release wrote, there's only that check.
 - A replacement that goes through gives the new account just the old one's role and skills, and sets
   `replaced_by`. Which requests are refused, that a refusal changes neither account, and that other
   jobs and checks stand are only tested.
+- Reporting a job as `seized` throws away no loose part without `discard`.
 - Sharing out the parts again never gives anyone a job, and never changes or withdraws a claimed one.
 
 **Proved of the proposals and the shopping list.** Both are calculations on lists of bikes, needs,
