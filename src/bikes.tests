@@ -1,6 +1,7 @@
 import server/scenarios
 import ./helpers {
-  claim_on, crew, decide, donate, inspected_bike, inspection, join, log_in, stocked, with_server,
+  claim_on, crew, decide, donate, inspected_bike, inspection, job_on, join, log_in, refusal_in,
+  stocked, with_server,
 }
 
 test "a donated bike waits for an inspection" with scenarios {
@@ -13,6 +14,16 @@ test "a donated bike waits for an inspection" with scenarios {
     expect cora.post("/bikes", `{"label":" "}`).status() == 400
     expect cora.get("/bikes/none").status() == 404
     expect join("stranger").get("/bikes").status() == 403
+  })
+}
+
+test "a label has up to 80 characters, however many bytes they take" with scenarios {
+  with_server(() => {
+    (_, ann, _) = crew()
+    for (length, status) in [(80, 201), (81, 400)] {
+      body = json.object().put("label", "é".repeat(length)).finish()
+      expect ann.post("/bikes", body).status() == status
+    }
   })
 }
 
@@ -34,6 +45,27 @@ test "a bike rides out only after its safety check" with scenarios {
     expect cora.post("/bikes/{red}/ride-out", "").text_at("stage") == "ridden_out"
     expect cora.get("/bikes").int_at("bikes.size") == 0
     expect cora.post("/bikes/{red}/reinspect", "").text_at("error") == "wrong_stage"
+  })
+}
+
+test "a new inspection undoes a pass, which isn't a failure" with scenarios {
+  with_server(() => {
+    (cora, ann, bo) = crew()
+    red = inspected_bike(ann, "Red", ["chain good"])
+    passed = bo.post("{claim_on(bo, red)}/checked", `{"passed":true,"note":null}`)
+    expect passed.text_at("passed_by") == "bo"
+
+    waiting = cora.post("/bikes/{red}/reinspect", "")
+    expect not waiting.contains("passed_by") and waiting.json_at("failed_checks") == "[]"
+    expect refusal_in(cora.post("/bikes/{red}/ride-out", "")) == "409 wrong_stage"
+
+    job = job_on(ann, red)
+    expect refusal_in(ann.post("{job}/hand-back", "")) == "403 not_your_job"
+    expect cora.post("{job}/hand-back", "").status() == 204
+    expect job_on(ann, red) == job
+
+    expect cora.post("/bikes/{red}/scrap", "").status() == 200
+    expect refusal_in(decide(cora, red, "undecided")) == "409 wrong_stage"
   })
 }
 

@@ -241,3 +241,23 @@ test "a hold lasts as long as the shortage, and never stops a removal that's und
     }
   })
 }
+
+test "a removal stays on hold though an approved wreck has the part too" with scenarios {
+  with_server(() => {
+    (cora, ann, _) = crew()
+    _ = inspected_bike(ann, "Blue", ["saddle missing", "fork missing"])
+    gray = inspected_bike(ann, "Gray", ["grips missing", "saddle good"])
+    expect jobs_in(helpers.decide(cora, gray, "donor")) == "removal saddle on_hold=true"
+    removal = job_on(ann, gray)
+
+    wreck = inspected_bike(ann, "Wreck", ["saddle good"], frame_is_sound: false)
+    expect cora.get("/proposals").int_at("proposals.size") == 0
+    expect helpers.decide(cora, wreck, "donor").status() == 200
+    expect jobs_in(ann.get("/jobs?all=true")) == "removal saddle on_hold=true"
+    expect job_on(ann, gray) == removal and jobs_in(ann.get("/jobs")) == ""
+
+    _ = helpers.decide(cora, gray, "undecided")
+    offered = ann.get("/jobs")
+    expect jobs_in(offered) == "removal saddle" and offered.text_at("jobs.0.bike.id") == wreck
+  })
+}

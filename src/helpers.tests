@@ -10,16 +10,25 @@ pub fn with_server(scene: fn()) {
   scenarios.run(main.main, settings: settings, scene)
 }
 
+// Sends a name and a password to /join or /login.
+pub fn send_login(path: Str, name: Str, password: Str) -> Reply {
+  anonymous().post(path, "name={name}&password={password.percent_encode()}", :form)
+}
+
 pub fn log_in(name: Str) -> TestClient {
-  as_user(name)
-    .with_login(anonymous().post("/login", "name={name}&password={name}+password", :form))
+  as_user(name).with_login(send_login("/login", name, "{name} password"))
 }
 
 pub fn join(name: Str) -> TestClient {
-  as_user(name).with_login(anonymous().post("/join", "name={name}&password={name}+password", :form))
+  as_user(name).with_login(send_login("/join", name, "{name} password"))
 }
 
 pub fn refusal_in(reply: Reply) -> Text { "{reply.status()} {reply.text_at("error")}" }
+
+// One field of each item in a list, as in "Gray, Rust".
+pub fn labels(reply: Reply, list: Str, field: Str = "label") -> Text {
+  List.filled_by(reply.int_at("{list}.size"), i => reply.text_at("{list}.{i}.{field}")).join(", ")
+}
 
 pub fn id_of(person: TestClient) -> Text { person.get("/me").text_at("id") }
 

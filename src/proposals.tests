@@ -1,14 +1,17 @@
-import server/scenarios { Reply, TestClient }
-import ./helpers { crew, decide, inspected_bike, stocked, with_server }
-
-fn labels(reply: Reply, list: Str, field: Str = "label") -> Text {
-  List.filled_by(reply.int_at("{list}.size"), i => reply.text_at("{list}.{i}.{field}")).join(", ")
-}
+import server/scenarios { TestClient }
+import ./helpers { crew, decide, inspected_bike, labels, stocked, with_server }
 
 // Returns the proposed donors and the bikes that they'd finish, as in "Gray, Rust for Red".
 fn advice(cora: TestClient) -> Text {
   reply = cora.get("/proposals")
   "{labels(reply, "proposals", "donor.label")} for {labels(reply, "would_finish")}"
+}
+
+// Returns the parts of one proposal and the bikes that they're for, as in "chain, stem for Red,
+// Blue".
+fn supplies_of(cora: TestClient, at: Int) -> Text {
+  (reply, list) = (cora.get("/proposals"), "proposals.{at}.supplies")
+  "{labels(reply, list, "part.kind")} for {labels(reply, list, "need.bike.label")}"
 }
 
 fn shortages(by: TestClient, bikes: [Text]) -> List<Int> {
@@ -81,6 +84,25 @@ test "only a wreck is proposed for a bike that would still be stuck" with scenar
     expect advice(cora) == " for "
     _ = inspected_bike(ann, "Wreck", ["chain good"], frame_is_sound: false)
     expect advice(cora) == "Wreck for "
+  })
+}
+
+test "a bike that stays stuck is supplied by the wreck that has most of what it needs"
+    with scenarios {
+  with_server(() => {
+    (cora, ann, _) = crew()
+    _ = inspected_bike(ann, "Red", ["chain missing", "saddle missing", "fork missing"])
+    _ = inspected_bike(ann, "Bent", ["chain good"], frame_is_sound: false)
+    _ = inspected_bike(ann, "Rust", ["chain good", "saddle good"], frame_is_sound: false)
+    _ = inspected_bike(ann, "Snap", ["saddle good"], frame_is_sound: false)
+    expect advice(cora) == "Rust for " and labels(cora.get("/proposals"), "would_stall") == ""
+    expect supplies_of(cora, 0) == "chain, saddle for Red, Red"
+
+    _ = inspected_bike(ann, "Blue", ["stem missing"])
+    _ = inspected_bike(ann, "Torn", ["stem good", "chain good"], frame_is_sound: false)
+    expect advice(cora) == "Torn, Rust for Blue"
+    expect supplies_of(cora, 0) == "stem for Blue"
+    expect supplies_of(cora, 1) == "saddle, chain for Red, Red"  // Saddles are now the scarcer.
   })
 }
 

@@ -1,7 +1,7 @@
 import server/scenarios { TestClient, kill, start }
 import ./helpers {
-  arrive, claim_on, crew, decide, inspected_bike, order, order_on, set_price, standing_of, stocked,
-  with_server,
+  arrive, claim_on, crew, decide, inspected_bike, labels, order, order_on, set_price, standing_of,
+  stocked, with_server,
 }
 
 // A coordinator who has set some prices, and a volunteer.
@@ -32,6 +32,8 @@ fn listed(by: TestClient, budget: Int) -> Text {
   unpriced = reply.json_at("unpriced").replace("\"", "")
   if unpriced == "[]" { line } else { "{line}, unpriced {unpriced}" }
 }
+
+fn proposed(by: TestClient) -> Text { labels(by.get("/proposals"), "proposals", "donor.label") }
 
 fn order_all(by: TestClient, budget: Int) {
   reply = by.get("/shopping?budget={budget}")
@@ -85,6 +87,21 @@ test "the list counts on the wrecks, and works out costs afresh after each bike"
     order_all(cora, 3400)
     _ = decide(cora, wreck, "donor")
     for bike in [red, blue, green] { expect ann.get("/bikes/{bike}").int_at("shortages") == 0 }
+  })
+}
+
+test "the list counts on a wreck only while it may be proposed, or gives parts" with scenarios {
+  with_prices((cora, ann) => {
+    _ = inspected_bike(ann, "Red", ["chain missing"])
+    wreck = inspected_bike(ann, "Wreck", ["chain good"], frame_is_sound: false)
+    (nothing, red) = ("total 0", "Red 800 (chain 800), total 800")
+    expect proposed(cora) == "Wreck" and listed(cora, 800) == nothing
+    _ = decide(cora, wreck, "keeper")
+    expect proposed(cora) == "" and listed(cora, 800) == red
+    _ = decide(cora, wreck, "donor")
+    expect proposed(cora) == "" and listed(cora, 800) == nothing
+    _ = cora.post("/bikes/{wreck}/reinspect", "")
+    expect proposed(cora) == "" and listed(cora, 800) == red
   })
 }
 

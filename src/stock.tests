@@ -1,4 +1,4 @@
-import server/scenarios
+import server/scenarios { Reply, TestClient }
 import ./helpers { crew, inspected_bike, stocked, with_server }
 
 test "loose parts go into the bins and out again" with scenarios {
@@ -38,5 +38,27 @@ test "the stock is listed by kind, and then oldest first" with scenarios {
     ids = ["saddle", "chain", "saddle"].map(kind => stocked(ann, kind))
     listed = ann.get("/stock")
     expect [0, 1, 2].map(at => listed.text_at("parts.{at}.id")) == [ids[1], ids[0], ids[2]]
+  })
+}
+
+fn add_seatpost(by: TestClient, sizes: Str) -> Reply {
+  by.post("/stock", "\{\"kind\":\"seatpost\",\"bin\":\"A1\",\"sizes\":{sizes}}")
+}
+
+test "sizes are shown in order of name, with each number in its shortest spelling" with scenarios {
+  with_server(() => {
+    (_, ann, _) = crew()
+    part = add_seatpost(ann, `{"Diameter":"027.20 mm","a":".5","b":"5.","010":"0.0"}`)
+    expect part.json_at("sizes") == `{"010":"0","a":".5","b":"5.","diameter":"27.2"}`
+  })
+}
+
+test "a part has up to six sizes, of up to 40 bytes each" with scenarios {
+  with_server(() => {
+    (_, ann, _) = crew()
+    for (count, digits, status) in [(6, 1, 201), (7, 1, 400), (1, 40, 201), (1, 41, 400)] {
+      sizes = Map.of_pairs(List.filled_by(count, at => ("size {at}", "1".repeat(digits))))
+      expect add_seatpost(ann, json.encode(sizes)).status() == status
+    }
   })
 }

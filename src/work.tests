@@ -100,6 +100,25 @@ test "a part that fails the check becomes a need" with scenarios {
   })
 }
 
+test "a part that's named twice is one need, and is listed twice" with scenarios {
+  with_server(() => {
+    (_, ann, bo) = crew()
+    red = inspected_bike(ann, "Red", ["chain good"])
+    faults = `[{"part":"ID","condition":"cracked"},{"part":"ID","condition":"missing"}]`.replace(
+      "ID",
+      part_of(ann, red, "chain"),
+    )
+    failed = bo.post(
+      "{claim_on(bo, red)}/checked",
+      "\{\"passed\":false,\"note\":null,\"faults\":{faults}}",
+    )
+    expect failed.status() == 200 and failed.int_at("needs") == 1
+    expect failed.text_at("parts.0.condition") == "missing"
+    expect failed.json_at("failed_checks")
+      == `[{"by":"bo","faults":[{"kind":"chain","condition":"cracked"},{"kind":"chain","condition":"missing"}]}]`
+  })
+}
+
 test "a bike that fails with no part to blame is inspected afresh" with scenarios {
   with_server(() => {
     (_, ann, _) = crew()
