@@ -1,5 +1,7 @@
 // Chooses bikes to propose as donors. A proposal is only advice: it's worked out when it's asked
 // for, and promises nothing until a coordinator approves it.
+part proofs/proposals
+
 import ./finishing { Workshop }
 import ./forecast { Forecast }
 import ./matching { Need }
@@ -73,67 +75,17 @@ pub fn propose(state: State) -> Advice {
   }
 }
 
-// Rules 7 to 10 in NOTES.md.
-spec fn keeps_the_rules(shop: Workshop, advice: Advice, donors: [Text]) -> Bool {
-  outcome = shop.outcome(donors)
-  advice.would_finish == outcome.filter(bike => shop.stuck.has(bike))
-    and advice.would_stall
-      == shop.queue.filter(bike => not shop.stuck.has(bike) and not outcome.has(bike))
-    and are_worth_stripping(shop, donors)
-}
-
-spec fn are_worth_stripping(shop: Workshop, donors: [Text]) -> Bool {
-  (outcome, by_wrecks) = (shop.outcome(donors), shop.outcome(shop.wrecks))
-  shop.can_finish(outcome, donors) and every donor in donors {
-    not by_wrecks.has(donor)
-      and if not shop.wrecks.has(donor) {
-        shop.stuck.has(donor)
-          and outcome.size > by_wrecks.size
-          and not shop.can_finish(outcome, shop.wrecks + donors.filter(other => other != donor))
-      }
-  }
-}
-
-// The forecast counts on all of the wrecks, but needs only those that it takes parts from.
-proof fn has_the_forecast_outcome(shop: Workshop, made: Forecast, donors: [Text]) {
-  require made.choice.is_allowed(shop)
-  require shop.finishes(made.part_for, made.choice.outcome, shop.wrecks + made.choice.given_up)
-  require every bike in shop.queue { not shop.wrecks.has(bike) }
-  require every donor: Text {
-    donors.has(donor) == shop.takes_from(made.part_for, donor)
-      or (donors.has(donor) and shop.wrecks.has(donor))
-  }
-
-  claim shop.outcome(donors) == made.choice.outcome and are_worth_stripping(shop, donors)
-
-  (given_up, outcome) = (made.choice.given_up, made.choice.outcome)
-
-  // The repairable donors are just the bikes that were given up, since each of those is needed.
-  prove every donor in given_up { donors.has(donor) }
-  prove every donor in donors { shop.wrecks.has(donor) or given_up.has(donor) }
-  finishing.has_same_outcome(shop, shop.queue, donors, shop.wrecks + given_up)
-  prove every donor in donors {
-    if not shop.wrecks.has(donor) {
-      not shop.can_finish(outcome, shop.wrecks + donors.filter(other => other != donor))
-    }
-  } by {
-    prove every other_way: List<Int?> {
-      if shop.finishes(other_way, outcome, shop.wrecks + donors.filter(other => other != donor)) {
-        shop.finishes(other_way, outcome, shop.wrecks + given_up)
-          and not shop.takes_from(other_way, donor)
-      }
-    }
-  }
-}
-
 fn Search.new(state: State) -> Search {
   claim every bike in result.shop.queue { not result.shop.wrecks.has(bike) }
   claim every candidate in result.candidates { candidate.supplies.is_empty() }
 
   queue = planning.bikes_to_repair(state)
-  candidates = standing.closest_first(state)
-    .filter(id => may_propose(state, id))
-    .map(id => Candidate { id, is_wreck: state.bike(id).stage == :beyond_repair })
+  stuck = queue.filter(id => standing.is_stuck(state, id))
+  bikes = standing.closest_first(state)
+  wrecks = bikes.filter(id => is_wreck(state, id))
+  candidates = bikes
+    .filter(id => wrecks.has(id) or (stuck.has(id) and is_free_to_strip(state, id)))
+    .map(id => Candidate { id, is_wreck: wrecks.has(id) })
 
   var spares = List<Spare>(), on_donors = List<finishing.Spare>()
   for donor, candidate in candidates {
@@ -149,8 +101,8 @@ fn Search.new(state: State) -> Search {
     needs: needs.map(((_, need)) => Need { spec: need.spec, bike: need.needy_bike() }),
     spares: on_donors,
     on_hand: planning.available_parts(state).map(((_, part)) => part.spec),
-    wrecks: candidates.filter(candidate => candidate.is_wreck).map(candidate => candidate.id),
-    stuck: queue.filter(id => standing.is_stuck(state, id)),
+    wrecks,
+    stuck,
     queue,
   }
 
@@ -183,12 +135,14 @@ spec fn Search.proposes(self, bike_id: Str) -> Bool {
   any candidate in @candidates { candidate.id == bike_id and candidate.supplies.size > 0 }
 }
 
-// A bike that the bins and the approved donors can finish is never proposed.
-pub fn may_propose(state: State, id: Str) -> Bool {
-  bike = state.bike(id)
-  bike.decision == :undecided
-    and (bike.stage == :beyond_repair
-      or (bike.stage == :in_repair and standing.is_stuck(state, id)))
+// The proposals and the shopping list both count on every wreck's parts.
+pub fn is_wreck(state: State, id: Str) -> Bool {
+  state.bike(id).stage == :beyond_repair and is_free_to_strip(state, id)
+}
+
+// Whether nobody has decided on the bike, is working on it, or has ordered a part for it.
+fn is_free_to_strip(state: State, id: Str) -> Bool {
+  state.bike(id).decision == :undecided
     and not state.is_being_worked_on(id)
     and not state.has_orders(id)
 }

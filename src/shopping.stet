@@ -33,7 +33,7 @@ pub fn list(state: State, budget: Budget) -> ShoppingList {
   })
 
   on_wrecks = state.bikes_here()
-    .filter(((id, bike)) => bike.stage == :beyond_repair and proposals.may_propose(state, id))
+    .filter(((id, _)) => proposals.is_wreck(state, id))
     .flat_map(((id, _)) => state.good_parts_of(id))
   supply = (planning.available_parts(state) + on_wrecks).map(((_, part)) => part.spec)
 
