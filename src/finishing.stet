@@ -1,20 +1,25 @@
 // What the forecast is given, and what it means in NOTES.md for bikes to be finished together.
-import ./matching { Need }
 import ./pairing { is_one_to_one }
 import ./parts { Spec }
 
-// A good part on a bike that may be proposed.
-pub data Spare { spec: Spec, bike: Text }
+pub data Need { id: Text, spec: Spec, bike: Text }
+
+// A good part on a bike that may be proposed. `rank` is that bike's position in `candidates`.
+pub data Spare { id: Text, spec: Spec, bike: Text, rank: Int }
 
 // Needs are known by their positions, and parts by theirs among the spares and then those on hand.
 pub data Workshop {
-  queue: List<Text>,  // the bikes in repair, donors aside, in the order of their turns
-  stuck: List<Text>,  // those of them that have a shortage now
+  queue: List<Text>,       // the bikes in repair, donors aside, in the order of their turns
+  stuck: List<Text>,       // those of them that have a shortage now
+  candidates: List<Text>,  // the bikes that may be proposed, closest to riding out first
+  wrecks: List<Text>,      // those of them that have an unsound frame
   needs: List<Need>,
   spares: List<Spare>,
   on_hand: List<Spec>,
-  wrecks: List<Text>,
 }
+
+// Sets a spare aside for the need that has this id.
+pub data Pick { need: Text, spare: Int }
 
 // Whether the parts on hand and these donors can finish these bikes together.
 pub spec fn Workshop.can_finish(self, bikes: [Text], donors: [Text]) -> Bool {
@@ -76,6 +81,13 @@ pub spec fn Workshop.can_do_without(self, donor: Str, bikes: [Text], donors: [Te
 pub spec fn Workshop.takes_from(self, chosen: [Int?], donor: Str) -> Bool {
   any choice in chosen {
     choice is some(part) and 0 <= part < @spares.size and @spares[part].bike == donor
+  }
+}
+
+// Whether any of these picks is a spare from this bike.
+pub spec fn Workshop.draws_on(self, picks: [Pick], donor: Str) -> Bool {
+  any pick in picks {
+    0 <= pick.spare < @spares.size and @spares[pick.spare].bike == donor
   }
 }
 
