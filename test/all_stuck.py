@@ -6,12 +6,12 @@ With no wrecks and no stock, a bike can only be finished by giving up others.
 import sys
 
 sys.dont_write_bytecode = True
-from full_workshop import call, inspect, run
+from harness import any_parts, call, inspected_bike, run
 
 
 def propose_among_stuck_bikes():
     for _ in range(200):
-        inspect(0.5, True)
+        inspected_bike(any_parts(0.5))
     reply = call("GET", "/proposals")
     finished = {bike["id"] for bike in reply["would_finish"]}
     donors = {proposal["donor"]["id"] for proposal in reply["proposals"]}

@@ -3,32 +3,18 @@
 import sys
 
 sys.dont_write_bytecode = True
-from full_workshop import KINDS, call, run
-
-
-def report(bike, route, body):
-    job = "/jobs/" + bike["jobs"][0]["id"]
-    call("POST", job + "/claim")
-    return call("POST", f"{job}/{route}", body)
+from harness import KINDS, approve, call, donate, inspect, part, report, run
 
 
 def all_parts(condition, size):
-    return [{"kind": kind, "sizes": {"size": size}, "condition": condition} for kind in KINDS * 4]
-
-
-def inspect(bike, parts):
-    return report(bike, "inspected", {"frame_is_sound": True, "parts": parts})
-
-
-def donate():
-    return call("POST", "/bikes", {"label": "bike"}, 201)
+    return [part(kind, {"size": size}, condition) for kind in KINDS * 4]
 
 
 def fail_again_and_again():
     bike = donate()
     for turn in range(300):
         bike = inspect(bike, all_parts("good", "other"))
-        faults = [{"part": part["id"], "condition": "missing"} for part in bike["parts"]]
+        faults = [{"part": found["id"], "condition": "missing"} for found in bike["parts"]]
         report(bike, "checked", {"passed": False, "faults": faults, "note": f"{turn:500}"})
         bike = call("POST", f"/bikes/{bike['id']}/reinspect")
     assert [int(check["note"]) for check in bike["failed_checks"]] == list(range(300))
@@ -38,7 +24,7 @@ def hold_every_removal():
     bikes = [donate() for _ in range(199)]
     for bike in bikes[:99]:
         inspect(bike, all_parts("good", "1" * 35 + ".0 mm"))
-        call("PUT", f"/bikes/{bike['id']}/decision", {"decision": "donor", "even_if_whole": True})
+        approve(bike, even_if_whole=True)
 
     # Each of the others has one need that no donor can meet.
     for bike in bikes[99:]:

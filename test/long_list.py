@@ -7,16 +7,7 @@ Then it orders a short list, which has to come true.
 import sys
 
 sys.dont_write_bytecode = True
-from full_workshop import KINDS, call, rng, run, sizes
-
-
-def inspect(parts, frame_is_sound):
-    bike = call("POST", "/bikes", {"label": "bike"}, 201)
-    job = "/jobs/" + bike["jobs"][0]["id"]
-    call("POST", job + "/claim")
-    parts = [dict(zip(("kind", "sizes", "condition"), part)) for part in parts]
-    call("POST", job + "/inspected", {"frame_is_sound": frame_is_sound, "parts": parts})
-    return bike["id"]
+from harness import KINDS, approve, call, inspected_bike, part, rng, rolling, run, sizes
 
 
 def shop_as_parts_run_out():
@@ -27,9 +18,10 @@ def shop_as_parts_run_out():
     wrecks = []
     for count in range(70):
         kinds = [kind for at, kind in enumerate(KINDS[:-1]) if count < 7 + 3 * at]
-        wrecks.append(inspect([(kind, sizes(6), "good") for kind in kinds * 4], False))
+        parts = [part(kind, sizes(6), "good") for kind in kinds * 4]
+        wrecks.append(inspected_bike(parts, frame_is_sound=False))
     for _ in range(130):
-        inspect([(kind, sizes(rng.choice([0, 1, 1, 2, 6])), "missing") for kind in KINDS * 4], True)
+        inspected_bike([part(kind, sizes(rng.choice([0, 1, 1, 2, 6])), "missing") for kind in KINDS * 4])
 
     reply = call("GET", "/shopping?budget=100000000")
     costs = [bike["cost"] for bike in reply["bikes"]]
@@ -41,11 +33,9 @@ def shop_as_parts_run_out():
         for item in bike["buy"]:
             call("POST", "/orders", {"need": item["need"]["id"]}, 201)
     for wreck in wrecks:
-        call("PUT", f"/bikes/{wreck}/decision", {"decision": "donor"})
+        approve(wreck)
 
-    bikes = call("GET", "/bikes")["bikes"]
-    rolling = {bike["id"] for bike in bikes if bike["decision"] != "donor" and not bike["shortages"]}
-    assert rolling == {bike["bike"]["id"] for bike in reply["bikes"]}
+    assert rolling() == {bike["bike"]["id"] for bike in reply["bikes"]}
 
 
 run(shop_as_parts_run_out)

@@ -7,7 +7,7 @@ and compares each need with all the loose chains that fit nothing.
 import sys
 
 sys.dont_write_bytecode = True
-from full_workshop import call, claim, run
+from harness import approve, call, claim, inspected_bike, run
 
 
 def chain(last_size):
@@ -15,13 +15,8 @@ def chain(last_size):
     return {"kind": "chain", "sizes": sizes | {"f".rjust(40, "n"): last_size.rjust(40, "v")}}
 
 
-def inspect_chains(condition):
-    bike = call("POST", "/bikes", {"label": "bike"}, 201)
-    job = "/jobs/" + bike["jobs"][0]["id"]
-    call("POST", job + "/claim")
-    parts = [chain("8") | {"condition": condition}] * 4
-    call("POST", job + "/inspected", {"frame_is_sound": True, "parts": parts})
-    return bike["id"]
+def four_chains(condition):
+    return [chain("8") | {"condition": condition}] * 4
 
 
 def claim_the_only_removal():
@@ -29,9 +24,8 @@ def claim_the_only_removal():
     for at in range(2000):
         call("POST", "/stock", chain("8" if at < needs - 1 else "9") | {"bin": "A1"}, 201)
     for _ in range(199):
-        inspect_chains("missing")
-    approval = {"decision": "donor", "even_if_whole": True}
-    call("PUT", f"/bikes/{inspect_chains('good')}/decision", approval)
+        inspected_bike(four_chains("missing"))
+    approve(inspected_bike(four_chains("good")), even_if_whole=True)
 
     tasks = [job["task"] for job in call("GET", "/jobs")["jobs"]]
     assert (tasks.count("fitting"), tasks.count("removal")) == (needs - 1, 1)

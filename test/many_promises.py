@@ -7,33 +7,29 @@ their common parts go to the bikes behind them.
 import sys
 
 sys.dont_write_bytecode = True
-from full_workshop import KINDS, call, run
+from harness import KINDS, approve, call, inspected_bike, part, run
 
 
-def inspect(parts, condition):
-    bike = call("POST", "/bikes", {"label": "bike"}, 201)
-    job = "/jobs/" + bike["jobs"][0]["id"]
-    call("POST", job + "/claim")
-    parts = [part | {"condition": condition} for part in parts]
-    call("POST", job + "/inspected", {"frame_is_sound": True, "parts": parts})
-    return bike["id"]
+def parts(kinds, size, condition):
+    return [part(kind, {"size": size}, condition) for kind in kinds]
+
+
+def bike_needing(common, rare):
+    return inspected_bike(parts(common, "common", "missing") + parts(rare, "rare", "missing"))["id"]
 
 
 def take_the_rare_parts():
-    common = [{"kind": kind, "sizes": {"size": "common"}} for kind in KINDS]
-    rare = [{"kind": kind, "sizes": {"size": "rare"}} for kind in KINDS * 3]
-    approval = {"decision": "donor", "even_if_whole": True}
-    for parts in [rare] + [common * 4] * 52:
-        call("PUT", f"/bikes/{inspect(parts, 'good')}/decision", approval)
-    ahead = [inspect(common * 3 + [part], "missing") for part in rare]
-    behind = [inspect(common * 3 + [part], "missing") for part in (common * 3)[1:]]
+    for on_donor in [parts(KINDS * 3, "rare", "good")] + [parts(KINDS * 4, "common", "good")] * 52:
+        approve(inspected_bike(on_donor), even_if_whole=True)
+    ahead = [bike_needing(common=KINDS * 3, rare=[kind]) for kind in KINDS * 3]
+    behind = [bike_needing(common=KINDS * 3 + [kind], rare=[]) for kind in (KINDS * 3)[1:]]
 
     def finishable():
         bikes = call("GET", "/bikes")["bikes"]
         return {bike["id"] for bike in bikes if bike["needs"] and not bike["shortages"]}
 
     assert finishable() == set(ahead)
-    newcomer = inspect(rare, "missing")
+    newcomer = bike_needing(common=[], rare=KINDS * 3)
     assert finishable() == {newcomer, *behind}
 
 
