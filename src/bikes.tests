@@ -39,12 +39,12 @@ test "a bike rides out only after its safety check" with scenarios {
   with_server(() => {
     (cora, ann, _) = crew()
     red = inspected_bike(ann, "Red", ["chain good"])
-    expect cora.post("/bikes/{red}/ride-out", "").text_at("error") == "wrong_stage"
+    expect refusal_in(cora.post("/bikes/{red}/ride-out", "")) == "409 wrong_stage"
     _ = ann.post("{claim_on(ann, red)}/checked", `{"passed":true}`)
     expect ann.post("/bikes/{red}/ride-out", "").status() == 403
     expect cora.post("/bikes/{red}/ride-out", "").text_at("stage") == "ridden_out"
     expect cora.get("/bikes").int_at("bikes.size") == 0
-    expect cora.post("/bikes/{red}/reinspect", "").text_at("error") == "wrong_stage"
+    expect refusal_in(cora.post("/bikes/{red}/reinspect", "")) == "409 wrong_stage"
   })
 }
 
@@ -77,7 +77,7 @@ test "scrapping a bike frees what was promised to it, but not from under a volun
     red = inspected_bike(ann, "Red", ["chain missing"])
     _ = inspected_bike(ann, "Blue", ["chain missing"])
     fitting = claim_on(ann, red)
-    expect cora.post("/bikes/{red}/scrap", "").text_at("error") == "in_use"
+    expect refusal_in(cora.post("/bikes/{red}/scrap", "")) == "409 in_use"
     _ = ann.post("{fitting}/hand-back", "")
     expect cora.post("/bikes/{red}/scrap", "").text_at("stage") == "scrapped"
     expect ann.get("/jobs").text_at("jobs.0.bike.label") == "Blue"

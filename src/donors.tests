@@ -9,13 +9,13 @@ test "an approved donor's part is removed, and then fitted" with scenarios {
     red = inspected_bike(ann, "Red", ["chain speeds=8 missing"])
     gray = inspected_bike(ann, "Gray", ["chain speeds=8 good"], frame_is_sound: false)
     expect helpers.decide(ann, gray, "donor").status() == 403
-    expect helpers.decide(cora, donate(ann, "Unseen"), "donor").text_at("error") == "wrong_stage"
+    expect refusal_in(helpers.decide(cora, donate(ann, "Unseen"), "donor")) == "409 wrong_stage"
     expect ann.get("/bikes/{gray}").int_at("jobs.size") == 0
 
     expect helpers.decide(cora, gray, "donor").text_at("jobs.0.need.bike.label") == "Red"
     expect ann.get("/bikes/{red}").int_at("jobs.size") == 0
     removal = claim_on(ann, gray)
-    expect ann.post("{removal}/fitted", "").text_at("error") == "wrong_task"
+    expect refusal_in(ann.post("{removal}/fitted", "")) == "409 wrong_task"
     expect ann.post("{removal}/removed", `{"bin":"B2"}`).text_at("parts.0.condition") == "missing"
 
     expect bo.get("/bikes/{red}").text_at("jobs.0.part.bin") == "B2"
@@ -50,8 +50,8 @@ test "an approval can be taken back between removals" with scenarios {
     gray = inspected_bike(ann, "Gray", ["chain good", "saddle good", "fork cracked"])
     _ = helpers.decide(cora, gray, "donor")
     removal = claim_on(ann, gray)
-    expect helpers.decide(cora, gray, "keeper").text_at("error") == "in_use"
-    expect helpers.decide(cora, red, "donor").text_at("error") == "in_use"
+    expect refusal_in(helpers.decide(cora, gray, "keeper")) == "409 in_use"
+    expect refusal_in(helpers.decide(cora, red, "donor")) == "409 in_use"
 
     _ = ann.post("{removal}/removed", `{"bin":"B2"}`)
     kept = helpers.decide(cora, gray, "keeper")
@@ -95,8 +95,7 @@ test "a whole bike becomes a donor only if the coordinator insists" with scenari
     (cora, ann, _) = crew()
     (_, gray) = repaired_since_it_was_proposed(cora, ann)
     check = job_on(ann, gray)
-    refused = helpers.decide(cora, gray, "donor")
-    expect refused.status() == 409 and refused.text_at("error") == "bike_is_whole"
+    expect refusal_in(helpers.decide(cora, gray, "donor")) == "409 bike_is_whole"
     expect cora.put("/bikes/{gray}/decision", `{"decision":"donor","even_if_whole":false}`).status()
       == 409
     expect job_on(ann, gray) == check
@@ -119,12 +118,12 @@ test "the other refusals come before a whole bike's, and insisting lifts none of
     (_, gray) = repaired_since_it_was_proposed(cora, ann)
     expect insist(ann, gray).status() == 403
     expect insist(cora, gray, "keeper").text_at("decision") == "keeper"
-    expect helpers.decide(cora, gray, "donor").text_at("error") == "bike_is_whole"
+    expect refusal_in(helpers.decide(cora, gray, "donor")) == "409 bike_is_whole"
 
     check = claim_on(bo, gray)
-    for error in ["in_use", "wrong_stage"] {
-      expect helpers.decide(cora, gray, "donor").text_at("error") == error
-      expect insist(cora, gray).text_at("error") == error
+    for refusal in ["409 in_use", "409 wrong_stage"] {
+      expect refusal_in(helpers.decide(cora, gray, "donor")) == refusal
+      expect refusal_in(insist(cora, gray)) == refusal
       _ = bo.post("{check}/checked", `{"passed":true}`)
     }
   })

@@ -23,6 +23,7 @@ pub fn join(name: Str) -> TestClient {
   as_user(name).with_login(send_login("/join", name, "{name} password"))
 }
 
+// A refusal's status and error, as in "409 in_use".
 pub fn refusal_in(reply: Reply) -> Text { "{reply.status()} {reply.text_at("error")}" }
 
 // One field of each item in a list, as in "Gray, Rust".

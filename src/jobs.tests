@@ -1,6 +1,6 @@
 import tasks
 import server/scenarios
-import ./helpers { appoint, claim_on, donate, job_on, log_in, volunteer, with_server }
+import ./helpers { appoint, claim_on, donate, job_on, log_in, refusal_in, volunteer, with_server }
 
 test "a job is offered only to those with its skill" with scenarios {
   with_server(() => {
@@ -10,7 +10,7 @@ test "a job is offered only to those with its skill" with scenarios {
     expect ann.get("/jobs").int_at("jobs.size") == 1
     expect bo.get("/jobs").int_at("jobs.size") == 0
     expect bo.get("/jobs?all=true").int_at("jobs.size") == 1
-    expect bo.post("{job}/claim", "").text_at("error") == "lacks_skill"
+    expect refusal_in(bo.post("{job}/claim", "")) == "403 lacks_skill"
     for _ in 0..2 {
       expect ann.post("{job}/claim", "").text_at("claimed_by") == "ann"
     }
@@ -36,13 +36,13 @@ test "a job goes back by its holder, by a coordinator, or with the skill" with s
     (ann, bo) = (volunteer(cora, "ann", [:inspection]), volunteer(cora, "bo", [:inspection]))
     bike = donate(cora, "Red")
     job = claim_on(ann, bike)
-    expect bo.post("{job}/hand-back", "").text_at("error") == "not_your_job"
+    expect refusal_in(bo.post("{job}/hand-back", "")) == "403 not_your_job"
     expect ann.post("{job}/hand-back", "").status() == 204
     expect cora.post("{claim_on(bo, bike)}/hand-back", "").status() == 204
 
     _ = claim_on(ann, bike)
     expect appoint(cora, ann, :volunteer, [:inspection, :brakes]).status() == 200
-    expect bo.post("{job}/claim", "").text_at("error") == "taken"
+    expect refusal_in(bo.post("{job}/claim", "")) == "409 taken"
     expect appoint(cora, ann, :outsider, [:inspection]).status() == 200
     expect bo.post("{job}/claim", "").status() == 200
   })

@@ -1,8 +1,8 @@
 import server/scenarios
 import ./state { Bike }
 import ./helpers {
-  arrive, claim_on, crew, decide, inspected_bike, job_on, order, order_on, part_of, standing_of,
-  stocked, with_server,
+  arrive, claim_on, crew, decide, inspected_bike, job_on, order, order_on, part_of, refusal_in,
+  standing_of, stocked, with_server,
 }
 
 test "an ordered need is no shortage, and gives up its unclaimed job" with scenarios {
@@ -54,8 +54,7 @@ test "only a need of a bike in repair can be ordered" with scenarios {
     expect order(cora, "unknown").status() == 404
     on_bikes = [red, wreck, donor, doubted].map(bike => part_of(ann, bike, "chain"))
     for id in on_bikes + [stocked(ann, "stem")] {
-      refused = order(cora, id)
-      expect refused.status() == 409 and refused.text_at("error") == "not_needed"
+      expect refusal_in(order(cora, id)) == "409 not_needed"
     }
   })
 }
@@ -67,8 +66,7 @@ test "a need can't be ordered while someone is removing a part for it" with scen
     wreck = inspected_bike(ann, "Wreck", ["chain good"], frame_is_sound: false)
     _ = decide(cora, wreck, "donor")
     removal = claim_on(ann, wreck)
-    refused = order(cora, part_of(ann, red, "chain"))
-    expect refused.status() == 409 and refused.text_at("error") == "in_use"
+    expect refusal_in(order(cora, part_of(ann, red, "chain"))) == "409 in_use"
 
     _ = ann.post("{removal}/hand-back", "")
     expect order(cora, part_of(ann, red, "chain")).status() == 201
@@ -90,7 +88,7 @@ test "a bike with an order isn't proposed, and stays in repair" with scenarios {
       cora.post("/bikes/{gray}/reinspect", ""),
       cora.post("/bikes/{gray}/scrap", ""),
     ] {
-      expect refused.status() == 409 and refused.text_at("error") == "has_orders"
+      expect refusal_in(refused) == "409 has_orders"
     }
 
     _ = cora.delete("/orders/{id}")
@@ -108,12 +106,12 @@ test "the other refusals come before has_orders, and a bike with an order may be
     red = inspected_bike(ann, "Red", ["chain missing", "fork missing"])
     _ = order(cora, part_of(ann, red, "fork"))
     expect decide(cora, red, "keeper").status() == 200
-    expect cora.post("/bikes/{red}/ride-out", "").text_at("error") == "wrong_stage"
+    expect refusal_in(cora.post("/bikes/{red}/ride-out", "")) == "409 wrong_stage"
 
     _ = claim_on(ann, red)
-    expect decide(cora, red, "donor").text_at("error") == "in_use"
-    expect cora.post("/bikes/{red}/reinspect", "").text_at("error") == "in_use"
-    expect cora.post("/bikes/{red}/scrap", "").text_at("error") == "in_use"
+    expect refusal_in(decide(cora, red, "donor")) == "409 in_use"
+    expect refusal_in(cora.post("/bikes/{red}/reinspect", "")) == "409 in_use"
+    expect refusal_in(cora.post("/bikes/{red}/scrap", "")) == "409 in_use"
   })
 }
 
@@ -147,8 +145,7 @@ test "a part is kept if it fits when it arrives, and is ordinary stock if not" w
     right = arrive(ann, second, sizes)
     expect ann.get("/bikes/{red}").text_at("jobs.0.part.id") == right.text_at("id")
     expect ann.get("/orders").json_at("orders.0.part") == right.body
-    again = arrive(ann, second, sizes)
-    expect again.status() == 409 and again.text_at("error") == "already_arrived"
+    expect refusal_in(arrive(ann, second, sizes)) == "409 already_arrived"
     expect ann.get("/stock").int_at("parts.size") == 2
 
     _ = ann.post("{claim_on(ann, red)}/faulty", `{"condition":"cracked"}`)
@@ -165,19 +162,18 @@ test "an order stands until its part is fitted, and makes nobody a repairer" wit
     blue = inspected_bike(ann, "Blue", ["chain missing"])
     (reds, blues) = (part_of(ann, red, "chain"), part_of(ann, blue, "chain"))
     ordered = order_on(cora, red, "chain")
-    expect order(cora, reds).text_at("error") == "in_use"
+    expect refusal_in(order(cora, reds)) == "409 in_use"
     fitting = claim_on(bo, blue)
-    expect order(cora, blues).text_at("error") == "in_use"
+    expect refusal_in(order(cora, blues)) == "409 in_use"
     _ = bo.post("{fitting}/fitted", "")
-    expect order(cora, blues).text_at("error") == "not_needed"
+    expect refusal_in(order(cora, blues)) == "409 not_needed"
 
     _ = stocked(ann, "chain")
     expect standing_of(ann, red) == "needs 1, shortages 0, on order 1, jobs 0"
     bought = arrive(ann, ordered).text_at("id")
     expect ann.get("/bikes/{red}").text_at("jobs.0.part.id") == bought
     kept_fitting = claim_on(bo, red)
-    refused = cora.delete(ordered)
-    expect refused.status() == 409 and refused.text_at("error") == "in_use"
+    expect refusal_in(cora.delete(ordered)) == "409 in_use"
 
     expect bo.post("{kept_fitting}/fitted", "").json_at("repaired_by") == `["bo"]`
     expect ann.get("/orders").int_at("orders.size") == 0

@@ -37,8 +37,8 @@ test "only a coordinator gives out roles and skills" with scenarios {
     cora = log_in("cora")
     (ann, bo) = (volunteer(cora, "ann", [:brakes, :wheels, :brakes]), join("bo"))
     expect ann.get("/me").json_at("skills") == `["wheels","brakes"]`
-    expect helpers.appoint(ann, ann, :coordinator, []).text_at("error") == "not_coordinator"
-    expect helpers.appoint(bo, bo, :volunteer, []).text_at("error") == "outsider"
+    expect refusal_in(helpers.appoint(ann, ann, :coordinator, [])) == "403 not_coordinator"
+    expect refusal_in(helpers.appoint(bo, bo, :volunteer, [])) == "403 outsider"
     expect ann.get("/people").status() == 403
     expect cora.get("/people").int_at("people.size") == 3
     expect cora.put("/people/nobody", `{"role":"volunteer","skills":[]}`).status() == 404
@@ -48,7 +48,7 @@ test "only a coordinator gives out roles and skills" with scenarios {
 test "the last coordinator can't step down" with scenarios {
   with_server(() => {
     (cora, ann) = (log_in("cora"), join("ann"))
-    expect helpers.appoint(cora, cora, :volunteer, []).text_at("error") == "last_coordinator"
+    expect refusal_in(helpers.appoint(cora, cora, :volunteer, [])) == "409 last_coordinator"
     expect helpers.appoint(cora, ann, :coordinator, []).status() == 200
     expect helpers.appoint(cora, cora, :volunteer, []).status() == 200
 

@@ -1,5 +1,7 @@
 import server/scenarios
-import ./helpers { claim_on, crew, decide, inspected_bike, job_on, stocked, volunteer, with_server }
+import ./helpers {
+  claim_on, crew, decide, inspected_bike, job_on, refusal_in, stocked, volunteer, with_server,
+}
 
 test "a loose part that fits releases a fitting job for its skill" with scenarios {
   with_server(() => {
@@ -29,7 +31,7 @@ test "a promise moves to a closer bike only until its job is claimed" with scena
     second = claim_on(ann, blue)
     green = inspected_bike(ann, "Green", ["chain missing"])
     expect ann.get("/bikes/{green}").int_at("jobs.size") == 0
-    expect ann.delete("/stock/{chain}").text_at("error") == "in_use"
+    expect refusal_in(ann.delete("/stock/{chain}")) == "409 in_use"
 
     expect ann.post("{second}/hand-back", "").status() == 204
     expect ann.get("/bikes/{green}").text_at("jobs.0.part.id") == chain

@@ -1,7 +1,7 @@
 import server/scenarios { TestClient, kill, start }
 import ./helpers {
-  arrive, claim_on, crew, decide, inspected_bike, labels, order, order_on, set_price, standing_of,
-  stocked, with_server,
+  arrive, crew, decide, inspected_bike, labels, order, order_on, set_price, standing_of, stocked,
+  with_server,
 }
 
 // A coordinator who has set some prices, and a volunteer.

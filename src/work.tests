@@ -1,10 +1,23 @@
-import json
+import json { Json }
 import server/scenarios { TestClient, kill, start }
 import ./helpers {
   claim_on, crew, decide, donate, inspected_bike, inspection, job_on, part_of, refusal_in, stocked,
   volunteer, with_server,
 }
 import ./parts { Condition, Skill }
+
+data Reported is Json { part: Text, condition: Text }
+
+// Each fault is a part's id and its condition.
+fn check_report(passed: Bool, faults: [(Str, Str)] = [], note: Str? = none) -> Text {
+  var report = json.object().put("passed", passed)
+  if not faults.is_empty() {
+    report = report.put("faults", faults.map(((part, condition)) => Reported { part, condition }))
+  }
+
+  if note is some(text) { report = report.put("note", text) }
+  report.finish()
+}
 
 test "an inspection records a bike's parts, sizes and condition" with scenarios {
   with_server(() => {
@@ -26,8 +39,8 @@ test "only its holder reports on a job, and a refused report leaves it with them
   with_server(() => {
     (_, ann, bo) = crew()
     path = "{claim_on(ann, donate(ann, "Red"))}/inspected"
-    expect bo.post(path, inspection([])).text_at("error") == "not_your_job"
-    expect ann.post(path, inspection(["tire good"; 5])).text_at("error") == "too_many_parts"
+    expect refusal_in(bo.post(path, inspection([]))) == "403 not_your_job"
+    expect refusal_in(ann.post(path, inspection(["tire good"; 5]))) == "400 too_many_parts"
     expect ann.post(path, inspection(["bell good"])).status() == 400
     expect ann.post(path, inspection(["tire missing"; 4])).status() == 200
     expect ann.post(path, inspection([])).status() == 404
@@ -71,20 +84,14 @@ test "a finished bike's safety check goes to someone who didn't work on it" with
 
     for repairer in [ann, bo] {
       expect repairer.get("/jobs").int_at("jobs.size") == 0
-      expect repairer.post("{job_on(cy, red)}/claim", "").text_at("error") == "own_repair"
+      expect refusal_in(repairer.post("{job_on(cy, red)}/claim", "")) == "403 own_repair"
     }
 
-    passed = cy.post("{claim_on(cy, red)}/checked", `{"passed":true}`)
+    passed = cy.post("{claim_on(cy, red)}/checked", check_report(passed: true))
     expect passed.text_at("stage") == "ready" and passed.int_at("jobs.size") == 0
     expect passed.json_at("repaired_by") == `["bo","ann"]` and passed.text_at("passed_by") == "cy"
-    expect decide(cora, red, "donor").text_at("error") == "wrong_stage"
+    expect refusal_in(decide(cora, red, "donor")) == "409 wrong_stage"
   })
-}
-
-fn check_report(passed: Bool, part_id: Str) -> Text {
-  `{"passed":PASSED,"faults":[{"part":"ID","condition":"cracked"}]}`
-    .replace("PASSED", "{passed}")
-    .replace("ID", part_id)
 }
 
 test "a part that fails the check becomes a need" with scenarios {
@@ -93,9 +100,11 @@ test "a part that fails the check becomes a need" with scenarios {
     red = inspected_bike(ann, "Red", ["fork good"])
     (fork, spare) = (ann.get("/bikes/{red}").text_at("parts.0.id"), stocked(ann, "fork"))
     path = "{claim_on(ann, red)}/checked"
-    expect ann.post(path, check_report(true, fork)).text_at("error") == "has_faults"
-    expect ann.post(path, check_report(false, spare)).text_at("error") == "wrong_part"
-    failed = ann.post(path, check_report(false, fork))
+    expect refusal_in(ann.post(path, check_report(passed: true, faults: [(fork, "cracked")])))
+      == "400 has_faults"
+    expect refusal_in(ann.post(path, check_report(passed: false, faults: [(spare, "cracked")])))
+      == "400 wrong_part"
+    failed = ann.post(path, check_report(passed: false, faults: [(fork, "cracked")]))
     expect failed.text_at("stage") == "in_repair" and failed.text_at("jobs.0.part.id") == spare
   })
 }
@@ -104,14 +113,9 @@ test "a part that's named twice is one need, and is listed twice" with scenarios
   with_server(() => {
     (_, ann, bo) = crew()
     red = inspected_bike(ann, "Red", ["chain good"])
-    faults = `[{"part":"ID","condition":"cracked"},{"part":"ID","condition":"missing"}]`.replace(
-      "ID",
-      part_of(ann, red, "chain"),
-    )
-    failed = bo.post(
-      "{claim_on(bo, red)}/checked",
-      "\{\"passed\":false,\"note\":null,\"faults\":{faults}}",
-    )
+    chain = part_of(ann, red, "chain")
+    report = check_report(passed: false, faults: [(chain, "cracked"), (chain, "missing")])
+    failed = bo.post("{claim_on(bo, red)}/checked", report.trim_suffix("}") + `,"note":null}`)
     expect failed.status() == 200 and failed.int_at("needs") == 1
     expect failed.text_at("parts.0.condition") == "missing"
     expect failed.json_at("failed_checks")
@@ -123,7 +127,7 @@ test "a bike that fails with no part to blame is inspected afresh" with scenario
   with_server(() => {
     (_, ann, _) = crew()
     red = inspected_bike(ann, "Red", ["fork good"])
-    failed = ann.post("{claim_on(ann, red)}/checked", `{"passed":false}`)
+    failed = ann.post("{claim_on(ann, red)}/checked", check_report(passed: false))
     expect failed.text_at("stage") == "awaiting_inspection"
     again = ann.post("{claim_on(ann, red)}/inspected", inspection(["chain seized"]))
     expect again.int_at("parts.size") == 1 and again.text_at("parts.0.kind") == "chain"
@@ -142,7 +146,7 @@ test "a failed check and its note stay with the bike, for everyone who looks it 
     expect bo.get("/jobs").json_at("jobs.0.failed_checks") == "[]"
 
     path = "{claim_on(bo, red)}/checked"
-    failed = bo.post(path, `{"passed":false,"note":"Bent down tube"}`)
+    failed = bo.post(path, check_report(passed: false, note: "Bent down tube"))
     warning = `[{"by":"bo","faults":[],"note":"Bent down tube"}]`
     expect failed.text_at("stage") == "awaiting_inspection"
     expect failed.json_at("failed_checks") == warning
@@ -153,17 +157,13 @@ test "a failed check and its note stay with the bike, for everyone who looks it 
     expect dan.get("/jobs").json_at("jobs.0.failed_checks") == warning
     check = job_on(dan, red)
     expect dan.post("{check}/claim", "").json_at("failed_checks") == warning
-    expect dan.post("{check}/checked", `{"passed":true}`).status() == 200
+    expect dan.post("{check}/checked", check_report(passed: true)).status() == 200
     expect cora.post("/bikes/{red}/ride-out", "").json_at("failed_checks") == warning
 
     kill()
     start([])
     expect ann.get("/bikes/{red}").json_at("failed_checks") == warning
   })
-}
-
-fn noted(passed: Bool, note: Str) -> Text {
-  json.object().put("passed", passed).put("note", note).finish()
 }
 
 test "a note has 1 to 500 bytes, and goes only with a failure" with scenarios {
@@ -173,12 +173,12 @@ test "a note has 1 to 500 bytes, and goes only with a failure" with scenarios {
     red = inspected_bike(ann, "Red", [])
     path = "{claim_on(ann, red)}/checked"
     for wrong in ["", "n".repeat(501), "é".repeat(251)] {
-      expect ann.post(path, noted(false, wrong)).status() == 400
+      expect ann.post(path, check_report(passed: false, note: wrong)).status() == 400
     }
 
     expect ann.post(path, `{"passed":false,"note":7}`).status() == 400
-    expect refusal_in(ann.post(path, noted(true, "fine"))) == "400 has_note"
-    failed = ann.post(path, noted(false, note))
+    expect refusal_in(ann.post(path, check_report(passed: true, note: "fine"))) == "400 has_note"
+    failed = ann.post(path, check_report(passed: false, note: note))
     expect failed.int_at("failed_checks.size") == 1
     expect failed.text_at("failed_checks.0.note") == note
   })
@@ -230,12 +230,6 @@ test "a donor's part that isn't there sends the need to the next donor" with sce
   })
 }
 
-// `more` is the rest of the report's fields.
-fn failure(part_id: Str, condition: Str, more: Str = "") -> Text {
-  fault = json.object().put("part", part_id).put("condition", condition).finish()
-  "\{\"passed\":false,\"faults\":[{fault}]{more}}"
-}
-
 test "a check may find a part missing, and each failure outlasts the parts that it named"
     with scenarios {
   with_server(() => {
@@ -243,12 +237,15 @@ test "a check may find a part missing, and each failure outlasts the parts that 
     dan = volunteer(cora, "dan", Skill.all)
     red = inspected_bike(ann, "Red", ["chain good", "saddle good"])
     (chain, saddle) = (part_of(ann, red, "chain"), part_of(ann, red, "saddle"))
-    failed = bo.post("{claim_on(bo, red)}/checked", failure(saddle, "missing"))
+    failed = bo.post("{claim_on(bo, red)}/checked", check_report(passed: false, faults: [
+      (saddle, "missing"),
+    ]))
     expect failed.text_at("stage") == "in_repair" and failed.int_at("needs") == 1
 
     _ = stocked(ann, "saddle")
     _ = ann.post("{claim_on(ann, red)}/fitted", "")
-    _ = dan.post("{claim_on(dan, red)}/checked", failure(chain, "worn_out", `,"note":"Skips"`))
+    report = check_report(passed: false, faults: [(chain, "worn_out")], note: "Skips")
+    _ = dan.post("{claim_on(dan, red)}/checked", report)
     _ = cora.post("/bikes/{red}/reinspect", "")
     first = `{"by":"bo","faults":[{"kind":"saddle","condition":"missing"}]}`
     second = `{"by":"dan","faults":[{"kind":"chain","condition":"worn_out"}],"note":"Skips"}`
@@ -282,7 +279,8 @@ test "any fault can be reported on any job, and costs a part only if it's plain 
     }
 
     if task == "safety_check" {
-      failed = ann.post("{job}/checked", failure(part_of(ann, bike, "chain"), condition))
+      chain = part_of(ann, bike, "chain")
+      failed = ann.post("{job}/checked", check_report(passed: false, faults: [(chain, condition)]))
       expect failed.text_at("parts.0.condition") == condition
       expect failed.text_at("failed_checks.0.faults.0.condition") == condition
     }
