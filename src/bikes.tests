@@ -1,6 +1,6 @@
 import server/scenarios
 import ./helpers {
-  claim_on, crew, decide, donate, inspected_bike, inspection, job_on, join, log_in, refusal_in,
+  claim_on, crew, decide_on, donate, inspected_bike, inspection, job_on, join, log_in, refusal_in,
   stocked, with_server,
 }
 
@@ -65,7 +65,7 @@ test "a new inspection undoes a pass, which isn't a failure" with scenarios {
     expect job_on(ann, red) == job
 
     expect cora.post("/bikes/{red}/scrap", "").status() == 200
-    expect refusal_in(decide(cora, red, "undecided")) == "409 wrong_stage"
+    expect refusal_in(decide_on(cora, red, "undecided")) == "409 wrong_stage"
   })
 }
 
@@ -89,7 +89,7 @@ test "a donor gives nothing while it waits to be inspected again" with scenarios
     (cora, ann, _) = crew()
     _ = inspected_bike(ann, "Red", ["chain s=8 missing"])
     gray = inspected_bike(ann, "Gray", ["chain s=8 good"], frame_is_sound: false)
-    _ = decide(cora, gray, "donor")
+    _ = decide_on(cora, gray, "donor")
     waiting = cora.post("/bikes/{gray}/reinspect", "")
     expect waiting.int_at("jobs.size") == 1 and waiting.text_at("jobs.0.task") == "inspection"
     again = ann.post("{claim_on(ann, gray)}/inspected", inspection(["chain s=8 good"], false))

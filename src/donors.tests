@@ -1,6 +1,7 @@
 import server/scenarios { Reply, TestClient }
 import ./helpers {
-  claim_on, crew, donate, inspected_bike, job_on, refusal_in, stocked, with_server,
+  appoint, claim_on, crew, decide_on, donate, inspected_bike, inspection, job_on, order_on,
+  refusal_in, stocked, volunteer, with_server,
 }
 
 test "an approved donor's part is removed, and then fitted" with scenarios {
@@ -8,11 +9,11 @@ test "an approved donor's part is removed, and then fitted" with scenarios {
     (cora, ann, bo) = crew()
     red = inspected_bike(ann, "Red", ["chain speeds=8 missing"])
     gray = inspected_bike(ann, "Gray", ["chain speeds=8 good"], frame_is_sound: false)
-    expect helpers.decide(ann, gray, "donor").status() == 403
-    expect refusal_in(helpers.decide(cora, donate(ann, "Unseen"), "donor")) == "409 wrong_stage"
+    expect decide_on(ann, gray, "donor").status() == 403
+    expect refusal_in(decide_on(cora, donate(ann, "Unseen"), "donor")) == "409 wrong_stage"
     expect ann.get("/bikes/{gray}").int_at("jobs.size") == 0
 
-    expect helpers.decide(cora, gray, "donor").text_at("jobs.0.need.bike.label") == "Red"
+    expect decide_on(cora, gray, "donor").text_at("jobs.0.need.bike.label") == "Red"
     expect ann.get("/bikes/{red}").int_at("jobs.size") == 0
     removal = claim_on(ann, gray)
     expect refusal_in(ann.post("{removal}/fitted", "")) == "409 wrong_task"
@@ -28,7 +29,7 @@ test "loose stock calls off a removal, unless it's under way" with scenarios {
     (cora, ann, _) = crew()
     red = inspected_bike(ann, "Red", ["chain missing"])
     gray = inspected_bike(ann, "Gray", ["chain good"], frame_is_sound: false)
-    _ = helpers.decide(cora, gray, "donor")
+    _ = decide_on(cora, gray, "donor")
     called_off = job_on(ann, gray)
     chain = stocked(ann, "chain")
     expect ann.post("{called_off}/claim", "").status() == 404
@@ -48,13 +49,13 @@ test "an approval can be taken back between removals" with scenarios {
     (cora, ann, _) = crew()
     red = inspected_bike(ann, "Red", ["chain missing", "saddle missing"])
     gray = inspected_bike(ann, "Gray", ["chain good", "saddle good", "fork cracked"])
-    _ = helpers.decide(cora, gray, "donor")
+    _ = decide_on(cora, gray, "donor")
     removal = claim_on(ann, gray)
-    expect refusal_in(helpers.decide(cora, gray, "keeper")) == "409 in_use"
-    expect refusal_in(helpers.decide(cora, red, "donor")) == "409 in_use"
+    expect refusal_in(decide_on(cora, gray, "keeper")) == "409 in_use"
+    expect refusal_in(decide_on(cora, red, "donor")) == "409 in_use"
 
     _ = ann.post("{removal}/removed", `{"bin":"B2"}`)
-    kept = helpers.decide(cora, gray, "keeper")
+    kept = decide_on(cora, gray, "keeper")
     expect kept.int_at("jobs.size") == 0 and kept.text_at("parts.0.condition") == "missing"
   })
 }
@@ -67,7 +68,7 @@ test "a new loose part calls off a removal by taking the place of one that's pro
     blue = inspected_bike(ann, "Blue", ["chain missing"])
     red = inspected_bike(ann, "Red", ["chain speeds=8 missing"])
     gray = inspected_bike(ann, "Gray", ["chain speeds=8 good"], frame_is_sound: false)
-    expect helpers.decide(cora, gray, "donor").text_at("jobs.0.task") == "removal"
+    expect decide_on(cora, gray, "donor").text_at("jobs.0.task") == "removal"
 
     nine = stocked(ann, "chain speeds=9")
     expect ann.get("/bikes/{gray}").int_at("jobs.size") == 0
@@ -95,7 +96,7 @@ test "a whole bike becomes a donor only if the coordinator insists" with scenari
     (cora, ann, _) = crew()
     (_, gray) = repaired_since_it_was_proposed(cora, ann)
     check = job_on(ann, gray)
-    expect refusal_in(helpers.decide(cora, gray, "donor")) == "409 bike_is_whole"
+    expect refusal_in(decide_on(cora, gray, "donor")) == "409 bike_is_whole"
     expect cora.put("/bikes/{gray}/decision", `{"decision":"donor","even_if_whole":false}`).status()
       == 409
     expect job_on(ann, gray) == check
@@ -105,7 +106,7 @@ test "a whole bike becomes a donor only if the coordinator insists" with scenari
     expect donor.text_at("jobs.0.task") == "removal"
     expect donor.text_at("jobs.0.need.bike.label") == "Red"
 
-    again = helpers.decide(cora, gray, "donor")
+    again = decide_on(cora, gray, "donor")
     expect again.status() == 200 and again.text_at("decision") == "donor"
     expect again.text_at("jobs.0.id") == donor.text_at("jobs.0.id")
   })
@@ -118,11 +119,11 @@ test "the other refusals come before a whole bike's, and insisting lifts none of
     (_, gray) = repaired_since_it_was_proposed(cora, ann)
     expect insist(ann, gray).status() == 403
     expect insist(cora, gray, "keeper").text_at("decision") == "keeper"
-    expect refusal_in(helpers.decide(cora, gray, "donor")) == "409 bike_is_whole"
+    expect refusal_in(decide_on(cora, gray, "donor")) == "409 bike_is_whole"
 
     check = claim_on(bo, gray)
     for refusal in ["409 in_use", "409 wrong_stage"] {
-      expect refusal_in(helpers.decide(cora, gray, "donor")) == refusal
+      expect refusal_in(decide_on(cora, gray, "donor")) == refusal
       expect refusal_in(insist(cora, gray)) == refusal
       _ = bo.post("{check}/checked", `{"passed":true}`)
     }
@@ -140,7 +141,7 @@ test "a donor that's found whole becomes undecided, and any other stays a donor"
     (red, gray) = repaired_since_it_was_proposed(cora, ann)
     _ = insist(cora, gray)
     _ = cora.post("/bikes/{gray}/reinspect", "")
-    report = helpers.inspection(["chain good", saddle], frame_is_sound)
+    report = inspection(["chain good", saddle], frame_is_sound)
     found = ann.post("{claim_on(ann, gray)}/inspected", report)
     expect found.text_at("decision") == decision
     expect found.int_at("jobs.size") == 1 and found.text_at("jobs.0.task") == task
@@ -152,8 +153,8 @@ test "a keeper that's found whole stays a keeper" with scenarios {
   with_server(() => {
     (cora, ann, _) = crew()
     red = donate(ann, "Red")
-    _ = helpers.decide(cora, red, "keeper")
-    found = ann.post("{claim_on(ann, red)}/inspected", helpers.inspection(["chain good"]))
+    _ = decide_on(cora, red, "keeper")
+    found = ann.post("{claim_on(ann, red)}/inspected", inspection(["chain good"]))
     expect found.text_at("decision") == "keeper"
   })
 }
@@ -168,7 +169,7 @@ fn donor_for_a_stuck_bike(
   _ = inspected_bike(ann, "Red", ["chain missing"])
   gray = inspected_bike(ann, "Gray", ["saddle good", "chain good", "grips missing"], frame_is_sound)
   blue = inspected_bike(ann, "Blue", ["saddle missing", "fork missing"])
-  (gray, blue, "/jobs/{helpers.decide(cora, gray, "donor").text_at("parts.0.job")}")
+  (gray, blue, "/jobs/{decide_on(cora, gray, "donor").text_at("parts.0.job")}")
 }
 
 // Sums up the `jobs` in a reply, as in "removal saddle on_hold=true".
@@ -194,7 +195,7 @@ test "a repairable donor isn't stripped for a bike that has a shortage" with sce
 
     expect refusal_in(ann.post("{removal}/claim", "")) == "409 on_hold"
     expect ann.get("/bikes/{gray}").json_at("repaired_by") == "[]"
-    unskilled = helpers.volunteer(cora, "cy", [:drivetrain])
+    unskilled = volunteer(cora, "cy", [:drivetrain])
     expect refusal_in(unskilled.post("{removal}/claim", "")) == "403 lacks_skill"
     expect ann.get("/bikes/{blue}").int_at("shortages") == 1
 
@@ -220,14 +221,14 @@ test "a hold lasts as long as the shortage, and never stops a removal that's und
     (cora, ann, bo) = crew()
     (_, blue, removal) = donor_for_a_stuck_bike(cora, ann)
     _ = stocked(ann, "chain")
-    ordered = helpers.order_on(cora, blue, "fork")
+    ordered = order_on(cora, blue, "fork")
     expect jobs_in(ann.get("/jobs")) == "fitting chain, removal saddle"
     claimed = ann.post("{removal}/claim", "")
     expect claimed.status() == 200 and not claimed.contains("on_hold")
 
     expect cora.delete(ordered).status() == 204
     expect ann.get("/bikes/{blue}").int_at("shortages") == 1
-    expect helpers.appoint(cora, ann, :volunteer, [:general, :drivetrain]).status() == 200
+    expect appoint(cora, ann, :volunteer, [:general, :drivetrain]).status() == 200
     expect jobs_in(ann.get("/jobs")) == "fitting chain, removal saddle"
     expect ann.post("{removal}/claim", "").body == claimed.body
     expect refusal_in(bo.post("{removal}/claim", "")) == "409 taken"
@@ -246,16 +247,16 @@ test "a removal stays on hold though an approved wreck has the part too" with sc
     (cora, ann, _) = crew()
     _ = inspected_bike(ann, "Blue", ["saddle missing", "fork missing"])
     gray = inspected_bike(ann, "Gray", ["grips missing", "saddle good"])
-    expect jobs_in(helpers.decide(cora, gray, "donor")) == "removal saddle on_hold=true"
+    expect jobs_in(decide_on(cora, gray, "donor")) == "removal saddle on_hold=true"
     removal = job_on(ann, gray)
 
     wreck = inspected_bike(ann, "Wreck", ["saddle good"], frame_is_sound: false)
     expect cora.get("/proposals").int_at("proposals.size") == 0
-    expect helpers.decide(cora, wreck, "donor").status() == 200
+    expect decide_on(cora, wreck, "donor").status() == 200
     expect jobs_in(ann.get("/jobs?all=true")) == "removal saddle on_hold=true"
     expect job_on(ann, gray) == removal and jobs_in(ann.get("/jobs")) == ""
 
-    _ = helpers.decide(cora, gray, "undecided")
+    _ = decide_on(cora, gray, "undecided")
     offered = ann.get("/jobs")
     expect jobs_in(offered) == "removal saddle" and offered.text_at("jobs.0.bike.id") == wreck
   })

@@ -111,7 +111,7 @@ pub fn stocked(by: TestClient, words: Str) -> Text {
   by.post("/stock", "\{{part_fields(words)},\"bin\":\"A1\"}").text_at("id")
 }
 
-pub fn decide(by: TestClient, bike: Str, decision: Str) -> Reply {
+pub fn decide_on(by: TestClient, bike: Str, decision: Str) -> Reply {
   by.put("/bikes/{bike}/decision", json.object().put("decision", decision).finish())
 }
 

@@ -4,7 +4,9 @@ import server/access_test { Customer }
 import server/request_search
 import server/scenarios { Reply, TestClient }
 import ./helpers {
-  claim_on, crew, decide, inspected_bike, job_on, join, log_in, stocked, volunteer, with_server,
+  arrive, claim_on, crew, decide_on, donate, id_of, inspected_bike, job_on, join, log_in, order,
+  order_on, part_of, replace_account, replace_by_id, set_price, standing_of, stocked, volunteer,
+  with_server,
 }
 import ./parts { Skill }
 
@@ -14,11 +16,11 @@ test "a claim, new stock and a change of mind may race, and the need keeps one s
     (cora, ann, bo) = crew()
     _ = inspected_bike(ann, "Red", ["chain missing"])
     gray = inspected_bike(ann, "Gray", ["chain good"], frame_is_sound: false)
-    _ = decide(cora, gray, "donor")
+    _ = decide_on(cora, gray, "donor")
     removal = job_on(ann, gray)
     statuses = simulate(only: [], () => tasks.map_index(3, i => match i {
       0 => ann.post("{removal}/claim", "").status()
-      1 => decide(cora, gray, "keeper").status()
+      1 => decide_on(cora, gray, "keeper").status()
       else => bo.post("/stock", `{"kind":"chain","sizes":{},"bin":"A1"}`).status()
     }))
 
@@ -41,7 +43,7 @@ test "an approval that races with a bike's last fitting never strips it" with sc
     fitting = claim_on(ann, gray)
     statuses = simulate(only: [], () => tasks.map_index(2, i => match i {
       0 => ann.post("{fitting}/fitted", "").status()
-      else => decide(cora, gray, "donor").status()
+      else => decide_on(cora, gray, "donor").status()
     }))
 
     expect statuses == [200, 409]
@@ -55,11 +57,11 @@ test "an order may race with a claim and an approval, and the need keeps one sou
     (cora, ann, _) = crew()
     _ = stocked(ann, "chain")
     red = inspected_bike(ann, "Red", ["chain missing"])
-    (need, fitting) = (helpers.part_of(ann, red, "chain"), job_on(ann, red))
+    (need, fitting) = (part_of(ann, red, "chain"), job_on(ann, red))
     statuses = simulate(only: [], () => tasks.map_index(3, i => match i {
-      0 => helpers.order(cora, need).status()
+      0 => order(cora, need).status()
       1 => ann.post("{fitting}/claim", "").status()
-      else => decide(cora, red, "donor").status()
+      else => decide_on(cora, red, "donor").status()
     }))
 
     expect [[201, 404, 409], [409, 200, 409], [409, 404, 200]].any(one_wins => statuses == one_wins)
@@ -75,7 +77,7 @@ test "a removal's claim may race with a new shortage, and starts only if it come
     fork = stocked(ann, "fork")
     _ = inspected_bike(ann, "Blue", ["saddle missing", "fork missing"])
     gray = inspected_bike(ann, "Gray", ["saddle good", "grips missing"])
-    _ = decide(cora, gray, "donor")
+    _ = decide_on(cora, gray, "donor")
     removal = job_on(ann, gray)
     statuses = simulate(only: [], () => tasks.map_index(2, i => match i {
       0 => ann.post("{removal}/claim", "").status()
@@ -92,9 +94,9 @@ test "a removal's claim may race with a new shortage, and starts only if it come
 test "two reports of one arrival add one part" with scenarios {
   with_server(() => {
     (cora, ann, bo) = crew()
-    ordered = helpers.order_on(cora, inspected_bike(ann, "Red", ["chain missing"]), "chain")
+    ordered = order_on(cora, inspected_bike(ann, "Red", ["chain missing"]), "chain")
     statuses = simulate(only: [], () => tasks.map_index(2, i => {
-      helpers.arrive(if i == 0 { ann } else { bo }, ordered).status()
+      arrive(if i == 0 { ann } else { bo }, ordered).status()
     }))
 
     expect statuses.sorted() == [200, 409]
@@ -106,17 +108,17 @@ test "whatever fails during an arrival, the part is neither lost nor doubled" wi
   with_server(() => {
     (cora, ann, _) = crew()
     red = inspected_bike(ann, "Red", ["chain missing"])
-    ordered = helpers.order_on(cora, red, "chain")
+    ordered = order_on(cora, red, "chain")
     reporter = ann.with_header("idempotency-key", "k")
-    reply = simulate(() => helpers.arrive(reporter, ordered))
+    reply = simulate(() => arrive(reporter, ordered))
 
     in_bins = ann.get("/stock").int_at("parts.size")
     if reply.end is :status(200) { expect in_bins == 1 }
     expect ann.get("/bikes/{red}").int_at("on_order") == 1 - in_bins
 
-    expect helpers.arrive(reporter, ordered).status() == 200
+    expect arrive(reporter, ordered).status() == 200
     expect ann.get("/stock").int_at("parts.size") == 1
-    expect helpers.standing_of(ann, red) == "needs 1, shortages 0, on order 0, jobs 1"
+    expect standing_of(ann, red) == "needs 1, shortages 0, on order 0, jobs 1"
   })
 }
 
@@ -125,9 +127,9 @@ test "two replacements and an appointment may race, and the account is replaced 
   with_server(() => {
     (cora, ann, _) = crew()
     successors = [join("ann2"), join("ann3")]
-    (old_id, new_ids) = (helpers.id_of(ann), successors.map(person => helpers.id_of(person)))
+    (old_id, new_ids) = (id_of(ann), successors.map(person => id_of(person)))
     statuses = simulate(only: [], () => tasks.map_index(3, i => match i {
-      0 | 1 => helpers.replace_by_id(cora, old_id, new_ids[i]).status()
+      0 | 1 => replace_by_id(cora, old_id, new_ids[i]).status()
       else => cora.put("/people/{old_id}", `{"role":"coordinator","skills":[]}`).status()
     }))
 
@@ -146,9 +148,9 @@ test "a check that races with a replacement never leaves one's own repair ready"
     _ = stocked(ann, "chain")
     red = inspected_bike(ann, "Red", ["chain missing"])
     _ = ann.post("{claim_on(ann, red)}/fitted", "")
-    (check, old_id, new_id) = (claim_on(ann2, red), helpers.id_of(ann), helpers.id_of(ann2))
+    (check, old_id, new_id) = (claim_on(ann2, red), id_of(ann), id_of(ann2))
     statuses = simulate(only: [], () => tasks.map_index(2, i => match i {
-      0 => helpers.replace_by_id(cora, old_id, new_id).status()
+      0 => replace_by_id(cora, old_id, new_id).status()
       else => ann2.post("{check}/checked", `{"passed":true}`).status()
     }))
 
@@ -162,8 +164,8 @@ test "a check that races with a replacement never leaves one's own repair ready"
 test "whatever fails during a replacement, both accounts change or neither does" with scenarios {
   with_server(() => {
     (cora, cora2) = (log_in("cora"), join("cora2"))
-    (old_id, new_id) = (helpers.id_of(cora), helpers.id_of(cora2))
-    reply = simulate(() => helpers.replace_by_id(cora, old_id, new_id))
+    (old_id, new_id) = (id_of(cora), id_of(cora2))
+    reply = simulate(() => replace_by_id(cora, old_id, new_id))
 
     is_done = cora.get("/me").contains("replaced_by")
     if reply.end is :status(200) { expect is_done }
@@ -181,7 +183,7 @@ test "whatever fails during a removal, the part is neither lost nor doubled" wit
     (cora, ann, _) = crew()
     red = inspected_bike(ann, "Red", ["chain missing"])
     gray = inspected_bike(ann, "Gray", ["chain good"], frame_is_sound: false)
-    _ = decide(cora, gray, "donor")
+    _ = decide_on(cora, gray, "donor")
     removal = claim_on(ann, gray)
     reply = simulate(() => report_removal(ann, removal))
 
@@ -219,11 +221,11 @@ fn set_up_crew(name: Str) -> Customer {
   cora = log_in("cora")
   (ann, bo) = (volunteer(cora, "{name}a", Skill.all), volunteer(cora, "{name}b", Skill.all))
   outsider = join("{name}c")
-  expect helpers.replace_account(cora, join("{name}d"), outsider).status() == 200
+  expect replace_account(cora, join("{name}d"), outsider).status() == 200
   gray = inspected_bike(ann, name, ["chain of={name} good"; 3], frame_is_sound: false)
   red = inspected_bike(ann, name, ["chain of={name} missing"])
   _ = cora.get("/proposals")
-  _ = decide(cora, gray, "donor")
+  _ = decide_on(cora, gray, "donor")
   _ = ann.post("{claim_on(ann, gray)}/faulty", `{"condition":"seized"}`)
   _ = ann.post("{claim_on(ann, gray)}/hand-back", "")
   _ = ann.post("{claim_on(ann, gray)}/removed", `{"bin":"B2"}`)
@@ -231,21 +233,21 @@ fn set_up_crew(name: Str) -> Customer {
   _ = bo.post("{claim_on(bo, red)}/checked", `{"passed":true}`)
   expect cora.post("/bikes/{red}/ride-out", "").status() == 200
 
-  spare = helpers.donate(ann, name)
+  spare = donate(ann, name)
   _ = cora.post("/bikes/{spare}/reinspect", "")
   _ = cora.post("/bikes/{spare}/scrap", "")
   _ = ann.delete("/stock/{stocked(ann, "fork")}")
   _ = stocked(ann, "saddle of={name}")
-  _ = helpers.set_price(cora, "chain", 800)
-  _ = helpers.set_price(cora, "fork", 3500)
+  _ = set_price(cora, "chain", 800)
+  _ = set_price(cora, "fork", 3500)
   _ = cora.delete("/prices/fork")
   _ = inspected_bike(ann, name, ["chain of={name} missing", "saddle of={name} cracked"])
 
   pink = inspected_bike(ann, name, ["stem missing", "tire missing", "tube missing"])
   _ = cora.get("/shopping?budget=5000")
-  ordered = ["stem", "tire", "tube"].map(kind => helpers.order_on(cora, pink, kind))
+  ordered = ["stem", "tire", "tube"].map(kind => order_on(cora, pink, kind))
   expect cora.delete(ordered[0]).status() == 204
-  expect helpers.arrive(ann, ordered[1]).status() == 200
+  expect arrive(ann, ordered[1]).status() == 200
   Customer {
     people: [cora, ann, bo, outsider],
     refused: [

@@ -1,7 +1,7 @@
 import server/scenarios
 import ./state { Bike }
 import ./helpers {
-  arrive, claim_on, crew, decide, inspected_bike, job_on, order, order_on, part_of, refusal_in,
+  arrive, claim_on, crew, decide_on, inspected_bike, job_on, order, order_on, part_of, refusal_in,
   standing_of, stocked, with_server,
 }
 
@@ -48,7 +48,7 @@ test "only a need of a bike in repair can be ordered" with scenarios {
     wreck = inspected_bike(ann, "Wreck", ["chain missing"], frame_is_sound: false)
     donor = inspected_bike(ann, "Donor", ["chain missing"])
     doubted = inspected_bike(ann, "Doubted", ["chain missing"])
-    _ = decide(cora, donor, "donor")
+    _ = decide_on(cora, donor, "donor")
     _ = cora.post("/bikes/{doubted}/reinspect", "")
 
     expect order(cora, "unknown").status() == 404
@@ -64,7 +64,7 @@ test "a need can't be ordered while someone is removing a part for it" with scen
     (cora, ann, _) = crew()
     red = inspected_bike(ann, "Red", ["chain missing"])
     wreck = inspected_bike(ann, "Wreck", ["chain good"], frame_is_sound: false)
-    _ = decide(cora, wreck, "donor")
+    _ = decide_on(cora, wreck, "donor")
     removal = claim_on(ann, wreck)
     expect refusal_in(order(cora, part_of(ann, red, "chain"))) == "409 in_use"
 
@@ -84,7 +84,7 @@ test "a bike with an order isn't proposed, and stays in repair" with scenarios {
     id = order(cora, part_of(ann, gray, "fork")).text_at("id")
     expect cora.get("/proposals").int_at("proposals.size") == 0
     for refused in [
-      decide(cora, gray, "donor"),
+      decide_on(cora, gray, "donor"),
       cora.post("/bikes/{gray}/reinspect", ""),
       cora.post("/bikes/{gray}/scrap", ""),
     ] {
@@ -105,11 +105,11 @@ test "the other refusals come before has_orders, and a bike with an order may be
     _ = stocked(ann, "chain")
     red = inspected_bike(ann, "Red", ["chain missing", "fork missing"])
     _ = order(cora, part_of(ann, red, "fork"))
-    expect decide(cora, red, "keeper").status() == 200
+    expect decide_on(cora, red, "keeper").status() == 200
     expect refusal_in(cora.post("/bikes/{red}/ride-out", "")) == "409 wrong_stage"
 
     _ = claim_on(ann, red)
-    expect refusal_in(decide(cora, red, "donor")) == "409 in_use"
+    expect refusal_in(decide_on(cora, red, "donor")) == "409 in_use"
     expect refusal_in(cora.post("/bikes/{red}/reinspect", "")) == "409 in_use"
     expect refusal_in(cora.post("/bikes/{red}/scrap", "")) == "409 in_use"
   })
@@ -193,7 +193,7 @@ test "a kept part isn't swapped to save a removal, and deleting it ends its orde
     red = inspected_bike(ann, "Red", ["chain speeds=8 missing"])
     wreck = inspected_bike(ann, "Wreck", ["chain speeds=8 good"], frame_is_sound: false)
     expect cora.get("/proposals").text_at("would_finish.0.id") == red
-    expect decide(cora, wreck, "donor").text_at("jobs.0.need.bike.id") == red
+    expect decide_on(cora, wreck, "donor").text_at("jobs.0.need.bike.id") == red
     expect job_on(ann, blue) == fitting
 
     if is_deleted { expect ann.delete("/stock/{eight}").status() == 204 }
@@ -212,7 +212,7 @@ test "a stuck bike keeps its ordered part from one that could roll" with scenari
     chain = arrive(ann, ordered).text_at("id")
     red = inspected_bike(ann, "Red", ["chain missing"])
     wreck = inspected_bike(ann, "Wreck", ["chain good"], frame_is_sound: false)
-    expect decide(cora, wreck, "donor").text_at("jobs.0.need.bike.id") == red
+    expect decide_on(cora, wreck, "donor").text_at("jobs.0.need.bike.id") == red
     expect ann.get("/bikes/{blue}").text_at("jobs.0.part.id") == chain
 
     _ = cora.delete(ordered)

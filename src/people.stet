@@ -17,8 +17,8 @@ import ./validity
 pub fn add_routes(edit router: http.Router<Text>) {
   router.read("GET /me", show_me)
   router.read("GET /people", list)
-  router.write("PUT /people/:id", appoint)
-  router.write("POST /people/:id/replace", replace_account)
+  router.write("PUT /people/:id", set_appointment)
+  router.write("POST /people/:id/replace", add_replacement)
 }
 
 data PersonView is Json {
@@ -55,7 +55,12 @@ fn list(caller: SignedIn<Text>, request: Request, query: PageQuery) -> PeopleVie
 
 data Appointment is Json { role: Role, skills: List<Skill> }
 
-fn appoint(caller: SignedIn<Text>, request: Request, id: Str, given: Appointment) -> Response {
+fn set_appointment(
+  caller: SignedIn<Text>,
+  request: Request,
+  id: Str,
+  given: Appointment,
+) -> Response {
   access.write_as_coordinator(request, caller, (state, tx) => {
     person = set_role(edit state, edit tx, id, given.role, given.skills)
     tx.withhold_stored_responses(id)
@@ -81,7 +86,7 @@ pub fn set_role(edit state: State, edit tx: Tx, id: Str, role: Role, skills: [Sk
 data Replacement { new_id: Text }
 Replacement is Json { new_id as "with" }
 
-fn replace_account(
+fn add_replacement(
   caller: SignedIn<Text>,
   request: Request,
   id: Str,

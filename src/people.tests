@@ -1,7 +1,7 @@
 import server/scenarios { Reply, TestClient, anonymous, as_user, kill, start }
 import ./helpers {
-  claim_on, crew, donate, id_of, inspection, job_on, join, labels, log_in, refusal_in,
-  replace_by_id, send_login, volunteer, with_server,
+  appoint, claim_on, crew, donate, id_of, inspected_bike, inspection, job_on, join, labels, log_in,
+  refusal_in, replace_account, replace_by_id, send_login, stocked, volunteer, with_server,
 }
 
 test "someone who joins is an outsider, and is remembered after a crash" with scenarios {
@@ -37,8 +37,8 @@ test "only a coordinator gives out roles and skills" with scenarios {
     cora = log_in("cora")
     (ann, bo) = (volunteer(cora, "ann", [:brakes, :wheels, :brakes]), join("bo"))
     expect ann.get("/me").json_at("skills") == `["wheels","brakes"]`
-    expect refusal_in(helpers.appoint(ann, ann, :coordinator, [])) == "403 not_coordinator"
-    expect refusal_in(helpers.appoint(bo, bo, :volunteer, [])) == "403 outsider"
+    expect refusal_in(appoint(ann, ann, :coordinator, [])) == "403 not_coordinator"
+    expect refusal_in(appoint(bo, bo, :volunteer, [])) == "403 outsider"
     expect ann.get("/people").status() == 403
     expect cora.get("/people").int_at("people.size") == 3
     expect cora.put("/people/nobody", `{"role":"volunteer","skills":[]}`).status() == 404
@@ -48,9 +48,9 @@ test "only a coordinator gives out roles and skills" with scenarios {
 test "the last coordinator can't step down" with scenarios {
   with_server(() => {
     (cora, ann) = (log_in("cora"), join("ann"))
-    expect refusal_in(helpers.appoint(cora, cora, :volunteer, [])) == "409 last_coordinator"
-    expect helpers.appoint(cora, ann, :coordinator, []).status() == 200
-    expect helpers.appoint(cora, cora, :volunteer, []).status() == 200
+    expect refusal_in(appoint(cora, cora, :volunteer, [])) == "409 last_coordinator"
+    expect appoint(cora, ann, :coordinator, []).status() == 200
+    expect appoint(cora, cora, :volunteer, []).status() == 200
 
     // The settings still name her, but don't give the role back.
     kill()
@@ -97,7 +97,7 @@ test "a new account takes the old one's role and skills, and keeps them after a 
     with scenarios {
   with_server(() => {
     (cora, ann, ann2) = forgetful_crew()
-    reply = helpers.replace_account(cora, ann, ann2)
+    reply = replace_account(cora, ann, ann2)
     expect reply.status() == 200 and not reply.contains("replaced_by")
     expect reply.text_at("id") == id_of(ann2) and reply.text_at("name") == "ann2"
     expect role_and_skills(reply) == `volunteer ["inspection","wheels"]`
@@ -128,7 +128,7 @@ test "a replaced account hands back its jobs" with scenarios {
   with_server(() => {
     (cora, ann, ann2) = forgetful_crew()
     job = claim_on(ann, donate(ann, "Red"))
-    expect helpers.replace_account(cora, ann, ann2).status() == 200
+    expect replace_account(cora, ann, ann2).status() == 200
     expect not cora.get("/jobs?all=true").contains("claimed_by")
 
     report = inspection([], frame_is_sound: false)
@@ -146,7 +146,7 @@ test "the new account loses its own skills, and the jobs that took them" with sc
     (ann, ann2) = (volunteer(cora, "ann", skills), volunteer(cora, "ann2", [:inspection, :brakes]))
     _ = claim_on(ann2, donate(ann2, "Red"))
 
-    reply = helpers.replace_account(cora, ann, ann2)
+    reply = replace_account(cora, ann, ann2)
     jobs = cora.get("/jobs?all=true")
     if inspects {
       expect reply.json_at("skills") == `["inspection","wheels"]`
@@ -163,8 +163,8 @@ test "a refused replacement changes neither account" with scenarios {
     (cora, ann, ann2) = forgetful_crew()
     job = claim_on(ann, donate(ann, "Red"))
     before = cora.get("/people").json_at("people")
-    expect refusal_in(helpers.replace_account(ann, ann, ann2)) == "403 not_coordinator"
-    expect refusal_in(helpers.replace_account(ann2, ann, ann2)) == "403 outsider"
+    expect refusal_in(replace_account(ann, ann, ann2)) == "403 not_coordinator"
+    expect refusal_in(replace_account(ann2, ann, ann2)) == "403 outsider"
     expect replace_by_id(ann, "nobody", "nobody").status() == 403
     for body in [`{}`, `{"with":null}`, `{"with":7}`, `{"with":["a"]}`, `[]`, ""] {
       expect cora.post("/people/{id_of(ann)}/replace", body).status() == 400
@@ -177,8 +177,8 @@ test "a refused replacement changes neither account" with scenarios {
     }
 
     expect replace_by_id(cora, "nobody", "nobody").status() == 404
-    expect refusal_in(helpers.replace_account(cora, ann, ann)) == "409 same_account"
-    expect refusal_in(helpers.replace_account(cora, ann, cora)) == "409 last_coordinator"
+    expect refusal_in(replace_account(cora, ann, ann)) == "409 same_account"
+    expect refusal_in(replace_account(cora, ann, cora)) == "409 last_coordinator"
     expect cora.get("/people").json_at("people") == before
     expect ann.post("{job}/inspected", inspection([])).status() == 200
   })
@@ -188,17 +188,17 @@ test "a replacement with its ids the wrong way round is refused" with scenarios 
   with_server(() => {
     (cora, ann, ann2) = forgetful_crew()
     (bo, dan) = (volunteer(cora, "bo", []), join("dan"))
-    expect refusal_in(helpers.replace_account(cora, ann, cora)) == "409 last_coordinator"
-    expect helpers.appoint(cora, dan, :coordinator, []).status() == 200
+    expect refusal_in(replace_account(cora, ann, cora)) == "409 last_coordinator"
+    expect appoint(cora, dan, :coordinator, []).status() == 200
 
     before = cora.get("/people").body
-    expect refusal_in(helpers.replace_account(cora, ann2, ann)) == "409 would_demote"
-    expect refusal_in(helpers.replace_account(cora, ann, dan)) == "409 would_demote"
+    expect refusal_in(replace_account(cora, ann2, ann)) == "409 would_demote"
+    expect refusal_in(replace_account(cora, ann, dan)) == "409 would_demote"
     expect cora.get("/people").body == before
 
-    expect helpers.replace_account(cora, ann, ann2).status() == 200
-    expect helpers.replace_account(cora, ann2, bo).status() == 200
-    expect refusal_in(helpers.replace_account(cora, ann, dan)) == "409 replaced"
+    expect replace_account(cora, ann, ann2).status() == 200
+    expect replace_account(cora, ann2, bo).status() == 200
+    expect refusal_in(replace_account(cora, ann, dan)) == "409 replaced"
   })
 }
 
@@ -207,9 +207,9 @@ test "a replacement goes through just if the new account's role is no higher" wi
   (given, had) = (each(0..3), each(0..3))
   with_server(() => {
     (cora, ann, ann2) = forgetful_crew()
-    expect helpers.appoint(cora, ann, lowest_first[given], []).status() == 200
-    expect helpers.appoint(cora, ann2, lowest_first[had], []).status() == 200
-    expect helpers.replace_account(cora, ann, ann2).status() == if given < had { 409 } else { 200 }
+    expect appoint(cora, ann, lowest_first[given], []).status() == 200
+    expect appoint(cora, ann2, lowest_first[had], []).status() == 200
+    expect replace_account(cora, ann, ann2).status() == if given < had { 409 } else { 200 }
     expect ann2.get("/me").text_at("role") == lowest_first[max(given, had)].name
   })
 }
@@ -219,19 +219,19 @@ test "a replacement can't be undone, but the new account may be replaced in its 
   with_server(() => {
     (cora, ann, ann2) = forgetful_crew()
     ann3 = join("ann3")
-    expect helpers.replace_account(cora, ann, ann2).status() == 200
+    expect replace_account(cora, ann, ann2).status() == 200
     for role in Role.all {
-      expect refusal_in(helpers.appoint(cora, ann, role, [])) == "409 replaced"
+      expect refusal_in(appoint(cora, ann, role, [])) == "409 replaced"
     }
 
     for (former, successor) in [(ann, ann3), (ann2, ann), (ann, cora), (cora, ann)] {
-      expect refusal_in(helpers.replace_account(cora, former, successor)) == "409 replaced"
+      expect refusal_in(replace_account(cora, former, successor)) == "409 replaced"
     }
 
-    expect refusal_in(helpers.replace_account(cora, ann, ann)) == "409 same_account"
+    expect refusal_in(replace_account(cora, ann, ann)) == "409 same_account"
     expect replace_by_id(cora, id_of(ann), "nobody").status() == 404
 
-    expect helpers.replace_account(cora, ann2, ann3).status() == 200
+    expect replace_account(cora, ann2, ann3).status() == 200
     expect role_and_skills(ann3.get("/me")) == `volunteer ["inspection","wheels"]`
     expect ann.get("/me").text_at("replaced_by") == id_of(ann2)
     expect ann2.get("/me").text_at("replaced_by") == id_of(ann3)
@@ -241,7 +241,7 @@ test "a replacement can't be undone, but the new account may be replaced in its 
 test "a coordinator may replace their own account" with scenarios {
   with_server(() => {
     (cora, cora2) = (log_in("cora"), join("cora2"))
-    expect helpers.replace_account(cora, cora, cora2).status() == 200
+    expect replace_account(cora, cora, cora2).status() == 200
 
     // The settings still name her, but don't give the role back.
     if each(false, true) {
@@ -257,18 +257,18 @@ test "a coordinator may replace their own account" with scenarios {
 test "neither account is sent a stored reply from before the replacement" with scenarios {
   with_server(() => {
     (cora, ann, ann2) = forgetful_crew()
-    expect helpers.appoint(cora, ann2, :volunteer, []).status() == 200
+    expect appoint(cora, ann2, :volunteer, []).status() == 200
     donor = each(ann, ann2).with_header("idempotency-key", "k")
     _ = donate(donor, "Red")
-    expect helpers.replace_account(cora, ann, ann2).status() == 200
+    expect replace_account(cora, ann, ann2).status() == 200
     expect refusal_in(donor.post("/bikes", `{"label":"Red"}`)) == "409 already_done"
   })
 }
 
 // Takes in a bike, which this person fits a chain to. Returns its id.
 fn repaired_bike(by: TestClient) -> Text {
-  bike = helpers.inspected_bike(by, "Red", ["chain missing"])
-  _ = helpers.stocked(by, "chain")
+  bike = inspected_bike(by, "Red", ["chain missing"])
+  _ = stocked(by, "chain")
   expect by.post("{claim_on(by, bike)}/fitted", "").text_at("jobs.0.task") == "safety_check"
   bike
 }
@@ -279,19 +279,19 @@ fn pass(by: TestClient, bike: Str) {
 
 test "nobody checks a bike that they repaired under an earlier account" with scenarios {
   with_server(() => {
-    (cora, ann, bo) = helpers.crew()
+    (cora, ann, bo) = crew()
     red = repaired_bike(ann)
     var latest = ann
     for name in ["ann2", "ann3"] {
       next = join(name)
-      expect helpers.replace_account(cora, latest, next).status() == 200
+      expect replace_account(cora, latest, next).status() == 200
       latest = next
       expect latest.get("/jobs").int_at("jobs.size") == 0
       expect refusal_in(latest.post("{job_on(bo, red)}/claim", "")) == "403 own_repair"
     }
 
     // Nor does it help to take another account's place, or to restart.
-    expect helpers.replace_account(cora, volunteer(cora, "ann0", Skill.all), latest).status() == 200
+    expect replace_account(cora, volunteer(cora, "ann0", Skill.all), latest).status() == 200
     kill()
     start([])
     expect refusal_in(latest.post("{job_on(bo, red)}/claim", "")) == "403 own_repair"
@@ -303,11 +303,11 @@ test "nobody checks a bike that they repaired under an earlier account" with sce
 
 test "a check of what turns out to be one's own repair is handed back" with scenarios {
   with_server(() => {
-    (cora, ann, bo) = helpers.crew()
+    (cora, ann, bo) = crew()
     ann2 = volunteer(cora, "ann2", Skill.all)
     (red, blue) = (repaired_bike(ann), repaired_bike(bo))
     (own, other) = (claim_on(ann2, red), claim_on(ann2, blue))
-    expect helpers.replace_account(cora, ann, ann2).status() == 200
+    expect replace_account(cora, ann, ann2).status() == 200
 
     expect refusal_in(ann2.post("{own}/checked", `{"passed":true}`)) == "403 not_your_job"
     expect ann2.post("{other}/checked", `{"passed":true}`).status() == 200
@@ -318,7 +318,7 @@ test "a check of what turns out to be one's own repair is handed back" with scen
 test "a bike that turns out to have been passed by its repairer needs another check"
     with scenarios {
   with_server(() => {
-    (cora, ann, bo) = helpers.crew()
+    (cora, ann, bo) = crew()
     ann2 = volunteer(cora, "ann2", Skill.all)
     (repairer, checker) = each((ann, ann2), (ann2, ann))
     (red, gone) = (repaired_bike(repairer), repaired_bike(repairer))
@@ -329,12 +329,12 @@ test "a bike that turns out to have been passed by its repairer needs another ch
 
     // The two may be linked directly, or only through a third account.
     if each(true, false) {
-      expect helpers.replace_account(cora, ann, ann2).status() == 200
+      expect replace_account(cora, ann, ann2).status() == 200
     } else {
       ann3 = join("ann3")
-      expect helpers.replace_account(cora, ann, ann3).status() == 200
+      expect replace_account(cora, ann, ann3).status() == 200
       expect cora.get("/bikes/{red}").text_at("stage") == "ready"
-      expect helpers.replace_account(cora, ann2, ann3).status() == 200
+      expect replace_account(cora, ann2, ann3).status() == 200
     }
 
     stages = [red, gone, blue, green].map(bike => cora.get("/bikes/{bike}").text_at("stage"))

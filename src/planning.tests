@@ -1,6 +1,6 @@
 import server/scenarios
 import ./helpers {
-  claim_on, crew, decide, inspected_bike, job_on, refusal_in, stocked, volunteer, with_server,
+  claim_on, crew, decide_on, inspected_bike, job_on, refusal_in, stocked, volunteer, with_server,
 }
 
 test "a loose part that fits releases a fitting job for its skill" with scenarios {
@@ -58,7 +58,7 @@ test "a bike keeps its loose part if a donor has one for the newcomer" with scen
     _ = stocked(ann, "chain speeds=8")
     on_wreck: List<Str> = ["chain speeds=9 good", "chain speeds=8 good"]
     wreck = inspected_bike(ann, "Wreck", on_wreck, frame_is_sound: false)
-    _ = decide(cora, wreck, "donor")
+    _ = decide_on(cora, wreck, "donor")
     fitting = job_on(ann, inspected_bike(ann, "Blue", ["chain missing"]))
     _ = inspected_bike(ann, "Red", ["chain speeds=8 missing", "fork missing"])
     expect ann.post("{fitting}/claim", "").status() == 200
@@ -82,7 +82,7 @@ test "a stuck bike doesn't take a loose part from one that's about to roll" with
     (cora, ann, _) = crew()
     _ = stocked(ann, "chain speeds=8")
     wreck = inspected_bike(ann, "Wreck", ["chain speeds=9 good"], frame_is_sound: false)
-    _ = decide(cora, wreck, "donor")
+    _ = decide_on(cora, wreck, "donor")
     blue = inspected_bike(ann, "Blue", ["chain missing"])
     fitting = job_on(ann, blue)
 
@@ -106,7 +106,7 @@ test "a stuck bike gives up its loose part to one that would wait, unless it's c
     red = inspected_bike(ann, "Red", ["chain missing", "fork missing"])
     expect ann.get("/bikes/{red}").text_at("jobs.0.part.id") == chain
     wreck = inspected_bike(ann, "Wreck", ["chain good"], frame_is_sound: false)
-    _ = decide(cora, wreck, "donor")
+    _ = decide_on(cora, wreck, "donor")
     if is_claimed { _ = claim_on(ann, red) }
 
     blue = inspected_bike(ann, "Blue", ["chain missing"])

@@ -1,5 +1,5 @@
 import server/scenarios { kill, start }
-import ./helpers { crew, set_price, with_server }
+import ./helpers { crew, log_in, set_price, with_server }
 
 test "a coordinator sets and removes prices, and volunteers can read them" with scenarios {
   with_server(() => {
@@ -21,7 +21,7 @@ test "a coordinator sets and removes prices, and volunteers can read them" with 
 
 test "a price is whole cents from 0 to 1,000,000, for a kind that's known" with scenarios {
   with_server(() => {
-    cora = helpers.log_in("cora")
+    cora = log_in("cora")
     for bad in ["-1", "1000001", "8.5", `"800"`, "null"] {
       expect cora.put("/prices/chain", "\{\"price\":{bad}}").status() == 400
     }

@@ -1,5 +1,5 @@
 import server/scenarios { TestClient }
-import ./helpers { crew, decide, inspected_bike, labels, stocked, with_server }
+import ./helpers { crew, decide_on, inspected_bike, labels, stocked, with_server }
 
 // Returns the proposed donors and the bikes that they'd finish, as in "Gray, Rust for Red".
 fn advice(cora: TestClient) -> Text {
@@ -28,9 +28,9 @@ test "of two stuck bikes, the worse is proposed, and nothing is stripped yet" wi
     expect ann.get("/proposals").status() == 403
     expect ann.get("/jobs").int_at("jobs.size") == 0
 
-    _ = decide(cora, gray, "keeper")
+    _ = decide_on(cora, gray, "keeper")
     expect advice(cora) == "Red for Gray"
-    _ = decide(cora, gray, "donor")
+    _ = decide_on(cora, gray, "donor")
     expect advice(cora) == " for "
     expect ann.get("/jobs").text_at("jobs.0.task") == "removal"
   })
@@ -115,7 +115,7 @@ test "a loose part that's promised to a stuck bike counts before any donor" with
     expect ann.get("/jobs").text_at("jobs.0.bike.label") == "Gray"
     expect advice(cora) == "Gray for Red"
     expect cora.get("/proposals").int_at("proposals.0.supplies.size") == 1
-    _ = decide(cora, gray, "donor")
+    _ = decide_on(cora, gray, "donor")
     expect ann.get("/bikes/{red}").int_at("shortages") == 0
   })
 }
@@ -137,7 +137,7 @@ test "bikes that a wreck would finish aren't given up for one that has waited lo
     expect advice(cora) == "Wreck for B, C"
     expect cora.get("/proposals").int_at("proposals.0.supplies.size") == 4
 
-    _ = decide(cora, wreck, "donor")
+    _ = decide_on(cora, wreck, "donor")
     jobs = ann.get("/jobs")
     expect jobs.int_at("jobs.size") == 4
     for at in 0..4 { expect jobs.text_at("jobs.{at}.task") == "removal" }
@@ -148,7 +148,7 @@ test "bikes that a wreck would finish aren't given up for one that has waited lo
 test "a wreck that's a keeper saves no bike from being given up" with scenarios {
   with_server(() => {
     (cora, ann, _) = crew()
-    _ = decide(cora, two_that_a_wreck_would_finish(ann).2, "keeper")
+    _ = decide_on(cora, two_that_a_wreck_would_finish(ann).2, "keeper")
     expect advice(cora) == "C, B for A"
   })
 }
@@ -259,7 +259,7 @@ test "the forecast follows the turns, and gives up no bike for one that would st
     expect advice(cora) == "Wreck, Gray for Red, Green"
 
     for donor in if is_wreck_first { [wreck, gray] } else { [gray, wreck] } {
-      expect decide(cora, donor, "donor").status() == 200
+      expect decide_on(cora, donor, "donor").status() == 200
     }
 
     expect shortages(ann, [red, green, blue, pink, teal]) == [0, 0, 1, 3, 1]
@@ -279,7 +279,7 @@ test "a wreck supplies a bike that has no shortage, to free its part for another
     expect advice(cora) == "Wreck for Red"
     expect cora.get("/proposals").text_at("proposals.0.supplies.0.need.bike.label") == "Blue"
 
-    expect decide(cora, wreck, "donor").text_at("jobs.0.need.bike.label") == "Blue"
+    expect decide_on(cora, wreck, "donor").text_at("jobs.0.need.bike.label") == "Blue"
     expect ann.get("/bikes/{red}").text_at("jobs.0.part.id") == eight
   })
 }
@@ -294,7 +294,7 @@ test "a bike with no shortage isn't supplied if the donor's part fits the stuck 
     wreck = inspected_bike(ann, "Wreck", ["chain good", "fork good"], frame_is_sound: false)
     expect advice(cora) == "Wreck for Red"
     expect labels(cora.get("/proposals"), "proposals.0.supplies", "need.bike.label") == "Red, Red"
-    expect labels(decide(cora, wreck, "donor"), "jobs", "need.bike.label") == "Red, Red"
+    expect labels(decide_on(cora, wreck, "donor"), "jobs", "need.bike.label") == "Red, Red"
   })
 }
 
@@ -313,7 +313,7 @@ test "the coordinator is told of a bike that would lose its part" with scenarios
     expect advice(cora) == "Wreck for Green"
     expect labels(cora.get("/proposals"), "would_stall") == "Blue"
 
-    _ = decide(cora, wreck, "donor")
+    _ = decide_on(cora, wreck, "donor")
     expect shortages(ann, [green, blue]) == [0, 1]
   })
 }

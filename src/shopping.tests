@@ -1,6 +1,6 @@
 import server/scenarios { TestClient, kill, start }
 import ./helpers {
-  arrive, crew, decide, inspected_bike, labels, order, order_on, set_price, standing_of, stocked,
+  arrive, crew, decide_on, inspected_bike, labels, order, order_on, set_price, standing_of, stocked,
   with_server,
 }
 
@@ -85,7 +85,7 @@ test "the list counts on the wrecks, and works out costs afresh after each bike"
     expect listed(cora, 3399) == "Green 1200 (stem 1200), total 1200"
 
     order_all(cora, 3400)
-    _ = decide(cora, wreck, "donor")
+    _ = decide_on(cora, wreck, "donor")
     for bike in [red, blue, green] { expect ann.get("/bikes/{bike}").int_at("shortages") == 0 }
   })
 }
@@ -96,9 +96,9 @@ test "the list counts on a wreck only while it may be proposed, or gives parts" 
     wreck = inspected_bike(ann, "Wreck", ["chain good"], frame_is_sound: false)
     (nothing, red) = ("total 0", "Red 800 (chain 800), total 800")
     expect proposed(cora) == "Wreck" and listed(cora, 800) == nothing
-    _ = decide(cora, wreck, "keeper")
+    _ = decide_on(cora, wreck, "keeper")
     expect proposed(cora) == "" and listed(cora, 800) == red
-    _ = decide(cora, wreck, "donor")
+    _ = decide_on(cora, wreck, "donor")
     expect proposed(cora) == "" and listed(cora, 800) == nothing
     _ = cora.post("/bikes/{wreck}/reinspect", "")
     expect proposed(cora) == "" and listed(cora, 800) == red
@@ -109,7 +109,7 @@ test "nothing is bought that a swap would free" with scenarios {
   with_prices((cora, ann) => {
     eight = stocked(ann, "chain speeds=8")
     wreck = inspected_bike(ann, "Wreck", ["chain speeds=9 good"], frame_is_sound: false)
-    _ = decide(cora, wreck, "donor")
+    _ = decide_on(cora, wreck, "donor")
     blue = inspected_bike(ann, "Blue", ["chain missing"])
     red = inspected_bike(ann, "Red", ["chain speeds=8 missing", "stem missing"])
     expect standing_of(ann, red) == "needs 2, shortages 2, on order 0, jobs 0"

@@ -1,10 +1,10 @@
 import server/scenarios
-import ./helpers { claim_on, crew, decide, donate, inspected_bike, stocked, with_server }
+import ./helpers { claim_on, crew, decide_on, donate, inspected_bike, stocked, with_server }
 
 test "bikes and jobs are listed from the closest to riding out" with scenarios {
   with_server(() => {
     (cora, ann, _) = crew()
-    _ = decide(cora, inspected_bike(ann, "donor", ["stem good", "grips missing"]), "donor")
+    _ = decide_on(cora, inspected_bike(ann, "donor", ["stem good", "grips missing"]), "donor")
     _ = inspected_bike(ann, "wreck", [], frame_is_sound: false)
     _ = donate(ann, "unseen")
     _ = inspected_bike(ann, "stuck", ["fork cracked"])

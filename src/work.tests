@@ -1,8 +1,8 @@
 import json { Json }
 import server/scenarios { TestClient, kill, start }
 import ./helpers {
-  claim_on, crew, decide, donate, inspected_bike, inspection, job_on, part_of, refusal_in, stocked,
-  volunteer, with_server,
+  claim_on, crew, decide_on, donate, inspected_bike, inspection, job_on, part_of, refusal_in,
+  stocked, volunteer, with_server,
 }
 import ./parts { Condition, Skill }
 
@@ -55,7 +55,7 @@ test "a cracked or seized part sends the need to the next source" with scenarios
       inspected_bike(ann, label, ["seatpost d=27.2 good"], frame_is_sound: false)
     })
 
-    for donor in donors { _ = decide(cora, donor, "donor") }
+    for donor in donors { _ = decide_on(cora, donor, "donor") }
     _ = stocked(ann, "seatpost d=27.2")
 
     fitting = claim_on(ann, red)
@@ -76,7 +76,7 @@ test "a cracked or seized part sends the need to the next source" with scenarios
 test "a finished bike's safety check goes to someone who didn't work on it" with scenarios {
   with_server(() => {
     (cora, ann, bo) = crew()
-    cy = helpers.volunteer(cora, "cy", [:inspection, :drivetrain, :safety_check])
+    cy = volunteer(cora, "cy", [:inspection, :drivetrain, :safety_check])
     red = inspected_bike(cy, "Red", ["chain missing"])
     _ = stocked(cy, "chain")
     _ = bo.post("{claim_on(bo, red)}/hand-back", "")
@@ -90,7 +90,7 @@ test "a finished bike's safety check goes to someone who didn't work on it" with
     passed = cy.post("{claim_on(cy, red)}/checked", check_report(passed: true))
     expect passed.text_at("stage") == "ready" and passed.int_at("jobs.size") == 0
     expect passed.json_at("repaired_by") == `["bo","ann"]` and passed.text_at("passed_by") == "cy"
-    expect refusal_in(decide(cora, red, "donor")) == "409 wrong_stage"
+    expect refusal_in(decide_on(cora, red, "donor")) == "409 wrong_stage"
   })
 }
 
@@ -221,7 +221,7 @@ test "a donor's part that isn't there sends the need to the next donor" with sce
       inspected_bike(ann, label, ["chain good"], frame_is_sound: false)
     })
 
-    for donor in donors { _ = decide(cora, donor, "donor") }
+    for donor in donors { _ = decide_on(cora, donor, "donor") }
     marked = ann.post("{claim_on(ann, donors[0])}/faulty", `{"condition":"missing"}`)
     expect marked.status() == 200 and marked.text_at("parts.0.condition") == "missing"
     expect ann.post("{claim_on(ann, donors[1])}/faulty", `{"condition":"seized"}`).status() == 200
@@ -299,6 +299,6 @@ fn bike_awaiting(cora: TestClient, ann: TestClient, task: Str) -> Text {
   }
 
   gray = inspected_bike(ann, "Gray", ["chain good"], frame_is_sound: false)
-  _ = decide(cora, gray, "donor")
+  _ = decide_on(cora, gray, "donor")
   gray
 }
