@@ -1,131 +1,16 @@
-// Judges proposals by the rules in NOTES.md. It reads the tables for itself and has its own slow
-// matching, so that it shares no mistake with the code.
+// Judges proposals by the rules in NOTES.md, with the plain model in src/workshop_model.tests.
 import random
-import server/saved_state { Tx }
+import server/saved_state
 import ./donors { decide }
-import ./orders
-import ./parts { Kind, Measure, Spec }
-import ./planning
+import ./made_up_workshops { any_workshop }
 import ./proposals { Advice, Proposal }
-import ./rules
-import ./state { Bike, Decision, Job, Part, State }
-
-pub data Workshop {
-  in_repair: List<Text> = [],            // by fewest needs, and then longest wait
-  stuck: List<Text> = [],                // in the same order
-  needs: Map<Text, List<Spec>> = Map(),  // each bike's, apart from those claimed or ordered
-  good: Map<Text, List<Spec>> = Map(),   // each bike's
-  on_hand: List<Spec> = [],
-  wrecks: List<Text> = [],
-  repairable: List<Text> = [],  // the others that may be proposed
-}
-
-pub fn Workshop.new(state: State) -> Workshop {
-  var shop = Workshop {}, met = Set<Text>()
-  var claimed = Set<Text>(), busy = Set<Text>()
-  for job in state.jobs.all().values() {
-    promise = job.task.promise() else continue
-    needy = state.bike_needing(promise.need)
-    met.add(promise.need)
-    if job.holder is none { continue }
-    claimed.extend([promise.need, promise.part])
-    busy.extend([job.bike, needy])
-  }
-
-  for order in state.orders.all().values() {
-    met.add(order.need)
-    claimed.add(order.need)
-    if order.part is some(kept) { claimed.add(kept) }
-    busy.add(state.bike_needing(order.need))
-  }
-
-  var ranks = List<(Int, Text, Bool)>(), supply = state.loose_parts()
-  for id, bike in state.bikes.all().to_map() {
-    good = state.parts_on(id).filter(((_, part)) => part.condition == :good)
-    needs = state.parts_on(id).filter(((_, part)) => part.condition != :good)
-    shop.good[id] = good.map(((_, part)) => part.spec)
-    shop.needs[id] = needs.filter(((need, _)) => not claimed.has(need)).map(((_, it)) => it.spec)
-
-    is_short = bike.stage == :in_repair and needs.any(((need, _)) => not met.has(need))
-    if bike.stage == :in_repair and bike.decision != :donor {
-      ranks.push((needs.size, id, is_short))
-    }
-
-    if bike.decision == :donor and bike.stage != :awaiting_inspection { supply.append(good) }
-    if bike.decision == :undecided and not busy.has(id) {
-      if is_short { shop.repairable.push(id) }
-      if bike.stage == :beyond_repair { shop.wrecks.push(id) }
-    }
-  }
-
-  for (_, id, is_short) in ranks.sorted() {
-    shop.in_repair.push(id)
-    if is_short { shop.stuck.push(id) }
-  }
-
-  shop.on_hand = supply.filter(((id, _)) => not claimed.has(id)).map(((_, part)) => part.spec)
-  shop
-}
-
-pub fn specs_of(by_bike: Map<Text, List<Spec>>, bikes: [Text]) -> List<Spec> {
-  bikes.flat_map(id => by_bike.get(id) else panic("every bike is listed"))
-}
-
-// Whether the parts on hand and these donors can finish these bikes together.
-fn Workshop.can_finish(self, bikes: [Text], donors: [Text]) -> Bool {
-  needs = specs_of(@needs, bikes)
-  most_met(needs, @on_hand + specs_of(@good, donors)) == needs.size
-}
-
-// The bikes that would have no shortage if just these were also approved.
-pub fn Workshop.outcome(self, donors: [Text]) -> List<Text> {
-  var finished = List<Text>()
-  for id in @in_repair {
-    if not donors.has(id) and @can_finish(finished + [id], donors) { finished.push(id) }
-  }
-
-  finished
-}
+import ./slow_matching { most_met, would_do }
+import ./state { State }
+import ./steady_plans { expect_steady }
+import ./workshop_model { specs_of, Workshop }
 
 fn is_ordered(state: State, need: Str) -> Bool {
   state.orders.all().values().any(order => order.need == need)
-}
-
-fn would_do(part: Spec, need: Spec) -> Bool {
-  part.kind == need.kind and need.sizes.all(size => part.sizes.has(size))
-}
-
-// The most needs that can each have a fitting part of their own.
-pub fn most_met(needs: [Spec], supply: [Spec]) -> Int {
-  var holders: List<Int?> = List.filled(supply.size, none), count = 0
-  for need in 0..needs.size {
-    var tried = List.filled(supply.size, false)
-    if find_part(need, needs, supply, edit holders, edit tried) { count += 1 }
-  }
-
-  count
-}
-
-fn find_part(
-  need: Int,
-  needs: [Spec],
-  supply: [Spec],
-  edit holders: [Int?],
-  edit tried: [Bool],
-) -> Bool {
-  for at, part in supply {
-    if tried[at] or not would_do(part, needs[need]) { continue }
-    tried[at] = true
-    holder = holders[at]
-    if holder is some(other) and not find_part(other, needs, supply, edit holders, edit tried) {
-      continue
-    }
-
-    holders[at] = need
-    return true
-  }
-
-  false
 }
 
 pub fn expect_sound_proposals(state: State) {
@@ -247,76 +132,6 @@ fn expect_sound_supplies(state: State, shop: Workshop, proposed: [Proposal], fin
     .map(((_, need)) => need.spec)
   expect most_met(rest, shop.on_hand) == rest.size
   expect most_met(specs_of(shop.needs, finished), shop.on_hand) == rest.size
-}
-
-// Few kinds and sizes, so that bikes compete for parts. A need records fewer sizes than a part.
-fn any_spec(edit rng: random.Rng, kinds: Int, is_good: Bool) -> Spec {
-  var sizes = List<Measure>()
-  for name in ["a", "b"] {
-    if rng.chance(if is_good { 0.8 } else { 0.3 }) {
-      sizes.push(Measure { name, value: "{rng.below(2)}" })
-    }
-  }
-
-  Spec { kind: Kind.all[rng.below(kinds)], sizes }
-}
-
-// No stuck bike holds another up, and planning again would withdraw no job.
-pub fn expect_steady(state: State) {
-  expect rules.stuck_bikes_hold_nobody_up(State {}, state)
-  var again = copy state, tx = saved_state.fake_tx("ann", Moment.from_seconds(2_000_000))
-  planning.replan(edit again, edit tx)
-  expect again.jobs.all().to_list() == state.jobs.all().to_list()
-}
-
-// About half of them arrive, and not all of those fit.
-fn order_some_parts(edit state: State, edit tx: Tx, edit rng: random.Rng) {
-  for (need, _) in planning.open_needs(state, planning.bikes_to_repair(state)) {
-    if rng.below(8) > 0 { continue }
-    id = orders.place(edit state, edit tx, need)
-    sizes =
-      Map.of(any_spec(edit rng, 1, true).sizes, size => (size.name, parts.SizeText(size.value)))
-    if rng.below(2) == 0 { _ = orders.receive(edit state, edit tx, id, sizes, "bin") }
-  }
-
-  expect_steady(state)
-}
-
-// It has wrecks, keepers, approved donors, loose parts, orders and claimed jobs.
-pub fn any_workshop(edit rng: random.Rng, bike_count: Int) -> State {
-  var state = State {}, tx = saved_state.fake_tx("ann", Moment.epoch())
-  kinds = rng.between(2, 8)
-  for _ in 0..bike_count {
-    id = tx.new_id()
-    state.bikes.insert(id, Bike {
-      label: "bike",
-      stage: if rng.below(8) == 0 { :beyond_repair } else { :in_repair },
-      decision: if rng.below(5) == 0 { Decision.all[rng.below(3)] } else { :undecided },
-    })
-
-    for _ in 0..rng.between(2, 8) {
-      is_good = rng.below(2) == 0
-      state.parts.insert(tx.new_id(), Part {
-        spec: any_spec(edit rng, kinds, is_good),
-        condition: if is_good { :good } else { :missing },
-        place: :on_bike(id),
-      })
-    }
-  }
-
-  for _ in 0..rng.below(bike_count) {
-    spec = any_spec(edit rng, kinds, true)
-    state.parts.insert(tx.new_id(), Part { spec, condition: :good, place: :in_bin("bin") })
-  }
-
-  planning.replan(edit state, edit tx)
-  expect_steady(state)
-  if rng.below(2) == 0 { order_some_parts(edit state, edit tx, edit rng) }
-  for id, job in state.jobs.all().to_map() {
-    if rng.below(6) == 0 { state.jobs.put(id, Job { ..job, holder: "ann" }) }
-  }
-
-  state
 }
 
 test "the proposals keep their rules in any workshop" (seed: u64) {

@@ -3,12 +3,14 @@
 import random
 import ./bikes { Move }
 import ./donors
+import ./made_up_workshops { set_any_prices }
 import ./orders
 import ./parts { Condition, Fault, Kind, Measure, Skill, Spec }
 import ./people
 import ./proposals
-import ./proposals_model
-import ./shopping_model
+import ./proposals_model { expect_sound_proposals }
+import ./shopping_model { expect_sound_list }
+import ./slow_matching { most_met }
 import ./state { Decision, FailedCheck, FoundFault, Job, Note, Order, Part, Person }
 import ./stock
 import ./work { FaultyPart, Finding }
@@ -318,7 +320,7 @@ fn expect_sound(state: State, diary: Diary) {
   in_use = held.filter_map(job => job.task.promise()?.part)
   wanted = free.filter_map(job => job.task.promise()).map(made => state.part(made.need).spec)
   loose = state.loose_parts().filter(((id, _)) => not in_use.has(id)).map(((_, part)) => part.spec)
-  expect proposals_model.most_met(wanted, loose) == free.count(job => job.task is :fitting(_))
+  expect most_met(wanted, loose) == free.count(job => job.task is :fitting(_))
 
   // No bike that could roll waits for a removal while a stuck one has a loose part that would do.
   stuck_at = all_parts.filter_map((id, part) => {
@@ -360,7 +362,7 @@ test "the rules hold whatever people do" (seed: u64) {
     state.people.put(name, Person { name, role: :volunteer, skills: copy Skill.all[..] })
   }
 
-  shopping_model.set_any_prices(edit state, edit rng)
+  set_any_prices(edit state, edit rng)
   for step in 0..700 {
     who = if rng.below(6) == 0 { "cora" } else { diary.volunteers[rng.below(3)] }
     var after = copy state, later = copy diary
@@ -381,7 +383,7 @@ test "the rules hold whatever people do" (seed: u64) {
     state = after
     diary = later
     expect_sound(state, diary)
-    proposals_model.expect_sound_proposals(state)
-    shopping_model.expect_sound_list(state, rng.below(8) * 100)
+    expect_sound_proposals(state)
+    expect_sound_list(state, rng.below(8) * 100)
   }
 }

@@ -1,12 +1,15 @@
-// Judges shopping lists by the rules in NOTES.md, with the slow matching that judges proposals.
+// Judges shopping lists by the rules in NOTES.md, with the plain model in src/workshop_model.tests.
 import random
 import server/saved_state
 import ./donors
+import ./made_up_workshops { any_workshop, set_any_prices }
 import ./orders
 import ./parts { Kind, Spec }
-import ./proposals_model { most_met, specs_of, Workshop }
 import ./shopping { Budget, ShoppingList }
+import ./slow_matching { most_met }
 import ./state { State }
+import ./steady_plans { expect_steady }
+import ./workshop_model { specs_of, Workshop }
 
 // How many parts these needs lack, with the parts on hand and the wrecks.
 fn lacking(shop: Workshop, needs: [Spec]) -> Int {
@@ -83,23 +86,16 @@ fn expect_comes_true(state: State, shop: Workshop, list: ShoppingList, counted: 
     }
   }
 
-  proposals_model.expect_steady(after)
+  expect_steady(after)
   stuck = Workshop(after).stuck
   expect shop.in_repair.filter(id => not stuck.has(id)).sorted() == counted.sorted()
-}
-
-// Few prices, so that bikes often tie. Some kinds are free, and some have no price.
-pub fn set_any_prices(edit state: State, edit rng: random.Rng) {
-  for kind in Kind.all {
-    if rng.below(6) > 0 { state.prices.put(kind.name, rng.below(4) * 100) }
-  }
 }
 
 test "the list keeps its rules in any workshop" (seed: u64) {
   set_time_limit(10m)
   var rng = random.new(seed)
   for bike_count in [3, 4, 5, 6, 8, 12, 20, 40] {
-    var state = proposals_model.any_workshop(edit rng, bike_count)
+    var state = any_workshop(edit rng, bike_count)
     set_any_prices(edit state, edit rng)
     expect_sound_list(state, rng.below(bike_count * 2) * 100)
   }
