@@ -1,6 +1,7 @@
 // Runs a small, busy workshop at random. After each step it tests the spec's rules against the
 // whole state, and against a diary that's kept apart from the code's own records.
 import random
+import server/saved_state { Tx }
 import ./bikes { Move }
 import ./donors
 import ./made_up_workshops { set_any_prices }
@@ -9,11 +10,17 @@ import ./parts { Condition, Fault, Kind, Measure, Skill, Spec }
 import ./people
 import ./proposals
 import ./proposals_model { expect_sound_proposals }
+import ./queue { claim_job, hand_back }
 import ./shopping_model { expect_sound_list }
-import ./slow_matching { most_met }
-import ./state { Decision, FailedCheck, FoundFault, Job, Note, Order, Part, Person }
+import ./slow_matching { most_met, would_do }
+import ./standing
+import ./state {
+  Bike, Decision, FailedCheck, FoundFault, Job, Note, Order, Part, Person, Promise, State,
+}
 import ./stock
 import ./work { FaultyPart, Finding }
+
+// ## The diary
 
 type Diary {
   volunteers: List<Text> = ["ann", "bo", "cy"],  // the accounts in use
@@ -25,16 +32,6 @@ type Diary {
   failed: Map<Text, List<FailedCheck>> = Map(),  // by bike
   orders: Map<Text, Order> = Map(),
   good_parts: Int = 0,  // on bikes and in bins together
-}
-
-// Two kinds and two sizes, so that bikes compete for parts.
-fn any_spec(edit rng: random.Rng) -> Spec {
-  var sizes = List<Measure>()
-  for name in ["a", "b"] {
-    if rng.below(2) == 0 { sizes.push(Measure { name, value: "{rng.below(4) / 3}" }) }
-  }
-
-  Spec { kind: [Kind.chain, Kind.saddle][rng.below(2)], sizes }
 }
 
 fn Diary.has_order_naming(self, id: Str) -> Bool {
@@ -51,6 +48,18 @@ fn Diary.latest_account(self, id: Str) -> Text {
 
 fn Diary.has_repaired(self, id: Str, bike: Str) -> Bool {
   @repairs.any(((who, which)) => which == bike and @latest_account(who) == @latest_account(id))
+}
+
+// ## What people do
+
+// Two kinds and two sizes, so that bikes compete for parts.
+fn any_spec(edit rng: random.Rng) -> Spec {
+  var sizes = List<Measure>()
+  for name in ["a", "b"] {
+    if rng.below(2) == 0 { sizes.push(Measure { name, value: "{rng.below(4) / 3}" }) }
+  }
+
+  Spec { kind: [Kind.chain, Kind.saddle][rng.below(2)], sizes }
 }
 
 fn good_on(state: State, bike: Str) -> Int {
@@ -145,7 +154,7 @@ fn volunteer_step(edit state: State, edit diary: Diary, edit tx: Tx, edit rng: r
       part = orders.receive(edit state, edit tx, id, sizes, "bin")
       expect order.part is none
       diary.good_parts += 1
-      if would_do(state.part(part), state.part(order.need)) {
+      if can_meet(state.part(part), state.part(order.need)) {
         diary.orders[id] = Order { ..order, part }
       } else {
         diary.orders.swap_remove(id)
@@ -227,8 +236,8 @@ fn coordinator_step(edit state: State, edit diary: Diary, edit tx: Tx, edit rng:
       diary.orders[orders.place(edit state, edit tx, need)] = Order { need }
     }
     8 => {
-      standing = diary.orders.keys()
-      id = rng.choice(standing) else return
+      placed = diary.orders.keys()
+      id = rng.choice(placed) else return
       orders.cancel(edit state, edit tx, id)
       diary.orders.swap_remove(id)
     }
@@ -243,17 +252,81 @@ fn coordinator_step(edit state: State, edit diary: Diary, edit tx: Tx, edit rng:
   }
 }
 
-fn would_do(part: Part, need: Part) -> Bool {
-  measured = Map.of(part.spec.sizes, size => (size.name, size.value))
-  part.condition == :good
-    and part.spec.kind == need.spec.kind
-    and need.spec.sizes.all(size => measured.get(size.name) == some(size.value))
+// ## What has to be true after each step
+
+fn expect_sound(state: State, diary: Diary) {
+  expect_no_part_is_lost_or_made(state, diary)
+  expect_replaced_accounts_stay_out(state, diary)
+  expect_fair_claims(state, diary)
+  expect_sound_promises(state, diary)
+  expect_sound_orders(state, diary)
+  expect_no_idle_part(state, diary)
+  expect_no_swap_saves_a_removal(state, diary)
+  expect_no_wait_behind_a_stuck_bike(state, diary)
+  expect_sound_decisions(state, diary)
+  expect_sound_checks(state, diary)
+}
+
+fn can_meet(part: Part, need: Part) -> Bool {
+  part.condition == :good and would_do(part.spec, need.spec)
+}
+
+fn all_promises(state: State) -> List<Promise> {
+  state.jobs.all().values().filter_map(job => job.task.promise())
+}
+
+// The ids of the parts and the needs that are in a job, and of the needs that have an order.
+fn provided_for(state: State, diary: Diary) -> Set<Text> {
+  var ids = Set.of(diary.orders.values().map(order => order.need))
+  for promise in all_promises(state) { ids.extend([promise.part, promise.need]) }
+
+  ids
+}
+
+// Whether planning may still change the job. It's unclaimed, and its part isn't kept for an order.
+fn Diary.may_swap(self, job: Job) -> Bool {
+  job.holder is none and not (job.task is :fitting(made) and @has_order_naming(made.part))
+}
+
+fn bikes_with_needs(state: State) -> Set<Text> {
+  needs = state.parts.all().values().filter(part => part.condition != :good)
+  Set.of(needs.map(need => need.needy_bike()))
+}
+
+fn expect_no_part_is_lost_or_made(state: State, diary: Diary) {
+  expect state.parts.all().values().count(part => part.condition == :good) == diary.good_parts
+}
+
+fn expect_replaced_accounts_stay_out(state: State, diary: Diary) {
+  for id, person in state.people.all().to_map() {
+    expect person.replaced_by == diary.replaced.get(id)
+    if diary.replaced.has(id) { expect person.role == :outsider and person.skills.is_empty() }
+  }
+}
+
+// Whoever has a job has its skill, and isn't checking their own repair.
+fn expect_fair_claims(state: State, diary: Diary) {
+  for job in state.jobs.all().values() {
+    holder = job.holder else continue
+    expect state.people.get(holder)?.skills.has(job.skill) == true
+    expect job.task is not :safety_check or not diary.has_repaired(holder, job.bike)
+  }
+}
+
+// Each part and each need is in one promise, whose part fits, and is loose or on an approved donor.
+fn expect_sound_promises(state: State, diary: Diary) {
+  var promised = Set<Text>()
+  for promise in all_promises(state) {
+    expect promised.add(promise.part) and promised.add(promise.need)
+    expect can_meet(state.part(promise.part), state.part(promise.need))
+    if state.part(promise.part).place is :on_bike(donor) { expect diary.approved.has(donor) }
+  }
 }
 
 // An ordered need has just the fitting of its own part, and no job at all before that arrives.
-fn expect_sound_orders(state: State, diary: Diary, jobs: [Job]) {
+fn expect_sound_orders(state: State, diary: Diary) {
   expect state.orders.all().to_map() == diary.orders
-  promises = jobs.filter_map(job => job.task.promise())
+  promises = all_promises(state)
   for _, order in diary.orders {
     bike = state.bike_needing(order.need)
     expect state.bike(bike).stage == :in_repair and not diary.approved.has(bike)
@@ -263,32 +336,10 @@ fn expect_sound_orders(state: State, diary: Diary, jobs: [Job]) {
   }
 }
 
-fn expect_sound(state: State, diary: Diary) {
+// No part sits idle that would meet a need, or that would save a removal.
+fn expect_no_idle_part(state: State, diary: Diary) {
   (all_parts, jobs) = (state.parts.all().to_map(), state.jobs.all().values())
-  expect all_parts.count((_, part) => part.condition == :good) == diary.good_parts
-
-  for id, person in state.people.all().to_map() {
-    expect person.replaced_by == diary.replaced.get(id)
-    if diary.replaced.has(id) { expect person.role == :outsider and person.skills.is_empty() }
-  }
-
-  var promised = Set<Text>()
-  for job in jobs {
-    if job.holder is some(holder) {
-      expect state.people.get(holder)?.skills.has(job.skill) == true
-      expect job.task is not :safety_check or not diary.has_repaired(holder, job.bike)
-    }
-
-    promise = job.task.promise() else continue
-    expect promised.add(promise.part) and promised.add(promise.need)
-    expect would_do(state.part(promise.part), state.part(promise.need))
-    if state.part(promise.part).place is :on_bike(donor) { expect diary.approved.has(donor) }
-  }
-
-  expect_sound_orders(state, diary, jobs)
-  for _, order in diary.orders { promised.add(order.need) }
-
-  // No part sits idle that would meet a need, or that would save a removal.
+  promised = provided_for(state, diary)
   for id, part in all_parts {
     if promised.has(id) { continue }
     if part.place is :on_bike(bike)
@@ -298,7 +349,7 @@ fn expect_sound(state: State, diary: Diary) {
 
     for need_id, need in all_parts {
       :on_bike(needy) = need.place else continue
-      if need.condition == :good or not would_do(part, need) { continue }
+      if need.condition == :good or not can_meet(part, need) { continue }
       if state.bike(needy).stage == :in_repair and not diary.approved.has(needy) {
         expect promised.has(need_id)
       }
@@ -310,46 +361,57 @@ fn expect_sound(state: State, diary: Diary) {
       }
     }
   }
+}
 
-  // Nor would any other way of making the unclaimed promises save one.
-  held = jobs.filter(job => {
-    job.holder is not none or (job.task is :fitting(made) and diary.has_order_naming(made.part))
-  })
-
-  free = jobs.filter(job => not held.has(job))
-  in_use = held.filter_map(job => job.task.promise()?.part)
+// No other way of making the unclaimed promises would use more loose parts.
+fn expect_no_swap_saves_a_removal(state: State, diary: Diary) {
+  jobs = state.jobs.all().values()
+  free = jobs.filter(job => diary.may_swap(job))
+  in_use = jobs.filter(job => not diary.may_swap(job)).filter_map(job => job.task.promise()?.part)
   wanted = free.filter_map(job => job.task.promise()).map(made => state.part(made.need).spec)
   loose = state.loose_parts().filter(((id, _)) => not in_use.has(id)).map(((_, part)) => part.spec)
   expect most_met(wanted, loose) == free.count(job => job.task is :fitting(_))
+}
 
-  // No bike that could roll waits for a removal while a stuck one has a loose part that would do.
-  stuck_at = all_parts.filter_map((id, part) => {
+// No bike that could roll waits for a removal while a stuck one has a loose part that would do.
+fn expect_no_wait_behind_a_stuck_bike(state: State, diary: Diary) {
+  promised = provided_for(state, diary)
+  stuck_at = state.parts.all().to_map().filter_map((id, part) => {
     if part.condition == :good or promised.has(id) { none } else { some(part.place) }
   })
 
+  free = state.jobs.all().values().filter(job => diary.may_swap(job))
   for job in free {
     :removal(awaited) = job.task else continue
     need = state.part(awaited.need)
     expect stuck_at.has(need.place) or not free.any(other => {
       other.task is :fitting(made)
         and stuck_at.has(:on_bike(other.bike))
-        and would_do(state.part(made.part), need)
+        and can_meet(state.part(made.part), need)
     })
   }
+}
 
+// A bike is a donor just if it was approved, and a whole one only if the coordinator insisted.
+fn expect_sound_decisions(state: State, diary: Diary) {
+  needy = bikes_with_needs(state)
   for id, bike in state.bikes.all().to_map() {
-    is_whole =
-      not all_parts.any((_, part) => part.place == :on_bike(id) and part.condition != :good)
-    is_finished = bike.stage == :in_repair and is_whole and not diary.approved.has(id)
-    expect jobs.count(job => job.bike == id and job.task is :safety_check)
-      == if is_finished { 1 } else { 0 }
     expect (bike.decision == :donor) == diary.approved.has(id)
-    if bike.stage == :in_repair and is_whole and bike.decision == :donor {
+    if bike.stage == :in_repair and not needy.has(id) and bike.decision == :donor {
       expect diary.insisted.has(id)
     }
+  }
+}
 
+// A finished bike has one safety check, a ready one has passed it, and no failure is lost.
+fn expect_sound_checks(state: State, diary: Diary) {
+  (needy, jobs) = (bikes_with_needs(state), state.jobs.all().values())
+  for id, bike in state.bikes.all().to_map() {
+    is_finished = bike.stage == :in_repair and not needy.has(id) and not diary.approved.has(id)
+    expect jobs.count(job => job.bike == id and job.task is :safety_check)
+      == if is_finished { 1 } else { 0 }
     expect (bike.stage == :ready) == diary.passed.has(id)
-    expect is_whole or bike.stage != :ready
+    expect not needy.has(id) or bike.stage != :ready
     expect state.failed_checks_of(id) == (diary.failed.get(id) else [])
   }
 }
