@@ -1,6 +1,7 @@
 // What each of `State.rules` means. Every function here says whether a change from `before` to
 // `after`, made by `user`, keeps to one rule. Most look only at the rows that changed.
-// Their claims only serve to prove that no route breaks one.
+// Their claims only serve to prove that no route breaks one. src/enforcement.stet applies them, in
+// the same groups and the same order.
 import ./parts { Spec }
 import ./standing
 import ./state { Job, Part, Promise, Stage, State }
@@ -46,43 +47,6 @@ pub fn replacements_demote_nobody(before: State, after: State) -> Bool {
       :outsider => true
     }
   })
-}
-
-pub fn claims_are_fair(before: State, after: State, user: Str) -> Bool {
-  after.jobs.all_changes(before.jobs, (_, was, now) => {
-    job = now else return true
-    holder = job.holder else return true
-    was == now or (holder == user and was?.holder is none and after.has_skill(holder, job.skill))
-  })
-}
-
-pub fn holders_keep_their_skills(before: State, after: State) -> Bool {
-  after.people.all_changes(before.people, (id, _, _) => {
-    after.jobs_held_by(id)
-      .all(((_, job)) => after.has_skill(id, job.skill) or not before.has_skill(id, job.skill))
-  })
-}
-
-pub fn jobs_name_their_skills(before: State, after: State) -> Bool {
-  claim if validity.is_valid(after) { result }
-
-  all_affected_jobs(before, after, job => match job.task {
-    :inspection => job.skill == :inspection
-    :safety_check => job.skill == :safety_check
-    :removal(promise) | :fitting(promise) =>
-      after.parts.get(promise.part) is some(part) and job.skill == part.spec.kind.skill
-  })
-}
-
-// A job can be spoiled by a change to its own row, to its bike, or to either of its parts.
-inline fn all_affected_jobs(before: State, after: State, rule: fn(Job) -> Bool) -> Bool {
-  after.jobs.all_changes(before.jobs, (_, _, now) => now is not some(job) or rule(job))
-    and after.bikes.all_changes(before.bikes, (id, _, _) => {
-      after.jobs_on(id).all(((_, job)) => rule(job))
-    })
-    and after.parts.all_changes(before.parts, (id, _, _) => {
-      after.jobs_naming(id).all(((_, job)) => rule(job))
-    })
 }
 
 // ## Promises
@@ -170,6 +134,34 @@ pub fn stuck_bikes_hold_nobody_up(before: State, after: State) -> Bool {
   true
 }
 
+// ## Jobs
+
+pub fn claims_are_fair(before: State, after: State, user: Str) -> Bool {
+  after.jobs.all_changes(before.jobs, (_, was, now) => {
+    job = now else return true
+    holder = job.holder else return true
+    was == now or (holder == user and was?.holder is none and after.has_skill(holder, job.skill))
+  })
+}
+
+pub fn holders_keep_their_skills(before: State, after: State) -> Bool {
+  after.people.all_changes(before.people, (id, _, _) => {
+    after.jobs_held_by(id)
+      .all(((_, job)) => after.has_skill(id, job.skill) or not before.has_skill(id, job.skill))
+  })
+}
+
+pub fn jobs_name_their_skills(before: State, after: State) -> Bool {
+  claim if validity.is_valid(after) { result }
+
+  all_affected_jobs(before, after, job => match job.task {
+    :inspection => job.skill == :inspection
+    :safety_check => job.skill == :safety_check
+    :removal(promise) | :fitting(promise) =>
+      after.parts.get(promise.part) is some(part) and job.skill == part.spec.kind.skill
+  })
+}
+
 // ## Stripping
 
 // The one decision that anyone else can change is an approval, by finding the bike whole.
@@ -224,24 +216,6 @@ pub fn parts_come_only_off_donors(before: State, after: State, user: Str) -> Boo
   })
 }
 
-fn holds_check(state: State, person_id: Str, bike_id: Str) -> Bool {
-  state.jobs_on(bike_id)
-    .any(((_, job)) => job.task is :safety_check and job.holder == some(person_id))
-}
-
-// A removal that's already under way may go on.
-pub fn sound_bikes_are_spared(before: State, after: State) -> Bool {
-  after.jobs.all_changes(before.jobs, (_, was, now) => {
-    job = now else return true
-    :removal(promise) = job.task else return true
-    job.holder is none
-      or was == now
-      or after.bikes.get(job.bike)?.stage == :beyond_repair
-      or after.parts.get(promise.need)?.place is not some(:on_bike(needy))
-      or not standing.is_stuck(after, needy)
-  })
-}
-
 pub fn bins_come_first(before: State, after: State) -> Bool {
   after.jobs.all_changes(before.jobs, (_, _, now) => {
     job = now else return true
@@ -291,6 +265,19 @@ spec fn stays_in_group(state: State, first: Str, needs: [Text]) -> Bool {
       every need in needs { group.has(need) }
     }
   }
+}
+
+// A removal that's already under way may go on.
+pub fn sound_bikes_are_spared(before: State, after: State) -> Bool {
+  after.jobs.all_changes(before.jobs, (_, was, now) => {
+    job = now else return true
+    :removal(promise) = job.task else return true
+    job.holder is none
+      or was == now
+      or after.bikes.get(job.bike)?.stage == :beyond_repair
+      or after.parts.get(promise.need)?.place is not some(:on_bike(needy))
+      or not standing.is_stuck(after, needy)
+  })
 }
 
 // ## Safety
@@ -421,10 +408,28 @@ pub fn failures_are_recorded(before: State, after: State) -> Bool {
   })
 }
 
-fn has_just_failed(before: State, after: State, bike_id: Str) -> Bool {
-  after.failed_checks.count_under(bike_id) > before.failed_checks.count_under(bike_id)
-}
-
 pub fn failures_are_kept(before: State, after: State) -> Bool {
   after.failed_checks.all_old_rows(before.failed_checks, _ => false)
+}
+
+// ## What several groups share
+
+// A job can be spoiled by a change to its own row, to its bike, or to either of its parts.
+inline fn all_affected_jobs(before: State, after: State, rule: fn(Job) -> Bool) -> Bool {
+  after.jobs.all_changes(before.jobs, (_, _, now) => now is not some(job) or rule(job))
+    and after.bikes.all_changes(before.bikes, (id, _, _) => {
+      after.jobs_on(id).all(((_, job)) => rule(job))
+    })
+    and after.parts.all_changes(before.parts, (id, _, _) => {
+      after.jobs_naming(id).all(((_, job)) => rule(job))
+    })
+}
+
+fn holds_check(state: State, person_id: Str, bike_id: Str) -> Bool {
+  state.jobs_on(bike_id)
+    .any(((_, job)) => job.task is :safety_check and job.holder == some(person_id))
+}
+
+fn has_just_failed(before: State, after: State, bike_id: Str) -> Bool {
+  after.failed_checks.count_under(bike_id) > before.failed_checks.count_under(bike_id)
 }
