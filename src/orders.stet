@@ -103,7 +103,7 @@ pub fn cancel(edit state: State, edit tx: Tx, id: Str) {
   claim if succeeds and validity.is_valid(old state) { validity.is_valid(state) }
 
   order = error.found(state.orders.get(id))
-  if state.is_in_hand(order.need) {
+  if state.is_in_claimed_job(order.need) {
     fail error.conflict("Someone is fitting that part.", "in_use")
   }
 

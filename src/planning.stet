@@ -176,7 +176,7 @@ fn kept_fittings(state: State) -> List<Job> {
     invariant every job in jobs { is_kept_fitting(state, job) }
 
     kept = part else continue
-    if state.is_in_hand(need) { continue }
+    if state.is_in_claimed_job(need) { continue }
     skill = state.part(kept).spec.kind.skill
     promise = Promise { need, part: kept }
     jobs.push(Job { bike: state.bike_needing(need), task: :fitting(promise), skill })

@@ -127,7 +127,9 @@ fn expect_sound_supplies(state: State, shop: Workshop, proposed: [Proposal], fin
   rest = finished
     .flat_map(id => state.needs_of(id))
     .filter(
-      ((id, _)) => not state.is_in_hand(id) and not is_ordered(state, id) and not named.has(id)
+      ((id, _)) => not state.is_in_claimed_job(id)
+        and not is_ordered(state, id)
+        and not named.has(id)
     )
     .map(((_, need)) => need.spec)
   expect most_met(rest, shop.on_hand) == rest.size

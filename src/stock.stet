@@ -63,7 +63,7 @@ pub fn discard(edit state: State, edit tx: Tx, id: Str) {
   claim if succeeds and validity.is_valid(old state) { validity.is_valid(state) }
 
   if state.parts.get(id)?.place is not some(:in_bin(_)) { fail error.not_found() }
-  if state.is_in_hand(id) {
+  if state.is_in_claimed_job(id) {
     fail error.conflict("Someone is fitting that part.", "in_use")
   }
 
