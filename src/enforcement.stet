@@ -74,7 +74,7 @@ pub State is saved_state.Stored {
     // This one is checked, but not proved.
     tx.guard_rule(
       "a stuck bike keeps no loose part from one that could roll",
-      rules.stuck_bikes_hold_nobody_up(before, after),
+      rules.stuck_bikes_delay_nobody(before, after),
     )
 
     // ## Jobs
@@ -85,11 +85,11 @@ pub State is saved_state.Stored {
     )
     proved require claims_are_fair
 
-    holders_keep_their_skills = tx.keeps_rule(
-      "nobody holds a job after losing its skill",
-      rules.holders_keep_their_skills(before, after),
+    claimants_keep_their_skills = tx.keeps_rule(
+      "nobody keeps a job after losing its skill",
+      rules.claimants_keep_their_skills(before, after),
     )
-    proved require holders_keep_their_skills
+    proved require claimants_keep_their_skills
 
     jobs_name_their_skills = rules.jobs_name_their_skills(before, after)
     tx.guard_rule("a job names the skill for its task and its kind of part", jobs_name_their_skills)

@@ -2,8 +2,8 @@
 // store, and names each need and part by its position in a list.
 //
 // All the needs share one Pairing, so no bike loses out because an earlier one took the wrong part.
-// A donor that's left whole holds on to its spares, by a seeker for each that accepts no other. So
-// the forecast can do without a donor just when those seekers can all be added.
+// A donor that's left whole has an anchor on each of its spares, which is a seeker that accepts no
+// other. So the forecast can do without a donor just when its anchors can all be added.
 part proofs/forecast
 
 import ./finishing { Workshop }
@@ -45,15 +45,15 @@ pub spec fn Choice.is_allowed(self, shop: Workshop) -> Bool {
   @is_settled(shop) and shop.may_give_up(@given_up) and gain >= min(@given_up.size, 1)
 }
 
-// The targets are the spares and then the parts on hand. The seekers are the holds and then the
-// needs, so a spare and the hold on it have the same number.
+// The targets are the spares and then the parts on hand. The seekers are the anchors and then the
+// needs, so a spare and its anchor have the same number.
 type Search {
   shop: ProofOnly<Workshop>,
   pairing: Pairing,
   needs_of: Map<Text, List<Int>>,
   spares_of: Map<Text, List<Int>>,
   donor_of: List<Int>,          // each spare's, as a position in `spares_of`
-  stripped: Set<Text> = Set(),  // the donors that don't hold on to their spares
+  stripped: Set<Text> = Set(),  // the donors whose spares aren't anchored
 }
   claim @pairing.options.size == @shop.spares.size + @shop.needs.size
     and @donor_of.size == @shop.spares.size
@@ -76,18 +76,18 @@ fn Search.new(shop: Workshop) -> Search {
   prove options.size == needs.size
     and every need, fitting in options { matching.are_what_fits(fitting, supply, needs[need].spec) }
 
-  holds = List.filled_by(spares.size, at => at)
-  var pairing = Pairing(holds.map(at => List.filled(1, at)) + options, supply.size)
+  anchors = List.filled_by(spares.size, at => at)
+  var pairing = Pairing(anchors.map(at => List.filled(1, at)) + options, supply.size)
   prove offers_what_fits(shop, pairing.options)
   for at in 0..spares.size {
-    invariant every seeker, held in pairing.target_of {
-      held == if seeker < at { some(seeker) } else { none }
+    invariant every seeker, target in pairing.target_of {
+      target == if seeker < at { some(seeker) } else { none }
     }
 
     pairing.prefer(at, at)
   }
 
-  spares_of = holds.group_by(at => spares[at].bike)
+  spares_of = anchors.group_by(at => spares[at].bike)
   seekers = List.filled_by(needs.size, at => spares.size + at)
   needs_of = seekers.group_by(seeker => needs[seeker - spares.size].bike)
   prove groups_spares(shop, spares_of)
@@ -377,16 +377,16 @@ fn Search.leave_whole(edit self, donor: Str) -> Bool {
   claim result or (old self).needs_donor(donor)
 
   if not @stripped.has(donor) { return true }
-  holds = @spares_on(donor)
+  anchors = @spares_on(donor)
   prove every chosen: List<Int?> {
     if @meets(chosen, [], []) and not @shop.takes_from(chosen, donor) {
-      @pairing.has_room_for(holds)
+      @pairing.has_room_for(anchors)
     }
   } by {
-    leaves_room(self, chosen, holds)
+    leaves_room(self, chosen, anchors)
   }
 
-  if not @pairing.add_all(holds) { return false }
+  if not @pairing.add_all(anchors) { return false }
   @stripped.swap_remove(donor)
   true
 }

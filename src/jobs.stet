@@ -25,11 +25,13 @@ pub fn add_routes(edit router: http.Router<Text>) {
 data Wanted is http.Query { all: Bool = false }
 data JobList is Json { jobs: List<JobView> }
 
-// Lists the jobs that the caller holds or could claim, unless they ask for all.
+// Lists the jobs that the caller has claimed or could claim, unless they ask for all.
 fn list(caller: SignedIn<Text>, request: Request, wanted: Wanted) -> JobList {
   access.read(request, caller, :volunteers, state => {
     rows = standing.most_useful_first(state).filter(((_, job)) => {
-      wanted.all or job.holder == some(caller.id) or queue.refusal(state, caller.id, job) is none
+      wanted.all
+        or job.claimed_by == some(caller.id)
+        or queue.refusal(state, caller.id, job) is none
     })
 
     JobList { jobs: views.jobs(state, rows).filter(job => wanted.all or job.on_hold is none) }

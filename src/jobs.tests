@@ -30,7 +30,7 @@ test "when three volunteers claim a job at once, one gets it" with scenarios {
   })
 }
 
-test "a job goes back by its holder, by a coordinator, or with the skill" with scenarios {
+test "a job goes back by its claimant, by a coordinator, or with the skill" with scenarios {
   with_server(() => {
     cora = log_in("cora")
     (ann, bo) = (volunteer(cora, "ann", [:inspection]), volunteer(cora, "bo", [:inspection]))

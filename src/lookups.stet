@@ -148,10 +148,10 @@ pub fn State.jobs_on(self, bike_id: Str) -> List<(Text, Job)> {
   @jobs.all_with_key(it => it.bike, bike_id).to_list()
 }
 
-pub fn State.jobs_held_by(self, person_id: Str) -> List<(Text, Job)> {
-  claim every (id, job) in result { @jobs.row(id) == job and job.holder == some(person_id) }
+pub fn State.jobs_claimed_by(self, person_id: Str) -> List<(Text, Job)> {
+  claim every (id, job) in result { @jobs.row(id) == job and job.claimed_by == some(person_id) }
 
-  @jobs.all_with_key(it => it.holder, person_id).to_list()
+  @jobs.all_with_key(it => it.claimed_by, person_id).to_list()
 }
 
 // The jobs whose promises name this part or need. Unless a rule is broken, there's at most one.
@@ -170,26 +170,26 @@ pub fn State.job_for(self, part_id: Str) -> (Text, Job)? { @jobs_naming(part_id)
 pub fn State.is_in_claimed_job(self, part_id: Str) -> Bool {
   claim result == @is_claimed(part_id)
 
-  @jobs_naming(part_id).any(((_, job)) => job.holder is not none)
+  @jobs_naming(part_id).any(((_, job)) => job.claimed_by is not none)
 }
 
 // The proofs' term for `is_in_claimed_job`, which doesn't rely on the index.
 pub spec fn State.is_claimed(self, part_id: Str) -> Bool {
   any id: Text {
-    @jobs.row(id) is some(job) and job.holder is not none and job.names(part_id)
+    @jobs.row(id) is some(job) and job.claimed_by is not none and job.names(part_id)
   }
 }
 
 // Whether someone has the bike on a stand, or is removing a part for it.
 pub fn State.is_being_worked_on(self, bike_id: Str) -> Bool {
   claim result or every id: Text {
-    if @jobs.row(id) is some(job) and job.holder is not none {
+    if @jobs.row(id) is some(job) and job.claimed_by is not none {
       job.bike != bike_id
         and if job.task.promise() is some(promise) { not @is_on(promise.need, bike_id) }
     }
   }
 
-  @jobs_on(bike_id).any(((_, job)) => job.holder is not none)
+  @jobs_on(bike_id).any(((_, job)) => job.claimed_by is not none)
     or @parts_on(bike_id).any(((id, _)) => @is_in_claimed_job(id))
 }
 

@@ -63,7 +63,7 @@ pub fn any_workshop(edit rng: random.Rng, bike_count: Int) -> State {
   expect_steady(state)
   if rng.below(2) == 0 { order_some_parts(edit state, edit tx, edit rng) }
   for id, job in state.jobs.all().to_map() {
-    if rng.below(6) == 0 { state.jobs.put(id, Job { ..job, holder: "ann" }) }
+    if rng.below(6) == 0 { state.jobs.put(id, Job { ..job, claimed_by: "ann" }) }
   }
 
   state

@@ -119,7 +119,7 @@ test "the assignment is as good as the best of all" (
   // Needs go unmet only for the sake of a bike that could roll, which the last test looks into.
   (most, from_bins) = best(wanted, stock, 0)
   expect used.count(offer => stock[offer].1) == from_bins
-  expect used.size == most or ways_to_hold_up(asked, offers, chosen).any(way => met(way) == most)
+  expect used.size == most or ways_to_delay(asked, offers, chosen).any(way => met(way) == most)
   expect assign(needs, offers) == chosen  // Planning again changes nothing.
 }
 
@@ -179,8 +179,8 @@ fn waits(needs: [Need], offers: [Offer], way: [Int?]) -> List<(Need, Offer)> {
   for at, waiting in needs {
     if is_stuck(needs, way, at) or is_from_bins(offers, way[at]) { continue }
     for other, choice in way {
-      if choice is some(held) and offers[held].is_loose and is_stuck(needs, way, other) {
-        pairs.push((waiting, offers[held]))
+      if choice is some(taken) and offers[taken].is_loose and is_stuck(needs, way, other) {
+        pairs.push((waiting, offers[taken]))
       }
     }
   }
@@ -196,7 +196,7 @@ fn rivals(needs: [Need], offers: [Offer], chosen: [Int?]) -> List<List<Int?>> {
 }
 
 // Those in which such a part would do for such a need, or the need has lost its fitting.
-fn ways_to_hold_up(needs: [Need], offers: [Offer], chosen: [Int?]) -> List<List<Int?>> {
+fn ways_to_delay(needs: [Need], offers: [Offer], chosen: [Int?]) -> List<List<Int?>> {
   rivals(needs, offers, chosen).filter(way => {
     waits(needs, offers, way)
       .any(((one, part)) => would_do(part, one) or is_from_bins(offers, one.promised))
@@ -250,7 +250,7 @@ test "no promise is broken that could have been kept at no cost" (seed: u64) {
     (needs, offers) = any_contest(edit rng)
     chosen = assign(needs, offers)
     kept = promises_kept(needs, chosen)
-    is_contested = ways_to_hold_up(needs, offers, chosen).any(way => met(way) >= met(chosen))
+    is_contested = ways_to_delay(needs, offers, chosen).any(way => met(way) >= met(chosen))
     for other in all_ways(needs, offers, []) {
       also_kept = promises_kept(needs, other)
       if not also_kept.has_all(kept) or not is_as_good(needs, offers, other, chosen) { continue }

@@ -8,15 +8,15 @@ import ./validity
 // has been claimed is left alone, along with its part. Call this after changing a bike, a part or
 // an order, or freeing a job.
 pub fn replan(edit state: State, edit tx: Tx) {
-  // It never gives anyone a job, and never changes one that someone holds.
+  // It never gives anyone a job, and never changes one that someone has claimed.
   claim every id: Text {
-    if state.jobs.row(id) is some(job) and job.holder is not none {
+    if state.jobs.row(id) is some(job) and job.claimed_by is not none {
       (old state).jobs.row(id) == job
     }
   }
 
   claim every id: Text {
-    if (old state).jobs.row(id) is some(job) and job.holder is not none {
+    if (old state).jobs.row(id) is some(job) and job.claimed_by is not none {
       state.jobs.row(id) == job
     }
   }
@@ -40,7 +40,7 @@ pub fn replan(edit state: State, edit tx: Tx) {
 
 // The unclaimed jobs that there should be.
 fn wanted_jobs(state: State) -> List<Job> {
-  claim every job in result { job.holder is none }
+  claim every job in result { job.claimed_by is none }
   claim if validity.can_be_planned(state) {
     none_clash(result) and every job in result { may_release(state, job) }
   }
@@ -57,7 +57,7 @@ fn wanted_jobs(state: State) -> List<Job> {
 
 // A job that's already there keeps its id.
 fn set_unclaimed_jobs(edit jobs: Jobs, edit tx: Tx, wanted: [Job]) {
-  proved require every job in wanted { job.holder is none }
+  proved require every job in wanted { job.claimed_by is none }
   claim has_same_claims(jobs, old jobs) and releases_once(jobs, wanted)
   claim every job in wanted { is_released(jobs, job) }
 
@@ -72,7 +72,7 @@ fn set_unclaimed_jobs(edit jobs: Jobs, edit tx: Tx, wanted: [Job]) {
     invariant every other: Text {
       if _rest.has(other) {
         jobs.row(other) == (old jobs).row(other)
-      } else if jobs.row(other) is some(kept) and kept.holder is none {
+      } else if jobs.row(other) is some(kept) and kept.claimed_by is none {
         wanted.has(kept) and not missing.has(kept) and every third: Text {
           _rest.has(third) or jobs.row(third) != kept or third == other
         }
@@ -85,7 +85,7 @@ fn set_unclaimed_jobs(edit jobs: Jobs, edit tx: Tx, wanted: [Job]) {
       missing.has(other) or any kept: Text { not _rest.has(kept) and jobs.row(kept) == other }
     }
 
-    if job.holder is none and not missing.swap_remove(job) { jobs.remove(id) }
+    if job.claimed_by is none and not missing.swap_remove(job) { jobs.remove(id) }
   }
 
   for done, job in wanted {
@@ -99,7 +99,7 @@ fn set_unclaimed_jobs(edit jobs: Jobs, edit tx: Tx, wanted: [Job]) {
 
 spec fn has_same_claims(jobs: Jobs, before: Jobs) -> Bool {
   every id: Text {
-    if jobs.row(id)?.holder is not none or before.row(id)?.holder is not none {
+    if jobs.row(id)?.claimed_by is not none or before.row(id)?.claimed_by is not none {
       jobs.row(id) == before.row(id)
     }
   }
@@ -112,7 +112,7 @@ spec fn is_released(jobs: Jobs, job: Job) -> Bool {
 // Each unclaimed job is one of these, and has only one row.
 spec fn releases_once(jobs: Jobs, wanted: [Job]) -> Bool {
   every id: Text {
-    if jobs.row(id) is some(job) and job.holder is none {
+    if jobs.row(id) is some(job) and job.claimed_by is none {
       wanted.has(job) and every other: Text { jobs.row(other) != job or other == id }
     }
   }
@@ -121,8 +121,8 @@ spec fn releases_once(jobs: Jobs, wanted: [Job]) -> Bool {
 // The job is sound, and nobody has claimed it or one that it would clash with.
 spec fn may_release(state: State, job: Job) -> Bool {
   validity.is_sound(state, job) and every id: Text {
-    if state.jobs.row(id) is some(held) and held.holder is not none {
-      not validity.clash(job, held)
+    if state.jobs.row(id) is some(claimed) and claimed.claimed_by is not none {
+      not validity.clash(job, claimed)
     }
   }
 }
@@ -147,7 +147,7 @@ spec fn use_up_the_bins(state: State, jobs: [Job], group: [Text]) -> Bool {
 
 fn whole_bike_jobs(state: State) -> List<Job> {
   claim every job in result {
-    job.holder is none and job.task.promise() is none and may_release(state, job)
+    job.claimed_by is none and job.task.promise() is none and may_release(state, job)
   }
 
   var jobs = List<Job>()
@@ -160,7 +160,7 @@ fn whole_bike_jobs(state: State) -> List<Job> {
       continue
     }
 
-    if state.jobs_on(id).all(((_, other)) => other.holder is none) { jobs.push(job) }
+    if state.jobs_on(id).all(((_, other)) => other.claimed_by is none) { jobs.push(job) }
   }
 
   jobs
@@ -186,7 +186,7 @@ fn kept_fittings(state: State) -> List<Job> {
 }
 
 spec fn is_kept_fitting(state: State, job: Job) -> Bool {
-  job.holder is none
+  job.claimed_by is none
     and job.task is :fitting(promise)
     and not state.is_claimed(promise.need)
     and state.is_on(promise.need, job.bike)
@@ -199,7 +199,7 @@ spec fn is_kept_fitting(state: State, job: Job) -> Bool {
 }
 
 fn repair_jobs(state: State) -> List<Job> {
-  claim every job in result { job.holder is none and is_shared_out(state, job) }
+  claim every job in result { job.claimed_by is none and is_shared_out(state, job) }
   claim if validity.can_be_planned(state) {
     none_clash(result) and every job in result { may_release(state, job) }
   }
@@ -221,7 +221,7 @@ fn repair_jobs(state: State) -> List<Job> {
   chosen = matching.assign(needs, offers)
   var jobs = List<Job>()
   for at, choice in chosen {
-    invariant every job in jobs { job.holder is none and is_shared_out(state, job) }
+    invariant every job in jobs { job.claimed_by is none and is_shared_out(state, job) }
     invariant every job in jobs {
       any earlier in 0..at {
         chosen[earlier] is some(offer) and meets(job, demand[earlier].0, supply[offer])

@@ -11,13 +11,13 @@ pub type Refusal = taken | lacks_skill | own_repair
 // Returns why this person can't claim the job, or none if they can, once any hold on it has ended.
 pub fn refusal(state: State, person_id: Str, job: Job) -> Refusal? {
   claim (result is none)
-    == (job.holder is none
+    == (job.claimed_by is none
       and state.has_skill(person_id, job.skill)
       and not (job.task is :safety_check and state.has_repaired(person_id, job.bike)))
 
   if not state.has_skill(person_id, job.skill) { return :lacks_skill }
   if job.task is :safety_check and state.has_repaired(person_id, job.bike) { return :own_repair }
-  if job.holder is not none { return :taken }
+  if job.claimed_by is not none { return :taken }
   none
 }
 
@@ -37,7 +37,7 @@ pub fn claim_job(edit state: State, tx: Tx, id: Str) -> Job {
   claim if succeeds
       and validity.is_valid(old state)
       and (old state).jobs.row(id) is some(job)
-      and job.holder is none
+      and job.claimed_by is none
       and job.task is :removal(promise) {
     validity.is_beyond_the_bins(state, promise.need)
   }
@@ -51,7 +51,7 @@ pub fn claim_job(edit state: State, tx: Tx, id: Str) -> Job {
   }
 
   var job = error.found(state.jobs.get(id))
-  if job.holder == some(tx.user_id) { return job }
+  if job.claimed_by == some(tx.user_id) { return job }
   if refusal(state, tx.user_id, job) is some(reason) { fail reason.error() }
   if standing.is_on_hold(state, job) {
     fail error.conflict("The bike that the part is for still has a shortage.", "on_hold")
@@ -63,7 +63,7 @@ pub fn claim_job(edit state: State, tx: Tx, id: Str) -> Job {
     state.bikes.put(job.bike, bike)
   }
 
-  job.holder = tx.user_id
+  job.claimed_by = tx.user_id
   state.jobs.put(id, job)
   prove every group: List<Text> {
     if validity.has_used_up_the_bins(old state, group) {
@@ -83,45 +83,47 @@ pub fn hand_back(edit state: State, edit tx: Tx, id: Str) {
   claim if succeeds and validity.is_valid(old state) { validity.is_valid(state) }
 
   var job = error.found(state.jobs.get(id))
-  if job.holder != some(tx.user_id) and state.role_of(tx.user_id) != :coordinator {
+  if job.claimed_by != some(tx.user_id) and state.role_of(tx.user_id) != :coordinator {
     fail not_yours()
   }
 
-  job.holder = none
+  job.claimed_by = none
   state.jobs.put(id, job)
   planning.replan(edit state, edit tx)
 }
 
-fn may_hold(state: State, person_id: Str, job: Job) -> Bool {
-  refusal(state, person_id, Job { ..job, holder: none }) is none
+fn may_keep(state: State, person_id: Str, job: Job) -> Bool {
+  refusal(state, person_id, Job { ..job, claimed_by: none }) is none
 }
 
 // Frees the jobs that this person could no longer claim. Replan afterward.
 pub fn hand_back_barred(edit state: State, person_id: Str) {
   claim if validity.can_be_planned(old state) { validity.can_be_planned(state) }
   claim every id: Text {
-    if state.jobs.row(id) is some(job) and job.holder is some(holder) {
-      (old state).jobs.row(id) == job and (holder != person_id or may_hold(state, holder, job))
+    if state.jobs.row(id) is some(job) and job.claimed_by is some(claimant) {
+      (old state).jobs.row(id) == job and (claimant != person_id or may_keep(state, claimant, job))
     }
   }
 
-  theirs = state.jobs.all_with_key(it => it.holder, person_id).to_map()
+  theirs = state.jobs.all_with_key(it => it.claimed_by, person_id).to_map()
   for id, job in theirs {
     invariant every other: Text {
-      if state.jobs.row(other) is some(held) and held.holder is not none {
-        (old state).jobs.row(other) == held
-          and (held.holder != person_id or _rest.has(other) or may_hold(state, person_id, held))
+      if state.jobs.row(other) is some(claimed) and claimed.claimed_by is not none {
+        (old state).jobs.row(other) == claimed
+          and (claimed.claimed_by != person_id
+            or _rest.has(other)
+            or may_keep(state, person_id, claimed))
       }
     }
 
-    if not may_hold(state, person_id, job) { state.jobs.put(id, Job { ..job, holder: none }) }
+    if not may_keep(state, person_id, job) { state.jobs.put(id, Job { ..job, claimed_by: none }) }
   }
 }
 
 // Takes the caller's own job out of the queue, so that its result can be recorded.
 pub fn finish(edit state: State, tx: Tx, id: Str) -> Job {
   job = error.found(state.jobs.get(id))
-  if job.holder != some(tx.user_id) { fail not_yours() }
+  if job.claimed_by != some(tx.user_id) { fail not_yours() }
 
   state.jobs.remove(id)
   job

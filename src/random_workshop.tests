@@ -163,7 +163,7 @@ fn volunteer_step(edit state: State, edit diary: Diary, edit tx: Tx, edit rng: r
     else => {
       jobs = state.jobs.all().to_list()
       (id, job) = rng.choice(jobs) else return
-      if job.holder is none {
+      if job.claimed_by is none {
         has_to_wait = would_strip_in_vain(state, diary, job)
         expect standing.on_hold_among(state, jobs).has(id) == has_to_wait
         _ = claim_job(edit state, tx, id) catch e {
@@ -285,7 +285,7 @@ fn provided_for(state: State, diary: Diary) -> Set<Text> {
 
 // Whether planning may still change the job. It's unclaimed, and its part isn't kept for an order.
 fn Diary.may_swap(self, job: Job) -> Bool {
-  job.holder is none and not (job.task is :fitting(made) and @has_order_naming(made.part))
+  job.claimed_by is none and not (job.task is :fitting(made) and @has_order_naming(made.part))
 }
 
 fn bikes_with_needs(state: State) -> Set<Text> {
@@ -307,9 +307,9 @@ fn expect_replaced_accounts_stay_out(state: State, diary: Diary) {
 // Whoever has a job has its skill, and isn't checking their own repair.
 fn expect_fair_claims(state: State, diary: Diary) {
   for job in state.jobs.all().values() {
-    holder = job.holder else continue
-    expect state.people.get(holder)?.skills.has(job.skill) == true
-    expect job.task is not :safety_check or not diary.has_repaired(holder, job.bike)
+    claimant = job.claimed_by else continue
+    expect state.people.get(claimant)?.skills.has(job.skill) == true
+    expect job.task is not :safety_check or not diary.has_repaired(claimant, job.bike)
   }
 }
 
@@ -356,7 +356,7 @@ fn expect_no_idle_part(state: State, diary: Diary) {
 
       if part.place is :in_bin(_) {
         expect not jobs.any(
-          job => job.holder is none and job.task is :removal(made) and made.need == need_id
+          job => job.claimed_by is none and job.task is :removal(made) and made.need == need_id
         )
       }
     }

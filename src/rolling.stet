@@ -4,7 +4,7 @@ import ./matching { Need, Offer }
 import ./pairing { all_below, Pairing }
 import ./parts { Kind }
 
-// `chosen` is a plan that was made with all of `options`. This returns none if it holds nobody up.
+// `chosen` is a plan that was made with all of `options`. This returns none if it delays nobody.
 // Otherwise it returns fewer options, which finish the same bikes and use as many loose parts.
 pub fn narrow(
   needs: [Need],
@@ -32,7 +32,8 @@ pub fn narrow(
   // Only those needs may have those parts. The same bikes' other needs get loose parts for sure.
   everyone.map(at => {
     if not kinds.has(needs[at].spec.kind) { return copy options[at] }
-    may_wait = could_roll[at] and (pairs.target_of[at] is not some(held) or pairs.is_dead_end[held])
+    may_wait =
+      could_roll[at] and (pairs.target_of[at] is not some(taken) or pairs.is_dead_end[taken])
     options[at].filter(offer => {
       may_wait or (not pairs.is_dead_end[offer] and (offers[offer].is_loose or not could_roll[at]))
     })
@@ -49,20 +50,20 @@ fn contested_kinds(
   chosen: [Int?],
   could_roll: [Bool],
 ) -> Set<Kind> {
-  var is_held = List.filled(offers.size, false), held_kinds = Set<Kind>()
+  var is_tied_up = List.filled(offers.size, false), tied_up_kinds = Set<Kind>()
   for at, choice in chosen {
     if choice is some(offer) and offers[offer].is_loose and not could_roll[at] {
-      is_held[offer] = true
-      held_kinds.add(needs[at].spec.kind)
+      is_tied_up[offer] = true
+      tied_up_kinds.add(needs[at].spec.kind)
     }
   }
 
   var kinds = Set<Kind>()
   for at, need in needs {
     waits = could_roll[at] and chosen[at] is some(offer) and not offers[offer].is_loose
-    if not waits or not held_kinds.has(need.spec.kind) { continue }
+    if not waits or not tied_up_kinds.has(need.spec.kind) { continue }
     had_a_fitting = need.promised is some(promised) and offers[promised].is_loose
-    if had_a_fitting or options[at].any(offer => is_held[offer]) { kinds.add(need.spec.kind) }
+    if had_a_fitting or options[at].any(offer => is_tied_up[offer]) { kinds.add(need.spec.kind) }
   }
 
   kinds

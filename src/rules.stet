@@ -104,28 +104,28 @@ fn honors_orders(state: State, job: Job) -> Bool {
 // A bike with no shortage doesn't wait for a removal while a stuck one is promised a loose part
 // that would do. One promise can change whether a bike is stuck, so this looks at all the unclaimed
 // ones. A part that's kept for an order doesn't count.
-pub fn stuck_bikes_hold_nobody_up(before: State, after: State) -> Bool {
-  is_just_claiming = after.jobs.all_changes(before.jobs, (_, _, now) => now?.holder is not none)
+pub fn stuck_bikes_delay_nobody(before: State, after: State) -> Bool {
+  is_just_claiming = after.jobs.all_changes(before.jobs, (_, _, now) => now?.claimed_by is not none)
     and after.parts.all_changes(before.parts, (_, _, _) => false)
     and after.orders.all_changes(before.orders, (_, _, _) => false)
   if is_just_claiming { return true }
 
-  var is_stuck = Map<Text, Bool>(), held = Set<Spec>(), removals = List<Promise>()
+  var is_stuck = Map<Text, Bool>(), tied_up = Set<Spec>(), removals = List<Promise>()
   for job in after.jobs.all().values() {
-    if job.holder is not none { continue }
+    if job.claimed_by is not none { continue }
     if job.task is :removal(promise) { removals.push(promise) }
     if job.task is :fitting(promise)
         and after.order_for(promise.part) is none
         and is_stuck.get_or_insert_by(job.bike, () => standing.is_stuck(after, job.bike))
         and after.parts.get(promise.part) is some(part) {
-      held.add(part.spec)
+      tied_up.add(part.spec)
     }
   }
 
-  held_of_kind = held.keys().group_by(spec => spec.kind)
+  tied_up_of_kind = tied_up.keys().group_by(spec => spec.kind)
   for promise in removals {
     need = after.parts.get(promise.need) else continue
-    alike = held_of_kind.get(need.spec.kind) else continue
+    alike = tied_up_of_kind.get(need.spec.kind) else continue
     bike = need.needy_bike()
     if is_stuck.get_or_insert_by(bike, () => standing.is_stuck(after, bike)) { continue }
     if alike.any(part => parts.fits(part, need.spec)) { return false }
@@ -139,14 +139,15 @@ pub fn stuck_bikes_hold_nobody_up(before: State, after: State) -> Bool {
 pub fn claims_are_fair(before: State, after: State, user: Str) -> Bool {
   after.jobs.all_changes(before.jobs, (_, was, now) => {
     job = now else return true
-    holder = job.holder else return true
-    was == now or (holder == user and was?.holder is none and after.has_skill(holder, job.skill))
+    claimant = job.claimed_by else return true
+    was == now
+      or (claimant == user and was?.claimed_by is none and after.has_skill(claimant, job.skill))
   })
 }
 
-pub fn holders_keep_their_skills(before: State, after: State) -> Bool {
+pub fn claimants_keep_their_skills(before: State, after: State) -> Bool {
   after.people.all_changes(before.people, (id, _, _) => {
-    after.jobs_held_by(id)
+    after.jobs_claimed_by(id)
       .all(((_, job)) => after.has_skill(id, job.skill) or not before.has_skill(id, job.skill))
   })
 }
@@ -173,7 +174,7 @@ pub fn coordinators_decide(before: State, after: State, user: Str) -> Bool {
         and later == :undecided
         and after.is_whole(id)
         and before.jobs_on(id)
-          .any(((_, job)) => job.task is :inspection and job.holder == some(user)))
+          .any(((_, job)) => job.task is :inspection and job.claimed_by == some(user)))
   })
 }
 
@@ -212,7 +213,7 @@ pub fn parts_come_only_off_donors(before: State, after: State, user: Str) -> Boo
       and (changed.condition != :missing
         or part.condition == :missing
         or before.bikes.get(bike_id)?.decision == :donor
-        or (holds_check(before, user, bike_id) and has_just_failed(before, after, bike_id)))
+        or (has_claimed_check(before, user, bike_id) and has_just_failed(before, after, bike_id)))
   })
 }
 
@@ -220,7 +221,7 @@ pub fn bins_come_first(before: State, after: State) -> Bool {
   after.jobs.all_changes(before.jobs, (_, _, now) => {
     job = now else return true
     :removal(promise) = job.task else return true
-    job.holder is none or not bins_would_do(after, promise.need)
+    job.claimed_by is none or not bins_would_do(after, promise.need)
   })
 }
 
@@ -250,7 +251,7 @@ fn bins_would_do(state: State, need_id: Str) -> Bool {
       }
 
       (_, job) = state.job_for(id) else return true
-      if job.holder is none and job.task is :fitting(promise) { waiting.push(promise.need) }
+      if job.claimed_by is none and job.task is :fitting(promise) { waiting.push(promise.need) }
     }
   }
 
@@ -272,7 +273,7 @@ pub fn sound_bikes_are_spared(before: State, after: State) -> Bool {
   after.jobs.all_changes(before.jobs, (_, was, now) => {
     job = now else return true
     :removal(promise) = job.task else return true
-    job.holder is none
+    job.claimed_by is none
       or was == now
       or after.bikes.get(job.bike)?.stage == :beyond_repair
       or after.parts.get(promise.need)?.place is not some(:on_bike(needy))
@@ -289,8 +290,8 @@ pub fn repairers_are_remembered(before: State, after: State) -> Bool {
   })
     and after.jobs.all_changes(before.jobs, (_, _, now) => {
       job = now else return true
-      holder = job.holder else return true
-      job.task.promise() is none or after.bikes.get(job.bike)?.repairers.has(holder) == true
+      claimant = job.claimed_by else return true
+      job.task.promise() is none or after.bikes.get(job.bike)?.repairers.has(claimant) == true
     })
 }
 
@@ -307,8 +308,8 @@ pub fn fittings_name_their_bikes(before: State, after: State) -> Bool {
 pub fn checks_go_to_others(before: State, after: State) -> Bool {
   after.jobs.all_changes(before.jobs, (_, _, now) => {
     job = now else return true
-    holder = job.holder else return true
-    job.task is not :safety_check or not after.has_repaired(holder, job.bike)
+    claimant = job.claimed_by else return true
+    job.task is not :safety_check or not after.has_repaired(claimant, job.bike)
   })
 }
 
@@ -342,7 +343,7 @@ pub fn own_checks_are_undone(before: State, after: State) -> Bool {
       return true
     }
 
-    after.jobs_held_by(id)
+    after.jobs_claimed_by(id)
         .all(((_, job)) => job.task is not :safety_check or not after.has_repaired(id, job.bike))
       and after.bikes_here().all(((bike_id, _)) => not after.has_passed_own_repair(id, bike_id))
   })
@@ -359,13 +360,15 @@ pub fn ready_bikes_were_checked(before: State, after: State, user: Str) -> Bool 
           before.jobs.row(job_id) is some(job)
             and job.bike == id
             and job.task is :safety_check
-            and job.holder == some(user)
+            and job.claimed_by == some(user)
         })
   }
 
   after.bikes.all_changes(before.bikes, (id, was, now) => {
     if now?.stage != :ready or was?.stage == :ready { return true }
-    after.needs_of(id).is_empty() and now?.passed_by == some(user) and holds_check(before, user, id)
+    after.needs_of(id).is_empty()
+      and now?.passed_by == some(user)
+      and has_claimed_check(before, user, id)
   })
 }
 
@@ -395,12 +398,13 @@ pub fn only_ready_bikes_ride_out(before: State, after: State) -> Bool {
   })
 }
 
-// When someone stops holding a bike's check, it's still whole, or has passed, or has a new failure.
+// When a claim on a bike's check ends, the bike is still whole, or has passed, or has a new
+// failure.
 pub fn failures_are_recorded(before: State, after: State) -> Bool {
   after.jobs.all_changes(before.jobs, (_, was, _) => {
     job = was else return true
     job.task is not :safety_check
-      or job.holder is none
+      or job.claimed_by is none
       or not before.is_whole(job.bike)
       or after.is_whole(job.bike)
       or after.bikes.get(job.bike)?.stage == :ready
@@ -425,9 +429,9 @@ inline fn all_affected_jobs(before: State, after: State, rule: fn(Job) -> Bool) 
     })
 }
 
-fn holds_check(state: State, person_id: Str, bike_id: Str) -> Bool {
+fn has_claimed_check(state: State, person_id: Str, bike_id: Str) -> Bool {
   state.jobs_on(bike_id)
-    .any(((_, job)) => job.task is :safety_check and job.holder == some(person_id))
+    .any(((_, job)) => job.task is :safety_check and job.claimed_by == some(person_id))
 }
 
 fn has_just_failed(before: State, after: State, bike_id: Str) -> Bool {

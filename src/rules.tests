@@ -100,7 +100,7 @@ test "a replacement never lowers the new account's role" {
 }
 
 fn give(edit state: State, job_id: Str, person_id: Str) {
-  expect state.jobs.update(job_id, job => { job.holder = person_id })
+  expect state.jobs.update(job_id, job => { job.claimed_by = person_id })
 }
 
 test "a job is claimed only while it's free, by someone with its skill" {
@@ -113,13 +113,13 @@ test "a job is claimed only while it's free, by someone with its skill" {
   expect broken(before, "ann", state => give(edit state, "inspect", "ann")) == rule
 }
 
-test "nobody holds a job after losing its skill" {
+test "nobody keeps a job after losing its skill" {
   var before = workshop()
   unskilled = Person { name: "ann", role: :volunteer }
   expect broken(before, "cora", state => state.people.put("ann", unskilled)) == ""
   give(edit before, "inspect", "ann")
   expect broken(before, "cora", state => state.people.put("ann", unskilled))
-    == "nobody holds a job after losing its skill"
+    == "nobody keeps a job after losing its skill"
 }
 
 test "a job names the skill for its task and its kind of part" {
@@ -212,7 +212,13 @@ test "only a coordinator decides that a bike is a donor" {
 fn gray_awaiting_inspection() -> State {
   var state = with_gray(:donor)
   state.set_stage("gray", :awaiting_inspection)
-  state.jobs.put("a", Job { bike: "gray", task: :inspection, skill: :inspection, holder: "ann" })
+  state.jobs.put("a", Job {
+    bike: "gray",
+    task: :inspection,
+    skill: :inspection,
+    claimed_by: "ann",
+  })
+
   state
 }
 
@@ -347,7 +353,7 @@ test "a stuck bike keeps no loose part from one that could roll" {
   // It may if either job is claimed, if the other bike is stuck too, or if the part doesn't fit.
   match each(0..4) {
     0 => give(edit before, "a", "ann")
-    1 => before.jobs.put("b", Job { ..fitting("blue", "8"), holder: "ann" })
+    1 => before.jobs.put("b", Job { ..fitting("blue", "8"), claimed_by: "ann" })
     2 => before.parts.put("also unmet", chain("7", :missing, :on_bike("red")))
     else => for id in ["8", "blue chain"] {
       expect before.parts.update(id, part => { part.spec = unmet.spec })
@@ -381,7 +387,7 @@ test "planning may put right, with nobody signed in, the promises of an earlier 
   }) == ""
 }
 
-// Ann has fitted Red's chain, and `checker` holds its safety check.
+// Ann has fitted Red's chain, and `checker` has claimed its safety check.
 fn with_check(checker: Str) -> State {
   var state = workshop()
   state.bikes.put("red", Bike { label: "red", stage: :in_repair, repairers: ["ann"] })
@@ -390,7 +396,7 @@ fn with_check(checker: Str) -> State {
     bike: "red",
     task: :safety_check,
     skill: :safety_check,
-    holder: checker,
+    claimed_by: checker,
   })
 
   state
@@ -417,7 +423,7 @@ test "a fitting is a job on the bike that gets the part" {
 
 test "no repairer is given a bike's safety check" {
   var before = with_check("bo")
-  expect before.jobs.update("a", job => { job.holder = none })
+  expect before.jobs.update("a", job => { job.claimed_by = none })
   expect broken(before, "bo", state => give(edit state, "a", "bo")) == ""
   expect broken(before, "ann", state => give(edit state, "a", "ann"))
     == "no repairer is given a bike's safety check"
@@ -434,7 +440,7 @@ test "a repairer's earlier account bars them from a check too" {
   add_earlier_account(edit before, "bo", "ann")
   expect broken(before, "bo", state => pass_red(edit state, "bo"))
     == "nobody passes a bike that they repaired"
-  expect before.jobs.update("a", job => { job.holder = none })
+  expect before.jobs.update("a", job => { job.claimed_by = none })
   expect broken(before, "bo", state => give(edit state, "a", "bo"))
     == "no repairer is given a bike's safety check"
 }

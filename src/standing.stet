@@ -47,7 +47,9 @@ pub fn on_hold_among(state: State, jobs: [(Text, Job)]) -> Set<Text> {
 }
 
 fn may_be_on_hold(state: State, job: Job) -> Bool {
-  job.task is :removal(_) and job.holder is none and state.bike(job.bike).stage != :beyond_repair
+  job.task is :removal(_)
+    and job.claimed_by is none
+    and state.bike(job.bike).stage != :beyond_repair
 }
 
 // The ids of the bikes in the workshop, closest first. Among those in repair, a shortage counts for

@@ -107,9 +107,10 @@ pub fn Task.promise(self) -> Promise? {
   }
 }
 
-// Work that's waiting or under way. `bike` is the one that goes on the stand, and `holder` is the
-// person who has claimed it.
-pub data Job { bike: Text, task: Task, skill: Skill, holder: Text? = none }
+// Work that's waiting or under way. `bike` is the one that goes on the stand, and `claimed_by` is
+// the person who has claimed it.
+pub data Job { bike: Text, task: Task, skill: Skill, claimed_by: Text? = none }
+pub Job is store.Row { claimed_by as "holder" }  // the name that it has always been saved under
 
 pub spec fn Job.names(self, part_id: Str) -> Bool {
   @task.promise() is some(promise) and (promise.part == part_id or promise.need == part_id)
@@ -117,14 +118,14 @@ pub spec fn Job.names(self, part_id: Str) -> Bool {
 
 pub data JobIndexes {
   bike: store.Index<Text>,
-  holder: store.Index<Text>,
+  claimed_by: store.Index<Text>,
   part: store.Index<Text>,  // by both the need and the part that's promised to it
 }
 
 pub JobIndexes is store.Indexes<Text, Job> {
   fn add_keys(edit self, _id: Text, job: Job) {
     @bike.add(job.bike)
-    if job.holder is some(holder) { @holder.add(holder) }
+    if job.claimed_by is some(claimant) { @claimed_by.add(claimant) }
     if job.task.promise() is some(promise) {
       @part.add(promise.need)
       @part.add(promise.part)

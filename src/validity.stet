@@ -21,7 +21,7 @@ pub spec fn can_be_planned(state: State) -> Bool {
     if state.parts.row(id) is some(part) and part.place is :in_bin(_) { part.condition == :good }
   }
     and every id: Text {
-      if state.jobs.row(id) is some(job) and job.holder is not none {
+      if state.jobs.row(id) is some(job) and job.claimed_by is not none {
         is_sound(state, job) and clashes_with_no_claim(state, id, job)
       }
     }
@@ -115,7 +115,9 @@ pub spec fn is_alone(state: State, id: Str, job: Job) -> Bool {
 
 pub spec fn clashes_with_no_claim(state: State, id: Str, job: Job) -> Bool {
   every other_id: Text {
-    if state.jobs.row(other_id) is some(other) and other.holder is not none and clash(job, other) {
+    if state.jobs.row(other_id) is some(other)
+        and other.claimed_by is not none
+        and clash(job, other) {
       other_id == id
     }
   }
@@ -126,7 +128,9 @@ pub spec fn clashes_with_no_claim(state: State, id: Str, job: Job) -> Bool {
 // of promises could get the group another loose part, and save a removal.
 pub spec fn has_used_up_the_bins(state: State, group: [Text]) -> Bool {
   every id: Text {
-    if state.jobs.row(id) is some(job) and job.holder is none and job.task is :removal(promise) {
+    if state.jobs.row(id) is some(job)
+        and job.claimed_by is none
+        and job.task is :removal(promise) {
       group.has(promise.need)
     }
   }

@@ -76,7 +76,7 @@ pub data PartView is Json {
   condition: Condition,
   bin: Text?,
   bike: BikeName?,
-  job: Text?,  // the one that holds a promise of this part, or to this need
+  job: Text?,  // the one whose promise names this part or need
 }
 
 pub fn part(state: State, id: Str) -> PartView {
@@ -120,7 +120,7 @@ pub fn job(state: State, id: Str, row: Job, is_on_hold: Bool) -> JobView {
     bike: bike_name(state, row.bike),
     part: promise.map(made => part(state, made.part)),
     need: promise.map(made => part(state, made.need)),
-    claimed_by: row.holder.map(holder => state.name_of(holder)),
+    claimed_by: row.claimed_by.map(claimant => state.name_of(claimant)),
     on_hold: if is_on_hold { true } else { none },
     failed_checks: if promise is none { failed_checks(state, row.bike) } else { none },
   }

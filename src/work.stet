@@ -1,5 +1,5 @@
-// What each kind of job changes when its holder reports on it. Each function returns the id of the
-// bike that was on the stand.
+// What each kind of job changes when its claimant reports on it. Each function returns the id of
+// the bike that was on the stand.
 import error
 import server/saved_state { Tx }
 import ./parts { Condition, Fault, Spec }

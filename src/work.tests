@@ -35,7 +35,7 @@ test "an inspection records a bike's parts, sizes and condition" with scenarios 
   })
 }
 
-test "only its holder reports on a job, and a refused report leaves it with them" with scenarios {
+test "only its claimant reports on a job, and a refused report leaves it with them" with scenarios {
   with_server(() => {
     (_, ann, bo) = crew()
     path = "{claim_on(ann, donate(ann, "Red"))}/inspected"

@@ -21,7 +21,7 @@ pub fn Workshop.new(state: State) -> Workshop {
     promise = job.task.promise() else continue
     needy = state.bike_needing(promise.need)
     met.add(promise.need)
-    if job.holder is none { continue }
+    if job.claimed_by is none { continue }
     claimed.extend([promise.need, promise.part])
     busy.extend([job.bike, needy])
   }

@@ -1,7 +1,7 @@
 // The terms and lemmas that the proofs of the search use.
 part of forecast
 
-// A hold accepts only its own spare, and a need accepts just the parts that fit it.
+// An anchor accepts only its own spare, and a need accepts just the parts that fit it.
 spec fn offers_what_fits(shop: Workshop, options: [List<Int>]) -> Bool {
   opaque
   every seeker: Int {
@@ -85,7 +85,7 @@ spec fn Search.needs_donor(self, donor: Str) -> Bool {
   }
 }
 
-// A spare that its donor holds on to can't be a need's.
+// A spare that's anchored to its donor can't be a need's.
 proof fn is_an_allocation(search: Search) { claim search.meets(search.chosen(), [], []) }
 
 proof fn finishes_what_it_met(search: Search, bikes: [Text], donors: [Text]) {
@@ -99,7 +99,7 @@ proof fn finishes_what_it_met(search: Search, bikes: [Text], donors: [Text]) {
   is_an_allocation(search)
 }
 
-// An allocation becomes a pairing when each spare that it doesn't use is given to its hold.
+// An allocation becomes a pairing when each spare that it doesn't use is given to its anchor.
 proof fn leaves_room(search: Search, chosen: List<Int?>, seekers: [Int]) {
   require search.meets(chosen, seekers, [])
   require every at in 0..search.shop.spares.size { not (seekers.has(at) and chosen.has(at)) }
