@@ -4,6 +4,7 @@ import json { Json }
 import server/http { Request, Response, SignedIn }
 import server/verbs { Verbs }
 import ./access
+import ./holds { Holds }
 import ./parts { Condition, Fault, Kind, TypedSizes }
 import ./queue
 import ./standing
@@ -28,20 +29,23 @@ data JobList is Json { jobs: List<JobView> }
 // Lists the jobs that the caller has claimed or could claim, unless they ask for all.
 fn list(caller: SignedIn<Text>, request: Request, wanted: Wanted) -> JobList {
   access.read(request, caller, :volunteers, state => {
-    rows = standing.most_useful_first(state).filter(((_, job)) => {
-      wanted.all
+    var holds = Holds(state), jobs = List<JobView>()
+    for (id, job) in standing.most_useful_first(state) {
+      is_listed = wanted.all
         or job.claimed_by == some(caller.id)
-        or queue.refusal(state, caller.id, job) is none
-    })
+        or (queue.refusal(state, caller.id, job) is none and not holds.has(job))
+      if is_listed { jobs.push(views.job(state, id, job, edit holds)) }
+    }
 
-    JobList { jobs: views.jobs(state, rows).filter(job => wanted.all or job.on_hold is none) }
+    JobList { jobs }
   })
 }
 
 fn claim_job(caller: SignedIn<Text>, request: Request, id: Str) -> Response {
   access.write_as_volunteer(request, caller, (state, tx) => {
     job = queue.claim_job(edit state, tx, id)
-    http.json_of(200, views.job(state, id, job, is_on_hold: false))
+    var holds = Holds(state)
+    http.json_of(200, views.job(state, id, job, edit holds))
   })
 }
 

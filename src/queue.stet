@@ -1,6 +1,7 @@
 // Who may take a job, and handing it back.
 import error
 import server/saved_state { Tx }
+import ./holds
 import ./planning
 import ./standing
 import ./state { Job, State }
@@ -9,6 +10,10 @@ import ./validity
 pub type Refusal = taken | lacks_skill | own_repair
 
 // Returns why this person can't claim the job, or none if they can, once any hold on it has ended.
+//
+// Holds are left out because `may_keep` asks this of a claimed job, as if it were free. Counting
+// them would hand back a removal that's under way, whenever its claimant's skills were edited while
+// its bike was stuck.
 pub fn refusal(state: State, person_id: Str, job: Job) -> Refusal? {
   claim (result is none)
     == (job.claimed_by is none
@@ -53,7 +58,7 @@ pub fn claim_job(edit state: State, tx: Tx, id: Str) -> Job {
   var job = error.found(state.jobs.get(id))
   if job.claimed_by == some(tx.user_id) { return job }
   if refusal(state, tx.user_id, job) is some(reason) { fail reason.error() }
-  if standing.is_on_hold(state, job) {
+  if holds.is_on_hold(state, job) {
     fail error.conflict("The bike that the part is for still has a shortage.", "on_hold")
   }
 

@@ -4,6 +4,7 @@ import random
 import server/saved_state { Tx }
 import ./bikes { Move }
 import ./donors
+import ./holds { Holds }
 import ./made_up_workshops { set_any_prices }
 import ./orders
 import ./parts { Condition, Fault, Kind, Measure, Skill, Spec }
@@ -13,7 +14,6 @@ import ./proposals_model { expect_sound_proposals }
 import ./queue { claim_job, hand_back }
 import ./shopping_model { expect_sound_list }
 import ./slow_matching { most_met, would_do }
-import ./standing
 import ./state {
   Bike, Decision, FailedCheck, FoundFault, Job, Note, Order, Part, Person, Promise, State,
 }
@@ -165,7 +165,8 @@ fn volunteer_step(edit state: State, edit diary: Diary, edit tx: Tx, edit rng: r
       (id, job) = rng.choice(jobs) else return
       if job.claimed_by is none {
         has_to_wait = would_strip_in_vain(state, diary, job)
-        expect standing.on_hold_among(state, jobs).has(id) == has_to_wait
+        var holds = Holds(state)  // It's asked about every job, as it is for a list.
+        expect jobs.filter(((_, other)) => holds.has(other)).has((id, job)) == has_to_wait
         _ = claim_job(edit state, tx, id) catch e {
           expect has_to_wait or e.status == 403
           fail e

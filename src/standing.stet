@@ -28,30 +28,6 @@ pub spec fn is_shortage(state: State, part_id: Str, bike_id: Str) -> Bool {
     }
 }
 
-// An unclaimed removal from a sound frame waits while the bike that it's for is stuck. Its part is
-// still promised, so planning knows nothing of this.
-pub fn is_on_hold(state: State, job: Job) -> Bool {
-  may_be_on_hold(state, job) and is_stuck(state, bike_helped(state, job))
-}
-
-// The ids of those that are on hold. Many removals are for one bike, so each is looked at once.
-pub fn on_hold_among(state: State, jobs: [(Text, Job)]) -> Set<Text> {
-  var on_hold = Set<Text>(), known = Map<Text, Bool>()
-  for (id, job) in jobs {
-    if not may_be_on_hold(state, job) { continue }
-    bike = bike_helped(state, job)
-    if known.get_or_insert_by(bike, () => is_stuck(state, bike)) { on_hold.add(id) }
-  }
-
-  on_hold
-}
-
-fn may_be_on_hold(state: State, job: Job) -> Bool {
-  job.task is :removal(_)
-    and job.claimed_by is none
-    and state.bike(job.bike).stage != :beyond_repair
-}
-
 // The ids of the bikes in the workshop, closest first. Among those in repair, a shortage counts for
 // more than any amount of work that can already be done.
 pub fn closest_first(state: State) -> List<Text> {

@@ -2,6 +2,7 @@
 // change without the other.
 import format { Flat }
 import json { Json }
+import ./holds { Holds }
 import ./parts { Condition, Kind, Skill }
 import ./standing
 import ./state { Bike, Decision, Job, Order, Stage, State, Task }
@@ -44,6 +45,7 @@ pub data BikeView is Json {
 
 pub fn bike(state: State, id: Str) -> BikeView {
   Bike { repairers, passed_by, stage, .. } = state.bike(id)
+  var holds = Holds(state)
   BikeView {
     summary: Flat(bike_summary(state, id)),
     repaired_by: repairers.map(person_id => state.name_of(person_id)),
@@ -54,7 +56,7 @@ pub fn bike(state: State, id: Str) -> BikeView {
     },
     failed_checks: failed_checks(state, id),
     parts: state.parts_on(id).map(((part_id, _)) => part(state, part_id)),
-    jobs: jobs(state, state.jobs_on(id)),
+    jobs: state.jobs_on(id).map(((job_id, row)) => job(state, job_id, row, edit holds)),
   }
 }
 
@@ -106,12 +108,7 @@ pub data JobView is Json {
   failed_checks: List<FailedCheckView>?,
 }
 
-pub fn jobs(state: State, rows: [(Text, Job)]) -> List<JobView> {
-  on_hold = standing.on_hold_among(state, rows)
-  rows.map(((id, row)) => job(state, id, row, on_hold.has(id)))
-}
-
-pub fn job(state: State, id: Str, row: Job, is_on_hold: Bool) -> JobView {
+pub fn job(state: State, id: Str, row: Job, edit holds: Holds) -> JobView {
   promise = row.task.promise()
   JobView {
     id,
@@ -121,7 +118,7 @@ pub fn job(state: State, id: Str, row: Job, is_on_hold: Bool) -> JobView {
     part: promise.map(made => part(state, made.part)),
     need: promise.map(made => part(state, made.need)),
     claimed_by: row.claimed_by.map(claimant => state.name_of(claimant)),
-    on_hold: if is_on_hold { true } else { none },
+    on_hold: if holds.has(row) { true } else { none },
     failed_checks: if promise is none { failed_checks(state, row.bike) } else { none },
   }
 }
