@@ -18,6 +18,7 @@ import ./orders
 import ./people
 import ./planning
 import ./prices
+import ./replacements
 import ./shopping
 import ./stock
 import ./state { database }
@@ -28,6 +29,7 @@ fn add_routes(edit router: http.Router<Text>) {
   // Planning takes a third of a second at the workshop's limits, and all of it is inside a change.
   router.with(http.Options { cpu: 5s }, group => {
     people.add_routes(edit group)
+    replacements.add_routes(edit group)
     bikes.add_routes(edit group)
     donors.add_routes(edit group)
     stock.add_routes(edit group)

@@ -12,6 +12,7 @@ import ./people
 import ./proposals
 import ./proposals_model { expect_sound_proposals }
 import ./queue { claim_job, hand_back }
+import ./replacements
 import ./shopping_model { expect_sound_list }
 import ./slow_matching { most_met, would_do }
 import ./state {
@@ -190,7 +191,7 @@ fn replace_volunteer(edit state: State, edit diary: Diary, edit tx: Tx, edit rng
   state.people.insert(joined, Person { name: joined, role: :volunteer, skills: copy Skill.all[..] })
   former = replace(edit diary.volunteers[at], joined)
   successor = diary.volunteers[rng.below(3)]
-  _ = people.hand_over(edit state, edit tx, former, successor)
+  _ = replacements.hand_over(edit state, edit tx, former, successor)
   diary.replaced[former] = successor
   for bike, checker in copy diary.passed {
     if diary.has_repaired(checker, bike) { diary.passed.swap_remove(bike) }

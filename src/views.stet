@@ -5,7 +5,25 @@ import json { Json }
 import ./holds { Holds }
 import ./parts { Condition, Kind, Skill }
 import ./standing
-import ./state { Bike, Decision, Job, Order, Stage, State, Task }
+import ./state { Bike, Decision, Job, Order, Person, Role, Stage, State, Task }
+
+pub data PersonView is Json {
+  id: Text,
+  name: Text,
+  role: Role,
+  skills: List<Skill>,
+  replaced_by: Text?,
+}
+
+pub fn person(id: Str, row: Person) -> PersonView {
+  PersonView {
+    id,
+    name: row.name,
+    role: row.role,
+    skills: row.skills,
+    replaced_by: row.replaced_by,
+  }
+}
 
 pub data BikeName is Json { id: Text, label: Text }
 
