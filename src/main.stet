@@ -60,7 +60,7 @@ fn main() {
   // Check the settings first, since opening the data may upgrade it, and that can't be undone.
   http_config.validate(host)
   with saved_state.Store = database.open() {
-    people.add_first_coordinator()
+    people.add_coordinator_from_settings()
 
     // An earlier release may have left promises that today's rules don't allow.
     database.change(rules.no_caller(), (state, tx) => planning.replan(edit state, edit tx))

@@ -59,10 +59,11 @@ pub fn set_role(edit state: State, edit tx: Tx, id: Str, role: Role, skills: [Sk
 
   var person = error.found(state.people.get(id))
   check_is_not_replaced(person)
+  check_keeps_a_coordinator(state, person, new_role: role)
+
   person.role = role
   person.skills = Skill.all.filter(skill => role != :outsider and skills.has(skill))
   state.people.put(id, person)
-  check_has_coordinator(state)
 
   queue.hand_back_barred(edit state, id)
   planning.replan(edit state, edit tx)
@@ -75,15 +76,17 @@ pub fn check_is_not_replaced(person: Person) {
   }
 }
 
-pub fn check_has_coordinator(state: State) {
-  if state.people.count_by(it => it.role, Role.coordinator.name) == 0 {
+pub fn check_keeps_a_coordinator(state: State, person: Person, new_role: Role) {
+  steps_down = person.role == :coordinator and new_role != :coordinator
+  if steps_down and state.people.count_by(it => it.role, Role.coordinator.name) == 1 {
     fail error.conflict("The workshop needs a coordinator.", "last_coordinator")
   }
 }
 
-// The first coordinator comes from the server's settings. If the role went to whoever joined first,
-// a stranger could take over a new server.
-pub fn add_first_coordinator() {
+// At every start, adds the coordinator that the settings name, unless that name is taken. That's
+// how a new server gets its first, since a stranger could take it over if the role went to whoever
+// joined first. It's also the way back in if every coordinator has lost their password.
+pub fn add_coordinator_from_settings() {
   members.add_admin_from_env_with(
     "COORDINATOR_NAME",
     "COORDINATOR_PASSWORD",

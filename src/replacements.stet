@@ -31,6 +31,9 @@ fn add(caller: SignedIn<Text>, request: Request, id: Str, given: Replacement) ->
 pub fn hand_over(edit state: State, edit tx: Tx, old_id: Str, new_id: Str) -> Person {
   claim if succeeds and validity.is_valid(old state) { validity.is_valid(state) }
 
+  // Every refusal comes before the first write.
+  claim if fails { identical(state, old state) }
+
   claim if succeeds {
     (old state).people.row(old_id) is some(was)
       and state.people.row(new_id) is some(now)
@@ -60,20 +63,21 @@ pub fn hand_over(edit state: State, edit tx: Tx, old_id: Str, new_id: Str) -> Pe
   people.check_is_not_replaced(former)
   people.check_is_not_replaced(person)
 
-  is_demoted = rank(former.role) < rank(person.role)
+  // Losing the last coordinator is always a demotion too, so `would_demote` has to come after it.
+  people.check_keeps_a_coordinator(state, person, new_role: former.role)
+  if rank(former.role) < rank(person.role) {
+    fail error.conflict(
+      "That would lower the new account's role. Are the two ids the wrong way round?",
+      "would_demote",
+    )
+  }
+
   person.role = former.role
   person.skills = former.skills
   person.earlier_accounts += former.earlier_accounts
   person.earlier_accounts.push(old_id)
   state.people.put(new_id, person)
   state.people.put(old_id, Person { ..former, role: :outsider, skills: [], replaced_by: new_id })
-  people.check_has_coordinator(state)
-  if is_demoted {
-    fail error.conflict(
-      "That would lower the new account's role. Are the two ids the wrong way round?",
-      "would_demote",
-    )
-  }
 
   undo_own_checks(edit state, new_id)
   queue.hand_back_barred(edit state, old_id)

@@ -9,7 +9,8 @@ import ./validity
 
 // ## People
 
-// `is_from_settings` is true only for the first coordinator, whom the server's settings name.
+// `is_from_settings` is true for any coordinator whom the server's settings add. Nobody else may
+// have a role as they join.
 pub fn roles_are_given(before: State, after: State, user: Str, is_from_settings: Bool) -> Bool {
   is_just_joining = after.people.all_changes(before.people, (id, was, now) => {
     id == user
