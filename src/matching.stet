@@ -17,20 +17,7 @@ pub data Offer { spec: Spec, is_loose: Bool }
 // each promise that it can at no cost to any bike, unless a loose part takes a donor's place. But
 // before either of those, a stuck bike gives up a loose part that one with no shortage waits for.
 pub fn assign(needs: [Need], offers: [Offer]) -> List<Int?> {
-  claim result.size == needs.size
-  claim every need, choice in result {
-    if choice is some(offer) { can_meet(offers, offer, needs, need) }
-  }
-
-  // No part goes to two needs.
-  claim every a, choice in result {
-    every b, other in result {
-      if choice is not none and choice == other { a == b }
-    }
-  }
-
-  // No swap would let a loose part take the place of one from a donor.
-  claim any in_group: List<Bool> { has_used_up_the_bins(in_group, needs, offers, result) }
+  claim is_sound(result, needs, offers)
 
   options = fitting_parts(needs.map(need => need.spec), offers.map(offer => offer.spec))
   first = first_plan(needs, offers, options)
@@ -41,10 +28,21 @@ pub fn assign(needs: [Need], offers: [Offer]) -> List<Int?> {
 
   if best == first { return first }
 
-  // That uses as many loose parts, so sharing out from it moves nothing. But the claims then hold
+  // That uses as many loose parts, so sharing out from it moves nothing. But the claim is then true
   // of it, however it was made.
   met = List.filled_by(needs.size, at => at).filter(at => best[at] is not none)
   share_out(needs, offers, options, met, best)
+}
+
+pub spec fn is_sound(chosen: [Int?], needs: [Need], offers: [Offer]) -> Bool {
+  chosen.size == needs.size
+    and every need, choice in chosen {
+      if choice is some(offer) { can_meet(offers, offer, needs, need) }
+    }
+    // No part goes to two needs.
+    and pairing.is_one_to_one(chosen)
+    // No swap would let a loose part take the place of one from a donor.
+    and any in_group: List<Bool> { has_used_up_the_bins(in_group, needs, offers, chosen) }
 }
 
 fn first_plan(needs: [Need], offers: [Offer], options: [List<Int>]) -> List<Int?> {
@@ -59,16 +57,6 @@ spec fn has_all_that_fit(options: [List<Int>], needs: [Need], offers: [Offer]) -
   options.size == needs.size and every at, found in options {
     are_what_fits(found, offers.map(offer => offer.spec), needs[at].spec)
   }
-}
-
-// What `assign` claims.
-spec fn is_sound(chosen: [Int?], needs: [Need], offers: [Offer]) -> Bool {
-  chosen.size == needs.size
-    and pairing.is_one_to_one(chosen)
-    and every need, choice in chosen {
-      if choice is some(offer) { can_meet(offers, offer, needs, need) }
-    }
-    and any in_group: List<Bool> { has_used_up_the_bins(in_group, needs, offers, chosen) }
 }
 
 // The parts choose among the needs that are to be served, and the loose ones choose first. That

@@ -1,4 +1,6 @@
 // Keeps the queue in step with the bikes and the bins. This is the only module that releases jobs.
+part proofs/planning
+
 import server/saved_state { Tx }
 import ./matching { Need, Offer }
 import ./state { Job, Jobs, lists, Order, Part, Promise, State }
@@ -36,6 +38,18 @@ pub fn replan(edit state: State, edit tx: Tx) {
         == validity.is_loose_for(old state, part_id, group)
     }
   }
+}
+
+// Replans after a removal, so that the part goes to the need that it was taken off for, unless
+// the rules give it to another.
+//
+// The fitting that's inserted is only a preference. `repair_jobs` tells the matching what each need
+// is promised now, and the matching keeps every promise that it can. If it can't keep this one,
+// `replan` withdraws the fitting before anyone has seen it.
+pub fn replan_keeping(edit state: State, edit tx: Tx, promise: Promise) {
+  bike = state.bike_needing(promise.need)
+  state.jobs.insert(tx.new_id(), job_to_keep(promise, state.part(promise.part), bike))
+  replan(edit state, edit tx)
 }
 
 // The unclaimed jobs that there should be.
@@ -97,54 +111,6 @@ fn set_unclaimed_jobs(edit jobs: Jobs, edit tx: Tx, wanted: [Job]) {
   }
 }
 
-spec fn has_same_claims(jobs: Jobs, before: Jobs) -> Bool {
-  every id: Text {
-    if jobs.row(id)?.claimed_by is not none or before.row(id)?.claimed_by is not none {
-      jobs.row(id) == before.row(id)
-    }
-  }
-}
-
-spec fn is_released(jobs: Jobs, job: Job) -> Bool {
-  any id: Text { jobs.row(id) == job }
-}
-
-// Each unclaimed job is one of these, and has only one row.
-spec fn releases_once(jobs: Jobs, wanted: [Job]) -> Bool {
-  every id: Text {
-    if jobs.row(id) is some(job) and job.claimed_by is none {
-      wanted.has(job) and every other: Text { jobs.row(other) != job or other == id }
-    }
-  }
-}
-
-// The job is sound, and nobody has claimed it or one that it would clash with.
-spec fn may_release(state: State, job: Job) -> Bool {
-  validity.is_sound(state, job) and every id: Text {
-    if state.jobs.row(id) is some(claimed) and claimed.claimed_by is not none {
-      not validity.clash(job, claimed)
-    }
-  }
-}
-
-spec fn none_clash(jobs: [Job]) -> Bool {
-  every a in jobs {
-    every b in jobs { a == b or not validity.clash(a, b) }
-  }
-}
-
-// What `validity.has_used_up_the_bins` says of the unclaimed jobs, before they're released.
-spec fn use_up_the_bins(state: State, jobs: [Job], group: [Text]) -> Bool {
-  every job in jobs {
-    if job.task is :removal(promise) { group.has(promise.need) }
-  }
-    and every part_id: Text {
-      if validity.is_loose_for(state, part_id, group) {
-        any job in jobs { validity.promises(job, part_id, group) }
-      }
-    }
-}
-
 fn whole_bike_jobs(state: State) -> List<Job> {
   claim every job in result {
     job.claimed_by is none and job.task.promise() is none and may_release(state, job)
@@ -183,19 +149,6 @@ fn kept_fittings(state: State) -> List<Job> {
   }
 
   jobs
-}
-
-spec fn is_kept_fitting(state: State, job: Job) -> Bool {
-  job.claimed_by is none
-    and job.task is :fitting(promise)
-    and not state.is_claimed(promise.need)
-    and state.is_on(promise.need, job.bike)
-    and state.parts.row(promise.part)?.spec.kind.skill == job.skill
-    and any id: Text {
-      state.orders.row(id) is some(order)
-        and order.need == promise.need
-        and order.part == some(promise.part)
-    }
 }
 
 fn repair_jobs(state: State) -> List<Job> {
@@ -276,17 +229,12 @@ fn repair_jobs(state: State) -> List<Job> {
   jobs
 }
 
-spec fn is_shared_out(state: State, job: Job) -> Bool {
-  job.task.promise() is some(promise)
-    and not state.is_ordered(promise.need)
-    and not state.is_ordered(promise.part)
-}
-
-spec fn meets(job: Job, need_id: Str, source: (Text, Part)) -> Bool {
-  job.task.promise() is some(promise)
-    and promise.need == need_id
-    and promise.part == source.0
-    and (job.task is :fitting(_)) == (source.1.place is :in_bin(_))
+fn job_to_keep(promise: Promise, part: Part, needy_bike: Str) -> Job {
+  skill = part.spec.kind.skill
+  match part.place {
+    :in_bin(_) => Job { bike: needy_bike, task: :fitting(promise), skill }
+    :on_bike(donor) => Job { bike: donor, task: :removal(promise), skill }
+  }
 }
 
 // These bikes' needs, in order, apart from those that have a claimed job or an order.
@@ -343,19 +291,6 @@ pub fn available_parts(state: State) -> List<(Text, Part)> {
   supply
 }
 
-spec fn may_take(state: State, part: Part) -> Bool {
-  :on_bike(id) = part.place else return true
-  part.condition == :good and state.bikes.row(id) is some(donor) and donor.gives_parts()
-}
-
-fn job_to_keep(promise: Promise, part: Part, needy_bike: Str) -> Job {
-  skill = part.spec.kind.skill
-  match part.place {
-    :in_bin(_) => Job { bike: needy_bike, task: :fitting(promise), skill }
-    :on_bike(donor) => Job { bike: donor, task: :removal(promise), skill }
-  }
-}
-
 // Those with the fewest needs come first, and then those that have waited longest.
 pub fn bikes_to_repair(state: State) -> List<Text> {
   claim result.all_distinct(id => id)
@@ -363,11 +298,4 @@ pub fn bikes_to_repair(state: State) -> List<Text> {
 
   needy = state.bikes_here().filter(((_, bike)) => bike.wants_parts())
   needy.map(((id, _)) => (state.needs_of(id).size, id)).sorted().map(((_, id)) => id)
-}
-
-// Replans after a removal, starting from the promise that the part was removed for.
-pub fn replan_keeping(edit state: State, edit tx: Tx, promise: Promise) {
-  bike = state.bike_needing(promise.need)
-  state.jobs.insert(tx.new_id(), job_to_keep(promise, state.part(promise.part), bike))
-  replan(edit state, edit tx)
 }
