@@ -29,15 +29,7 @@ pub fn replan(edit state: State, edit tx: Tx) {
   wanted = wanted_jobs(state)
   set_unclaimed_jobs(edit state.jobs, edit tx, wanted)
   prove if validity.can_be_planned(old state) { validity.has_sound_jobs(state) }
-  prove every group: List<Text> {
-    if use_up_the_bins(old state, wanted, group) { validity.has_used_up_the_bins(state, group) }
-  } by {
-    prove every part_id: Text { state.is_claimed(part_id) == (old state).is_claimed(part_id) }
-    prove every part_id: Text {
-      validity.is_loose_for(state, part_id, group)
-        == validity.is_loose_for(old state, part_id, group)
-    }
-  }
+  proof still_use_up_the_bins(old state, state, wanted)
 }
 
 // Replans after a removal, so that the part goes to the need that it was taken off for, unless
@@ -151,6 +143,7 @@ fn kept_fittings(state: State) -> List<Job> {
   jobs
 }
 
+// A removal or a fitting for each open need that the matching finds a part for.
 fn repair_jobs(state: State) -> List<Job> {
   claim every job in result { job.claimed_by is none and is_shared_out(state, job) }
   claim if validity.can_be_planned(state) {
@@ -159,71 +152,43 @@ fn repair_jobs(state: State) -> List<Job> {
 
   claim any group: List<Text> { use_up_the_bins(state, result, group) }
 
-  supply = available_parts(state)
+  (demand, supply) = (open_needs(state, bikes_to_repair(state)), available_parts(state))
+  (needs, offers) = for_matching(state, demand, supply)
+  chosen = matching.assign(needs, offers)
+  jobs = jobs_for(chosen, demand, supply)
+  proof makes_sound_jobs(state, demand, supply, needs, offers, chosen, jobs)
+  jobs
+}
+
+// The same rows as the matching takes them, with the part that each need is promised now.
+fn for_matching(
+  state: State,
+  demand: [(Text, Part)],
+  supply: [(Text, Part)],
+) -> (List<Need>, List<Offer>) {
+  claim stand_for(result.0, result.1, demand, supply)
+
   offers = supply.map(((_, part)) => Offer { spec: part.spec, is_loose: part.place is :in_bin(_) })
   var offer_of = Map<Text, Int>()
   for at, (id, _) in supply { offer_of[id] = at }
 
-  demand = open_needs(state, bikes_to_repair(state))
   needs = demand.map(((id, need)) => {
     promise = state.job_for(id)?.1.task.promise()
     promised = if promise is some(made) { copy offer_of.get(made.part) } else { none }
     Need { spec: need.spec, bike: need.needy_bike(), promised }
   })
 
-  chosen = matching.assign(needs, offers)
+  (needs, offers)
+}
+
+fn jobs_for(chosen: [Int?], demand: [(Text, Part)], supply: [(Text, Part)]) -> List<Job> {
+  claim carry_out(result, chosen, demand, supply)
+
   var jobs = List<Job>()
   for at, choice in chosen {
-    invariant every job in jobs { job.claimed_by is none and is_shared_out(state, job) }
-    invariant every job in jobs {
-      any earlier in 0..at {
-        chosen[earlier] is some(offer) and meets(job, demand[earlier].0, supply[offer])
-      }
-    }
-
-    invariant every earlier in 0..at {
-      if chosen[earlier] is some(offer) {
-        any job in jobs { meets(job, demand[earlier].0, supply[offer]) }
-      }
-    }
-
-    invariant if validity.can_be_planned(state) {
-      none_clash(jobs) and every job in jobs { may_release(state, job) }
-    }
-
     (part_id, part) = supply[choice else continue]
-    job = job_to_keep(Promise { need: demand[at].0, part: part_id }, part, needs[at].bike)
-    prove if validity.can_be_planned(state) { validity.is_sound(state, job) }
-    prove if validity.can_be_planned(state) { may_release(state, job) }
-    jobs.push(job)
-  }
-
-  // The matching's group of needs is the same group, by position and not by id.
-  prove every in_group: List<Bool> {
-    if matching.has_used_up_the_bins(in_group, needs, offers, chosen) {
-      any group: List<Text> { use_up_the_bins(state, jobs, group) }
-    }
-  } by {
-    group = range_list(0, demand.size).filter(at => in_group[at]).map(at => demand[at].0)
-    prove every at, (id, _) in demand {
-      if in_group[at] { group.has(id) }
-    }
-
-    prove every id in group {
-      any at in 0..demand.size { in_group[at] and demand[at].0 == id }
-    }
-
-    prove every job in jobs {
-      if job.task is :removal(promise) { group.has(promise.need) }
-    }
-
-    prove every offer, (id, _) in supply {
-      if validity.is_loose_for(state, id, group) {
-        any at, choice in chosen { choice == offer and in_group[at] }
-      }
-    }
-
-    prove use_up_the_bins(state, jobs, group)
+    (need_id, need) = demand[at]
+    jobs.push(job_to_keep(Promise { need: need_id, part: part_id }, part, need.needy_bike()))
   }
 
   jobs

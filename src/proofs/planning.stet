@@ -70,14 +70,132 @@ spec fn is_shared_out(state: State, job: Job) -> Bool {
     and not state.is_ordered(promise.part)
 }
 
-spec fn meets(job: Job, need_id: Str, source: (Text, Part)) -> Bool {
-  job.task.promise() is some(promise)
-    and promise.need == need_id
-    and promise.part == source.0
-    and (job.task is :fitting(_)) == (source.1.place is :in_bin(_))
+// The needs and the offers are these rows, in the same order.
+spec fn stand_for(
+  needs: [Need],
+  offers: [Offer],
+  demand: [(Text, Part)],
+  supply: [(Text, Part)],
+) -> Bool {
+  needs.size == demand.size
+    and offers.size == supply.size
+    and every at, (_, need) in demand { needs[at].spec == need.spec }
+    and every at, (_, part) in supply {
+      offers[at].spec == part.spec and offers[at].is_loose == (part.place is :in_bin(_))
+    }
+}
+
+// There's a job for each choice, and no other.
+spec fn carry_out(
+  jobs: [Job],
+  chosen: [Int?],
+  demand: [(Text, Part)],
+  supply: [(Text, Part)],
+) -> Bool {
+  every job in jobs {
+    any at, choice in chosen {
+      choice is some(offer) and meets(job, demand, at, supply, offer)
+    }
+  }
+    and every at, choice in chosen {
+      if choice is some(offer) {
+        any job in jobs { meets(job, demand, at, supply, offer) }
+      }
+    }
+}
+
+// This is the unclaimed job that would get this offer to this need.
+spec fn meets(
+  job: Job,
+  demand: [(Text, Part)],
+  need: Int,
+  supply: [(Text, Part)],
+  offer: Int,
+) -> Bool {
+  0 <= need < demand.size
+    and 0 <= offer < supply.size
+    and job.claimed_by is none
+    and job.skill == supply[offer].1.spec.kind.skill
+    and job.task.promise() is some(promise)
+    and promise.need == demand[need].0
+    and promise.part == supply[offer].0
+    and if supply[offer].1.place is :on_bike(donor) {
+      job.task is :removal(_) and job.bike == donor
+    } else {
+      job.task is :fitting(_) and demand[need].1.place is :on_bike(needy) and job.bike == needy
+    }
 }
 
 spec fn may_take(state: State, part: Part) -> Bool {
   :on_bike(id) = part.place else return true
   part.condition == :good and state.bikes.row(id) is some(donor) and donor.gives_parts()
+}
+
+// ## Lemmas
+
+// What the matching claims of positions in lists is true of the jobs that carry it out.
+proof fn makes_sound_jobs(
+  state: State,
+  demand: [(Text, Part)],
+  supply: [(Text, Part)],
+  needs: [Need],
+  offers: [Offer],
+  chosen: [Int?],
+  jobs: [Job],
+) {
+  require demand == open_needs(state, bikes_to_repair(state)), supply == available_parts(state)
+  require stand_for(needs, offers, demand, supply), matching.is_sound(chosen, needs, offers)
+  require carry_out(jobs, chosen, demand, supply)
+  claim if validity.can_be_planned(state) {
+    none_clash(jobs) and every job in jobs { may_release(state, job) }
+  }
+
+  claim any group: List<Text> { use_up_the_bins(state, jobs, group) }
+
+  prove if validity.can_be_planned(state) {
+    every job in jobs { validity.is_sound(state, job) }
+  }
+
+  // The matching's group of needs is the same group, by position and not by id.
+  prove every in_group: List<Bool> {
+    if matching.has_used_up_the_bins(in_group, needs, offers, chosen) {
+      any group: List<Text> { use_up_the_bins(state, jobs, group) }
+    }
+  } by {
+    group = range_list(0, demand.size).filter(at => in_group[at]).map(at => demand[at].0)
+    prove every at, (id, _) in demand {
+      if in_group[at] { group.has(id) }
+    }
+
+    prove every id in group {
+      any at in 0..demand.size { in_group[at] and demand[at].0 == id }
+    }
+
+    prove every job in jobs {
+      if job.task is :removal(promise) { group.has(promise.need) }
+    }
+
+    prove every offer, (id, _) in supply {
+      if validity.is_loose_for(state, id, group) {
+        any at, choice in chosen { choice == offer and in_group[at] }
+      }
+    }
+
+    prove use_up_the_bins(state, jobs, group)
+  }
+}
+
+// Releasing the wanted jobs changes no claimed one, so the same loose parts are free.
+proof fn still_use_up_the_bins(before: State, after: State, wanted: [Job]) {
+  require identical(after, State { ..before, jobs: after.jobs })
+  require has_same_claims(after.jobs, before.jobs), releases_once(after.jobs, wanted)
+  require every job in wanted { is_released(after.jobs, job) }
+  claim every group: List<Text> {
+    if use_up_the_bins(before, wanted, group) { validity.has_used_up_the_bins(after, group) }
+  } by {
+    prove every part_id: Text { after.is_claimed(part_id) == before.is_claimed(part_id) }
+    prove every part_id: Text {
+      validity.is_loose_for(after, part_id, group) == validity.is_loose_for(before, part_id, group)
+    }
+  }
 }
