@@ -192,10 +192,5 @@ proof fn still_use_up_the_bins(before: State, after: State, wanted: [Job]) {
   require every job in wanted { is_released(after.jobs, job) }
   claim every group: List<Text> {
     if use_up_the_bins(before, wanted, group) { validity.has_used_up_the_bins(after, group) }
-  } by {
-    prove every part_id: Text { after.is_claimed(part_id) == before.is_claimed(part_id) }
-    prove every part_id: Text {
-      validity.is_loose_for(after, part_id, group) == validity.is_loose_for(before, part_id, group)
-    }
   }
 }
