@@ -1,7 +1,7 @@
 // What the claim about proposals means, and the lemma that proves it.
 part of proposals
 
-// Rules 7 to 10 in NOTES.md.
+// Rule 7 in NOTES.md, as far as the forecast goes.
 spec fn keeps_the_rules(shop: Workshop, advice: Advice, donors: [Text]) -> Bool {
   outcome = shop.outcome(donors)
   advice.would_finish == outcome.filter(bike => shop.stuck.has(bike))
