@@ -23,8 +23,14 @@ pub fn share_out(shop: Workshop, taken: [Pick], needs: [Need]) -> List<Pick> {
   var is_left = shop.spares.map(spare => wrecks.has(spare.bike) or proposed.has(spare.bike))
   for pick in taken { is_left[pick.spare] = false }
 
-  options = matching.fitting_parts(needs.map(it => it.spec), shop.spares.map(it => it.spec))
-  shortages = List.filled_by(needs.size, at => Shortage { need: needs[at], options: options[at] })
+  // Needs that are alike share one list of options, which may be hundreds long.
+  wanted = Set.of(needs.map(need => need.spec))
+  options = matching.fitting_parts(wanted.keys(), shop.spares.map(spare => spare.spec))
+  shortages = List.filled_by(needs.size, at => {
+    alike = wanted.position(needs[at].spec) else panic("it was just added")
+    Shortage { need: needs[at], options: options[alike] }
+  })
+
   var picks = List<Pick>()
   for _, of_one_bike in shortages.group_by(shortage => shortage.need.bike) {
     invariant every at, spare in shop.spares {
